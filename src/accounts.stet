@@ -1,0 +1,60 @@
+// Accounts. Whoever has one may be asked to write law, so nobody signs up by themselves.
+import error
+import json { Json }
+import server/account
+import server/http { Anyone, NoLimit, Request, Response, SignedIn, Staff }
+import server/members
+import server/verbs { Verbs }
+import ./state { database }
+
+pub fn add_routes(edit router: http.Router<Text>) {
+  router.write("POST /logout", log_out)
+  router.write("DELETE /members/:name", disable_member)
+
+  // These hash a password, so they get a longer time limit.
+  router.with(members.slow, group => {
+    group.write("POST /members", add_member)
+    group.write("POST /login", log_in)
+    group.write("POST /password", change_password)
+  })
+}
+
+data NewAccount is Json { name: Text, password: Text }
+
+fn add_member(clerk: Staff<Text>, request: Request, new: NewAccount) -> Response {
+  hash = members.hash_password(new.password, database)
+  database.write(request, clerk, (_, tx) => {
+    members.add_account(edit tx, new.name, hash, database).to_member().to_response(201)
+  })
+}
+
+// The account is kept, since bills and settlements name it.
+fn disable_member(clerk: Staff<Text>, request: Request, name: Str) -> Response {
+  database.write(request, clerk, (_, tx) => {
+    member = error.found(tx.members.by_name(name))
+    members.disable(edit tx, member.id, members.as_staff(clerk), database)
+    http.empty(204)
+  })
+}
+
+// server/members limits the rate of logins itself.
+fn log_in(_: Anyone<NoLimit>, request: Request) -> Response {
+  members.log_in_by_name(request, database)
+}
+
+fn log_out(caller: SignedIn<Text>, request: Request) -> Response {
+  members.log_out(request, caller, database)
+}
+
+data PasswordChange is Json { password: account.Password, new_password: account.Password }
+
+fn change_password(caller: SignedIn<Text>, request: Request, change: PasswordChange) -> Response {
+  members.new_password(
+    request,
+    caller,
+    change.password,
+    change.new_password,
+    database,
+    (_, member) => member.to_response(),
+  )
+}

@@ -1,0 +1,58 @@
+// What the scenes share: a running server, its people, and their usual requests.
+import json
+import server/scenarios { Reply, TestClient, anonymous, as_user }
+import ./main
+
+pub fn with_server(scene: fn()) {
+  scenarios.run(main.main, settings: ["CLERK_NAME=clerk", "CLERK_PASSWORD=clerk password"], scene)
+}
+
+pub fn login(name: Str) -> Text {
+  json.object().put("name", name).put("password", "{name} password").finish()
+}
+
+pub fn signed_in(name: Str) -> TestClient {
+  as_user(name).with_login(anonymous().post("/login", login(name)))
+}
+
+pub fn hire(clerk: TestClient, name: Str) -> TestClient {
+  expect clerk.post("/members", login(name)).status() == 201
+  signed_in(name)
+}
+
+pub data Office {
+  name: Text,
+  clerk: TestClient,
+  english: TestClient,
+  french: TestClient,
+  reviser: TestClient,
+}
+
+// Makes the accounts NAME_en, NAME_fr and NAME_rev.
+pub fn Office.new(name: Str = "a") -> Office {
+  clerk = signed_in("clerk")
+  Office {
+    name,
+    english: hire(clerk, "{name}_en"),
+    french: hire(clerk, "{name}_fr"),
+    reviser: hire(clerk, "{name}_rev"),
+    clerk,
+  }
+}
+
+pub fn team(english: Str, french: Str, reviser: Str) -> Text {
+  json.object().put("english", english).put("french", french).put("reviser", reviser).finish()
+}
+
+pub fn Office.open_for(self, names: Str) -> Reply {
+  title = json.object().put("english", "Act {@name}").put("french", "Loi {@name}").finish()
+  @clerk.post("/bills", `{"title":` + title + `,"team":` + names + "}")
+}
+
+// Opens a bill for this office's people, and returns its path.
+pub fn Office.open_bill(self) -> Text {
+  "/bills/{@open_for(team("{@name}_en", "{@name}_fr", "{@name}_rev")).text_at("id")}"
+}
+
+// A refusal's status and code, as in "409 published".
+pub fn refusal(reply: Reply) -> Text { "{reply.status()} {reply.text_at("error")}" }

@@ -1,0 +1,33 @@
+// The stored data, and the rules that every change to it follows.
+import server/saved_state { Tx }
+import server/store
+import ./bills { Bill }
+
+// The role of the clerk, who makes accounts and assigns bills.
+pub const clerk_role = 1
+
+pub type State { bills: store.Table<Text, Bill> = store.Table() }
+pub State is store.Tables
+
+pub const database = saved_state.Database<State>.new()
+
+pub State is saved_state.Stored {
+  keeps_members = true
+
+  fn rules(before: State, after: State, edit tx: Tx) {
+    State { bills } = after
+
+    clerk_assigns = bills.all_changes(before.bills, (_, was, now) => {
+      was?.team == now?.team or tx.role >= clerk_role
+    })
+
+    tx.guard_rule("only the clerk opens, assigns or discards a bill", clerk_assigns)
+
+    three_people =
+      bills.all_new_values(before.bills, bill => bill.team, team => team.is_three_people())
+    kept_three_people = tx.keeps_rule("a bill's team is three people", three_people)
+    proved require kept_three_people
+  }
+}
+
+pub fn State.open_bill(edit self, id: Str, take bill: Bill) { @bills.insert(id, bill) }
