@@ -6,3 +6,17 @@ pub Language is Json
 
 pub data Bilingual<T> { english: T, french: T }
 pub Bilingual<T: Json> is Json
+
+pub fn Bilingual.side(self, language: Language) -> read T {
+  match language {
+    :english => @english
+    :french => @french
+  }
+}
+
+pub fn Bilingual.set(edit self, language: Language, take value: T) {
+  match language {
+    :english => @english = value
+    :french => @french = value
+  }
+}

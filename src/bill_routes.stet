@@ -1,14 +1,22 @@
 // The routes for a bill as a whole.
 import error
 import json { Json }
-import server/http { Created, Reply, Request, Response, Staff }
+import server/http { Created, Reply, Request, Response, SignedIn, Staff }
 import server/members { Members }
 import server/verbs { Verbs }
-import ./bilingual { Bilingual }
+import ./bilingual { Bilingual, Language }
 import ./bills { Bill, Team, Title }
+import ./paging { Paging }
 import ./state { database }
 
-pub fn add_routes(edit router: http.Router<Text>) { router.write("POST /bills", open) }
+pub fn add_routes(edit router: http.Router<Text>) {
+  router.write("POST /bills", open)
+  router.read("GET /bills", list)
+  router.read("GET /bills/:id", show)
+  router.write("DELETE /bills/:id", discard)
+  router.write("PUT /bills/:id/team", reassign)
+  router.write("PUT /bills/:id/title/:language", retitle)
+}
 
 // A team as clients know it, by names in place of ids.
 data TeamNames is Json { english: Text, french: Text, reviser: Text }
@@ -38,7 +46,7 @@ fn name_of(accounts: Members, id: Str) -> Text {
   accounts.get(id)?.name else panic("accounts are never removed")
 }
 
-data BillView is Json { id: Text, title: Bilingual<Title>, team: TeamNames }
+data BillView is Json { id: Text, title: Bilingual<Title>, team: TeamNames, revision: Int }
 
 fn view(accounts: Members, id: Str, bill: Bill) -> BillView {
   team = TeamNames {
@@ -47,7 +55,7 @@ fn view(accounts: Members, id: Str, bill: Bill) -> BillView {
     reviser: name_of(accounts, bill.team.reviser),
   }
 
-  BillView { id, title: bill.title, team }
+  BillView { id, title: bill.title, team, revision: bill.revision }
 }
 
 data NewBill is Json { title: Bilingual<Title>, team: TeamNames }
@@ -58,5 +66,47 @@ fn open(clerk: Staff<Text>, request: Request, new: NewBill) -> Response {
     bill = Bill { title: new.title, team: find_team(tx.members, new.team) }
     state.open_bill(id, bill)
     Created(view(tx.members, id, bill)).respond()
+  })
+}
+
+data BillList is Json { bills: List<BillView>, next: Text? }
+
+fn list(caller: SignedIn<Text>, request: Request, wanted: Paging) -> BillList {
+  page = database.read(request, state => state.list_bills(caller, wanted))
+  accounts = database.members()
+  BillList { bills: page.items.map(((id, bill)) => view(accounts, id, bill)), next: page.next }
+}
+
+fn show(caller: SignedIn<Text>, id: Str) -> BillView {
+  bill = database.state().bill(caller, id)
+  view(database.members(), id, bill)
+}
+
+fn discard(clerk: Staff<Text>, request: Request, id: Str) -> Response {
+  database.write(request, clerk, (state, tx) => {
+    state.discard(tx, id)
+    http.empty(204)
+  })
+}
+
+fn reassign(clerk: Staff<Text>, request: Request, id: Str, names: TeamNames) -> Response {
+  database.write(request, clerk, (state, tx) => {
+    bill = state.reassign(tx, id, find_team(tx.members, names))
+    http.json_of(200, view(tx.members, id, bill))
+  })
+}
+
+data NewTitle is Json { text: Title }
+
+fn retitle(
+  caller: SignedIn<Text>,
+  request: Request,
+  id: Str,
+  language: Language,
+  new: NewTitle,
+) -> Response {
+  database.write(request, caller, (state, tx) => {
+    bill = state.retitle(tx, id, language, new.text)
+    http.json_of(200, view(tx.members, id, bill))
   })
 }

@@ -15,4 +15,9 @@ pub fn Team.is_three_people(self) -> Bool {
     and @reviser != @drafters.french
 }
 
-pub data Bill { title: Bilingual<Title>, team: Team }
+pub fn Team.has_drafter(self, member: Str) -> Bool {
+  member == @drafters.english or member == @drafters.french
+}
+
+// `revision` goes up with each change to what would be published.
+pub data Bill { title: Bilingual<Title>, team: Team, revision: Int = 1 }

@@ -1,4 +1,5 @@
 // Tests that find every route by themselves.
+import json
 import server/access_test { Customer }
 import server/request_search
 import server/scenarios
@@ -9,14 +10,23 @@ with scenarios
 // A customer is one bill's team.
 fn set_up_team(name: Str) -> Customer {
   staff = Office(name)
+  password =
+    json.object().put("password", "{name}_spare password").put("new_password", "a new password")
+  _ = office.hire(staff.clerk, "{name}_spare").post("/password", password.finish())
+
   _ = staff.open_bill()
   Customer {
     people: [staff.reviser, staff.english, staff.french],
     staff: [staff.clerk],
-    staff_only: ["/members/*", "POST /bills"],
+    staff_only: ["/members/*", "POST /bills", "DELETE /bills/:id", "/bills/:id/team"],
   }
 }
 
 test "no sequence of requests breaks a rule" (seed: request_search.Seed) {
   request_search.run(with_server, seed, set_up_team)
+}
+
+test "each route keeps one team's bill from another team" {
+  set_time_limit(5m)
+  access_test.run(with_server, set_up_team)
 }

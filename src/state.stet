@@ -1,7 +1,13 @@
 // The stored data, and the rules that every change to it follows.
+part access, drafting
+
+import error
+import server/http { SignedIn }
 import server/saved_state { Tx }
 import server/store
-import ./bills { Bill }
+import ./bilingual { Language }
+import ./bills { Bill, Team, Title }
+import ./paging { Paging }
 
 // The role of the clerk, who makes accounts and assigns bills.
 pub const clerk_role = 1
@@ -29,5 +35,3 @@ pub State is saved_state.Stored {
     proved require kept_three_people
   }
 }
-
-pub fn State.open_bill(edit self, id: Str, take bill: Bill) { @bills.insert(id, bill) }

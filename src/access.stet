@@ -1,0 +1,43 @@
+// Who may do what with a bill. The tables of drafts are private to this module, and each method
+// that gives out or changes their rows begins with `bill` or `bill_to_change`.
+part of state
+
+pub type Action = assign | write(Language)
+
+fn may_see(team: Team, member: Str, role: Int) -> Bool {
+  role >= clerk_role or member == team.reviser or team.has_drafter(member)
+}
+
+fn may(team: Team, member: Str, role: Int, action: Action) -> Bool {
+  match action {
+    :assign => role >= clerk_role
+    :write(language) => member == team.drafters.side(language)
+  }
+}
+
+// Someone else's bill gets 404, as if it didn't exist.
+pub fn State.bill(self, caller: SignedIn<Text>, id: Str) -> Bill {
+  claim succeeds
+    == (@bills.get(id) is some(stored) and may_see(stored.team, caller.id, caller.role))
+
+  bill = error.found(@bills.get(id))
+  if not may_see(bill.team, caller.id, caller.role) { fail error.not_found() }
+  bill
+}
+
+// The bills that the caller may see, newest first.
+pub fn State.list_bills(self, caller: SignedIn<Text>, wanted: Paging) -> store.Page<(Text, Bill)> {
+  @bills.all().reversed().page(wanted.from, wanted.limit, (id, bill) => {
+    if may_see(bill.team, caller.id, caller.role) { some((id, bill)) } else { none }
+  })
+}
+
+fn State.bill_to_change(self, tx: Tx, id: Str, action: Action) -> Bill {
+  bill = error.found(@bills.get(id))
+  if not may_see(bill.team, tx.user_id, tx.role) { fail error.not_found() }
+  if not may(bill.team, tx.user_id, tx.role, action) {
+    fail error.forbidden("that's someone else's part in this bill", code: "not_your_part")
+  }
+
+  bill
+}

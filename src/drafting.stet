@@ -1,0 +1,28 @@
+// Changes to a draft.
+part of state
+
+pub fn State.open_bill(edit self, id: Str, take bill: Bill) { @bills.insert(id, bill) }
+
+pub fn State.reassign(edit self, tx: Tx, id: Str, take team: Team) -> Bill {
+  bill = Bill { ..@bill_to_change(tx, id, :assign), team }
+  @bills.put(id, bill)
+  bill
+}
+
+pub fn State.discard(edit self, tx: Tx, id: Str) {
+  _ = @bill_to_change(tx, id, :assign)
+  @bills.remove(id)
+}
+
+pub fn State.retitle(edit self, tx: Tx, id: Str, language: Language, title: Title) -> Bill {
+  var bill = @bill_to_change(tx, id, :write(language))
+  if bill.title.side(language) == title { return bill }
+  bill.title.set(language, title)
+  @save_revision(id, bill)
+}
+
+fn State.save_revision(edit self, id: Str, take bill: Bill) -> Bill {
+  bill.revision += 1
+  @bills.put(id, bill)
+  bill
+}

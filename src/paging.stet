@@ -1,0 +1,8 @@
+// The query string of a list that comes in pages.
+import server/http
+
+pub type PageSize = Int where 1 <= it <= 200
+
+// `from` is the `next` of the page before.
+pub data Paging { from: Text = "", limit: PageSize = 50 }
+pub Paging is http.Query
