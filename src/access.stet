@@ -25,6 +25,16 @@ pub fn State.bill(self, caller: SignedIn<Text>, id: Str) -> Bill {
   bill
 }
 
+pub fn State.draft(self, caller: SignedIn<Text>, id: Str) -> Draft {
+  @gather(id, @bill(caller, id))
+}
+
+fn State.gather(self, id: Str, take bill: Bill) -> Draft {
+  var clauses = @clauses.all().under(id).map(row => (row.key().1, row.value()))
+  clauses.sort_by(((number, _)) => reading_order(number))
+  Draft { bill, clauses }
+}
+
 // The bills that the caller may see, newest first.
 pub fn State.list_bills(self, caller: SignedIn<Text>, wanted: Paging) -> store.Page<(Text, Bill)> {
   @bills.all().reversed().page(wanted.from, wanted.limit, (id, bill) => {

@@ -1,6 +1,21 @@
 // What a bill is made of.
+import error
+import json { Json }
 import unicode
 import ./bilingual { Bilingual }
+
+// A bill is reviewed and published in one change to the store, which other writers wait for.
+const max_provisions = 5_000
+const max_text_bytes = 4_000_000
+
+pub fn check_size(provisions: Int, text_bytes: Int) {
+  if provisions > max_provisions or text_bytes > max_text_bytes {
+    fail error.conflict(
+      "the limit is {max_provisions} provisions and {max_text_bytes} bytes of text",
+      code: "too_large",
+    )
+  }
+}
 
 pub type Title = Text
   where it.size <= 1_000 and not unicode.trim(it).is_empty(), "must have 1 to 1,000 bytes"
@@ -19,5 +34,48 @@ pub fn Team.has_drafter(self, member: Str) -> Bool {
   member == @drafters.english or member == @drafters.french
 }
 
+pub fn Team.may_rewrite(self, member: Str, was: Bilingual<Prose>, now: Bilingual<Prose>) -> Bool {
+  (was.english == now.english or member == @drafters.english)
+    and (was.french == now.french or member == @drafters.french)
+}
+
 // `revision` goes up with each change to what would be published.
 pub data Bill { title: Bilingual<Title>, team: Team, revision: Int = 1 }
+
+// A provision's number, such as 12, or 12.1 for one that was inserted after 12.
+pub type Number = Text where is_number(it), "must be a number such as 12 or 12.1"
+
+// Each number has one spelling, so there's no 012 or 12.10.
+fn is_number(text: Str) -> Bool {
+  (whole, decimals) = text.cut('.')
+  if decimals is some(digits) and (not is_digits(digits) or digits.ends_with("0")) { return false }
+  is_digits(whole) and not whole.starts_with("0")
+}
+
+fn is_digits(text: Str) -> Bool {
+  1 <= text.size <= 5 and text.bytes.all(byte => byte.is_digit())
+}
+
+// Sorts numbers as decimals, as statutes do, so that 12.11 comes between 12.1 and 12.2.
+pub fn reading_order(number: Number) -> (Int, Text) { (number.find_or_end('.'), number) }
+
+// One side of a provision.
+pub type Prose = Text where it.size <= 20_000, "must have at most 20,000 bytes"
+
+pub data Provision is Json { number: Number, english: Prose, french: Prose }
+
+// A provision while it's being drafted. A side that hasn't been written is empty.
+pub data Clause { text: Bilingual<Prose> = Bilingual { english: "", french: "" } }
+
+pub fn Clause.text_bytes(self) -> Int { @text.english.size + @text.french.size }
+
+// A bill with all its rows. The clauses are in reading order.
+pub data Draft { bill: Bill, clauses: List<(Number, Clause)> }
+
+pub fn Draft.provisions(self) -> List<Provision> {
+  @clauses.map(((number, clause)) => Provision {
+    number,
+    english: clause.text.english,
+    french: clause.text.french,
+  })
+}

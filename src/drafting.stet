@@ -12,12 +12,40 @@ pub fn State.reassign(edit self, tx: Tx, id: Str, take team: Team) -> Bill {
 pub fn State.discard(edit self, tx: Tx, id: Str) {
   _ = @bill_to_change(tx, id, :assign)
   @bills.remove(id)
+  _ = @clauses.remove_range(:under(id))
 }
 
 pub fn State.retitle(edit self, tx: Tx, id: Str, language: Language, title: Title) -> Bill {
   var bill = @bill_to_change(tx, id, :write(language))
   if bill.title.side(language) == title { return bill }
   bill.title.set(language, title)
+  @save_revision(id, bill)
+}
+
+// A provision exists for as long as either side has text.
+pub fn State.write_side(
+  edit self,
+  tx: Tx,
+  id: Str,
+  number: Number,
+  language: Language,
+  text: Prose,
+) -> Bill {
+  bill = @bill_to_change(tx, id, :write(language))
+  var clause = @clauses.get((id, number)) else Clause {}
+  if clause.text.side(language) == text { return bill }
+
+  clause.text.set(language, text)
+  if clause.text_bytes() == 0 {
+    @clauses.remove((id, number))
+  } else {
+    @clauses.put((id, number), clause)
+  }
+
+  check_size(
+    @clauses.count_under(id),
+    @clauses.all().under(id).map(row => row.value().text_bytes()).sum(),
+  )
   @save_revision(id, bill)
 }
 

@@ -14,7 +14,8 @@ fn set_up_team(name: Str) -> Customer {
     json.object().put("password", "{name}_spare password").put("new_password", "a new password")
   _ = office.hire(staff.clerk, "{name}_spare").post("/password", password.finish())
 
-  _ = staff.open_bill()
+  bill = staff.open_bill()
+  staff.write(bill, "1", "The vessel of {name}.", "Le navire de {name}.")
   Customer {
     people: [staff.reviser, staff.english, staff.french],
     staff: [staff.clerk],

@@ -54,5 +54,12 @@ pub fn Office.open_bill(self) -> Text {
   "/bills/{@open_for(team("{@name}_en", "{@name}_fr", "{@name}_rev")).text_at("id")}"
 }
 
+pub fn side(text: Str) -> Text { json.object().put("text", text).finish() }
+
+pub fn Office.write(self, bill: Str, number: Str, english: Str, french: Str) {
+  expect @english.put("{bill}/provisions/{number}/english", side(english)).status() == 200
+  expect @french.put("{bill}/provisions/{number}/french", side(french)).status() == 200
+}
+
 // A refusal's status and code, as in "409 published".
 pub fn refusal(reply: Reply) -> Text { "{reply.status()} {reply.text_at("error")}" }

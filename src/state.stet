@@ -5,14 +5,18 @@ import error
 import server/http { SignedIn }
 import server/saved_state { Tx }
 import server/store
-import ./bilingual { Language }
-import ./bills { Bill, Team, Title }
+import ./bilingual { Bilingual, Language }
+import ./bills { Bill, Clause, Draft, Number, Prose, Team, Title, check_size, reading_order }
 import ./paging { Paging }
 
 // The role of the clerk, who makes accounts and assigns bills.
 pub const clerk_role = 1
 
-pub type State { bills: store.Table<Text, Bill> = store.Table() }
+pub type State {
+  bills: store.Table<Text, Bill> = store.Table(),
+  clauses: store.Table<(Text, Number), Clause> = store.Table(),  // by bill
+}
+
 pub State is store.Tables
 
 pub const database = saved_state.Database<State>.new()
@@ -21,7 +25,7 @@ pub State is saved_state.Stored {
   keeps_members = true
 
   fn rules(before: State, after: State, edit tx: Tx) {
-    State { bills } = after
+    State { bills, clauses } = after
 
     clerk_assigns = bills.all_changes(before.bills, (_, was, now) => {
       was?.team == now?.team or tx.role >= clerk_role
@@ -33,5 +37,13 @@ pub State is saved_state.Stored {
       bills.all_new_values(before.bills, bill => bill.team, team => team.is_three_people())
     kept_three_people = tx.keeps_rule("a bill's team is three people", three_people)
     proved require kept_three_people
+
+    own_side = clauses.all_changes(before.clauses, ((id, _), was, now) => {
+      bill = bills.get(id) else return now is none  // The bill has been discarded.
+      bill.team.may_rewrite(tx.user_id, (was else Clause {}).text, (now else Clause {}).text)
+    })
+
+    kept_own_side = tx.keeps_rule("only a language's drafter writes that version", own_side)
+    proved require kept_own_side
   }
 }

@@ -1,0 +1,55 @@
+// These tests break each rule in `State.rules` on purpose. The routes never do, so nothing else
+// would notice if a rule were weakened or removed.
+
+const first: (Text, Number) = ("bill", "1")
+
+fn as_member(member: Str) -> Tx { saved_state.fake_tx(member, Moment.epoch()) }
+
+// A bill with one provision, whose team is "en", "fr" and "rev".
+fn drafted() -> State {
+  var state = State {}
+  team = Team { drafters: Bilingual { english: "en", french: "fr" }, reviser: "rev" }
+  state.open_bill("bill", Bill { title: Bilingual { english: "Act", french: "Loi" }, team })
+  _ = state.write_side(as_member("en"), "bill", "1", :english, "A vessel.")
+  _ = state.write_side(as_member("fr"), "bill", "1", :french, "Un navire.")
+  state
+}
+
+// The name of the rule that the edit breaks, or "" if it's allowed.
+fn broken_rule(before: State, member: Str, make_edit: fn(edit State)) -> Text {
+  var after = copy before, tx = as_member(member)
+  make_edit(edit after)
+  saved_state.run_rules(before, after, edit tx)
+  if tx.broken_rule is some(rule) { "{rule}" } else { "" }
+}
+
+test "a drafter can't become the reviser" {
+  expect broken_rule(drafted(), "en", state => {
+    _ = state.bills.update("bill", bill => { bill.team.reviser = "en" })
+  }) == "only the clerk opens, assigns or discards a bill"
+}
+
+test "only a language's drafter changes its text" {
+  for member in ["en", "fr", "rev", ""] {
+    broken = broken_rule(drafted(), member, state => {
+      _ = state.clauses.update(first, clause => { clause.text.french = "Un bateau." })
+    })
+
+    rule = "only a language's drafter writes that version"
+    expect broken == if member == "fr" { "" } else { rule }
+    expect broken_rule(drafted(), member, state => state.clauses.remove(first)) == rule
+  }
+}
+
+test "a bill that's full refuses more text, and can still be cut" {
+  var state = drafted()
+  longest = Prose("a".repeat(20_000))
+  for number in 2..=200 {
+    _ = state.write_side(as_member("en"), "bill", "{number}", :english, longest)
+  }
+
+  expect state.write_side(as_member("fr"), "bill", "2", :french, longest) fails e
+    and e.status == 409
+  _ = state.write_side(as_member("en"), "bill", "3", :english, "")
+  _ = state.write_side(as_member("fr"), "bill", "2", :french, longest)
+}
