@@ -6,6 +6,7 @@ pub Language is Json
 
 pub data Bilingual<T> { english: T, french: T }
 pub Bilingual<T: Json> is Json
+pub Bilingual is Ordered
 
 pub fn Bilingual.side(self, language: Language) -> read T {
   match language {

@@ -1,0 +1,80 @@
+// What it means for a provision to contain a term.
+//
+// Texts and terms are both folded to words and punctuation marks with a space on each side, as in
+// " cours d ' eau ". A text then contains a term, as whole words, just if it has it as a substring.
+// Folded texts are stored, so a change to `fold` needs a migration that counts everything again.
+import unicode
+import ./bilingual { Bilingual }
+
+pub type Term = Text where it.size >= 3 and it[0] == ' ' and it[it.size - 1] == ' '
+
+pub type Pairing = Bilingual<Term>
+
+// A term as someone typed it.
+pub type Phrase = Text
+  where it.size <= 200 and has_word(it), "must have a word, and at most 200 bytes"
+
+fn has_word(text: Str) -> Bool { fold(text).char_list().any(c => is_in_word(c)) }
+
+pub fn term_of(phrase: Phrase) -> Term { fold(phrase) }
+
+pub fn pairing_of(english: Phrase, french: Phrase) -> Pairing {
+  Bilingual { english: term_of(english), french: term_of(french) }
+}
+
+// A term as it's shown, which folds to the same term again.
+pub fn spelling(term: Term) -> Text {
+  var text = term.replace(" ' ", "'").replace(" - ", "-").replace("( ", "(")
+  for mark in [")", ",", "."] { text = text.replace(" {mark}", mark) }
+  text.trim()
+}
+
+// Both sides of a provision, folded.
+pub data Passage { folded: Bilingual<Text> }
+
+pub fn Passage.new(english: Str, french: Str) -> Passage {
+  Passage { folded: Bilingual { english: fold(english), french: fold(french) } }
+}
+
+pub fn Passage.contains(self, pairing: Pairing) -> Bool {
+  @folded.english.contains(pairing.english) and @folded.french.contains(pairing.french)
+}
+
+fn fold(text: Str) -> Text {
+  var folded = " "
+  for c in unicode.nfc(unicode.fold_full(text)).chars {
+    if unicode.is_default_ignorable(c) { continue }  // such as a soft hyphen
+    plain = plain_form(c)
+    if is_in_word(plain) {
+      match plain {
+        'œ' => folded.add("oe")
+        'æ' => folded.add("ae")
+        else => folded.push_char(plain)
+      }
+    } else {
+      end_word(edit folded)
+      if not plain.is_space() { folded.push_char(plain) }
+      end_word(edit folded)
+    }
+  }
+
+  end_word(edit folded)
+  folded
+}
+
+fn end_word(edit folded: Text) {
+  if not folded.ends_with(" ") { folded.push(' ') }
+}
+
+fn is_in_word(c: Char) -> Bool {
+  unicode.is_letter(c) or unicode.is_digit(c) or unicode.category(c) is :nonspacing_mark
+}
+
+// Word processors swap apostrophes and hyphens for others that look the same.
+fn plain_form(c: Char) -> Char {
+  match c {
+    '\u{2018}' | '\u{2019}' | '\u{2bc}' => '\''
+    '\u{2010}'..='\u{2013}' => '-'
+    else => c
+  }
+}

@@ -1,0 +1,35 @@
+fn has(text: Str, phrase: Phrase) -> Bool {
+  Passage(text, text).contains(pairing_of(phrase, phrase))
+}
+
+test "a term is found as whole words, in order" {
+  expect has("a motor vehicle.", "motor vehicle") and has("“vessel” means", "vessel")
+  expect has("de l'employeur", "employeur") and has("the owner's", "owner")
+  expect not has("ownership", "owner") and not has("ownership", "ship")
+  expect not has("the motor. Vehicle", "motor vehicle")
+    and not has("vehicle motor", "motor vehicle")
+  expect not has("vessels", "vessel") and not has("", "vessel")
+}
+
+test "the way that a term was typed doesn't hide it" {
+  expect has("BÂTIMENT", "ba\u{302}timent")
+  expect has("cours\u{a0}\n d’eau", "cours d'eau")
+  expect has("main\u{2011}d\u{2bc}Œuvre", "main-d'oeuvre")
+  expect has("ves\u{ad}sel", "vessel") and has("o\u{fb03}cer", "officer")
+}
+
+expect not has("la pêche", "péché")
+
+test "each term has to be on its own language's side" {
+  pairing = pairing_of("vessel", "navire")
+  expect Passage("vessel", "navire").contains(pairing)
+  expect not Passage("navire", "vessel").contains(pairing)
+  expect not Passage("vessel (navire)", "bateau").contains(pairing)
+}
+
+expect spelling(term_of(" Main-d’œuvre  (Canada), inc.")) == "main-d'oeuvre (canada), inc."
+
+test "a term that's shown can be sent back" (phrase: Phrase) {
+  term = term_of(phrase)
+  expect fold(spelling(term)) == term
+}
