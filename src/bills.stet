@@ -40,7 +40,7 @@ pub fn Team.may_rewrite(self, member: Str, was: Bilingual<Prose>, now: Bilingual
 }
 
 // `revision` goes up with each change to what would be published.
-pub data Bill { title: Bilingual<Title>, team: Team, revision: Int = 1 }
+pub data Bill { title: Bilingual<Title>, team: Team, revision: Int = 1, text_bytes: Int = 0 }
 
 // A provision's number, such as 12, or 12.1 for one that was inserted after 12.
 pub type Number = Text where is_number(it), "must be a number such as 12 or 12.1"
@@ -67,7 +67,7 @@ pub data Provision is Json { number: Number, english: Prose, french: Prose }
 // A provision while it's being drafted. A side that hasn't been written is empty.
 pub data Clause { text: Bilingual<Prose> = Bilingual { english: "", french: "" } }
 
-pub fn Clause.text_bytes(self) -> Int { @text.english.size + @text.french.size }
+pub fn Clause.is_empty(self) -> Bool { @text.english.is_empty() and @text.french.is_empty() }
 
 // A bill with all its rows. The clauses are in reading order.
 pub data Draft { bill: Bill, clauses: List<(Number, Clause)> }

@@ -31,21 +31,15 @@ pub fn State.write_side(
   language: Language,
   text: Prose,
 ) -> Bill {
-  bill = @bill_to_change(tx, id, :write(language))
+  var bill = @bill_to_change(tx, id, :write(language))
   var clause = @clauses.get((id, number)) else Clause {}
   if clause.text.side(language) == text { return bill }
 
+  bill.text_bytes += text.size - clause.text.side(language).size
   clause.text.set(language, text)
-  if clause.text_bytes() == 0 {
-    @clauses.remove((id, number))
-  } else {
-    @clauses.put((id, number), clause)
-  }
+  if clause.is_empty() { @clauses.remove((id, number)) } else { @clauses.put((id, number), clause) }
 
-  check_size(
-    @clauses.count_under(id),
-    @clauses.all().under(id).map(row => row.value().text_bytes()).sum(),
-  )
+  check_size(@clauses.count_under(id), bill.text_bytes)
   @save_revision(id, bill)
 }
 
