@@ -10,6 +10,9 @@ pub type Term = Text where it.size >= 3 and it[0] == ' ' and it[it.size - 1] == 
 
 pub type Pairing = Bilingual<Term>
 
+// A pairing in a bill's or a law's list of terms.
+pub data Listed { pairing: Pairing, is_defined: Bool }
+
 // A term as someone typed it.
 pub type Phrase = Text
   where it.size <= 200 and has_word(it), "must have a word, and at most 200 bytes"

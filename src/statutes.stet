@@ -1,0 +1,157 @@
+// The published laws and their concordance. Anyone may read these tables, and only `add_law`
+// changes them. This module can't see a draft.
+import server/store
+import ./bilingual { Bilingual }
+import ./bills { Provision, Title }
+import ./glossary { Glossary }
+import ./terms { Listed, Pairing, Passage }
+
+// A law has a citation if it was published elsewhere and imported.
+pub data Law { title: Bilingual<Title>, citation: Title?, added_at: Moment }
+
+pub data Published { provision: Provision, passage: Passage }
+
+// What the concordance knows of a pairing.
+pub data Entry { count: Int, is_defined: Bool = false }
+
+pub data EntryIndexes { english: store.Index<Text>, french: store.Index<Text> }
+
+pub EntryIndexes is store.Indexes<Pairing, Entry> {
+  fn add_keys(edit self, pairing: Pairing, _entry: Entry) {
+    @english.add(pairing.english)
+    @french.add(pairing.french)
+  }
+}
+
+pub type Entries = store.Table<Pairing, Entry, store.InMemory, EntryIndexes>
+
+pub type StatuteBook {
+  pub readonly laws: store.Table<Text, Law> = store.Table(),
+  // by law and position
+  pub readonly provisions: store.Table<(Text, Int), Published> = store.Table(),
+  pub readonly entries: Entries = store.Table(),
+}
+
+pub StatuteBook is store.Tables
+
+pub fn StatuteBook.new() -> StatuteBook {
+  claim result.has_true_counts()
+
+  StatuteBook {}
+}
+
+pub spec fn StatuteBook.has_true_counts(self) -> Bool {
+  every pairing: Pairing {
+    if @entries.row(pairing) is some(entry) { entry.count == @true_count(pairing) }
+  }
+}
+
+spec fn StatuteBook.true_count(self, pairing: Pairing) -> Int {
+  @provisions.sum(row => Int(row.passage.contains(pairing)))
+}
+
+// A listed pairing is left out unless one of the law's provisions contains it.
+pub fn StatuteBook.add_law(
+  edit self,
+  id: Str,
+  take law: Law,
+  provisions: [Provision],
+  listed: [Listed],
+) {
+  claim if (old self).has_true_counts() { @has_true_counts() }
+
+  rows = provisions.map(provision => Published {
+    provision,
+    passage: Passage(provision.english, provision.french),
+  })
+
+  in_use = pairings_used(listed.map(item => item.pairing), rows)
+  @learn(in_use.keys().filter(pairing => not @entries.has(pairing)))
+  for item in listed {
+    if item.is_defined and in_use.has(item.pairing) { @define(item.pairing) }
+  }
+
+  @add_provisions(id, rows)
+  @laws.insert(id, law)
+}
+
+fn pairings_used(pairings: [Pairing], rows: [Published]) -> Set<Pairing> {
+  wanted = Glossary(pairings)
+  var used = Set<Pairing>()
+  for row in rows { used.add_all(wanted.pairings_in(row.passage)) }
+  used
+}
+
+// A new pairing starts with its count in the earlier laws, though none of them listed it.
+fn StatuteBook.learn(edit self, pairings: [Pairing]) {
+  claim if (old self).has_true_counts() { @has_true_counts() }
+
+  if pairings.is_empty() { return }
+  counts = @count_all(Glossary(pairings))
+  for pairing in pairings {
+    @entries.insert(pairing, Entry { count: counts.get(pairing) else 0 })
+  }
+}
+
+fn StatuteBook.count_all(self, wanted: Glossary) -> Map<Pairing, Int> {
+  claim every pairing: Pairing {
+    if wanted.has(pairing) { (result.get(pairing) else 0) == @true_count(pairing) }
+  }
+
+  var counts = Map<Pairing, Int>()
+  spec var left = @provisions.contents()
+  for row in @provisions.all() {
+    invariant every key: (Text, Int) { identical(left.get(key), _rest.rows_left().get(key)) }
+    invariant every pairing: Pairing {
+      if wanted.has(pairing) {
+        (counts.get(pairing) else 0)
+            + left.entry_list().sum(item => Int(item.value.passage.contains(pairing)))
+          == @true_count(pairing)
+      }
+    }
+
+    tally(edit counts, wanted.pairings_in(row.value().passage))
+    spec left = left.without(row.key())
+  }
+
+  prove left.is_empty()
+  counts
+}
+
+fn tally(edit counts: Map<Pairing, Int>, pairings: Set<Pairing>) {
+  claim every pairing: Pairing {
+    (counts.get(pairing) else 0) == ((old counts).get(pairing) else 0) + Int(pairings.has(pairing))
+  }
+
+  for pairing in pairings { counts.get_or_insert(pairing, 0) += 1 }
+}
+
+fn StatuteBook.define(edit self, pairing: Pairing) {
+  claim if (old self).has_true_counts() { @has_true_counts() }
+
+  _ = @entries.update(pairing, entry => { entry.is_defined = true })
+}
+
+fn StatuteBook.add_provisions(edit self, law: Str, rows: [Published]) {
+  claim if (old self).has_true_counts() { @has_true_counts() }
+
+  known = Glossary(@entries.all().keys())
+  for position, row in rows {
+    invariant every pairing: Pairing { known.has(pairing) == @entries.has(pairing) }
+    invariant if (old self).has_true_counts() { @has_true_counts() }
+
+    @provisions.insert((law, position), row)
+    add_one_each(edit @entries, known.pairings_in(row.passage))
+  }
+}
+
+fn add_one_each(edit entries: Entries, pairings: Set<Pairing>) {
+  claim every pairing: Pairing {
+    entries.row(pairing)?.count
+      == (old entries).row(pairing).map(entry => entry.count + Int(pairings.has(pairing)))
+  }
+
+  for pairing in pairings {
+    _ = entries.update(pairing, entry => { entry.count += 1 })
+  }
+}

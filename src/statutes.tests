@@ -1,0 +1,48 @@
+import ./terms { pairing_of }
+
+fn enact(edit book: StatuteBook, texts: [(Text, Text)], listed: [Listed]) {
+  law = Law {
+    title: Bilingual { english: "Act", french: "Loi" },
+    citation: none,
+    added_at: Moment.epoch(),
+  }
+
+  provisions = texts.map(((english, french)) => Provision { number: "1", english, french })
+  book.add_law("{book.laws.size()}", law, provisions, listed)
+}
+
+fn vessel(is_defined: Bool = false) -> Listed {
+  Listed { pairing: pairing_of("vessel", "navire"), is_defined }
+}
+
+test "a provision counts once, however often it has the terms" {
+  var book = StatuteBook()
+  enact(
+    edit book,
+    [("vessel to vessel", "navire à navire"), ("vessel", "bateau"), ("ship", "navire")],
+    [vessel(), vessel()],
+  )
+  expect book.entries.get(vessel().pairing)?.count == 1
+}
+
+test "a pairing is counted in earlier and later laws that don't list it" {
+  var book = StatuteBook()
+  enact(edit book, [("vessel", "navire")], [])
+  enact(edit book, [("vessel", "navire")], [vessel()])
+  enact(edit book, [("vessel", "navire")], [])
+  expect book.entries.get(vessel().pairing)?.count == 3
+}
+
+test "a pairing that a law lists and never uses isn't published" {
+  var book = StatuteBook()
+  enact(edit book, [("vessel", "bateau")], [vessel(is_defined: true)])
+  expect book.entries.size() == 0
+}
+
+test "a definition stays, whichever law made it" {
+  var book = StatuteBook()
+  is_first = each(true, false)
+  enact(edit book, [("vessel", "navire")], [vessel(is_first)])
+  enact(edit book, [("vessel", "navire")], [vessel(not is_first)])
+  expect book.entries.get(vessel().pairing) == Entry { count: 2, is_defined: true }
+}
