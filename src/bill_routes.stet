@@ -10,6 +10,7 @@ import ./paging { Paging }
 import ./state { database }
 
 pub fn add_routes(edit router: http.Router<Text>) {
+  // allow(mass-assignment): the clerk gives the title in both languages
   router.write("POST /bills", open)
   router.read("GET /bills", list)
   router.read("GET /bills/:id", show)

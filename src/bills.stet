@@ -3,10 +3,12 @@ import error
 import json { Json }
 import unicode
 import ./bilingual { Bilingual }
+import ./terms { has_word }
 
 // A bill is reviewed and published in one change to the store, which other writers wait for.
 const max_provisions = 5_000
 const max_text_bytes = 4_000_000
+const max_pairings = 2_000
 
 pub fn check_size(provisions: Int, text_bytes: Int) {
   if provisions > max_provisions or text_bytes > max_text_bytes {
@@ -14,6 +16,12 @@ pub fn check_size(provisions: Int, text_bytes: Int) {
       "the limit is {max_provisions} provisions and {max_text_bytes} bytes of text",
       code: "too_large",
     )
+  }
+}
+
+pub fn check_term_count(pairings: Int) {
+  if pairings > max_pairings {
+    fail error.conflict("the limit is {max_pairings} pairings", code: "too_large")
   }
 }
 
@@ -63,6 +71,11 @@ pub fn reading_order(number: Number) -> (Int, Text) { (number.find_or_end('.'), 
 pub type Prose = Text where it.size <= 20_000, "must have at most 20,000 bytes"
 
 pub data Provision is Json { number: Number, english: Prose, french: Prose }
+
+// Whether there's something to publish, and all of it is in both languages.
+pub fn is_whole(provisions: [Provision]) -> Bool {
+  not provisions.is_empty() and provisions.all(it => has_word(it.english) and has_word(it.french))
+}
 
 // A provision while it's being drafted. A side that hasn't been written is empty.
 pub data Clause { text: Bilingual<Prose> = Bilingual { english: "", french: "" } }

@@ -29,7 +29,7 @@ pub fn State.write_side(
   id: Str,
   number: Number,
   language: Language,
-  text: Prose,
+  take text: Prose,
 ) -> Bill {
   var bill = @bill_to_change(tx, id, :write(language))
   var clause = @clauses.get((id, number)) else Clause {}

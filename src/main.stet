@@ -13,12 +13,14 @@ import server/saved_state
 import ./accounts
 import ./bill_routes
 import ./draft_routes
+import ./law_routes
 import ./state { clerk_role, database }
 
 fn add_routes(edit router: http.Router<Text>) {
   accounts.add_routes(edit router)
   bill_routes.add_routes(edit router)
   draft_routes.add_routes(edit router)
+  law_routes.add_routes(edit router)
   router.health("/healthz", () => true)
 }
 

@@ -16,6 +16,7 @@ fn set_up_team(name: Str) -> Customer {
 
   bill = staff.open_bill()
   staff.write(bill, "1", "The vessel of {name}.", "Le navire de {name}.")
+  _ = staff.clerk.post("/laws", office.shipping_act.replace("c. 1", "c. {name}"))
   Customer {
     people: [staff.reviser, staff.english, staff.french],
     staff: [staff.clerk],
@@ -29,5 +30,6 @@ test "no sequence of requests breaks a rule" (seed: request_search.Seed) {
 
 test "each route keeps one team's bill from another team" {
   set_time_limit(5m)
-  access_test.run(with_server, set_up_team)
+  public: [access_test.Exception] = [:shared("GET /laws/*"), :shared_reply("GET /concordance/*")]
+  access_test.run(with_server, set_up_team, public)
 }

@@ -63,3 +63,6 @@ pub fn Office.write(self, bill: Str, number: Str, english: Str, french: Str) {
 
 // A refusal's status and code, as in "409 published".
 pub fn refusal(reply: Reply) -> Text { "{reply.status()} {reply.text_at("error")}" }
+
+// An earlier law, in which "vessel" is a defined term and "waterway" isn't.
+pub const shipping_act: Str = embed "../examples/shipping-act.json"

@@ -1,18 +1,26 @@
 // The stored data, and the rules that every change to it follows.
-part access, drafting
+part access, drafting, publishing
 
 import error
 import server/http { SignedIn }
 import server/saved_state { Tx }
 import server/store
 import ./bilingual { Bilingual, Language }
-import ./bills { Bill, Clause, Draft, Number, Prose, Team, Title, check_size, reading_order }
+import ./bills {
+  Bill, Clause, Draft, Number, Prose, Provision, Team, Title, check_size, reading_order,
+}
 import ./paging { Paging }
+import ./statutes { Law, StatuteBook }
+import ./terms { Listed }
 
 // The role of the clerk, who makes accounts and assigns bills.
 pub const clerk_role = 1
 
+// For routes whose change reads a whole bill. Adding a law also reads every earlier one.
+pub const whole_bill = http.Options { cpu: 20s, time_limit: 60s }
+
 pub type State {
+  pub readonly book: StatuteBook = StatuteBook(),
   bills: store.Table<Text, Bill> = store.Table(),
   clauses: store.Table<(Text, Number), Clause> = store.Table(),  // by bill
 }
@@ -25,7 +33,7 @@ pub State is saved_state.Stored {
   keeps_members = true
 
   fn rules(before: State, after: State, edit tx: Tx) {
-    State { bills, clauses } = after
+    State { book, bills, clauses } = after
 
     clerk_assigns = bills.all_changes(before.bills, (_, was, now) => {
       was?.team == now?.team or tx.role >= clerk_role
@@ -45,5 +53,20 @@ pub State is saved_state.Stored {
 
     kept_own_side = tx.keeps_rule("only a language's drafter writes that version", own_side)
     proved require kept_own_side
+
+    laws_stay = book.laws.all_old_rows(before.book.laws, _ => false)
+      and book.provisions.all_changes(before.book.provisions, ((id, _), was, _) => {
+        was is none and not before.book.laws.has(id)
+      })
+
+    kept_laws_stay = tx.keeps_rule("a published law never changes", laws_stay)
+    proved require kept_laws_stay
+
+    // Counting everything again would be too slow to do at each change, so this is only proved.
+    if not tx.skips_proof {
+      proved require if before.book.has_true_counts() { book.has_true_counts() }
+    }
   }
 }
+
+pub proof fn counts_start_true() { claim State {}.book.has_true_counts() }

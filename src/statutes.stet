@@ -1,5 +1,6 @@
 // The published laws and their concordance. Anyone may read these tables, and only `add_law`
 // changes them. This module can't see a draft.
+import unicode
 import server/store
 import ./bilingual { Bilingual }
 import ./bills { Provision, Title }
@@ -8,6 +9,14 @@ import ./terms { Listed, Pairing, Passage }
 
 // A law has a citation if it was published elsewhere and imported.
 pub data Law { title: Bilingual<Title>, citation: Title?, added_at: Moment }
+
+pub data LawIndexes { citation: store.Index<Text> }
+
+pub LawIndexes is store.Indexes<Text, Law> {
+  fn add_keys(edit self, _id: Text, law: Law) {
+    if law.citation is some(citation) { @citation.add_unique(unicode.name_key(citation)) }
+  }
+}
 
 pub data Published { provision: Provision, passage: Passage }
 
@@ -26,7 +35,7 @@ pub EntryIndexes is store.Indexes<Pairing, Entry> {
 pub type Entries = store.Table<Pairing, Entry, store.InMemory, EntryIndexes>
 
 pub type StatuteBook {
-  pub readonly laws: store.Table<Text, Law> = store.Table(),
+  pub readonly laws: store.Table<Text, Law, store.InMemory, LawIndexes> = store.Table(),
   // by law and position
   pub readonly provisions: store.Table<(Text, Int), Published> = store.Table(),
   pub readonly entries: Entries = store.Table(),

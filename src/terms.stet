@@ -3,6 +3,7 @@
 // Texts and terms are both folded to words and punctuation marks with a space on each side, as in
 // " cours d ' eau ". A text then contains a term, as whole words, just if it has it as a substring.
 // Folded texts are stored, so a change to `fold` needs a migration that counts everything again.
+import json { Json }
 import unicode
 import ./bilingual { Bilingual }
 
@@ -17,12 +18,22 @@ pub data Listed { pairing: Pairing, is_defined: Bool }
 pub type Phrase = Text
   where it.size <= 200 and has_word(it), "must have a word, and at most 200 bytes"
 
-fn has_word(text: Str) -> Bool { fold(text).char_list().any(c => is_in_word(c)) }
+pub fn has_word(text: Str) -> Bool {
+  text.chars.any(c => is_in_word(plain_form(c)) and not unicode.is_default_ignorable(c))
+}
 
 pub fn term_of(phrase: Phrase) -> Term { fold(phrase) }
 
 pub fn pairing_of(english: Phrase, french: Phrase) -> Pairing {
   Bilingual { english: term_of(english), french: term_of(french) }
+}
+
+// A listed pairing as clients send and see it. `defined` has no default, since leaving it out by
+// mistake would let a conflict be published.
+pub data TypedPairing is Json { english: Phrase, french: Phrase, defined: Bool }
+
+pub fn TypedPairing.listed(self) -> Listed {
+  Listed { pairing: pairing_of(@english, @french), is_defined: @defined }
 }
 
 // A term as it's shown, which folds to the same term again.

@@ -1,0 +1,59 @@
+import server/scenarios { anonymous }
+import ./office { refusal, shipping_act, signed_in, with_server }
+
+with scenarios
+
+fn pairings(query: Str) -> Text {
+  found = json.decode<Concordance>(anonymous().get("/concordance?{query}").body).pairings
+  found.map(it => "{it.english}/{it.french} {it.count}").join(", ")
+}
+
+test "anyone can read an imported law, and search its pairings from either language" {
+  with_server(() => {
+    id = signed_in("clerk").post("/laws", shipping_act).text_at("id")
+    expect anonymous().get("/laws").text_at("laws.0.citation") == "1990, c. 1"
+    expect anonymous().get("/laws/{id}").text_at("provisions.2.french")
+      == "Le cours d’eau est public."
+    expect anonymous().get("/laws/none").status() == 404
+
+    expect pairings("") == "vessel/bâtiment 2, waterway/cours d'eau 2"
+    expect pairings("english=Vessel") == "vessel/bâtiment 2"
+    expect pairings("french=cours+d%27eau") == "waterway/cours d'eau 2"
+    expect pairings("english=waterway&french=cours+d%27eau") == "waterway/cours d'eau 2"
+    expect pairings("english=vessel&french=cours+d%27eau") == ""
+  })
+}
+
+test "a pairing links to the provisions that were counted, a page at a time" {
+  with_server(() => {
+    _ = signed_in("clerk").post("/laws", shipping_act)
+    link = anonymous().get("/concordance").text_at("pairings.1.contexts")
+    first = anonymous().get("{link}&limit=1")
+    expect first.text_at("contexts.0.provision.number") == "2"
+    expect first.text_at("contexts.0.law.title.english") == "Shipping Act"
+
+    rest = json.decode<Contexts>(anonymous().get("{link}&from={first.text_at("next")}").body)
+    expect rest.contexts.map(it => it.provision.number) == ["3"] and rest.next is none
+  })
+}
+
+test "importing a law again doesn't count it twice" {
+  with_server(() => {
+    clerk = signed_in("clerk")
+    expect clerk.post("/laws", shipping_act).status() == 201
+    expect refusal(clerk.post("/laws", shipping_act.replace("c. 1", "C. 1")))
+      == "409 already_imported"
+    expect pairings("english=vessel") == "vessel/bâtiment 2"
+  })
+}
+
+test "only the clerk imports a law, and only a whole one" {
+  with_server(() => {
+    clerk = signed_in("clerk")
+    expect office.hire(clerk, "ann").post("/laws", shipping_act).status() == 403
+    expect refusal(clerk.post("/laws", shipping_act.replace("The waterway is public.", " ")))
+      == "400 incomplete"
+    expect refusal(clerk.post("/laws", shipping_act.replace(`"3"`, `"2"`))) == "400 repeated_number"
+    expect anonymous().get("/laws").int_at("laws.size") == 0
+  })
+}
