@@ -2,7 +2,7 @@
 // that gives out or changes their rows begins with `bill` or `bill_to_change`.
 part of state
 
-pub type Action = assign | write(Language)
+pub type Action = assign | write(Language) | list_terms | revise
 
 fn may_see(team: Team, member: Str, role: Int) -> Bool {
   role >= clerk_role or member == team.reviser or team.has_drafter(member)
@@ -12,6 +12,8 @@ fn may(team: Team, member: Str, role: Int, action: Action) -> Bool {
   match action {
     :assign => role >= clerk_role
     :write(language) => member == team.drafters.side(language)
+    :list_terms => member == team.reviser or team.has_drafter(member)
+    :revise => member == team.reviser
   }
 }
 
@@ -32,7 +34,10 @@ pub fn State.draft(self, caller: SignedIn<Text>, id: Str) -> Draft {
 fn State.gather(self, id: Str, take bill: Bill) -> Draft {
   var clauses = @clauses.all().under(id).map(row => (row.key().1, row.value()))
   clauses.sort_by(((number, _)) => reading_order(number))
-  Draft { bill, clauses }
+  listed = @term_lists.all()
+    .under(id)
+    .map(row => Listed { pairing: row.key().1, is_defined: row.value().is_defined })
+  Draft { bill, clauses, listed }
 }
 
 // The bills that the caller may see, newest first.

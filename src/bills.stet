@@ -3,7 +3,7 @@ import error
 import json { Json }
 import unicode
 import ./bilingual { Bilingual }
-import ./terms { has_word }
+import ./terms { Listed, has_word }
 
 // A bill is reviewed and published in one change to the store, which other writers wait for.
 const max_provisions = 5_000
@@ -82,8 +82,11 @@ pub data Clause { text: Bilingual<Prose> = Bilingual { english: "", french: "" }
 
 pub fn Clause.is_empty(self) -> Bool { @text.english.is_empty() and @text.french.is_empty() }
 
+// What a bill's list of terms says about a pairing.
+pub data Listing { is_defined: Bool }
+
 // A bill with all its rows. The clauses are in reading order.
-pub data Draft { bill: Bill, clauses: List<(Number, Clause)> }
+pub data Draft { bill: Bill, clauses: List<(Number, Clause)>, listed: List<Listed> }
 
 pub fn Draft.provisions(self) -> List<Provision> {
   @clauses.map(((number, clause)) => Provision {

@@ -3,21 +3,37 @@ import json { Json }
 import server/http { Request, Response, SignedIn }
 import server/verbs { Verbs }
 import ./bilingual { Language }
-import ./bills { Number, Prose, Provision }
+import ./bills { Listing, Number, Prose, Provision }
 import ./state { database }
+import ./terms { Listed, Phrase, TypedPairing, pairing_of, spelling }
 
 pub fn add_routes(edit router: http.Router<Text>) {
   router.read("GET /bills/:id/draft", show_draft)
   router.write("PUT /bills/:id/provisions/:number/:language", write_side)
   router.write("DELETE /bills/:id/provisions/:number/:language", erase_side)
+  router.write("PUT /bills/:id/terms", list_pairing)
+  router.write("DELETE /bills/:id/terms", unlist_pairing)
 }
 
-data DraftView is Json { revision: Int, provisions: List<Provision> }
+data ListedView is Json { english: Text, french: Text, defined: Bool }
+data DraftView is Json { revision: Int, provisions: List<Provision>, terms: List<ListedView> }
+
+fn listed_view(listed: Listed) -> ListedView {
+  ListedView {
+    english: spelling(listed.pairing.english),
+    french: spelling(listed.pairing.french),
+    defined: listed.is_defined,
+  }
+}
 
 fn show_draft(caller: SignedIn<Text>, request: Request, id: Str) -> DraftView {
   database.read(request, state => {
     draft = state.draft(caller, id)
-    DraftView { revision: draft.bill.revision, provisions: draft.provisions() }
+    DraftView {
+      revision: draft.bill.revision,
+      provisions: draft.provisions(),
+      terms: draft.listed.map(listed_view),
+    }
   })
 }
 
@@ -48,4 +64,30 @@ fn erase_side(
   language: Language,
 ) -> Response {
   write_side(caller, request, id, number, language, NewSide { text: "" })
+}
+
+fn list_pairing(
+  caller: SignedIn<Text>,
+  request: Request,
+  id: Str,
+  typed: TypedPairing,
+) -> Response {
+  Listed { pairing, is_defined } = typed.listed()
+  database.write(request, caller, (state, tx) => {
+    revised(state.set_listing(tx, id, pairing, Listing { is_defined }).revision)
+  })
+}
+
+data WhichPairing is http.Query { english: Phrase, french: Phrase }
+
+fn unlist_pairing(
+  caller: SignedIn<Text>,
+  request: Request,
+  id: Str,
+  which: WhichPairing,
+) -> Response {
+  pairing = pairing_of(which.english, which.french)
+  database.write(request, caller, (state, tx) => {
+    revised(state.set_listing(tx, id, pairing, none).revision)
+  })
 }

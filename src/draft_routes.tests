@@ -62,3 +62,33 @@ test "an inserted provision's number is read as a decimal" {
     }
   })
 }
+
+test "either drafter lists a pairing, and a different spelling is the same one" {
+  with_server(() => {
+    staff = Office()
+    bill = staff.open_bill()
+    staff.pair(bill, "Waterway", "cours d’eau")
+    _ = staff.english.put("{bill}/terms", office.pairing("waterway", "COURS  D'EAU", false))
+    expect staff.reviser.get("{bill}/draft").json_at("terms")
+      == `[{"english":"waterway","french":"cours d'eau","defined":false}]`
+
+    _ = staff.english.delete("{bill}/terms?english=waterway&french=cours+d%27eau")
+    expect staff.reviser.get("{bill}/draft").int_at("terms.size") == 0
+  })
+}
+
+test "only the reviser withdraws a definition" {
+  with_server(() => {
+    staff = Office()
+    bill = staff.open_bill()
+    staff.pair(bill, "ship", "navire", defined: true)
+    listing = "{bill}/terms?english=ship&french=navire"
+    for drafter in [staff.english, staff.french] {
+      expect drafter.put("{bill}/terms", office.pairing("ship", "navire", false)).status() == 403
+      expect drafter.delete(listing).status() == 403
+    }
+
+    expect staff.reviser.delete(listing).status() == 200
+    expect staff.reviser.get("{bill}/draft").int_at("terms.size") == 0
+  })
+}

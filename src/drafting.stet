@@ -13,6 +13,7 @@ pub fn State.discard(edit self, tx: Tx, id: Str) {
   _ = @bill_to_change(tx, id, :assign)
   @bills.remove(id)
   _ = @clauses.remove_range(:under(id))
+  _ = @term_lists.remove_range(:under(id))
 }
 
 pub fn State.retitle(edit self, tx: Tx, id: Str, language: Language, title: Title) -> Bill {
@@ -41,6 +42,27 @@ pub fn State.write_side(
 
   check_size(@clauses.count_under(id), bill.text_bytes)
   @save_revision(id, bill)
+}
+
+// Puts a pairing on the bill's list of terms, or takes it off if `listing` is none.
+pub fn State.set_listing(edit self, tx: Tx, id: Str, pairing: Pairing, listing: Listing?) -> Bill {
+  was = @term_lists.get((id, pairing))
+  action: Action = if withdraws_definition(was, listing) { :revise } else { :list_terms }
+  bill = @bill_to_change(tx, id, action)
+  if was == listing { return bill }
+
+  match listing {
+    some(row) => @term_lists.put((id, pairing), row)
+    none => @term_lists.remove((id, pairing))
+  }
+
+  check_term_count(@term_lists.count_under(id))
+  @save_revision(id, bill)
+}
+
+// If a drafter could do this, they could clear a conflict that the reviser never saw.
+fn withdraws_definition(was: Listing?, now: Listing?) -> Bool {
+  was?.is_defined == true and now?.is_defined != true
 }
 
 fn State.save_revision(edit self, id: Str, take bill: Bill) -> Bill {

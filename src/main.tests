@@ -16,6 +16,8 @@ fn set_up_team(name: Str) -> Customer {
 
   bill = staff.open_bill()
   staff.write(bill, "1", "The vessel of {name}.", "Le navire de {name}.")
+  staff.pair(bill, "vessel", "navire")
+  staff.pair(bill, name, name, defined: true)
   _ = staff.clerk.post("/laws", office.shipping_act.replace("c. 1", "c. {name}"))
   Customer {
     people: [staff.reviser, staff.english, staff.french],

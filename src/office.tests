@@ -61,6 +61,14 @@ pub fn Office.write(self, bill: Str, number: Str, english: Str, french: Str) {
   expect @french.put("{bill}/provisions/{number}/french", side(french)).status() == 200
 }
 
+pub fn pairing(english: Str, french: Str, defined: Bool) -> Text {
+  json.object().put("english", english).put("french", french).put("defined", defined).finish()
+}
+
+pub fn Office.pair(self, bill: Str, english: Str, french: Str, defined: Bool = false) {
+  expect @french.put("{bill}/terms", pairing(english, french, defined)).status() == 200
+}
+
 // A refusal's status and code, as in "409 published".
 pub fn refusal(reply: Reply) -> Text { "{reply.status()} {reply.text_at("error")}" }
 

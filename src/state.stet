@@ -7,11 +7,12 @@ import server/saved_state { Tx }
 import server/store
 import ./bilingual { Bilingual, Language }
 import ./bills {
-  Bill, Clause, Draft, Number, Prose, Provision, Team, Title, check_size, reading_order,
+  Bill, Clause, Draft, Listing, Number, Prose, Provision, Team, Title, check_size, check_term_count,
+  reading_order,
 }
 import ./paging { Paging }
 import ./statutes { Law, StatuteBook }
-import ./terms { Listed }
+import ./terms { Listed, Pairing }
 
 // The role of the clerk, who makes accounts and assigns bills.
 pub const clerk_role = 1
@@ -22,7 +23,8 @@ pub const whole_bill = http.Options { cpu: 20s, time_limit: 60s }
 pub type State {
   pub readonly book: StatuteBook = StatuteBook(),
   bills: store.Table<Text, Bill> = store.Table(),
-  clauses: store.Table<(Text, Number), Clause> = store.Table(),  // by bill
+  clauses: store.Table<(Text, Number), Clause> = store.Table(),       // by bill
+  term_lists: store.Table<(Text, Pairing), Listing> = store.Table(),  // by bill
 }
 
 pub State is store.Tables
@@ -33,7 +35,7 @@ pub State is saved_state.Stored {
   keeps_members = true
 
   fn rules(before: State, after: State, edit tx: Tx) {
-    State { book, bills, clauses } = after
+    State { book, bills, clauses, term_lists } = after
 
     clerk_assigns = bills.all_changes(before.bills, (_, was, now) => {
       was?.team == now?.team or tx.role >= clerk_role
@@ -53,6 +55,15 @@ pub State is saved_state.Stored {
 
     kept_own_side = tx.keeps_rule("only a language's drafter writes that version", own_side)
     proved require kept_own_side
+
+    definitions_stay = term_lists.all_changes(before.term_lists, ((id, _), was, now) => {
+      bill = bills.get(id) else return now is none
+      not withdraws_definition(was, now) or tx.user_id == bill.team.reviser
+    })
+
+    kept_definitions_stay =
+      tx.keeps_rule("only the reviser withdraws a definition", definitions_stay)
+    proved require kept_definitions_stay
 
     laws_stay = book.laws.all_old_rows(before.book.laws, _ => false)
       and book.provisions.all_changes(before.book.provisions, ((id, _), was, _) => {

@@ -53,3 +53,12 @@ test "a bill that's full refuses more text, and can still be cut" {
   _ = state.write_side(as_member("en"), "bill", "3", :english, "")
   _ = state.write_side(as_member("fr"), "bill", "2", :french, longest)
 }
+
+test "a drafter can't withdraw a definition" {
+  var state = drafted()
+  pairing = terms.pairing_of("vessel", "navire")
+  _ = state.set_listing(as_member("en"), "bill", pairing, Listing { is_defined: true })
+  expect broken_rule(state, "rev", after => after.term_lists.remove(("bill", pairing))) == ""
+  expect broken_rule(state, "en", after => after.term_lists.remove(("bill", pairing)))
+    == "only the reviser withdraws a definition"
+}
