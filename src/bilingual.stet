@@ -4,6 +4,13 @@ import json { Json }
 pub type Language = english | french
 pub Language is Json
 
+pub fn Language.other(self) -> Language {
+  match self {
+    :english => :french
+    :french => :english
+  }
+}
+
 pub data Bilingual<T> { english: T, french: T }
 pub Bilingual<T: Json> is Json
 pub Bilingual is Ordered

@@ -18,7 +18,10 @@ fn set_up_team(name: Str) -> Customer {
   staff.write(bill, "1", "The vessel of {name}.", "Le navire de {name}.")
   staff.pair(bill, "vessel", "navire")
   staff.pair(bill, name, name, defined: true)
+  staff.pair(bill, "of", "de")
+  _ = staff.english.delete("{bill}/terms?english=of&french=de")
   _ = staff.clerk.post("/laws", office.shipping_act.replace("c. 1", "c. {name}"))
+  _ = staff.reviser.get(staff.reviser.get("/concordance").text_at("pairings.0.contexts"))
   Customer {
     people: [staff.reviser, staff.english, staff.french],
     staff: [staff.clerk],

@@ -1,0 +1,96 @@
+import server/store
+import ./statutes { Entry }
+import ./terms { pairing_of, spelling }
+
+data Known { english: Text, french: Text, count: Int = 0, is_defined: Bool = false }
+
+fn law(english: Str, french: Str, count: Int, is_defined: Bool = false) -> Known {
+  Known { english, french, count, is_defined }
+}
+
+fn bill(english: Str, french: Str, is_defined: Bool = false) -> Known {
+  Known { english, french, is_defined }
+}
+
+fn conflicts(known: [Known], english: Str, french: Str) -> List<Conflict> {
+  var published: Entries = store.Table(), listed = List<Listed>()
+  for it in known {
+    pairing = pairing_of(it.english, it.french)
+    if it.count == 0 {
+      listed.push(Listed { pairing, is_defined: it.is_defined })
+    } else {
+      published.put(pairing, Entry { count: it.count, is_defined: it.is_defined })
+    }
+  }
+
+  Review(published, listed).conflicts(Passage(english, french))
+}
+
+fn names(list: [Term]) -> Text { list.map(spelling).join(",") }
+
+// Each conflict as "term: found / expected", with a ! if it's over a defined term. It also expects
+// the same conflicts with the languages swapped.
+fn flagged(known: [Known], english: Str, french: Str) -> Text {
+  found = conflicts(known, english, french)
+  swapped = conflicts(
+    known.map(it => Known { ..it, english: it.french, french: it.english }),
+    french,
+    english,
+  )
+  expect swapped.size == found.size
+  expect swapped.all(it => found.has(Conflict { ..it, language: it.language.other() }))
+
+  found
+    .map(it => {
+      mark = if it.is_over_defined_term { "!" } else { "" }
+      "{spelling(it.term)}: {names(it.found)} / {names(it.expected)}{mark}"
+    })
+    .join("; ")
+}
+
+test "a term that acquires a second counterpart is flagged where it does" {
+  known = [law("ship", "navire", 3), bill("ship", "bateau")]
+  expect flagged(known, "a ship", "un navire") == ""
+  expect flagged(known, "a ship", "un bateau") == "ship: bateau / navire"
+  expect flagged(known, "a ship", "navire ou bateau") == "ship: bateau,navire / navire"
+}
+
+test "two terms that share a counterpart are flagged" {
+  known = [law("ship", "navire", 3), bill("boat", "navire")]
+  expect flagged(known, "a boat", "un navire") == "navire: boat / ship"
+}
+
+test "a counterpart that nobody listed is flagged as a missing one" {
+  known = [law("ship", "navire", 1, is_defined: true)]
+  expect flagged(known, "a ship", "un bateau") == "ship:  / navire!"
+  expect flagged(known, "a boat", "un navire") == "navire:  / ship!"
+  expect flagged(known, "a boat", "un bateau") == ""
+}
+
+test "the counts decide what's customary, and a tie decides nothing" {
+  expect flagged([law("ship", "navire", 2), law("ship", "bateau", 1)], "ship", "navire") == ""
+  expect flagged([law("ship", "navire", 2), law("ship", "bateau", 3)], "ship", "navire")
+    == "ship: navire / bateau"
+  expect flagged([law("ship", "navire", 2), law("ship", "bateau", 2)], "ship", "navire")
+    == "ship: navire / bateau,navire"
+}
+
+test "a new term's definition decides between the bill's own pairings" {
+  expect flagged([bill("ship", "navire"), bill("ship", "bateau")], "ship", "navire")
+    == "ship: navire / bateau,navire"
+
+  known = [bill("ship", "navire", is_defined: true), bill("ship", "bateau")]
+  expect flagged(known, "ship", "navire") == ""
+  expect flagged(known, "ship", "bateau") == "ship: bateau / navire!"
+}
+
+test "a definition that goes against custom is flagged whichever is followed" {
+  known = [law("ship", "navire", 9), bill("ship", "bateau", is_defined: true)]
+  expect flagged(known, "ship", "bateau") == "ship: bateau / bateau,navire!"
+  expect flagged(known, "ship", "navire") == "ship: navire / bateau,navire!"
+}
+
+test "a conflict is over a defined term if one of its counterparts is defined" {
+  known = [law("ship", "navire", 1, is_defined: true), bill("boat", "navire")]
+  expect flagged(known, "boat", "canot") == "boat:  / navire!"
+}
