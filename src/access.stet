@@ -34,10 +34,12 @@ pub fn State.draft(self, caller: SignedIn<Text>, id: Str) -> Draft {
 fn State.gather(self, id: Str, take bill: Bill) -> Draft {
   var clauses = @clauses.all().under(id).map(row => (row.key().1, row.value()))
   clauses.sort_by(((number, _)) => reading_order(number))
-  listed = @term_lists.all()
-    .under(id)
-    .map(row => Listed { pairing: row.key().1, is_defined: row.value().is_defined })
-  Draft { bill, clauses, listed }
+  Draft { bill, clauses, listed: @listed_by(id) }
+}
+
+fn State.listed_by(self, id: Str) -> List<Listed> {
+  rows = @term_lists.all().under(id)
+  rows.map(row => Listed { pairing: row.key().1, is_defined: row.value().is_defined })
 }
 
 // The bills that the caller may see, newest first.

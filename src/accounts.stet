@@ -19,6 +19,10 @@ pub fn add_routes(edit router: http.Router<Text>) {
   })
 }
 
+pub fn name_of(people: members.Members, id: Str) -> Text {
+  people.get(id)?.name else panic("accounts are never removed")
+}
+
 data NewAccount is Json { name: Text, password: Text }
 
 fn add_member(clerk: Staff<Text>, request: Request, new: NewAccount) -> Response {

@@ -4,6 +4,7 @@ import json { Json }
 import server/http { Created, Reply, Request, Response, SignedIn, Staff }
 import server/members { Members }
 import server/verbs { Verbs }
+import ./accounts { name_of }
 import ./bilingual { Bilingual, Language }
 import ./bills { Bill, Team, Title }
 import ./paging { Paging }
@@ -22,13 +23,13 @@ pub fn add_routes(edit router: http.Router<Text>) {
 // A team as clients know it, by names in place of ids.
 data TeamNames is Json { english: Text, french: Text, reviser: Text }
 
-fn find_team(accounts: Members, names: TeamNames) -> Team {
+fn find_team(people: Members, names: TeamNames) -> Team {
   team = Team {
     drafters: Bilingual {
-      english: find_member(accounts, names.english),
-      french: find_member(accounts, names.french),
+      english: find_member(people, names.english),
+      french: find_member(people, names.french),
     },
-    reviser: find_member(accounts, names.reviser),
+    reviser: find_member(people, names.reviser),
   }
 
   if not team.is_three_people() {
@@ -38,22 +39,18 @@ fn find_team(accounts: Members, names: TeamNames) -> Team {
   team
 }
 
-fn find_member(accounts: Members, name: Str) -> Text {
-  if accounts.by_name(name) is some(member) and not member.disabled { return member.id }
+fn find_member(people: Members, name: Str) -> Text {
+  if people.by_name(name) is some(member) and not member.disabled { return member.id }
   fail error.bad_request("each of the team needs a working account", code: "bad_team")
-}
-
-fn name_of(accounts: Members, id: Str) -> Text {
-  accounts.get(id)?.name else panic("accounts are never removed")
 }
 
 data BillView is Json { id: Text, title: Bilingual<Title>, team: TeamNames, revision: Int }
 
-fn view(accounts: Members, id: Str, bill: Bill) -> BillView {
+fn view(people: Members, id: Str, bill: Bill) -> BillView {
   team = TeamNames {
-    english: name_of(accounts, bill.team.drafters.english),
-    french: name_of(accounts, bill.team.drafters.french),
-    reviser: name_of(accounts, bill.team.reviser),
+    english: name_of(people, bill.team.drafters.english),
+    french: name_of(people, bill.team.drafters.french),
+    reviser: name_of(people, bill.team.reviser),
   }
 
   BillView { id, title: bill.title, team, revision: bill.revision }
@@ -74,8 +71,8 @@ data BillList is Json { bills: List<BillView>, next: Text? }
 
 fn list(caller: SignedIn<Text>, request: Request, wanted: Paging) -> BillList {
   page = database.read(request, state => state.list_bills(caller, wanted))
-  accounts = database.members()
-  BillList { bills: page.items.map(((id, bill)) => view(accounts, id, bill)), next: page.next }
+  people = database.members()
+  BillList { bills: page.items.map(((id, bill)) => view(people, id, bill)), next: page.next }
 }
 
 fn show(caller: SignedIn<Text>, id: Str) -> BillView {

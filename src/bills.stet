@@ -3,6 +3,7 @@ import error
 import json { Json }
 import unicode
 import ./bilingual { Bilingual }
+import ./review { Conflict }
 import ./terms { Listed, has_word }
 
 // A bill is reviewed and published in one change to the store, which other writers wait for.
@@ -77,8 +78,25 @@ pub fn is_whole(provisions: [Provision]) -> Bool {
   not provisions.is_empty() and provisions.all(it => has_word(it.english) and has_word(it.french))
 }
 
+pub type Reason = Text
+  where it.size <= 2_000 and has_word(it), "must have a word, and at most 2,000 bytes"
+
+// A reviser's ruling that a conflict may stand.
+pub data Settlement { conflict: Conflict, reason: Reason, reviser: Text, at: Moment }
+
 // A provision while it's being drafted. A side that hasn't been written is empty.
-pub data Clause { text: Bilingual<Prose> = Bilingual { english: "", french: "" } }
+pub data Clause {
+  text: Bilingual<Prose> = Bilingual { english: "", french: "" },
+  edited_after: Int = 0,  // the bill's revision just before the text last changed
+  settlements: List<Settlement> = [],
+}
+
+// Also drops the settlement of an earlier conflict over the same term.
+pub fn Clause.unsettle(edit self, conflict: Conflict) {
+  @settlements.retain(
+    it => it.conflict.language != conflict.language or it.conflict.term != conflict.term
+  )
+}
 
 pub fn Clause.is_empty(self) -> Bool { @text.english.is_empty() and @text.french.is_empty() }
 

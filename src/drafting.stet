@@ -38,6 +38,8 @@ pub fn State.write_side(
 
   bill.text_bytes += text.size - clause.text.side(language).size
   clause.text.set(language, text)
+  clause.edited_after = bill.revision
+  clause.settlements = []
   if clause.is_empty() { @clauses.remove((id, number)) } else { @clauses.put((id, number), clause) }
 
   check_size(@clauses.count_under(id), bill.text_bytes)

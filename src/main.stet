@@ -14,6 +14,7 @@ import ./accounts
 import ./bill_routes
 import ./draft_routes
 import ./law_routes
+import ./review_routes
 import ./state { clerk_role, database }
 
 fn add_routes(edit router: http.Router<Text>) {
@@ -21,6 +22,7 @@ fn add_routes(edit router: http.Router<Text>) {
   bill_routes.add_routes(edit router)
   draft_routes.add_routes(edit router)
   law_routes.add_routes(edit router)
+  review_routes.add_routes(edit router)
   router.health("/healthz", () => true)
 }
 

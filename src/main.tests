@@ -14,13 +14,14 @@ fn set_up_team(name: Str) -> Customer {
     json.object().put("password", "{name}_spare password").put("new_password", "a new password")
   _ = office.hire(staff.clerk, "{name}_spare").post("/password", password.finish())
 
-  bill = staff.open_bill()
-  staff.write(bill, "1", "The vessel of {name}.", "Le navire de {name}.")
-  staff.pair(bill, "vessel", "navire")
+  bill = staff.open_conflicting_bill()
   staff.pair(bill, name, name, defined: true)
   staff.pair(bill, "of", "de")
   _ = staff.english.delete("{bill}/terms?english=of&french=de")
-  _ = staff.clerk.post("/laws", office.shipping_act.replace("c. 1", "c. {name}"))
+
+  settlement = staff.first_blocking(bill)
+  staff.settle_all(bill)
+  _ = staff.reviser.delete(settlement)
   _ = staff.reviser.get(staff.reviser.get("/concordance").text_at("pairings.0.contexts"))
   Customer {
     people: [staff.reviser, staff.english, staff.french],

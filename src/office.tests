@@ -69,6 +69,30 @@ pub fn Office.pair(self, bill: Str, english: Str, french: Str, defined: Bool = f
   expect @french.put("{bill}/terms", pairing(english, french, defined)).status() == 200
 }
 
+// Both of its provisions call a vessel "navire", where the Shipping Act defined it as "bâtiment".
+pub fn Office.open_conflicting_bill(self) -> Text {
+  expect @clerk.post("/laws", shipping_act.replace("c. 1", "c. {@name}")).status() == 201
+  bill = @open_bill()
+  @write(bill, "1", "A vessel may dock.", "Le navire peut accoster.")
+  @write(bill, "2", "A vessel pays {@name}.", "Le navire paie {@name}.")
+  @pair(bill, "vessel", "navire")
+  bill
+}
+
+pub const ruling = `{"reason":"The treaty uses this word."}`
+
+// The path at which to settle the first finding that blocks the bill.
+pub fn Office.first_blocking(self, bill: Str) -> Text {
+  id = @reviser.get("{bill}/findings?status=blocking").text_at("findings.0.id")
+  "{bill}/settlements/{id}"
+}
+
+pub fn Office.settle_all(self, bill: Str) {
+  for _ in 0..@reviser.get("{bill}/findings?status=blocking").int_at("findings.size") {
+    expect @reviser.put(@first_blocking(bill), ruling).status() == 204
+  }
+}
+
 // A refusal's status and code, as in "409 published".
 pub fn refusal(reply: Reply) -> Text { "{reply.status()} {reply.text_at("error")}" }
 

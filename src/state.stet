@@ -1,5 +1,5 @@
 // The stored data, and the rules that every change to it follows.
-part access, drafting, publishing
+part access, drafting, revising, publishing
 
 import error
 import server/http { SignedIn }
@@ -7,10 +7,12 @@ import server/saved_state { Tx }
 import server/store
 import ./bilingual { Bilingual, Language }
 import ./bills {
-  Bill, Clause, Draft, Listing, Number, Prose, Provision, Team, Title, check_size, check_term_count,
-  reading_order,
+  Bill, Clause, Draft, Listing, Number, Prose, Provision, Reason, Settlement, Team, Title,
+  check_size, check_term_count, reading_order,
 }
+import ./findings
 import ./paging { Paging }
+import ./review { Conflict, Review }
 import ./statutes { Law, StatuteBook }
 import ./terms { Listed, Pairing }
 
@@ -55,6 +57,22 @@ pub State is saved_state.Stored {
 
     kept_own_side = tx.keeps_rule("only a language's drafter writes that version", own_side)
     proved require kept_own_side
+
+    edits_reopen = clauses.all_changes(before.clauses, (_, was, now) => {
+      clause = now else return true
+      was?.text == clause.text or clause.settlements.is_empty()
+    })
+
+    kept_edits_reopen = tx.keeps_rule("an edit reopens the provision's findings", edits_reopen)
+    proved require kept_edits_reopen
+
+    reviser_settles = clauses.all_changes(before.clauses, ((id, _), _, now) => {
+      clause = now else return true
+      clause.settlements.is_empty() or bills.get(id)?.team.reviser == tx.user_id
+    })
+
+    kept_reviser_settles = tx.keeps_rule("only the reviser settles a finding", reviser_settles)
+    proved require kept_reviser_settles
 
     definitions_stay = term_lists.all_changes(before.term_lists, ((id, _), was, now) => {
       bill = bills.get(id) else return now is none

@@ -62,3 +62,32 @@ test "a drafter can't withdraw a definition" {
   expect broken_rule(state, "en", after => after.term_lists.remove(("bill", pairing)))
     == "only the reviser withdraws a definition"
 }
+
+fn add_settlement(edit state: State) {
+  conflict = Conflict {
+    language: :english,
+    term: " vessel ",
+    found: [],
+    expected: [" bateau "],
+    is_over_defined_term: true,
+  }
+
+  settlement = Settlement { conflict, reason: "Fine.", reviser: "rev", at: Moment.epoch() }
+  _ = state.clauses.update(first, clause => clause.settlements.push(settlement))
+}
+
+test "a drafter can't settle a finding" {
+  expect broken_rule(drafted(), "rev", add_settlement) == ""
+  expect broken_rule(drafted(), "en", add_settlement) == "only the reviser settles a finding"
+}
+
+test "a settlement can't outlast an edit" {
+  var state = drafted()
+  add_settlement(edit state)
+  (member, language) = each(("en", Language.english), ("fr", Language.french))
+  broken = broken_rule(state, member, after => {
+    _ = after.clauses.update(first, clause => clause.text.set(language, "New."))
+  })
+
+  expect broken == "an edit reopens the provision's findings"
+}
