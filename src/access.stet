@@ -56,5 +56,9 @@ fn State.bill_to_change(self, tx: Tx, id: Str, action: Action) -> Bill {
     fail error.forbidden("that's someone else's part in this bill", code: "not_your_part")
   }
 
+  if @is_published(id) {
+    fail error.conflict("a published bill can't change", code: "published")
+  }
+
   bill
 }

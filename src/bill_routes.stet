@@ -8,7 +8,7 @@ import ./accounts { name_of }
 import ./bilingual { Bilingual, Language }
 import ./bills { Bill, Team, Title }
 import ./paging { Paging }
-import ./state { database }
+import ./state { State, database }
 
 pub fn add_routes(edit router: http.Router<Text>) {
   // allow(mass-assignment): the clerk gives the title in both languages
@@ -44,16 +44,28 @@ fn find_member(people: Members, name: Str) -> Text {
   fail error.bad_request("each of the team needs a working account", code: "bad_team")
 }
 
-data BillView is Json { id: Text, title: Bilingual<Title>, team: TeamNames, revision: Int }
+data BillView is Json {
+  id: Text,
+  title: Bilingual<Title>,
+  team: TeamNames,
+  revision: Int,
+  published: Bool,
+}
 
-fn view(people: Members, id: Str, bill: Bill) -> BillView {
+fn view(state: State, people: Members, id: Str, bill: Bill) -> BillView {
   team = TeamNames {
     english: name_of(people, bill.team.drafters.english),
     french: name_of(people, bill.team.drafters.french),
     reviser: name_of(people, bill.team.reviser),
   }
 
-  BillView { id, title: bill.title, team, revision: bill.revision }
+  BillView {
+    id,
+    title: bill.title,
+    team,
+    revision: bill.revision,
+    published: state.is_published(id),
+  }
 }
 
 data NewBill is Json { title: Bilingual<Title>, team: TeamNames }
@@ -63,7 +75,7 @@ fn open(clerk: Staff<Text>, request: Request, new: NewBill) -> Response {
     id = tx.new_id()
     bill = Bill { title: new.title, team: find_team(tx.members, new.team) }
     state.open_bill(id, bill)
-    Created(view(tx.members, id, bill)).respond()
+    Created(view(state, tx.members, id, bill)).respond()
   })
 }
 
@@ -71,13 +83,13 @@ data BillList is Json { bills: List<BillView>, next: Text? }
 
 fn list(caller: SignedIn<Text>, request: Request, wanted: Paging) -> BillList {
   page = database.read(request, state => state.list_bills(caller, wanted))
-  people = database.members()
-  BillList { bills: page.items.map(((id, bill)) => view(people, id, bill)), next: page.next }
+  (state, people) = (database.state(), database.members())
+  BillList { bills: page.items.map(((id, bill)) => view(state, people, id, bill)), next: page.next }
 }
 
 fn show(caller: SignedIn<Text>, id: Str) -> BillView {
-  bill = database.state().bill(caller, id)
-  view(database.members(), id, bill)
+  state = database.state()
+  view(state, database.members(), id, state.bill(caller, id))
 }
 
 fn discard(clerk: Staff<Text>, request: Request, id: Str) -> Response {
@@ -90,7 +102,7 @@ fn discard(clerk: Staff<Text>, request: Request, id: Str) -> Response {
 fn reassign(clerk: Staff<Text>, request: Request, id: Str, names: TeamNames) -> Response {
   database.write(request, clerk, (state, tx) => {
     bill = state.reassign(tx, id, find_team(tx.members, names))
-    http.json_of(200, view(tx.members, id, bill))
+    http.json_of(200, view(state, tx.members, id, bill))
   })
 }
 
@@ -105,6 +117,6 @@ fn retitle(
 ) -> Response {
   database.write(request, caller, (state, tx) => {
     bill = state.retitle(tx, id, language, new.text)
-    http.json_of(200, view(tx.members, id, bill))
+    http.json_of(200, view(state, tx.members, id, bill))
   })
 }

@@ -19,6 +19,16 @@ pub fn status_of(clause: Clause, conflict: Conflict) -> Status {
   if conflict.is_over_defined_term { :blocking } else { :advisory }
 }
 
+pub fn is_cleared(review: Review, clause: Clause) -> Bool {
+  claim result == every conflict in conflicts_in(review, clause) {
+    if conflict.is_over_defined_term {
+      any settlement in clause.settlements { settlement.conflict == conflict }
+    }
+  }
+
+  conflicts_in(review, clause).all(conflict => status_of(clause, conflict) != :blocking)
+}
+
 // A settlement covers only the conflict that the reviser saw. If a new law or a new definition has
 // changed that conflict, it's open again.
 pub fn settlement_of(clause: Clause, conflict: Conflict) -> read Settlement? {

@@ -22,6 +22,14 @@ fn set_up_team(name: Str) -> Customer {
   settlement = staff.first_blocking(bill)
   staff.settle_all(bill)
   _ = staff.reviser.delete(settlement)
+
+  // This one becomes public, so it mustn't have the team's name in it.
+  published = staff.open_bill()
+  _ = staff.english.put("{published}/title/english", office.side("Ports Act"))
+  _ = staff.french.put("{published}/title/french", office.side("Loi sur les ports"))
+  staff.write(published, "1", "Ports are open.", "Les ports sont ouverts.")
+  _ = staff.publish(published)
+
   _ = staff.reviser.get(staff.reviser.get("/concordance").text_at("pairings.0.contexts"))
   Customer {
     people: [staff.reviser, staff.english, staff.french],
@@ -31,6 +39,7 @@ fn set_up_team(name: Str) -> Customer {
 }
 
 test "no sequence of requests breaks a rule" (seed: request_search.Seed) {
+  set_time_limit(5m)
   request_search.run(with_server, seed, set_up_team)
 }
 

@@ -93,6 +93,14 @@ pub fn Office.settle_all(self, bill: Str) {
   }
 }
 
+pub fn release(revision: Int) -> Text { json.object().put("revision", revision).finish() }
+
+pub fn Office.revision(self, bill: Str) -> Int { @reviser.get(bill).int_at("revision") }
+
+pub fn Office.publish(self, bill: Str) -> Reply {
+  @reviser.post("{bill}/publish", release(@revision(bill)))
+}
+
 // A refusal's status and code, as in "409 published".
 pub fn refusal(reply: Reply) -> Text { "{reply.status()} {reply.text_at("error")}" }
 

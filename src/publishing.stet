@@ -10,10 +10,48 @@ pub fn State.import_law(
   provisions: [Provision],
   listed: [Listed],
 ) {
+  require not @bills.has(id), law.citation is not none
+
   if tx.role < clerk_role { fail error.forbidden() }
   if @book.laws.has_conflict(id, law) {
     fail error.conflict("a law with that citation is already here", code: "already_imported")
   }
 
   @book.add_law(id, law, provisions, listed)
+}
+
+// A published bill is the law that has its id.
+pub fn State.is_published(self, id: Str) -> Bool { @book.laws.has(id) }
+
+// `seen_revision` keeps a last-minute edit from being published unread. The bill is reviewed here,
+// in the same change, since another law may have changed what's customary.
+pub fn State.publish(edit self, tx: Tx, id: Str, seen_revision: Int) {
+  draft = @gather(id, @bill_to_change(tx, id, :revise))
+  if draft.bill.revision != seen_revision {
+    fail error.conflict("the bill is now at revision {draft.bill.revision}", code: "stale_revision")
+  }
+
+  provisions = draft.provisions()
+  if not is_whole(provisions) {
+    fail error.conflict("a bill needs provisions, each in both languages", code: "incomplete")
+  }
+
+  if @is_blocked(id) {
+    fail error.conflict("a conflict over a defined term isn't settled", code: "unsettled_conflict")
+  }
+
+  law = Law { title: draft.bill.title, citation: none, added_at: tx.now }
+  @book.add_law(id, law, provisions, draft.listed)
+}
+
+fn State.is_blocked(self, id: Str) -> Bool {
+  @has_blocking_finding(id, Review(@book.entries, @listed_by(id)))
+}
+
+fn State.has_blocking_finding(self, id: Str, review: Review) -> Bool {
+  claim result or every number: Number {
+    if @clauses.row((id, number)) is some(clause) { findings.is_cleared(review, clause) }
+  }
+
+  not @clauses.all().under(id).values().all(clause => findings.is_cleared(review, clause))
 }

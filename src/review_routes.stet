@@ -1,21 +1,23 @@
-// The routes by which a bill is reviewed.
+// The routes by which a bill is reviewed and published.
 import json { Json }
-import server/http { Request, Response, SignedIn }
+import server/http { Created, Reply, Request, Response, SignedIn }
 import server/members { Members }
 import server/verbs { Verbs }
 import ./accounts { name_of }
 import ./bilingual { Language }
 import ./bills { Clause, Draft, Number, Reason, reading_order }
 import ./findings { Status }
+import ./law_routes
 import ./paging { PageSize }
 import ./review { Conflict, Review }
-import ./state { database }
+import ./state { database, whole_bill }
 import ./terms { spelling }
 
 pub fn add_routes(edit router: http.Router<Text>) {
   router.read("GET /bills/:id/findings", list_findings)
   router.write("PUT /bills/:id/settlements/:finding", settle)
   router.write("DELETE /bills/:id/settlements/:finding", reopen)
+  router.with(whole_bill, group => group.write("POST /bills/:id/publish", publish))
 }
 
 type Kind = rival_counterparts | missing_counterpart
@@ -103,5 +105,14 @@ fn reopen(caller: SignedIn<Text>, request: Request, id: Str, finding: Str) -> Re
   database.write(request, caller, (state, tx) => {
     state.reopen(tx, id, finding)
     http.empty(204)
+  })
+}
+
+data Release is Json { revision: Int }
+
+fn publish(caller: SignedIn<Text>, request: Request, id: Str, release: Release) -> Response {
+  database.write(request, caller, (state, tx) => {
+    state.publish(tx, id, release.revision)
+    Created(law_routes.heading(state.book, id)).respond()
   })
 }

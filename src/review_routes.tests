@@ -1,5 +1,5 @@
 import tasks
-import server/scenarios
+import server/scenarios { anonymous }
 import ./office { Office, refusal, side, with_server }
 
 with scenarios
@@ -85,5 +85,112 @@ test "findings come in pages" {
     expect statuses(staff, bill, "limit=1") == "1 blocking"
     next = staff.reviser.get("{bill}/findings?limit=1").text_at("next")
     expect statuses(staff, bill, "from={next}") == "2 blocking"
+  })
+}
+
+// ## Publishing
+
+const new_pairing = "/concordance?english=vessel&french=navire"
+
+test "a bill is published, and counted, only once its conflicts over defined terms are settled" {
+  with_server(() => {
+    staff = Office()
+    bill = staff.open_conflicting_bill()
+    staff.write(bill, "3", "The waterway is free.", "Le canal est gratuit.")
+    _ = staff.reviser.put(staff.first_blocking(bill), office.ruling)
+    expect refusal(staff.publish(bill)) == "409 unsettled_conflict"
+
+    staff.settle_all(bill)
+    _ = staff.french.put("{bill}/provisions/1/french", side("Tout navire peut accoster."))
+    expect refusal(staff.publish(bill)) == "409 unsettled_conflict"
+
+    staff.settle_all(bill)
+    expect statuses(staff, bill) == "1 settled, 2 settled, 3 advisory"
+    expect anonymous().get(new_pairing).int_at("pairings.size") == 0
+    law = staff.publish(bill).text_at("id")
+    expect anonymous().get(new_pairing).int_at("pairings.0.count") == 2
+    expect anonymous().get("/laws/{law}").json_at("provisions")
+      == staff.reviser.get("{bill}/draft").json_at("provisions")
+  })
+}
+
+test "neither version is published without the other" {
+  with_server(() => {
+    staff = Office()
+    bill = staff.open_bill()
+    expect refusal(staff.publish(bill)) == "409 incomplete"
+    staff.write(bill, "1", "Yes.", "Oui.")
+    for (english, french) in [("No.", ""), ("", "Non."), ("No.", "\u{a0}\u{200b}")] {
+      staff.write(bill, "2", english, french)
+      expect refusal(staff.publish(bill)) == "409 incomplete"
+    }
+  })
+}
+
+test "a published bill can't change, or be published again" {
+  with_server(() => {
+    staff = Office()
+    bill = staff.open_bill()
+    staff.write(bill, "1", "Yes.", "Oui.")
+    expect refusal(staff.english.post("{bill}/publish", office.release(3))) == "403 not_your_part"
+    expect staff.publish(bill).status() == 201
+    expect staff.english.get(bill).json_at("published") == "true"
+
+    expect refusal(staff.publish(bill)) == "409 published"
+    expect refusal(staff.english.put("{bill}/provisions/1/english", side("No."))) == "409 published"
+    expect refusal(staff.clerk.delete(bill)) == "409 published"
+  })
+}
+
+test "an edit that races with publication is never published unread" {
+  with_server(() => {
+    staff = Office()
+    bill = staff.open_bill()
+    staff.write(bill, "1", "Yes.", "Oui.")
+    (published, edited) = simulate(
+      only: [],
+      () => tasks.all(
+        () => staff.reviser.post("{bill}/publish", office.release(3)),
+        () => staff.french.put("{bill}/provisions/1/french", side("Non.")),
+      ),
+    )
+
+    if published.status() == 201 {
+      expect refusal(edited) == "409 published"
+    } else {
+      expect refusal(published) == "409 stale_revision" and edited.status() == 200
+    }
+  })
+}
+
+test "of two bills that define a term differently, only one is published" {
+  with_server(() => {
+    staff = Office()
+    rivals = ["quai", "bassin"].map(french => {
+      bill = staff.open_bill()
+      staff.write(bill, "1", "A dock.", "Un {french}.")
+      staff.pair(bill, "dock", french, defined: true)
+      bill
+    })
+
+    replies = simulate(only: [], () => tasks.map_index(2, i => staff.publish(rivals[i])))
+    refused = replies.filter(reply => reply.status() != 201)
+    expect refused.map(refusal) == ["409 unsettled_conflict"]
+  })
+}
+
+test "whatever fails, a law and its counts are saved together, and once" {
+  with_server(() => {
+    staff = Office()
+    bill = staff.open_conflicting_bill()
+    staff.settle_all(bill)
+    release = office.release(staff.revision(bill))
+    reply = simulate(() => staff.reviser.post("{bill}/publish", release))
+
+    is_law = anonymous().get("/laws").int_at("laws.size") == 2
+    expect is_law or reply.end is not :status(201)
+    expect anonymous().get(new_pairing).int_at("pairings.size") == Int(is_law)
+    expect staff.publish(bill).status() == if is_law { 409 } else { 201 }
+    expect anonymous().get(new_pairing).int_at("pairings.0.count") == 2
   })
 }

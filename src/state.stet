@@ -8,7 +8,7 @@ import server/store
 import ./bilingual { Bilingual, Language }
 import ./bills {
   Bill, Clause, Draft, Listing, Number, Prose, Provision, Reason, Settlement, Team, Title,
-  check_size, check_term_count, reading_order,
+  check_size, check_term_count, is_whole, reading_order,
 }
 import ./findings
 import ./paging { Paging }
@@ -90,6 +90,17 @@ pub State is saved_state.Stored {
 
     kept_laws_stay = tx.keeps_rule("a published law never changes", laws_stay)
     proved require kept_laws_stay
+
+    only_cleared = book.laws.all_changes(before.book.laws, (id, _, law) => {
+      match before.bills.get(id) {
+        some(bill) => tx.user_id == bill.team.reviser and not before.is_blocked(id)
+        none => tx.role >= clerk_role and law?.citation is not none
+      }
+    })
+
+    kept_only_cleared =
+      tx.keeps_rule("only its reviser publishes a bill, once nothing blocks it", only_cleared)
+    proved require kept_only_cleared
 
     // Counting everything again would be too slow to do at each change, so this is only proved.
     if not tx.skips_proof {

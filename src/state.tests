@@ -91,3 +91,24 @@ test "a settlement can't outlast an edit" {
 
   expect broken == "an edit reopens the provision's findings"
 }
+
+fn force_publication(edit state: State) {
+  law = Law {
+    title: Bilingual { english: "Act", french: "Loi" },
+    citation: none,
+    added_at: Moment.epoch(),
+  }
+
+  state.book.add_law("bill", law, [], [])
+}
+
+test "no route can publish a blocked bill, or do so without its reviser" {
+  var state = drafted()
+  rule = "only its reviser publishes a bill, once nothing blocks it"
+  expect broken_rule(state, "rev", force_publication) == ""
+  expect broken_rule(state, "en", force_publication) == rule
+
+  pairing = terms.pairing_of("vessel", "bâtiment")
+  _ = state.set_listing(as_member("en"), "bill", pairing, Listing { is_defined: true })
+  expect broken_rule(state, "rev", force_publication) == rule
+}
