@@ -1,0 +1,127 @@
+#!/usr/bin/env python3
+"""Takes the largest bill through the built server, on top of the largest earlier laws.
+
+Set LAWS to import more of those than two.
+"""
+import json
+import os
+import random
+import subprocess
+import time
+import urllib.error
+import urllib.request
+from concurrent.futures import ThreadPoolExecutor
+
+LAWS = int(os.environ.get("LAWS", 2))
+PROVISIONS, PAIRINGS, SIDE_BYTES = 5000, 2000, 400
+tokens = {}
+
+
+def start():
+    settings = dict(os.environ, CLERK_NAME="clerk", CLERK_PASSWORD="a long password")
+    process = subprocess.Popen([os.environ["PROGRAM"]], env=settings, stdout=subprocess.PIPE)
+    assert process.stdout.readline(), "the server didn't start"
+    return process
+
+
+def call(who, method, path, body=None, status=200):
+    headers = {"Content-Type": "application/json"}
+    if who:
+        headers["Authorization"] = f"Bearer {tokens[who]}"
+    data = None if body is None else json.dumps(body).encode()
+    request = urllib.request.Request(os.environ["URL"] + path, data, headers, method=method)
+    try:
+        reply = urllib.request.urlopen(request, timeout=60)
+    except urllib.error.HTTPError as refusal:
+        reply = refusal
+    text = reply.read()
+    assert reply.status == status, (method, path, reply.status, text[:300])
+    return json.loads(text) if text else None
+
+
+def timed(label, *args, **options):
+    began = time.monotonic()
+    reply = call(*args, **options)
+    print(f"{label}: {time.monotonic() - began:.2f} s")
+    return reply
+
+
+def make_law(seed):
+    """Each provision has ten of the law's own pairings, and one that all the laws share."""
+    rng = random.Random(seed)
+    common = {"english": "the minister", "french": "le ministre", "defined": True}
+    own = [
+        {"english": f"the permit e{seed}x{i}", "french": f"le permis f{seed}x{i}", "defined": True}
+        for i in range(PAIRINGS - 1)
+    ]
+    provisions = []
+    for number in range(1, PROVISIONS + 1):
+        used = [common] + rng.sample(own, 10)
+        provision = {"number": str(number)}
+        for language in ("english", "french"):
+            text = ", ".join(term[language] for term in used) + " lorem ipsum" * 40
+            provision[language] = text[:SIDE_BYTES]
+        provisions.append(provision)
+    return provisions, [common] + own
+
+
+def log_in(name):
+    tokens[name] = call(None, "POST", "/login", {"name": name, "password": "a long password"})["token"]
+
+
+server = start()
+try:
+    log_in("clerk")
+    team = {part: part for part in ("english", "french", "reviser")}
+    for name in team:
+        call("clerk", "POST", "/members", {"name": name, "password": "a long password"}, 201)
+        log_in(name)
+
+    title = {"english": "Act", "french": "Loi"}
+    for seed in range(LAWS):
+        provisions, terms = make_law(seed)
+        law = {"citation": f"c. {seed}", "title": title, "provisions": provisions, "terms": terms}
+        timed("import", "clerk", "POST", "/laws", law, 201)
+
+    bill_id = call("clerk", "POST", "/bills", {"title": title, "team": team}, 201)["id"]
+    bill = f"/bills/{bill_id}"
+    provisions, terms = make_law(LAWS)
+
+    def write(provision):
+        for language in ("english", "french"):
+            path = f"{bill}/provisions/{provision['number']}/{language}"
+            call(language, "PUT", path, {"text": provision[language]})
+
+    def publish(label, status):
+        release = {"revision": call("reviser", "GET", bill)["revision"]}
+        timed(label, "reviser", "POST", f"{bill}/publish", release, status)
+
+    provisions[-1]["french"] = provisions[-1]["french"].replace("ministre", "sénateur")[:-1]
+    with ThreadPoolExecutor(8) as pool:
+        list(pool.map(write, provisions))
+        list(pool.map(lambda term: call("french", "PUT", f"{bill}/terms", term), terms))
+
+    call("english", "PUT", f"{bill}/provisions/1.1/english", {"text": "a"}, 409)
+    call("english", "PUT", f"{bill}/terms", {"english": "a", "french": "b", "defined": False}, 409)
+    assert timed("draft", "reviser", "GET", f"{bill}/draft")["provisions"] == provisions
+
+    publish("refusal", 409)
+    [finding] = timed("findings", "reviser", "GET", f"{bill}/findings")["findings"]
+    timed("settle", "reviser", "PUT", f"{bill}/settlements/{finding['id']}", {"reason": "Meant."}, 204)
+    publish("publish", 201)
+
+    # The law and its counts are really on the disk.
+    server.kill()
+    server.wait()
+    server = start()
+    assert timed("law", None, "GET", f"/laws/{bill_id}")["provisions"] == provisions
+    [common] = timed("concordance", None, "GET", "/concordance?french=le+ministre")["pairings"]
+    assert common["count"] == (LAWS + 1) * PROVISIONS - 1
+
+    [rare] = call(None, "GET", f"/concordance?english=the+permit+e{LAWS}x7")["pairings"]
+    assert len(timed("contexts", None, "GET", rare["contexts"])["contexts"]) == rare["count"]
+
+    server.terminate()
+    assert server.wait(30) == 0
+finally:
+    server.kill()
