@@ -26,6 +26,10 @@ pub fn State.is_published(self, id: Str) -> Bool { @book.laws.has(id) }
 // `seen_revision` keeps a last-minute edit from being published unread. The bill is reviewed here,
 // in the same change, since another law may have changed what's customary.
 pub fn State.publish(edit self, tx: Tx, id: Str, seen_revision: Int) {
+  claim if succeeds { not (old self).is_blocked(id) }
+  claim if succeeds { (old @bills).get(id)?.team.reviser == tx.user_id }
+  claim if succeeds { @book.laws.differs_only_at(old @book.laws, id) }
+
   draft = @gather(id, @bill_to_change(tx, id, :revise))
   if draft.bill.revision != seen_revision {
     fail error.conflict("the bill is now at revision {draft.bill.revision}", code: "stale_revision")
