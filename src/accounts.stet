@@ -28,7 +28,14 @@ data NewAccount is Json { name: Text, password: Text }
 fn add_member(clerk: Staff<Text>, request: Request, new: NewAccount) -> Response {
   hash = members.hash_password(new.password, database)
   database.write(request, clerk, (_, tx) => {
-    members.add_account(edit tx, new.name, hash, database).to_member().to_response(201)
+    member = members.add_account(edit tx, new.name, hash, database)
+
+    // `by_name` finds an email address only once it's confirmed, and the clerk vouches for it.
+    if member.unconfirmed {
+      members.confirm_address(edit tx, member.id, member.name, members.as_staff(clerk), database)
+    }
+
+    error.found(tx.members.get(member.id)).to_response(201)
   })
 }
 

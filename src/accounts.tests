@@ -26,3 +26,11 @@ test "a member replaces the password that the clerk gave them" {
     expect anonymous().post("/login", `{"name":"ann","password":"only ann knows"}`).status() == 200
   })
 }
+
+test "the clerk can find an account that's named by an email address" {
+  with_server(() => {
+    clerk = signed_in("clerk")
+    _ = hire(clerk, "ann@example.com")
+    expect clerk.delete("/members/ann@example.com").status() == 204
+  })
+}

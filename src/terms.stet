@@ -14,12 +14,12 @@ pub type Pairing = Bilingual<Term>
 // A pairing in a bill's or a law's list of terms.
 pub data Listed { pairing: Pairing, is_defined: Bool }
 
-// A term as someone typed it.
+// A term as someone typed it. The limit is on the folded form, so that its `spelling` meets it too.
 pub type Phrase = Text
-  where it.size <= 200 and has_word(it), "must have a word, and at most 200 bytes"
+  where has_word(it) and fold(it).size <= 256, "must have a word, and at most about 250 bytes"
 
 pub fn has_word(text: Str) -> Bool {
-  text.chars.any(c => is_in_word(plain_form(c)) and not unicode.is_default_ignorable(c))
+  text.chars.any(c => is_alphanumeric(plain_form(c)) and not unicode.is_default_ignorable(c))
 }
 
 pub fn term_of(phrase: Phrase) -> Term { fold(phrase) }
@@ -56,8 +56,7 @@ pub fn Passage.contains(self, pairing: Pairing) -> Bool {
 
 fn fold(text: Str) -> Text {
   var folded = " "
-  for c in unicode.nfc(unicode.fold_full(text)).chars {
-    if unicode.is_default_ignorable(c) { continue }  // such as a soft hyphen
+  for c in unicode.nfc(unicode.fold_full(visible_part(text))).chars {
     plain = plain_form(c)
     if is_in_word(plain) {
       match plain {
@@ -76,12 +75,24 @@ fn fold(text: Str) -> Text {
   folded
 }
 
+// Drops soft hyphens and the like.
+fn visible_part(text: Str) -> Text {
+  var visible = ""
+  for c in text.chars {
+    if not unicode.is_default_ignorable(c) { visible.push_char(c) }
+  }
+
+  visible
+}
+
 fn end_word(edit folded: Text) {
   if not folded.ends_with(" ") { folded.push(' ') }
 }
 
+fn is_alphanumeric(c: Char) -> Bool { unicode.is_letter(c) or unicode.is_digit(c) }
+
 fn is_in_word(c: Char) -> Bool {
-  unicode.is_letter(c) or unicode.is_digit(c) or unicode.category(c) is :nonspacing_mark
+  is_alphanumeric(c) or unicode.category(c) is :nonspacing_mark
 }
 
 // Word processors swap apostrophes and hyphens for others that look the same.

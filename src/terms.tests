@@ -29,7 +29,14 @@ test "each term has to be on its own language's side" {
 
 expect spelling(term_of(" Main-d’œuvre  (Canada), inc.")) == "main-d'oeuvre (canada), inc."
 
-test "a term that's shown can be sent back" (phrase: Phrase) {
-  term = term_of(phrase)
-  expect fold(spelling(term)) == term
+fn can_be_sent_back(typed: Str) -> Bool {
+  term = term_of(Phrase.of(typed) else return true)
+  Phrase.of(spelling(term)) is some(shown) and term_of(shown) == term
+}
+
+test "a term that's shown can be sent back" (phrase: Phrase) { expect can_be_sent_back(phrase) }
+
+test "so can one that grows or composes as it's folded" {
+  expect can_be_sent_back("a/".repeat(each(1..=200)))
+  expect can_be_sent_back("e\u{ad}\u{301}") and can_be_sent_back("=\u{338}")
 }
