@@ -145,22 +145,28 @@ fn StatuteBook.add_provisions(edit self, law: Str, rows: [Published]) {
   claim if (old self).has_true_counts() { @has_true_counts() }
 
   known = Glossary(@entries.all().keys())
+  var added = Map<Pairing, Int>()
   for position, row in rows {
-    invariant every pairing: Pairing { known.has(pairing) == @entries.has(pairing) }
-    invariant if (old self).has_true_counts() { @has_true_counts() }
+    invariant every pairing: Pairing {
+      if known.has(pairing) {
+        @true_count(pairing) == (old self).true_count(pairing) + (added.get(pairing) else 0)
+      }
+    }
 
     @provisions.insert((law, position), row)
-    add_one_each(edit @entries, known.pairings_in(row.passage))
+    tally(edit added, known.pairings_in(row.passage))
   }
+
+  add_counts(edit @entries, added)
 }
 
-fn add_one_each(edit entries: Entries, pairings: Set<Pairing>) {
+fn add_counts(edit entries: Entries, added: Map<Pairing, Int>) {
   claim every pairing: Pairing {
     entries.row(pairing)?.count
-      == (old entries).row(pairing).map(entry => entry.count + Int(pairings.has(pairing)))
+      == (old entries).row(pairing).map(entry => entry.count + (added.get(pairing) else 0))
   }
 
-  for pairing in pairings {
-    _ = entries.update(pairing, entry => { entry.count += 1 })
+  for pairing, count in added {
+    _ = entries.update(pairing, entry => { entry.count += count })
   }
 }
