@@ -54,6 +54,8 @@ test "only the clerk imports a law, and only a whole one" {
     expect refusal(clerk.post("/laws", shipping_act.replace("The waterway is public.", " ")))
       == "400 incomplete"
     expect refusal(clerk.post("/laws", shipping_act.replace(`"3"`, `"2"`))) == "400 repeated_number"
+    expect refusal(clerk.post("/laws", shipping_act.replace("d'eau", "deau")))
+      == "400 unused_pairing"
     expect anonymous().get("/laws").int_at("laws.size") == 0
   })
 }

@@ -17,7 +17,11 @@ pub fn State.import_law(
     fail error.conflict("a law with that citation is already here", code: "already_imported")
   }
 
-  @book.add_law(id, law, provisions, listed)
+  // An import can't be corrected later, so a mistyped term mustn't be dropped unnoticed.
+  in_use = @book.add_law(id, law, provisions, listed)
+  if listed.find_where(item => not in_use.has(item.pairing)) is some(at) {
+    fail error.bad_request("no provision has both of terms[{at}]", code: "unused_pairing")
+  }
 }
 
 // A published bill is the law that has its id.
@@ -45,7 +49,7 @@ pub fn State.publish(edit self, tx: Tx, id: Str, seen_revision: Int) {
   }
 
   law = Law { title: draft.bill.title, citation: none, added_at: tx.now }
-  @book.add_law(id, law, provisions, draft.listed)
+  _ = @book.add_law(id, law, provisions, draft.listed)
 }
 
 fn State.is_blocked(self, id: Str) -> Bool {

@@ -99,7 +99,7 @@ fn force_publication(edit state: State) {
     added_at: Moment.epoch(),
   }
 
-  state.book.add_law("bill", law, [], [])
+  _ = state.book.add_law("bill", law, [], [])
 }
 
 test "no route can publish a blocked bill, or do so without its reviser" {

@@ -59,14 +59,14 @@ spec fn StatuteBook.true_count(self, pairing: Pairing) -> Int {
   @provisions.sum(row => Int(row.passage.contains(pairing)))
 }
 
-// A listed pairing is left out unless one of the law's provisions contains it.
+// Returns the listed pairings that one of the law's provisions contains. The others are left out.
 pub fn StatuteBook.add_law(
   edit self,
   id: Str,
   take law: Law,
   provisions: [Provision],
   listed: [Listed],
-) {
+) -> Set<Pairing> {
   claim if (old self).has_true_counts() { @has_true_counts() }
 
   rows = provisions.map(provision => Published {
@@ -82,6 +82,7 @@ pub fn StatuteBook.add_law(
 
   @add_provisions(id, rows)
   @laws.insert(id, law)
+  in_use
 }
 
 fn pairings_used(pairings: [Pairing], rows: [Published]) -> Set<Pairing> {
