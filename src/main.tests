@@ -2,7 +2,8 @@
 import json
 import server/access_test { Customer }
 import server/request_search
-import server/scenarios
+import server/scenarios { anonymous }
+import server/two_worlds
 import ./office { Office, with_server }
 
 with scenarios
@@ -47,4 +48,26 @@ test "each route keeps one team's bill from another team" {
   set_time_limit(5m)
   public: [access_test.Exception] = [:shared("GET /laws/*"), :shared_reply("GET /concordance/*")]
   access_test.run(with_server, set_up_team, public)
+}
+
+// Every word of this scene is tried in every route's inputs, so it has as few as it can.
+test "neither the public nor another member can tell what a draft says" {
+  set_time_limit(5m)
+  two_worlds.run(with_server, worlds => {
+    staff = Office()
+    outsider = office.hire(staff.clerk, "bo")
+    (law, bill) = (staff.open_bill(), staff.open_bill())
+    staff.write(law, "1", "ship", "navire")
+    staff.pair(law, "ship", "navire")
+    expect staff.publish(law).status() == 201
+
+    _ = worlds.secretly(owner: staff.reviser, outsiders: [outsider, anonymous()], () => {
+      staff.write(bill, "1", "ship", "navire nef")
+      staff.french.put("{bill}/terms", office.pairing("ship", "nef", true))
+    })
+
+    worlds.also_get(
+      ["navire", "nef"].map(term => "/concordance/contexts?english=ship&french={term}")
+    )
+  })
 }

@@ -112,3 +112,34 @@ test "no route can publish a blocked bill, or do so without its reviser" {
   _ = state.set_listing(as_member("en"), "bill", pairing, Listing { is_defined: true })
   expect broken_rule(state, "rev", force_publication) == rule
 }
+
+test "a published law can't lose or gain a provision" {
+  var state = drafted()
+  state.publish(as_member("rev"), "bill", 3)
+  rule = "a published law never changes"
+  expect broken_rule(state, "rev", after => statutes.drop_provision(edit after.book, "bill"))
+    == rule
+  expect broken_rule(state, "rev", after => statutes.repeat_provision(edit after.book, "bill"))
+    == rule
+}
+
+// ## For model.tests, which has no signed-in caller
+
+pub fn empty_state() -> State { State {} }
+
+pub fn revision_of(state: State, id: Str) -> Int { error.found(state.bills.get(id)).revision }
+
+// Each finding's id and status, under a label such as "1 english vessel".
+pub fn all_findings(state: State, id: Str) -> Map<Text, (Text, Text)> {
+  draft = state.gather(id, error.found(state.bills.get(id)))
+  var all = Map<Text, (Text, Text)>()
+  for (number, clause) in draft.clauses {
+    for conflict in findings.conflicts_in(Review(state.book.entries, draft.listed), clause) {
+      label = "{number} {conflict.language.name} {terms.spelling(conflict.term)}"
+      all[label] =
+        (findings.id_of(number, clause, conflict), findings.status_of(clause, conflict).name)
+    }
+  }
+
+  all
+}

@@ -46,3 +46,11 @@ test "a definition stays, whichever law made it" {
   enact(edit book, [("vessel", "navire")], [vessel(not is_first)])
   expect book.entries.get(vessel().pairing) == Entry { count: 2, is_defined: true }
 }
+
+// ## For state.tests, which can't edit these tables
+
+pub fn drop_provision(edit book: StatuteBook, law: Str) { book.provisions.remove((law, 0)) }
+
+pub fn repeat_provision(edit book: StatuteBook, law: Str) {
+  book.provisions.insert((law, 1), book.provisions.get((law, 0)) else panic("there's no such law"))
+}
