@@ -6,6 +6,7 @@
 - **How far does a definition reach?** Here a term is defined if the bill or any published law lists it as defined. That's the cautious reading, and a large statute book will give revisers more to settle than if each definition stayed within its own law.
 - **Does a term count inside a longer one?** Here it does, so "motor vehicle" contains "vehicle".
 - **Should an earlier law be checked as it's imported?** Here it isn't, since it's law already.
+- **Can a law be repealed or corrected?** Here it can't, so a mistaken import stays in the counts.
 
 ## Rules that must always hold
 1. A bill can't be published with an unsettled conflict over a defined term.
@@ -15,3 +16,16 @@
 5. Both versions are published together and whole, and never change afterward.
 6. Only a language's drafter writes that version, and only the reviser settles and publishes.
 7. Neither language is the original: swap the two, and the same places are flagged.
+
+## Other rules
+- Terms match as whole words, in order, and not across punctuation. Case, spacing, ligatures, soft hyphens and the shape of an apostrophe or a hyphen don't matter, but accents do. Terms are shown in lower case.
+- A term is defined because a list of terms says so, and not because of how a provision is worded. Only the reviser can withdraw a definition.
+- A pairing becomes public once a law both lists it and contains it. A bill's unused pairings stay private, and an import that lists one is refused.
+- Saving the same text again isn't an edit. Undoing an edit doesn't bring settlements back.
+- A settlement covers the conflict as the reviser saw it. If another law or the bill's list changes what's found or expected, or whether it's over a defined term, the finding is open again under a new id, and the old id gets 409.
+- Advisory findings don't stop publication. Settlements and the team's names are never public.
+- A provision is numbered like 12 or 12.1, and sorted as a decimal. It's removed when both sides have been erased. An imported law keeps the order that it was sent in.
+- A page of findings ends between two provisions, so it may run past its `limit`.
+- A citation can be imported once, whatever its case. A published bill can't be edited, reassigned or discarded.
+- Deleting a member disables their account for good, and their name stays on what they settled.
+- A bill or a law has at most 5,000 provisions, 4 MB of text and 2,000 pairings. One side of a provision has at most 20,000 bytes.

@@ -1,3 +1,91 @@
 # Paired Terms
 
 An HTTP service that checks a bill's English and French drafts against the term pairings in published laws, and then releases both versions together.
+
+A clerk imports the earlier laws, and assigns each bill two drafters and a reviser. The drafters each write their own side of every provision, and list any new pairings. The service flags each place where a term has two counterparts, or two terms share one. The reviser settles those findings and publishes the bill, which adds it to a public concordance.
+
+## Run it
+
+    stet build
+    CLERK_NAME=clerk CLERK_PASSWORD='a long password' tmp/main
+
+It listens on 127.0.0.1:8080 and keeps its data in data/. `HOST`, `PORT` and `DATA` change those. In another shell, take a bill through it:
+
+```sh
+call() { curl -s -X "$2" "127.0.0.1:8080$3" -H "Authorization: Bearer $1" ${4:+--json} ${4:+"$4"}; echo; }
+field() { grep -o "\"$1\":\"[^\"]*" | head -1 | cut -d'"' -f4; }
+account() { echo '{"name": "'$1'", "password": "a long password"}'; }
+login() { curl -s 127.0.0.1:8080/login --json "$(account $1)" | field token; }
+
+clerk=$(login clerk)
+for name in ann luc eve; do call $clerk POST /members "$(account $name)"; done
+ann=$(login ann) luc=$(login luc) eve=$(login eve)
+
+# This law defines "vessel" as "bâtiment".
+call $clerk POST /laws @examples/shipping-act.json
+
+bill=/bills/$(call $clerk POST /bills '{
+  "title": {"english": "Ports Act", "french": "Loi sur les ports"},
+  "team": {"english": "ann", "french": "luc", "reviser": "eve"}}' | field id)
+call $ann PUT $bill/provisions/1/english '{"text": "A vessel may dock."}'
+call $luc PUT $bill/provisions/1/french '{"text": "Le navire peut accoster."}'
+call $luc PUT $bill/terms '{"english": "vessel", "french": "navire", "defined": false}'
+
+call $eve POST $bill/publish '{"revision": 4}'  # 409 unsettled_conflict
+call $eve GET $bill/findings                    # "found":["navire"],"expected":["bâtiment"]
+finding=$(call $eve GET $bill/findings | field id)
+call $eve PUT $bill/settlements/$finding '{"reason": "The treaty uses this word."}'
+call $eve POST $bill/publish '{"revision": 4}'
+
+curl '127.0.0.1:8080/concordance?english=vessel'  # bâtiment in 2 provisions, navire in 1
+```
+
+## What's flagged
+
+A term's *expected* counterparts are the one that's been published with it most often (all of them, in a tie), and any that the bill defines. If there's neither, they're the ones that the bill lists. Wherever a known term appears, the provision's other side should have just one of its counterparts, and that should be the only one expected. Otherwise there's a finding:
+
+- `rival_counterparts`: the term has two. An English term with two French counterparts is also two French terms that share one, and the check is made from both languages.
+- `missing_counterpart`: the other side has none of them, so it may use one that nobody listed.
+
+Until it's `settled`, a finding is `blocking` if any term in it is defined, and otherwise `advisory`. The drafters can also reword the provision so that it goes away. NOTES.md has the finer rules and the open questions.
+
+## Routes
+
+`:language` is `english` or `french`. A list takes `limit`, and its `next` is the following page's `from`. An error is `{"error": code, "message": …}`.
+
+| Who | Route | Input |
+|-|-|-|
+| Anyone | `GET /concordance` | optional `?english=` and `?french=` |
+| | `GET /concordance/contexts` | `?english=&french=` |
+| | `GET /laws`, `GET /laws/:id`, `GET /healthz` | |
+| | `POST /login` | `{name, password}` |
+| A member | `POST /password` | `{password, new_password}` |
+| | `POST /logout` | |
+| The clerk | `POST /members`, `DELETE /members/:name` | `{name, password}` to add one |
+| | `POST /laws` | as in examples/shipping-act.json |
+| | `POST /bills`, `DELETE /bills/:id` | `{title, team}` to open one |
+| | `PUT /bills/:id/team` | `{english, french, reviser}` |
+| The team and the clerk | `GET /bills`, `GET /bills/:id`, `GET /bills/:id/draft` | |
+| | `GET /bills/:id/findings` | optional `?status=` |
+| The team | `PUT /bills/:id/terms` | `{english, french, defined}` |
+| | `DELETE /bills/:id/terms` | `?english=&french=` |
+| That side's drafter | `PUT` or `DELETE /bills/:id/provisions/:number/:language` | `{text}` to write one |
+| | `PUT /bills/:id/title/:language` | `{text}` |
+| The reviser | `PUT` or `DELETE /bills/:id/settlements/:finding` | `{reason}` to settle one |
+| | `POST /bills/:id/publish` | `{revision}`, the one that they read |
+
+## What's proved, and what isn't
+
+These are proved for every route, taking the store's own code on trust:
+
+- A bill is published only by its reviser, and only when every conflict that was found over a defined term is settled. Finding the conflicts, and which of them are over defined terms, is only tested, with examples and against a plain model.
+- Each stored count is the number of published provisions that contain both terms, so a draft adds nothing. That's about the texts once they're folded into lower-case words. The folding, and the replies that show the counts, are only tested.
+- Editing either side of a provision removes all its settlements.
+- Only a language's drafter changes that side of a provision, and only the reviser settles a finding or withdraws a definition. They're three different accounts.
+- A published law's title and provisions never change.
+
+All but the counts are also checked at each change, as is the rule that only the clerk opens, assigns or discards a bill.
+
+These are only tested: that outsiders can't see a draft, that a law is its bill's whole text in both languages, that both languages are checked alike, and what happens in races, crashes and disk failures.
+
+Other writers wait while a law is added. Publishing the largest bill on top of 100,000 provisions and 40,000 pairings took about a second. A contrived one with 2,000 pairings in every provision took nine.
