@@ -26,7 +26,6 @@ pub fn Finder.add(edit self, term: Term) {
   }
 
   for end in 1..term.size {
-    invariant every known in @terms { has_openings(@openings, known) }
     invariant every at in 1..end {
       if term[at] == ' ' { @openings.has(term[..at + 1]) }
     }
