@@ -37,7 +37,7 @@ finding=$(call $eve GET $bill/findings | field id)
 call $eve PUT $bill/settlements/$finding '{"reason": "The treaty uses this word."}'
 call $eve POST $bill/publish '{"revision": 4}'
 
-curl '127.0.0.1:8080/concordance?english=vessel'  # bâtiment in 2 provisions, navire in 1
+curl -s '127.0.0.1:8080/concordance?english=vessel'  # bâtiment in 2 provisions, navire in 1
 ```
 
 ## What's flagged
@@ -86,6 +86,6 @@ These are proved for every route, taking the store's own code on trust:
 
 All but the counts are also checked at each change, as is the rule that only the clerk opens, assigns or discards a bill.
 
-These are only tested: that outsiders can't see a draft, that a law is its bill's whole text in both languages, that both languages are checked alike, and what happens in races, crashes and disk failures.
+These are only tested: that a bill with nothing to block it can be published, that outsiders can't see a draft, that a law is its bill's whole text in both languages, that both languages are checked alike, and what happens in races, crashes and disk failures.
 
 Other writers wait while a law is added. Publishing the largest bill on top of 100,000 provisions and 40,000 pairings took about a second. A contrived one with 2,000 pairings in every provision took nine.

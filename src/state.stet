@@ -45,8 +45,14 @@ pub State is saved_state.Stored {
 
     tx.guard_rule("only the clerk opens, assigns or discards a bill", clerk_assigns)
 
-    three_people =
-      bills.all_new_values(before.bills, bill => bill.team, team => team.is_three_people())
+    three_people = bills.all_new_values(
+      before.bills,
+      bill => bill.team,
+      team => {
+        Bilingual { english, french } = team.drafters
+        english != french and not team.has_drafter(team.reviser)
+      },
+    )
     kept_three_people = tx.keeps_rule("a bill's team is three people", three_people)
     proved require kept_three_people
 
@@ -76,7 +82,7 @@ pub State is saved_state.Stored {
 
     definitions_stay = term_lists.all_changes(before.term_lists, ((id, _), was, now) => {
       bill = bills.get(id) else return now is none
-      not withdraws_definition(was, now) or tx.user_id == bill.team.reviser
+      was?.is_defined != true or now == was or tx.user_id == bill.team.reviser
     })
 
     kept_definitions_stay =
@@ -85,7 +91,7 @@ pub State is saved_state.Stored {
 
     laws_stay = book.laws.all_old_rows(before.book.laws, _ => false)
       and book.provisions.all_changes(before.book.provisions, ((id, _), was, _) => {
-        was is none and not before.book.laws.has(id)
+        was is none and not before.book.laws.has(id) and book.laws.has(id)
       })
 
     kept_laws_stay = tx.keeps_rule("a published law never changes", laws_stay)
