@@ -56,17 +56,12 @@ pub fn Passage.contains(self, pairing: Pairing) -> Bool {
 
 fn fold(text: Str) -> Text {
   var folded = " "
-  for c in unicode.nfc(unicode.fold_full(visible_part(text))).chars {
-    plain = plain_form(c)
-    if is_in_word(plain) {
-      match plain {
-        'œ' => folded.add("oe")
-        'æ' => folded.add("ae")
-        else => folded.push_char(plain)
-      }
+  for c in plain_letters(text).chars {
+    if is_in_word(c) {
+      folded.push_char(c)
     } else {
       end_word(edit folded)
-      if not plain.is_space() { folded.push_char(plain) }
+      if not c.is_space() { folded.push_char(c) }
       end_word(edit folded)
     }
   }
@@ -75,14 +70,20 @@ fn fold(text: Str) -> Text {
   folded
 }
 
-// Drops soft hyphens and the like.
-fn visible_part(text: Str) -> Text {
-  var visible = ""
-  for c in text.chars {
-    if not unicode.is_default_ignorable(c) { visible.push_char(c) }
+// Removes differences in how a text was typed. Accents are joined to their letters last, since the
+// other steps can change which letter an accent follows.
+fn plain_letters(text: Str) -> Text {
+  var plain = ""
+  for c in unicode.fold_full(unicode.nfd(text)).chars {
+    if unicode.is_default_ignorable(c) { continue }  // such as a soft hyphen
+    match c {
+      'œ' => plain.add("oe")
+      'æ' => plain.add("ae")
+      else => plain.push_char(plain_form(c))
+    }
   }
 
-  visible
+  unicode.nfc(plain)
 }
 
 fn end_word(edit folded: Text) {

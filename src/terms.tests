@@ -39,4 +39,5 @@ test "a term that's shown can be sent back" (phrase: Phrase) { expect can_be_sen
 test "so can one that grows or composes as it's folded" {
   expect can_be_sent_back("a/".repeat(each(1..=200)))
   expect can_be_sent_back("e\u{ad}\u{301}") and can_be_sent_back("=\u{338}")
+  expect can_be_sent_back("œ\u{301}")
 }
