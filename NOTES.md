@@ -1,13 +1,5 @@
 # Notes
 
-## Open questions
-- **Who names a pairing?** Here people do: a bill's drafters, or the clerk who imports an earlier law. The service then counts it in every published provision, and the counts say what's customary. It doesn't guess phrases, so a term that nobody has ever paired isn't checked.
-- **Is a plural the same term?** Here it isn't, since "damage" and "damages" differ in law. So "vessels" is neither counted nor checked as "vessel", and needs a pairing of its own.
-- **How far does a definition reach?** Here a term is defined if the bill or any published law lists it as defined. That's the cautious reading, and a large statute book will give revisers more to settle than if each definition stayed within its own law.
-- **Does a term count inside a longer one?** Here it does, so "motor vehicle" contains "vehicle".
-- **Should an earlier law be checked as it's imported?** Here it isn't, since it's law already.
-- **Can a law be repealed or corrected?** Here it can't, so a mistaken import stays in the counts.
-
 ## Rules that must always hold
 1. A bill can't be published with an unsettled conflict over a defined term.
 2. A pairing's public count is the number of published provisions that contain both its terms.
@@ -18,6 +10,12 @@
 7. Neither language is the original: swap the two, and the same places are flagged.
 
 ## Other rules
+- People name the pairings: a bill's team, or the clerk who imports an earlier law. The service doesn't guess phrases, so a term that nobody has paired isn't checked.
+- A plural is another term, so "vessels" is neither counted nor checked as "vessel", and needs a pairing of its own.
+- A term counts inside a longer one, so "motor vehicle" contains "vehicle".
+- A law's definition reaches every bill: a term is defined if the bill or any published law lists it as defined.
+- An earlier law isn't checked as it's imported.
+- A law can't be repealed or corrected, so a mistaken import stays in the counts.
 - Terms match as whole words, in order, and not across punctuation. Case, spacing, ligatures, soft hyphens and the shape of an apostrophe or a hyphen don't matter, but accents do. Terms are shown in lower case.
 - A term is defined because a list of terms says so, and not because of how a provision is worded. Only the reviser can withdraw a definition.
 - A pairing becomes public once a law both lists it and contains it. A bill's unused pairings stay private, and an import that lists one is refused.

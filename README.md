@@ -47,7 +47,7 @@ A term's *expected* counterparts are the one that's been published with it most 
 - `rival_counterparts`: the term has two. An English term with two French counterparts is also two French terms that share one, and the check is made from both languages.
 - `missing_counterpart`: the other side has none of them, so it may use one that nobody listed.
 
-Until it's `settled`, a finding is `blocking` if any term in it is defined, and otherwise `advisory`. The drafters can also reword the provision so that it goes away. NOTES.md has the finer rules and the open questions.
+Until it's `settled`, a finding is `blocking` if any term in it is defined, and otherwise `advisory`. The drafters can also reword the provision so that it goes away. NOTES.md has the finer rules.
 
 ## Routes
 
