@@ -88,6 +88,90 @@ test "findings come in pages" {
   })
 }
 
+// ## What's customary
+
+// Imports a law of one provision, under a new citation.
+fn import_law(staff: Office, english: Str, french: Str, listed: List<terms.TypedPairing>) {
+  law = json.object()
+    .put("citation", "c. {anonymous().get("/laws").int_at("laws.size")}")
+    .object("title", json.object().put("english", "Act").put("french", "Loi"))
+    .put("provisions", [bills.Provision { number: "1", english, french }])
+    .put("terms", listed)
+  expect staff.clerk.post("/laws", law.finish()).status() == 201
+}
+
+// These laws list no terms.
+fn import_navire(staff: Office, times: Int) {
+  for _ in 0..times { import_law(staff, "The ship pays.", "Le navire paie.", []) }
+}
+
+fn import_vaisseau(staff: Office) {
+  definition = terms.TypedPairing { english: "ship", french: "vaisseau", defined: true }
+  import_law(staff, "The ship is seized.", "Le vaisseau est saisi.", [definition])
+}
+
+// It calls a ship "navire" and then "vaisseau", and lists these counterparts.
+fn open_ship_bill(staff: Office, counterparts: [Str]) -> Text {
+  bill = staff.open_bill()
+  staff.write(bill, "1", "A ship docks.", "Le navire accoste.")
+  staff.write(bill, "2", "A ship leaves.", "Le vaisseau part.")
+  for french in counterparts { staff.pair(bill, "ship", french) }
+  bill
+}
+
+// Each finding as "provision status kind language term: found / expected".
+fn described(staff: Office, bill: Str) -> List<Text> {
+  page = json.decode<FindingList>(staff.english.get("{bill}/findings").body)
+  page.findings.map(it => {
+    counterparts = "{it.found.join(",")} / {it.expected.join(",")}"
+    "{it.provision} {it.status.name} {it.kind.name} {it.language.name} {it.term}: {counterparts}"
+  })
+}
+
+test "a bill's pairing is weighed in laws that didn't list it, and for that bill alone" {
+  with_server(() => {
+    staff = Office()
+    import_navire(staff, times: 5)
+    import_vaisseau(staff)
+    bill = open_ship_bill(staff, ["navire"])
+    expect described(staff, bill)
+      == ["2 blocking rival_counterparts english ship: vaisseau / navire"]
+    expect refusal(staff.publish(bill)) == "409 unsettled_conflict"
+
+    concordance = anonymous().get("/concordance")
+    expect concordance.int_at("pairings.size") == 1
+    expect concordance.text_at("pairings.0.french") == "vaisseau"
+    expect concordance.int_at("pairings.0.count") == 1
+    expect anonymous().get("/concordance/contexts?english=ship&french=navire").status() == 404
+    expect described(staff, open_ship_bill(staff, []))
+      == ["1 blocking missing_counterpart english ship:  / vaisseau"]
+
+    staff.settle_all(bill)
+    expect staff.publish(bill).status() == 201
+  })
+}
+
+test "a bill's pairing can tie with a law's" {
+  with_server(() => {
+    staff = Office()
+    import_navire(staff, times: 1)
+    import_vaisseau(staff)
+    expect described(staff, open_ship_bill(staff, ["navire"])) == [
+      "1 blocking rival_counterparts english ship: navire / navire,vaisseau",
+      "2 blocking rival_counterparts english ship: vaisseau / navire,vaisseau",
+    ]
+  })
+}
+
+test "the laws decide between two pairings that only the bill lists" {
+  with_server(() => {
+    staff = Office()
+    import_navire(staff, times: 5)
+    expect described(staff, open_ship_bill(staff, ["navire", "vaisseau"]))
+      == ["2 advisory rival_counterparts english ship: vaisseau / navire"]
+  })
+}
+
 // ## Publishing
 
 const new_pairing = "/concordance?english=vessel&french=navire"
