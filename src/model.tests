@@ -2,9 +2,9 @@
 // The model shares no code with the service. It keeps no counts, and a text is a list of words.
 import server/saved_state { Tx }
 import ./bilingual { Bilingual, Language }
-import ./bills { Bill, Listing, Team }
+import ./bills { Bill, Listing, Provision, Team }
 import ./state { State }
-import ./terms { pairing_of }
+import ./terms { Listed, pairing_of }
 
 type Word = a | b | c
 type Words = List<Word> where 1 <= it.size <= 2
@@ -16,6 +16,7 @@ type Step =
   | settle(Place, Language, Word)
   | settle_all
   | publish
+  | import_law(Word, Word, Bool)
 
 type Steps = List<Step> where it.size <= 40
 
@@ -41,9 +42,10 @@ fn ModelBill.count(self, pair: (Word, Word)) -> Int {
   @texts.count(text => text.0.has(pair.0) and text.1.has(pair.1))
 }
 
-fn Model.count(self, pair: (Word, Word)) -> Int {
-  is_public = @laws.any(law => law.listed.has(pair) and law.count(pair) > 0)
-  if is_public { @laws.sum(law => law.count(pair)) } else { 0 }
+fn Model.count(self, pair: (Word, Word)) -> Int { @laws.sum(law => law.count(pair)) }
+
+fn Model.is_public(self, pair: (Word, Word)) -> Bool {
+  @laws.any(law => law.listed.has(pair) and law.count(pair) > 0)
 }
 
 fn paired(is_english: Bool, word: Word, other: Word) -> (Word, Word) {
@@ -61,7 +63,7 @@ fn Model.flag(self, place: Int, language: Language, word: Word) -> Flag? {
   is_english = language == :english
   (english, french) = @draft.texts[place - 1]
   known = Word.all.filter(
-    it => @count(paired(is_english, word, it)) > 0
+    it => @is_public(paired(is_english, word, it))
       or @draft.listed.has(paired(is_english, word, it))
   )
   if known.is_empty() or not (if is_english { english } else { french }).has(word) { return none }
@@ -96,16 +98,23 @@ fn Model.status(self, flag: Flag) -> Text {
 
 fn Flag.label(self) -> Text { "{@place} {@language.name} {@word.name}" }
 
+fn names(words: [Word]) -> Text { words.map(word => word.name).join(",") }
+
+fn Model.findings(self) -> Set<Text> {
+  Set.of(@flags().map(it => "{it.label()} {@status(it)} {names(it.found)} / {names(it.expected)}"))
+}
+
 // ## Both together
 
-data Both { real: State = state.empty_state(), model: Model = Model {} }
+data Both { real: State = state.empty_state(), model: Model = Model {}, bills_opened: Int = 0 }
 
 fn by(member: Str) -> Tx { saved_state.fake_tx(member, Moment.epoch()) }
 
-fn Both.bill_id(self) -> Text { "{@model.laws.size}" }
+fn Both.bill_id(self) -> Text { "bill {@bills_opened}" }
 
 // The next bill starts as a copy of the last one's text, with no terms listed.
 fn Both.open_bill(edit self) {
+  @bills_opened += 1
   team = Team { drafters: Bilingual { english: "english", french: "french" }, reviser: "reviser" }
   @real.open_bill(@bill_id(), Bill { title: Bilingual { english: "Act", french: "Loi" }, team })
   @model.draft = ModelBill { texts: @model.draft.texts }
@@ -133,6 +142,17 @@ fn Both.settle(edit self, flag: Flag) {
   @model.settled.push(flag)
 }
 
+fn Both.import_law(edit self, pair: (Word, Word), is_listed: Bool) {
+  listed: List<(Word, Word)> = if is_listed { [pair] } else { [] }
+  state.add_earlier_law(
+    edit @real,
+    Provision { number: "1", english: pair.0.name, french: pair.1.name },
+    listed.map(it => Listed { pairing: pairing_of(it.0.name, it.1.name), is_defined: false }),
+  )
+
+  @model.laws.push(ModelBill { texts: [([pair.0], [pair.1])], listed })
+}
+
 fn Both.take_step(edit self, step: Step) {
   id = @bill_id()
   match step {
@@ -150,6 +170,7 @@ fn Both.take_step(edit self, step: Step) {
       @settle(flag)
     }
     :settle_all => for flag in @model.flags() { @settle(flag) }
+    :import_law(english, french, is_listed) => @import_law((english, french), is_listed)
     :publish => {
       revision = state.revision_of(@real, id)
       if @model.flags().any(flag => @model.status(flag) == "blocking") {
@@ -169,16 +190,16 @@ test "findings, refusals and counts agree with a plain model" (steps: Steps) {
   both.open_bill()
   for step in steps {
     both.take_step(step)
-    Both { real, model } = both
+    Both { real, model, bills_opened: _ } = both
     expect Set.of(
       state.all_findings(real, both.bill_id()).map((label, finding) => "{label} {finding.1}")
-    ) == Set.of(model.flags().map(flag => "{flag.label()} {model.status(flag)}"))
+    ) == model.findings()
 
     for english in Word.all {
       for french in Word.all {
         entry = real.book.entries.get(pairing_of(english.name, french.name))
-        count = model.count((english, french))
-        expect entry?.count == if count > 0 { some(count) } else { none }
+        pair = (english, french)
+        expect entry?.count == if model.is_public(pair) { some(model.count(pair)) } else { none }
       }
     }
   }

@@ -53,7 +53,7 @@ pub fn State.publish(edit self, tx: Tx, id: Str, seen_revision: Int) {
 }
 
 fn State.is_blocked(self, id: Str) -> Bool {
-  @has_blocking_finding(id, Review(@book.entries, @listed_by(id)))
+  @has_blocking_finding(id, Review(@book, @listed_by(id)))
 }
 
 fn State.has_blocking_finding(self, id: Str, review: Review) -> Bool {

@@ -4,7 +4,7 @@
 // one are found as a French term with two counterparts, and the other way round.
 import ./bilingual { Bilingual, Language }
 import ./finder { Finder }
-import ./statutes { Entries }
+import ./statutes { StatuteBook }
 import ./terms { Listed, Pairing, Passage, Term }
 
 // `found` is the term's known counterparts on the provision's other side. Both lists are sorted,
@@ -38,9 +38,28 @@ fn Lexicon.add(edit self, term: Term, counterpart: Term, standing: Standing) {
 // All the pairings that one bill is checked against.
 pub type Review { lexicons: Bilingual<Lexicon> }
 
-pub fn Review.new(published: Entries, listed: [Listed]) -> Review {
+pub fn Review.new(book: StatuteBook, listed: [Listed]) -> Review {
+  var english = Lexicon {}, french = Lexicon {}
+  for pairing, standing in standings_of(book, listed) {
+    english.add(pairing.english, pairing.french, standing)
+    french.add(pairing.french, pairing.english, standing)
+  }
+
+  Review { lexicons: Bilingual { english, french } }
+}
+
+fn standings_of(book: StatuteBook, listed: [Listed]) -> Map<Pairing, Standing> {
+  claim every pairing: Pairing {
+    result.has(pairing) == (book.entries.has(pairing) or listed.any(it => it.pairing == pairing))
+  }
+
+  // Whoever listed a pairing, it weighs as many published provisions as contain both its terms.
+  claim if book.has_true_counts() {
+    every pairing, standing in result { standing.count == book.true_count(pairing) }
+  }
+
   var standings = Map<Pairing, Standing>()
-  for row in published.all() {
+  for row in book.entries.all() {
     entry = row.value()
     standings[row.key()] = Standing { count: entry.count, is_defined_by_law: entry.is_defined }
   }
@@ -50,13 +69,7 @@ pub fn Review.new(published: Entries, listed: [Listed]) -> Review {
     if item.is_defined { standing.is_defined_by_bill = true }
   }
 
-  var english = Lexicon {}, french = Lexicon {}
-  for pairing, standing in standings {
-    english.add(pairing.english, pairing.french, standing)
-    french.add(pairing.french, pairing.english, standing)
-  }
-
-  Review { lexicons: Bilingual { english, french } }
+  standings
 }
 
 pub fn Review.conflicts(self, passage: Passage) -> List<Conflict> {

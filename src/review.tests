@@ -1,5 +1,5 @@
 import server/store
-import ./statutes { Entry }
+import ./statutes { Entries, Entry }
 import ./terms { pairing_of, spelling }
 
 data Known { english: Text, french: Text, count: Int = 0, is_defined: Bool = false }
@@ -23,7 +23,7 @@ fn conflicts(known: [Known], english: Str, french: Str) -> List<Conflict> {
     }
   }
 
-  Review(published, listed).conflicts(Passage(english, french))
+  Review(statutes.book_with(published), listed).conflicts(Passage(english, french))
 }
 
 fn names(list: [Term]) -> Text { list.map(spelling).join(",") }

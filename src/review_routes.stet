@@ -82,7 +82,7 @@ fn list_findings(caller: SignedIn<Text>, request: Request, id: Str, wanted: Want
   (state, people) = (database.state(), database.members())
   request.compute(() => {
     draft = state.draft(caller, id)
-    page_of_findings(people, Review(state.book.entries, draft.listed), draft, wanted)
+    page_of_findings(people, Review(state.book, draft.listed), draft, wanted)
   })
 }
 

@@ -129,15 +129,28 @@ pub fn empty_state() -> State { State {} }
 
 pub fn revision_of(state: State, id: Str) -> Int { error.found(state.bills.get(id)).revision }
 
-// Each finding's id and status, under a label such as "1 english vessel".
+pub fn add_earlier_law(edit state: State, provision: Provision, listed: [Listed]) {
+  citation = Title("c. {state.book.laws.size()}")
+  title = Bilingual<Title> { english: "Act", french: "Loi" }
+  _ = state.book.add_law(
+    citation,
+    Law { title, citation, added_at: Moment.epoch() },
+    [provision],
+    listed,
+  )
+}
+
+// Each finding's id and its "status found / expected", under a label such as "1 english vessel".
 pub fn all_findings(state: State, id: Str) -> Map<Text, (Text, Text)> {
   draft = state.gather(id, error.found(state.bills.get(id)))
   var all = Map<Text, (Text, Text)>()
   for (number, clause) in draft.clauses {
-    for conflict in findings.conflicts_in(Review(state.book.entries, draft.listed), clause) {
+    for conflict in findings.conflicts_in(Review(state.book, draft.listed), clause) {
       label = "{number} {conflict.language.name} {terms.spelling(conflict.term)}"
-      all[label] =
-        (findings.id_of(number, clause, conflict), findings.status_of(clause, conflict).name)
+      status = findings.status_of(clause, conflict).name
+      found = conflict.found.map(terms.spelling).join(",")
+      expected = conflict.expected.map(terms.spelling).join(",")
+      all[label] = (findings.id_of(number, clause, conflict), "{status} {found} / {expected}")
     }
   }
 

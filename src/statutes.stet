@@ -55,7 +55,7 @@ pub spec fn StatuteBook.has_true_counts(self) -> Bool {
   }
 }
 
-spec fn StatuteBook.true_count(self, pairing: Pairing) -> Int {
+pub spec fn StatuteBook.true_count(self, pairing: Pairing) -> Int {
   @provisions.sum(row => Int(row.passage.contains(pairing)))
 }
 

@@ -47,7 +47,9 @@ test "a definition stays, whichever law made it" {
   expect book.entries.get(vessel().pairing) == Entry { count: 2, is_defined: true }
 }
 
-// ## For state.tests, which can't edit these tables
+// ## For other modules' tests, which can't edit these tables
+
+pub fn book_with(take entries: Entries) -> StatuteBook { StatuteBook { entries } }
 
 pub fn drop_provision(edit book: StatuteBook, law: Str) { book.provisions.remove((law, 0)) }
 
