@@ -3,11 +3,12 @@
 ## Rules that must always hold
 1. A bill can't be published with an unsettled conflict over a defined term.
 2. A pairing's public count is the number of published provisions that contain both its terms.
-3. A draft adds nothing to the counts, and the public can't see it.
+3. A draft adds nothing to any count, and outsiders can't tell what it says or lists.
 4. Editing either side of a provision reopens the findings that were settled for it.
 5. Both versions are published together and whole, and never change afterward.
 6. Only a language's drafter writes that version, and only the reviser settles and publishes.
 7. Neither language is the original: swap the two, and the same places are flagged.
+8. Among the counterparts that a law or the bill lists, the customary one is the one found with the term in the most published provisions.
 
 ## Other rules
 - People name the pairings: a bill's team, or the clerk who imports an earlier law. The service doesn't guess phrases, so a term that nobody has paired isn't checked.
@@ -18,7 +19,7 @@
 - A law can't be repealed or corrected, so a mistaken import stays in the counts.
 - Terms match as whole words, in order, and not across punctuation. Case, spacing, ligatures, soft hyphens and the shape of an apostrophe or a hyphen don't matter, but accents do. Terms are shown in lower case.
 - A term is defined because a list of terms says so, and not because of how a provision is worded. Only the reviser can withdraw a definition.
-- A pairing becomes public once a law both lists it and contains it. A bill's unused pairings stay private, and an import that lists one is refused.
+- A pairing becomes public once a law both lists it and contains it. Until then it changes no other bill's findings. A bill's unused pairings stay private, even once it's published, and an import that lists one is refused.
 - Saving the same text again isn't an edit. Undoing an edit doesn't bring settlements back.
 - A settlement covers the conflict as the reviser saw it. If another law or the bill's list changes what's found or expected, or whether it's over a defined term, the finding is open again under a new id, and the old id gets 409.
 - Advisory findings don't stop publication. Settlements and the team's names are never public.

@@ -42,6 +42,8 @@ curl -s '127.0.0.1:8080/concordance?english=vessel'  # bâtiment in 2 provisions
 
 ## What's flagged
 
+A bill is checked against the concordance's pairings and those that it lists itself. Each weighs as many published provisions as contain both its terms, whether or not any law listed it.
+
 A term's *expected* counterparts are the one that's been published with it most often (all of them, in a tie), and any that the bill defines. If there's neither, they're the ones that the bill lists. Wherever a known term appears, the provision's other side should have just one of its counterparts, and that should be the only one expected. Otherwise there's a finding:
 
 - `rival_counterparts`: the term has two. An English term with two French counterparts is also two French terms that share one, and the check is made from both languages.

@@ -17,7 +17,7 @@ pub data Conflict {
   is_over_defined_term: Bool,
 }
 
-// A pairing's place in the statute book and in the bill. One that only the bill lists counts 0.
+// A pairing's place in the statute book and in the bill.
 data Standing { count: Int = 0, is_defined_by_law: Bool = false, is_defined_by_bill: Bool = false }
 
 data Counterpart { term: Term, standing: Standing }
@@ -64,8 +64,11 @@ fn standings_of(book: StatuteBook, listed: [Listed]) -> Map<Pairing, Standing> {
     standings[row.key()] = Standing { count: entry.count, is_defined_by_law: entry.is_defined }
   }
 
+  unpublished = listed.map(item => item.pairing).filter(pairing => not book.entries.has(pairing))
+  counts = book.count_all(unpublished)
   for item in listed {
-    edit standing = standings.get_or_insert(item.pairing, Standing {})
+    count = counts.get(item.pairing) else 0
+    edit standing = standings.get_or_insert(item.pairing, Standing { count })
     if item.is_defined { standing.is_defined_by_bill = true }
   }
 

@@ -14,10 +14,12 @@ import ./state { database, whole_bill }
 import ./terms { spelling }
 
 pub fn add_routes(edit router: http.Router<Text>) {
-  router.read("GET /bills/:id/findings", list_findings)
-  router.write("PUT /bills/:id/settlements/:finding", settle)
-  router.write("DELETE /bills/:id/settlements/:finding", reopen)
-  router.with(whole_bill, group => group.write("POST /bills/:id/publish", publish))
+  router.with(whole_bill, group => {
+    group.read("GET /bills/:id/findings", list_findings)
+    group.write("PUT /bills/:id/settlements/:finding", settle)
+    group.write("DELETE /bills/:id/settlements/:finding", reopen)
+    group.write("POST /bills/:id/publish", publish)
+  })
 }
 
 type Kind = rival_counterparts | missing_counterpart

@@ -19,7 +19,7 @@ import ./terms { Listed, Pairing }
 // The role of the clerk, who makes accounts and assigns bills.
 pub const clerk_role = 1
 
-// For routes whose change reads a whole bill. Adding a law also reads every earlier one.
+// For routes that review a bill or add a law, either of which may read every earlier law.
 pub const whole_bill = http.Options { cpu: 20s, time_limit: 60s }
 
 pub type State {

@@ -96,18 +96,20 @@ fn pairings_used(pairings: [Pairing], rows: [Published]) -> Set<Pairing> {
 fn StatuteBook.learn(edit self, pairings: [Pairing]) {
   claim if (old self).has_true_counts() { @has_true_counts() }
 
-  if pairings.is_empty() { return }
-  counts = @count_all(Glossary(pairings))
+  counts = @count_all(pairings)
   for pairing in pairings {
     @entries.insert(pairing, Entry { count: counts.get(pairing) else 0 })
   }
 }
 
-fn StatuteBook.count_all(self, wanted: Glossary) -> Map<Pairing, Int> {
+// Reads every published provision. A pairing that none of them contains is left out.
+pub fn StatuteBook.count_all(self, pairings: [Pairing]) -> Map<Pairing, Int> {
   claim every pairing: Pairing {
-    if wanted.has(pairing) { (result.get(pairing) else 0) == @true_count(pairing) }
+    if pairings.has(pairing) { (result.get(pairing) else 0) == @true_count(pairing) }
   }
 
+  if pairings.is_empty() { return Map() }
+  wanted = Glossary(pairings)
   var counts = Map<Pairing, Int>()
   spec var left = @provisions.contents()
   for row in @provisions.all() {
