@@ -1,5 +1,5 @@
 import tasks
-import server/scenarios { anonymous }
+import server/scenarios { anonymous, kill, start }
 import ./office { Office, refusal, side, with_server }
 
 with scenarios
@@ -276,5 +276,89 @@ test "whatever fails, a law and its counts are saved together, and once" {
     expect anonymous().get(new_pairing).int_at("pairings.size") == Int(is_law)
     expect staff.publish(bill).status() == if is_law { 409 } else { 201 }
     expect anonymous().get(new_pairing).int_at("pairings.0.count") == 2
+  })
+}
+
+// ## A published bill's findings
+
+test "advice that was left open stays advice, though a later law defines its term" {
+  with_server(() => {
+    staff = Office()
+    import_navire(staff, times: 5)
+    bill = open_ship_bill(staff, ["navire", "vaisseau"])
+    draft = open_ship_bill(staff, ["navire", "vaisseau"])
+    before = staff.reviser.get("{bill}/findings").body
+    expect staff.publish(bill).status() == 201
+    import_vaisseau(staff)
+
+    expect statuses(staff, bill) == "2 advisory"
+    expect staff.reviser.get("{bill}/findings").body == before
+    expect statuses(staff, bill, "status=blocking") == ""
+    expect statuses(staff, draft) == "2 blocking"
+  })
+}
+
+test "a ruling outlasts publication, later laws and a restart, and stays private" {
+  with_server(() => {
+    staff = Office()
+    import_vaisseau(staff)
+    bill = staff.open_bill()
+    staff.write(bill, "1", "A ship docks.", "Le navire accoste.")
+    staff.pair(bill, "ship", "navire")
+    expect staff.reviser.put(staff.first_blocking(bill), `{"reason":"Treaty."}`).status() == 204
+    before = staff.reviser.get("{bill}/findings")
+    expect before.text_at("findings.0.settlement.reason") == "Treaty."
+
+    law = staff.publish(bill).text_at("id")
+    expect described(staff, bill)
+      == ["1 settled rival_counterparts english ship: navire / vaisseau"]
+    expect staff.reviser.get("{bill}/findings").body == before.body
+
+    import_navire(staff, times: 5)
+    kill()
+    start([])
+    settlement = "{bill}/settlements/{before.text_at("findings.0.id")}"
+    expect refusal(staff.reviser.delete(settlement)) == "409 published"
+    expect staff.clerk.delete("/members/a_rev").status() == 204
+    expect staff.clerk.get("{bill}/findings").body == before.body
+    expect office.hire(staff.clerk, "bo").get("{bill}/findings").status() == 404
+
+    for (french, count) in [("navire", 6), ("vaisseau", 1)] {
+      contexts = anonymous().get("/concordance/contexts?english=ship&french={french}")
+      expect contexts.int_at("pairing.count") == count and not contexts.contains("Treaty.")
+    }
+
+    for path in ["/laws", "/laws/{law}", "/concordance"] {
+      expect not anonymous().get(path).contains("Treaty.")
+    }
+  })
+}
+
+test "a published bill's findings are filtered and paged as its draft's were" {
+  with_server(() => {
+    staff = Office()
+    bill = staff.open_conflicting_bill()
+    staff.write(bill, "10", "A vessel on the waterway.", "Un navire sur le canal.")
+    staff.settle_all(bill)
+    queries = [
+      "", "status=settled", "status=advisory", "status=blocking", "limit=1", "from=2&limit=2",
+    ]
+    before = queries.map(query => staff.french.get("{bill}/findings?{query}").body)
+    expect staff.publish(bill).status() == 201
+    expect statuses(staff, bill) == "1 settled, 2 settled, 10 settled, 10 advisory"
+    expect queries.map(query => staff.french.get("{bill}/findings?{query}").body) == before
+  })
+}
+
+test "publication doesn't bring back a settled finding that had gone" {
+  with_server(() => {
+    staff = Office()
+    bill = open_ship_bill(staff, ["navire"])
+    finding = staff.reviser.get("{bill}/findings").text_at("findings.0.id")
+    expect staff.reviser.put("{bill}/settlements/{finding}", office.ruling).status() == 204
+    expect staff.french.delete("{bill}/terms?english=ship&french=navire").status() == 200
+    expect staff.publish(bill).status() == 201
+    import_vaisseau(staff)
+    expect statuses(staff, bill) == ""
   })
 }
