@@ -106,7 +106,12 @@ fn Model.findings(self) -> Set<Text> {
 
 // ## Both together
 
-data Both { real: State = state.empty_state(), model: Model = Model {}, bills_opened: Int = 0 }
+data Both {
+  real: State = state.empty_state(),
+  model: Model = Model {},
+  bills_opened: Int = 0,
+  last_findings: Map<Text, Map<Text, (Text, Text)>> = Map(),  // by bill, just before publication
+}
 
 fn by(member: Str) -> Tx { saved_state.fake_tx(member, Moment.epoch()) }
 
@@ -178,6 +183,7 @@ fn Both.take_step(edit self, step: Step) {
         return
       }
 
+      @last_findings[id] = state.all_findings(@real, id)
       @real.publish(by("reviser"), id, revision)
       @model.laws.push(@model.draft)
       @open_bill()
@@ -190,10 +196,16 @@ test "findings, refusals and counts agree with a plain model" (steps: Steps) {
   both.open_bill()
   for step in steps {
     both.take_step(step)
-    Both { real, model, bills_opened: _ } = both
+    Both { real, model, bills_opened: _, last_findings } = both
     expect Set.of(
       state.all_findings(real, both.bill_id()).map((label, finding) => "{label} {finding.1}")
     ) == model.findings()
+
+    for id, before in last_findings {
+      now = state.all_findings(real, id)
+      expect now.entry_list() == before.entry_list()
+      expect not now.any((_, finding) => finding.1.starts_with("blocking"))
+    }
 
     for english in Word.all {
       for french in Word.all {
