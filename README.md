@@ -51,6 +51,10 @@ A term's *expected* counterparts are the one that's been published with it most 
 
 Until it's `settled`, a finding is `blocking` if any term in it is defined, and otherwise `advisory`. The drafters can also reword the provision so that it goes away. NOTES.md has the finer rules.
 
+A draft is checked against the laws of the day. A published bill keeps for good the findings that it had just before it was published, with their ids, statuses and settlements.
+
+There's one limit: for a bill that was published by a version that didn't keep findings, they can't be known. It lists just the settlements that are stored for it, as `settled`. That leaves out advice that was left open, and may include a settlement whose finding had gone or changed before publication.
+
 ## Routes
 
 `:language` is `english` or `french`. A list takes `limit`, and its `next` is the following page's `from`. An error is `{"error": code, "message": …}`.
@@ -85,8 +89,14 @@ These are proved for every route, taking the store's own code on trust:
 - Editing either side of a provision removes all its settlements.
 - Only a language's drafter changes that side of a provision, and only the reviser settles a finding or withdraws a definition. They're three different accounts.
 - A published law's title and provisions never change.
+- A bill is published with a record of its conflicts, and neither that record nor its settlements change afterward.
 
 All but the counts are also checked at each change, as is the rule that only the clerk opens, assigns or discards a bill.
+
+These are proved of the code that reviews and publishes a bill:
+
+- Each pairing in the concordance or on the bill's list weighs as many published provisions as contain both its terms. Getting from those weights to the findings is only tested.
+- Publication records just the conflicts that the bill had, in order, and they read back the same. The replies that show them, with their ids and statuses, are only tested, as is the list for a bill that has no record.
 
 These are only tested: that a bill with nothing to block it can be published, that outsiders can't see a draft, that a law is its bill's whole text in both languages, that both languages are checked alike, and what happens in races, crashes and disk failures.
 

@@ -31,6 +31,18 @@ pub fn State.draft(self, caller: SignedIn<Text>, id: Str) -> Draft {
   @gather(id, @bill(caller, id))
 }
 
+pub fn State.source_of_findings(self, caller: SignedIn<Text>, id: Str) -> Source {
+  _ = @bill(caller, id)
+  @source(id)
+}
+
+fn State.source(self, id: Str) -> Source {
+  if not @is_published(id) { return :review(@review_of(id)) }
+  if @records.get(id) is some(record) { :record(record) } else { :settlements }
+}
+
+fn State.review_of(self, id: Str) -> Review { Review(@book, @listed_by(id)) }
+
 fn State.gather(self, id: Str, take bill: Bill) -> Draft {
   var clauses = @clauses.all().under(id).map(row => (row.key().1, row.value()))
   clauses.sort_by(((number, _)) => reading_order(number))

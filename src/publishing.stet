@@ -34,6 +34,16 @@ pub fn State.publish(edit self, tx: Tx, id: Str, seen_revision: Int) {
   claim if succeeds { (old @bills).get(id)?.team.reviser == tx.user_id }
   claim if succeeds { @book.laws.differs_only_at(old @book.laws, id) }
 
+  // The record has just the conflicts that the bill had before it became law.
+  claim if succeeds {
+    every number: Number {
+      if @clauses.row((id, number)) is some(clause) {
+        @records.row(id) is some(kept)
+          and kept.holds(number, conflicts_in((old self).review_of(id), clause))
+      }
+    }
+  }
+
   draft = @gather(id, @bill_to_change(tx, id, :revise))
   if draft.bill.revision != seen_revision {
     fail error.conflict("the bill is now at revision {draft.bill.revision}", code: "stale_revision")
@@ -44,22 +54,58 @@ pub fn State.publish(edit self, tx: Tx, id: Str, seen_revision: Int) {
     fail error.conflict("a bill needs provisions, each in both languages", code: "incomplete")
   }
 
-  if @is_blocked(id) {
-    fail error.conflict("a conflict over a defined term isn't settled", code: "unsettled_conflict")
-  }
+  record = @record_if_cleared(id, @review_of(id)) else fail error.conflict(
+    "a conflict over a defined term isn't settled",
+    code: "unsettled_conflict",
+  )
 
+  @records.insert(id, Frozen.of(record))
   law = Law { title: draft.bill.title, citation: none, added_at: tx.now }
   _ = @book.add_law(id, law, provisions, draft.listed)
 }
 
-fn State.is_blocked(self, id: Str) -> Bool {
-  @has_blocking_finding(id, Review(@book, @listed_by(id)))
-}
-
-fn State.has_blocking_finding(self, id: Str, review: Review) -> Bool {
-  claim result or every number: Number {
-    if @clauses.row((id, number)) is some(clause) { findings.is_cleared(review, clause) }
+fn State.record_if_cleared(self, id: Str, review: Review) -> Record? {
+  claim if @has_blocking_finding(id, review) returns is_blocked { (result is none) == is_blocked }
+  claim if result is some(record) {
+    every number: Number {
+      if @clauses.row((id, number)) is some(clause) {
+        record.holds(number, conflicts_in(review, clause))
+      }
+    }
   }
 
-  not @clauses.all().under(id).values().all(clause => findings.is_cleared(review, clause))
+  var record = Record()
+  for row in @clauses.all().under(id) {
+    invariant every number: Number {
+      if @clauses.row((id, number)) is some(done) and not _rest.rows_left().has((id, number)) {
+        is_cleared(done, conflicts_in(review, done))
+          and record.holds(number, conflicts_in(review, done))
+      }
+    }
+
+    clause = row.value()
+    prove @clauses.row((id, row.key().1)) is some(stored) and identical(stored, clause)
+    conflicts = conflicts_in(review, clause)
+    if not is_cleared(clause, conflicts) { return none }
+    record.put(row.key().1, conflicts)
+  }
+
+  record
+}
+
+fn State.is_blocked(self, id: Str) -> Bool { @has_blocking_finding(id, @review_of(id)) }
+
+fn State.has_blocking_finding(self, id: Str, review: Review) -> Bool {
+  claim result != every number: Number {
+    if @clauses.row((id, number)) is some(clause) {
+      is_cleared(clause, conflicts_in(review, clause))
+    }
+  }
+
+  for row in @clauses.all().under(id) {
+    clause = row.value()
+    if not is_cleared(clause, conflicts_in(review, clause)) { return true }
+  }
+
+  false
 }

@@ -6,10 +6,10 @@ import server/verbs { Verbs }
 import ./accounts { name_of }
 import ./bilingual { Language }
 import ./bills { Clause, Draft, Number, Reason, reading_order }
-import ./findings { Status }
+import ./findings { Source, Status }
 import ./law_routes
 import ./paging { PageSize }
-import ./review { Conflict, Review }
+import ./review { Conflict }
 import ./state { database, whole_bill }
 import ./terms { spelling }
 
@@ -60,11 +60,11 @@ data Wanted is http.Query { status: Status?, from: Number?, limit: PageSize = 50
 data FindingList is Json { revision: Int, findings: List<FindingView> = [], next: Number? = none }
 
 // A page ends between two provisions, so it may run past its limit.
-fn page_of_findings(people: Members, review: Review, draft: Draft, wanted: Wanted) -> FindingList {
+fn page_of_findings(people: Members, source: Source, draft: Draft, wanted: Wanted) -> FindingList {
   var page = FindingList { revision: draft.bill.revision }
   for (number, clause) in draft.clauses {
     if wanted.from is some(first) and reading_order(number) < reading_order(first) { continue }
-    conflicts = findings.conflicts_in(review, clause).filter(conflict => {
+    conflicts = source.conflicts_at(number, clause).filter(conflict => {
       wanted.status is none or wanted.status == findings.status_of(clause, conflict)
     })
 
@@ -84,7 +84,7 @@ fn list_findings(caller: SignedIn<Text>, request: Request, id: Str, wanted: Want
   (state, people) = (database.state(), database.members())
   request.compute(() => {
     draft = state.draft(caller, id)
-    page_of_findings(people, Review(state.book, draft.listed), draft, wanted)
+    page_of_findings(people, state.source_of_findings(caller, id), draft, wanted)
   })
 }
 

@@ -33,7 +33,7 @@ fn State.finding_to_revise(self, tx: Tx, id: Str, finding_id: Str) -> Located {
 fn State.locate(self, id: Str, finding_id: Str) -> Located? {
   number = try findings.number_in(finding_id)
   clause = try @clauses.get((id, number))
-  conflicts = findings.conflicts_in(Review(@book, @listed_by(id)), clause)
+  conflicts = conflicts_in(@review_of(id), clause)
   conflict = try conflicts.first_where(it => findings.id_of(number, clause, it) == finding_id)
   Located { number, clause, conflict }
 }

@@ -10,8 +10,9 @@ import ./bills {
   Bill, Clause, Draft, Listing, Number, Prose, Provision, Reason, Settlement, Team, Title,
   check_size, check_term_count, is_whole, reading_order,
 }
-import ./findings
+import ./findings { Source, conflicts_in, is_cleared }
 import ./paging { Paging }
+import ./record { Record }
 import ./review { Conflict, Review }
 import ./statutes { Law, StatuteBook }
 import ./terms { Listed, Pairing }
@@ -20,13 +21,14 @@ import ./terms { Listed, Pairing }
 pub const clerk_role = 1
 
 // For routes that review a bill or add a law, either of which may read every earlier law.
-pub const whole_bill = http.Options { cpu: 20s, time_limit: 60s }
+pub const whole_bill = http.Options { cpu: 20s, time_limit: 60s, memory: 1 << 30 }
 
 pub type State {
   pub readonly book: StatuteBook = StatuteBook(),
   bills: store.Table<Text, Bill> = store.Table(),
   clauses: store.Table<(Text, Number), Clause> = store.Table(),       // by bill
   term_lists: store.Table<(Text, Pairing), Listing> = store.Table(),  // by bill
+  records: store.Table<Text, Frozen<Record>> = store.Table(),         // by published bill
 }
 
 pub State is store.Tables
@@ -37,7 +39,7 @@ pub State is saved_state.Stored {
   keeps_members = true
 
   fn rules(before: State, after: State, edit tx: Tx) {
-    State { book, bills, clauses, term_lists } = after
+    State { book, bills, clauses, term_lists, records } = after
 
     clerk_assigns = bills.all_changes(before.bills, (_, was, now) => {
       was?.team == now?.team or tx.role >= clerk_role
@@ -107,6 +109,19 @@ pub State is saved_state.Stored {
     kept_only_cleared =
       tx.keeps_rule("only its reviser publishes a bill, once nothing blocks it", only_cleared)
     proved require kept_only_cleared
+
+    // Findings are read from the record, and their ids and settlements from the clauses.
+    is_recorded = book.laws.all_changes(before.book.laws, (id, _, _) => {
+      records.has(id) or not before.bills.has(id)
+    })
+
+    findings_stay = is_recorded
+      and records.all_changes(before.records, (id, _, _) => not before.is_published(id))
+      and clauses.all_changes(before.clauses, ((id, _), _, _) => not after.is_published(id))
+      and bills.all_changes(before.bills, (id, was, _) => was is none or not after.is_published(id))
+
+    kept_findings_stay = tx.keeps_rule("a published bill keeps its findings", findings_stay)
+    proved require kept_findings_stay
 
     // Counting everything again would be too slow to do at each change, so this is only proved.
     if not tx.skips_proof {

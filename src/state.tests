@@ -100,6 +100,7 @@ fn force_publication(edit state: State) {
   }
 
   _ = state.book.add_law("bill", law, [], [])
+  state.records.insert("bill", Frozen.of(Record()))
 }
 
 test "no route can publish a blocked bill, or do so without its reviser" {
@@ -121,6 +122,36 @@ test "a published law can't lose or gain a provision" {
     == rule
   expect broken_rule(state, "rev", after => statutes.repeat_provision(edit after.book, "bill"))
     == rule
+}
+
+test "a published bill's record and settlements can't be left out, changed or removed" {
+  var state = drafted()
+  rule = "a published bill keeps its findings"
+  expect broken_rule(state, "rev", after => {
+    force_publication(edit after)
+    after.records.remove("bill")
+  }) == rule
+
+  pairing = terms.pairing_of("vessel", "bâtiment")
+  _ = state.set_listing(as_member("en"), "bill", pairing, Listing { is_defined: false })
+  state.publish(as_member("rev"), "bill", 4)
+  expect broken_rule(state, "rev", after => after.records.remove("bill")) == rule
+  expect broken_rule(state, "rev", after => after.records.put("bill", Frozen.of(Record()))) == rule
+  expect broken_rule(state, "rev", add_settlement) == rule
+}
+
+test "a bill that was published before records were kept lists just its settlements" {
+  var state = drafted()
+  pairing = terms.pairing_of("ship", "navire")
+  _ = state.set_listing(as_member("en"), "bill", pairing, Listing { is_defined: false })
+  add_settlement(edit state)
+  state.publish(as_member("rev"), "bill", 4)
+  expect all_findings(state, "bill").keys() == ["1 french navire"]
+
+  // The id is spelled out, since a change to `id_of` would change published bills' findings.
+  state.records.remove("bill")
+  expect all_findings(state, "bill")
+    == Map.of_pairs([("1 english vessel", ("1-473a195320aff0f5", "settled  / bateau"))])
 }
 
 // ## For model.tests, which has no signed-in caller
@@ -145,7 +176,7 @@ pub fn all_findings(state: State, id: Str) -> Map<Text, (Text, Text)> {
   draft = state.gather(id, error.found(state.bills.get(id)))
   var all = Map<Text, (Text, Text)>()
   for (number, clause) in draft.clauses {
-    for conflict in findings.conflicts_in(Review(state.book, draft.listed), clause) {
+    for conflict in state.source(id).conflicts_at(number, clause) {
       label = "{number} {conflict.language.name} {terms.spelling(conflict.term)}"
       status = findings.status_of(clause, conflict).name
       found = conflict.found.map(terms.spelling).join(",")
