@@ -100,4 +100,6 @@ These are proved of the code that reviews and publishes a bill:
 
 These are only tested: that a bill with nothing to block it can be published, that outsiders can't see a draft, that a law is its bill's whole text in both languages, that both languages are checked alike, and what happens in races, crashes and disk failures.
 
-Other writers wait while a law is added. Publishing the largest bill on top of 100,000 provisions and 40,000 pairings took about a second. A contrived one with 2,000 pairings in every provision took nine.
+Other writers wait while a law is added. Publishing the largest bill on top of 100,000 provisions and 40,000 pairings took about a second. Contrived ones with 2,000 pairings or findings in every provision took 6 to 14.
+
+If a draft lists a pairing that isn't in the concordance, then listing, settling or reopening its findings reads every published provision. That took about 0.2 s for 100,000, and other writers wait for the last two.

@@ -65,6 +65,22 @@ def make_law(seed):
     return provisions, [common] + own
 
 
+def make_dense_bill():
+    """It has half a million advisory findings, nearly all with different lists of counterparts."""
+    rng = random.Random(0)
+    words = {language: [f"{language[0]}{i}" for i in range(63)] for language in ("english", "french")}
+    terms = [
+        {"english": english, "french": french, "defined": False}
+        for english in words["english"]
+        for french in words["french"]
+    ]
+    provisions = []
+    for number in range(1, PROVISIONS + 1):
+        sides = {language: " ".join(rng.sample(words[language], 50)) for language in words}
+        provisions.append({"number": str(number), **sides})
+    return provisions, rng.sample(terms, PAIRINGS)
+
+
 def log_in(name):
     tokens[name] = call(None, "POST", "/login", {"name": name, "password": "a long password"})["token"]
 
@@ -83,38 +99,49 @@ try:
         law = {"citation": f"c. {seed}", "title": title, "provisions": provisions, "terms": terms}
         timed("import", "clerk", "POST", "/laws", law, 201)
 
-    bill_id = call("clerk", "POST", "/bills", {"title": title, "team": team}, 201)["id"]
-    bill = f"/bills/{bill_id}"
-    provisions, terms = make_law(LAWS)
-
-    def write(provision):
+    def write(bill, provision):
         for language in ("english", "french"):
             path = f"{bill}/provisions/{provision['number']}/{language}"
             call(language, "PUT", path, {"text": provision[language]})
 
-    def publish(label, status):
-        release = {"revision": call("reviser", "GET", bill)["revision"]}
-        timed(label, "reviser", "POST", f"{bill}/publish", release, status)
+    def draft(provisions, terms):
+        bill = "/bills/" + call("clerk", "POST", "/bills", {"title": title, "team": team}, 201)["id"]
+        with ThreadPoolExecutor(8) as pool:
+            list(pool.map(lambda provision: write(bill, provision), provisions))
+            list(pool.map(lambda term: call("french", "PUT", f"{bill}/terms", term), terms))
+        return bill
 
+    def publish(bill, label, status):
+        release = {"revision": call("reviser", "GET", bill)["revision"]}
+        return timed(label, "reviser", "POST", f"{bill}/publish", release, status)
+
+    provisions, terms = make_law(LAWS)
     provisions[-1]["french"] = provisions[-1]["french"].replace("ministre", "sénateur")[:-1]
-    with ThreadPoolExecutor(8) as pool:
-        list(pool.map(write, provisions))
-        list(pool.map(lambda term: call("french", "PUT", f"{bill}/terms", term), terms))
+    bill = draft(provisions, terms)
 
     call("english", "PUT", f"{bill}/provisions/1.1/english", {"text": "a"}, 409)
     call("english", "PUT", f"{bill}/terms", {"english": "a", "french": "b", "defined": False}, 409)
     assert timed("draft", "reviser", "GET", f"{bill}/draft")["provisions"] == provisions
 
-    publish("refusal", 409)
+    publish(bill, "refusal", 409)
     [finding] = timed("findings", "reviser", "GET", f"{bill}/findings")["findings"]
     timed("settle", "reviser", "PUT", f"{bill}/settlements/{finding['id']}", {"reason": "Meant."}, 204)
-    publish("publish", 201)
+    settled = call("reviser", "GET", f"{bill}/findings")
+    law_id = publish(bill, "publish", 201)["id"]
 
-    # The law and its counts are really on the disk.
+    dense = draft(*make_dense_bill())
+    last_page = f"{dense}/findings?from={PROVISIONS}"
+    advice = call("reviser", "GET", last_page)
+    assert len(advice["findings"]) == 100
+    publish(dense, "publish a dense bill", 201)
+
+    # The laws, their counts and their findings are really on the disk.
     server.kill()
     server.wait()
     server = start()
-    assert timed("law", None, "GET", f"/laws/{bill_id}")["provisions"] == provisions
+    assert timed("kept findings", "reviser", "GET", f"{bill}/findings") == settled
+    assert call("reviser", "GET", last_page) == advice
+    assert timed("law", None, "GET", f"/laws/{law_id}")["provisions"] == provisions
     [common] = timed("concordance", None, "GET", "/concordance?french=le+ministre")["pairings"]
     assert common["count"] == (LAWS + 1) * PROVISIONS - 1
 
