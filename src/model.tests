@@ -3,216 +3,371 @@
 import server/saved_state { Tx }
 import ./bilingual { Bilingual, Language }
 import ./bills { Bill, Listing, Provision, Team }
-import ./state { State }
+import ./state { State, clerk_role }
+import ./statutes { Entry, Law }
 import ./terms { Listed, pairing_of }
 
-type Word = a | b | c
-type Words = List<Word> where 1 <= it.size <= 2
-type Place = Int where 1 <= it <= 2
+type Word = a | b | ab
+type Words = List<Word> where it.size <= 3
 
-type Step =
-  | write(Place, Language, Words)
-  | pair(Word, Word, Bool)
-  | settle(Place, Language, Word)
-  | settle_all
-  | publish
-  | import_law(Word, Word, Bool)
+// "a" and "b" are inside the term "a b", but not inside the word "ab". These are in sorted order.
+type Term = a | a_b | ab | b
 
-type Steps = List<Step> where it.size <= 40
+fn Term.words(self) -> List<Word> {
+  match self {
+    :a => [:a]
+    :a_b => [:a, :b]
+    :ab => [:ab]
+    :b => [:b]
+  }
+}
 
-// Pairs of words or of texts are (English, French).
-data ModelBill {
-  texts: List<(List<Word>, List<Word>)> = [([:a], [:a]), ([:b], [:b])],
-  listed: List<(Word, Word)> = [],
-  defined: List<(Word, Word)> = [],
+fn Term.is_in(self, text: [Word]) -> Bool {
+  words = @words()
+  for start in 0..text.size {
+    if text[start..].first_items(words.size) == words { return true }
+  }
+
+  false
+}
+
+fn prose(words: [Word]) -> Text { words.map(word => word.name).join(" ") }
+
+fn Term.text(self) -> Text { prose(@words()) }
+
+// Both of these are (English, French).
+type Pair = (Term, Term)
+type Sides = (List<Word>, List<Word>)
+
+fn paired(language: Language, term: Term, other: Term) -> Pair {
+  if language == :english { (term, other) } else { (other, term) }
 }
 
 data Flag {
   place: Int,
   language: Language,
-  word: Word,
-  found: List<Word>,
-  expected: List<Word>,
+  term: Term,
+  found: List<Term>,
+  expected: List<Term>,
   is_defined: Bool,
 }
 
-data Model { laws: List<ModelBill> = [], draft: ModelBill = ModelBill {}, settled: List<Flag> = [] }
+fn Flag.label(self) -> Text { "{@place} {@language.name} {@term.text()}" }
 
-fn ModelBill.count(self, pair: (Word, Word)) -> Int {
-  @texts.count(text => text.0.has(pair.0) and text.1.has(pair.1))
+// A draft or a law. An erased provision has no words on either side.
+data ModelBill {
+  texts: List<Sides> = [([:a], [:a]), ([:a, :b], [:b])],
+  listed: List<Pair> = [],
+  defined: List<Pair> = [],
+  settled: List<Flag> = [],
+  edits: Int = 0,
 }
 
-fn Model.count(self, pair: (Word, Word)) -> Int { @laws.sum(law => law.count(pair)) }
-
-fn Model.is_public(self, pair: (Word, Word)) -> Bool {
-  @laws.any(law => law.listed.has(pair) and law.count(pair) > 0)
+fn ModelBill.count(self, pair: Pair) -> Int {
+  @texts.count(text => pair.0.is_in(text.0) and pair.1.is_in(text.1))
 }
 
-fn paired(is_english: Bool, word: Word, other: Word) -> (Word, Word) {
-  if is_english { (word, other) } else { (other, word) }
+fn ModelBill.provisions(self) -> List<Provision> {
+  var provisions = List<Provision>()
+  for at, (english, french) in @texts {
+    if english.is_empty() and french.is_empty() { continue }
+    provisions.push(Provision {
+      number: "{at + 1}",
+      english: prose(english),
+      french: prose(french),
+    })
+  }
+
+  provisions
 }
 
-fn Model.defines(self, is_english: Bool, word: Word) -> Bool {
-  Word.all.any(other => {
-    pair = paired(is_english, word, other)
-    @draft.defined.has(pair) or @laws.any(law => law.defined.has(pair) and law.count(pair) > 0)
+fn ModelBill.is_whole(self) -> Bool {
+  @texts.any(text => not text.0.is_empty())
+    and @texts.all(text => text.0.is_empty() == text.1.is_empty())
+}
+
+fn ModelBill.status(self, flag: Flag) -> Text {
+  if @settled.has(flag) { "settled" } else if flag.is_defined { "blocking" } else { "advisory" }
+}
+
+fn ModelBill.write(edit self, place: Int, language: Language, words: List<Word>) {
+  was = @texts[place - 1]
+  now = if language == :english { (words, was.1) } else { (was.0, words) }
+  if now == was { return }
+  @settled.retain(flag => flag.place != place)
+  @texts[place - 1] = now
+  @edits += 1
+}
+
+fn ModelBill.list(edit self, pair: Pair, is_listed: Bool, is_defined: Bool) {
+  if @listed.has(pair) != is_listed or @defined.has(pair) != is_defined { @edits += 1 }
+  @listed.retain(other => other != pair)
+  @defined.retain(other => other != pair)
+  if is_listed { @listed.push(pair) }
+  if is_defined { @defined.push(pair) }
+}
+
+data Model { laws: Map<Text, ModelBill> = Map() }
+
+fn Model.count(self, pair: Pair) -> Int { @laws.map((_, law) => law.count(pair)).sum() }
+
+fn Model.is_public(self, pair: Pair) -> Bool {
+  @laws.any((_, law) => law.listed.has(pair) and law.count(pair) > 0)
+}
+
+fn Model.is_defined(self, pair: Pair) -> Bool {
+  @laws.any((_, law) => law.defined.has(pair) and law.count(pair) > 0)
+}
+
+fn Model.defines(self, draft: ModelBill, language: Language, term: Term) -> Bool {
+  Term.all.any(other => {
+    pair = paired(language, term, other)
+    draft.defined.has(pair) or @is_defined(pair)
   })
 }
 
-fn Model.flag(self, place: Int, language: Language, word: Word) -> Flag? {
-  is_english = language == :english
-  (english, french) = @draft.texts[place - 1]
-  known = Word.all.filter(
-    it => @is_public(paired(is_english, word, it))
-      or @draft.listed.has(paired(is_english, word, it))
-  )
-  if known.is_empty() or not (if is_english { english } else { french }).has(word) { return none }
+fn Model.flag(self, draft: ModelBill, place: Int, language: Language, term: Term) -> Flag? {
+  (english, french) = draft.texts[place - 1]
+  (own, other) = if language == :english { (english, french) } else { (french, english) }
+  if not term.is_in(own) { return none }
 
-  found = known.filter(it => if is_english { french.has(it) } else { english.has(it) })
+  known = Term.all.filter(
+    it => @is_public(paired(language, term, it)) or draft.listed.has(paired(language, term, it))
+  )
+  if known.is_empty() { return none }
+
+  found = known.filter(it => it.is_in(other))
   var expected = known.filter(it => {
-    count = @count(paired(is_english, word, it))
-    is_customary =
-      count > 0 and known.all(rival => @count(paired(is_english, word, rival)) <= count)
-    is_customary or @draft.defined.has(paired(is_english, word, it))
+    count = @count(paired(language, term, it))
+    is_customary = count > 0 and known.all(rival => @count(paired(language, term, rival)) <= count)
+    is_customary or draft.defined.has(paired(language, term, it))
   })
 
   if expected.is_empty() { expected = known }
   if not found.is_empty() and Set.of(found + expected).size == 1 { return none }
 
-  is_defined =
-    @defines(is_english, word) or (found + expected).any(it => @defines(not is_english, it))
-  Flag { place, language, word, found, expected, is_defined }
+  other_language: Language = if language == :english { :french } else { :english }
+  is_defined = @defines(draft, language, term)
+    or (found + expected).any(it => @defines(draft, other_language, it))
+  Flag { place, language, term, found, expected, is_defined }
 }
 
-fn Model.flags(self) -> List<Flag> {
+fn Model.flags(self, draft: ModelBill) -> List<Flag> {
   [1, 2].flat_map(
     place => Language.all.flat_map(
-      language => Word.all.filter_map(word => @flag(place, language, word))
+      language => Term.all.filter_map(term => @flag(draft, place, language, term))
     )
   )
 }
 
-fn Model.status(self, flag: Flag) -> Text {
-  if @settled.has(flag) { "settled" } else if flag.is_defined { "blocking" } else { "advisory" }
+fn names(list: [Term]) -> Text { list.map(term => term.text()).join(",") }
+
+fn Model.findings(self, draft: ModelBill) -> Set<Text> {
+  Set.of(@flags(draft).map(it => {
+    "{it.label()} {draft.status(it)} {names(it.found)} / {names(it.expected)}"
+  }))
 }
 
-fn Flag.label(self) -> Text { "{@place} {@language.name} {@word.name}" }
-
-fn names(words: [Word]) -> Text { words.map(word => word.name).join(",") }
-
-fn Model.findings(self) -> Set<Text> {
-  Set.of(@flags().map(it => "{it.label()} {@status(it)} {names(it.found)} / {names(it.expected)}"))
+// Why publication is refused, or "" if it isn't.
+fn Model.refusal(self, draft: ModelBill, edits_read: Int) -> Text {
+  if edits_read != draft.edits { return "stale_revision" }
+  if not draft.is_whole() { return "incomplete" }
+  if @flags(draft).any(flag => draft.status(flag) == "blocking") {
+    "unsettled_conflict"
+  } else {
+    ""
+  }
 }
 
 // ## Both together
 
+// Two drafts are open at all times, each at its own desk.
+type Desk = Int where 0 <= it <= 1
+type Place = Int where 1 <= it <= 2
+type Use = unlisted | listed | defined
+
+// A u8 picks one of the draft's listed pairings, findings or settlements.
+type Step =
+  | write(Desk, Place, Language, Words)
+  | erase(Desk, Place)
+  | pair(Desk, Pair, Bool)
+  | unlist(Desk, u8)
+  | settle(Desk, u8)
+  | settle_all(Desk)
+  | reopen(Desk, u8)
+  | publish(Desk)
+  | publish_as_last_read(Desk)
+  | discard(Desk)
+  | import_law(Pair, Use)
+
+fn pick<T: Copy>(items: [T], choice: u8) -> T? {
+  if items.is_empty() { none } else { items[Int(choice) % items.size] }
+}
+
+// `edits_read` and `revision_read` are from the last time that the reviser tried to publish it.
+data OpenBill { id: Text, draft: ModelBill, edits_read: Int = -1, revision_read: Int = 0 }
+
 data Both {
   real: State = state.empty_state(),
   model: Model = Model {},
-  bills_opened: Int = 0,
+  desks: List<OpenBill> = [],
+  ids_given: Int = 0,
   last_findings: Map<Text, Map<Text, (Text, Text)>> = Map(),  // by bill, just before publication
 }
 
-fn by(member: Str) -> Tx { saved_state.fake_tx(member, Moment.epoch()) }
+fn by(member: Str) -> Tx {
+  saved_state.fake_tx(member, Moment.epoch(), role: if member == "clerk" { clerk_role } else { 0 })
+}
 
-fn Both.bill_id(self) -> Text { "bill {@bills_opened}" }
+fn Both.new() -> Both {
+  var both = Both { desks: List.filled(2, OpenBill { id: "", draft: ModelBill {} }) }
+  both.open_bill(0)
+  both.open_bill(1)
+  both
+}
 
-// The next bill starts as a copy of the last one's text, with no terms listed.
-fn Both.open_bill(edit self) {
-  @bills_opened += 1
+fn Both.new_id(edit self) -> Text {
+  @ids_given += 1
+  "{@ids_given}"
+}
+
+// A desk's next bill starts as a copy of its last one's text, with no terms listed.
+fn Both.open_bill(edit self, desk: Desk) {
+  (id, texts) = (@new_id(), @desks[desk].draft.texts)
   team = Team { drafters: Bilingual { english: "english", french: "french" }, reviser: "reviser" }
-  @real.open_bill(@bill_id(), Bill { title: Bilingual { english: "Act", french: "Loi" }, team })
-  @model.draft = ModelBill { texts: @model.draft.texts }
-  @model.settled = []
-  for at, text in copy @model.draft.texts {
-    @write(at + 1, :english, text.0)
-    @write(at + 1, :french, text.1)
+  @real.open_bill(id, Bill { title: Bilingual { english: "Act", french: "Loi" }, team })
+  @desks[desk] = OpenBill { id, draft: ModelBill { texts } }
+  for at, text in texts {
+    @write(desk, at + 1, :english, text.0)
+    @write(desk, at + 1, :french, text.1)
   }
 }
 
-fn Both.write(edit self, place: Int, language: Language, words: List<Word>) {
-  prose = words.map(word => word.name).join(" ")
-  _ = @real.write_side(by(language.name), @bill_id(), "{place}", language, prose)
-
-  was = @model.draft.texts[place - 1]
-  now = if language == :english { (words, was.1) } else { (was.0, words) }
-  if now != was { @model.settled.retain(flag => flag.place != place) }
-  @model.draft.texts[place - 1] = now
+fn Both.write(edit self, desk: Desk, place: Int, language: Language, words: List<Word>) {
+  _ = @real.write_side(by(language.name), @desks[desk].id, "{place}", language, prose(words))
+  @desks[desk].draft.write(place, language, words)
 }
 
-fn Both.settle(edit self, flag: Flag) {
-  finding_id = state.all_findings(@real, @bill_id())[flag.label()].0
-  @real.settle(by("reviser"), @bill_id(), finding_id, "Meant.")
-  @model.settled.retain(earlier => earlier.label() != flag.label())
-  @model.settled.push(flag)
+fn real_pairing(pair: Pair) -> terms.Pairing { pairing_of(pair.0.text(), pair.1.text()) }
+
+fn Both.list(edit self, desk: Desk, pair: Pair, use: Use) {
+  listing = if use == :unlisted { none } else { some(Listing { is_defined: use == :defined }) }
+  _ = @real.set_listing(by("reviser"), @desks[desk].id, real_pairing(pair), listing)
+  @desks[desk].draft.list(pair, is_listed: use != :unlisted, is_defined: use == :defined)
 }
 
-fn Both.import_law(edit self, pair: (Word, Word), is_listed: Bool) {
-  listed: List<(Word, Word)> = if is_listed { [pair] } else { [] }
-  state.add_earlier_law(
-    edit @real,
-    Provision { number: "1", english: pair.0.name, french: pair.1.name },
-    listed.map(it => Listed { pairing: pairing_of(it.0.name, it.1.name), is_defined: false }),
+fn Both.flags(self, desk: Desk) -> List<Flag> { @model.flags(@desks[desk].draft) }
+
+fn Both.rule_on(edit self, desk: Desk, flag: Flag, is_settled: Bool) {
+  id = @desks[desk].id
+  finding_id = state.all_findings(@real, id)[flag.label()].0
+  @desks[desk].draft.settled.retain(earlier => earlier.label() != flag.label())
+  if is_settled {
+    @real.settle(by("reviser"), id, finding_id, "Meant.")
+    @desks[desk].draft.settled.push(flag)
+  } else {
+    @real.reopen(by("reviser"), id, finding_id)
+  }
+}
+
+fn Both.import_law(edit self, pair: Pair, use: Use) {
+  var law = ModelBill { texts: [(pair.0.words(), pair.1.words())] }
+  law.list(pair, is_listed: use != :unlisted, is_defined: use == :defined)
+
+  id = @new_id()
+  title = Bilingual<bills.Title> { english: "Act", french: "Loi" }
+  @real.import_law(
+    by("clerk"),
+    id,
+    Law { title, citation: "c. {id}", added_at: Moment.epoch() },
+    law.provisions(),
+    law.listed.map(it => Listed { pairing: real_pairing(it), is_defined: use == :defined }),
   )
 
-  @model.laws.push(ModelBill { texts: [([pair.0], [pair.1])], listed })
+  @model.laws[id] = law
+}
+
+fn Both.read(edit self, desk: Desk) {
+  edit open = @desks[desk]
+  open.edits_read = open.draft.edits
+  open.revision_read = state.revision_of(@real, open.id)
+}
+
+fn Both.publish(edit self, desk: Desk) {
+  OpenBill { id, draft, edits_read, revision_read } = @desks[desk]
+  refusal = @model.refusal(draft, edits_read)
+  if refusal != "" {
+    expect @real.publish(by("reviser"), id, revision_read) fails e and e.code == refusal
+    return @read(desk)
+  }
+
+  @last_findings[id] = state.all_findings(@real, id)
+  @real.publish(by("reviser"), id, revision_read)
+  @model.laws[id] = draft
+  @open_bill(desk)
 }
 
 fn Both.take_step(edit self, step: Step) {
-  id = @bill_id()
   match step {
-    :write(place, language, words) => @write(place, language, words)
-    :pair(english, french, is_defined) => {
-      _ = @real.set_listing(by("reviser"), id, pairing_of(english.name, french.name), Listing {
-        is_defined,
-      })
-
-      @model.draft.listed.push((english, french))
-      @model.draft.defined.retain(pair => pair != (english, french))
-      if is_defined { @model.draft.defined.push((english, french)) }
+    :write(desk, place, language, words) => @write(desk, place, language, words)
+    :erase(desk, place) => for language in Language.all { @write(desk, place, language, []) }
+    :pair(desk, pair, is_defined) => @list(desk, pair, if is_defined { :defined } else { :listed })
+    :unlist(desk, choice) =>
+      @list(desk, pick(@desks[desk].draft.listed, choice) else return, :unlisted)
+    :settle(desk, choice) =>
+      @rule_on(desk, pick(@flags(desk), choice) else return, is_settled: true)
+    :settle_all(desk) => for flag in @flags(desk) { @rule_on(desk, flag, is_settled: true) }
+    :reopen(desk, choice) =>
+      @rule_on(desk, pick(@flags(desk), choice) else return, is_settled: false)
+    :publish(desk) => {
+      @read(desk)
+      @publish(desk)
     }
-    :settle(place, language, word) => if @model.flag(place, language, word) is some(flag) {
-      @settle(flag)
+    :publish_as_last_read(desk) => @publish(desk)
+    :discard(desk) => {
+      @real.discard(by("clerk"), @desks[desk].id)
+      @open_bill(desk)
     }
-    :settle_all => for flag in @model.flags() { @settle(flag) }
-    :import_law(english, french, is_listed) => @import_law((english, french), is_listed)
-    :publish => {
-      revision = state.revision_of(@real, id)
-      if @model.flags().any(flag => @model.status(flag) == "blocking") {
-        expect @real.publish(by("reviser"), id, revision) fails e and e.code == "unsettled_conflict"
-        return
-      }
+    :import_law(pair, use) => @import_law(pair, use)
+  }
+}
 
-      @last_findings[id] = state.all_findings(@real, id)
-      @real.publish(by("reviser"), id, revision)
-      @model.laws.push(@model.draft)
-      @open_bill()
+fn Both.expect_agreement(self) {
+  for open in @desks {
+    findings = state.all_findings(@real, open.id).map((label, finding) => "{label} {finding.1}")
+    expect Set.of(findings) == @model.findings(open.draft)
+  }
+
+  for id, before in @last_findings {
+    now = state.all_findings(@real, id)
+    expect now.entry_list() == before.entry_list()
+    expect not now.any((_, finding) => finding.1.starts_with("blocking"))
+  }
+
+  expect @real.book.laws.size() == @model.laws.size
+  for id, law in @model.laws {
+    expect @real.book.provisions.all().under(id).map(row => row.value().provision)
+      == law.provisions()
+  }
+
+  for english in Term.all {
+    for french in Term.all {
+      pair = (english, french)
+      entry = Entry { count: @model.count(pair), is_defined: @model.is_defined(pair) }
+      expect @real.book.entries.get(real_pairing(pair))
+        == if @model.is_public(pair) { some(entry) } else { none }
     }
   }
 }
 
-test "findings, refusals and counts agree with a plain model" (steps: Steps) {
-  var both = Both {}
-  both.open_bill()
+fn play(steps: [Step]) {
+  var both = Both()
   for step in steps {
     both.take_step(step)
-    Both { real, model, bills_opened: _, last_findings } = both
-    expect Set.of(
-      state.all_findings(real, both.bill_id()).map((label, finding) => "{label} {finding.1}")
-    ) == model.findings()
-
-    for id, before in last_findings {
-      now = state.all_findings(real, id)
-      expect now.entry_list() == before.entry_list()
-      expect not now.any((_, finding) => finding.1.starts_with("blocking"))
-    }
-
-    for english in Word.all {
-      for french in Word.all {
-        entry = real.book.entries.get(pairing_of(english.name, french.name))
-        pair = (english, french)
-        expect entry?.count == if model.is_public(pair) { some(model.count(pair)) } else { none }
-      }
-    }
+    both.expect_agreement()
   }
 }
+
+type Steps = List<Step> where it.size <= 40
+
+test "findings, refusals, laws and counts agree with a plain model" (steps: Steps) { play(steps) }

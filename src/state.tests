@@ -160,17 +160,6 @@ pub fn empty_state() -> State { State {} }
 
 pub fn revision_of(state: State, id: Str) -> Int { error.found(state.bills.get(id)).revision }
 
-pub fn add_earlier_law(edit state: State, provision: Provision, listed: [Listed]) {
-  citation = Title("c. {state.book.laws.size()}")
-  title = Bilingual<Title> { english: "Act", french: "Loi" }
-  _ = state.book.add_law(
-    citation,
-    Law { title, citation, added_at: Moment.epoch() },
-    [provision],
-    listed,
-  )
-}
-
 // Each finding's id and its "status found / expected", under a label such as "1 english vessel".
 pub fn all_findings(state: State, id: Str) -> Map<Text, (Text, Text)> {
   draft = state.gather(id, error.found(state.bills.get(id)))
