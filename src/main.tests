@@ -2,9 +2,13 @@
 import json
 import server/access_test { Customer }
 import server/request_search
-import server/scenarios { anonymous }
+import server/scenarios { TestClient, anonymous }
 import server/two_worlds
 import ./office { Office, with_server }
+import ./terms
+import ./findings
+import ./bills
+import ./review
 
 with scenarios
 
@@ -50,6 +54,37 @@ test "each route keeps one team's bill from another team" {
   access_test.run(with_server, set_up_team, public)
 }
 
+// The id of the secret draft's finding, which an outsider could work out by guessing its text.
+fn secret_finding() -> Text {
+  counterparts: List<terms.Term> = [" navire ", " nef "]
+  findings.id_of(
+    "1",
+    bills.Clause { edited_after: 2 },
+    review.Conflict {
+      language: :english,
+      term: " ship ",
+      found: counterparts,
+      expected: counterparts,
+      is_over_defined_term: true,
+    },
+  )
+}
+
+// Sends the writes that two_worlds can't make up, each with a right guess at the secret.
+fn try_writes(client: TestClient, bill: Str) {
+  finding = secret_finding()
+  _ = client.put("{bill}/settlements/{finding}", `{"reason":"ship"}`)
+  _ = client.delete("{bill}/settlements/{finding}")
+  _ = client.put("{bill}/terms", office.pairing("ship", "nef", false))
+  _ = client.delete("{bill}/terms?english=ship&french=nef")
+  _ = client.put("{bill}/provisions/1/french", office.side("navire nef"))
+  _ = client.delete("{bill}/provisions/1/french")
+  for revision in [1, 4] { _ = client.post("{bill}/publish", office.release(revision)) }
+  _ = client.delete(bill)
+  _ = client.delete("/members/a_rev")
+  _ = client.post("/password", `{"password":"ship","new_password":"bo password"}`)
+}
+
 // Every word of this scene is tried in every route's inputs, so it has as few as it can.
 test "neither the public nor another member can tell what a draft says" {
   set_time_limit(5m)
@@ -63,9 +98,13 @@ test "neither the public nor another member can tell what a draft says" {
 
     _ = worlds.secretly(owner: staff.reviser, outsiders: [outsider, anonymous()], () => {
       staff.write(bill, "1", "ship", "navire nef")
-      staff.french.put("{bill}/terms", office.pairing("ship", "nef", true))
+      staff.pair(bill, "ship", "nef", defined: true)
+      settled = staff.reviser.put("{bill}/settlements/{secret_finding()}", `{"reason":"ship"}`)
+      expect settled.status() == 204
+      settled
     })
 
+    for client in [outsider, anonymous()] { try_writes(client, bill) }
     worlds.also_get(
       ["navire", "nef"].map(term => "/concordance/contexts?english=ship&french={term}")
     )

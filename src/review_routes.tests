@@ -172,6 +172,35 @@ test "the laws decide between two pairings that only the bill lists" {
   })
 }
 
+// two_worlds can't take a scene with this many words, so both worlds get the same exact answers.
+test "a team can't tell from its own bill what another team's draft says or lists" {
+  has_secret = each(false, true)
+  with_server(() => {
+    (staff, others) = (Office("a"), Office("b"))
+    if has_secret {
+      secret = open_ship_bill(others, ["vaisseau"])
+      others.pair(secret, "ship", "navire", defined: true)
+      others.settle_all(secret)
+    }
+
+    bill = open_ship_bill(staff, [])
+    expect described(staff, bill) == []
+    expect staff.french.delete("{bill}/terms?english=ship&french=navire").int_at("revision") == 5
+    for french in ["navire", "vaisseau"] { staff.pair(bill, "ship", french) }
+    expect described(staff, bill) == [
+      "1 advisory rival_counterparts english ship: navire / navire,vaisseau",
+      "2 advisory rival_counterparts english ship: vaisseau / navire,vaisseau",
+    ]
+
+    expect staff.reviser.post("{bill}/publish", office.release(7)).status() == 201
+    for french in ["navire", "vaisseau"] {
+      entry = anonymous().get("/concordance?english=ship&french={french}")
+      expect entry.int_at("pairings.0.count") == 1
+        and entry.json_at("pairings.0.defined") == "false"
+    }
+  })
+}
+
 // ## Publishing
 
 const new_pairing = "/concordance?english=vessel&french=navire"
