@@ -66,6 +66,31 @@ pub State is saved_state.Stored {
     kept_own_side = tx.keeps_rule("only a language's drafter writes that version", own_side)
     proved require kept_own_side
 
+    own_title = bills.all_changes(before.bills, (_, was, now) => {
+      (some(earlier), some(bill)) = (was, now) else return true
+      (earlier.title.english == bill.title.english or tx.user_id == bill.team.drafters.english)
+        and (earlier.title.french == bill.title.french or tx.user_id == bill.team.drafters.french)
+    })
+
+    kept_own_title = tx.keeps_rule("only a language's drafter changes that title", own_title)
+    proved require kept_own_title
+
+    // The reviser publishes by revision, so one revision mustn't stand for two texts.
+    edits_are_numbered = bills.all_changes(before.bills, (id, was, now) => {
+      (was?.title == now?.title and was?.revision == now?.revision) or is_revised(before, after, id)
+    })
+      and clauses.all_changes(before.clauses, ((id, _), was, now) => {
+        was?.text == now?.text or is_revised(before, after, id)
+      })
+      and term_lists.all_changes(
+        before.term_lists,
+        ((id, _), _, _) => is_revised(before, after, id),
+      )
+
+    kept_edits_are_numbered =
+      tx.keeps_rule("an edit raises the bill's revision", edits_are_numbered)
+    proved require kept_edits_are_numbered
+
     edits_reopen = clauses.all_changes(before.clauses, (_, was, now) => {
       clause = now else return true
       was?.text == clause.text or clause.settlements.is_empty()
@@ -128,6 +153,12 @@ pub State is saved_state.Stored {
       proved require if before.book.has_true_counts() { book.has_true_counts() }
     }
   }
+}
+
+// A bill that has just been opened or discarded has no two revisions to compare.
+fn is_revised(before: State, after: State, id: Str) -> Bool {
+  (some(was), some(now)) = (before.bills.get(id), after.bills.get(id)) else return true
+  was.revision < now.revision
 }
 
 pub proof fn counts_start_true() { claim State {}.book.has_true_counts() }

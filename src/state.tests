@@ -23,6 +23,10 @@ fn broken_rule(before: State, member: Str, make_edit: fn(edit State)) -> Text {
   if tx.broken_rule is some(rule) { "{rule}" } else { "" }
 }
 
+fn raise_revision(edit state: State) {
+  _ = state.bills.update("bill", bill => { bill.revision += 1 })
+}
+
 test "a drafter can't become the reviser" {
   expect broken_rule(drafted(), "en", state => {
     _ = state.bills.update("bill", bill => { bill.team.reviser = "en" })
@@ -33,12 +37,45 @@ test "only a language's drafter changes its text" {
   for member in ["en", "fr", "rev", ""] {
     broken = broken_rule(drafted(), member, state => {
       _ = state.clauses.update(first, clause => { clause.text.french = "Un bateau." })
+      raise_revision(edit state)
     })
 
     rule = "only a language's drafter writes that version"
     expect broken == if member == "fr" { "" } else { rule }
     expect broken_rule(drafted(), member, state => state.clauses.remove(first)) == rule
   }
+}
+
+test "only a language's drafter changes its title" {
+  (drafter, language) = each(("en", Language.english), ("fr", Language.french))
+  for member in ["en", "fr", "rev", ""] {
+    broken = broken_rule(drafted(), member, state => {
+      _ = state.bills.update("bill", bill => bill.title.set(language, "New"))
+      raise_revision(edit state)
+    })
+
+    expect broken
+      == if member == drafter { "" } else { "only a language's drafter changes that title" }
+  }
+}
+
+test "a title, a provision or a list of terms can't change under the same revision" {
+  rule = "an edit raises the bill's revision"
+  expect broken_rule(drafted(), "fr", state => {
+    _ = state.bills.update("bill", bill => { bill.title.french = "Code" })
+  }) == rule
+
+  expect broken_rule(drafted(), "fr", state => {
+    _ = state.clauses.update(first, clause => { clause.text.french = "Un bateau." })
+  }) == rule
+
+  expect broken_rule(drafted(), "fr", state => {
+    state.term_lists.put(("bill", terms.pairing_of("ship", "nef")), Listing { is_defined: false })
+  }) == rule
+
+  expect broken_rule(drafted(), "fr", state => {
+    _ = state.bills.update("bill", bill => { bill.revision -= 1 })
+  }) == rule
 }
 
 test "a bill that's full refuses more text, and can still be cut" {
@@ -58,9 +95,14 @@ test "a drafter can't withdraw a definition" {
   var state = drafted()
   pairing = terms.pairing_of("vessel", "navire")
   _ = state.set_listing(as_member("en"), "bill", pairing, Listing { is_defined: true })
-  expect broken_rule(state, "rev", after => after.term_lists.remove(("bill", pairing))) == ""
-  expect broken_rule(state, "en", after => after.term_lists.remove(("bill", pairing)))
-    == "only the reviser withdraws a definition"
+  for member in ["rev", "en"] {
+    broken = broken_rule(state, member, after => {
+      after.term_lists.remove(("bill", pairing))
+      raise_revision(edit after)
+    })
+
+    expect broken == if member == "rev" { "" } else { "only the reviser withdraws a definition" }
+  }
 }
 
 fn add_settlement(edit state: State) {
@@ -87,6 +129,7 @@ test "a settlement can't outlast an edit" {
   (member, language) = each(("en", Language.english), ("fr", Language.french))
   broken = broken_rule(state, member, after => {
     _ = after.clauses.update(first, clause => clause.text.set(language, "New."))
+    raise_revision(edit after)
   })
 
   expect broken == "an edit reopens the provision's findings"
