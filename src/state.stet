@@ -151,6 +151,7 @@ pub State is saved_state.Stored {
     // Counting everything again would be too slow to do at each change, so this is only proved.
     if not tx.skips_proof {
       proved require if before.book.has_true_counts() { book.has_true_counts() }
+      proved require if before.book.has_true_passages() { book.has_true_passages() }
     }
   }
 }
@@ -161,4 +162,6 @@ fn is_revised(before: State, after: State, id: Str) -> Bool {
   was.revision < now.revision
 }
 
-pub proof fn counts_start_true() { claim State {}.book.has_true_counts() }
+pub proof fn counts_start_true() {
+  claim State {}.book.has_true_counts() and State {}.book.has_true_passages()
+}

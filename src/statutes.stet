@@ -20,6 +20,17 @@ pub LawIndexes is store.Indexes<Text, Law> {
 
 pub data Published { provision: Provision, passage: Passage }
 
+fn Published.new(provision: Provision) -> Published {
+  claim result.provision == provision and result.is_folded()
+
+  Published { provision, passage: Passage(provision.english, provision.french) }
+}
+
+// What's counted is the folded form of the provision that the public reads.
+pub spec fn Published.is_folded(self) -> Bool {
+  if Passage(@provision.english, @provision.french) returns passage { @passage == passage }
+}
+
 // What the concordance knows of a pairing.
 pub data Entry { count: Int, is_defined: Bool = false }
 
@@ -44,7 +55,7 @@ pub type StatuteBook {
 pub StatuteBook is store.Tables
 
 pub fn StatuteBook.new() -> StatuteBook {
-  claim result.has_true_counts()
+  claim result.has_true_counts() and result.has_true_passages()
 
   StatuteBook {}
 }
@@ -59,6 +70,12 @@ pub spec fn StatuteBook.true_count(self, pairing: Pairing) -> Int {
   @provisions.sum(row => Int(row.passage.contains(pairing)))
 }
 
+pub spec fn StatuteBook.has_true_passages(self) -> Bool {
+  every key: (Text, Int) {
+    if @provisions.row(key) is some(row) { row.is_folded() }
+  }
+}
+
 // Returns the listed pairings that one of the law's provisions contains. The others are left out.
 pub fn StatuteBook.add_law(
   edit self,
@@ -68,11 +85,9 @@ pub fn StatuteBook.add_law(
   listed: [Listed],
 ) -> Set<Pairing> {
   claim if (old self).has_true_counts() { @has_true_counts() }
+  claim if (old self).has_true_passages() { @has_true_passages() }
 
-  rows = provisions.map(provision => Published {
-    provision,
-    passage: Passage(provision.english, provision.french),
-  })
+  rows = provisions.map(provision => Published(provision))
 
   in_use = pairings_used(listed.map(item => item.pairing), rows)
   @learn(in_use.keys().filter(pairing => not @entries.has(pairing)))
@@ -146,6 +161,14 @@ fn StatuteBook.define(edit self, pairing: Pairing) {
 
 fn StatuteBook.add_provisions(edit self, law: Str, rows: [Published]) {
   claim if (old self).has_true_counts() { @has_true_counts() }
+  claim every key: (Text, Int) {
+    @provisions.row(key)
+      == if key.0 == law and 0 <= key.1 < rows.size {
+        some(rows[key.1])
+      } else {
+        (old @provisions).row(key)
+      }
+  }
 
   known = Glossary(@entries.all().keys())
   var added = Map<Pairing, Int>()
