@@ -50,8 +50,13 @@ fn State.gather(self, id: Str, take bill: Bill) -> Draft {
 }
 
 fn State.listed_by(self, id: Str) -> List<Listed> {
-  rows = @term_lists.all().under(id)
-  rows.map(row => Listed { pairing: row.key().1, is_defined: row.value().is_defined })
+  claim every pairing: Pairing {
+    is_listed_in(result, pairing) == (@term_lists.row((id, pairing)) is not none)
+      and is_defined_in(result, pairing) == (@term_lists.row((id, pairing))?.is_defined == true)
+  }
+
+  rows = @term_lists.all().under(id).to_list()
+  rows.map(((key, listing)) => Listed { pairing: key.1, is_defined: listing.is_defined })
 }
 
 // The bills that the caller may see, newest first.

@@ -12,6 +12,16 @@ pub fn State.import_law(
 ) {
   require not @bills.has(id), law.citation is not none
 
+  // The concordance gains just the pairings and definitions that the clerk listed.
+  claim if succeeds {
+    every pairing: Pairing {
+      @book.entries.has(pairing)
+          == ((old @book).entries.has(pairing) or is_listed_in(listed, pairing))
+        and @book.defines(pairing)
+          == ((old @book).defines(pairing) or is_defined_in(listed, pairing))
+    }
+  }
+
   if tx.role < clerk_role { fail error.forbidden() }
   if @book.laws.has_conflict(id, law) {
     fail error.conflict("a law with that citation is already here", code: "already_imported")
@@ -33,6 +43,8 @@ pub fn State.publish(edit self, tx: Tx, id: Str, seen_revision: Int) {
   claim if succeeds { not (old self).is_blocked(id) }
   claim if succeeds { (old @bills).get(id)?.team.reviser == tx.user_id }
   claim if succeeds { @book.laws.differs_only_at(old @book.laws, id) }
+
+  claim if succeeds and (old @book).has_no_stray_text() { @has_gained_terms_of(id, old @book) }
 
   // The record has just the conflicts that the bill had before it became law.
   claim if succeeds {
@@ -62,6 +74,19 @@ pub fn State.publish(edit self, tx: Tx, id: Str, seen_revision: Int) {
   @records.insert(id, Frozen.of(record))
   law = Law { title: draft.bill.title, citation: none, added_at: tx.now }
   _ = @book.add_law(id, law, provisions, draft.listed)
+}
+
+// The concordance has gained just the pairings and definitions that the bill lists and contains.
+spec fn State.has_gained_terms_of(self, id: Str, earlier: StatuteBook) -> Bool {
+  every pairing: Pairing {
+    if @term_lists.row((id, pairing)) is some(listing) and @book.uses(id, pairing) {
+      @book.entries.has(pairing)
+        and @book.defines(pairing) == (earlier.defines(pairing) or listing.is_defined)
+    } else {
+      @book.entries.has(pairing) == earlier.entries.has(pairing)
+        and @book.defines(pairing) == earlier.defines(pairing)
+    }
+  }
 }
 
 fn State.record_if_cleared(self, id: Str, review: Review) -> Record? {

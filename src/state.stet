@@ -15,7 +15,7 @@ import ./paging { Paging }
 import ./record { Record }
 import ./review { Conflict, Review }
 import ./statutes { Law, StatuteBook }
-import ./terms { Listed, Pairing }
+import ./terms { Listed, Pairing, is_defined_in, is_listed_in }
 
 // The role of the clerk, who makes accounts and assigns bills.
 pub const clerk_role = 1
@@ -124,6 +124,15 @@ pub State is saved_state.Stored {
     kept_laws_stay = tx.keeps_rule("a published law never changes", laws_stay)
     proved require kept_laws_stay
 
+    concordance_grows = book.entries.all_changes(before.book.entries, (_, was, now) => {
+      entry = now else return false
+      book.laws.size() > before.book.laws.size() and (entry.is_defined or was?.is_defined != true)
+    })
+
+    kept_concordance_grows =
+      tx.keeps_rule("the concordance only grows, and only with a new law", concordance_grows)
+    proved require kept_concordance_grows
+
     only_cleared = book.laws.all_changes(before.book.laws, (id, _, law) => {
       match before.bills.get(id) {
         some(bill) => tx.user_id == bill.team.reviser and not before.is_blocked(id)
@@ -148,10 +157,16 @@ pub State is saved_state.Stored {
     kept_findings_stay = tx.keeps_rule("a published bill keeps its findings", findings_stay)
     proved require kept_findings_stay
 
-    // Counting everything again would be too slow to do at each change, so this is only proved.
+    // These would be too slow to test at each change, so they're only proved.
     if not tx.skips_proof {
       proved require if before.book.has_true_counts() { book.has_true_counts() }
       proved require if before.book.has_true_passages() { book.has_true_passages() }
+      proved require if before.book.has_no_stray_text() { book.has_no_stray_text() }
+      proved require every id: Text {
+        if before.book.has_no_stray_text() and publishes(before, after, id) {
+          after.has_gained_terms_of(id, before.book)
+        }
+      }
     }
   }
 }
@@ -162,6 +177,11 @@ fn is_revised(before: State, after: State, id: Str) -> Bool {
   was.revision < now.revision
 }
 
-pub proof fn counts_start_true() {
+spec fn publishes(before: State, after: State, id: Str) -> Bool {
+  before.bills.has(id) and not before.book.laws.has(id) and after.book.laws.has(id)
+}
+
+pub proof fn book_starts_true() {
   claim State {}.book.has_true_counts() and State {}.book.has_true_passages()
+  claim State {}.book.has_no_stray_text()
 }

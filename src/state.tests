@@ -16,7 +16,7 @@ fn drafted() -> State {
 }
 
 // The name of the rule that the edit breaks, or "" if it's allowed.
-fn broken_rule(before: State, member: Str, make_edit: fn(edit State)) -> Text {
+fn broken_rule<E>(before: State, member: Str, make_edit: fn(edit State) fails E) -> Text {
   var after = copy before, tx = as_member(member)
   make_edit(edit after)
   saved_state.run_rules(before, after, edit tx)
@@ -165,6 +165,27 @@ test "a published law can't lose or gain a provision" {
     == rule
   expect broken_rule(state, "rev", after => statutes.repeat_provision(edit after.book, "bill"))
     == rule
+}
+
+test "the concordance can't lose a pairing or a definition, or change without a law" {
+  var state = drafted()
+  pairing = terms.pairing_of("vessel", "navire")
+  _ = state.set_listing(as_member("en"), "bill", pairing, Listing { is_defined: true })
+  var earlier = copy state
+  statutes.set_entry(edit earlier.book, pairing, statutes.Entry { count: 0, is_defined: true })
+
+  rule = "the concordance only grows, and only with a new law"
+  expect broken_rule(earlier, "rev", after => after.publish(as_member("rev"), "bill", 4)) == ""
+  for entry in [none, some(statutes.Entry { count: 1, is_defined: false })] {
+    expect broken_rule(earlier, "rev", after => {
+      after.publish(as_member("rev"), "bill", 4)
+      statutes.set_entry(edit after.book, pairing, entry)
+    }) == rule
+  }
+
+  expect broken_rule(state, "rev", after => {
+    statutes.set_entry(edit after.book, pairing, statutes.Entry { count: 0 })
+  }) == rule
 }
 
 test "a published bill's record and settlements can't be left out, changed or removed" {

@@ -5,7 +5,7 @@ import server/store
 import ./bilingual { Bilingual }
 import ./bills { Provision, Title }
 import ./glossary { Glossary }
-import ./terms { Listed, Pairing, Passage }
+import ./terms { Listed, Pairing, Passage, is_defined_in, is_listed_in }
 
 // A law has a citation if it was published elsewhere and imported.
 pub data Law { title: Bilingual<Title>, citation: Title?, added_at: Moment }
@@ -55,7 +55,7 @@ pub type StatuteBook {
 pub StatuteBook is store.Tables
 
 pub fn StatuteBook.new() -> StatuteBook {
-  claim result.has_true_counts() and result.has_true_passages()
+  claim result.has_true_counts() and result.has_true_passages() and result.has_no_stray_text()
 
   StatuteBook {}
 }
@@ -76,6 +76,23 @@ pub spec fn StatuteBook.has_true_passages(self) -> Bool {
   }
 }
 
+pub spec fn StatuteBook.has_no_stray_text(self) -> Bool {
+  every key: (Text, Int) {
+    if @provisions.row(key) is not none { @laws.row(key.0) is not none }
+  }
+}
+
+pub spec fn StatuteBook.defines(self, pairing: Pairing) -> Bool {
+  @entries.row(pairing)?.is_defined == true
+}
+
+// Whether one of that law's provisions contains both terms.
+pub spec fn StatuteBook.uses(self, law: Str, pairing: Pairing) -> Bool {
+  any position: Int {
+    @provisions.row((law, position)) is some(row) and row.passage.contains(pairing)
+  }
+}
+
 // Returns the listed pairings that one of the law's provisions contains. The others are left out.
 pub fn StatuteBook.add_law(
   edit self,
@@ -86,6 +103,23 @@ pub fn StatuteBook.add_law(
 ) -> Set<Pairing> {
   claim if (old self).has_true_counts() { @has_true_counts() }
   claim if (old self).has_true_passages() { @has_true_passages() }
+  claim if (old self).has_no_stray_text() { @has_no_stray_text() }
+
+  // The concordance gains just the pairings and definitions that the law both lists and contains.
+  claim every pairing: Pairing {
+    @entries.has(pairing) == ((old @entries).has(pairing) or result.has(pairing))
+  }
+
+  claim every pairing: Pairing {
+    @defines(pairing)
+      == ((old self).defines(pairing) or (result.has(pairing) and is_defined_in(listed, pairing)))
+  }
+
+  claim if (old self).has_no_stray_text() {
+    every pairing: Pairing {
+      result.has(pairing) == (is_listed_in(listed, pairing) and @uses(id, pairing))
+    }
+  }
 
   rows = provisions.map(provision => Published(provision))
 
@@ -97,10 +131,16 @@ pub fn StatuteBook.add_law(
 
   @add_provisions(id, rows)
   @laws.insert(id, law)
+  prove every position, row in rows { @provisions.row((id, position)) == some(row) }
   in_use
 }
 
 fn pairings_used(pairings: [Pairing], rows: [Published]) -> Set<Pairing> {
+  claim every pairing: Pairing {
+    result.has(pairing)
+      == (pairings.has(pairing) and rows.any(row => row.passage.contains(pairing)))
+  }
+
   wanted = Glossary(pairings)
   var used = Set<Pairing>()
   for row in rows { used.add_all(wanted.pairings_in(row.passage)) }
@@ -110,6 +150,10 @@ fn pairings_used(pairings: [Pairing], rows: [Published]) -> Set<Pairing> {
 // A new pairing starts with its count in the earlier laws, though none of them listed it.
 fn StatuteBook.learn(edit self, pairings: [Pairing]) {
   claim if (old self).has_true_counts() { @has_true_counts() }
+  claim every pairing: Pairing {
+    @entries.has(pairing) == ((old @entries).has(pairing) or pairings.has(pairing))
+      and @defines(pairing) == (old self).defines(pairing)
+  }
 
   counts = @count_all(pairings)
   for pairing in pairings {
@@ -155,6 +199,11 @@ fn tally(edit counts: Map<Pairing, Int>, pairings: Set<Pairing>) {
 
 fn StatuteBook.define(edit self, pairing: Pairing) {
   claim if (old self).has_true_counts() { @has_true_counts() }
+  claim every other: Pairing {
+    @entries.has(other) == (old @entries).has(other)
+      and @defines(other)
+        == ((old self).defines(other) or (other == pairing and @entries.has(pairing)))
+  }
 
   _ = @entries.update(pairing, entry => { entry.is_defined = true })
 }
@@ -168,6 +217,10 @@ fn StatuteBook.add_provisions(edit self, law: Str, rows: [Published]) {
       } else {
         (old @provisions).row(key)
       }
+  }
+
+  claim every pairing: Pairing {
+    @entries.row(pairing)?.is_defined == (old @entries).row(pairing)?.is_defined
   }
 
   known = Glossary(@entries.all().keys())
@@ -190,6 +243,10 @@ fn add_counts(edit entries: Entries, added: Map<Pairing, Int>) {
   claim every pairing: Pairing {
     entries.row(pairing)?.count
       == (old entries).row(pairing).map(entry => entry.count + (added.get(pairing) else 0))
+  }
+
+  claim every pairing: Pairing {
+    entries.row(pairing)?.is_defined == (old entries).row(pairing)?.is_defined
   }
 
   for pairing, count in added {

@@ -51,6 +51,13 @@ test "a definition stays, whichever law made it" {
 
 pub fn book_with(take entries: Entries) -> StatuteBook { StatuteBook { entries } }
 
+pub fn set_entry(edit book: StatuteBook, pairing: Pairing, entry: Entry?) {
+  match entry {
+    some(row) => book.entries.put(pairing, row)
+    none => book.entries.remove(pairing)
+  }
+}
+
 pub fn drop_provision(edit book: StatuteBook, law: Str) { book.provisions.remove((law, 0)) }
 
 pub fn repeat_provision(edit book: StatuteBook, law: Str) {

@@ -14,6 +14,14 @@ pub type Pairing = Bilingual<Term>
 // A pairing in a bill's or a law's list of terms.
 pub data Listed { pairing: Pairing, is_defined: Bool }
 
+pub spec fn is_listed_in(listed: [Listed], pairing: Pairing) -> Bool {
+  any item in listed { item.pairing == pairing }
+}
+
+pub spec fn is_defined_in(listed: [Listed], pairing: Pairing) -> Bool {
+  any item in listed { item.pairing == pairing and item.is_defined }
+}
+
 // A term as someone typed it. The limit is on the folded form, so that its `spelling` meets it too.
 pub type Phrase = Text
   where has_word(it) and fold(it).size <= 256, "must have a word, and at most about 250 bytes"
