@@ -44,9 +44,43 @@ fn State.source(self, id: Str) -> Source {
 fn State.review_of(self, id: Str) -> Review { Review(@book, @listed_by(id)) }
 
 fn State.gather(self, id: Str, take bill: Bill) -> Draft {
-  var clauses = @clauses.all().under(id).map(row => (row.key().1, row.value()))
-  clauses.sort_by(((number, _)) => reading_order(number))
+  claim result.bill == old bill
+  claim @has_clauses(id, result.clauses)
+
+  var keys = @clauses.all().under(id).keys()
+  prove keys.all_distinct(key => key)
+  spec unsorted = keys
+  keys.sort_by(key => reading_order(key.1))
+  proof permutation_distinct(keys, unsorted, key => key)
+  prove every key in keys { key.0 == id }
+  prove every j in 0..keys.size {
+    every i in 0..j { keys[i].1 != keys[j].1 }
+  }
+
+  prove every j in 0..keys.size {
+    every i in 0..j { reading_order(keys[i].1) <= reading_order(keys[j].1) }
+  }
+
+  prove every j in 0..keys.size {
+    every i in 0..j { reading_order(keys[i].1) < reading_order(keys[j].1) }
+  }
+
+  clauses = keys.map(key => (key.1, @clauses.get(key) else panic("the key was just listed")))
   Draft { bill, clauses, listed: @listed_by(id) }
+}
+
+// These are all of the bill's clauses, each once, in reading order.
+spec fn State.has_clauses(self, id: Str, clauses: [(Number, Clause)]) -> Bool {
+  opaque
+  (every (number, clause) in clauses { @clauses.row((id, number)) == some(clause) })
+    and (every number: Number {
+      if @clauses.row((id, number)) is not none {
+        any item in clauses { item.0 == number }
+      }
+    })
+    and every j in 0..clauses.size {
+      every i in 0..j { reading_order(clauses[i].0) < reading_order(clauses[j].0) }
+    }
 }
 
 fn State.listed_by(self, id: Str) -> List<Listed> {

@@ -12,6 +12,12 @@ pub fn State.import_law(
 ) {
   require not @bills.has(id), law.citation is not none
 
+  claim if succeeds and (old @book).has_no_stray_text() {
+    every position: Int {
+      @book.provisions.row((id, position))?.provision == provisions.get(position)
+    }
+  }
+
   // The concordance gains just the pairings and definitions that the clerk listed.
   claim if succeeds {
     every pairing: Pairing {
@@ -44,6 +50,8 @@ pub fn State.publish(edit self, tx: Tx, id: Str, seen_revision: Int) {
   claim if succeeds { (old @bills).get(id)?.team.reviser == tx.user_id }
   claim if succeeds { @book.laws.differs_only_at(old @book.laws, id) }
 
+  claim if succeeds { (old @bills).get(id)?.revision == seen_revision }
+  claim if succeeds and (old @book).has_no_stray_text() { @has_whole_bill_as_law(id) }
   claim if succeeds and (old @book).has_no_stray_text() { @has_gained_terms_of(id, old @book) }
 
   // The record has just the conflicts that the bill had before it became law.
@@ -61,6 +69,7 @@ pub fn State.publish(edit self, tx: Tx, id: Str, seen_revision: Int) {
     fail error.conflict("the bill is now at revision {draft.bill.revision}", code: "stale_revision")
   }
 
+  spec clauses = draft.clauses
   provisions = draft.provisions()
   if not is_whole(provisions) {
     fail error.conflict("a bill needs provisions, each in both languages", code: "incomplete")
@@ -74,6 +83,64 @@ pub fn State.publish(edit self, tx: Tx, id: Str, seen_revision: Int) {
   @records.insert(id, Frozen.of(record))
   law = Law { title: draft.bill.title, citation: none, added_at: tx.now }
   _ = @book.add_law(id, law, provisions, draft.listed)
+  prove if (old @book).has_no_stray_text() { @has_whole_bill_as_law(id) } by {
+    law_is_whole(self, id, clauses, provisions)
+  }
+}
+
+proof fn law_is_whole(state: State, id: Str, clauses: [(Number, Clause)], provisions: [Provision]) {
+  require state.book.laws.row(id)?.title == state.bills.row(id)?.title
+  require state.has_clauses(id, clauses)
+  require provisions.size == clauses.size > 0
+  require every i, it in provisions {
+    it.number == clauses[i].0
+      and it.english == clauses[i].1.text.english
+      and it.french == clauses[i].1.text.french
+  }
+
+  require every it in provisions { has_word(it.english) and has_word(it.french) }
+  require every position: Int {
+    state.book.provisions.row((id, position))?.provision == provisions.get(position)
+  }
+
+  claim state.has_whole_bill_as_law(id)
+
+  prove every position, it in provisions {
+    state.book.provisions.row((id, position))?.provision == some(it)
+  }
+}
+
+// The law has the bill's titles, and each of its provisions just once, in reading order. It has no
+// others, and each has words in both languages.
+spec fn State.has_whole_bill_as_law(self, id: Str) -> Bool {
+  opaque
+  @book.laws.row(id)?.title == @bills.row(id)?.title
+    and @book.provisions.row((id, 0)) is not none
+    and every number: Number {
+      if @clauses.row((id, number)) is not none {
+        any position: Int {
+          @book.provisions.row((id, position))?.provision.number == number
+        }
+      }
+    }
+    and every position: Int {
+      if @book.provisions.row((id, position)) is some(row) {
+        @clauses.row((id, row.provision.number)) is some(clause)
+          and row.provision.english == clause.text.english
+          and row.provision.french == clause.text.french
+          and has_word(clause.text.english)
+          and has_word(clause.text.french)
+      }
+    }
+    and every first: Int {
+      every second: Int {
+        if first < second
+            and @book.provisions.row((id, first)) is some(earlier)
+            and @book.provisions.row((id, second)) is some(later) {
+          reading_order(earlier.provision.number) < reading_order(later.provision.number)
+        }
+      }
+    }
 }
 
 // The concordance has gained just the pairings and definitions that the bill lists and contains.

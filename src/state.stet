@@ -15,7 +15,7 @@ import ./paging { Paging }
 import ./record { Record }
 import ./review { Conflict, Review }
 import ./statutes { Law, StatuteBook }
-import ./terms { Listed, Pairing, is_defined_in, is_listed_in }
+import ./terms { Listed, Pairing, has_word, is_defined_in, is_listed_in }
 
 // The role of the clerk, who makes accounts and assigns bills.
 pub const clerk_role = 1
@@ -164,7 +164,7 @@ pub State is saved_state.Stored {
       proved require if before.book.has_no_stray_text() { book.has_no_stray_text() }
       proved require every id: Text {
         if before.book.has_no_stray_text() and publishes(before, after, id) {
-          after.has_gained_terms_of(id, before.book)
+          after.has_whole_bill_as_law(id) and after.has_gained_terms_of(id, before.book)
         }
       }
     }

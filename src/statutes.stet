@@ -105,6 +105,13 @@ pub fn StatuteBook.add_law(
   claim if (old self).has_true_passages() { @has_true_passages() }
   claim if (old self).has_no_stray_text() { @has_no_stray_text() }
 
+  claim @laws.row(id) == some(old law) and @laws.differs_only_at(old @laws, id)
+  claim if (old self).has_no_stray_text() {
+    every position: Int {
+      @provisions.row((id, position))?.provision == provisions.get(position)
+    }
+  }
+
   // The concordance gains just the pairings and definitions that the law both lists and contains.
   claim every pairing: Pairing {
     @entries.has(pairing) == ((old @entries).has(pairing) or result.has(pairing))
