@@ -2,10 +2,12 @@
 //
 // Each check is made from both languages in the same way. Two English terms that share a French
 // one are found as a French term with two counterparts, and the other way round.
+part departures
+
 import ./bilingual { Bilingual, Language }
 import ./finder { Finder }
 import ./statutes { StatuteBook }
-import ./terms { Listed, Pairing, Passage, Term }
+import ./terms { Listed, Pairing, Passage, Term, is_defined_in, is_listed_in }
 
 // `found` is the term's known counterparts on the provision's other side. Both lists are sorted,
 // so a conflict that hasn't changed is equal to the one that was settled.
@@ -28,19 +30,61 @@ type Lexicon {
   counterparts: Map<Text, List<Counterpart>> = Map(),
   defined: Set<Text> = Set(),
 }
+  claim every term: Text { @finder.terms.has(term) == (@group(term).size > 0) }
+  claim every term in @defined { @counterparts.has(term) }
+  claim every term, group in @counterparts {
+    is_distinct(group) and @defined.has(term) == has_definition(group)
+  }
 
 fn Lexicon.add(edit self, term: Term, counterpart: Term, standing: Standing) {
+  proved require every it in @group(term) { it.term != counterpart }
+  claim @group(term) == (old self).group(term) + [Counterpart { term: counterpart, standing }]
+  claim every other: Text { other == term or @group(other) == (old self).group(other) }
+
   @finder.add(term)
   @counterparts.get_or_insert(term, []).push(Counterpart { term: counterpart, standing })
   if standing.is_defined_by_law or standing.is_defined_by_bill { @defined.add(term) }
+}
+
+fn Lexicon.defines_any(self, terms: [Term]) -> Bool {
+  claim result == any term in terms { has_definition(@group(term)) }
+
+  terms.any(term => @defined.has(term))
 }
 
 // All the pairings that one bill is checked against.
 pub type Review { lexicons: Bilingual<Lexicon> }
 
 pub fn Review.new(book: StatuteBook, listed: [Listed]) -> Review {
+  claim if book.has_true_counts() { result.knows_just(book, listed) }
+
   var english = Lexicon {}, french = Lexicon {}
-  for pairing, standing in standings_of(book, listed) {
+  standings = standings_of(book, listed)
+  for pairing, standing in standings {
+    invariant every term: Term {
+      every it in english.group(term) {
+        standings.get(paired(:english, term, it.term)) == some(it.standing)
+          and not _rest.has(paired(:english, term, it.term))
+      }
+    }
+
+    invariant every term: Term {
+      every it in french.group(term) {
+        standings.get(paired(:french, term, it.term)) == some(it.standing)
+          and not _rest.has(paired(:french, term, it.term))
+      }
+    }
+
+    invariant every done, its in standings {
+      _rest.has(done)
+        or english.group(done.english).has(Counterpart { term: done.french, standing: its })
+    }
+
+    invariant every done, its in standings {
+      _rest.has(done)
+        or french.group(done.french).has(Counterpart { term: done.english, standing: its })
+    }
+
     english.add(pairing.english, pairing.french, standing)
     french.add(pairing.french, pairing.english, standing)
   }
@@ -56,6 +100,11 @@ fn standings_of(book: StatuteBook, listed: [Listed]) -> Map<Pairing, Standing> {
   // Whoever listed a pairing, it weighs as many published provisions as contain both its terms.
   claim if book.has_true_counts() {
     every pairing, standing in result { standing.count == book.true_count(pairing) }
+  }
+
+  claim every pairing, standing in result {
+    standing.is_defined_by_law == book.defines(pairing)
+      and standing.is_defined_by_bill == is_defined_in(listed, pairing)
   }
 
   var standings = Map<Pairing, Standing>()
@@ -76,36 +125,85 @@ fn standings_of(book: StatuteBook, listed: [Listed]) -> Map<Pairing, Standing> {
 }
 
 pub fn Review.conflicts(self, passage: Passage) -> List<Conflict> {
+  // Every departure is flagged, and nothing else is.
+  claim every language: Language {
+    every term: Term {
+      if @departs(passage, language, term) {
+        any it in result { it.language == language and it.term == term }
+      }
+    }
+  }
+
+  claim every conflict in result { @is_true(passage, conflict) }
+
   @conflicts_from(:english, passage) + @conflicts_from(:french, passage)
 }
 
 fn Review.conflicts_from(self, language: Language, passage: Passage) -> List<Conflict> {
+  claim every term: Term {
+    if @departs(passage, language, term) {
+      any it in result { it.language == language and it.term == term }
+    }
+  }
+
+  claim every conflict in result { @is_true(passage, conflict) }
+
+  var conflicts = List<Conflict>()
+  terms = @lexicons.side(language).finder.terms_in(passage.folded.side(language))
+  for term in terms {
+    invariant every conflict in conflicts { @is_true(passage, conflict) }
+    invariant every done: Term {
+      if @departs(passage, language, done) and not _rest.has(done) {
+        any it in conflicts { it.language == language and it.term == done }
+      }
+    }
+
+    if @conflict_over(language, term, passage) is some(conflict) { conflicts.push(conflict) }
+  }
+
+  conflicts
+}
+
+fn Review.conflict_over(self, language: Language, term: Term, passage: Passage) -> Conflict? {
+  proved require @group(language, term).size > 0 and passage.folded.side(language).contains(term)
+  claim (result is not none) == @departs(passage, language, term)
+  claim if result is some(it) {
+    it.language == language and it.term == term and @is_true(passage, it)
+  }
+
   own = @lexicons.side(language)
   other = @lexicons.side(language.other())
-  own.finder.terms_in(passage.folded.side(language)).filter_map(term => {
-    counterparts = own.counterparts.get(term) else panic("each of the finder's terms has a pairing")
-    found = found_in(passage.folded.side(language.other()), counterparts)
-    expected = expected_of(counterparts)
-    if is_consistent(found, expected) { return none }
+  counterparts = own.counterparts.get(term) else panic("each of the finder's terms has a pairing")
+  var found = found_in(passage.folded.side(language.other()), counterparts)
+  var expected = expected_of(counterparts)
+  proof consistent_means_conforming(
+    counterparts,
+    passage.folded.side(language.other()),
+    found,
+    expected,
+  )
+  if is_consistent(found, expected) { return none }
 
-    some(Conflict {
-      language,
-      term,
-      found: found.sorted(),
-      expected: expected.sorted(),
-      is_over_defined_term: own.defined.has(term)
-        or (found + expected).any(it => other.defined.has(it)),
-    })
-  })
+  found.sort()
+  expected.sort()
+  is_over_defined_term =
+    own.defined.has(term) or other.defines_any(found) or other.defines_any(expected)
+  Conflict { language, term, found, expected, is_over_defined_term }
 }
 
 fn found_in(folded: Str, counterparts: [Counterpart]) -> List<Term> {
+  claim lists_found(counterparts, folded, result)
+  claim if is_distinct(counterparts) { result.all_distinct(term => term) }
+
   counterparts.filter(it => folded.contains(it.term)).map(it => it.term)
 }
 
 // The counterparts that have been published most often, and any that the bill defines. If there's
 // neither, nothing decides between those that the bill lists.
 fn expected_of(counterparts: [Counterpart]) -> List<Term> {
+  claim lists_expected(counterparts, result)
+  claim if is_distinct(counterparts) { result.all_distinct(term => term) }
+
   most = counterparts.map(it => it.standing.count).max() else return []
   leading =
     counterparts.filter(it => it.standing.is_defined_by_bill or 0 < most == it.standing.count)
@@ -113,6 +211,19 @@ fn expected_of(counterparts: [Counterpart]) -> List<Term> {
 }
 
 fn is_consistent(found: [Term], expected: [Term]) -> Bool { found.size == 1 and found == expected }
+
+proof fn consistent_means_conforming(
+  group: [Counterpart],
+  other_side: Str,
+  found: [Term],
+  expected: [Term],
+) {
+  require is_distinct(group)
+  require lists_found(group, other_side, found), found.all_distinct(term => term)
+  require lists_expected(group, expected), expected.all_distinct(term => term)
+
+  claim (found.size == 1 and found == expected) == conforms(group, other_side)
+}
 
 // Wherever a term isn't flagged, its counterpart is the same one, which is the only one that the
 // bill defines, and has been published more often than any other that has been published at all.

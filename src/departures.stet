@@ -1,0 +1,116 @@
+// What a review has to flag, for the claims. This follows README.md, and calls none of the code
+// that it judges. A term's "group" is its known counterparts.
+part of review
+
+spec fn Lexicon.group(self, term: Text) -> [Counterpart] {
+  if @counterparts.get(term) is some(group) { group } else { [] }
+}
+
+spec fn Review.group(self, language: Language, term: Term) -> [Counterpart] {
+  @lexicons.side(language).group(term)
+}
+
+spec fn is_distinct(group: [Counterpart]) -> Bool { group.all_distinct(it => it.term) }
+
+pub spec fn paired(language: Language, term: Term, counterpart: Term) -> Pairing {
+  match language {
+    :english => Bilingual { english: term, french: counterpart }
+    :french => Bilingual { english: counterpart, french: term }
+  }
+}
+
+// From either language, it knows just the concordance's pairings and the bill's, with their true
+// counts and definitions.
+pub spec fn Review.knows_just(self, book: StatuteBook, listed: [Listed]) -> Bool {
+  every language: Language {
+    every term: Term {
+      (every it in @group(language, term) {
+        is_standing_of(book, listed, paired(language, term, it.term), it.standing)
+      })
+        and every other: Term {
+          if is_known(book, listed, paired(language, term, other)) {
+            any it in @group(language, term) { it.term == other }
+          }
+        }
+    }
+  }
+}
+
+pub spec fn is_known(book: StatuteBook, listed: [Listed], pairing: Pairing) -> Bool {
+  book.entries.has(pairing) or is_listed_in(listed, pairing)
+}
+
+spec fn is_standing_of(
+  book: StatuteBook,
+  listed: [Listed],
+  pairing: Pairing,
+  standing: Standing,
+) -> Bool {
+  is_known(book, listed, pairing)
+    and standing.count == book.true_count(pairing)
+    and standing.is_defined_by_law == book.defines(pairing)
+    and standing.is_defined_by_bill == is_defined_in(listed, pairing)
+}
+
+spec fn is_customary(group: [Counterpart], it: Counterpart) -> Bool {
+  it.standing.count > 0 and every rival in group { rival.standing.count <= it.standing.count }
+}
+
+spec fn is_expected(group: [Counterpart], it: Counterpart) -> Bool {
+  is_customary(group, it) or it.standing.is_defined_by_bill or every rival in group {
+    rival.standing.count <= 0 and not rival.standing.is_defined_by_bill
+  }
+}
+
+// The other side has just one of the counterparts, and that's the only one expected.
+spec fn conforms(group: [Counterpart], other_side: Str) -> Bool {
+  any used in group {
+    every it in group {
+      other_side.contains(it.term) == (it == used) and is_expected(group, it) == (it == used)
+    }
+  }
+}
+
+pub spec fn Review.departs(self, passage: Passage, language: Language, term: Term) -> Bool {
+  @group(language, term).size > 0
+    and passage.folded.side(language).contains(term)
+    and not conforms(@group(language, term), passage.folded.side(language.other()))
+}
+
+spec fn has_definition(group: [Counterpart]) -> Bool {
+  any it in group {
+    it.standing.is_defined_by_law or it.standing.is_defined_by_bill
+  }
+}
+
+spec fn lists_found(group: [Counterpart], other_side: Str, found: [Term]) -> Bool {
+  (every term in found {
+    any it in group { it.term == term and other_side.contains(term) }
+  })
+    and every it in group {
+      if other_side.contains(it.term) { found.has(it.term) }
+    }
+}
+
+spec fn lists_expected(group: [Counterpart], expected: [Term]) -> Bool {
+  (every term in expected {
+    any it in group { it.term == term and is_expected(group, it) }
+  })
+    and every it in group {
+      if is_expected(group, it) { expected.has(it.term) }
+    }
+}
+
+// It's a departure, it names the right counterparts, and it's marked just if one of its terms is
+// defined.
+pub spec fn Review.is_true(self, passage: Passage, conflict: Conflict) -> Bool {
+  Conflict { language, term, found, expected, is_over_defined_term } = conflict
+  group = @group(language, term)
+  @departs(passage, language, term)
+    and lists_found(group, passage.folded.side(language.other()), found)
+    and lists_expected(group, expected)
+    and is_over_defined_term
+      == (has_definition(group)
+        or (any it in found { has_definition(@group(language.other(), it)) })
+        or any it in expected { has_definition(@group(language.other(), it)) })
+}
