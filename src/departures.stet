@@ -64,10 +64,12 @@ spec fn is_expected(group: [Counterpart], it: Counterpart) -> Bool {
 
 // The other side has just one of the counterparts, and that's the only one expected.
 spec fn conforms(group: [Counterpart], other_side: Str) -> Bool {
-  any used in group {
-    every it in group {
-      other_side.contains(it.term) == (it == used) and is_expected(group, it) == (it == used)
-    }
+  any used in group { is_sole_counterpart(group, other_side, used) }
+}
+
+spec fn is_sole_counterpart(group: [Counterpart], other_side: Str, used: Counterpart) -> Bool {
+  every it in group {
+    other_side.contains(it.term) == (it == used) and is_expected(group, it) == (it == used)
   }
 }
 
@@ -113,4 +115,124 @@ pub spec fn Review.is_true(self, passage: Passage, conflict: Conflict) -> Bool {
       == (has_definition(group)
         or (any it in found { has_definition(@group(language.other(), it)) })
         or any it in expected { has_definition(@group(language.other(), it)) })
+}
+
+// ## The same, in terms of the laws and the bill's list
+
+pub spec fn is_defined_term(
+  book: StatuteBook,
+  listed: [Listed],
+  language: Language,
+  term: Term,
+) -> Bool {
+  any other: Term {
+    book.defines(paired(language, term, other))
+      or is_defined_in(listed, paired(language, term, other))
+  }
+}
+
+// It's a known counterpart. The bill defines no other, and no other has been published as often,
+// if at all. If there is another, then a definition or a law has chosen this one.
+pub spec fn has_no_rival(
+  book: StatuteBook,
+  listed: [Listed],
+  language: Language,
+  term: Term,
+  used: Term,
+) -> Bool {
+  own = paired(language, term, used)
+  is_known(book, listed, own) and every other: Term {
+    rival = paired(language, term, other)
+    if other != used and is_known(book, listed, rival) {
+      not is_defined_in(listed, rival)
+        and (book.true_count(rival) <= 0 or book.true_count(rival) < book.true_count(own))
+        and (book.true_count(own) > 0 or is_defined_in(listed, own))
+    }
+  }
+}
+
+// The passage gives the term one known counterpart, which has no rival.
+pub spec fn follows_usage(
+  book: StatuteBook,
+  listed: [Listed],
+  passage: Passage,
+  language: Language,
+  term: Term,
+) -> Bool {
+  any used: Term {
+    has_no_rival(book, listed, language, term, used) and every other: Term {
+      if is_known(book, listed, paired(language, term, other)) {
+        passage.folded.side(language.other()).contains(other) == (other == used)
+      }
+    }
+  }
+}
+
+pub proof fn defined_term_is_checked(
+  review: Review,
+  book: StatuteBook,
+  listed: [Listed],
+  passage: Passage,
+  language: Language,
+  term: Term,
+) {
+  require review.knows_just(book, listed), is_defined_term(book, listed, language, term)
+  require passage.folded.side(language).contains(term)
+
+  claim review.departs(passage, language, term)
+    or follows_usage(book, listed, passage, language, term)
+  claim every it: Conflict {
+    if it.language == language and it.term == term and review.is_true(passage, it) {
+      it.is_over_defined_term
+    }
+  }
+
+  group = review.group(language, term)
+  prove has_definition(group)
+  other_side = passage.folded.side(language.other())
+  if group.first_where(it => is_sole_counterpart(group, other_side, it)) is some(used) {
+    sole_counterpart_has_no_rival(review, book, listed, other_side, language, term, used)
+  }
+}
+
+proof fn sole_counterpart_has_no_rival(
+  review: Review,
+  book: StatuteBook,
+  listed: [Listed],
+  other_side: Str,
+  language: Language,
+  term: Term,
+  used: Counterpart,
+) {
+  require review.knows_just(book, listed), review.group(language, term).has(used)
+  require is_sole_counterpart(review.group(language, term), other_side, used)
+
+  claim has_no_rival(book, listed, language, term, used.term)
+  claim every other: Term {
+    if is_known(book, listed, paired(language, term, other)) {
+      other_side.contains(other) == (other == used.term)
+    }
+  }
+
+  group = review.group(language, term)
+  prove every it in group {
+    is_standing_of(book, listed, paired(language, term, it.term), it.standing)
+  }
+
+  prove every it in group {
+    if it.term == used.term { it == used }
+  }
+
+  prove every it in group {
+    if it != used { not is_expected(group, it) }
+  }
+
+  top = group.max_by(it => it.standing.count) else return
+  prove every it in group { it.standing.count <= top.standing.count }
+  prove top.standing.count <= 0 or (is_customary(group, top) and top == used)
+  prove every it in group {
+    if it != used {
+      it.standing.count <= 0 or it.standing.count < used.standing.count
+    }
+  }
 }

@@ -1,5 +1,5 @@
 // The stored data, and the rules that every change to it follows.
-part access, drafting, revising, publishing
+part access, drafting, revising, publishing, harms
 
 import error
 import server/http { SignedIn }
@@ -13,9 +13,9 @@ import ./bills {
 import ./findings { Source, conflicts_in, is_cleared }
 import ./paging { Paging }
 import ./record { Record }
-import ./review { Conflict, Review }
+import ./review { Conflict, Review, follows_usage, is_defined_term, is_known, paired }
 import ./statutes { Law, StatuteBook }
-import ./terms { Listed, Pairing, has_word, is_defined_in, is_listed_in }
+import ./terms { Listed, Pairing, Passage, Term, has_word, is_defined_in, is_listed_in }
 
 // The role of the clerk, who makes accounts and assigns bills.
 pub const clerk_role = 1
