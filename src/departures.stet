@@ -236,3 +236,59 @@ proof fn sole_counterpart_has_no_rival(
     }
   }
 }
+
+// ## Neither language is the original
+
+spec fn swapped(pairing: Pairing) -> Pairing {
+  Bilingual { english: pairing.french, french: pairing.english }
+}
+
+// The `other_` laws, list and passage are the first ones with their languages swapped.
+pub proof fn swapping_flags_the_same(
+  review: Review,
+  book: StatuteBook,
+  listed: [Listed],
+  passage: Passage,
+  other_review: Review,
+  other_book: StatuteBook,
+  other_listed: [Listed],
+  other_passage: Passage,
+  language: Language,
+  term: Term,
+) {
+  require review.knows_just(book, listed), other_review.knows_just(other_book, other_listed)
+  require other_passage.folded.english == passage.folded.french
+  require other_passage.folded.french == passage.folded.english
+  require every pairing: Pairing {
+    is_known(book, listed, pairing) == is_known(other_book, other_listed, swapped(pairing))
+      and book.true_count(pairing) == other_book.true_count(swapped(pairing))
+      and book.defines(pairing) == other_book.defines(swapped(pairing))
+      and is_defined_in(listed, pairing) == is_defined_in(other_listed, swapped(pairing))
+  }
+
+  claim review.departs(passage, language, term)
+    == other_review.departs(other_passage, language.other(), term)
+
+  group = review.group(language, term)
+  other_group = other_review.group(language.other(), term)
+  prove every other: Term {
+    swapped(paired(language, term, other)) == paired(language.other(), term, other)
+  }
+
+  prove every it in group { other_group.has(it) }
+  prove every it in other_group { group.has(it) }
+  order_is_ignored(group, other_group, passage.folded.side(language.other()))
+}
+
+proof fn order_is_ignored(group: [Counterpart], reordered: [Counterpart], other_side: Str) {
+  require every it in group { reordered.has(it) }
+  require every it in reordered { group.has(it) }
+
+  claim (group.size > 0) == (reordered.size > 0)
+  claim conforms(group, other_side) == conforms(reordered, other_side)
+
+  prove every it in group { is_expected(group, it) == is_expected(reordered, it) }
+  prove every it in group {
+    is_sole_counterpart(group, other_side, it) == is_sole_counterpart(reordered, other_side, it)
+  }
+}

@@ -54,6 +54,15 @@ pub fn State.publish(edit self, tx: Tx, id: Str, seen_revision: Int) {
   claim if succeeds and (old @book).has_no_stray_text() { @has_whole_bill_as_law(id) }
   claim if succeeds and (old @book).has_no_stray_text() { @has_gained_terms_of(id, old @book) }
 
+  // Nothing else is refused.
+  claim if (old self).is_blocked(id) returns false {
+    if (old @bills).get(id) is some(bill)
+        and (old self).is_written(id)
+        and not (old self).is_published(id) {
+      succeeds == (bill.team.reviser == tx.user_id and bill.revision == seen_revision)
+    }
+  }
+
   // The record has just the conflicts that the bill had before it became law.
   claim if succeeds {
     every number: Number {
@@ -107,6 +116,14 @@ proof fn law_is_whole(state: State, id: Str, clauses: [(Number, Clause)], provis
 
   prove every position, it in provisions {
     state.book.provisions.row((id, position))?.provision == some(it)
+  }
+}
+
+spec fn State.is_written(self, id: Str) -> Bool {
+  (any number: Number { @clauses.row((id, number)) is not none }) and every number: Number {
+    if @clauses.row((id, number)) is some(clause) {
+      has_word(clause.text.english) and has_word(clause.text.french)
+    }
   }
 }
 
