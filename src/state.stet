@@ -1,5 +1,5 @@
 // The stored data, and the rules that every change to it follows.
-part access, drafting, revising, publishing, harms
+part access, drafting, revising, publishing, harms, privacy
 
 import error
 import server/http { SignedIn }
