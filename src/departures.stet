@@ -216,17 +216,10 @@ proof fn sole_counterpart_has_no_rival(
 
   group = review.group(language, term)
   prove every it in group {
-    is_standing_of(book, listed, paired(language, term, it.term), it.standing)
-  }
-
-  prove every it in group {
-    if it.term == used.term { it == used }
-  }
-
-  prove every it in group {
     if it != used { not is_expected(group, it) }
   }
 
+  // Only the used one can be the most published, since that one is expected.
   top = group.max_by(it => it.standing.count) else return
   prove every it in group { it.standing.count <= top.standing.count }
   prove top.standing.count <= 0 or (is_customary(group, top) and top == used)
@@ -276,7 +269,6 @@ pub proof fn swapping_flags_the_same(
   }
 
   prove every it in group { other_group.has(it) }
-  prove every it in other_group { group.has(it) }
   order_is_ignored(group, other_group, passage.folded.side(language.other()))
 }
 
@@ -288,7 +280,4 @@ proof fn order_is_ignored(group: [Counterpart], reordered: [Counterpart], other_
   claim conforms(group, other_side) == conforms(reordered, other_side)
 
   prove every it in group { is_expected(group, it) == is_expected(reordered, it) }
-  prove every it in group {
-    is_sole_counterpart(group, other_side, it) == is_sole_counterpart(reordered, other_side, it)
-  }
 }

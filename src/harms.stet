@@ -39,19 +39,11 @@ pub proof fn defined_term_follows_usage(
   claim follows_usage(state.book, state.listed_by(id), passage, language, term)
 
   checker = state.review_of(id)
-  prove checker.knows_just(state.book, state.listed_by(id))
   review.defined_term_is_checked(checker, state.book, state.listed_by(id), passage, language, term)
-  clause = state.clauses.row((id, number)) else return
   conflicts = checker.conflicts(passage)
-  prove is_cleared(clause, conflicts_in(checker, clause))
-  prove conflicts == conflicts_in(checker, clause)
   prove if checker.departs(passage, language, term) {
     any it in conflicts { it.language == language and it.term == term }
   }
-
-  prove every it in conflicts { checker.is_true(passage, it) }
-  prove every it in conflicts { it.language != language or it.term != term }
-  prove not checker.departs(passage, language, term)
 }
 
 // Nor does it have one counterpart in one provision, and another in the next.

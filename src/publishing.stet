@@ -113,10 +113,6 @@ proof fn law_is_whole(state: State, id: Str, clauses: [(Number, Clause)], provis
   }
 
   claim state.has_whole_bill_as_law(id)
-
-  prove every position, it in provisions {
-    state.book.provisions.row((id, position))?.provision == some(it)
-  }
 }
 
 spec fn State.is_written(self, id: Str) -> Bool {

@@ -151,13 +151,6 @@ fn Review.conflicts_from(self, language: Language, passage: Passage) -> List<Con
   var conflicts = List<Conflict>()
   terms = @lexicons.side(language).finder.terms_in(passage.folded.side(language))
   for term in terms {
-    invariant every conflict in conflicts { @is_true(passage, conflict) }
-    invariant every done: Term {
-      if @departs(passage, language, done) and not _rest.has(done) {
-        any it in conflicts { it.language == language and it.term == done }
-      }
-    }
-
     if @conflict_over(language, term, passage) is some(conflict) { conflicts.push(conflict) }
   }
 
