@@ -5,11 +5,12 @@
 2. A pairing's public count is the number of published provisions that contain both its terms.
 3. A draft adds nothing to any count, and outsiders can't tell what it says or lists.
 4. Editing either side of a provision reopens the findings that were settled for it.
-5. Both versions are published together and whole, and never change afterward.
+5. Both versions are published together and whole, at the revision that the reviser read, and never change afterward.
 6. Only a language's drafter writes that version, and only the reviser settles and publishes.
 7. Neither language is the original: swap the two, and the same places are flagged.
 8. Among the counterparts that a law or the bill lists, the customary one is the one found with the term in the most published provisions.
 9. A published bill's findings are those that it had just before it was published. They never change, and none of them is blocking.
+10. A pairing that a law lists and contains is in the concordance for good, with its definition if it has one.
 
 ## Other rules
 - People name the pairings: a bill's team, or the clerk who imports an earlier law. The service doesn't guess phrases, so a term that nobody has paired isn't checked.
@@ -22,7 +23,7 @@
 - A term is defined because a list of terms says so, and not because of how a provision is worded. Only the reviser can withdraw a definition.
 - A pairing becomes public once a law both lists it and contains it. Until then it changes no other bill's findings. A bill's unused pairings stay private, even once it's published, and an import that lists one is refused.
 - Saving the same text again isn't an edit. Undoing an edit doesn't bring settlements back.
-- A settlement covers the conflict as the reviser saw it. If another law or a draft's list changes what's found or expected, or whether it's over a defined term, the finding is open again under a new id, and the old id gets 409.
+- A settlement covers the conflict as the reviser saw it. If another law or a draft's list changes what's found or expected, or whether it's over a defined term, the finding is open again under a new id, and the old id gets 409. If it changes back before the reviser rules on it again, the earlier settlement covers it once more.
 - Advisory findings don't stop publication. Settlements and the team's names are never public.
 - A provision is numbered like 12 or 12.1, and sorted as a decimal. It's removed when both sides have been erased. An imported law keeps the order that it was sent in.
 - A page of findings ends between two provisions, so it may run past its `limit`.

@@ -82,23 +82,42 @@ There's one limit: for a bill that was published by a version that didn't keep f
 
 ## What's proved, and what isn't
 
-These are proved for every route, taking the store's own code on trust:
+The proofs take the store's own code on trust. They take a text to contain a term if it does once both are folded into lower-case words. That folding is only tested, as are what counts as a word and the order of provision numbers.
 
-- A bill is published only by its reviser, and only when every conflict that was found over a defined term is settled. Finding the conflicts, and which of them are over defined terms, is only tested, with examples and against a plain model.
-- Each stored count is the number of published provisions that contain both terms, so a draft adds nothing. That's about the texts once they're folded into lower-case words. The folding, and the replies that show the counts, are only tested.
+These are proved for every route, and also checked at each change:
+
+- A bill is published only by its reviser, and only when every conflict over a defined term is settled.
 - Editing either side of a provision removes all its settlements.
-- Only a language's drafter changes that side of a provision, and only the reviser settles a finding or withdraws a definition. They're three different accounts.
+- Any change to a bill's titles, provisions or list of terms raises its revision.
+- Only a language's drafter changes that title or that side of a provision, and only the reviser settles a finding or withdraws a definition. They're three different accounts.
 - A published law's title and provisions never change.
+- The concordance changes only when a law is added, and never loses a pairing or a definition.
 - A bill is published with a record of its conflicts, and neither that record nor its settlements change afterward.
 
-All but the counts are also checked at each change, as is the rule that only the clerk opens, assigns or discards a bill.
+That only the clerk opens, assigns or discards a bill is checked at each change, but not proved.
 
-These are proved of the code that reviews and publishes a bill:
+These are proved for every route, starting from an empty store. Nothing checks them as it runs:
 
-- Each pairing in the concordance or on the bill's list weighs as many published provisions as contain both its terms. Getting from those weights to the findings is only tested.
-- Publication records just the conflicts that the bill had, in order, and they read back the same. The replies that show them, with their ids and statuses, are only tested, as is the list for a bill that has no record.
+- Each stored count is the number of published provisions that contain both terms, so a draft adds nothing. What's counted is the folded form of the stored provision that the public reads.
+- A published bill's law has both its titles, and each of its provisions once, in order, with words in both languages. It has no others.
+- Publishing a bill adds to the concordance just the pairings and definitions that it both lists and contains.
 
-These are only tested: that a bill with nothing to block it can be published, that outsiders can't see a draft, that a law is its bill's whole text in both languages, that both languages are checked alike, and what happens in races, crashes and disk failures.
+These are proved of the code that reviews, publishes and imports:
+
+- A review finds a conflict just where "What's flagged" says, with the right `found` and `expected`, and marks it as over a defined term just when one of its terms is defined. It uses the concordance's pairings and the bill's, each with its true count.
+- So in a bill that can be published, wherever a defined term appears without a settlement, the other side has just one of its known counterparts. That's the same one throughout. The bill defines no other, and no other that's been published at all has been published as often.
+- If the languages are swapped in the provision and in every pairing's count and definition, the same terms are flagged.
+- Publication succeeds only at the revision that the reviser names. It isn't refused at that revision if the bill is a draft, whole and not blocked, though it could still reach a limit on time, memory or a row's size.
+- Publication records just the conflicts that the bill had, in order, and they read back the same.
+- An imported law has the provisions that were sent, and the concordance gains just the pairings and definitions that were listed.
+- Someone who is neither on a bill's team nor the clerk gets the same "not found" from each method that reads or changes that bill, whatever it holds. That covers the methods named in src/privacy.stet, and trusts each route to pass the real caller.
+
+These are only tested:
+
+- How a request is read and a reply is written, including counts, pages, and findings' ids and statuses. That includes the list for a bill that has no record.
+- That a draft shows through in no other way, such as in the list of bills, the public routes or another team's findings. Timing isn't compared.
+- That settling, reopening, listing and writing do what was asked. A plain model checks those, on two drafts at once.
+- Signing in, and what happens in races, crashes and disk failures.
 
 Other writers wait while a law is added. Publishing the largest bill on top of 100,000 provisions and 40,000 pairings took about a second. Contrived ones with 2,000 pairings or findings in every provision took 6 to 14.
 
