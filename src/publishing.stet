@@ -113,6 +113,11 @@ proof fn law_is_whole(state: State, id: Str, clauses: [(Number, Clause)], provis
   }
 
   claim state.has_whole_bill_as_law(id)
+
+  // A clause's position in the law is its position in the list.
+  prove every position, it in provisions {
+    state.book.provisions.row((id, position))?.provision == some(it)
+  }
 }
 
 spec fn State.is_written(self, id: Str) -> Bool {
@@ -208,7 +213,15 @@ fn State.has_blocking_finding(self, id: Str, review: Review) -> Bool {
   }
 
   for row in @clauses.all().under(id) {
+    // This and the step below keep the proof from needing a long search.
+    invariant every number: Number {
+      if @clauses.row((id, number)) is some(done) and not _rest.rows_left().has((id, number)) {
+        is_cleared(done, conflicts_in(review, done))
+      }
+    }
+
     clause = row.value()
+    prove @clauses.row((id, row.key().1)) is some(stored) and identical(stored, clause)
     if not is_cleared(clause, conflicts_in(review, clause)) { return true }
   }
 
