@@ -47,6 +47,16 @@ test "importing a law again doesn't count it twice" {
   })
 }
 
+test "nor does importing it with a no-break space in its citation" {
+  with_server(() => {
+    clerk = signed_in("clerk")
+    expect clerk.post("/laws", shipping_act).status() == 201
+    again = clerk.post("/laws", shipping_act.replace("c. 1", "c.\u{a0}1"))
+    expect pairings("english=vessel") == "vessel/bâtiment 2"
+    expect refusal(again) == "409 already_imported"
+  })
+}
+
 test "only the clerk imports a law, and only a whole one" {
   with_server(() => {
     clerk = signed_in("clerk")
