@@ -218,6 +218,61 @@ test "a bill that was published before records were kept lists just its settleme
     == Map.of_pairs([("1 english vessel", ("1-473a195320aff0f5", "settled  / bateau"))])
 }
 
+// ## Citations
+
+// These are different laws, though some differ only in an accent or in where a mark falls.
+table Chapter | text: Str {
+  plain       | "e-1.12"
+  accented    | "é-1.12"
+  moved_dot   | "e-11.2"
+  no_dot      | "e-112"
+}
+
+table Gap  | text: Str {
+  space    | " "
+  no_gap   | ""
+  double   | "  "
+  no_break | "\u{a0}"
+  narrow   | "\u{202f}"
+  newline  | "\n"
+  hidden   | " \u{200b}"
+}
+
+table Hyphen | text: Str {
+  ascii      | "-"
+  no_break   | "\u{2011}"
+  dash       | "\u{2013}"
+}
+
+data Typing { gap: Gap, hyphen: Hyphen, is_upper_case: Bool }
+
+fn Typing.cite(self, chapter: Chapter) -> Title {
+  citation = "1990, c. {chapter.text} ".replace(" ", @gap.text).replace("-", @hyphen.text)
+  if @is_upper_case { citation.upper_ascii() } else { citation }
+}
+
+fn cited_law(citation: Title) -> Law {
+  Law { title: Bilingual { english: "Act", french: "Loi" }, citation, added_at: Moment.epoch() }
+}
+
+test "each law is imported just once, however it's cited" (imports: List<(Chapter, Typing)>) {
+  clerk = saved_state.fake_tx("clerk", Moment.epoch(), role: clerk_role)
+  provisions = [Provision { number: "1", english: "A vessel.", french: "Un navire." }]
+  var state = State {}, imported = Set<Chapter>()
+  for at, (chapter, typing) in imports {
+    law = cited_law(typing.cite(chapter))
+    if imported.has(chapter) {
+      expect state.import_law(clerk, "{at}", law, provisions, []) fails e
+        and e.code == "already_imported"
+    } else {
+      state.import_law(clerk, "{at}", law, provisions, [])
+      imported.add(chapter)
+    }
+
+    expect state.book.provisions.size() == imported.size
+  }
+}
+
 // ## For model.tests, which has no signed-in caller
 
 pub fn empty_state() -> State { State {} }
