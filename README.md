@@ -94,7 +94,7 @@ These are proved for every route, and also checked at each change:
 - The concordance changes only when a law is added, and never loses a pairing or a definition.
 - A bill is published with a record of its conflicts, and neither that record nor its settlements change afterward.
 
-That only the clerk opens, assigns or discards a bill is checked at each change, but not proved.
+That only the clerk opens, assigns or discards a bill, and that a citation is imported once, are checked at each change, but not proved.
 
 These are proved for every route, starting from an empty store. Nothing checks them as it runs:
 

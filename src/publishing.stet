@@ -29,7 +29,7 @@ pub fn State.import_law(
   }
 
   if tx.role < clerk_role { fail error.forbidden() }
-  if @book.laws.has_conflict(id, law) {
+  if @book.count_cited_like(law) > 0 {
     fail error.conflict("a law with that citation is already here", code: "already_imported")
   }
 

@@ -124,6 +124,12 @@ pub State is saved_state.Stored {
     kept_laws_stay = tx.keeps_rule("a published law never changes", laws_stay)
     proved require kept_laws_stay
 
+    cited_once = book.laws.all_changes(before.book.laws, (_, _, now) => {
+      book.count_cited_like(now else return true) <= 1
+    })
+
+    tx.guard_rule("a citation is imported once", cited_once)
+
     concordance_grows = book.entries.all_changes(before.book.entries, (_, was, now) => {
       entry = now else return false
       book.laws.size() > before.book.laws.size() and (entry.is_defined or was?.is_defined != true)

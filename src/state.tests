@@ -273,6 +273,17 @@ test "each law is imported just once, however it's cited" (imports: List<(Chapte
   }
 }
 
+test "no route can repeat a citation, and an old repeat stops no other law" {
+  var state = drafted()
+  _ = state.book.add_law("first", cited_law("c. 1"), [], [])
+  expect broken_rule(state, "rev", after => {
+    _ = after.book.add_law("again", cited_law("C.1"), [], [])
+  }) == "a citation is imported once"
+
+  _ = state.book.add_law("again", cited_law("C.1"), [], [])
+  expect broken_rule(state, "rev", after => after.publish(as_member("rev"), "bill", 3)) == ""
+}
+
 // ## For model.tests, which has no signed-in caller
 
 pub fn empty_state() -> State { State {} }

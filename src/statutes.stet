@@ -1,20 +1,21 @@
 // The published laws and their concordance. Anyone may read these tables, and only `add_law`
 // changes them. This module can't see a draft.
-import unicode
 import server/store
 import ./bilingual { Bilingual }
 import ./bills { Provision, Title }
 import ./glossary { Glossary }
-import ./terms { Listed, Pairing, Passage, is_defined_in, is_listed_in }
+import ./terms { Listed, Pairing, Passage, fold, is_defined_in, is_listed_in }
 
 // A law has a citation if it was published elsewhere and imported.
 pub data Law { title: Bilingual<Title>, citation: Title?, added_at: Moment }
 
 pub data LawIndexes { citation: store.Index<Text> }
 
+// The index isn't unique, or a store that already has a law twice wouldn't open. `State.rules`
+// keeps out any new repeat.
 pub LawIndexes is store.Indexes<Text, Law> {
   fn add_keys(edit self, _id: Text, law: Law) {
-    if law.citation is some(citation) { @citation.add_unique(unicode.name_key(citation)) }
+    if law.citation is some(citation) { @citation.add(fold(citation)) }
   }
 }
 
@@ -58,6 +59,12 @@ pub fn StatuteBook.new() -> StatuteBook {
   claim result.has_true_counts() and result.has_true_passages() and result.has_no_stray_text()
 
   StatuteBook {}
+}
+
+// How many laws have this one's citation, however it was typed.
+pub fn StatuteBook.count_cited_like(self, law: Law) -> Int {
+  citation = law.citation else return 0
+  @laws.count_by(it => it.citation, fold(citation))
 }
 
 pub spec fn StatuteBook.has_true_counts(self) -> Bool {

@@ -62,7 +62,7 @@ pub fn Passage.contains(self, pairing: Pairing) -> Bool {
   @folded.english.contains(pairing.english) and @folded.french.contains(pairing.french)
 }
 
-fn fold(text: Str) -> Text {
+pub fn fold(text: Str) -> Text {
   var folded = " "
   for c in plain_letters(text).chars {
     if is_in_word(c) {
