@@ -24,6 +24,14 @@ test "anyone can read an imported law, and search its pairings from either langu
   })
 }
 
+test "the concordance shows a plural possessive and a number as they're written" {
+  with_server(() => {
+    law = shipping_act.replace("waterway", "workers' camp").replace("bâtiment", "cargo de 2,5 t")
+    expect signed_in("clerk").post("/laws", law).status() == 201
+    expect pairings("") == "vessel/cargo de 2,5 t 2, workers' camp/cours d'eau 2"
+  })
+}
+
 test "a pairing links to the provisions that were counted, a page at a time" {
   with_server(() => {
     _ = signed_in("clerk").post("/laws", shipping_act)
