@@ -29,6 +29,32 @@ test "each term has to be on its own language's side" {
 
 expect spelling(term_of(" Main-d’œuvre  (Canada), inc.")) == "main-d'oeuvre (canada), inc."
 
+// Words and numbers as a law would have them.
+table Written       | text: Str {
+  word              | "vessel"
+  plural            | "vessels"
+  possessive        | "owner's"
+  possessive_of_s   | "witness's"
+  plural_possessive | "workers'"
+  elision           | "d'eau"
+  elision_of_s      | "s'il"
+  compound          | "by-law"
+  bracketed         | "(canada)"
+  abbreviation      | "no. 5"
+  list              | "ships, boats"
+  date              | "july 1, 1990"
+  decimal           | "12.1"
+  french_decimal    | "2,5"
+  thousands         | "1,000,000"
+}
+
+type Wording = List<Written> where 1 <= it.size <= 6
+
+test "a term is shown with its words and numbers as they're written" (wording: Wording) {
+  written = wording.map(it => it.text).join(" ")
+  expect spelling(term_of(written)) == written
+}
+
 fn can_be_sent_back(typed: Str) -> Bool {
   term = term_of(Phrase.of(typed) else return true)
   Phrase.of(spelling(term)) is some(shown) and term_of(shown) == term
