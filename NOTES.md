@@ -19,7 +19,8 @@
 - A law's definition reaches every bill: a term is defined if the bill or any published law lists it as defined.
 - An earlier law isn't checked as it's imported.
 - A law can't be repealed or corrected, so a mistaken import stays in the counts.
-- Terms match as whole words, in order, and not across punctuation. Case, spacing, ligatures, soft hyphens and the shape of an apostrophe or a hyphen don't matter, but accents do. Terms are shown in lower case.
+- Terms match as whole words, in order, and not across punctuation. Case, spacing, ligatures, soft hyphens and the shape of an apostrophe or a hyphen don't matter, but accents do.
+- Terms are shown in lower case, with the usual spacing around a mark, and not the one that was typed. So "workers' union" and "2,5" come back as they are, but "GST/HST" is "gst / hst".
 - A term is defined because a list of terms says so, and not because of how a provision is worded. Only the reviser can withdraw a definition.
 - A pairing becomes public once a law both lists it and contains it. Until then it changes no other bill's findings. A bill's unused pairings stay private, even once it's published, and an import that lists one is refused.
 - Saving the same text again isn't an edit. Undoing an edit doesn't bring settlements back.

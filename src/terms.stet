@@ -44,12 +44,37 @@ pub fn TypedPairing.listed(self) -> Listed {
   Listed { pairing: pairing_of(@english, @french), is_defined: @defined }
 }
 
-// A term as it's shown, which folds to the same term again.
+// A term as it's shown, which folds to the same term again. Folding loses the spacing around marks,
+// so this gives them the usual one.
 pub fn spelling(term: Term) -> Text {
-  var text = term.replace(" ' ", "'").replace(" - ", "-").replace("( ", "(")
-  for mark in [")", ",", "."] { text = text.replace(" {mark}", mark) }
-  text.trim()
+  parts = term.words().list()
+  var text = ""
+  for at, part in parts {
+    if at > 0 and has_space_before(parts, at) { text.push(' ') }
+    text.add(part)
+  }
+
+  text
 }
+
+// Each of the parts is a word or a mark.
+fn has_space_before(parts: [Str], at: Size) -> Bool {
+  (earlier, part) = (parts.get(at - 2) else "", parts[at])
+  if part is "'" | "-" | ")" | "," | "." { return false }
+  is_possessive_s = part == "s" and parts.get(at + 1) != "'"
+  is_in_number = is_number(earlier) and is_number(part)
+  match parts[at - 1] {
+    "-" | "(" => false
+    // It's "workers' union", but "s'il" and "boss's".
+    "'" => earlier.ends_with("s") and earlier != "s" and not is_possessive_s
+    "." => not is_in_number
+    // It's "2,5" and "1,000", but "july 1, 1990".
+    "," => not is_in_number or part.size > 3
+    else => true
+  }
+}
+
+fn is_number(part: Str) -> Bool { part != "" and part.bytes.all(byte => byte.is_digit()) }
 
 // Both sides of a provision, folded.
 pub data Passage { folded: Bilingual<Text> }

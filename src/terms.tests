@@ -55,6 +55,8 @@ test "a term is shown with its words and numbers as they're written" (wording: W
   expect spelling(term_of(written)) == written
 }
 
+expect spelling(term_of("workers' s'il")) == "workers' s'il"
+
 fn can_be_sent_back(typed: Str) -> Bool {
   term = term_of(Phrase.of(typed) else return true)
   Phrase.of(spelling(term)) is some(shown) and term_of(shown) == term
