@@ -32,6 +32,15 @@ test "each drafter changes only their own title" {
   })
 }
 
+test "a title can't be just a byte order mark" {
+  with_server(() => {
+    staff = Office()
+    bill = staff.open_bill()
+    expect staff.french.put("{bill}/title/french", office.side("\u{feff}")).status() == 400
+    expect staff.french.get(bill).text_at("title.french") == "Loi a"
+  })
+}
+
 test "someone who is replaced loses the bill" {
   with_server(() => {
     staff = Office()
