@@ -1,5 +1,5 @@
 import server/scenarios
-import ./office { Office, refusal, with_server }
+import ./office { Office, refusal, shipping_act, with_server }
 
 with scenarios
 
@@ -38,6 +38,47 @@ test "a title can't be just a byte order mark" {
     bill = staff.open_bill()
     expect staff.french.put("{bill}/title/french", office.side("\u{feff}")).status() == 400
     expect staff.french.get(bill).text_at("title.french") == "Loi a"
+  })
+}
+
+// Only the last two can be seen.
+table Character    | text: Str  | is_visible: Bool {
+  space            | " "        | false
+  no_break_space   | "\u{a0}"   | false
+  zero_width_space | "\u{200b}" | false
+  soft_hyphen      | "\u{ad}"   | false
+  byte_order_mark  | "\u{feff}" | false
+  control          | "\u{1}"    | false
+  letter           | "é"        | true
+  placeholder      | "?"        | true
+}
+
+type Characters = List<Character> where it.size <= 3
+
+test "each route takes a title or a citation just if it can be seen" (characters: Characters) {
+  text = characters.map(it => it.text).join("")
+  quoted = json.quote(text)
+  with_server(() => {
+    staff = Office()
+    bill = staff.open_bill()
+    names = office.team("a_en", "a_fr", "a_rev")
+    new_bill = `{"title":{"english":"Act","french":"Loi"},"team":` + names + "}"
+    replies = [
+      staff.english.put("{bill}/title/english", office.side(text)),
+      staff.french.put("{bill}/title/french", office.side(text)),
+      staff.clerk.post("/bills", new_bill.replace(`"Act"`, quoted)),
+      staff.clerk.post("/bills", new_bill.replace(`"Loi"`, quoted)),
+      staff.clerk.post("/laws", shipping_act.replace(`"1990, c. 1"`, quoted)),
+      staff.clerk.post("/laws", shipping_act.replace(`"Shipping Act"`, quoted)),
+      staff.clerk.post(
+        "/laws",
+        shipping_act.replace(`"Loi sur la marine marchande"`, quoted).replace("c. 1", "c. 2"),
+      ),
+    ]
+
+    is_visible = characters.any(it => it.is_visible)
+    expect replies.map(reply => reply.status())
+      == if is_visible { [200, 200, 201, 201, 201, 201, 201] } else { List.filled(7, 400) }
   })
 }
 
