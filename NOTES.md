@@ -29,6 +29,7 @@
 - A provision is numbered like 12 or 12.1, and sorted as a decimal. It's removed when both sides have been erased. An imported law keeps the order that it was sent in.
 - A page of findings ends between two provisions, so it may run past its `limit`.
 - A citation can be imported once. Citations are compared as terms are, so "1990, c. 1" is "1990,C.1", but not "1990, ch. 1".
+- A new title or citation needs a visible character. A placeholder such as "?" will do, and can be published.
 - A published bill can't be edited, reassigned or discarded.
 - Deleting a member disables their account for good, and their name stays on what they settled.
 - A bill or a law has at most 5,000 provisions, 4 MB of text and 2,000 pairings. One side of a provision has at most 20,000 bytes.

@@ -6,7 +6,7 @@ import server/members { Members }
 import server/verbs { Verbs }
 import ./accounts { name_of }
 import ./bilingual { Bilingual, Language }
-import ./bills { Bill, Team, Title }
+import ./bills { Bill, Team, Title, VisibleTitle }
 import ./paging { Paging }
 import ./state { State, database }
 
@@ -68,12 +68,12 @@ fn view(state: State, people: Members, id: Str, bill: Bill) -> BillView {
   }
 }
 
-data NewBill is Json { title: Bilingual<Title>, team: TeamNames }
+data NewBill is Json { title: Bilingual<VisibleTitle>, team: TeamNames }
 
 fn open(clerk: Staff<Text>, request: Request, new: NewBill) -> Response {
   database.write(request, clerk, (state, tx) => {
     id = tx.new_id()
-    bill = Bill { title: new.title, team: find_team(tx.members, new.team) }
+    bill = Bill { title: bills.as_stored(new.title), team: find_team(tx.members, new.team) }
     state.open_bill(id, bill)
     Created(view(state, tx.members, id, bill)).respond()
   })
@@ -106,7 +106,7 @@ fn reassign(clerk: Staff<Text>, request: Request, id: Str, names: TeamNames) -> 
   })
 }
 
-data NewTitle is Json { text: Title }
+data NewTitle is Json { text: VisibleTitle }
 
 fn retitle(
   caller: SignedIn<Text>,

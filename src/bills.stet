@@ -29,6 +29,18 @@ pub fn check_term_count(pairings: Int) {
 pub type Title = Text
   where it.size <= 1_000 and not unicode.trim(it).is_empty(), "must have 1 to 1,000 bytes"
 
+// A title or a citation as it comes in. `Title` itself can't ask this, or a store that already has
+// an invisible one wouldn't open.
+pub type VisibleTitle = Title where it.chars.any(is_visible), "can't be blank"
+
+fn is_visible(c: Char) -> Bool {
+  not (c.is_space() or unicode.is_default_ignorable(c) or unicode.category(c) is :control)
+}
+
+pub fn as_stored(title: Bilingual<VisibleTitle>) -> Bilingual<Title> {
+  Bilingual { english: title.english, french: title.french }
+}
+
 // The ids of the members who work on a bill.
 pub data Team { drafters: Bilingual<Text>, reviser: Text }
 

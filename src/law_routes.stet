@@ -4,7 +4,7 @@ import json { Json }
 import server/http { Anyone, Created, Reply, Request, Response, Staff }
 import server/verbs { Verbs }
 import ./bilingual { Bilingual }
-import ./bills { Provision, Title }
+import ./bills { Provision, Title, VisibleTitle }
 import ./paging { PageSize, Paging }
 import ./state { database, whole_bill }
 import ./statutes { Entry, Law, StatuteBook }
@@ -31,8 +31,8 @@ pub fn heading(book: StatuteBook, id: Str) -> LawHeading {
 }
 
 data EarlierLaw is Json {
-  citation: Title,
-  title: Bilingual<Title>,
+  citation: VisibleTitle,
+  title: Bilingual<VisibleTitle>,
   provisions: List<Provision>,
   terms: List<TypedPairing> = [],
 }
@@ -52,7 +52,12 @@ fn import_law(clerk: Staff<Text>, request: Request, earlier: EarlierLaw) -> Resp
   listed = earlier.terms.map(typed => typed.listed())
   database.write(request, clerk, (state, tx) => {
     id = tx.new_id()
-    law = Law { title: earlier.title, citation: earlier.citation, added_at: tx.now }
+    law = Law {
+      title: bills.as_stored(earlier.title),
+      citation: earlier.citation,
+      added_at: tx.now,
+    }
+
     state.import_law(tx, id, law, provisions, listed)
     Created(heading(state.book, id)).respond()
   })
