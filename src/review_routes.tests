@@ -20,6 +20,10 @@ test "only the reviser settles a finding, and they can reopen it" {
     }
 
     expect staff.reviser.put(settlement, office.ruling).status() == 204
+    for other in [staff.english, staff.french, staff.clerk] {
+      expect refusal(other.delete(settlement)) == "403 not_your_part"
+    }
+
     expect statuses(staff, bill) == "1 settled, 2 blocking"
     expect staff.french.get("{bill}/findings").text_at("findings.0.settlement.reviser") == "a_rev"
 
