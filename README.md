@@ -89,7 +89,7 @@ These are proved for every route, and also checked at each change:
 - A bill is published only by its reviser, and only when every conflict over a defined term is settled.
 - Editing either side of a provision removes all its settlements.
 - Any change to a bill's titles, provisions or list of terms raises its revision.
-- Only a language's drafter changes that title or that side of a provision, and only the reviser settles a finding or withdraws a definition. They're three different accounts.
+- Only a language's drafter changes that title or that side of a provision, and only the reviser settles a finding or withdraws a definition. At any one time they're three different accounts, but the clerk can change who has which part.
 - A published law's title and provisions never change.
 - The concordance changes only when a law is added, and never loses a pairing or a definition.
 - A bill is published with a record of its conflicts, and neither that record nor its settlements change afterward.
@@ -105,7 +105,7 @@ These are proved for every route, starting from an empty store. Nothing checks t
 These are proved of the code that reviews, publishes and imports:
 
 - A review finds a conflict just where "What's flagged" says, with the right `found` and `expected`, and marks it as over a defined term just when one of its terms is defined. It uses the concordance's pairings and the bill's, each with its true count.
-- So in a bill that can be published, wherever a defined term appears without a settlement, the other side has just one of its known counterparts. That's the same one throughout. The bill defines no other, and no other that's been published at all has been published as often.
+- So in a bill that can be published, wherever a defined term appears without a settlement, the other side has just one of its known counterparts. That's the same one throughout. The bill defines no other, and no other that's been published at all has been published as often. It needn't be the one that a law defined, and the drafters can change which counterparts are known. NOTES.md's open questions have examples.
 - If the languages are swapped in the provision and in every pairing's count and definition, the same terms are flagged.
 - Publication succeeds only at the revision that the reviser names. It isn't refused at that revision if the bill is a draft, whole and not blocked, though it could still reach a limit on time, memory or a row's size.
 - Publication records just the conflicts that the bill had, in order, and they read back the same.
@@ -114,11 +114,12 @@ These are proved of the code that reviews, publishes and imports:
 
 These are only tested:
 
-- How a request is read and a reply is written, including counts, pages, and findings' ids and statuses. That includes the list for a bill that has no record.
+- How a request is read and a reply is written, including counts, pages, and findings' ids and statuses. That includes listing a published bill's findings from its record, or from its settlements if it has none.
 - That a draft shows through in no other way, such as in the list of bills, the public routes or another team's findings. Timing isn't compared.
 - That settling, reopening, listing and writing do what was asked. A plain model checks those, on two drafts at once.
+- That only the reviser reopens a finding, and that a new title has something visible in it.
 - Signing in, and what happens in races, crashes and disk failures.
 
 Other writers wait while a law is added. Publishing the largest bill on top of 100,000 provisions and 40,000 pairings took about a second. Contrived ones with 2,000 pairings or findings in every provision took 6 to 14.
 
-If a draft lists a pairing that isn't in the concordance, then listing, settling or reopening its findings reads every published provision. That took about 0.2 s for 100,000, and other writers wait for the last two.
+If a draft lists a pairing that isn't in the concordance, then listing, settling or reopening its findings reads every published provision. That took about 0.2 s for 100,000, or 1 s for 150,000 with pairings of very common words, and other writers wait for the last two.

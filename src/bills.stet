@@ -44,7 +44,7 @@ pub fn as_stored(title: Bilingual<VisibleTitle>) -> Bilingual<Title> {
 // The ids of the members who work on a bill.
 pub data Team { drafters: Bilingual<Text>, reviser: Text }
 
-// Nobody drafts both versions, or revises their own.
+// Nobody has two parts at once.
 pub fn Team.is_three_people(self) -> Bool {
   @drafters.english != @drafters.french
     and @reviser != @drafters.english
