@@ -1,6 +1,7 @@
 import tasks
-import server/scenarios
+import server/scenarios { Reply, TestClient }
 import ./office { Office, refusal, side, with_server }
+import ./review_routes { described }
 
 with scenarios
 
@@ -90,5 +91,44 @@ test "only the reviser withdraws a definition" {
 
     expect staff.reviser.delete(listing).status() == 200
     expect staff.reviser.get("{bill}/draft").int_at("terms.size") == 0
+  })
+}
+
+// ## Guarded terms
+
+// It defines vessel/bâtiment, but has "vessel" with "le" more often.
+fn import_vessel(staff: Office) {
+  texts: List<(Text, Text)> = [
+    ("A vessel pays.", "Le bâtiment paie."),
+    ("A vessel stops.", "Le traversier arrête."),
+  ]
+  definition = TypedPairing { english: "vessel", french: "bâtiment", defined: true }
+  expect staff.import_law("c. V", texts, [definition]).status() == 201
+}
+
+fn list(member: TestClient, bill: Str, english: Str, french: Str, defined: Bool = false) -> Reply {
+  member.put("{bill}/terms", office.pairing(english, french, defined))
+}
+
+test "a drafter can't clear a blocking finding by listing a common word" {
+  with_server(() => {
+    staff = Office()
+    import_vessel(staff)
+    (bill, empty) = (staff.open_bill(), staff.open_bill())
+    staff.write(bill, "1", "A vessel may dock.", "Le navire peut accoster.")
+    before = staff.reviser.get("{bill}/findings").body
+    for drafter in [staff.english, staff.french] {
+      for defined in [false, true] {
+        reply = list(drafter, bill, "vessel", "le", defined)
+        expect described(staff, bill)
+          == ["1 blocking missing_counterpart english vessel:  / bâtiment"]
+        expect refusal(reply) == "403 not_your_part"
+        expect refusal(list(drafter, empty, "vessel", "le", defined)) == "403 not_your_part"
+      }
+    }
+
+    expect staff.revision(bill) == 3
+    expect staff.reviser.get("{bill}/findings").body == before
+    expect refusal(staff.publish(bill)) == "409 unsettled_conflict"
   })
 }

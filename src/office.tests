@@ -1,7 +1,9 @@
 // What the scenes share: a running server, its people, and their usual requests.
 import json
 import server/scenarios { Reply, TestClient, anonymous, as_user }
+import ./bills { Provision }
 import ./main
+import ./terms { TypedPairing }
 
 pub fn with_server(scene: fn()) {
   scenarios.run(main.main, settings: ["CLERK_NAME=clerk", "CLERK_PASSWORD=clerk password"], scene)
@@ -106,3 +108,23 @@ pub fn refusal(reply: Reply) -> Text { "{reply.status()} {reply.text_at("error")
 
 // An earlier law, in which "vessel" is a defined term and "waterway" isn't.
 pub const shipping_act: Str = embed "../examples/shipping-act.json"
+
+// Each text is the English and the French of one provision.
+pub fn Office.import_law(
+  self,
+  citation: Str,
+  texts: [(Text, Text)],
+  listed: List<TypedPairing>,
+) -> Reply {
+  var provisions = List<Provision>()
+  for at, (english, french) in texts {
+    provisions.push(Provision { number: "{at + 1}", english, french })
+  }
+
+  law = json.object()
+    .put("citation", citation)
+    .object("title", json.object().put("english", "Act").put("french", "Loi"))
+    .put("provisions", provisions)
+    .put("terms", listed)
+  @clerk.post("/laws", law.finish())
+}

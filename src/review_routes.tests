@@ -96,12 +96,8 @@ test "findings come in pages" {
 
 // Imports a law of one provision, under a new citation.
 fn import_law(staff: Office, english: Str, french: Str, listed: List<terms.TypedPairing>) {
-  law = json.object()
-    .put("citation", "c. {anonymous().get("/laws").int_at("laws.size")}")
-    .object("title", json.object().put("english", "Act").put("french", "Loi"))
-    .put("provisions", [bills.Provision { number: "1", english, french }])
-    .put("terms", listed)
-  expect staff.clerk.post("/laws", law.finish()).status() == 201
+  citation = "c. {anonymous().get("/laws").int_at("laws.size")}"
+  expect staff.import_law(citation, [(english, french)], listed).status() == 201
 }
 
 // These laws list no terms.
@@ -124,7 +120,7 @@ fn open_ship_bill(staff: Office, counterparts: [Str]) -> Text {
 }
 
 // Each finding as "provision status kind language term: found / expected".
-fn described(staff: Office, bill: Str) -> List<Text> {
+pub fn described(staff: Office, bill: Str) -> List<Text> {
   page = json.decode<FindingList>(staff.english.get("{bill}/findings").body)
   page.findings.map(it => {
     counterparts = "{it.found.join(",")} / {it.expected.join(",")}"
