@@ -250,9 +250,12 @@ fn Both.write(edit self, desk: Desk, place: Int, language: Language, words: List
 
 fn real_pairing(pair: Pair) -> terms.Pairing { pairing_of(pair.0.text(), pair.1.text()) }
 
+fn Use.listing(self) -> Listing? {
+  if self == :unlisted { none } else { some(Listing { is_defined: self == :defined }) }
+}
+
 fn Both.list(edit self, desk: Desk, pair: Pair, use: Use) {
-  listing = if use == :unlisted { none } else { some(Listing { is_defined: use == :defined }) }
-  _ = @real.set_listing(by("reviser"), @desks[desk].id, real_pairing(pair), listing)
+  _ = @real.set_listing(by("reviser"), @desks[desk].id, real_pairing(pair), use.listing())
   @desks[desk].draft.list(pair, is_listed: use != :unlisted, is_defined: use == :defined)
 }
 
@@ -371,3 +374,33 @@ fn play(steps: [Step]) {
 type Steps = List<Step> where it.size <= 40
 
 test "findings, refusals, laws and counts agree with a plain model" (steps: Steps) { play(steps) }
+
+// ## A harm that the model would share if its rule were wrong
+
+test "nothing that a drafter does to a list removes or changes a blocking finding" (steps: Steps) {
+  var both = Both()
+  for step in steps { both.take_step(step) }
+  for open in both.desks {
+    for english in Term.all {
+      for french in Term.all {
+        for use in Use.all {
+          expect_still_blocked(both.real, open.id, (english, french), use)
+        }
+      }
+    }
+  }
+}
+
+fn expect_still_blocked(before: State, id: Str, pair: Pair, use: Use) {
+  for drafter in ["english", "french"] {
+    var after = copy before
+    _ = after.set_listing(by(drafter), id, real_pairing(pair), use.listing()) catch refusal {
+      expect refusal.code == "not_your_part"
+    }
+
+    now = state.all_findings(after, id)
+    for label, finding in state.all_findings(before, id) {
+      if finding.1.starts_with("blocking") { expect now.get(label) == finding }
+    }
+  }
+}
