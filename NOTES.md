@@ -3,14 +3,12 @@
 ## Open questions
 In these examples, a law defines "vessel" as "bâtiment".
 
-1. **Should a drafter be able to clear a blocking finding by listing a common word?** "A vessel may dock." / "Le navire peut accoster." blocks a bill. If a drafter lists vessel/le, and "le" has been published with "vessel" more often than "bâtiment" has, then "le" is customary by rule 8, and the finding goes with no settlement. Publishing would make that pairing public for good. Instead, a law's definition could always be expected, or only the reviser could list a pairing that has a defined term.
-2. **Should a drafter be able to clear one by unlisting a pairing?** "A vessel or a boat" / "Le bâtiment" blocks a bill that lists boat/bâtiment. A drafter may unlist that, as they would a typing mistake, and the finding goes. Here and in question 1 the revision goes up, but nothing tells the reviser that a finding has gone. Instead, it could take the reviser to unlist it.
-3. **May a drafter become the reviser of their own text?** The clerk can reassign a bill that way, and they can then settle and publish what they wrote. Instead, a bill could remember its drafters, and refuse them as its reviser.
-4. **Should a settlement come back?** If a settled conflict changes and then changes back, it's settled again. The reviser can't withdraw it by its old id meanwhile, since that gets 409. Instead, any change could end it, at the cost of settling it again.
-5. **Should each use of a term be checked?** "A vessel may tow a vessel." / "Le bâtiment peut remorquer un navire." has no finding unless vessel/navire is listed. Instead, the two sides' numbers of uses could be compared, which would also flag pronouns.
-6. **Should a bill be published with a definition that it never uses?** If no provision has both its terms, the definition is left out of the concordance, and later bills aren't held to it. An import like that is refused, and publication could be too.
-7. **Should the same text be imported twice?** Only citations are compared. So a law is counted again if it's imported under its French citation, or after it was published here as a bill. The clerk could be asked to confirm such an import.
-8. **Should ´, ` and ′ count as apostrophes, and − as a hyphen?** They don't, so "cours d´eau" is neither counted nor checked as "cours d'eau". Adding them means folding and counting every stored text again, which could change public counts.
+1. **May a drafter become the reviser of their own text?** The clerk can reassign a bill that way, and they can then settle and publish what they wrote. Instead, a bill could remember its drafters, and refuse them as its reviser.
+2. **Should a settlement come back?** If a settled conflict changes and then changes back, it's settled again. The reviser can't withdraw it by its old id meanwhile, since that gets 409. Instead, any change could end it, at the cost of settling it again.
+3. **Should each use of a term be checked?** "A vessel may tow a vessel." / "Le bâtiment peut remorquer un navire." has no finding unless vessel/navire is listed. Instead, the two sides' numbers of uses could be compared, which would also flag pronouns.
+4. **Should a bill be published with a definition that it never uses?** If no provision has both its terms, the definition is left out of the concordance, and later bills aren't held to it. An import like that is refused, and publication could be too.
+5. **Should the same text be imported twice?** Only citations are compared. So a law is counted again if it's imported under its French citation, or after it was published here as a bill. The clerk could be asked to confirm such an import.
+6. **Should ´, ` and ′ count as apostrophes, and − as a hyphen?** They don't, so "cours d´eau" is neither counted nor checked as "cours d'eau". Adding them means folding and counting every stored text again, which could change public counts.
 
 ## Rules that must always hold
 1. A bill can't be published with an unsettled conflict over a defined term.
@@ -23,6 +21,7 @@ In these examples, a law defines "vessel" as "bâtiment".
 8. Among the counterparts that a law or the bill lists, the customary one is the one found with the term in the most published provisions.
 9. A published bill's findings are those that it had just before it was published. They never change, and none of them is blocking.
 10. A pairing that a law lists and contains is in the concordance for good, with its definition if it has one.
+11. Nothing that a drafter does to a list of terms removes or changes a blocking finding.
 
 ## Other rules
 - People name the pairings: a bill's team, or the clerk who imports an earlier law. The service doesn't guess phrases, so a term that nobody has paired isn't checked.
@@ -33,7 +32,8 @@ In these examples, a law defines "vessel" as "bâtiment".
 - A law can't be repealed or corrected, so a mistaken import stays in the counts.
 - Terms match as whole words, in order, and not across punctuation. Case, spacing, ligatures and soft hyphens don't matter, but accents do. Straight and curly apostrophes are the same, and so are hyphens and en dashes.
 - Terms are shown in lower case, with the usual spacing around a mark, and not the one that was typed. So "workers' union" and "2,5" come back as they are, but "GST/HST" is "gst / hst".
-- A term is defined because a list of terms says so, and not because of how a provision is worded. Only the reviser can withdraw a definition.
+- A term is defined because a list of terms says so, and not because of how a provision is worded.
+- A term is defined or guarded in one language, so guarding the English "port" doesn't guard the French one.
 - A pairing becomes public once a law both lists it and contains it. Until then it changes no other bill's findings. A bill's unused pairings stay private, even once it's published, and an import that lists one is refused.
 - Saving the same text again isn't an edit. Undoing an edit doesn't bring settlements back.
 - A settlement covers the conflict as the reviser saw it. If another law or a draft's list changes what's found or expected, or whether it's over a defined term, the finding is open again under a new id, and the old id gets 409. If it changes back before the reviser rules on it again, the earlier settlement covers it once more.

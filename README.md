@@ -2,7 +2,7 @@
 
 An HTTP service that checks a bill's English and French drafts against the term pairings in published laws, and then releases both versions together.
 
-A clerk imports the earlier laws, and assigns each bill two drafters and a reviser. The drafters each write their own side of every provision, and list any new pairings. The service flags each place where a term has two counterparts, or two terms share one. The reviser settles those findings and publishes the bill, which adds it to a public concordance.
+A clerk imports the earlier laws, and assigns each bill two drafters and a reviser. The drafters each write their own side of every provision, and list any new pairings, except those of guarded terms, which are the reviser's. The service flags each place where a term has two counterparts, or two terms share one. The reviser settles those findings and publishes the bill, which adds it to a public concordance.
 
 ## Run it
 
@@ -29,7 +29,7 @@ bill=/bills/$(call $clerk POST /bills '{
   "team": {"english": "ann", "french": "luc", "reviser": "eve"}}' | field id)
 call $ann PUT $bill/provisions/1/english '{"text": "A vessel may dock."}'
 call $luc PUT $bill/provisions/1/french '{"text": "Le navire peut accoster."}'
-call $luc PUT $bill/terms '{"english": "vessel", "french": "navire", "defined": false}'
+call $eve PUT $bill/terms '{"english": "vessel", "french": "navire", "defined": false}'
 
 call $eve POST $bill/publish '{"revision": 4}'  # 409 unsettled_conflict
 call $eve GET $bill/findings                    # "found":["navire"],"expected":["bâtiment"]
@@ -55,6 +55,12 @@ A draft is checked against the laws of the day. A published bill keeps for good 
 
 There's one limit: for a bill that was published by a version that didn't keep findings, they can't be known. It lists just the settlements that are stored for it, as `settled`. That leaves out advice that was left open, and may include a settlement whose finding had gone or changed before publication.
 
+## Guarded terms
+
+A term is *guarded* in a bill if it's defined, or if the concordance or that bill's list pairs it with a defined term. Only the reviser may list, change or unlist a pairing in which either term is already guarded, whatever the provisions say. That's why Eve lists vessel/navire above. A drafter gets 403 `not_your_part`, unless the request would change nothing.
+
+There's one limit: a pairing that was listed before its term became guarded, or under a version that didn't guard terms, stays listed. It's weighed like any other, and can keep a finding from appearing, so the reviser should read the list in `GET /bills/:id/draft`.
+
 ## Routes
 
 `:language` is `english` or `french`. A list takes `limit`, and its `next` is the following page's `from`. An error is `{"error": code, "message": …}`.
@@ -73,7 +79,7 @@ There's one limit: for a bill that was published by a version that didn't keep f
 | | `PUT /bills/:id/team` | `{english, french, reviser}` |
 | The team and the clerk | `GET /bills`, `GET /bills/:id`, `GET /bills/:id/draft` | |
 | | `GET /bills/:id/findings` | optional `?status=` |
-| The team | `PUT /bills/:id/terms` | `{english, french, defined}` |
+| The team, or for a guarded term the reviser | `PUT /bills/:id/terms` | `{english, french, defined}` |
 | | `DELETE /bills/:id/terms` | `?english=&french=` |
 | That side's drafter | `PUT` or `DELETE /bills/:id/provisions/:number/:language` | `{text}` to write one |
 | | `PUT /bills/:id/title/:language` | `{text}` |

@@ -2,7 +2,7 @@
 // that gives out or changes their rows begins with `bill` or `bill_to_change`.
 part of state
 
-pub type Action = assign | write(Language) | list_terms | revise
+pub type Action = assign | write(Language) | list_terms(Pairing, Listing?) | revise
 
 fn may_see(team: Team, member: Str, role: Int) -> Bool {
   role >= clerk_role or member == team.reviser or team.has_drafter(member)
@@ -12,7 +12,7 @@ fn may(team: Team, member: Str, role: Int, action: Action) -> Bool {
   match action {
     :assign => role >= clerk_role
     :write(language) => member == team.drafters.side(language)
-    :list_terms => member == team.reviser or team.has_drafter(member)
+    :list_terms(_, _) => member == team.reviser or team.has_drafter(member)
     :revise => member == team.reviser
   }
 }
@@ -107,9 +107,25 @@ fn State.bill_to_change(self, tx: Tx, id: Str, action: Action) -> Bill {
     fail error.forbidden("that's someone else's part in this bill", code: "not_your_part")
   }
 
+  if action is :list_terms(pairing, listing)
+      and tx.user_id != bill.team.reviser
+      and @term_lists.get((id, pairing)) != listing
+      and guarded_term(@book, @listed_by(id), pairing) is some(term) {
+    fail ask_the_reviser(term)
+  }
+
   if @is_published(id) {
     fail error.conflict("a published bill can't change", code: "published")
   }
 
   bill
+}
+
+// The term goes in a sentence, which unlike a message isn't logged.
+fn ask_the_reviser(term: Term) -> error.Error {
+  error.with_sentence(
+    error.forbidden("that pairing has a guarded term", code: "not_your_part"),
+    `"{term}" is defined or paired with a defined term, so ask the reviser to make this change`,
+    [("term", spelling(term))],
+  )
 }

@@ -48,10 +48,8 @@ pub fn State.write_side(
 
 // Puts a pairing on the bill's list of terms, or takes it off if `listing` is none.
 pub fn State.set_listing(edit self, tx: Tx, id: Str, pairing: Pairing, listing: Listing?) -> Bill {
-  was = @term_lists.get((id, pairing))
-  action: Action = if withdraws_definition(was, listing) { :revise } else { :list_terms }
-  bill = @bill_to_change(tx, id, action)
-  if was == listing { return bill }
+  bill = @bill_to_change(tx, id, :list_terms(pairing, listing))
+  if @term_lists.get((id, pairing)) == listing { return bill }
 
   match listing {
     some(row) => @term_lists.put((id, pairing), row)
@@ -60,11 +58,6 @@ pub fn State.set_listing(edit self, tx: Tx, id: Str, pairing: Pairing, listing: 
 
   check_term_count(@term_lists.count_under(id))
   @save_revision(id, bill)
-}
-
-// If a drafter could do this, they could clear a conflict that the reviser never saw.
-fn withdraws_definition(was: Listing?, now: Listing?) -> Bool {
-  was?.is_defined == true and now?.is_defined != true
 }
 
 fn State.save_revision(edit self, id: Str, take bill: Bill) -> Bill {

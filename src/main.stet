@@ -3,6 +3,8 @@
 // change against them.
 
 import cores
+import error
+import json
 import settings
 import system
 import server/auth
@@ -30,6 +32,16 @@ fn sign_in(request: http.SignInRequest) -> auth.SignIn<Text> {
   members.identify_caller(request, database.members())
 }
 
+// Like `http.coded_errors`, which can't name a guarded term, since its messages are also logged.
+fn errors(request: http.Request, failure: error.Error) -> http.Response {
+  if failure.code != "not_your_part" { return http.coded_errors(request, failure) }
+  (sentence, values) = failure.sentence() else return http.coded_errors(request, failure)
+  var message = sentence
+  for (name, value) in values { message = message.replace("\{{name}\}", value) }
+  body = json.object().put("error", failure.client_code()).put("message", message)
+  http.json(failure.status, body.finish())
+}
+
 fn main() {
   system.private_file_modes()  // so that this machine's other users can't read the drafts
   host = settings.host("HOST") else "127.0.0.1"
@@ -41,15 +53,7 @@ fn main() {
   with saved_state.Store = database.open() {
     members.add_admin_from_env("CLERK_NAME", "CLERK_PASSWORD", database, role: clerk_role)
     cores.each(config.core_count(port), _ => {
-      http.serve(
-        host,
-        port,
-        http_config,
-        sign_in,
-        http.coded_errors,
-        add_routes,
-        store: database.upkeep(),
-      )
+      http.serve(host, port, http_config, sign_in, errors, add_routes, store: database.upkeep())
     })
   }
 }

@@ -126,6 +126,14 @@ fn Model.defines(self, draft: ModelBill, language: Language, term: Term) -> Bool
   })
 }
 
+fn Model.guards(self, draft: ModelBill, language: Language, term: Term) -> Bool {
+  other_language: Language = if language == :english { :french } else { :english }
+  @defines(draft, language, term) or Term.all.any(other => {
+    pair = paired(language, term, other)
+    (@is_public(pair) or draft.listed.has(pair)) and @defines(draft, other_language, other)
+  })
+}
+
 fn Model.flag(self, draft: ModelBill, place: Int, language: Language, term: Term) -> Flag? {
   (english, french) = draft.texts[place - 1]
   (own, other) = if language == :english { (english, french) } else { (french, english) }
@@ -254,9 +262,19 @@ fn Use.listing(self) -> Listing? {
   if self == :unlisted { none } else { some(Listing { is_defined: self == :defined }) }
 }
 
+// A drafter tries first, and asks the reviser if they're refused.
 fn Both.list(edit self, desk: Desk, pair: Pair, use: Use) {
-  _ = @real.set_listing(by("reviser"), @desks[desk].id, real_pairing(pair), use.listing())
+  (id, was) = (@desks[desk].id, @desks[desk].draft)
   @desks[desk].draft.list(pair, is_listed: use != :unlisted, is_defined: use == :defined)
+  is_guarded = @model.guards(was, :english, pair.0) or @model.guards(was, :french, pair.1)
+  is_refused = is_guarded and @desks[desk].draft.edits != was.edits
+  if is_refused {
+    expect @real.set_listing(by("french"), id, real_pairing(pair), use.listing()) fails e
+      and e.code == "not_your_part"
+  }
+
+  member = if is_refused { "reviser" } else { "french" }
+  _ = @real.set_listing(by(member), id, real_pairing(pair), use.listing())
 }
 
 fn Both.flags(self, desk: Desk) -> List<Flag> { @model.flags(@desks[desk].draft) }

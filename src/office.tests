@@ -68,7 +68,7 @@ pub fn pairing(english: Str, french: Str, defined: Bool) -> Text {
 }
 
 pub fn Office.pair(self, bill: Str, english: Str, french: Str, defined: Bool = false) {
-  expect @french.put("{bill}/terms", pairing(english, french, defined)).status() == 200
+  expect @reviser.put("{bill}/terms", pairing(english, french, defined)).status() == 200
 }
 
 // Both of its provisions call a vessel "navire", where the Shipping Act defined it as "bâtiment".

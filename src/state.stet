@@ -11,11 +11,12 @@ import ./bills {
   check_size, check_term_count, is_whole, reading_order,
 }
 import ./findings { Source, conflicts_in, is_cleared }
+import ./guarded { guarded_term }
 import ./paging { Paging }
 import ./record { Record }
 import ./review { Conflict, Review, follows_usage, is_defined_term, is_known, paired }
 import ./statutes { Law, StatuteBook }
-import ./terms { Listed, Pairing, Passage, Term, has_word, is_defined_in, is_listed_in }
+import ./terms { Listed, Pairing, Passage, Term, has_word, is_defined_in, is_listed_in, spelling }
 
 // The role of the clerk, who makes accounts and assigns bills.
 pub const clerk_role = 1
@@ -115,6 +116,16 @@ pub State is saved_state.Stored {
     kept_definitions_stay =
       tx.keeps_rule("only the reviser withdraws a definition", definitions_stay)
     proved require kept_definitions_stay
+
+    guarded_stay = term_lists.all_changes(before.term_lists, ((id, pairing), _, now) => {
+      bill = bills.get(id) else return now is none
+      tx.user_id == bill.team.reviser
+        or guarded_term(before.book, before.listed_by(id), pairing) is none
+    })
+
+    kept_guarded_stay =
+      tx.keeps_rule("only the reviser changes a guarded term's pairings", guarded_stay)
+    proved require kept_guarded_stay
 
     laws_stay = book.laws.all_old_rows(before.book.laws, _ => false)
       and book.provisions.all_changes(before.book.provisions, ((id, _), was, _) => {

@@ -105,6 +105,28 @@ test "a drafter can't withdraw a definition" {
   }
 }
 
+test "a drafter can't list, change or unlist a guarded term's pairing" {
+  var state = drafted()
+  (vessel, boat) = (terms.pairing_of("vessel", "navire"), terms.pairing_of("boat", "navire"))
+  _ = state.set_listing(as_member("en"), "bill", boat, Listing { is_defined: false })
+  _ = state.set_listing(as_member("en"), "bill", vessel, Listing { is_defined: true })
+  (member, step) = (each("rev", "en", ""), each(0..3))
+  broken = broken_rule(state, member, after => {
+    match step {
+      0 => after.term_lists.put(("bill", terms.pairing_of("boat", "le")), Listing {
+        is_defined: false,
+      })
+      1 => after.term_lists.put(("bill", boat), Listing { is_defined: true })
+      else => after.term_lists.remove(("bill", boat))
+    }
+
+    raise_revision(edit after)
+  })
+
+  expect broken
+    == if member == "rev" { "" } else { "only the reviser changes a guarded term's pairings" }
+}
+
 fn add_settlement(edit state: State) {
   conflict = Conflict {
     language: :english,

@@ -1,10 +1,10 @@
 // The published laws and their concordance. Anyone may read these tables, and only `add_law`
 // changes them. This module can't see a draft.
 import server/store
-import ./bilingual { Bilingual }
+import ./bilingual { Bilingual, Language }
 import ./bills { Provision, Title }
 import ./glossary { Glossary }
-import ./terms { Listed, Pairing, Passage, fold, is_defined_in, is_listed_in }
+import ./terms { Listed, Pairing, Passage, Term, fold, is_defined_in, is_listed_in }
 
 // A law has a citation if it was published elsewhere and imported.
 pub data Law { title: Bilingual<Title>, citation: Title?, added_at: Moment }
@@ -65,6 +65,16 @@ pub fn StatuteBook.new() -> StatuteBook {
 pub fn StatuteBook.count_cited_like(self, law: Law) -> Int {
   citation = law.citation else return 0
   @laws.count_by(it => it.citation, fold(citation))
+}
+
+// The concordance's pairings that have this term.
+pub fn StatuteBook.pairings_of(self, language: Language, term: Term) -> List<Listed> {
+  rows = match language {
+    :english => @entries.all_with_key(it => it.english, term).to_list()
+    :french => @entries.all_with_key(it => it.french, term).to_list()
+  }
+
+  rows.map(((pairing, entry)) => Listed { pairing, is_defined: entry.is_defined })
 }
 
 pub spec fn StatuteBook.has_true_counts(self) -> Bool {

@@ -104,11 +104,15 @@ try:
             path = f"{bill}/provisions/{provision['number']}/{language}"
             call(language, "PUT", path, {"text": provision[language]})
 
+    def list_term(bill, term):
+        is_guarded = term["english"] == "the minister"
+        call("reviser" if is_guarded else "french", "PUT", f"{bill}/terms", term)
+
     def draft(provisions, terms):
         bill = "/bills/" + call("clerk", "POST", "/bills", {"title": title, "team": team}, 201)["id"]
         with ThreadPoolExecutor(8) as pool:
             list(pool.map(lambda provision: write(bill, provision), provisions))
-            list(pool.map(lambda term: call("french", "PUT", f"{bill}/terms", term), terms))
+            list(pool.map(lambda term: list_term(bill, term), terms))
         return bill
 
     def publish(bill, label, status):
