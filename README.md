@@ -96,6 +96,7 @@ These are proved for every route, and also checked at each change:
 - Editing either side of a provision removes all its settlements.
 - Any change to a bill's titles, provisions or list of terms raises its revision.
 - Only a language's drafter changes that title or that side of a provision, and only the reviser settles a finding or withdraws a definition. At any one time they're three different accounts, but the clerk can change who has which part.
+- Only the reviser lists, changes or unlists a pairing that has a guarded term.
 - A published law's title and provisions never change.
 - The concordance changes only when a law is added, and never loses a pairing or a definition.
 - A bill is published with a record of its conflicts, and neither that record nor its settlements change afterward.
@@ -111,7 +112,8 @@ These are proved for every route, starting from an empty store. Nothing checks t
 These are proved of the code that reviews, publishes and imports:
 
 - A review finds a conflict just where "What's flagged" says, with the right `found` and `expected`, and marks it as over a defined term just when one of its terms is defined. It uses the concordance's pairings and the bill's, each with its true count.
-- So in a bill that can be published, wherever a defined term appears without a settlement, the other side has just one of its known counterparts. That's the same one throughout. The bill defines no other, and no other that's been published at all has been published as often. It needn't be the one that a law defined, and the drafters can change which counterparts are known. NOTES.md's open questions have examples.
+- So in a bill that can be published, wherever a defined term appears without a settlement, the other side has just one of its known counterparts. That's the same one throughout. The bill defines no other, and no other that's been published at all has been published as often. It needn't be the one that a law defined, if the bill lists one that's been published more often.
+- A term is found to be guarded just when "Guarded terms" says so. After any change to a list that a drafter may make, each conflict over a defined term is still there, with the same terms found and expected. That it keeps its id and status is only tested.
 - If the languages are swapped in the provision and in every pairing's count and definition, the same terms are flagged.
 - Publication succeeds only at the revision that the reviser names. It isn't refused at that revision if the bill is a draft, whole and not blocked, though it could still reach a limit on time, memory or a row's size.
 - Publication records just the conflicts that the bill had, in order, and they read back the same.

@@ -230,6 +230,93 @@ proof fn sole_counterpart_has_no_rival(
   }
 }
 
+// ## What a drafter can do to a list
+
+pub spec fn is_guarded_term(
+  book: StatuteBook,
+  listed: [Listed],
+  language: Language,
+  term: Term,
+) -> Bool {
+  is_defined_term(book, listed, language, term) or any other: Term {
+    is_known(book, listed, paired(language, term, other))
+      and is_defined_term(book, listed, language.other(), other)
+  }
+}
+
+pub spec fn is_guarded_pairing(book: StatuteBook, listed: [Listed], pairing: Pairing) -> Bool {
+  is_guarded_term(book, listed, :english, pairing.english)
+    or is_guarded_term(book, listed, :french, pairing.french)
+}
+
+// If the list keeps its guarded pairings as they are, a conflict over a defined term stays too.
+pub proof fn guarded_conflict_stays(
+  book: StatuteBook,
+  review: Review,
+  listed: [Listed],
+  later_review: Review,
+  later_listed: [Listed],
+  passage: Passage,
+  conflict: Conflict,
+) {
+  require review.knows_just(book, listed), later_review.knows_just(book, later_listed)
+  require every pairing: Pairing {
+    if is_guarded_pairing(book, listed, pairing) {
+      is_listed_in(later_listed, pairing) == is_listed_in(listed, pairing)
+        and is_defined_in(later_listed, pairing) == is_defined_in(listed, pairing)
+    }
+  }
+
+  require review.is_true(passage, conflict), conflict.is_over_defined_term
+
+  claim later_review.is_true(passage, conflict)
+
+  (language, term) = (conflict.language, conflict.term)
+  group = review.group(language, term)
+  later_group = later_review.group(language, term)
+  prove every side: Language {
+    every it: Term {
+      if has_definition(review.group(side, it)) {
+        is_defined_term(book, listed, side, it) and has_definition(later_review.group(side, it))
+      }
+    }
+  }
+
+  prove is_guarded_term(book, listed, language, term)
+  prove every other: Term {
+    is_guarded_pairing(book, listed, paired(language, term, other))
+  }
+
+  prove every it in group { later_group.has(it) }
+  prove every it in later_group { group.has(it) }
+  order_is_ignored(group, later_group, passage.folded.side(language.other()))
+  prove every it in group { is_expected(group, it) == is_expected(later_group, it) }
+  prove lists_expected(later_group, conflict.expected)
+}
+
+pub spec fn is_same_conflict(one: Conflict, other: Conflict) -> Bool {
+  one.language == other.language
+    and one.term == other.term
+    and one.is_over_defined_term == other.is_over_defined_term
+    and every term: Term {
+      one.found.has(term) == other.found.has(term)
+        and one.expected.has(term) == other.expected.has(term)
+    }
+}
+
+pub proof fn term_has_one_conflict(
+  review: Review,
+  passage: Passage,
+  one: Conflict,
+  other: Conflict,
+) {
+  require review.is_true(passage, one), review.is_true(passage, other)
+
+  claim if one.language == other.language and one.term == other.term {
+    is_same_conflict(one, other)
+  }
+}
+
 // ## Neither language is the original
 
 spec fn swapped(pairing: Pairing) -> Pairing {

@@ -2,11 +2,14 @@
 // with a defined term. Only a guarded term can have a blocking finding, so only the reviser may
 // change its pairings.
 import ./bilingual { Language }
+import ./review { is_guarded_pairing, is_guarded_term, is_known, paired }
 import ./statutes { StatuteBook }
-import ./terms { Listed, Pairing, Term }
+import ./terms { Listed, Pairing, Term, is_defined_in }
 
 // One of the pairing's terms that's guarded, if either is.
 pub fn guarded_term(book: StatuteBook, listed: [Listed], pairing: Pairing) -> Term? {
+  claim (result is not none) == is_guarded_pairing(book, listed, pairing)
+
   if is_guarded(book, listed, :english, pairing.english) { return pairing.english }
   if is_guarded(book, listed, :french, pairing.french) { return pairing.french }
   none
@@ -14,12 +17,41 @@ pub fn guarded_term(book: StatuteBook, listed: [Listed], pairing: Pairing) -> Te
 
 // A definition defines both of its terms, so a defined term also has a defined counterpart.
 fn is_guarded(book: StatuteBook, listed: [Listed], language: Language, term: Term) -> Bool {
+  claim result == is_guarded_term(book, listed, language, term)
+
   other = language.other()
-  defined_by_bill = Set.of(listed.filter(it => it.is_defined).map(it => it.pairing.side(other)))
+  defined_by_bill = defined_terms(listed, other)
+  counterparts(book, listed, language, term)
+    .any(it => defined_by_bill.has(it) or is_defined_by_law(book, other, it))
+}
+
+fn counterparts(book: StatuteBook, listed: [Listed], language: Language, term: Term) -> List<Term> {
+  claim every it: Term {
+    result.has(it) == is_known(book, listed, paired(language, term, it))
+  }
+
   known = book.pairings_of(language, term) + listed.filter(it => it.pairing.side(language) == term)
-  known.any(item => {
-    counterpart = item.pairing.side(other)
-    defined_by_bill.has(counterpart)
-      or book.pairings_of(other, counterpart).any(it => it.is_defined)
-  })
+  prove every it in known {
+    it.pairing.side(language) == term and is_known(book, listed, it.pairing)
+  }
+
+  known.map(it => it.pairing.side(language.other()))
+}
+
+fn defined_terms(listed: [Listed], language: Language) -> Set<Term> {
+  claim every term: Term {
+    result.has(term) == any other: Term { is_defined_in(listed, paired(language, term, other)) }
+  }
+
+  prove every it in listed {
+    it.pairing == paired(language, it.pairing.side(language), it.pairing.side(language.other()))
+  }
+
+  Set.of(listed.filter(it => it.is_defined).map(it => it.pairing.side(language)))
+}
+
+fn is_defined_by_law(book: StatuteBook, language: Language, term: Term) -> Bool {
+  claim result == any other: Term { book.defines(paired(language, term, other)) }
+
+  defined_terms(book.pairings_of(language, term), language).has(term)
 }

@@ -71,3 +71,46 @@ pub proof fn defined_term_has_one_counterpart(
   defined_term_follows_usage(state, id, here.0, here.1, language, term)
   defined_term_follows_usage(state, id, there.0, there.1, language, term)
 }
+
+// Nor can a drafter get rid of a conflict over a defined term, or change it, by the list of terms.
+// `State.rules` lets them change only the rows that have no guarded term.
+pub proof fn listing_clears_nothing(
+  before: State,
+  after: State,
+  id: Str,
+  passage: Passage,
+  conflict: Conflict,
+) {
+  require before.book.has_true_counts(), identical(after.book, before.book)
+  require every pairing: Pairing {
+    after.term_lists.row((id, pairing)) == before.term_lists.row((id, pairing))
+      or not review.is_guarded_pairing(before.book, before.listed_by(id), pairing)
+  }
+
+  require before.review_of(id).conflicts(passage).has(conflict), conflict.is_over_defined_term
+  require after.review_of(id).conflicts(passage) returns _
+
+  claim any it in after.review_of(id).conflicts(passage) { review.is_same_conflict(it, conflict) }
+
+  later = after.review_of(id)
+  review.guarded_conflict_stays(
+    before.book,
+    before.review_of(id),
+    before.listed_by(id),
+    later,
+    after.listed_by(id),
+    passage,
+    conflict,
+  )
+  prove any it in later.conflicts(passage) {
+    it.language == conflict.language and it.term == conflict.term
+  }
+
+  prove every it in later.conflicts(passage) {
+    if it.language == conflict.language and it.term == conflict.term {
+      review.is_same_conflict(it, conflict)
+    }
+  } by {
+    review.term_has_one_conflict(later, passage, it, conflict)
+  }
+}

@@ -69,6 +69,11 @@ pub fn StatuteBook.count_cited_like(self, law: Law) -> Int {
 
 // The concordance's pairings that have this term.
 pub fn StatuteBook.pairings_of(self, language: Language, term: Term) -> List<Listed> {
+  claim every pairing: Pairing {
+    is_listed_in(result, pairing) == (pairing.side(language) == term and @entries.has(pairing))
+      and is_defined_in(result, pairing) == (pairing.side(language) == term and @defines(pairing))
+  }
+
   rows = match language {
     :english => @entries.all_with_key(it => it.english, term).to_list()
     :french => @entries.all_with_key(it => it.french, term).to_list()
