@@ -264,6 +264,8 @@ table Hyphen | text: Str {
   ascii      | "-"
   no_break   | "\u{2011}"
   dash       | "\u{2013}"
+  minus      | "\u{2212}"
+  full_width | "\u{ff0d}"
 }
 
 data Typing { gap: Gap, hyphen: Hyphen, is_upper_case: Bool }

@@ -20,6 +20,25 @@ test "the way that a term was typed doesn't hide it" {
 
 expect not has("la pêche", "péché")
 
+// These are README.md's lists. To Unicode, U+1FEF and U+1FFD are just U+0060 and U+00B4.
+const apostrophes = "'\u{60}\u{b4}\u{2bc}\u{1fef}\u{1ffd}\u{2018}\u{2019}\u{201b}\u{2032}\u{ff07}"
+const hyphens = "-\u{2010}\u{2011}\u{2012}\u{2013}\u{2212}\u{ff0d}"
+
+test "of all the characters, just the listed ones match an apostrophe or a hyphen" {
+  set_time_limit(120s)
+  (elision, compound) = (fold("a'b"), fold("a-b"))
+  var like_apostrophe = "", like_hyphen = ""
+  for code in 0..=0x10ffff {
+    c = Char.of(u32(code)) else continue
+    folded = fold("a{c}b")
+    if folded == elision { like_apostrophe.push_char(c) }
+    if folded == compound { like_hyphen.push_char(c) }
+  }
+
+  expect like_apostrophe == apostrophes
+  expect like_hyphen == hyphens
+}
+
 test "each term has to be on its own language's side" {
   pairing = pairing_of("vessel", "navire")
   expect Passage("vessel", "navire").contains(pairing)
