@@ -8,7 +8,6 @@ In these examples, a law defines "vessel" as "bâtiment".
 3. **Should each use of a term be checked?** "A vessel may tow a vessel." / "Le bâtiment peut remorquer un navire." has no finding unless vessel/navire is listed. Instead, the two sides' numbers of uses could be compared, which would also flag pronouns.
 4. **Should a bill be published with a definition that it never uses?** If no provision has both its terms, the definition is left out of the concordance, and later bills aren't held to it. An import like that is refused, and publication could be too.
 5. **Should the same text be imported twice?** Only citations are compared. So a law is counted again if it's imported under its French citation, or after it was published here as a bill. The clerk could be asked to confirm such an import.
-6. **Should ´, ` and ′ count as apostrophes, and − as a hyphen?** They don't, so "cours d´eau" is neither counted nor checked as "cours d'eau". Adding them means folding and counting every stored text again, which could change public counts.
 
 ## Rules that must always hold
 1. A bill can't be published with an unsettled conflict over a defined term.
@@ -30,7 +29,7 @@ In these examples, a law defines "vessel" as "bâtiment".
 - A law's definition reaches every bill: a term is defined if the bill or any published law lists it as defined.
 - An earlier law isn't checked as it's imported.
 - A law can't be repealed or corrected, so a mistaken import stays in the counts.
-- Terms match as whole words, in order, and not across punctuation. Case, spacing, ligatures and soft hyphens don't matter, but accents do. Straight and curly apostrophes are the same, and so are hyphens and en dashes.
+- Terms match as whole words, in order, and not across punctuation. Accents matter, but case, spacing, ligatures and soft hyphens don't. Nor does the shape of an apostrophe or a hyphen, among those that README.md lists.
 - Terms are shown in lower case, with the usual spacing around a mark, and not the one that was typed. So "workers' union" and "2,5" come back as they are, but "GST/HST" is "gst / hst".
 - A term is defined because a list of terms says so, and not because of how a provision is worded.
 - A term is defined or guarded in one language, so guarding the English "port" doesn't guard the French one.

@@ -61,6 +61,15 @@ A term is *guarded* in a bill if it's defined, or if the concordance or that bil
 
 There's one limit: a pairing that was listed before its term became guarded, or under a version that didn't guard terms, stays listed. It's weighed like any other, and can keep a finding from appearing, so the reviser should read the list in `GET /bills/:id/draft`.
 
+## Apostrophes and hyphens
+
+The marks in each row match one another, in provisions, listed terms, searches and citations. No other mark does, so an em dash isn't a hyphen. Provisions are shown just as they were typed.
+
+| Mark | Shapes |
+|-|-|
+| Apostrophe | U+0027 ('), U+0060 (grave accent), U+00B4 (´), U+02BC (ʼ), U+2018 (‘), U+2019 (’), U+201B (‛), U+2032 (′), U+FF07 (＇), and U+1FEF and U+1FFD, which are Unicode's other codes for U+0060 and U+00B4 |
+| Hyphen | U+002D (-), U+2010 (‐), U+2011 (no-break hyphen), U+2012 (figure dash), U+2013 (en dash), U+2212 (−), U+FF0D (－) |
+
 ## Routes
 
 `:language` is `english` or `french`. A list takes `limit`, and its `next` is the following page's `from`. An error is `{"error": code, "message": …}`.

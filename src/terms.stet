@@ -129,11 +129,12 @@ fn is_in_word(c: Char) -> Bool {
   is_alphanumeric(c) or unicode.category(c) is :nonspacing_mark
 }
 
-// Word processors swap apostrophes and hyphens for others that look the same.
+// Word processors and keyboards swap apostrophes and hyphens for others that look the same.
 fn plain_form(c: Char) -> Char {
   match c {
     '\u{2018}' | '\u{2019}' | '\u{2bc}' => '\''
-    '\u{2010}'..='\u{2013}' => '-'
+    '\u{60}' | '\u{b4}' | '\u{201b}' | '\u{2032}' | '\u{ff07}' => '\''
+    '\u{2010}'..='\u{2013}' | '\u{2212}' | '\u{ff0d}' => '-'
     else => c
   }
 }
