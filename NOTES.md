@@ -11,7 +11,7 @@ In these examples, a law defines "vessel" as "bâtiment".
 
 ## Rules that must always hold
 1. A bill can't be published with an unsettled conflict over a defined term.
-2. A pairing's public count is the number of published provisions that contain both its terms.
+2. A pairing's public count is the number of published provisions that contain both its terms, whichever version stored them.
 3. A draft adds nothing to any count, and outsiders can't tell what it says or lists.
 4. Editing either side of a provision reopens the findings that were settled for it.
 5. Both versions are published together and whole, at the revision that the reviser read, and never change afterward.
@@ -36,10 +36,12 @@ In these examples, a law defines "vessel" as "bâtiment".
 - A pairing becomes public once a law both lists it and contains it. Until then it changes no other bill's findings. A bill's unused pairings stay private, even once it's published, and an import that lists one is refused.
 - Saving the same text again isn't an edit. Undoing an edit doesn't bring settlements back.
 - A settlement covers the conflict as the reviser saw it. If another law or a draft's list changes what's found or expected, or whether it's over a defined term, the finding is open again under a new id, and the old id gets 409. If it changes back before the reviser rules on it again, the earlier settlement covers it once more.
+- Once older data is matched again, a draft's settlement holds if its finding reads as before. If a term in it is respelled, or it's now over a defined term, it's open again.
+- If a published bill listed a pairing that only a look-alike mark kept it from containing, that pairing and its definition become public then, by rule 10. The bill's own list and findings keep their old spelling.
 - Advisory findings don't stop publication. Settlements and the team's names are never public.
 - A provision is numbered like 12 or 12.1, and sorted as a decimal. It's removed when both sides have been erased. An imported law keeps the order that it was sent in.
 - A page of findings ends between two provisions, so it may run past its `limit`.
-- A citation can be imported once. Citations are compared as terms are, so "1990, c. 1" is "1990,C.1", but not "1990, ch. 1".
+- A citation can be imported once. Citations are compared as terms are, so "1990, c. 1" is "1990,C.1", but not "1990, ch. 1". Laws that are already here all stay, even if their citations have become the same.
 - A new title or citation needs a visible character. A placeholder such as "?" will do, and can be published.
 - A published bill can't be edited, reassigned or discarded.
 - Deleting a member disables their account for good, and their name stays on what they settled.

@@ -70,6 +70,10 @@ The marks in each row match one another, in provisions, listed terms, searches a
 | Apostrophe | U+0027 ('), U+0060 (grave accent), U+00B4 (´), U+02BC (ʼ), U+2018 (‘), U+2019 (’), U+201B (‛), U+2032 (′), U+FF07 (＇), and U+1FEF and U+1FFD, which are Unicode's other codes for U+0060 and U+00B4 |
 | Hyphen | U+002D (-), U+2010 (‐), U+2011 (no-break hyphen), U+2012 (figure dash), U+2013 (en dash), U+2212 (−), U+FF0D (－) |
 
+Data that an earlier version saved is matched and counted again before the first reply. Pairings that become the same are one, defined if either was, in the concordance and in each draft's list. A draft whose list changes gets a higher revision. Published bills' findings stay as they were.
+
+That happens once, and the earlier version can't open the data afterward. With a look-alike in each of 150,000 provisions it took 11 s, four times the usual memory and twice the disk. It takes minutes if one common English term has tens of thousands of counterparts, as importing those laws did.
+
 ## Routes
 
 `:language` is `english` or `french`. A list takes `limit`, and its `next` is the following page's `from`. An error is `{"error": code, "message": …}`.

@@ -11,13 +11,14 @@ import server/auth
 import server/config
 import server/http
 import server/members
+import server/rules
 import server/saved_state
 import ./accounts
 import ./bill_routes
 import ./draft_routes
 import ./law_routes
 import ./review_routes
-import ./state { clerk_role, database }
+import ./state { State, clerk_role, database }
 
 fn add_routes(edit router: http.Router<Text>) {
   accounts.add_routes(edit router)
@@ -42,6 +43,25 @@ fn errors(request: http.Request, failure: error.Error) -> http.Response {
   http.json(failure.status, body.finish())
 }
 
+fn open_data() -> saved_state.OpenStore<State> {
+  var opened = database.open(), is_old = false
+  with saved_state.Store = edit opened {
+    is_old = database.state().needs_refolding()
+    if is_old { database.close() }
+  }
+
+  if not is_old { return opened }
+
+  // This one change may rewrite every law, which is more than a request may write.
+  unlimited = saved_state.Options { max_change_bytes: system.no_limit }
+  with saved_state.Store = database.open(unlimited) {
+    database.change(rules.no_caller(), (state, _) => state.refold())
+    database.close()
+  }
+
+  database.open()
+}
+
 fn main() {
   system.private_file_modes()  // so that this machine's other users can't read the drafts
   host = settings.host("HOST") else "127.0.0.1"
@@ -50,7 +70,7 @@ fn main() {
 
   // Check the settings first, since opening the data may upgrade it, and that can't be undone.
   http_config.validate(host)
-  with saved_state.Store = database.open() {
+  with saved_state.Store = open_data() {
     members.add_admin_from_env("CLERK_NAME", "CLERK_PASSWORD", database, role: clerk_role)
     cores.each(config.core_count(port), _ => {
       http.serve(host, port, http_config, sign_in, errors, add_routes, store: database.upkeep())

@@ -1,5 +1,5 @@
 // The stored data, and the rules that every change to it follows.
-part access, drafting, revising, publishing, harms, privacy
+part access, drafting, revising, publishing, refolding, harms, privacy
 
 import error
 import server/http { SignedIn }
@@ -27,9 +27,10 @@ pub const whole_bill = http.Options { cpu: 20s, time_limit: 60s, memory: 1 << 30
 pub type State {
   pub readonly book: StatuteBook = StatuteBook(),
   bills: store.Table<Text, Bill> = store.Table(),
-  clauses: store.Table<(Text, Number), Clause> = store.Table(),       // by bill
+  clauses: store.Table<(Text, Number), Clause> = store.Table(),  // by bill
   term_lists: store.Table<(Text, Pairing), Listing> = store.Table(),  // by bill
-  records: store.Table<Text, Frozen<Record>> = store.Table(),         // by published bill
+  records: store.Table<Text, Frozen<Record>> = store.Table(),  // by published bill
+  fold_version: Int = 0,  // the `terms.fold_version` that the stored text was folded by
 }
 
 pub State is store.Tables
@@ -40,7 +41,13 @@ pub State is saved_state.Stored {
   keeps_members = true
 
   fn rules(before: State, after: State, edit tx: Tx) {
-    State { book, bills, clauses, term_lists, records } = after
+    State { book, bills, clauses, term_lists, records, fold_version } = after
+
+    // `main` refolds the data before it serves anyone, so no request gets the exceptions below.
+    is_refolding = fold_version != before.fold_version
+    refolds_once = not is_refolding or before.fold_version < fold_version == terms.fold_version
+    kept_refolds_once = tx.keeps_rule("only older data is refolded", refolds_once)
+    proved require kept_refolds_once
 
     clerk_assigns = bills.all_changes(before.bills, (_, was, now) => {
       was?.team == now?.team or tx.role >= clerk_role
@@ -108,27 +115,30 @@ pub State is saved_state.Stored {
     kept_reviser_settles = tx.keeps_rule("only the reviser settles a finding", reviser_settles)
     proved require kept_reviser_settles
 
-    definitions_stay = term_lists.all_changes(before.term_lists, ((id, _), was, now) => {
-      bill = bills.get(id) else return now is none
-      was?.is_defined != true or now == was or tx.user_id == bill.team.reviser
-    })
+    definitions_stay = is_refolding
+      or term_lists.all_changes(before.term_lists, ((id, _), was, now) => {
+        bill = bills.get(id) else return now is none
+        was?.is_defined != true or now == was or tx.user_id == bill.team.reviser
+      })
 
     kept_definitions_stay =
       tx.keeps_rule("only the reviser withdraws a definition", definitions_stay)
     proved require kept_definitions_stay
 
-    guarded_stay = term_lists.all_changes(before.term_lists, ((id, pairing), _, now) => {
-      bill = bills.get(id) else return now is none
-      tx.user_id == bill.team.reviser
-        or guarded_term(before.book, before.listed_by(id), pairing) is none
-    })
+    guarded_stay = is_refolding
+      or term_lists.all_changes(before.term_lists, ((id, pairing), _, now) => {
+        bill = bills.get(id) else return now is none
+        tx.user_id == bill.team.reviser
+          or guarded_term(before.book, before.listed_by(id), pairing) is none
+      })
 
     kept_guarded_stay =
       tx.keeps_rule("only the reviser changes a guarded term's pairings", guarded_stay)
     proved require kept_guarded_stay
 
     laws_stay = book.laws.all_old_rows(before.book.laws, _ => false)
-      and book.provisions.all_changes(before.book.provisions, ((id, _), was, _) => {
+      and book.provisions.all_changes(before.book.provisions, ((id, _), was, now) => {
+        if is_refolding { return was?.provision == now?.provision }
         was is none and not before.book.laws.has(id) and book.laws.has(id)
       })
 
@@ -141,10 +151,11 @@ pub State is saved_state.Stored {
 
     tx.guard_rule("a citation is imported once", cited_once)
 
-    concordance_grows = book.entries.all_changes(before.book.entries, (_, was, now) => {
-      entry = now else return false
-      book.laws.size() > before.book.laws.size() and (entry.is_defined or was?.is_defined != true)
-    })
+    concordance_grows = is_refolding
+      or book.entries.all_changes(before.book.entries, (_, was, now) => {
+        entry = now else return false
+        book.laws.size() > before.book.laws.size() and (entry.is_defined or was?.is_defined != true)
+      })
 
     kept_concordance_grows =
       tx.keeps_rule("the concordance only grows, and only with a new law", concordance_grows)

@@ -308,6 +308,88 @@ test "no route can repeat a citation, and an old repeat stops no other law" {
   expect broken_rule(state, "rev", after => after.publish(as_member("rev"), "bill", 3)) == ""
 }
 
+// ## Refolding
+
+table Spelling | text: Str {
+  straight     | "a'b"
+  look_alike   | "a´b"
+  other_word   | "c"
+}
+
+type Sides = (Spelling, Spelling)
+type OldList = List<(Sides, Bool)> where it.size <= 4
+data OldBill { text: Sides, list: OldList, is_published: Bool }
+type OldBills = List<OldBill> where it.size <= 5
+
+fn OldBill.provision(self) -> Provision {
+  Provision { number: "1", english: @text.0.text, french: @text.1.text }
+}
+
+// Each pairing once, which is defined if any of the list's items defines it.
+fn OldBill.listed(self, fold: fn(Str) -> Text) -> List<Listed> {
+  var defined = Map<Pairing, Bool>()
+  for ((english, french), is_defined) in @list {
+    pairing: Pairing = Bilingual { english: fold(english.text), french: fold(french.text) }
+    defined[pairing] = is_defined or defined.get(pairing) == true
+  }
+
+  defined.map((pairing, is_defined) => Listed { pairing, is_defined }).sorted_by(it => it.pairing)
+}
+
+fn old_state(old_bills: [OldBill]) -> State {
+  var state = State {}
+  for at, bill in old_bills {
+    (id, listed) = ("{at}", bill.listed(terms.old_fold))
+    state.open_bill(id, error.found(drafted().bills.get("bill")))
+    for it in listed {
+      state.term_lists.put((id, it.pairing), Listing { is_defined: it.is_defined })
+    }
+
+    if bill.is_published {
+      statutes.add_old_law(edit state.book, id, cited_law(id), bill.provision(), listed)
+    }
+  }
+
+  state
+}
+
+test "refolded data is what today's version would have saved" (old_bills: OldBills) {
+  before = old_state(old_bills)
+  expect broken_rule(before, "", state => state.refold()) == ""
+  var after = copy before, fresh = StatuteBook()
+  after.refold()
+  for at, bill in old_bills {
+    (id, was, now) = ("{at}", bill.listed(terms.old_fold), bill.listed(terms.fold))
+    if bill.is_published {
+      _ = fresh.add_law(id, cited_law(id), [bill.provision()], now)
+    }
+
+    is_changed = now != was and not bill.is_published
+    expect after.listed_by(id) == if is_changed { now } else { was }
+    expect revision_of(after, id) == revision_of(before, id) + Int(is_changed)
+  }
+
+  expect after.book.entries.all().to_list() == fresh.entries.all().to_list()
+  expect after.book.provisions.all().to_list() == fresh.provisions.all().to_list()
+}
+
+test "a definition that a look-alike hid in its own law becomes public" {
+  list: OldList = [((:other_word, :straight), true), ((:straight, :straight), true)]
+  var state = old_state([OldBill { text: (:other_word, :look_alike), list, is_published: true }])
+  expect state.book.entries.size() == 0
+  state.refold()
+  expect state.book.entries.all().to_list()
+    == [(terms.pairing_of("c", "a'b"), statutes.Entry { count: 1, is_defined: true })]
+}
+
+test "a request can't pass itself off as refolding" {
+  var state = drafted()
+  state.refold()
+  step = each(-1, 1)
+  expect broken_rule(state, "en", after => { after.fold_version += step })
+    == "only older data is refolded"
+}
+
 // ## For model.tests, which has no signed-in caller
 
 pub fn empty_state() -> State { State {} }

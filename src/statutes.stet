@@ -1,10 +1,12 @@
 // The published laws and their concordance. Anyone may read these tables, and only `add_law`
-// changes them. This module can't see a draft.
+// and `refold` change them. This module can't see a draft.
 import server/store
 import ./bilingual { Bilingual, Language }
 import ./bills { Provision, Title }
 import ./glossary { Glossary }
-import ./terms { Listed, Pairing, Passage, Term, fold, is_defined_in, is_listed_in }
+import ./terms {
+  Listed, Pairing, Passage, Term, fold, is_defined_in, is_listed_in, refold_and_merge, refolded,
+}
 
 // A law has a citation if it was published elsewhere and imported.
 pub data Law { title: Bilingual<Title>, citation: Title?, added_at: Moment }
@@ -280,5 +282,43 @@ fn add_counts(edit entries: Entries, added: Map<Pairing, Int>) {
 
   for pairing, count in added {
     _ = entries.update(pairing, entry => { entry.count += count })
+  }
+}
+
+// ## After `fold` has changed
+
+// `lists` has each published bill's list of terms, since its law may now contain more of them.
+pub fn StatuteBook.refold(edit self, lists: [(Text, List<Listed>)]) {
+  @refold_passages()
+
+  var public =
+    @entries.all().map(row => Listed { pairing: row.key(), is_defined: row.value().is_defined })
+  for (law, listed) in lists {
+    rows = @provisions.all().under(law).values()
+    in_use = pairings_used(listed.map(item => refolded(item.pairing)), rows)
+    public.append(listed.filter(item => in_use.has(refolded(item.pairing))))
+  }
+
+  @replace_entries(refold_and_merge(public))
+}
+
+fn StatuteBook.refold_passages(edit self) {
+  for key in @provisions.all().keys() {
+    stored = @provisions.get(key) else panic("the key was just listed")
+    row = Published(stored.provision)
+    if row != stored { @provisions.put(key, row) }
+  }
+}
+
+// `public` says whether each pairing is defined. Only the rows that change are written.
+fn StatuteBook.replace_entries(edit self, public: Map<Pairing, Bool>) {
+  for pairing in @entries.all().keys() {
+    if not public.has(pairing) { @entries.remove(pairing) }
+  }
+
+  counts = @count_all(public.keys())
+  for pairing, is_defined in public {
+    entry = Entry { count: counts.get(pairing) else 0, is_defined }
+    if @entries.get(pairing) != entry { @entries.put(pairing, entry) }
   }
 }

@@ -63,3 +63,25 @@ pub fn drop_provision(edit book: StatuteBook, law: Str) { book.provisions.remove
 pub fn repeat_provision(edit book: StatuteBook, law: Str) {
   book.provisions.insert((law, 1), book.provisions.get((law, 0)) else panic("there's no such law"))
 }
+
+// Stores a law as `terms.old_fold` had it.
+pub fn add_old_law(
+  edit book: StatuteBook,
+  id: Str,
+  law: Law,
+  provision: Provision,
+  listed: [Listed],
+) {
+  folded = Bilingual {
+    english: terms.old_fold(provision.english),
+    french: terms.old_fold(provision.french),
+  }
+
+  row = Published { provision, passage: Passage { folded } }
+  book.add_provisions(id, [row])
+  book.laws.insert(id, law)
+  for item in listed.filter(it => row.passage.contains(it.pairing)) {
+    if not book.entries.has(item.pairing) { book.learn([item.pairing]) }
+    if item.is_defined { book.define(item.pairing) }
+  }
+}

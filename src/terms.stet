@@ -2,7 +2,6 @@
 //
 // Texts and terms are both folded to words and punctuation marks with a space on each side, as in
 // " cours d ' eau ". A text then contains a term, as whole words, just if it has it as a substring.
-// Folded texts are stored, so a change to `fold` needs a migration that counts everything again.
 import json { Json }
 import unicode
 import ./bilingual { Bilingual }
@@ -85,6 +84,26 @@ pub fn Passage.new(english: Str, french: Str) -> Passage {
 
 pub fn Passage.contains(self, pairing: Pairing) -> Bool {
   @folded.english.contains(pairing.english) and @folded.french.contains(pairing.french)
+}
+
+// Folded texts are stored, so raise this when `fold` comes to match more texts with one another.
+// `State.refold` then folds and counts everything again.
+pub const fold_version = 1
+
+// What a pairing that an earlier `fold` made is today.
+pub fn refolded(pairing: Pairing) -> Pairing {
+  Bilingual { english: fold(pairing.english), french: fold(pairing.french) }
+}
+
+// Pairings that become the same are one, which is defined if any of them was.
+pub fn refold_and_merge(listed: [Listed]) -> Map<Pairing, Bool> {
+  var merged = Map<Pairing, Bool>()
+  for item in listed {
+    edit is_defined = merged.get_or_insert(refolded(item.pairing), false)
+    if item.is_defined { is_defined = true }
+  }
+
+  merged
 }
 
 pub fn fold(text: Str) -> Text {

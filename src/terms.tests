@@ -88,3 +88,11 @@ test "so can one that grows or composes as it's folded" {
   expect can_be_sent_back("e\u{ad}\u{301}") and can_be_sent_back("=\u{338}")
   expect can_be_sent_back("œ\u{301}")
 }
+
+test "refolding a term that's up to date leaves it as it is" (phrase: Phrase) {
+  pairing = pairing_of(phrase, phrase)
+  expect refolded(pairing) == pairing
+}
+
+// How a text was folded before ´ was an apostrophe.
+pub fn old_fold(text: Str) -> Text { fold(text.replace("´", "§")).replace("§", "´") }

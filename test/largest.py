@@ -3,40 +3,15 @@
 
 Set LAWS to import more of those than two.
 """
-import json
 import os
 import random
-import subprocess
 import time
-import urllib.error
-import urllib.request
 from concurrent.futures import ThreadPoolExecutor
+
+from service import call, hire_team, start, team
 
 LAWS = int(os.environ.get("LAWS", 2))
 PROVISIONS, PAIRINGS, SIDE_BYTES = 5000, 2000, 400
-tokens = {}
-
-
-def start():
-    settings = dict(os.environ, CLERK_NAME="clerk", CLERK_PASSWORD="a long password")
-    process = subprocess.Popen([os.environ["PROGRAM"]], env=settings, stdout=subprocess.PIPE)
-    assert process.stdout.readline(), "the server didn't start"
-    return process
-
-
-def call(who, method, path, body=None, status=200):
-    headers = {"Content-Type": "application/json"}
-    if who:
-        headers["Authorization"] = f"Bearer {tokens[who]}"
-    data = None if body is None else json.dumps(body).encode()
-    request = urllib.request.Request(os.environ["URL"] + path, data, headers, method=method)
-    try:
-        reply = urllib.request.urlopen(request, timeout=60)
-    except urllib.error.HTTPError as refusal:
-        reply = refusal
-    text = reply.read()
-    assert reply.status == status, (method, path, reply.status, text[:300])
-    return json.loads(text) if text else None
 
 
 def timed(label, *args, **options):
@@ -81,18 +56,9 @@ def make_dense_bill():
     return provisions, rng.sample(terms, PAIRINGS)
 
 
-def log_in(name):
-    tokens[name] = call(None, "POST", "/login", {"name": name, "password": "a long password"})["token"]
-
-
 server = start()
 try:
-    log_in("clerk")
-    team = {part: part for part in ("english", "french", "reviser")}
-    for name in team:
-        call("clerk", "POST", "/members", {"name": name, "password": "a long password"}, 201)
-        log_in(name)
-
+    hire_team()
     title = {"english": "Act", "french": "Loi"}
     for seed in range(LAWS):
         provisions, terms = make_law(seed)

@@ -1,0 +1,42 @@
+"""What the scripts share: the built server, its people, and their requests."""
+import json
+import os
+import subprocess
+import urllib.error
+import urllib.request
+
+team = {part: part for part in ("english", "french", "reviser")}
+tokens = {}
+
+
+def start():
+    settings = dict(os.environ, CLERK_NAME="clerk", CLERK_PASSWORD="a long password")
+    process = subprocess.Popen([os.environ["PROGRAM"]], env=settings, stdout=subprocess.PIPE)
+    assert process.stdout.readline(), "the server didn't start"
+    return process
+
+
+def call(who, method, path, body=None, status=200):
+    headers = {"Content-Type": "application/json"}
+    if who:
+        headers["Authorization"] = f"Bearer {tokens[who]}"
+    data = None if body is None else json.dumps(body).encode()
+    request = urllib.request.Request(os.environ["URL"] + path, data, headers, method=method)
+    try:
+        reply = urllib.request.urlopen(request, timeout=60)
+    except urllib.error.HTTPError as refusal:
+        reply = refusal
+    text = reply.read()
+    assert reply.status == status, (method, path, reply.status, text[:300])
+    return json.loads(text) if text else None
+
+
+def log_in(name):
+    tokens[name] = call(None, "POST", "/login", {"name": name, "password": "a long password"})["token"]
+
+
+def hire_team():
+    log_in("clerk")
+    for name in team:
+        call("clerk", "POST", "/members", {"name": name, "password": "a long password"}, 201)
+        log_in(name)
