@@ -116,6 +116,8 @@ These are proved for every route, and also checked at each change:
 
 That only the clerk opens, assigns or discards a bill, and that a citation is imported once, are checked at each change, but not proved.
 
+The one change that matches older data again is exempt from the rules on who changes a list of terms, and on when the concordance changes. It's proved to leave every count true of the provisions as they're matched today, whatever was stored, and to keep each of the concordance's pairings and definitions under its new spelling.
+
 These are proved for every route, starting from an empty store. Nothing checks them as it runs:
 
 - Each stored count is the number of published provisions that contain both terms, so a draft adds nothing. What's counted is the folded form of the stored provision that the public reads.
@@ -139,6 +141,8 @@ These are only tested:
 - That a draft shows through in no other way, such as in the list of bills, the public routes or another team's findings. Timing isn't compared.
 - That settling, reopening, listing and writing do what was asked. A plain model checks those, on two drafts at once.
 - That only the reviser reopens a finding, and that a new title has something visible in it.
+- Which marks match, and that a refusal names a guarded term without logging it.
+- That matching older data again merges a draft's list correctly, keeps its settlements, and adds to the concordance only what a law lists and contains. One test opens data that the earlier version saved.
 - Signing in, and what happens in races, crashes and disk failures.
 
 Other writers wait while a law is added. Publishing the largest bill on top of 100,000 provisions and 40,000 pairings took about a second. Contrived ones with 2,000 pairings or findings in every provision took 6 to 14.

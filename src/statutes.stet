@@ -76,11 +76,13 @@ pub fn StatuteBook.pairings_of(self, language: Language, term: Term) -> List<Lis
       and is_defined_in(result, pairing) == (pairing.side(language) == term and @defines(pairing))
   }
 
-  rows = match language {
-    :english => @entries.all_with_key(it => it.english, term).to_list()
-    :french => @entries.all_with_key(it => it.french, term).to_list()
+  match language {
+    :english => as_listed(@entries.all_with_key(it => it.english, term).to_list())
+    :french => as_listed(@entries.all_with_key(it => it.french, term).to_list())
   }
+}
 
+fn as_listed(rows: [(Pairing, Entry)]) -> List<Listed> {
   rows.map(((pairing, entry)) => Listed { pairing, is_defined: entry.is_defined })
 }
 
@@ -289,21 +291,50 @@ fn add_counts(edit entries: Entries, added: Map<Pairing, Int>) {
 
 // `lists` has each published bill's list of terms, since its law may now contain more of them.
 pub fn StatuteBook.refold(edit self, lists: [(Text, List<Listed>)]) {
+  claim @has_true_counts() and @has_true_passages()
+  claim every key: (Text, Int) {
+    @provisions.row(key)?.provision == (old @provisions).row(key)?.provision
+  }
+
+  // No pairing or definition is lost.
+  claim every pairing: Pairing {
+    if refolded(pairing) returns today {
+      if (old @entries).row(pairing) is some(was) {
+        @entries.row(today) is some(now) and (now.is_defined or not was.is_defined)
+      }
+    }
+  }
+
   @refold_passages()
 
-  var public =
-    @entries.all().map(row => Listed { pairing: row.key(), is_defined: row.value().is_defined })
-  for (law, listed) in lists {
-    rows = @provisions.all().under(law).values()
-    in_use = pairings_used(listed.map(item => refolded(item.pairing)), rows)
-    public.append(listed.filter(item => in_use.has(refolded(item.pairing))))
+  public =
+    as_listed(@entries.all().to_list()) + lists.flat_map(((law, listed)) => @used_by(law, listed))
+  prove every pairing: Pairing {
+    if @entries.row(pairing) is some(was) {
+      public.has(Listed { pairing, is_defined: was.is_defined })
+    }
   }
 
   @replace_entries(refold_and_merge(public))
 }
 
+// Those of the listed pairings that the law contains, once they're refolded.
+fn StatuteBook.used_by(self, law: Str, listed: [Listed]) -> List<Listed> {
+  rows = @provisions.all().under(law).values()
+  in_use = pairings_used(listed.map(item => refolded(item.pairing)), rows)
+  listed.filter(item => in_use.has(refolded(item.pairing)))
+}
+
 fn StatuteBook.refold_passages(edit self) {
-  for key in @provisions.all().keys() {
+  claim @has_true_passages()
+  claim every key: (Text, Int) {
+    @provisions.row(key)?.provision == (old @provisions).row(key)?.provision
+  }
+
+  keys = @provisions.all().keys()
+  for done, key in keys {
+    invariant every i in 0..done { @provisions.row(keys[i]) is some(it) and it.is_folded() }
+
     stored = @provisions.get(key) else panic("the key was just listed")
     row = Published(stored.provision)
     if row != stored { @provisions.put(key, row) }
@@ -312,6 +343,9 @@ fn StatuteBook.refold_passages(edit self) {
 
 // `public` says whether each pairing is defined. Only the rows that change are written.
 fn StatuteBook.replace_entries(edit self, public: Map<Pairing, Bool>) {
+  claim @has_true_counts()
+  claim every pairing: Pairing { @entries.row(pairing)?.is_defined == public.get(pairing) }
+
   for pairing in @entries.all().keys() {
     if not public.has(pairing) { @entries.remove(pairing) }
   }

@@ -97,8 +97,20 @@ pub fn refolded(pairing: Pairing) -> Pairing {
 
 // Pairings that become the same are one, which is defined if any of them was.
 pub fn refold_and_merge(listed: [Listed]) -> Map<Pairing, Bool> {
+  claim every item in listed {
+    if refolded(item.pairing) returns pairing {
+      result.get(pairing) is some(is_defined) and (is_defined or not item.is_defined)
+    }
+  }
+
   var merged = Map<Pairing, Bool>()
-  for item in listed {
+  for done, item in listed {
+    invariant every it in listed[..done] {
+      if refolded(it.pairing) returns pairing {
+        merged.get(pairing) is some(defines) and (defines or not it.is_defined)
+      }
+    }
+
     edit is_defined = merged.get_or_insert(refolded(item.pairing), false)
     if item.is_defined { is_defined = true }
   }
