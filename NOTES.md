@@ -1,13 +1,7 @@
 # Notes
 
 ## Open questions
-In these examples, a law defines "vessel" as "bâtiment".
-
-1. **May a drafter become the reviser of their own text?** The clerk can reassign a bill that way, and they can then settle and publish what they wrote. Instead, a bill could remember its drafters, and refuse them as its reviser.
-2. **Should a settlement come back?** If a settled conflict changes and then changes back, it's settled again. The reviser can't withdraw it by its old id meanwhile, since that gets 409. Instead, any change could end it, at the cost of settling it again.
-3. **Should each use of a term be checked?** "A vessel may tow a vessel." / "Le bâtiment peut remorquer un navire." has no finding unless vessel/navire is listed. Instead, the two sides' numbers of uses could be compared, which would also flag pronouns.
-4. **Should a bill be published with a definition that it never uses?** If no provision has both its terms, the definition is left out of the concordance, and later bills aren't held to it. An import like that is refused, and publication could be too.
-5. **Should the same text be imported twice?** Only citations are compared. So a law is counted again if it's imported under its French citation, or after it was published here as a bill. The clerk could be asked to confirm such an import.
+1. **Should a pairing that a look-alike mark kept private become public?** Say that an earlier version published a bill that defined watercourse/cours d'eau, but had "cours d´eau" in its text, so the pairing counted as unused. That law now both lists and contains it, so by rule 10 it joins the concordance when the data is matched again. That can't be undone. Instead, it could stay private, and later bills wouldn't be held to that definition.
 
 ## Rules that must always hold
 1. A bill can't be published with an unsettled conflict over a defined term.
@@ -25,6 +19,7 @@ In these examples, a law defines "vessel" as "bâtiment".
 ## Other rules
 - People name the pairings: a bill's team, or the clerk who imports an earlier law. The service doesn't guess phrases, so a term that nobody has paired isn't checked.
 - A plural is another term, so "vessels" is neither counted nor checked as "vessel", and needs a pairing of its own.
+- A term is checked once in a provision, however often it's used there. So with vessel/bâtiment defined, "A vessel may tow a vessel." / "Le bâtiment peut remorquer un navire." has no finding unless vessel/navire is listed.
 - A term counts inside a longer one, so "motor vehicle" contains "vehicle".
 - A law's definition reaches every bill: a term is defined if the bill or any published law lists it as defined.
 - An earlier law isn't checked as it's imported.
@@ -33,16 +28,19 @@ In these examples, a law defines "vessel" as "bâtiment".
 - Terms are shown in lower case, with the usual spacing around a mark, and not the one that was typed. So "workers' union" and "2,5" come back as they are, but "GST/HST" is "gst / hst".
 - A term is defined because a list of terms says so, and not because of how a provision is worded.
 - A term is defined or guarded in one language, so guarding the English "port" doesn't guard the French one.
-- A pairing becomes public once a law both lists it and contains it. Until then it changes no other bill's findings. A bill's unused pairings stay private, even once it's published, and an import that lists one is refused.
+- A pairing becomes public once a law both lists it and contains it. Until then it changes no other bill's findings. A bill may be published with a definition or a pairing that it never uses, which stays private. An import that lists one is refused.
 - Saving the same text again isn't an edit. Undoing an edit doesn't bring settlements back.
-- A settlement covers the conflict as the reviser saw it. If another law or a draft's list changes what's found or expected, or whether it's over a defined term, the finding is open again under a new id, and the old id gets 409. If it changes back before the reviser rules on it again, the earlier settlement covers it once more.
+- A settlement covers the conflict as the reviser saw it. If another law or a draft's list changes what's found or expected, or whether it's over a defined term, the finding is open again under a new id, and the old id gets 409.
+- A settlement comes back when its conflict does, unless the provision was edited or the reviser ruled on that term again meanwhile.
 - Once older data is matched again, a draft's settlement holds if its finding reads as before. If a term in it is respelled, or it's now over a defined term, it's open again.
-- If a published bill listed a pairing that only a look-alike mark kept it from containing, that pairing and its definition become public then, by rule 10. The bill's own list and findings keep their old spelling.
+- A published bill's list of terms isn't matched again, so like its findings it keeps the spelling that it had.
 - Advisory findings don't stop publication. Settlements and the team's names are never public.
 - A provision is numbered like 12 or 12.1, and sorted as a decimal. It's removed when both sides have been erased. An imported law keeps the order that it was sent in.
 - A page of findings ends between two provisions, so it may run past its `limit`.
 - A citation can be imported once. Citations are compared as terms are, so "1990, c. 1" is "1990,C.1", but not "1990, ch. 1". Laws that are already here all stay, even if their citations have become the same.
+- Only citations are compared on import. So a law is counted again if it's imported under its French citation, or after it was published here as a bill.
 - A new title or citation needs a visible character. A placeholder such as "?" will do, and can be published.
+- The clerk may make a former drafter the reviser, who can then settle and publish what they wrote.
 - A published bill can't be edited, reassigned or discarded.
 - Deleting a member disables their account for good, and their name stays on what they settled.
 - A bill or a law has at most 5,000 provisions, 4 MB of text and 2,000 pairings. One side of a provision has at most 20,000 bytes.
