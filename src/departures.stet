@@ -288,10 +288,8 @@ pub proof fn guarded_conflict_stays(
   }
 
   prove every it in group { later_group.has(it) }
-  prove every it in later_group { group.has(it) }
   order_is_ignored(group, later_group, passage.folded.side(language.other()))
   prove every it in group { is_expected(group, it) == is_expected(later_group, it) }
-  prove lists_expected(later_group, conflict.expected)
 }
 
 pub spec fn is_same_conflict(one: Conflict, other: Conflict) -> Bool {

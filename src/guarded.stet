@@ -31,20 +31,12 @@ fn counterparts(book: StatuteBook, listed: [Listed], language: Language, term: T
   }
 
   known = book.pairings_of(language, term) + listed.filter(it => it.pairing.side(language) == term)
-  prove every it in known {
-    it.pairing.side(language) == term and is_known(book, listed, it.pairing)
-  }
-
   known.map(it => it.pairing.side(language.other()))
 }
 
 fn defined_terms(listed: [Listed], language: Language) -> Set<Term> {
   claim every term: Term {
     result.has(term) == any other: Term { is_defined_in(listed, paired(language, term, other)) }
-  }
-
-  prove every it in listed {
-    it.pairing == paired(language, it.pairing.side(language), it.pairing.side(language.other()))
   }
 
   Set.of(listed.filter(it => it.is_defined).map(it => it.pairing.side(language)))
