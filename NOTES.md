@@ -1,24 +1,30 @@
 # Notes
 
 ## Open questions
-1. **Should a pairing that a look-alike mark kept private become public?** Say that an earlier version published a bill that defined watercourse/cours d'eau, but had "cours d´eau" in its text, so the pairing counted as unused. That law now both lists and contains it, so by rule 10 it joins the concordance when the data is matched again. That can't be undone. Instead, it could stay private, and later bills wouldn't be held to that definition.
+None.
 
 ## Rules that must always hold
 1. A bill can't be published with an unsettled conflict over a defined term.
-2. A pairing's public count is the number of published provisions that contain both its terms, whichever version stored them.
-3. A draft adds nothing to any count, and outsiders can't tell what it says or lists.
+2. A pairing's public count is the number of published provisions that contain both its terms, in any of their public forms, whichever version stored them.
+3. A draft adds nothing to any count, and outsiders can't tell what it says or lists. Until a bill is published, its forms show nowhere else, and change no public count and no other bill's findings.
 4. Editing either side of a provision reopens the findings that were settled for it.
 5. Both versions are published together and whole, at the revision that the reviser read, and never change afterward.
-6. Only a language's drafter writes that version, and only the reviser settles and publishes.
+6. Only a language's drafter writes that version, and only the reviser gives the bill's forms, settles and publishes.
 7. Neither language is the original: swap the two, and the same places are flagged.
-8. Among the counterparts that a law or the bill lists, the customary one is the one found with the term in the most published provisions.
+8. Among the counterparts that a law or the bill lists, the customary one is the one found with the term in the most published provisions, by the public forms and the bill's own.
 9. A published bill's findings are those that it had just before it was published. They never change, and none of them is blocking.
-10. A pairing that a law lists and contains is in the concordance for good, with its definition if it has one.
+10. A pairing that a law lists and contains, by its own forms and those that were public when it was added, is in the concordance for good, with its definition if it has one. It stays even at a count of 0, and a later form makes no private pairing public.
 11. Nothing that a drafter does to a list of terms removes or changes a blocking finding.
+12. A public form's term is in the concordance. Only the clerk or a new law makes a form public, and only the clerk withdraws one.
 
 ## Other rules
 - People name the pairings: a bill's team, or the clerk who imports an earlier law. The service doesn't guess phrases, so a term that nobody has paired isn't checked.
-- A plural is another term, so "vessels" is neither counted nor checked as "vessel", and needs a pairing of its own.
+- People give the forms too, so "vessels" is neither counted nor checked as "vessel" until someone gives it as a form.
+- A bill's forms are apart from the public ones. Giving it one that's already public raises its revision. The bill keeps that form if the clerk withdraws it, and publishing the bill makes it public again.
+- A bill's form whose term has been unlisted can still be withdrawn, or given again, which changes nothing.
+- A form that matches its own term gets 400 even when it's being withdrawn. Withdrawing a form of an unknown term succeeds.
+- A published bill still shows its own forms, whatever has become of the public ones. One that stayed private stays so, even if its term joins the concordance later.
+- Forms are sorted as they're shown, by code point.
 - A term is checked once in a provision, however often it's used there. So with vessel/bâtiment defined, "A vessel may tow a vessel." / "Le bâtiment peut remorquer un navire." has no finding unless vessel/navire is listed.
 - A term counts inside a longer one, so "motor vehicle" contains "vehicle".
 - A law's definition reaches every bill: a term is defined if the bill or any published law lists it as defined.
@@ -28,9 +34,10 @@
 - Terms are shown in lower case, with the usual spacing around a mark, and not the one that was typed. So "workers' union" and "2,5" come back as they are, but "GST/HST" is "gst / hst".
 - A term is defined because a list of terms says so, and not because of how a provision is worded.
 - A term is defined or guarded in one language, so guarding the English "port" doesn't guard the French one.
-- A pairing becomes public once a law both lists it and contains it. Until then it changes no other bill's findings. A bill may be published with a definition or a pairing that it never uses, which stays private. An import that lists one is refused.
-- Saving the same text again isn't an edit. Undoing an edit doesn't bring settlements back.
-- A settlement covers the conflict as the reviser saw it. If another law or a draft's list changes what's found or expected, or whether it's over a defined term, the finding is open again under a new id, and the old id gets 409.
+- A pairing becomes public when a law is added that both lists it and contains it. Until then it changes no other bill's findings. A bill may be published with a definition or a pairing that it never uses, which stays private. An import that lists one is refused.
+- If a look-alike mark hid a listed pairing in its own law, the pairing becomes public, with its definition, when older data is matched again.
+- Saving the same text again isn't an edit, and nor is changing a form. Undoing an edit doesn't bring settlements back.
+- A settlement covers the conflict as the reviser saw it. If another law, a form or a draft's list changes what's found or expected, or whether it's over a defined term, the finding is open again under a new id, and the old id gets 409.
 - A settlement comes back when its conflict does, unless the provision was edited or the reviser ruled on that term again meanwhile.
 - Once older data is matched again, a draft's settlement holds if its finding reads as before. If a term in it is respelled, or it's now over a defined term, it's open again.
 - A published bill's list of terms isn't matched again, so like its findings it keeps the spelling that it had.
@@ -43,4 +50,4 @@
 - The clerk may make a former drafter the reviser, who can then settle and publish what they wrote.
 - A published bill can't be edited, reassigned or discarded.
 - Deleting a member disables their account for good, and their name stays on what they settled.
-- A bill or a law has at most 5,000 provisions, 4 MB of text and 2,000 pairings. One side of a provision has at most 20,000 bytes.
+- A bill or a law has at most 5,000 provisions, 4 MB of text, 2,000 pairings and 4,000 different forms. One side of a provision has at most 20,000 bytes.
