@@ -1,10 +1,11 @@
 // What it means for a provision to contain a term.
 //
 // Texts and terms are both folded to words and punctuation marks with a space on each side, as in
-// " cours d ' eau ". A text then contains a term, as whole words, just if it has it as a substring.
+// " cours d ' eau ". A text then contains a term, as whole words, just if it has the term or one of
+// its forms as a substring.
 import json { Json }
 import unicode
-import ./bilingual { Bilingual }
+import ./bilingual { Bilingual, Language }
 
 pub type Term = Text where it.size >= 3 and it[0] == ' ' and it[it.size - 1] == ' '
 
@@ -19,6 +20,13 @@ pub spec fn is_listed_in(listed: [Listed], pairing: Pairing) -> Bool {
 
 pub spec fn is_defined_in(listed: [Listed], pairing: Pairing) -> Bool {
   any item in listed { item.pairing == pairing and item.is_defined }
+}
+
+// Another way to write a term, such as its plural.
+pub data Form { language: Language, term: Term, wording: Term }
+
+pub fn Form.is_of(self, language: Language, term: Term) -> Bool {
+  @language == language and @term == term
 }
 
 // A term as someone typed it. The limit is on the folded form, so that its `spelling` meets it too.
@@ -80,6 +88,19 @@ pub data Passage { folded: Bilingual<Text> }
 
 pub fn Passage.new(english: Str, french: Str) -> Passage {
   Passage { folded: Bilingual { english: fold(english), french: fold(french) } }
+}
+
+// One side of a provision, and the forms that it's read by.
+pub spec data Side { language: Language, folded: Text, forms: List<Form> }
+
+pub spec fn Passage.side(self, language: Language, forms: [Form]) -> Side {
+  Side { language, folded: @folded.side(language), forms }
+}
+
+pub spec fn Side.contains(self, term: Term) -> Bool {
+  @folded.contains(term) or any form in @forms {
+    form.is_of(@language, term) and @folded.contains(form.wording)
+  }
 }
 
 pub fn Passage.contains(self, pairing: Pairing) -> Bool {

@@ -1,0 +1,113 @@
+// Finds which of some pairings' terms a provision contains, in any of their forms.
+import ./bilingual { Bilingual, Language }
+import ./finder { Finder }
+import ./terms { Form, Pairing, Passage, Term }
+
+// Up to this many, a search for each wording is quicker than a Finder's pass over the text.
+const few_wordings = 16
+
+// The terms of one language, under each way that they may be written.
+type Wordings { finder: Finder = Finder(), terms: Map<Text, Set<Term>> = Map() }
+  claim every wording: Text { @finder.terms.has(wording) == @terms.has(wording) }
+
+spec fn Wordings.stands_for(self, wording: Text, term: Term) -> Bool {
+  @terms.get(wording) is some(terms) and terms.has(term)
+}
+
+fn Wordings.new(language: Language, pairings: [Pairing], forms: [Form]) -> Wordings {
+  claim result.has_just(language, pairings, forms)
+
+  var wordings = Wordings {}
+  terms = Set.of(pairings.map(pairing => pairing.side(language)))
+  for term in terms { wordings.add(term, term) }
+  for form in forms {
+    if form.language == language and terms.has(form.term) { wordings.add(form.wording, form.term) }
+  }
+
+  wordings
+}
+
+spec fn Wordings.has_just(self, language: Language, pairings: [Pairing], forms: [Form]) -> Bool {
+  every wording: Text {
+    every term: Term {
+      @stands_for(wording, term)
+        == (is_term_of(pairings, language, term)
+          and (wording == term
+            or any form in forms { form.is_of(language, term) and form.wording == wording }))
+    }
+  }
+}
+
+pub spec fn is_term_of(pairings: [Pairing], language: Language, term: Term) -> Bool {
+  any pairing in pairings { pairing.side(language) == term }
+}
+
+fn Wordings.add(edit self, wording: Term, term: Term) {
+  claim every text: Text {
+    every it: Term {
+      @stands_for(text, it) == ((text == wording and it == term) or (old self).stands_for(text, it))
+    }
+  }
+
+  @finder.add(wording)
+  @terms.get_or_insert(wording, Set()).add(term)
+}
+
+fn Wordings.terms_in(self, folded: Str) -> Set<Term> {
+  claim every term: Term {
+    result.has(term)
+      == any wording: Text { @stands_for(wording, term) and folded.contains(wording) }
+  }
+
+  var found = Set<Term>()
+  wordings = @finder.terms_in(folded)
+  for wording in wordings {
+    found.add_all(@terms.get(wording) else panic("each of the finder's wordings has a term"))
+  }
+
+  found
+}
+
+fn Wordings.appear_in(self, folded: Str) -> Bool {
+  if @terms.size > few_wordings { return not @finder.terms_in(folded).is_empty() }
+  @terms.any((wording, _) => folded.contains(wording))
+}
+
+pub type Vocabulary {
+  wordings: Bilingual<Wordings>,
+  pub readonly pairings: ProofOnly<List<Pairing>>,
+  pub readonly forms: ProofOnly<List<Form>>,
+}
+  claim every language: Language {
+    @wordings.side(language).has_just(language, @pairings, @forms)
+  }
+
+// Forms of other terms are ignored.
+pub fn Vocabulary.new(pairings: [Pairing], forms: [Form]) -> Vocabulary {
+  claim result.pairings == pairings and result.forms == forms
+
+  Vocabulary {
+    wordings: Bilingual {
+      english: Wordings(:english, pairings, forms),
+      french: Wordings(:french, pairings, forms),
+    },
+    pairings: proof_only(pairings),
+    forms: proof_only(forms),
+  }
+}
+
+// They're in the order that they first appear.
+pub fn Vocabulary.terms_in(self, language: Language, passage: Passage) -> Set<Term> {
+  claim every term: Term {
+    result.has(term)
+      == (is_term_of(@pairings, language, term) and passage.side(language, @forms).contains(term))
+  }
+
+  @wordings.side(language).terms_in(passage.folded.side(language))
+}
+
+// Whether each side has at least one of the terms.
+pub fn Vocabulary.appears_in(self, passage: Passage) -> Bool {
+  @wordings.english.appear_in(passage.folded.english)
+    and @wordings.french.appear_in(passage.folded.french)
+}
