@@ -43,6 +43,9 @@ fn State.source(self, id: Str) -> Source {
 
 fn State.review_of(self, id: Str) -> Review { Review(@book, @listed_by(id)) }
 
+// The forms that a draft is checked with.
+spec fn State.forms_for(self, _id: Str) -> [Form] { @book.public_forms() }
+
 fn State.gather(self, id: Str, take bill: Bill) -> Draft {
   claim result.bill == old bill
   claim @has_clauses(id, result.clauses)

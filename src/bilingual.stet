@@ -4,6 +4,8 @@ import json { Json }
 pub type Language = english | french
 pub Language is Json
 
+pub type LanguageName = Text where it == "english" or it == "french"
+
 pub fn Language.other(self) -> Language {
   match self {
     :english => :french

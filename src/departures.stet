@@ -10,6 +10,19 @@ spec fn Review.group(self, language: Language, term: Term) -> [Counterpart] {
   @lexicons.side(language).group(term)
 }
 
+spec fn Review.side(self, passage: Passage, language: Language) -> Side {
+  passage.side(language, @vocabulary.forms)
+}
+
+spec fn Review.are_terms_in(self, passage: Passage, terms: Bilingual<Set<Term>>) -> Bool {
+  every language: Language {
+    every term: Term {
+      terms.side(language).has(term)
+        == (@group(language, term).size > 0 and @side(passage, language).contains(term))
+    }
+  }
+}
+
 spec fn is_distinct(group: [Counterpart]) -> Bool { group.all_distinct(it => it.term) }
 
 pub spec fn paired(language: Language, term: Term, counterpart: Term) -> Pairing {
@@ -20,12 +33,12 @@ pub spec fn paired(language: Language, term: Term, counterpart: Term) -> Pairing
 }
 
 // From either language, it knows just the concordance's pairings and the bill's, with their true
-// counts and definitions.
-pub spec fn Review.knows_just(self, book: StatuteBook, listed: [Listed]) -> Bool {
-  every language: Language {
+// counts and definitions. It reads the laws and the bill by these forms.
+pub spec fn Review.knows_just(self, book: StatuteBook, listed: [Listed], forms: [Form]) -> Bool {
+  identical(@vocabulary.forms, forms) and every language: Language {
     every term: Term {
       (every it in @group(language, term) {
-        is_standing_of(book, listed, paired(language, term, it.term), it.standing)
+        is_standing_of(book, listed, forms, paired(language, term, it.term), it.standing)
       })
         and every other: Term {
           if is_known(book, listed, paired(language, term, other)) {
@@ -43,11 +56,12 @@ pub spec fn is_known(book: StatuteBook, listed: [Listed], pairing: Pairing) -> B
 spec fn is_standing_of(
   book: StatuteBook,
   listed: [Listed],
+  forms: [Form],
   pairing: Pairing,
   standing: Standing,
 ) -> Bool {
   is_known(book, listed, pairing)
-    and standing.count == book.true_count(pairing)
+    and standing.count == book.true_count(pairing, forms)
     and standing.is_defined_by_law == book.defines(pairing)
     and standing.is_defined_by_bill == is_defined_in(listed, pairing)
 }
@@ -63,11 +77,11 @@ spec fn is_expected(group: [Counterpart], it: Counterpart) -> Bool {
 }
 
 // The other side has just one of the counterparts, and that's the only one expected.
-spec fn conforms(group: [Counterpart], other_side: Str) -> Bool {
+spec fn conforms(group: [Counterpart], other_side: Side) -> Bool {
   any used in group { is_sole_counterpart(group, other_side, used) }
 }
 
-spec fn is_sole_counterpart(group: [Counterpart], other_side: Str, used: Counterpart) -> Bool {
+spec fn is_sole_counterpart(group: [Counterpart], other_side: Side, used: Counterpart) -> Bool {
   every it in group {
     other_side.contains(it.term) == (it == used) and is_expected(group, it) == (it == used)
   }
@@ -75,8 +89,8 @@ spec fn is_sole_counterpart(group: [Counterpart], other_side: Str, used: Counter
 
 pub spec fn Review.departs(self, passage: Passage, language: Language, term: Term) -> Bool {
   @group(language, term).size > 0
-    and passage.folded.side(language).contains(term)
-    and not conforms(@group(language, term), passage.folded.side(language.other()))
+    and @side(passage, language).contains(term)
+    and not conforms(@group(language, term), @side(passage, language.other()))
 }
 
 spec fn has_definition(group: [Counterpart]) -> Bool {
@@ -85,7 +99,7 @@ spec fn has_definition(group: [Counterpart]) -> Bool {
   }
 }
 
-spec fn lists_found(group: [Counterpart], other_side: Str, found: [Term]) -> Bool {
+spec fn lists_found(group: [Counterpart], other_side: Side, found: [Term]) -> Bool {
   (every term in found {
     any it in group { it.term == term and other_side.contains(term) }
   })
@@ -109,7 +123,7 @@ pub spec fn Review.is_true(self, passage: Passage, conflict: Conflict) -> Bool {
   Conflict { language, term, found, expected, is_over_defined_term } = conflict
   group = @group(language, term)
   @departs(passage, language, term)
-    and lists_found(group, passage.folded.side(language.other()), found)
+    and lists_found(group, @side(passage, language.other()), found)
     and lists_expected(group, expected)
     and is_over_defined_term
       == (has_definition(group)
@@ -136,6 +150,7 @@ pub spec fn is_defined_term(
 pub spec fn has_no_rival(
   book: StatuteBook,
   listed: [Listed],
+  forms: [Form],
   language: Language,
   term: Term,
   used: Term,
@@ -145,8 +160,9 @@ pub spec fn has_no_rival(
     rival = paired(language, term, other)
     if other != used and is_known(book, listed, rival) {
       not is_defined_in(listed, rival)
-        and (book.true_count(rival) <= 0 or book.true_count(rival) < book.true_count(own))
-        and (book.true_count(own) > 0 or is_defined_in(listed, own))
+        and (book.true_count(rival, forms) <= 0
+          or book.true_count(rival, forms) < book.true_count(own, forms))
+        and (book.true_count(own, forms) > 0 or is_defined_in(listed, own))
     }
   }
 }
@@ -155,14 +171,15 @@ pub spec fn has_no_rival(
 pub spec fn follows_usage(
   book: StatuteBook,
   listed: [Listed],
+  forms: [Form],
   passage: Passage,
   language: Language,
   term: Term,
 ) -> Bool {
   any used: Term {
-    has_no_rival(book, listed, language, term, used) and every other: Term {
+    has_no_rival(book, listed, forms, language, term, used) and every other: Term {
       if is_known(book, listed, paired(language, term, other)) {
-        passage.folded.side(language.other()).contains(other) == (other == used)
+        passage.side(language.other(), forms).contains(other) == (other == used)
       }
     }
   }
@@ -172,15 +189,16 @@ pub proof fn defined_term_is_checked(
   review: Review,
   book: StatuteBook,
   listed: [Listed],
+  forms: [Form],
   passage: Passage,
   language: Language,
   term: Term,
 ) {
-  require review.knows_just(book, listed), is_defined_term(book, listed, language, term)
-  require passage.folded.side(language).contains(term)
+  require review.knows_just(book, listed, forms), is_defined_term(book, listed, language, term)
+  require passage.side(language, forms).contains(term)
 
   claim review.departs(passage, language, term)
-    or follows_usage(book, listed, passage, language, term)
+    or follows_usage(book, listed, forms, passage, language, term)
   claim every it: Conflict {
     if it.language == language and it.term == term and review.is_true(passage, it) {
       it.is_over_defined_term
@@ -189,9 +207,9 @@ pub proof fn defined_term_is_checked(
 
   group = review.group(language, term)
   prove has_definition(group)
-  other_side = passage.folded.side(language.other())
+  other_side = passage.side(language.other(), forms)
   if group.first_where(it => is_sole_counterpart(group, other_side, it)) is some(used) {
-    sole_counterpart_has_no_rival(review, book, listed, other_side, language, term, used)
+    sole_counterpart_has_no_rival(review, book, listed, forms, other_side, language, term, used)
   }
 }
 
@@ -199,15 +217,16 @@ proof fn sole_counterpart_has_no_rival(
   review: Review,
   book: StatuteBook,
   listed: [Listed],
-  other_side: Str,
+  forms: [Form],
+  other_side: Side,
   language: Language,
   term: Term,
   used: Counterpart,
 ) {
-  require review.knows_just(book, listed), review.group(language, term).has(used)
+  require review.knows_just(book, listed, forms), review.group(language, term).has(used)
   require is_sole_counterpart(review.group(language, term), other_side, used)
 
-  claim has_no_rival(book, listed, language, term, used.term)
+  claim has_no_rival(book, listed, forms, language, term, used.term)
   claim every other: Term {
     if is_known(book, listed, paired(language, term, other)) {
       other_side.contains(other) == (other == used.term)
@@ -254,12 +273,13 @@ pub proof fn guarded_conflict_stays(
   book: StatuteBook,
   review: Review,
   listed: [Listed],
+  forms: [Form],
   later_review: Review,
   later_listed: [Listed],
   passage: Passage,
   conflict: Conflict,
 ) {
-  require review.knows_just(book, listed), later_review.knows_just(book, later_listed)
+  require review.knows_just(book, listed, forms), later_review.knows_just(book, later_listed, forms)
   require every pairing: Pairing {
     if is_guarded_pairing(book, listed, pairing) {
       is_listed_in(later_listed, pairing) == is_listed_in(listed, pairing)
@@ -273,6 +293,7 @@ pub proof fn guarded_conflict_stays(
 
   (language, term) = (conflict.language, conflict.term)
   group = review.group(language, term)
+  other_side = passage.side(language.other(), forms)
   later_group = later_review.group(language, term)
   prove every side: Language {
     every it: Term {
@@ -288,7 +309,7 @@ pub proof fn guarded_conflict_stays(
   }
 
   prove every it in group { later_group.has(it) }
-  order_is_ignored(group, later_group, passage.folded.side(language.other()))
+  order_is_ignored(group, later_group, other_side, other_side)
   prove every it in group { is_expected(group, it) == is_expected(later_group, it) }
 }
 
@@ -321,25 +342,32 @@ spec fn swapped(pairing: Pairing) -> Pairing {
   Bilingual { english: pairing.french, french: pairing.english }
 }
 
-// The `other_` laws, list and passage are the first ones with their languages swapped.
+// The `other_` laws, list, forms and passage are the first ones with their languages swapped.
 pub proof fn swapping_flags_the_same(
   review: Review,
   book: StatuteBook,
   listed: [Listed],
+  forms: [Form],
   passage: Passage,
   other_review: Review,
   other_book: StatuteBook,
   other_listed: [Listed],
+  other_forms: [Form],
   other_passage: Passage,
   language: Language,
   term: Term,
 ) {
-  require review.knows_just(book, listed), other_review.knows_just(other_book, other_listed)
+  require review.knows_just(book, listed, forms),
+    other_review.knows_just(other_book, other_listed, other_forms)
   require other_passage.folded.english == passage.folded.french
   require other_passage.folded.french == passage.folded.english
+  require every form: Form {
+    forms.has(form) == other_forms.has(Form { ..form, language: form.language.other() })
+  }
+
   require every pairing: Pairing {
     is_known(book, listed, pairing) == is_known(other_book, other_listed, swapped(pairing))
-      and book.true_count(pairing) == other_book.true_count(swapped(pairing))
+      and book.true_count(pairing, forms) == other_book.true_count(swapped(pairing), other_forms)
       and book.defines(pairing) == other_book.defines(swapped(pairing))
       and is_defined_in(listed, pairing) == is_defined_in(other_listed, swapped(pairing))
   }
@@ -354,15 +382,26 @@ pub proof fn swapping_flags_the_same(
   }
 
   prove every it in group { other_group.has(it) }
-  order_is_ignored(group, other_group, passage.folded.side(language.other()))
+  order_is_ignored(
+    group,
+    other_group,
+    passage.side(language.other(), forms),
+    other_passage.side(language, other_forms),
+  )
 }
 
-proof fn order_is_ignored(group: [Counterpart], reordered: [Counterpart], other_side: Str) {
+proof fn order_is_ignored(
+  group: [Counterpart],
+  reordered: [Counterpart],
+  side: Side,
+  same_side: Side,
+) {
+  require every term: Term { side.contains(term) == same_side.contains(term) }
   require every it in group { reordered.has(it) }
   require every it in reordered { group.has(it) }
 
   claim (group.size > 0) == (reordered.size > 0)
-  claim conforms(group, other_side) == conforms(reordered, other_side)
+  claim conforms(group, side) == conforms(reordered, same_side)
 
   prove every it in group { is_expected(group, it) == is_expected(reordered, it) }
 }

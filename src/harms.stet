@@ -17,7 +17,7 @@ spec fn State.has_unsettled(
     and Passage(clause.text.english, clause.text.french) returns _
     and passage == Passage(clause.text.english, clause.text.french)
     and conflicts_in(@review_of(id), clause) returns _
-    and passage.folded.side(language).contains(term)
+    and passage.side(language, @forms_for(id)).contains(term)
     and every it in clause.settlements {
       it.conflict.language != language or it.conflict.term != term
     }
@@ -36,10 +36,18 @@ pub proof fn defined_term_follows_usage(
   require is_defined_term(state.book, state.listed_by(id), language, term)
   require state.has_unsettled(id, number, passage, language, term)
 
-  claim follows_usage(state.book, state.listed_by(id), passage, language, term)
+  claim follows_usage(state.book, state.listed_by(id), state.forms_for(id), passage, language, term)
 
   checker = state.review_of(id)
-  review.defined_term_is_checked(checker, state.book, state.listed_by(id), passage, language, term)
+  review.defined_term_is_checked(
+    checker,
+    state.book,
+    state.listed_by(id),
+    state.forms_for(id),
+    passage,
+    language,
+    term,
+  )
   conflicts = checker.conflicts(passage)
   prove if checker.departs(passage, language, term) {
     any it in conflicts { it.language == language and it.term == term }
@@ -63,8 +71,8 @@ pub proof fn defined_term_has_one_counterpart(
   require state.has_unsettled(id, there.0, there.1, language, term)
   require is_known(state.book, state.listed_by(id), paired(language, term, used))
   require is_known(state.book, state.listed_by(id), paired(language, term, rival))
-  require here.1.contains(paired(language, term, used)),
-    there.1.contains(paired(language, term, rival))
+  require here.1.contains(paired(language, term, used), state.forms_for(id)),
+    there.1.contains(paired(language, term, rival), state.forms_for(id))
 
   claim used == rival
 
@@ -97,6 +105,7 @@ pub proof fn listing_clears_nothing(
     before.book,
     before.review_of(id),
     before.listed_by(id),
+    before.forms_for(id),
     later,
     after.listed_by(id),
     passage,

@@ -9,6 +9,7 @@ import ./paging { PageSize, Paging }
 import ./state { database, whole_bill }
 import ./statutes { Entry, Law, StatuteBook }
 import ./terms { Pairing, Phrase, TypedPairing, pairing_of, spelling, term_of }
+import ./vocabulary { Vocabulary }
 
 pub fn add_routes(edit router: http.Router<Text>) {
   router.read("GET /laws", list_laws)
@@ -139,8 +140,10 @@ fn list_contexts(_: Anyone, request: Request, search: ContextSearch) -> Contexts
   database.read(request, state => {
     book = state.book
     entry = error.found(book.entries.get(pairing))
+    forms = book.forms_of(:english, pairing.english) + book.forms_of(:french, pairing.french)
+    wanted = Vocabulary([pairing], forms)
     page = book.provisions.all().page(search.from, search.limit, ((id, _), published) => {
-      if not published.passage.contains(pairing) { return none }
+      if not wanted.appears_in(published.passage) { return none }
       some(Context { law: heading(book, id), provision: published.provision })
     })
 

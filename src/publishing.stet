@@ -164,7 +164,8 @@ spec fn State.has_whole_bill_as_law(self, id: Str) -> Bool {
 // The concordance has gained just the pairings and definitions that the bill lists and contains.
 spec fn State.has_gained_terms_of(self, id: Str, earlier: StatuteBook) -> Bool {
   every pairing: Pairing {
-    if @term_lists.row((id, pairing)) is some(listing) and @book.uses(id, pairing) {
+    if @term_lists.row((id, pairing)) is some(listing)
+        and @book.uses(id, pairing, earlier.public_forms()) {
       @book.entries.has(pairing)
         and @book.defines(pairing) == (earlier.defines(pairing) or listing.is_defined)
     } else {

@@ -5,9 +5,9 @@
 part departures
 
 import ./bilingual { Bilingual, Language }
-import ./finder { Finder }
 import ./statutes { StatuteBook }
-import ./terms { Listed, Pairing, Passage, Term, is_defined_in, is_listed_in }
+import ./terms { Form, Listed, Pairing, Passage, Side, Term, is_defined_in, is_listed_in }
+import ./vocabulary { Vocabulary, is_term_of }
 
 // `found` is the term's known counterparts on the provision's other side. Both lists are sorted,
 // so a conflict that hasn't changed is equal to the one that was settled.
@@ -25,12 +25,7 @@ data Standing { count: Int = 0, is_defined_by_law: Bool = false, is_defined_by_b
 data Counterpart { term: Term, standing: Standing }
 
 // The terms of one language.
-type Lexicon {
-  finder: Finder = Finder(),
-  counterparts: Map<Text, List<Counterpart>> = Map(),
-  defined: Set<Text> = Set(),
-}
-  claim every term: Text { @finder.terms.has(term) == (@group(term).size > 0) }
+type Lexicon { counterparts: Map<Text, List<Counterpart>> = Map(), defined: Set<Text> = Set() }
   claim every term in @defined { @counterparts.has(term) }
   claim every term, group in @counterparts {
     is_distinct(group) and @defined.has(term) == has_definition(group)
@@ -41,7 +36,6 @@ fn Lexicon.add(edit self, term: Term, counterpart: Term, standing: Standing) {
   claim @group(term) == (old self).group(term) + [Counterpart { term: counterpart, standing }]
   claim every other: Text { other == term or @group(other) == (old self).group(other) }
 
-  @finder.add(term)
   @counterparts.get_or_insert(term, []).push(Counterpart { term: counterpart, standing })
   if standing.is_defined_by_law or standing.is_defined_by_bill { @defined.add(term) }
 }
@@ -52,14 +46,20 @@ fn Lexicon.defines_any(self, terms: [Term]) -> Bool {
   terms.any(term => @defined.has(term))
 }
 
-// All the pairings that one bill is checked against.
-pub type Review { lexicons: Bilingual<Lexicon> }
+// All the pairings and forms that one bill is checked against.
+pub type Review { lexicons: Bilingual<Lexicon>, vocabulary: Vocabulary }
+  claim every language: Language {
+    every term: Term {
+      is_term_of(@vocabulary.pairings, language, term) == (@group(language, term).size > 0)
+    }
+  }
 
 pub fn Review.new(book: StatuteBook, listed: [Listed]) -> Review {
-  claim if book.has_true_counts() { result.knows_just(book, listed) }
+  claim if book.has_true_counts() { result.knows_just(book, listed, book.public_forms()) }
 
   var english = Lexicon {}, french = Lexicon {}
-  standings = standings_of(book, listed)
+  forms = book.all_forms()
+  standings = standings_of(book, listed, forms)
   for pairing, standing in standings {
     invariant every term: Term {
       every it in english.group(term) {
@@ -89,17 +89,20 @@ pub fn Review.new(book: StatuteBook, listed: [Listed]) -> Review {
     french.add(pairing.french, pairing.english, standing)
   }
 
-  Review { lexicons: Bilingual { english, french } }
+  Review {
+    lexicons: Bilingual { english, french },
+    vocabulary: Vocabulary(standings.keys(), forms),
+  }
 }
 
-fn standings_of(book: StatuteBook, listed: [Listed]) -> Map<Pairing, Standing> {
+fn standings_of(book: StatuteBook, listed: [Listed], forms: [Form]) -> Map<Pairing, Standing> {
   claim every pairing: Pairing {
     result.has(pairing) == (book.entries.has(pairing) or listed.any(it => it.pairing == pairing))
   }
 
   // Whoever listed a pairing, it weighs as many published provisions as contain both its terms.
   claim if book.has_true_counts() {
-    every pairing, standing in result { standing.count == book.true_count(pairing) }
+    every pairing, standing in result { standing.count == book.true_count(pairing, forms) }
   }
 
   claim every pairing, standing in result {
@@ -114,7 +117,7 @@ fn standings_of(book: StatuteBook, listed: [Listed]) -> Map<Pairing, Standing> {
   }
 
   unpublished = listed.map(item => item.pairing).filter(pairing => not book.entries.has(pairing))
-  counts = book.count_all(unpublished)
+  counts = book.count_all(unpublished, forms)
   for item in listed {
     count = counts.get(item.pairing) else 0
     edit standing = standings.get_or_insert(item.pairing, Standing { count })
@@ -136,10 +139,23 @@ pub fn Review.conflicts(self, passage: Passage) -> List<Conflict> {
 
   claim every conflict in result { @is_true(passage, conflict) }
 
-  @conflicts_from(:english, passage) + @conflicts_from(:french, passage)
+  terms = Bilingual {
+    english: @vocabulary.terms_in(:english, passage),
+    french: @vocabulary.terms_in(:french, passage),
+  }
+
+  @conflicts_from(:english, terms, proof_only(passage))
+    + @conflicts_from(:french, terms, proof_only(passage))
 }
 
-fn Review.conflicts_from(self, language: Language, passage: Passage) -> List<Conflict> {
+// `terms` is the known terms that each side of the passage contains.
+fn Review.conflicts_from(
+  self,
+  language: Language,
+  terms: Bilingual<Set<Term>>,
+  passage: ProofOnly<Passage>,
+) -> List<Conflict> {
+  proved require @are_terms_in(passage, terms)
   claim every term: Term {
     if @departs(passage, language, term) {
       any it in result { it.language == language and it.term == term }
@@ -149,16 +165,21 @@ fn Review.conflicts_from(self, language: Language, passage: Passage) -> List<Con
   claim every conflict in result { @is_true(passage, conflict) }
 
   var conflicts = List<Conflict>()
-  terms = @lexicons.side(language).finder.terms_in(passage.folded.side(language))
-  for term in terms {
-    if @conflict_over(language, term, passage) is some(conflict) { conflicts.push(conflict) }
+  for term in terms.side(language) {
+    if @conflict_over(language, term, terms, passage) is some(conflict) { conflicts.push(conflict) }
   }
 
   conflicts
 }
 
-fn Review.conflict_over(self, language: Language, term: Term, passage: Passage) -> Conflict? {
-  proved require @group(language, term).size > 0 and passage.folded.side(language).contains(term)
+fn Review.conflict_over(
+  self,
+  language: Language,
+  term: Term,
+  terms: Bilingual<Set<Term>>,
+  passage: ProofOnly<Passage>,
+) -> Conflict? {
+  proved require @are_terms_in(passage, terms) and terms.side(language).has(term)
   claim (result is not none) == @departs(passage, language, term)
   claim if result is some(it) {
     it.language == language and it.term == term and @is_true(passage, it)
@@ -166,15 +187,10 @@ fn Review.conflict_over(self, language: Language, term: Term, passage: Passage) 
 
   own = @lexicons.side(language)
   other = @lexicons.side(language.other())
-  counterparts = own.counterparts.get(term) else panic("each of the finder's terms has a pairing")
-  var found = found_in(passage.folded.side(language.other()), counterparts)
+  counterparts = own.counterparts.get(term) else panic("each of the terms has a pairing")
+  var found = found_in(terms.side(language.other()), counterparts)
   var expected = expected_of(counterparts)
-  proof consistent_means_conforming(
-    counterparts,
-    passage.folded.side(language.other()),
-    found,
-    expected,
-  )
+  proof consistent_means_conforming(counterparts, @side(passage, language.other()), found, expected)
   if is_consistent(found, expected) { return none }
 
   found.sort()
@@ -184,11 +200,14 @@ fn Review.conflict_over(self, language: Language, term: Term, passage: Passage) 
   Conflict { language, term, found, expected, is_over_defined_term }
 }
 
-fn found_in(folded: Str, counterparts: [Counterpart]) -> List<Term> {
-  claim lists_found(counterparts, folded, result)
+fn found_in(terms: Set<Term>, counterparts: [Counterpart]) -> List<Term> {
+  claim every term: Term {
+    result.has(term) == (terms.has(term) and any it in counterparts { it.term == term })
+  }
+
   claim if is_distinct(counterparts) { result.all_distinct(term => term) }
 
-  counterparts.filter(it => folded.contains(it.term)).map(it => it.term)
+  counterparts.filter(it => terms.has(it.term)).map(it => it.term)
 }
 
 // The counterparts that have been published most often, and any that the bill defines. If there's
@@ -207,7 +226,7 @@ fn is_consistent(found: [Term], expected: [Term]) -> Bool { found.size == 1 and 
 
 proof fn consistent_means_conforming(
   group: [Counterpart],
-  other_side: Str,
+  other_side: Side,
   found: [Term],
   expected: [Term],
 ) {
@@ -222,8 +241,8 @@ proof fn consistent_means_conforming(
 // bill defines, and has been published more often than any other that has been published at all.
 pub proof fn unflagged_places_agree(
   counterparts: [Counterpart],
-  here: Str,
-  there: Str,
+  here: Set<Term>,
+  there: Set<Term>,
   used: Counterpart,
   rival: Counterpart,
 ) {
@@ -232,10 +251,10 @@ pub proof fn unflagged_places_agree(
     if it.term == used.term { it == used }
   }
 
-  require here.contains(used.term)
+  require here.has(used.term)
   require is_consistent(found_in(here, counterparts), expected_of(counterparts))
 
-  claim if there.contains(rival.term) {
+  claim if there.has(rival.term) {
     not is_consistent(found_in(there, counterparts), expected_of(counterparts))
   }
 

@@ -16,7 +16,9 @@ import ./paging { Paging }
 import ./record { Record }
 import ./review { Conflict, Review, follows_usage, is_defined_term, is_known, paired }
 import ./statutes { Law, StatuteBook }
-import ./terms { Listed, Pairing, Passage, Term, has_word, is_defined_in, is_listed_in, spelling }
+import ./terms {
+  Form, Listed, Pairing, Passage, Term, has_word, is_defined_in, is_listed_in, spelling,
+}
 
 // The role of the clerk, who makes accounts and assigns bills.
 pub const clerk_role = 1

@@ -1,11 +1,12 @@
-// The published laws and their concordance. Anyone may read these tables, and only `add_law`
-// and `refold` change them. This module can't see a draft.
+// The published laws and their concordance. Anyone may read these tables, and only `add_law`,
+// `set_form` and `refold` change them. This module can't see a draft.
 import server/store
 import ./bilingual { Bilingual, Language }
 import ./bills { Provision, Title }
 import ./glossary { Glossary }
 import ./terms {
-  Listed, Pairing, Passage, Term, fold, is_defined_in, is_listed_in, refold_and_merge, refolded,
+  Form, FormKey, Listed, Pairing, Passage, Term, fold, form_at, is_defined_in, is_listed_in,
+  refold_and_merge, refolded,
 }
 
 // A law has a citation if it was published elsewhere and imported.
@@ -53,6 +54,7 @@ pub type StatuteBook {
   // by law and position
   pub readonly provisions: store.Table<(Text, Int), Published> = store.Table(),
   pub readonly entries: Entries = store.Table(),
+  pub readonly forms: store.Table<FormKey, ()> = store.Table(),
 }
 
 pub StatuteBook is store.Tables
@@ -86,14 +88,39 @@ fn as_listed(rows: [(Pairing, Entry)]) -> List<Listed> {
   rows.map(((pairing, entry)) => Listed { pairing, is_defined: entry.is_defined })
 }
 
-pub spec fn StatuteBook.has_true_counts(self) -> Bool {
-  every pairing: Pairing {
-    if @entries.row(pairing) is some(entry) { entry.count == @true_count(pairing) }
+pub fn StatuteBook.has_term(self, language: Language, term: Term) -> Bool {
+  claim result == any pairing: Pairing { @entries.has(pairing) and pairing.side(language) == term }
+
+  match language {
+    :english => @entries.count_by(it => it.english, term) > 0
+    :french => @entries.count_by(it => it.french, term) > 0
   }
 }
 
-pub spec fn StatuteBook.true_count(self, pairing: Pairing) -> Int {
-  @provisions.sum(row => Int(row.passage.contains(pairing)))
+pub spec fn StatuteBook.public_forms(self) -> [Form] {
+  claim every form: Form { result.has(form) == (@forms.row(form.key()) is not none) }
+
+  @forms.entries().map(row => form_at(row.0))
+}
+
+pub fn StatuteBook.all_forms(self) -> List<Form> {
+  claim result == @public_forms()
+
+  @forms.all().to_list().map(row => form_at(row.0))
+}
+
+pub fn StatuteBook.forms_of(self, language: Language, term: Term) -> List<Form> {
+  @forms.all().under((language.name, term)).keys().map(form_at)
+}
+
+pub spec fn StatuteBook.has_true_counts(self) -> Bool {
+  every pairing: Pairing {
+    if @entries.row(pairing) is some(entry) { entry.count == @true_count(pairing, @public_forms()) }
+  }
+}
+
+pub spec fn StatuteBook.true_count(self, pairing: Pairing, forms: [Form]) -> Int {
+  @provisions.sum(row => Int(row.passage.contains(pairing, forms)))
 }
 
 pub spec fn StatuteBook.has_true_passages(self) -> Bool {
@@ -113,9 +140,9 @@ pub spec fn StatuteBook.defines(self, pairing: Pairing) -> Bool {
 }
 
 // Whether one of that law's provisions contains both terms.
-pub spec fn StatuteBook.uses(self, law: Str, pairing: Pairing) -> Bool {
+pub spec fn StatuteBook.uses(self, law: Str, pairing: Pairing, forms: [Form]) -> Bool {
   any position: Int {
-    @provisions.row((law, position)) is some(row) and row.passage.contains(pairing)
+    @provisions.row((law, position)) is some(row) and row.passage.contains(pairing, forms)
   }
 }
 
@@ -150,14 +177,15 @@ pub fn StatuteBook.add_law(
 
   claim if (old self).has_no_stray_text() {
     every pairing: Pairing {
-      result.has(pairing) == (is_listed_in(listed, pairing) and @uses(id, pairing))
+      result.has(pairing)
+        == (is_listed_in(listed, pairing) and @uses(id, pairing, (old self).public_forms()))
     }
   }
 
   rows = provisions.map(provision => Published(provision))
 
-  in_use = pairings_used(listed.map(item => item.pairing), rows)
-  @learn(in_use.keys().filter(pairing => not @entries.has(pairing)))
+  in_use = pairings_used(listed.map(item => item.pairing), @all_forms(), rows)
+  @recount(in_use.keys().filter(pairing => not @entries.has(pairing)))
   for item in listed {
     if item.is_defined and in_use.has(item.pairing) { @define(item.pairing) }
   }
@@ -168,49 +196,68 @@ pub fn StatuteBook.add_law(
   in_use
 }
 
-fn pairings_used(pairings: [Pairing], rows: [Published]) -> Set<Pairing> {
+fn pairings_used(pairings: [Pairing], forms: [Form], rows: [Published]) -> Set<Pairing> {
   claim every pairing: Pairing {
     result.has(pairing)
-      == (pairings.has(pairing) and rows.any(row => row.passage.contains(pairing)))
+      == (pairings.has(pairing) and any row in rows { row.passage.contains(pairing, forms) })
   }
 
-  wanted = Glossary(pairings)
+  wanted = Glossary(pairings, forms)
   var used = Set<Pairing>()
   for row in rows { used.add_all(wanted.pairings_in(row.passage)) }
   used
 }
 
-// A new pairing starts with its count in the earlier laws, though none of them listed it.
-fn StatuteBook.learn(edit self, pairings: [Pairing]) {
+// Gives a form or withdraws it.
+pub fn StatuteBook.set_form(edit self, form: Form, is_given: Bool) {
   claim if (old self).has_true_counts() { @has_true_counts() }
+  claim @forms.has(form.key()) == is_given and @forms.differs_only_at(old @forms, form.key())
   claim every pairing: Pairing {
-    @entries.has(pairing) == ((old @entries).has(pairing) or pairings.has(pairing))
-      and @defines(pairing) == (old self).defines(pairing)
+    @entries.row(pairing)?.is_defined == (old @entries).row(pairing)?.is_defined
   }
 
-  counts = @count_all(pairings)
+  if is_given { @forms.put(form.key(), ()) } else { @forms.remove(form.key()) }
+  @recount(@pairings_of(form.language, form.term).map(it => it.pairing))
+}
+
+// A pairing that's new is added with its count in the earlier laws, though none of them listed it.
+fn StatuteBook.recount(edit self, pairings: [Pairing]) {
+  claim every pairing: Pairing {
+    @entries.row(pairing)
+      == if pairings.has(pairing) {
+        some(Entry {
+          count: @true_count(pairing, @public_forms()),
+          is_defined: (old self).defines(pairing),
+        })
+      } else {
+        (old @entries).row(pairing)
+      }
+  }
+
+  counts = @count_all(pairings, @all_forms())
   for pairing in pairings {
-    @entries.insert(pairing, Entry { count: counts.get(pairing) else 0 })
+    is_defined = @entries.get(pairing)?.is_defined == true
+    @entries.put(pairing, Entry { count: counts.get(pairing) else 0, is_defined })
   }
 }
 
 // Reads every published provision. A pairing that none of them contains is left out.
-pub fn StatuteBook.count_all(self, pairings: [Pairing]) -> Map<Pairing, Int> {
+pub fn StatuteBook.count_all(self, pairings: [Pairing], forms: [Form]) -> Map<Pairing, Int> {
   claim every pairing: Pairing {
-    if pairings.has(pairing) { (result.get(pairing) else 0) == @true_count(pairing) }
+    if pairings.has(pairing) { (result.get(pairing) else 0) == @true_count(pairing, forms) }
   }
 
   if pairings.is_empty() { return Map() }
-  wanted = Glossary(pairings)
+  wanted = Glossary(pairings, forms)
   var counts = Map<Pairing, Int>()
   spec var left = @provisions.contents()
   for row in @provisions.all() {
     invariant every key: (Text, Int) { identical(left.get(key), _rest.rows_left().get(key)) }
     invariant every pairing: Pairing {
-      if wanted.has(pairing) {
+      if pairings.has(pairing) {
         (counts.get(pairing) else 0)
-            + left.entry_list().sum(item => Int(item.value.passage.contains(pairing)))
-          == @true_count(pairing)
+            + left.entry_list().sum(item => Int(item.value.passage.contains(pairing, forms)))
+          == @true_count(pairing, forms)
       }
     }
 
@@ -256,12 +303,13 @@ fn StatuteBook.add_provisions(edit self, law: Str, rows: [Published]) {
     @entries.row(pairing)?.is_defined == (old @entries).row(pairing)?.is_defined
   }
 
-  known = Glossary(@entries.all().keys())
+  known = Glossary(@entries.all().keys(), @all_forms())
   var added = Map<Pairing, Int>()
   for position, row in rows {
     invariant every pairing: Pairing {
-      if known.has(pairing) {
-        @true_count(pairing) == (old self).true_count(pairing) + (added.get(pairing) else 0)
+      if @entries.has(pairing) {
+        @true_count(pairing, @public_forms())
+          == (old self).true_count(pairing, @public_forms()) + (added.get(pairing) else 0)
       }
     }
 
@@ -321,7 +369,7 @@ pub fn StatuteBook.refold(edit self, lists: [(Text, List<Listed>)]) {
 // Those of the listed pairings that the law contains, once they're refolded.
 fn StatuteBook.used_by(self, law: Str, listed: [Listed]) -> List<Listed> {
   rows = @provisions.all().under(law).values()
-  in_use = pairings_used(listed.map(item => refolded(item.pairing)), rows)
+  in_use = pairings_used(listed.map(item => refolded(item.pairing)), [], rows)
   listed.filter(item => in_use.has(refolded(item.pairing)))
 }
 
@@ -350,7 +398,7 @@ fn StatuteBook.replace_entries(edit self, public: Map<Pairing, Bool>) {
     if not public.has(pairing) { @entries.remove(pairing) }
   }
 
-  counts = @count_all(public.keys())
+  counts = @count_all(public.keys(), @all_forms())
   for pairing, is_defined in public {
     entry = Entry { count: counts.get(pairing) else 0, is_defined }
     if @entries.get(pairing) != entry { @entries.put(pairing, entry) }

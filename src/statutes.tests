@@ -47,6 +47,18 @@ test "a definition stays, whichever law made it" {
   expect book.entries.get(vessel().pairing) == Entry { count: 2, is_defined: true }
 }
 
+test "a count follows its terms' forms, in earlier and later laws" {
+  var book = StatuteBook()
+  plural = Form { language: :english, term: " vessel ", wording: " vessels " }
+  enact(edit book, [("vessel, vessels", "navire"), ("vessels", "navire")], [vessel(true)])
+  book.set_form(plural, is_given: true)
+  expect book.entries.get(vessel().pairing) == Entry { count: 2, is_defined: true }
+  enact(edit book, [("vessels", "navire"), ("vessel", "navires")], [])
+  expect book.entries.get(vessel().pairing) == Entry { count: 3, is_defined: true }
+  book.set_form(plural, is_given: false)
+  expect book.entries.get(vessel().pairing) == Entry { count: 1, is_defined: true }
+}
+
 // ## For other modules' tests, which can't edit these tables
 
 pub fn book_with(take entries: Entries) -> StatuteBook { StatuteBook { entries } }
@@ -80,8 +92,10 @@ pub fn add_old_law(
   row = Published { provision, passage: Passage { folded } }
   book.add_provisions(id, [row])
   book.laws.insert(id, law)
-  for item in listed.filter(it => row.passage.contains(it.pairing)) {
-    if not book.entries.has(item.pairing) { book.learn([item.pairing]) }
+  for item in listed.filter(
+    it => folded.english.contains(it.pairing.english) and folded.french.contains(it.pairing.french)
+  ) {
+    if not book.entries.has(item.pairing) { book.recount([item.pairing]) }
     if item.is_defined { book.define(item.pairing) }
   }
 }

@@ -5,7 +5,7 @@
 // its forms as a substring.
 import json { Json }
 import unicode
-import ./bilingual { Bilingual, Language }
+import ./bilingual { Bilingual, Language, LanguageName }
 
 pub type Term = Text where it.size >= 3 and it[0] == ' ' and it[it.size - 1] == ' '
 
@@ -27,6 +27,19 @@ pub data Form { language: Language, term: Term, wording: Term }
 
 pub fn Form.is_of(self, language: Language, term: Term) -> Bool {
   @language == language and @term == term
+}
+
+// A table's key can't hold a Language, so this has its name.
+pub type FormKey = (LanguageName, Term, Term)
+
+pub fn Form.key(self) -> FormKey { (@language.name, @term, @wording) }
+
+pub fn form_at(key: FormKey) -> Form {
+  Form {
+    language: if key.0 == "english" { :english } else { :french },
+    term: key.1,
+    wording: key.2,
+  }
 }
 
 // A term as someone typed it. The limit is on the folded form, so that its `spelling` meets it too.
@@ -103,12 +116,14 @@ pub spec fn Side.contains(self, term: Term) -> Bool {
   }
 }
 
-pub fn Passage.contains(self, pairing: Pairing) -> Bool {
-  @folded.english.contains(pairing.english) and @folded.french.contains(pairing.french)
+pub spec fn Passage.contains(self, pairing: Pairing, forms: [Form]) -> Bool {
+  @side(:english, forms).contains(pairing.english)
+    and @side(:french, forms).contains(pairing.french)
 }
 
 // Folded texts are stored, so raise this when `fold` comes to match more texts with one another.
-// `State.refold` then folds and counts everything again.
+// `State.refold` then folds and counts everything again, except for forms. Version 0 had none, so
+// it has to be taught to refold them before this is raised to 2.
 pub const fold_version = 1
 
 // What a pairing that an earlier `fold` made is today.

@@ -1,6 +1,10 @@
-fn has(text: Str, phrase: Phrase) -> Bool {
-  Passage(text, text).contains(pairing_of(phrase, phrase))
+import ./glossary { Glossary }
+
+fn Passage.has(self, pairing: Pairing) -> Bool {
+  Glossary([pairing], []).pairings_in(self).has(pairing)
 }
+
+fn has(text: Str, phrase: Phrase) -> Bool { Passage(text, text).has(pairing_of(phrase, phrase)) }
 
 test "a term is found as whole words, in order" {
   expect has("a motor vehicle.", "motor vehicle") and has("“vessel” means", "vessel")
@@ -41,9 +45,9 @@ test "of all the characters, just the listed ones match an apostrophe or a hyphe
 
 test "each term has to be on its own language's side" {
   pairing = pairing_of("vessel", "navire")
-  expect Passage("vessel", "navire").contains(pairing)
-  expect not Passage("navire", "vessel").contains(pairing)
-  expect not Passage("vessel (navire)", "bateau").contains(pairing)
+  expect Passage("vessel", "navire").has(pairing)
+  expect not Passage("navire", "vessel").has(pairing)
+  expect not Passage("vessel (navire)", "bateau").has(pairing)
 }
 
 expect spelling(term_of(" Main-d’œuvre  (Canada), inc.")) == "main-d'oeuvre (canada), inc."
