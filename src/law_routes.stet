@@ -3,12 +3,12 @@ import error
 import json { Json }
 import server/http { Anyone, Created, Reply, Request, Response, Staff }
 import server/verbs { Verbs }
-import ./bilingual { Bilingual }
+import ./bilingual { Bilingual, Language }
 import ./bills { Provision, Title, VisibleTitle }
 import ./paging { PageSize, Paging }
 import ./state { database, whole_bill }
 import ./statutes { Entry, Law, StatuteBook }
-import ./terms { Pairing, Phrase, TypedPairing, pairing_of, spelling, term_of }
+import ./terms { Pairing, Phrase, Term, TypedPairing, pairing_of, spelling, term_of }
 import ./vocabulary { Vocabulary }
 
 pub fn add_routes(edit router: http.Router<Text>) {
@@ -90,14 +90,31 @@ data Search is http.Query {
 }
 
 // `contexts` is the path of the provisions that were counted.
-data EntryView is Json { english: Text, french: Text, count: Int, defined: Bool, contexts: Text }
+data EntryView is Json {
+  english: Text,
+  french: Text,
+  count: Int,
+  defined: Bool,
+  forms: Bilingual<List<Text>>,
+  contexts: Text,
+}
+
 data Concordance is Json { pairings: List<EntryView>, next: Text? }
 
-fn entry_view(pairing: Pairing, entry: Entry) -> EntryView {
+fn forms_view(book: StatuteBook, language: Language, term: Term) -> List<Text> {
+  book.forms_of(language, term).map(form => spelling(form.wording)).sorted()
+}
+
+fn entry_view(book: StatuteBook, pairing: Pairing, entry: Entry) -> EntryView {
   (english, french) = (spelling(pairing.english), spelling(pairing.french))
   contexts =
     "/concordance/contexts?english={english.percent_encode()}&french={french.percent_encode()}"
-  EntryView { english, french, count: entry.count, defined: entry.is_defined, contexts }
+  forms = Bilingual {
+    english: forms_view(book, :english, pairing.english),
+    french: forms_view(book, :french, pairing.french),
+  }
+
+  EntryView { english, french, count: entry.count, defined: entry.is_defined, forms, contexts }
 }
 
 fn list_pairings(_: Anyone, request: Request, search: Search) -> Concordance {
@@ -105,19 +122,20 @@ fn list_pairings(_: Anyone, request: Request, search: Search) -> Concordance {
   page = database.read(request, state => {
     entries = state.book.entries
     match (search.english, search.french) {
-      (none, none) => entries.all().page(from, limit, (key, row) => entry_view(key, row))
+      (none, none) =>
+        entries.all().page(from, limit, (key, row) => entry_view(state.book, key, row))
       (some(english), none) => entries
         .all_with_key(it => it.english, term_of(english))
-        .page(from, limit, (key, row) => entry_view(key, row))
+        .page(from, limit, (key, row) => entry_view(state.book, key, row))
       (none, some(french)) => entries
         .all_with_key(it => it.french, term_of(french))
-        .page(from, limit, (key, row) => entry_view(key, row))
+        .page(from, limit, (key, row) => entry_view(state.book, key, row))
       (some(english), some(french)) => {
         pairing = pairing_of(english, french)
         entries.all()
           .from(pairing)
           .through(pairing)
-          .page(from, limit, (key, row) => entry_view(key, row))
+          .page(from, limit, (key, row) => entry_view(state.book, key, row))
       }
     }
   })
@@ -147,6 +165,6 @@ fn list_contexts(_: Anyone, request: Request, search: ContextSearch) -> Contexts
       some(Context { law: heading(book, id), provision: published.provision })
     })
 
-    Contexts { pairing: entry_view(pairing, entry), contexts: page.items, next: page.next }
+    Contexts { pairing: entry_view(book, pairing, entry), contexts: page.items, next: page.next }
   })
 }

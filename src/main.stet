@@ -16,6 +16,7 @@ import server/saved_state
 import ./accounts
 import ./bill_routes
 import ./draft_routes
+import ./form_routes
 import ./law_routes
 import ./review_routes
 import ./state { State, clerk_role, database }
@@ -24,6 +25,7 @@ fn add_routes(edit router: http.Router<Text>) {
   accounts.add_routes(edit router)
   bill_routes.add_routes(edit router)
   draft_routes.add_routes(edit router)
+  form_routes.add_routes(edit router)
   law_routes.add_routes(edit router)
   review_routes.add_routes(edit router)
   router.health("/healthz", () => true)

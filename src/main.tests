@@ -24,6 +24,10 @@ fn set_up_team(name: Str) -> Customer {
   staff.pair(bill, "of", "de")
   _ = staff.english.delete("{bill}/terms?english=of&french=de")
 
+  _ = staff.clerk.put("/forms", office.form(:french, "bâtiment", "bâtiments"))
+  _ = staff.clerk.put("/forms", office.form(:english, "waterway", "canal"))
+  _ = staff.clerk.delete("/forms?language=english&term=waterway&form=canal")
+
   settlement = staff.first_blocking(bill)
   staff.settle_all(bill)
   _ = staff.reviser.delete(settlement)
@@ -39,7 +43,7 @@ fn set_up_team(name: Str) -> Customer {
   Customer {
     people: [staff.reviser, staff.english, staff.french],
     staff: [staff.clerk],
-    staff_only: ["/members/*", "POST /bills", "DELETE /bills/:id", "/bills/:id/team"],
+    staff_only: ["/members/*", "POST /bills", "DELETE /bills/:id", "/bills/:id/team", "/forms"],
   }
 }
 

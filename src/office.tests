@@ -1,6 +1,7 @@
 // What the scenes share: a running server, its people, and their usual requests.
 import json
 import server/scenarios { Reply, TestClient, anonymous, as_user }
+import ./bilingual { Language }
 import ./bills { Provision }
 import ./main
 import ./terms { TypedPairing }
@@ -69,6 +70,10 @@ pub fn pairing(english: Str, french: Str, defined: Bool) -> Text {
 
 pub fn Office.pair(self, bill: Str, english: Str, french: Str, defined: Bool = false) {
   expect @reviser.put("{bill}/terms", pairing(english, french, defined)).status() == 200
+}
+
+pub fn form(language: Language, term: Str, wording: Str) -> Text {
+  json.object().put("language", language.name).put("term", term).put("form", wording).finish()
 }
 
 // Both of its provisions call a vessel "navire", where the Shipping Act defined it as "bâtiment".

@@ -40,6 +40,17 @@ pub fn State.import_law(
   }
 }
 
+// Gives a public form or withdraws it.
+pub fn State.set_public_form(edit self, tx: Tx, form: Form, is_given: Bool) {
+  if tx.role < clerk_role { fail error.forbidden() }
+  if @book.forms.has(form.key()) == is_given { return }
+  if is_given and not @book.has_term(form.language, form.term) {
+    fail error.bad_request("that term isn't in the concordance", code: "unknown_term")
+  }
+
+  @book.set_form(form, is_given)
+}
+
 // A published bill is the law that has its id.
 pub fn State.is_published(self, id: Str) -> Bool { @book.laws.has(id) }
 

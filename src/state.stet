@@ -17,13 +17,14 @@ import ./record { Record }
 import ./review { Conflict, Review, follows_usage, is_defined_term, is_known, paired }
 import ./statutes { Law, StatuteBook }
 import ./terms {
-  Form, Listed, Pairing, Passage, Term, has_word, is_defined_in, is_listed_in, spelling,
+  Form, Listed, Pairing, Passage, Term, form_at, has_word, is_defined_in, is_listed_in, spelling,
 }
 
 // The role of the clerk, who makes accounts and assigns bills.
 pub const clerk_role = 1
 
-// For routes that review a bill or add a law, either of which may read every earlier law.
+// For routes that review a bill, add a law or change a public form, any of which may read every
+// earlier law.
 pub const whole_bill = http.Options { cpu: 20s, time_limit: 60s, memory: 1 << 30 }
 
 pub type State {
@@ -153,15 +154,32 @@ pub State is saved_state.Stored {
 
     tx.guard_rule("a citation is imported once", cited_once)
 
+    has_new_law = book.laws.size() > before.book.laws.size()
+    has_same_forms = book.forms.all_changes(before.book.forms, (_, _, _) => false)
     concordance_grows = is_refolding
       or book.entries.all_changes(before.book.entries, (_, was, now) => {
         entry = now else return false
-        book.laws.size() > before.book.laws.size() and (entry.is_defined or was?.is_defined != true)
+        if has_new_law { return entry.is_defined or was?.is_defined != true }
+        not has_same_forms and was?.is_defined == entry.is_defined  // Only its count has changed.
       })
 
     kept_concordance_grows =
       tx.keeps_rule("the concordance only grows, and only with a new law", concordance_grows)
     proved require kept_concordance_grows
+
+    clerk_gives_forms = has_same_forms or tx.role >= clerk_role
+    kept_clerk_gives_forms =
+      tx.keeps_rule("only the clerk changes a public form", clerk_gives_forms)
+    proved require kept_clerk_gives_forms
+
+    forms_have_terms = book.forms.all_changes(before.book.forms, (key, _, now) => {
+      form = form_at(key)
+      now is none or book.has_term(form.language, form.term)
+    })
+
+    kept_forms_have_terms =
+      tx.keeps_rule("a public form's term is in the concordance", forms_have_terms)
+    proved require kept_forms_have_terms
 
     only_cleared = book.laws.all_changes(before.book.laws, (id, _, law) => {
       match before.bills.get(id) {

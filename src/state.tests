@@ -3,7 +3,9 @@
 
 const first: (Text, Number) = ("bill", "1")
 
-fn as_member(member: Str) -> Tx { saved_state.fake_tx(member, Moment.epoch()) }
+fn as_member(member: Str) -> Tx {
+  saved_state.fake_tx(member, Moment.epoch(), role: if member == "clerk" { clerk_role } else { 0 })
+}
 
 // A bill with one provision, whose team is "en", "fr" and "rev".
 fn drafted() -> State {
@@ -238,6 +240,42 @@ test "a bill that was published before records were kept lists just its settleme
   state.records.remove("bill")
   expect all_findings(state, "bill")
     == Map.of_pairs([("1 english vessel", ("1-473a195320aff0f5", "settled  / bateau"))])
+}
+
+// ## Forms
+
+const vessels = Form { language: :english, term: " vessel ", wording: " vessels " }
+
+// A law has made vessel/navire public.
+fn with_public_pairing() -> State {
+  var state = drafted()
+  listed = Listed { pairing: terms.pairing_of("vessel", "navire"), is_defined: false }
+  provisions = [Provision { number: "1", english: "A vessel.", french: "Un navire." }]
+  state.import_law(as_member("clerk"), "law", cited_law("c. 1"), provisions, [listed])
+  state
+}
+
+test "only the clerk gives or withdraws a public form" {
+  (member, is_given) = (each("clerk", "rev", ""), each(true, false))
+  var state = with_public_pairing()
+  state.book.set_form(vessels, not is_given)
+  expect broken_rule(state, member, after => after.book.set_form(vessels, is_given))
+    == if member == "clerk" { "" } else { "only the clerk changes a public form" }
+}
+
+test "a private term can't have a public form" {
+  expect broken_rule(drafted(), "clerk", after => after.book.set_form(vessels, is_given: true))
+    == "a public form's term is in the concordance"
+}
+
+test "a count changes only with a law or a form, and a form adds no pairing or definition" {
+  (has_new_form, french, is_defined) =
+    each((false, "navire", false), (true, "navire", true), (true, "nef", false))
+  expect broken_rule(with_public_pairing(), "clerk", after => {
+    after.book.set_form(vessels, is_given: has_new_form)
+    entry = statutes.Entry { count: 2, is_defined }
+    statutes.set_entry(edit after.book, terms.pairing_of("vessel", terms.Phrase(french)), entry)
+  }) == "the concordance only grows, and only with a new law"
 }
 
 // ## Citations

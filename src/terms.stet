@@ -3,6 +3,7 @@
 // Texts and terms are both folded to words and punctuation marks with a space on each side, as in
 // " cours d ' eau ". A text then contains a term, as whole words, just if it has the term or one of
 // its forms as a substring.
+import error
 import json { Json }
 import unicode
 import ./bilingual { Bilingual, Language, LanguageName }
@@ -62,6 +63,15 @@ pub data TypedPairing is Json { english: Phrase, french: Phrase, defined: Bool }
 
 pub fn TypedPairing.listed(self) -> Listed {
   Listed { pairing: pairing_of(@english, @french), is_defined: @defined }
+}
+
+// A form as clients send it.
+pub data TypedForm is Json { language: Language, term: Phrase, form: Phrase }
+
+pub fn TypedForm.checked(self) -> Form {
+  (term, wording) = (term_of(@term), term_of(@form))
+  if wording == term { fail error.bad_request("a form has to differ from its term") }
+  Form { language: @language, term, wording }
 }
 
 // A term as it's shown, which folds to the same term again. Folding loses the spacing around marks,

@@ -1,0 +1,156 @@
+import server/scenarios { Reply, TestClient, anonymous, kill, start }
+import ./office { Office, form, refusal, with_server }
+import ./review_routes { described }
+import ./terms { TypedPairing }
+
+with scenarios
+
+// `owner` is a bill's path, or "" for the public forms.
+fn give(client: TestClient, owner: Str, language: Language, term: Str, wording: Str) -> Reply {
+  client.put("{owner}/forms", form(language, term, wording))
+}
+
+fn withdraw(client: TestClient, owner: Str, language: Language, term: Str, wording: Str) -> Reply {
+  query = "language={language.name}&term={term.percent_encode()}&form={wording.percent_encode()}"
+  client.delete("{owner}/forms?{query}")
+}
+
+fn import_vessel(staff: Office) {
+  texts: List<(Text, Text)> = [
+    ("A vessel pays.", "Le bâtiment paie."),
+    ("Vessels stop.", "Les bâtiments arrêtent."),
+    ("Every vessel is marked.", "Les bâtiments sont marqués."),
+    ("A vessel tows vessels.", "Le bâtiment remorque des bâtiments."),
+  ]
+  definition = TypedPairing { english: "vessel", french: "bâtiment", defined: true }
+  expect staff.import_law("c. V", texts, [definition]).status() == 201
+}
+
+// Its first provision is good drafting, and its second is a slip.
+fn open_plural_bill(staff: Office) -> Text {
+  bill = staff.open_bill()
+  staff.write(bill, "1", "Every vessel must stop.", "Les bâtiments doivent arrêter.")
+  staff.write(bill, "2", "All vessels must stop.", "Les navires doivent arrêter.")
+  bill
+}
+
+fn missing_vessel(number: Int, status: Str = "blocking") -> Text {
+  "{number} {status} missing_counterpart english vessel:  / bâtiment"
+}
+
+const no_forms = `{"english":[],"french":[]}`
+const vessel_forms = `{"english":["vessels"],"french":["bâtiments"]}`
+
+// The count and forms of a term's only pairing. It also expects as many contexts as the count.
+fn entry(english: Str) -> (Int, Text) {
+  found = anonymous().get("/concordance?english={english.percent_encode()}")
+  expect found.int_at("pairings.size") == 1
+  contexts = anonymous().get(found.text_at("pairings.0.contexts"))
+  expect contexts.json_at("pairing") == found.json_at("pairings.0")
+  expect contexts.int_at("contexts.size") == found.int_at("pairings.0.count")
+  (found.int_at("pairings.0.count"), found.json_at("pairings.0.forms"))
+}
+
+// ## Public forms
+
+test "counts and contexts follow the clerk's forms, and searches go by the term" {
+  with_server(() => {
+    staff = Office()
+    import_vessel(staff)
+    expect entry("vessel") == (2, no_forms)
+    expect give(staff.clerk, "", :english, "vessel", "VESSELS").status() == 204
+    expect entry("vessel") == (2, `{"english":["vessels"],"french":[]}`)
+    expect give(staff.clerk, "", :french, "bâtiment", "bâtiments").status() == 204
+    expect entry("vessel") == (4, vessel_forms)
+    expect give(staff.clerk, "", :english, "vessel", "vessels").status() == 204
+    expect entry("vessel") == (4, vessel_forms)
+
+    kill()
+    start([])
+    expect entry("vessel") == (4, vessel_forms)
+    expect anonymous().get("/concordance?english=vessels").int_at("pairings.size") == 0
+    expect anonymous().get("/concordance/contexts?english=vessels&french=b%C3%A2timent").status()
+      == 404
+    for _ in 0..2 {
+      expect withdraw(staff.clerk, "", :english, "vessel", "vessels").status() == 204
+      expect entry("vessel") == (3, `{"english":[],"french":["bâtiments"]}`)
+    }
+  })
+}
+
+test "a draft's findings follow the clerk's forms, and a settlement holds while its finding does" {
+  with_server(() => {
+    staff = Office()
+    import_vessel(staff)
+    bill = open_plural_bill(staff)
+    expect described(staff, bill) == [missing_vessel(1)]
+    _ = give(staff.clerk, "", :english, "vessel", "vessels")
+    _ = give(staff.clerk, "", :french, "bâtiment", "bâtiments")
+    expect staff.revision(bill) == 5 and described(staff, bill) == [missing_vessel(2)]
+    expect refusal(staff.publish(bill)) == "409 unsettled_conflict"
+
+    staff.settle_all(bill)
+    settled = staff.reviser.get("{bill}/findings").json_at("findings.0")
+    _ = withdraw(staff.clerk, "", :french, "bâtiment", "bâtiments")
+    expect described(staff, bill) == [missing_vessel(1), missing_vessel(2, "settled")]
+    expect staff.reviser.get("{bill}/findings").json_at("findings.1") == settled
+  })
+}
+
+test "a form that's also a term is checked as both, and its own forms don't carry over" {
+  with_server(() => {
+    staff = Office()
+    texts: List<(Text, Text)> = [("The court.", "La cour."), ("The course.", "Le cours.")]
+    listed: List<TypedPairing> = [
+      TypedPairing { english: "court", french: "cour", defined: true },
+      TypedPairing { english: "course", french: "cours", defined: false },
+    ]
+    expect staff.import_law("c. C", texts, listed).status() == 201
+    _ = give(staff.clerk, "", :english, "court", "courts")
+    _ = give(staff.clerk, "", :french, "cour", "cours")
+    _ = give(staff.clerk, "", :french, "cours", "leçon")
+
+    bill = staff.open_bill()
+    staff.write(bill, "1", "The courts.", "Les cours.")
+    staff.write(bill, "2", "The court.", "La leçon.")
+    expect described(staff, bill) == [
+      "1 advisory missing_counterpart french cours:  / course",
+      "2 blocking missing_counterpart english court:  / cour",
+      "2 advisory missing_counterpart french cours:  / course",
+    ]
+  })
+}
+
+test "forms are matched as terms are, and sorted as they're shown" {
+  with_server(() => {
+    staff = Office()
+    import_vessel(staff)
+    for wording in ["Vessel’s", "vessel\u{2212}like", "vessel  of war", "VESSEL'S"] {
+      expect give(staff.clerk, "", :english, "Vessel", wording).status() == 204
+    }
+
+    expect entry("vessel").1 == `{"english":["vessel of war","vessel's","vessel-like"],"french":[]}`
+  })
+}
+
+test "only the clerk changes a public form, and only a real form of a public term" {
+  with_server(() => {
+    staff = Office()
+    import_vessel(staff)
+    for (client, status) in [(staff.reviser, 403), (anonymous(), 401)] {
+      expect give(client, "", :english, "vessel", "vessels").status() == status
+      expect withdraw(client, "", :english, "vessel", "vessels").status() == status
+    }
+
+    staff.pair(staff.open_bill(), "boat", "bateau")
+    expect refusal(give(staff.clerk, "", :english, "boat", "boats")) == "400 unknown_term"
+    expect refusal(give(staff.clerk, "", :french, "vessel", "vessels")) == "400 unknown_term"
+    expect withdraw(staff.clerk, "", :english, "boat", "boats").status() == 204
+    for wording in ["Vessel", "...", "", "s".repeat(255)] {
+      expect give(staff.clerk, "", :english, "vessel", wording).status() == 400
+      expect withdraw(staff.clerk, "", :english, "vessel", wording).status() == 400
+    }
+
+    expect entry("vessel") == (2, no_forms)
+  })
+}
