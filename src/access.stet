@@ -41,10 +41,10 @@ fn State.source(self, id: Str) -> Source {
   if @records.get(id) is some(record) { :record(record) } else { :settlements }
 }
 
-fn State.review_of(self, id: Str) -> Review { Review(@book, @listed_by(id)) }
+fn State.review_of(self, id: Str) -> Review { Review(@book, @listed_by(id), @own_forms(id)) }
 
 // The forms that a draft is checked with.
-spec fn State.forms_for(self, _id: Str) -> [Form] { @book.public_forms() }
+spec fn State.forms_for(self, id: Str) -> [Form] { @book.public_forms() + @own_forms(id) }
 
 fn State.gather(self, id: Str, take bill: Bill) -> Draft {
   claim result.bill == old bill
@@ -69,7 +69,7 @@ fn State.gather(self, id: Str, take bill: Bill) -> Draft {
   }
 
   clauses = keys.map(key => (key.1, @clauses.get(key) else panic("the key was just listed")))
-  Draft { bill, clauses, listed: @listed_by(id) }
+  Draft { bill, clauses, listed: @listed_by(id), forms: @own_forms(id) }
 }
 
 // These are all of the bill's clauses, each once, in reading order.
@@ -94,6 +94,17 @@ fn State.listed_by(self, id: Str) -> List<Listed> {
 
   rows = @term_lists.all().under(id).to_list()
   rows.map(((key, listing)) => Listed { pairing: key.1, is_defined: listing.is_defined })
+}
+
+fn State.own_forms(self, id: Str) -> List<Form> {
+  claim every form: Form {
+    result.has(form) == (@form_lists.row(own_key(id, form)) is not none)
+  }
+
+  @form_lists.all()
+    .under(id)
+    .keys()
+    .map(((_, language, term, wording)) => form_at((language, term, wording)))
 }
 
 // The bills that the caller may see, newest first.

@@ -4,12 +4,13 @@ import json { Json }
 import unicode
 import ./bilingual { Bilingual }
 import ./review { Conflict }
-import ./terms { Listed, has_word }
+import ./terms { Form, Listed, has_word }
 
 // A bill is reviewed and published in one change to the store, which other writers wait for.
 const max_provisions = 5_000
 const max_text_bytes = 4_000_000
 const max_pairings = 2_000
+const max_forms = 4_000
 
 pub fn check_size(provisions: Int, text_bytes: Int) {
   if provisions > max_provisions or text_bytes > max_text_bytes {
@@ -23,6 +24,12 @@ pub fn check_size(provisions: Int, text_bytes: Int) {
 pub fn check_term_count(pairings: Int) {
   if pairings > max_pairings {
     fail error.conflict("the limit is {max_pairings} pairings", code: "too_large")
+  }
+}
+
+pub fn check_form_count(forms: Int) {
+  if forms > max_forms {
+    fail error.conflict("the limit is {max_forms} forms", code: "too_large")
   }
 }
 
@@ -116,7 +123,12 @@ pub fn Clause.is_empty(self) -> Bool { @text.english.is_empty() and @text.french
 pub data Listing { is_defined: Bool }
 
 // A bill with all its rows. The clauses are in reading order.
-pub data Draft { bill: Bill, clauses: List<(Number, Clause)>, listed: List<Listed> }
+pub data Draft {
+  bill: Bill,
+  clauses: List<(Number, Clause)>,
+  listed: List<Listed>,
+  forms: List<Form>,
+}
 
 pub fn Draft.provisions(self) -> List<Provision> {
   @clauses.map(((number, clause)) => Provision {

@@ -5,7 +5,7 @@ import server/verbs { Verbs }
 import ./bilingual { Language }
 import ./bills { Listing, Number, Prose, Provision }
 import ./state { database }
-import ./terms { Listed, Phrase, TypedPairing, pairing_of, spelling }
+import ./terms { Form, Listed, Phrase, TypedPairing, pairing_of, spelling }
 
 pub fn add_routes(edit router: http.Router<Text>) {
   router.read("GET /bills/:id/draft", show_draft)
@@ -16,7 +16,14 @@ pub fn add_routes(edit router: http.Router<Text>) {
 }
 
 data ListedView is Json { english: Text, french: Text, defined: Bool }
-data DraftView is Json { revision: Int, provisions: List<Provision>, terms: List<ListedView> }
+data FormView is Json { language: Language, term: Text, form: Text }
+
+data DraftView is Json {
+  revision: Int,
+  provisions: List<Provision>,
+  terms: List<ListedView>,
+  forms: List<FormView>,
+}
 
 fn listed_view(listed: Listed) -> ListedView {
   ListedView {
@@ -26,6 +33,10 @@ fn listed_view(listed: Listed) -> ListedView {
   }
 }
 
+fn form_view(form: Form) -> FormView {
+  FormView { language: form.language, term: spelling(form.term), form: spelling(form.wording) }
+}
+
 fn show_draft(caller: SignedIn<Text>, request: Request, id: Str) -> DraftView {
   database.read(request, state => {
     draft = state.draft(caller, id)
@@ -33,13 +44,15 @@ fn show_draft(caller: SignedIn<Text>, request: Request, id: Str) -> DraftView {
       revision: draft.bill.revision,
       provisions: draft.provisions(),
       terms: draft.listed.map(listed_view),
+      forms: draft.forms.map(form_view)
+        .sorted_by(it => (it.language.name, it.term[..], it.form[..])),
     }
   })
 }
 
 data Revised is Json { revision: Int }
 
-fn revised(revision: Int) -> Response { http.json_of(200, Revised { revision }) }
+pub fn revised(revision: Int) -> Response { http.json_of(200, Revised { revision }) }
 
 data NewSide is Json { text: Prose }
 

@@ -14,6 +14,7 @@ pub fn State.discard(edit self, tx: Tx, id: Str) {
   @bills.remove(id)
   _ = @clauses.remove_range(:under(id))
   _ = @term_lists.remove_range(:under(id))
+  _ = @form_lists.remove_range(:under(id))
 }
 
 pub fn State.retitle(edit self, tx: Tx, id: Str, language: Language, title: Title) -> Bill {

@@ -1,11 +1,14 @@
 // The routes by which forms are given and withdrawn.
-import server/http { Request, Response, Staff }
+import server/http { Request, Response, SignedIn, Staff }
 import server/verbs { Verbs }
 import ./bilingual { Language }
+import ./draft_routes { revised }
 import ./state { database, whole_bill }
 import ./terms { Form, Phrase, TypedForm }
 
 pub fn add_routes(edit router: http.Router<Text>) {
+  router.write("PUT /bills/:id/forms", give_own)
+  router.write("DELETE /bills/:id/forms", withdraw_own)
   router.with(whole_bill, group => {
     group.write("PUT /forms", give_public)
     group.write("DELETE /forms", withdraw_public)
@@ -30,5 +33,25 @@ fn set_public(clerk: Staff<Text>, request: Request, form: Form, is_given: Bool) 
   database.write(request, clerk, (state, tx) => {
     state.set_public_form(tx, form, is_given)
     http.empty(204)
+  })
+}
+
+fn give_own(caller: SignedIn<Text>, request: Request, id: Str, typed: TypedForm) -> Response {
+  set_own(caller, request, id, typed.checked(), is_given: true)
+}
+
+fn withdraw_own(caller: SignedIn<Text>, request: Request, id: Str, which: WhichForm) -> Response {
+  set_own(caller, request, id, which.typed().checked(), is_given: false)
+}
+
+fn set_own(
+  caller: SignedIn<Text>,
+  request: Request,
+  id: Str,
+  form: Form,
+  is_given: Bool,
+) -> Response {
+  database.write(request, caller, (state, tx) => {
+    revised(state.set_own_form(tx, id, form, is_given).revision)
   })
 }

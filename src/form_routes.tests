@@ -26,6 +26,21 @@ fn import_vessel(staff: Office) {
   expect staff.import_law("c. V", texts, [definition]).status() == 201
 }
 
+fn import_ship(staff: Office) {
+  texts: List<(Text, Text)> = [
+    ("A ship.", "Un navire."),
+    ("Ships.", "Des navires."),
+    ("Ships.", "Des navires."),
+    ("A ship.", "Un vaisseau."),
+    ("A ship.", "Un vaisseau."),
+  ]
+  listed: List<TypedPairing> = [
+    TypedPairing { english: "ship", french: "navire", defined: false },
+    TypedPairing { english: "ship", french: "vaisseau", defined: false },
+  ]
+  expect staff.import_law("c. S", texts, listed).status() == 201
+}
+
 // Its first provision is good drafting, and its second is a slip.
 fn open_plural_bill(staff: Office) -> Text {
   bill = staff.open_bill()
@@ -152,5 +167,89 @@ test "only the clerk changes a public form, and only a real form of a public ter
     }
 
     expect entry("vessel") == (2, no_forms)
+  })
+}
+
+// ## A bill's own forms
+
+test "a bill's own forms change its findings, and nothing else until it's published" {
+  with_server(() => {
+    staff = Office()
+    import_vessel(staff)
+    (bill, other) = (open_plural_bill(staff), open_plural_bill(staff))
+    expect give(staff.reviser, bill, :english, "vessel", "vessels").int_at("revision") == 6
+    for _ in 0..2 {
+      expect give(staff.reviser, bill, :french, "bâtiment", "bâtiments").int_at("revision") == 7
+    }
+
+    own = `[{"language":"english","term":"vessel","form":"vessels"},`
+      + `{"language":"french","term":"bâtiment","form":"bâtiments"}]`
+    expect staff.french.get("{bill}/draft").json_at("forms") == own
+    expect described(staff, bill) == [missing_vessel(2)]
+    expect staff.french.get("{other}/draft").json_at("forms") == "[]"
+    expect described(staff, other) == [missing_vessel(1)]
+    expect entry("vessel") == (2, no_forms)
+  })
+}
+
+fn ship_counts() -> (Int, Int) {
+  found = anonymous().get("/concordance?english=ship")
+  (found.int_at("pairings.0.count"), found.int_at("pairings.1.count"))
+}
+
+test "a bill's own forms weigh its pairings in the published provisions" {
+  with_server(() => {
+    staff = Office()
+    import_ship(staff)
+    bill = staff.open_bill()
+    staff.write(bill, "1", "A ship may dock.", "Le navire peut accoster.")
+    expect described(staff, bill)
+      == ["1 advisory rival_counterparts english ship: navire / vaisseau"]
+    _ = give(staff.reviser, bill, :english, "ship", "ships")
+    _ = give(staff.reviser, bill, :french, "navire", "navires")
+    expect described(staff, bill) == [] and ship_counts() == (1, 2)
+  })
+}
+
+test "a bill keeps its form when the term is unlisted, or the same public form is withdrawn" {
+  with_server(() => {
+    staff = Office()
+    import_vessel(staff)
+    bill = open_plural_bill(staff)
+    _ = give(staff.clerk, "", :english, "vessel", "vessels")
+    expect give(staff.reviser, bill, :english, "vessel", "vessels").int_at("revision") == 6
+    _ = withdraw(staff.clerk, "", :english, "vessel", "vessels")
+    expect described(staff, bill) == [missing_vessel(1), missing_vessel(2)]
+
+    staff.pair(bill, "drone", "drone")
+    expect give(staff.reviser, bill, :english, "drone", "drones").int_at("revision") == 8
+    expect staff.french.delete("{bill}/terms?english=drone&french=drone").int_at("revision") == 9
+    expect staff.french.get("{bill}/draft").text_at("forms.0.form") == "drones"
+    expect give(staff.reviser, bill, :english, "drone", "drones").int_at("revision") == 9
+    expect withdraw(staff.reviser, bill, :english, "drone", "drones").int_at("revision") == 10
+    expect refusal(give(staff.reviser, bill, :english, "drone", "drones")) == "400 unknown_term"
+  })
+}
+
+test "only the reviser changes a bill's form, and only a real form of a known term" {
+  with_server(() => {
+    staff = Office()
+    import_vessel(staff)
+    (bill, outsider) = (open_plural_bill(staff), office.hire(staff.clerk, "bo"))
+    for other in [staff.english, staff.french, staff.clerk] {
+      expect refusal(give(other, bill, :english, "vessel", "vessels")) == "403 not_your_part"
+      expect refusal(withdraw(other, bill, :english, "vessel", "vessels")) == "403 not_your_part"
+    }
+
+    expect give(outsider, bill, :english, "vessel", "vessels").status() == 404
+    staff.pair(staff.open_bill(), "boat", "bateau")
+    expect refusal(give(staff.reviser, bill, :english, "boat", "boats")) == "400 unknown_term"
+    expect refusal(give(staff.reviser, bill, :french, "vessel", "vessels")) == "400 unknown_term"
+    for wording in ["Vessel", "..."] {
+      expect give(staff.reviser, bill, :english, "vessel", wording).status() == 400
+    }
+
+    expect withdraw(staff.reviser, bill, :english, "vessel", "vessels").status() == 200
+    expect staff.revision(bill) == 5
   })
 }

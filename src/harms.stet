@@ -81,7 +81,7 @@ pub proof fn defined_term_has_one_counterpart(
 }
 
 // Nor can a drafter get rid of a conflict over a defined term, or change it, by the list of terms.
-// `State.rules` lets them change only the rows that have no guarded term.
+// `State.rules` lets them change only the rows that have no guarded term, and no forms.
 pub proof fn listing_clears_nothing(
   before: State,
   after: State,
@@ -90,6 +90,7 @@ pub proof fn listing_clears_nothing(
   conflict: Conflict,
 ) {
   require before.book.has_true_counts(), identical(after.book, before.book)
+  require identical(after.form_lists, before.form_lists)
   require every pairing: Pairing {
     after.term_lists.row((id, pairing)) == before.term_lists.row((id, pairing))
       or not review.is_guarded_pairing(before.book, before.listed_by(id), pairing)

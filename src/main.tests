@@ -24,6 +24,9 @@ fn set_up_team(name: Str) -> Customer {
   staff.pair(bill, "of", "de")
   _ = staff.english.delete("{bill}/terms?english=of&french=de")
 
+  _ = staff.reviser.put("{bill}/forms", office.form(:english, name, "{name}s"))
+  _ = staff.reviser.put("{bill}/forms", office.form(:french, "navire", "navires"))
+  _ = staff.reviser.delete("{bill}/forms?language=french&term=navire&form=navires")
   _ = staff.clerk.put("/forms", office.form(:french, "bâtiment", "bâtiments"))
   _ = staff.clerk.put("/forms", office.form(:english, "waterway", "canal"))
   _ = staff.clerk.delete("/forms?language=english&term=waterway&form=canal")
@@ -89,10 +92,13 @@ fn try_writes(client: TestClient, bill: Str) {
   _ = client.post("/password", `{"password":"ship","new_password":"bo password"}`)
 }
 
+// One more word would make the next scene too large for two_worlds, so these have their own.
+const own_form_routes: [Str] = ["PUT /bills/:id/forms", "DELETE /bills/:id/forms"]
+
 // Every word of this scene is tried in every route's inputs, so it has as few as it can.
 test "neither the public nor another member can tell what a draft says" {
   set_time_limit(5m)
-  two_worlds.run(with_server, worlds => {
+  two_worlds.run(with_server, except: own_form_routes, worlds => {
     staff = Office()
     outsider = office.hire(staff.clerk, "bo")
     (law, bill) = (staff.open_bill(), staff.open_bill())
@@ -112,5 +118,51 @@ test "neither the public nor another member can tell what a draft says" {
     worlds.also_get(
       ["navire", "nef"].map(term => "/concordance/contexts?english=ship&french={term}")
     )
+  })
+}
+
+// The scene above tries these.
+const other_writes: [Str] = [
+  "POST /login",
+  "POST /logout",
+  "POST /password",
+  "POST /members",
+  "DELETE /members/:name",
+  "POST /laws",
+  "POST /bills",
+  "DELETE /bills/:id",
+  "PUT /bills/:id/team",
+  "PUT /bills/:id/title/:language",
+  "PUT /bills/:id/terms",
+  "DELETE /bills/:id/terms",
+  "PUT /bills/:id/provisions/:number/:language",
+  "DELETE /bills/:id/provisions/:number/:language",
+  "PUT /bills/:id/settlements/:finding",
+  "DELETE /bills/:id/settlements/:finding",
+  "POST /bills/:id/publish",
+]
+
+test "nor can they tell what a draft's forms are" {
+  set_time_limit(5m)
+  two_worlds.run(with_server, except: other_writes, worlds => {
+    staff = Office()
+    outsider = office.hire(staff.clerk, "bo")
+    (law, bill) = (staff.open_bill(), staff.open_bill())
+    staff.write(law, "1", "ship", "navire")
+    staff.write(law, "2", "navire", "navire")
+    staff.pair(law, "ship", "navire")
+    expect staff.publish(law).status() == 201
+
+    form = office.form(:english, "ship", "navire")
+    _ = worlds.secretly(owner: staff.reviser, outsiders: [outsider, anonymous()], () => {
+      staff.reviser.put("{bill}/forms", form)
+    })
+
+    for client in [outsider, anonymous()] {
+      _ = client.put("{bill}/forms", form)
+      _ = client.delete("{bill}/forms?language=english&term=ship&form=navire")
+    }
+
+    worlds.also_get(["/concordance/contexts?english=ship&french=navire"])
   })
 }

@@ -11,6 +11,7 @@ pub type Change =
   | retitle(Language, Title)
   | write_side(Number, Language, Prose)
   | set_listing(Pairing, Listing?)
+  | set_own_form(Form, Bool)
   | settle(Text, Reason)
   | reopen(Text)
   | publish(Int)
@@ -30,6 +31,7 @@ fn State.change(edit self, tx: Tx, id: Str, change: Change) {
     :retitle(language, title) => _ = @retitle(tx, id, language, title)
     :write_side(number, language, text) => _ = @write_side(tx, id, number, language, text)
     :set_listing(pairing, listing) => _ = @set_listing(tx, id, pairing, listing)
+    :set_own_form(form, is_given) => _ = @set_own_form(tx, id, form, is_given)
     :settle(finding, reason) => @settle(tx, id, finding, reason)
     :reopen(finding) => @reopen(tx, id, finding)
     :publish(revision) => @publish(tx, id, revision)

@@ -44,11 +44,16 @@ pub fn State.import_law(
 pub fn State.set_public_form(edit self, tx: Tx, form: Form, is_given: Bool) {
   if tx.role < clerk_role { fail error.forbidden() }
   if @book.forms.has(form.key()) == is_given { return }
-  if is_given and not @book.has_term(form.language, form.term) {
-    fail error.bad_request("that term isn't in the concordance", code: "unknown_term")
-  }
-
+  if is_given { @check_terms_are_known([form], listed: []) }
   @book.set_form(form, is_given)
+}
+
+fn State.check_terms_are_known(self, forms: [Form], listed: [Listed]) {
+  for form in forms {
+    if @book.has_term(form.language, form.term) { continue }
+    if listed.any(item => item.pairing.side(form.language) == form.term) { continue }
+    fail error.bad_request("a form's term has to be in a known pairing", code: "unknown_term")
+  }
 }
 
 // A published bill is the law that has its id.

@@ -54,12 +54,13 @@ pub type Review { lexicons: Bilingual<Lexicon>, vocabulary: Vocabulary }
     }
   }
 
-pub fn Review.new(book: StatuteBook, listed: [Listed]) -> Review {
-  claim if book.has_true_counts() { result.knows_just(book, listed, book.public_forms()) }
+pub fn Review.new(book: StatuteBook, listed: [Listed], own_forms: [Form]) -> Review {
+  claim if book.has_true_counts() {
+    result.knows_just(book, listed, book.public_forms() + own_forms)
+  }
 
   var english = Lexicon {}, french = Lexicon {}
-  forms = book.all_forms()
-  standings = standings_of(book, listed, forms)
+  standings = standings_of(book, listed, own_forms)
   for pairing, standing in standings {
     invariant every term: Term {
       every it in english.group(term) {
@@ -91,18 +92,20 @@ pub fn Review.new(book: StatuteBook, listed: [Listed]) -> Review {
 
   Review {
     lexicons: Bilingual { english, french },
-    vocabulary: Vocabulary(standings.keys(), forms),
+    vocabulary: Vocabulary(standings.keys(), book.all_forms() + own_forms),
   }
 }
 
-fn standings_of(book: StatuteBook, listed: [Listed], forms: [Form]) -> Map<Pairing, Standing> {
+fn standings_of(book: StatuteBook, listed: [Listed], own_forms: [Form]) -> Map<Pairing, Standing> {
   claim every pairing: Pairing {
     result.has(pairing) == (book.entries.has(pairing) or listed.any(it => it.pairing == pairing))
   }
 
   // Whoever listed a pairing, it weighs as many published provisions as contain both its terms.
   claim if book.has_true_counts() {
-    every pairing, standing in result { standing.count == book.true_count(pairing, forms) }
+    every pairing, standing in result {
+      standing.count == book.true_count(pairing, book.public_forms() + own_forms)
+    }
   }
 
   claim every pairing, standing in result {
@@ -116,13 +119,15 @@ fn standings_of(book: StatuteBook, listed: [Listed], forms: [Form]) -> Map<Pairi
     standings[row.key()] = Standing { count: entry.count, is_defined_by_law: entry.is_defined }
   }
 
-  unpublished = listed.map(item => item.pairing).filter(pairing => not book.entries.has(pairing))
-  counts = book.count_all(unpublished, forms)
   for item in listed {
-    count = counts.get(item.pairing) else 0
-    edit standing = standings.get_or_insert(item.pairing, Standing { count })
+    edit standing = standings.get_or_insert(item.pairing, Standing {})
     if item.is_defined { standing.is_defined_by_bill = true }
   }
+
+  unpublished = listed.map(item => item.pairing).filter(pairing => not book.entries.has(pairing))
+  uncounted = unpublished + book.pairings_affected_by(own_forms)
+  counts = book.count_all(uncounted, book.all_forms() + own_forms)
+  for pairing in uncounted { standings[pairing].count = counts.get(pairing) else 0 }
 
   standings
 }

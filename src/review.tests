@@ -23,7 +23,7 @@ fn conflicts(known: [Known], english: Str, french: Str) -> List<Conflict> {
     }
   }
 
-  Review(statutes.book_with(published), listed).conflicts(Passage(english, french))
+  Review(statutes.book_with(published), listed, []).conflicts(Passage(english, french))
 }
 
 fn names(list: [Term]) -> Text { list.map(spelling).join(",") }

@@ -180,6 +180,9 @@ test "a team can't tell from its own bill what another team's draft says or list
     if has_secret {
       secret = open_ship_bill(others, ["vaisseau"])
       others.pair(secret, "ship", "navire", defined: true)
+      expect others.reviser.put("{secret}/forms", office.form(:french, "navire", "vaisseau"))
+          .status()
+        == 200
       others.settle_all(secret)
     }
 

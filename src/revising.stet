@@ -20,6 +20,22 @@ pub fn State.reopen(edit self, tx: Tx, id: Str, finding_id: Str) {
   @clauses.put((id, found.number), found.clause)
 }
 
+// Gives one of the bill's own forms, or withdraws it.
+pub fn State.set_own_form(edit self, tx: Tx, id: Str, form: Form, is_given: Bool) -> Bill {
+  bill = @bill_to_change(tx, id, :revise)
+  if @form_lists.has(own_key(id, form)) == is_given { return bill }
+
+  if is_given {
+    @check_terms_are_known([form], @listed_by(id))
+    @form_lists.put(own_key(id, form), ())
+  } else {
+    @form_lists.remove(own_key(id, form))
+  }
+
+  check_form_count(@form_lists.count_under(id))
+  @save_revision(id, bill)
+}
+
 data Located { number: Number, clause: Clause, conflict: Conflict }
 
 fn State.finding_to_revise(self, tx: Tx, id: Str, finding_id: Str) -> Located {

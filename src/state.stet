@@ -5,10 +5,10 @@ import error
 import server/http { SignedIn }
 import server/saved_state { Tx }
 import server/store
-import ./bilingual { Bilingual, Language }
+import ./bilingual { Bilingual, Language, LanguageName }
 import ./bills {
   Bill, Clause, Draft, Listing, Number, Prose, Provision, Reason, Settlement, Team, Title,
-  check_size, check_term_count, is_whole, reading_order,
+  check_form_count, check_size, check_term_count, is_whole, reading_order,
 }
 import ./findings { Source, conflicts_in, is_cleared }
 import ./guarded { guarded_term }
@@ -27,11 +27,17 @@ pub const clerk_role = 1
 // earlier law.
 pub const whole_bill = http.Options { cpu: 20s, time_limit: 60s, memory: 1 << 30 }
 
+// A bill's id, and then a `terms.FormKey`.
+type OwnFormKey = (Text, LanguageName, Term, Term)
+
+fn own_key(id: Str, form: Form) -> OwnFormKey { (id, form.language.name, form.term, form.wording) }
+
 pub type State {
   pub readonly book: StatuteBook = StatuteBook(),
   bills: store.Table<Text, Bill> = store.Table(),
   clauses: store.Table<(Text, Number), Clause> = store.Table(),  // by bill
   term_lists: store.Table<(Text, Pairing), Listing> = store.Table(),  // by bill
+  form_lists: store.Table<OwnFormKey, ()> = store.Table(),  // by bill
   records: store.Table<Text, Frozen<Record>> = store.Table(),  // by published bill
   fold_version: Int = 0,  // the `terms.fold_version` that the stored text was folded by
 }
@@ -44,7 +50,7 @@ pub State is saved_state.Stored {
   keeps_members = true
 
   fn rules(before: State, after: State, edit tx: Tx) {
-    State { book, bills, clauses, term_lists, records, fold_version } = after
+    State { book, bills, clauses, term_lists, form_lists, records, fold_version } = after
 
     // `main` refolds the data before it serves anyone, so no request gets the exceptions below.
     is_refolding = fold_version != before.fold_version
@@ -97,6 +103,10 @@ pub State is saved_state.Stored {
         before.term_lists,
         ((id, _), _, _) => is_revised(before, after, id),
       )
+      and form_lists.all_changes(
+        before.form_lists,
+        ((id, _, _, _), _, _) => is_revised(before, after, id),
+      )
 
     kept_edits_are_numbered =
       tx.keeps_rule("an edit raises the bill's revision", edits_are_numbered)
@@ -138,6 +148,15 @@ pub State is saved_state.Stored {
     kept_guarded_stay =
       tx.keeps_rule("only the reviser changes a guarded term's pairings", guarded_stay)
     proved require kept_guarded_stay
+
+    reviser_gives_forms = form_lists.all_changes(before.form_lists, ((id, _, _, _), _, now) => {
+      bill = bills.get(id) else return now is none
+      tx.user_id == bill.team.reviser
+    })
+
+    kept_reviser_gives_forms =
+      tx.keeps_rule("only the reviser changes a bill's forms", reviser_gives_forms)
+    proved require kept_reviser_gives_forms
 
     laws_stay = book.laws.all_old_rows(before.book.laws, _ => false)
       and book.provisions.all_changes(before.book.provisions, ((id, _), was, now) => {

@@ -75,6 +75,9 @@ test "a title, a provision or a list of terms can't change under the same revisi
     state.term_lists.put(("bill", terms.pairing_of("ship", "nef")), Listing { is_defined: false })
   }) == rule
 
+  expect broken_rule(drafted(), "rev", state => state.form_lists.put(own_key("bill", vessels), ()))
+    == rule
+
   expect broken_rule(drafted(), "fr", state => {
     _ = state.bills.update("bill", bill => { bill.revision -= 1 })
   }) == rule
@@ -261,6 +264,38 @@ test "only the clerk gives or withdraws a public form" {
   state.book.set_form(vessels, not is_given)
   expect broken_rule(state, member, after => after.book.set_form(vessels, is_given))
     == if member == "clerk" { "" } else { "only the clerk changes a public form" }
+}
+
+test "only the reviser gives or withdraws a bill's form" {
+  (member, is_given) = (each("rev", "en", "clerk"), each(true, false))
+  var state = with_public_pairing()
+  _ = state.set_own_form(as_member("rev"), "bill", vessels, not is_given)
+  expect broken_rule(state, member, after => {
+    _ = after.set_own_form(as_member("rev"), "bill", vessels, is_given)
+  }) == if member == "rev" { "" } else { "only the reviser changes a bill's forms" }
+}
+
+test "a bill has at most 4,000 forms, which go when it's discarded" {
+  var state = with_public_pairing()
+  for n in 1..=4_000 {
+    _ = state.set_own_form(
+      as_member("rev"),
+      "bill",
+      Form { ..vessels, wording: " v{n} " },
+      is_given: true,
+    )
+  }
+
+  _ = state.set_own_form(
+    as_member("rev"),
+    "bill",
+    Form { ..vessels, wording: " v1 " },
+    is_given: true,
+  )
+  expect state.set_own_form(as_member("rev"), "bill", vessels, is_given: true) fails e
+    and e.code == "too_large"
+  state.discard(as_member("clerk"), "bill")
+  expect state.form_lists.size() == 0
 }
 
 test "a private term can't have a public form" {

@@ -113,6 +113,21 @@ pub fn StatuteBook.forms_of(self, language: Language, term: Term) -> List<Form> 
   @forms.all().under((language.name, term)).keys().map(form_at)
 }
 
+// The concordance's pairings whose counts could change if these forms were public too.
+pub fn StatuteBook.pairings_affected_by(self, forms: [Form]) -> List<Pairing> {
+  claim every pairing in result { @entries.has(pairing) }
+  claim every pairing: Pairing {
+    if @entries.has(pairing) and not result.has(pairing) {
+      every form in forms {
+        @forms.has(form.key()) or pairing.side(form.language) != form.term
+      }
+    }
+  }
+
+  terms = Set.of(forms.filter(it => not @forms.has(it.key())).map(it => (it.language, it.term)))
+  terms.keys().flat_map(((language, term)) => @pairings_of(language, term)).map(it => it.pairing)
+}
+
 pub spec fn StatuteBook.has_true_counts(self) -> Bool {
   every pairing: Pairing {
     if @entries.row(pairing) is some(entry) { entry.count == @true_count(pairing, @public_forms()) }
