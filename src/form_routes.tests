@@ -1,3 +1,4 @@
+import tasks
 import server/scenarios { Reply, TestClient, anonymous, kill, start }
 import ./office { Office, form, refusal, with_server }
 import ./review_routes { described }
@@ -189,6 +190,21 @@ test "a bill's own forms change its findings, and nothing else until it's publis
     expect staff.french.get("{other}/draft").json_at("forms") == "[]"
     expect described(staff, other) == [missing_vessel(1)]
     expect entry("vessel") == (2, no_forms)
+
+    staff.settle_all(bill)
+    findings = staff.reviser.get("{bill}/findings").body
+    expect refusal(staff.reviser.post("{bill}/publish", office.release(5))) == "409 stale_revision"
+    expect staff.reviser.post("{bill}/publish", office.release(7)).status() == 201
+    expect entry("vessel") == (5, vessel_forms)
+    expect described(staff, other) == [missing_vessel(2)]
+
+    _ = withdraw(staff.clerk, "", :english, "vessel", "vessels")
+    _ = withdraw(staff.clerk, "", :french, "bâtiment", "bâtiments")
+    expect entry("vessel") == (2, no_forms)
+    expect staff.reviser.get("{bill}/findings").body == findings
+    expect staff.french.get("{bill}/draft").json_at("forms") == own
+    expect refusal(give(staff.reviser, bill, :english, "vessel", "boats")) == "409 published"
+    expect refusal(withdraw(staff.reviser, bill, :english, "vessel", "vessels")) == "409 published"
   })
 }
 
@@ -208,6 +224,7 @@ test "a bill's own forms weigh its pairings in the published provisions" {
     _ = give(staff.reviser, bill, :english, "ship", "ships")
     _ = give(staff.reviser, bill, :french, "navire", "navires")
     expect described(staff, bill) == [] and ship_counts() == (1, 2)
+    expect staff.publish(bill).status() == 201 and ship_counts() == (4, 2)
   })
 }
 
@@ -251,5 +268,117 @@ test "only the reviser changes a bill's form, and only a real form of a known te
 
     expect withdraw(staff.reviser, bill, :english, "vessel", "vessels").status() == 200
     expect staff.revision(bill) == 5
+  })
+}
+
+// ## A new law's forms
+
+test "an imported law's forms decide what it contains, and its pairing outlasts them" {
+  with_server(() => {
+    staff = Office()
+    texts: List<(Text, Text)> = [
+      ("Peace officers may enter.", "Les agents de la paix peuvent entrer."),
+    ]
+    listed: List<TypedPairing> = [
+      TypedPairing { english: "peace officer", french: "agent de la paix", defined: true },
+    ]
+    english = TypedForm { language: :english, term: "peace officer", form: "peace officers" }
+    french = TypedForm { language: :french, term: "agent de la paix", form: "agents de la paix" }
+    expect refusal(staff.import_law("c. P", texts, listed, [english])) == "400 unused_pairing"
+    expect staff.import_law("c. P", texts, listed, [english, french]).status() == 201
+    expect entry("peace officer")
+      == (1, `{"english":["peace officers"],"french":["agents de la paix"]}`)
+
+    _ = withdraw(staff.clerk, "", :english, "peace officer", "peace officers")
+    expect entry("peace officer") == (0, `{"english":[],"french":["agents de la paix"]}`)
+    expect anonymous().get("/concordance").json_at("pairings.0.defined") == "true"
+
+    bill = staff.open_bill()
+    staff.write(bill, "1", "A peace officer.", "Un agent de la paix.")
+    staff.write(bill, "2", "A peace officer.", "Un policier.")
+    expect described(staff, bill)
+      == ["2 blocking missing_counterpart english peace officer:  / agent de la paix"]
+  })
+}
+
+test "an import gives at most 4,000 forms, of known terms, which apply to the earlier laws" {
+  with_server(() => {
+    staff = Office()
+    import_vessel(staff)
+    texts: List<(Text, Text)> = [("Yes.", "Oui.")]
+    plural = TypedForm { language: :french, term: "bâtiment", form: "bâtiments" }
+    unknown = TypedForm { ..plural, language: :english }
+    expect refusal(staff.import_law("c. 2", texts, [], [plural, unknown])) == "400 unknown_term"
+    expect staff.import_law("c. 2", texts, [], [TypedForm { ..plural, form: "Bâtiment" }]).status()
+      == 400
+
+    most = List.filled_by(3_999, n => TypedForm { ..plural, form: "b{n}" }) + [plural]
+    one_more = TypedForm { ..plural, form: "navires" }
+    expect refusal(staff.import_law("c. 2", texts, [], most + [one_more])) == "409 too_large"
+    expect entry("vessel") == (2, no_forms)
+    expect staff.import_law("c. 2", texts, [], most + [plural]).status() == 201
+    expect entry("vessel").0 == 3
+  })
+}
+
+test "what was private at publication stays so, whatever forms or laws come later" {
+  with_server(() => {
+    staff = Office()
+    import_vessel(staff)
+    import_ship(staff)
+    bill = staff.open_bill()
+    staff.write(bill, "1", "Vessels may dock.", "Les navires peuvent accoster.")
+    staff.pair(bill, "vessel", "navire")
+    staff.pair(bill, "drone", "drone")
+    expect give(staff.reviser, bill, :english, "drone", "drones").status() == 200
+    expect described(staff, bill) == [] and staff.publish(bill).status() == 201
+
+    expect give(staff.clerk, "", :english, "vessel", "vessels").status() == 204
+    expect give(staff.clerk, "", :french, "navire", "navires").status() == 204
+    expect entry("vessel") == (2, `{"english":["vessels"],"french":[]}`)
+    expect refusal(give(staff.clerk, "", :english, "drone", "drones")) == "400 unknown_term"
+
+    drone = TypedPairing { english: "drone", french: "drone", defined: false }
+    expect staff.import_law("c. D", [("A drone.", "Un drone.")], [drone]).status() == 201
+    expect entry("drone") == (1, no_forms)
+  })
+}
+
+// ## Races and failures
+
+test "a bill that races with the clerk's form is published only if it came first" {
+  with_server(() => {
+    staff = Office()
+    import_vessel(staff)
+    bill = staff.open_bill()
+    staff.write(bill, "1", "Vessels may dock.", "Les navires peuvent accoster.")
+    (published, given, own) = simulate(
+      only: [],
+      () => tasks.all(
+        () => staff.reviser.post("{bill}/publish", office.release(3)),
+        () => give(staff.clerk, "", :english, "vessel", "vessels"),
+        () => give(staff.reviser, bill, :french, "bâtiment", "bâtiments"),
+      ),
+    )
+
+    expect given.status() == 204
+    expect entry("vessel") == (2, `{"english":["vessels"],"french":[]}`)
+    if published.status() == 201 {
+      expect refusal(own) == "409 published" and described(staff, bill) == []
+    } else {
+      expect refusal(published) is "409 unsettled_conflict" | "409 stale_revision"
+      expect own.int_at("revision") == 4 and described(staff, bill) == [missing_vessel(1)]
+    }
+  })
+}
+
+test "whatever fails, a form and its counts are saved together" {
+  with_server(() => {
+    staff = Office()
+    import_vessel(staff)
+    reply = simulate(() => give(staff.clerk, "", :french, "bâtiment", "bâtiments"))
+    now = entry("vessel")
+    expect now == (3, `{"english":[],"french":["bâtiments"]}`)
+      or (now == (2, no_forms) and reply.end is not :status(204))
   })
 }

@@ -8,7 +8,7 @@ import ./bills { Provision, Title, VisibleTitle }
 import ./paging { PageSize, Paging }
 import ./state { database, whole_bill }
 import ./statutes { Entry, Law, StatuteBook }
-import ./terms { Pairing, Phrase, Term, TypedPairing, pairing_of, spelling, term_of }
+import ./terms { Pairing, Phrase, Term, TypedForm, TypedPairing, pairing_of, spelling, term_of }
 import ./vocabulary { Vocabulary }
 
 pub fn add_routes(edit router: http.Router<Text>) {
@@ -36,6 +36,7 @@ data EarlierLaw is Json {
   title: Bilingual<VisibleTitle>,
   provisions: List<Provision>,
   terms: List<TypedPairing> = [],
+  forms: List<TypedForm> = [],
 }
 
 fn import_law(clerk: Staff<Text>, request: Request, earlier: EarlierLaw) -> Response {
@@ -51,6 +52,8 @@ fn import_law(clerk: Staff<Text>, request: Request, earlier: EarlierLaw) -> Resp
   }
 
   listed = earlier.terms.map(typed => typed.listed())
+  forms = Set.of(earlier.forms.map(typed => typed.checked())).into_list()
+  bills.check_form_count(forms.size)
   database.write(request, clerk, (state, tx) => {
     id = tx.new_id()
     law = Law {
@@ -59,7 +62,7 @@ fn import_law(clerk: Staff<Text>, request: Request, earlier: EarlierLaw) -> Resp
       added_at: tx.now,
     }
 
-    state.import_law(tx, id, law, provisions, listed)
+    state.import_law(tx, id, law, provisions, listed, forms)
     Created(heading(state.book, id)).respond()
   })
 }

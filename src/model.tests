@@ -303,6 +303,7 @@ fn Both.import_law(edit self, pair: Pair, use: Use) {
     Law { title, citation: "c. {id}", added_at: Moment.epoch() },
     law.provisions(),
     law.listed.map(it => Listed { pairing: real_pairing(it), is_defined: use == :defined }),
+    [],
   )
 
   @model.laws[id] = law

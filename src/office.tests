@@ -4,7 +4,7 @@ import server/scenarios { Reply, TestClient, anonymous, as_user }
 import ./bilingual { Language }
 import ./bills { Provision }
 import ./main
-import ./terms { TypedPairing }
+import ./terms { TypedForm, TypedPairing }
 
 pub fn with_server(scene: fn()) {
   scenarios.run(main.main, settings: ["CLERK_NAME=clerk", "CLERK_PASSWORD=clerk password"], scene)
@@ -120,6 +120,7 @@ pub fn Office.import_law(
   citation: Str,
   texts: [(Text, Text)],
   listed: List<TypedPairing>,
+  forms: List<TypedForm> = [],
 ) -> Reply {
   var provisions = List<Provision>()
   for at, (english, french) in texts {
@@ -131,5 +132,8 @@ pub fn Office.import_law(
     .object("title", json.object().put("english", "Act").put("french", "Loi"))
     .put("provisions", provisions)
     .put("terms", listed)
-  @clerk.post("/laws", law.finish())
+  @clerk.post(
+    "/laws",
+    if forms.is_empty() { law.finish() } else { law.put("forms", forms).finish() },
+  )
 }

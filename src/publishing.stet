@@ -9,6 +9,7 @@ pub fn State.import_law(
   take law: Law,
   provisions: [Provision],
   listed: [Listed],
+  forms: [Form],
 ) {
   require not @bills.has(id), law.citation is not none
 
@@ -28,13 +29,21 @@ pub fn State.import_law(
     }
   }
 
+  claim if succeeds {
+    every form: Form {
+      @book.forms.has(form.key()) == ((old @book).forms.has(form.key()) or forms.has(form))
+    }
+  }
+
   if tx.role < clerk_role { fail error.forbidden() }
   if @book.count_cited_like(law) > 0 {
     fail error.conflict("a law with that citation is already here", code: "already_imported")
   }
 
+  @check_terms_are_known(forms, listed)
+
   // An import can't be corrected later, so a mistyped term mustn't be dropped unnoticed.
-  in_use = @book.add_law(id, law, provisions, listed)
+  in_use = @book.add_law(id, law, provisions, listed, forms)
   if listed.find_where(item => not in_use.has(item.pairing)) is some(at) {
     fail error.bad_request("no provision has both of terms[{at}]", code: "unused_pairing")
   }
@@ -69,6 +78,7 @@ pub fn State.publish(edit self, tx: Tx, id: Str, seen_revision: Int) {
   claim if succeeds { (old @bills).get(id)?.revision == seen_revision }
   claim if succeeds and (old @book).has_no_stray_text() { @has_whole_bill_as_law(id) }
   claim if succeeds and (old @book).has_no_stray_text() { @has_gained_terms_of(id, old @book) }
+  claim if succeeds { @has_gained_forms_of(id, old @book) }
 
   // Nothing else is refused.
   claim if (old self).is_blocked(id) returns false {
@@ -107,7 +117,7 @@ pub fn State.publish(edit self, tx: Tx, id: Str, seen_revision: Int) {
 
   @records.insert(id, Frozen.of(record))
   law = Law { title: draft.bill.title, citation: none, added_at: tx.now }
-  _ = @book.add_law(id, law, provisions, draft.listed)
+  _ = @book.add_law(id, law, provisions, draft.listed, draft.forms)
   prove if (old @book).has_no_stray_text() { @has_whole_bill_as_law(id) } by {
     law_is_whole(self, id, clauses, provisions)
   }
@@ -181,13 +191,22 @@ spec fn State.has_whole_bill_as_law(self, id: Str) -> Bool {
 spec fn State.has_gained_terms_of(self, id: Str, earlier: StatuteBook) -> Bool {
   every pairing: Pairing {
     if @term_lists.row((id, pairing)) is some(listing)
-        and @book.uses(id, pairing, earlier.public_forms()) {
+        and @book.uses(id, pairing, earlier.public_forms() + @own_forms(id)) {
       @book.entries.has(pairing)
         and @book.defines(pairing) == (earlier.defines(pairing) or listing.is_defined)
     } else {
       @book.entries.has(pairing) == earlier.entries.has(pairing)
         and @book.defines(pairing) == earlier.defines(pairing)
     }
+  }
+}
+
+// Just those of the bill's forms whose terms are now in the concordance have become public.
+spec fn State.has_gained_forms_of(self, id: Str, earlier: StatuteBook) -> Bool {
+  every form: Form {
+    @book.forms.has(form.key())
+      == (earlier.forms.has(form.key())
+        or (@form_lists.has(own_key(id, form)) and @book.knows(form.language, form.term)))
   }
 }
 

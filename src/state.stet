@@ -186,9 +186,11 @@ pub State is saved_state.Stored {
       tx.keeps_rule("the concordance only grows, and only with a new law", concordance_grows)
     proved require kept_concordance_grows
 
-    clerk_gives_forms = has_same_forms or tx.role >= clerk_role
+    clerk_gives_forms = tx.role >= clerk_role
+      or book.forms.all_changes(before.book.forms, (_, _, now) => has_new_law and now is not none)
+
     kept_clerk_gives_forms =
-      tx.keeps_rule("only the clerk changes a public form", clerk_gives_forms)
+      tx.keeps_rule("only the clerk or a new law changes the public forms", clerk_gives_forms)
     proved require kept_clerk_gives_forms
 
     forms_have_terms = book.forms.all_changes(before.book.forms, (key, _, now) => {
@@ -231,7 +233,9 @@ pub State is saved_state.Stored {
       proved require if before.book.has_no_stray_text() { book.has_no_stray_text() }
       proved require every id: Text {
         if before.book.has_no_stray_text() and publishes(before, after, id) {
-          after.has_whole_bill_as_law(id) and after.has_gained_terms_of(id, before.book)
+          after.has_whole_bill_as_law(id)
+            and after.has_gained_terms_of(id, before.book)
+            and after.has_gained_forms_of(id, before.book)
         }
       }
     }

@@ -169,7 +169,7 @@ fn force_publication(edit state: State) {
     added_at: Moment.epoch(),
   }
 
-  _ = state.book.add_law("bill", law, [], [])
+  _ = state.book.add_law("bill", law, [], [], [])
   state.records.insert("bill", Frozen.of(Record()))
 }
 
@@ -254,7 +254,7 @@ fn with_public_pairing() -> State {
   var state = drafted()
   listed = Listed { pairing: terms.pairing_of("vessel", "navire"), is_defined: false }
   provisions = [Provision { number: "1", english: "A vessel.", french: "Un navire." }]
-  state.import_law(as_member("clerk"), "law", cited_law("c. 1"), provisions, [listed])
+  state.import_law(as_member("clerk"), "law", cited_law("c. 1"), provisions, [listed], [])
   state
 }
 
@@ -263,7 +263,17 @@ test "only the clerk gives or withdraws a public form" {
   var state = with_public_pairing()
   state.book.set_form(vessels, not is_given)
   expect broken_rule(state, member, after => after.book.set_form(vessels, is_given))
-    == if member == "clerk" { "" } else { "only the clerk changes a public form" }
+    == if member == "clerk" { "" } else { "only the clerk or a new law changes the public forms" }
+}
+
+test "publishing a bill may add a public form, but can't withdraw one" {
+  is_given = each(true, false)
+  var state = with_public_pairing()
+  state.book.set_form(vessels, not is_given)
+  expect broken_rule(state, "rev", after => {
+    after.publish(as_member("rev"), "bill", 3)
+    after.book.set_form(vessels, is_given)
+  }) == if is_given { "" } else { "only the clerk or a new law changes the public forms" }
 }
 
 test "only the reviser gives or withdraws a bill's form" {
@@ -359,10 +369,10 @@ test "each law is imported just once, however it's cited" (imports: List<(Chapte
   for at, (chapter, typing) in imports {
     law = cited_law(typing.cite(chapter))
     if imported.has(chapter) {
-      expect state.import_law(clerk, "{at}", law, provisions, []) fails e
+      expect state.import_law(clerk, "{at}", law, provisions, [], []) fails e
         and e.code == "already_imported"
     } else {
-      state.import_law(clerk, "{at}", law, provisions, [])
+      state.import_law(clerk, "{at}", law, provisions, [], [])
       imported.add(chapter)
     }
 
@@ -372,12 +382,12 @@ test "each law is imported just once, however it's cited" (imports: List<(Chapte
 
 test "no route can repeat a citation, and an old repeat stops no other law" {
   var state = drafted()
-  _ = state.book.add_law("first", cited_law("c. 1"), [], [])
+  _ = state.book.add_law("first", cited_law("c. 1"), [], [], [])
   expect broken_rule(state, "rev", after => {
-    _ = after.book.add_law("again", cited_law("C.1"), [], [])
+    _ = after.book.add_law("again", cited_law("C.1"), [], [], [])
   }) == "a citation is imported once"
 
-  _ = state.book.add_law("again", cited_law("C.1"), [], [])
+  _ = state.book.add_law("again", cited_law("C.1"), [], [], [])
   expect broken_rule(state, "rev", after => after.publish(as_member("rev"), "bill", 3)) == ""
 }
 
@@ -434,7 +444,7 @@ test "refolded data is what today's version would have saved" (old_bills: OldBil
   for at, bill in old_bills {
     (id, was, now) = ("{at}", bill.listed(terms.old_fold), bill.listed(terms.fold))
     if bill.is_published {
-      _ = fresh.add_law(id, cited_law(id), [bill.provision()], now)
+      _ = fresh.add_law(id, cited_law(id), [bill.provision()], now, [])
     }
 
     is_changed = now != was and not bill.is_published

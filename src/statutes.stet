@@ -88,8 +88,12 @@ fn as_listed(rows: [(Pairing, Entry)]) -> List<Listed> {
   rows.map(((pairing, entry)) => Listed { pairing, is_defined: entry.is_defined })
 }
 
+pub spec fn StatuteBook.knows(self, language: Language, term: Term) -> Bool {
+  any pairing: Pairing { @entries.has(pairing) and pairing.side(language) == term }
+}
+
 pub fn StatuteBook.has_term(self, language: Language, term: Term) -> Bool {
-  claim result == any pairing: Pairing { @entries.has(pairing) and pairing.side(language) == term }
+  claim result == @knows(language, term)
 
   match language {
     :english => @entries.count_by(it => it.english, term) > 0
@@ -162,12 +166,14 @@ pub spec fn StatuteBook.uses(self, law: Str, pairing: Pairing, forms: [Form]) ->
 }
 
 // Returns the listed pairings that one of the law's provisions contains. The others are left out.
+// Its own forms count toward that, and those of the concordance's terms then become public.
 pub fn StatuteBook.add_law(
   edit self,
   id: Str,
   take law: Law,
   provisions: [Provision],
   listed: [Listed],
+  own_forms: [Form],
 ) -> Set<Pairing> {
   claim if (old self).has_true_counts() { @has_true_counts() }
   claim if (old self).has_true_passages() { @has_true_passages() }
@@ -193,18 +199,26 @@ pub fn StatuteBook.add_law(
   claim if (old self).has_no_stray_text() {
     every pairing: Pairing {
       result.has(pairing)
-        == (is_listed_in(listed, pairing) and @uses(id, pairing, (old self).public_forms()))
+        == (is_listed_in(listed, pairing)
+          and @uses(id, pairing, (old self).public_forms() + own_forms))
     }
+  }
+
+  claim every form: Form {
+    @forms.has(form.key())
+      == ((old @forms).has(form.key())
+        or (own_forms.has(form) and @knows(form.language, form.term)))
   }
 
   rows = provisions.map(provision => Published(provision))
 
-  in_use = pairings_used(listed.map(item => item.pairing), @all_forms(), rows)
+  in_use = pairings_used(listed.map(item => item.pairing), @all_forms() + own_forms, rows)
   @recount(in_use.keys().filter(pairing => not @entries.has(pairing)))
   for item in listed {
     if item.is_defined and in_use.has(item.pairing) { @define(item.pairing) }
   }
 
+  @add_forms(own_forms.filter(form => @has_term(form.language, form.term)))
   @add_provisions(id, rows)
   @laws.insert(id, law)
   prove every position, row in rows { @provisions.row((id, position)) == some(row) }
@@ -221,6 +235,21 @@ fn pairings_used(pairings: [Pairing], forms: [Form], rows: [Published]) -> Set<P
   var used = Set<Pairing>()
   for row in rows { used.add_all(wanted.pairings_in(row.passage)) }
   used
+}
+
+fn StatuteBook.add_forms(edit self, forms: [Form]) {
+  claim if (old self).has_true_counts() { @has_true_counts() }
+  claim every form: Form {
+    @forms.has(form.key()) == ((old @forms).has(form.key()) or forms.has(form))
+  }
+
+  claim every pairing: Pairing {
+    @entries.row(pairing)?.is_defined == (old @entries).row(pairing)?.is_defined
+  }
+
+  affected = @pairings_affected_by(forms)
+  for form in forms { @forms.put(form.key(), ()) }
+  @recount(affected)
 }
 
 // Gives a form or withdraws it.
@@ -381,7 +410,7 @@ pub fn StatuteBook.refold(edit self, lists: [(Text, List<Listed>)]) {
   @replace_entries(refold_and_merge(public))
 }
 
-// Those of the listed pairings that the law contains, once they're refolded.
+// Those of the listed pairings that the law contains, once they're refolded. It had no forms.
 fn StatuteBook.used_by(self, law: Str, listed: [Listed]) -> List<Listed> {
   rows = @provisions.all().under(law).values()
   in_use = pairings_used(listed.map(item => refolded(item.pairing)), [], rows)

@@ -8,7 +8,7 @@ fn enact(edit book: StatuteBook, texts: [(Text, Text)], listed: [Listed]) {
   }
 
   provisions = texts.map(((english, french)) => Provision { number: "1", english, french })
-  _ = book.add_law("{book.laws.size()}", law, provisions, listed)
+  _ = book.add_law("{book.laws.size()}", law, provisions, listed, [])
 }
 
 fn vessel(is_defined: Bool = false) -> Listed {
