@@ -43,6 +43,22 @@ fn paired(language: Language, term: Term, other: Term) -> Pair {
   if language == :english { (term, other) } else { (other, term) }
 }
 
+data Form { language: Language, term: Term, wording: Term }
+
+fn Term.is_in_any_form(self, language: Language, text: [Word], forms: [Form]) -> Bool {
+  @is_in(text)
+    or forms.any(it => it.language == language and it.term == self and it.wording.is_in(text))
+}
+
+fn has_term_of(pairs: [Pair], form: Form) -> Bool {
+  Term.all.any(other => pairs.has(paired(form.language, form.term, other)))
+}
+
+fn set_form(edit forms: List<Form>, form: Form, is_given: Bool) {
+  forms.retain(other => other != form)
+  if is_given { forms.push(form) }
+}
+
 data Flag {
   place: Int,
   language: Language,
@@ -59,12 +75,15 @@ data ModelBill {
   texts: List<Sides> = [([:a], [:a]), ([:a, :b], [:b])],
   listed: List<Pair> = [],
   defined: List<Pair> = [],
+  forms: List<Form> = [],
   settled: List<Flag> = [],
   edits: Int = 0,
 }
 
-fn ModelBill.count(self, pair: Pair) -> Int {
-  @texts.count(text => pair.0.is_in(text.0) and pair.1.is_in(text.1))
+fn ModelBill.count(self, pair: Pair, forms: [Form]) -> Int {
+  @texts.count(text => {
+    pair.0.is_in_any_form(:english, text.0, forms) and pair.1.is_in_any_form(:french, text.1, forms)
+  })
 }
 
 fn ModelBill.provisions(self) -> List<Provision> {
@@ -107,17 +126,31 @@ fn ModelBill.list(edit self, pair: Pair, is_listed: Bool, is_defined: Bool) {
   if is_defined { @defined.push(pair) }
 }
 
-data Model { laws: Map<Text, ModelBill> = Map() }
-
-fn Model.count(self, pair: Pair) -> Int { @laws.map((_, law) => law.count(pair)).sum() }
-
-fn Model.is_public(self, pair: Pair) -> Bool {
-  @laws.any((_, law) => law.listed.has(pair) and law.count(pair) > 0)
+data Model {
+  laws: Map<Text, ModelBill> = Map(),
+  public: List<Pair> = [],
+  defined: List<Pair> = [],
+  forms: List<Form> = [],
 }
 
-fn Model.is_defined(self, pair: Pair) -> Bool {
-  @laws.any((_, law) => law.defined.has(pair) and law.count(pair) > 0)
+fn Model.add_law(edit self, id: Str, law: ModelBill) {
+  forms = @forms + law.forms
+  @public += law.listed.filter(pair => law.count(pair, forms) > 0)
+  @defined += law.defined.filter(pair => law.count(pair, forms) > 0)
+  for form in law.forms {
+    if has_term_of(@public, form) { set_form(edit @forms, form, is_given: true) }
+  }
+
+  @laws[id] = law
 }
+
+fn Model.count(self, pair: Pair, own_forms: [Form]) -> Int {
+  @laws.map((_, law) => law.count(pair, @forms + own_forms)).sum()
+}
+
+fn Model.is_public(self, pair: Pair) -> Bool { @public.has(pair) }
+
+fn Model.is_defined(self, pair: Pair) -> Bool { @defined.has(pair) }
 
 fn Model.defines(self, draft: ModelBill, language: Language, term: Term) -> Bool {
   Term.all.any(other => {
@@ -137,24 +170,26 @@ fn Model.guards(self, draft: ModelBill, language: Language, term: Term) -> Bool 
 fn Model.flag(self, draft: ModelBill, place: Int, language: Language, term: Term) -> Flag? {
   (english, french) = draft.texts[place - 1]
   (own, other) = if language == :english { (english, french) } else { (french, english) }
-  if not term.is_in(own) { return none }
+  other_language: Language = if language == :english { :french } else { :english }
+  forms = @forms + draft.forms
+  if not term.is_in_any_form(language, own, forms) { return none }
 
   known = Term.all.filter(
     it => @is_public(paired(language, term, it)) or draft.listed.has(paired(language, term, it))
   )
   if known.is_empty() { return none }
 
-  found = known.filter(it => it.is_in(other))
+  found = known.filter(it => it.is_in_any_form(other_language, other, forms))
   var expected = known.filter(it => {
-    count = @count(paired(language, term, it))
-    is_customary = count > 0 and known.all(rival => @count(paired(language, term, rival)) <= count)
+    count = @count(paired(language, term, it), draft.forms)
+    is_customary =
+      count > 0 and known.all(rival => @count(paired(language, term, rival), draft.forms) <= count)
     is_customary or draft.defined.has(paired(language, term, it))
   })
 
   if expected.is_empty() { expected = known }
   if not found.is_empty() and Set.of(found + expected).size == 1 { return none }
 
-  other_language: Language = if language == :english { :french } else { :english }
   is_defined = @defines(draft, language, term)
     or (found + expected).any(it => @defines(draft, other_language, it))
   Flag { place, language, term, found, expected, is_defined }
@@ -194,19 +229,24 @@ type Desk = Int where 0 <= it <= 1
 type Place = Int where 1 <= it <= 2
 type Use = unlisted | listed | defined
 
-// A u8 picks one of the draft's listed pairings, findings or settlements.
+// A u8 picks one of the draft's listed pairings, forms, findings or settlements, or a public form.
+// An imported law may have one of its terms in another wording, which it gives as a form.
 type Step =
   | write(Desk, Place, Language, Words)
   | erase(Desk, Place)
   | pair(Desk, Pair, Bool)
   | unlist(Desk, u8)
+  | give_own(Desk, Form)
+  | withdraw_own(Desk, u8)
+  | give_public(Form)
+  | withdraw_public(u8)
   | settle(Desk, u8)
   | settle_all(Desk)
   | reopen(Desk, u8)
   | publish(Desk)
   | publish_as_last_read(Desk)
   | discard(Desk)
-  | import_law(Pair, Use)
+  | import_law(Pair, Use, (Language, Term)?)
 
 fn pick<T: Copy>(items: [T], choice: u8) -> T? {
   if items.is_empty() { none } else { items[Int(choice) % items.size] }
@@ -239,7 +279,7 @@ fn Both.new_id(edit self) -> Text {
   "{@ids_given}"
 }
 
-// A desk's next bill starts as a copy of its last one's text, with no terms listed.
+// A desk's next bill starts as a copy of its last one's text, with no terms or forms.
 fn Both.open_bill(edit self, desk: Desk) {
   (id, texts) = (@new_id(), @desks[desk].draft.texts)
   team = Team { drafters: Bilingual { english: "english", french: "french" }, reviser: "reviser" }
@@ -277,6 +317,48 @@ fn Both.list(edit self, desk: Desk, pair: Pair, use: Use) {
   _ = @real.set_listing(by(member), id, real_pairing(pair), use.listing())
 }
 
+fn real_form(form: Form) -> terms.Form {
+  typed = terms.TypedForm {
+    language: form.language,
+    term: form.term.text(),
+    form: form.wording.text(),
+  }
+
+  typed.checked()
+}
+
+// Whether the form differs from its term. One that doesn't is refused as it's read.
+fn is_readable(form: Form) -> Bool {
+  if form.wording == form.term { expect real_form(form) fails e and e.status == 400 }
+  form.wording != form.term
+}
+
+fn Both.set_own_form(edit self, desk: Desk, form: Form, is_given: Bool) {
+  if not is_readable(form) { return }
+  (id, was) = (@desks[desk].id, @desks[desk].draft)
+  if is_given and not was.forms.has(form) and not has_term_of(@model.public + was.listed, form) {
+    expect @real.set_own_form(by("reviser"), id, real_form(form), is_given) fails e
+      and e.code == "unknown_term"
+    return
+  }
+
+  _ = @real.set_own_form(by("reviser"), id, real_form(form), is_given)
+  if was.forms.has(form) != is_given { @desks[desk].draft.edits += 1 }
+  set_form(edit @desks[desk].draft.forms, form, is_given)
+}
+
+fn Both.set_public_form(edit self, form: Form, is_given: Bool) {
+  if not is_readable(form) { return }
+  if is_given and not has_term_of(@model.public, form) {
+    expect @real.set_public_form(by("clerk"), real_form(form), is_given) fails e
+      and e.code == "unknown_term"
+    return
+  }
+
+  @real.set_public_form(by("clerk"), real_form(form), is_given)
+  set_form(edit @model.forms, form, is_given)
+}
+
 fn Both.flags(self, desk: Desk) -> List<Flag> { @model.flags(@desks[desk].draft) }
 
 fn Both.rule_on(edit self, desk: Desk, flag: Flag, is_settled: Bool) {
@@ -291,22 +373,35 @@ fn Both.rule_on(edit self, desk: Desk, flag: Flag, is_settled: Bool) {
   }
 }
 
-fn Both.import_law(edit self, pair: Pair, use: Use) {
+fn Both.import_law(edit self, pair: Pair, use: Use, reworded: (Language, Term)?) {
   var law = ModelBill { texts: [(pair.0.words(), pair.1.words())] }
   law.list(pair, is_listed: use != :unlisted, is_defined: use == :defined)
+  if reworded is some((language, wording)) {
+    form = Form { language, term: if language == :english { pair.0 } else { pair.1 }, wording }
+    law.write(1, language, wording.words())
+    if is_readable(form) { law.forms.push(form) }
+  }
 
   id = @new_id()
+  if law.forms.any(form => not has_term_of(@model.public + law.listed, form)) {
+    expect import_real(edit @real, id, law) fails e and e.code == "unknown_term"
+    return
+  }
+
+  import_real(edit @real, id, law)
+  @model.add_law(id, law)
+}
+
+fn import_real(edit real: State, id: Str, law: ModelBill) {
   title = Bilingual<bills.Title> { english: "Act", french: "Loi" }
-  @real.import_law(
+  real.import_law(
     by("clerk"),
     id,
     Law { title, citation: "c. {id}", added_at: Moment.epoch() },
     law.provisions(),
-    law.listed.map(it => Listed { pairing: real_pairing(it), is_defined: use == :defined }),
-    [],
+    law.listed.map(it => Listed { pairing: real_pairing(it), is_defined: law.defined.has(it) }),
+    law.forms.map(real_form),
   )
-
-  @model.laws[id] = law
 }
 
 fn Both.read(edit self, desk: Desk) {
@@ -325,7 +420,7 @@ fn Both.publish(edit self, desk: Desk) {
 
   @last_findings[id] = state.all_findings(@real, id)
   @real.publish(by("reviser"), id, revision_read)
-  @model.laws[id] = draft
+  @model.add_law(id, draft)
   @open_bill(desk)
 }
 
@@ -336,6 +431,12 @@ fn Both.take_step(edit self, step: Step) {
     :pair(desk, pair, is_defined) => @list(desk, pair, if is_defined { :defined } else { :listed })
     :unlist(desk, choice) =>
       @list(desk, pick(@desks[desk].draft.listed, choice) else return, :unlisted)
+    :give_own(desk, form) => @set_own_form(desk, form, is_given: true)
+    :withdraw_own(desk, choice) =>
+      @set_own_form(desk, pick(@desks[desk].draft.forms, choice) else return, is_given: false)
+    :give_public(form) => @set_public_form(form, is_given: true)
+    :withdraw_public(choice) =>
+      @set_public_form(pick(@model.forms, choice) else return, is_given: false)
     :settle(desk, choice) =>
       @rule_on(desk, pick(@flags(desk), choice) else return, is_settled: true)
     :settle_all(desk) => for flag in @flags(desk) { @rule_on(desk, flag, is_settled: true) }
@@ -350,7 +451,7 @@ fn Both.take_step(edit self, step: Step) {
       @real.discard(by("clerk"), @desks[desk].id)
       @open_bill(desk)
     }
-    :import_law(pair, use) => @import_law(pair, use)
+    :import_law(pair, use, reworded) => @import_law(pair, use, reworded)
   }
 }
 
@@ -366,6 +467,7 @@ fn Both.expect_agreement(self) {
     expect not now.any((_, finding) => finding.1.starts_with("blocking"))
   }
 
+  expect Set.of(@real.book.all_forms()) == Set.of(@model.forms.map(real_form))
   expect @real.book.laws.size() == @model.laws.size
   for id, law in @model.laws {
     expect @real.book.provisions.all().under(id).map(row => row.value().provision)
@@ -375,7 +477,7 @@ fn Both.expect_agreement(self) {
   for english in Term.all {
     for french in Term.all {
       pair = (english, french)
-      entry = Entry { count: @model.count(pair), is_defined: @model.is_defined(pair) }
+      entry = Entry { count: @model.count(pair, []), is_defined: @model.is_defined(pair) }
       expect @real.book.entries.get(real_pairing(pair))
         == if @model.is_public(pair) { some(entry) } else { none }
     }
@@ -392,7 +494,9 @@ fn play(steps: [Step]) {
 
 type Steps = List<Step> where it.size <= 40
 
-test "findings, refusals, laws and counts agree with a plain model" (steps: Steps) { play(steps) }
+test "findings, refusals, laws, forms and counts agree with a plain model" (steps: Steps) {
+  play(steps)
+}
 
 // ## A harm that the model would share if its rule were wrong
 
