@@ -5,20 +5,12 @@ Set LAWS to import more of those than two.
 """
 import os
 import random
-import time
 from concurrent.futures import ThreadPoolExecutor
 
-from service import call, hire_team, start, team
+from service import call, hire_team, start, team, timed
 
 LAWS = int(os.environ.get("LAWS", 2))
 PROVISIONS, PAIRINGS, SIDE_BYTES = 5000, 2000, 400
-
-
-def timed(label, *args, **options):
-    began = time.monotonic()
-    reply = call(*args, **options)
-    print(f"{label}: {time.monotonic() - began:.2f} s")
-    return reply
 
 
 def make_law(seed):

@@ -2,6 +2,7 @@
 import json
 import os
 import subprocess
+import time
 import urllib.error
 import urllib.request
 
@@ -29,6 +30,13 @@ def call(who, method, path, body=None, status=200):
     text = reply.read()
     assert reply.status == status, (method, path, reply.status, text[:300])
     return json.loads(text) if text else None
+
+
+def timed(label, *args, **options):
+    began = time.monotonic()
+    reply = call(*args, **options)
+    print(f"{label}: {time.monotonic() - began:.2f} s")
+    return reply
 
 
 def log_in(name):
