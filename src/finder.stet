@@ -2,6 +2,9 @@
 // as some term begins with the words so far, so its time doesn't grow with the number of terms.
 import ./terms { Term }
 
+// Up to this many, a search for each term is quicker.
+const few_terms = 8
+
 pub type Finder {
   pub readonly terms: Set<Text> = Set(),
   openings: Set<Text> = Set(),  // each term's first word, its first two words, and so on
@@ -36,7 +39,19 @@ pub fn Finder.add(edit self, term: Term) {
   @terms.add(term)
 }
 
+// They're in the order that they first appear, with the shorter first in a tie.
 pub fn Finder.terms_in(self, folded: Str) -> Set<Text> {
+  claim every term: Text {
+    result.has(term) == (@terms.has(term) and folded.contains(term))
+  }
+
+  if @terms.size > few_terms { return @read_through(folded) }
+  var found = @terms.filter_map(term => if folded.contains(term) { some(term) } else { none })
+  found.sort_by(term => (folded.find_bytes(term) else 0, term.size))
+  Set.of(found)
+}
+
+fn Finder.read_through(self, folded: Str) -> Set<Text> {
   claim every term: Text {
     result.has(term) == (@terms.has(term) and folded.contains(term))
   }

@@ -12,6 +12,9 @@ test "it finds what a search for each term would" (phrases: List<Words>, words: 
   for term in wanted { finder.add(term) }
 
   folded = Passage(joined(words), "").folded.english
-  expect finder.terms_in(folded)
+  expect finder.read_through(folded)
     == Set.of(wanted.filter(term => folded.contains(term)).map(term => "{term}"))
+
+  // The order is that of a provision's findings, so it mustn't depend on how many terms there are.
+  expect finder.terms_in(folded).keys() == finder.read_through(folded).keys()
 }

@@ -3,9 +3,6 @@ import ./bilingual { Bilingual, Language }
 import ./finder { Finder }
 import ./terms { Form, Pairing, Passage, Term }
 
-// Up to this many, a search for each wording is quicker than a Finder's pass over the text.
-const few_wordings = 16
-
 // The terms of one language, under each way that they may be written.
 type Wordings { finder: Finder = Finder(), terms: Map<Text, Set<Term>> = Map() }
   claim every wording: Text { @finder.terms.has(wording) == @terms.has(wording) }
@@ -68,11 +65,6 @@ fn Wordings.terms_in(self, folded: Str) -> Set<Term> {
   found
 }
 
-fn Wordings.appear_in(self, folded: Str) -> Bool {
-  if @terms.size > few_wordings { return not @finder.terms_in(folded).is_empty() }
-  @terms.any((wording, _) => folded.contains(wording))
-}
-
 pub type Vocabulary {
   wordings: Bilingual<Wordings>,
   pub readonly pairings: ProofOnly<List<Pairing>>,
@@ -108,6 +100,5 @@ pub fn Vocabulary.terms_in(self, language: Language, passage: Passage) -> Set<Te
 
 // Whether each side has at least one of the terms.
 pub fn Vocabulary.appears_in(self, passage: Passage) -> Bool {
-  @wordings.english.appear_in(passage.folded.english)
-    and @wordings.french.appear_in(passage.folded.french)
+  Language.all.all(language => not @terms_in(language, passage).is_empty())
 }

@@ -25,9 +25,7 @@ test "a form may belong to several terms or be one, and its own forms don't carr
 }
 
 test "a pairing appears where both its terms do, whether it has few forms or many" {
-  forms = List.filled_by(each(1, few_wordings - 1, few_wordings, 100), n => {
-    english_form("ship", "ship{n}")
-  })
+  forms = List.filled_by(each(1..=20), n => { english_form("ship", "ship{n}") })
 
   vocabulary = Vocabulary([pairing_of("ship", "navire")], forms)
   for english in ["A ship.", "A ship0.", "A ship{forms.size - 1}."] {
