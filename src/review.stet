@@ -126,8 +126,8 @@ fn standings_of(book: StatuteBook, listed: [Listed], own_forms: [Form]) -> Map<P
 
   unpublished = listed.map(item => item.pairing).filter(pairing => not book.entries.has(pairing))
   uncounted = unpublished + book.pairings_affected_by(own_forms)
-  counts = book.count_all(uncounted, book.all_forms() + own_forms)
-  for pairing in uncounted { standings[pairing].count = counts.get(pairing) else 0 }
+  tally = book.count_all(uncounted, book.all_forms() + own_forms)
+  for pairing in uncounted { standings[pairing].count = tally.count(pairing) }
 
   standings
 }

@@ -3,7 +3,7 @@
 import server/store
 import ./bilingual { Bilingual, Language }
 import ./bills { Provision, Title }
-import ./glossary { Glossary }
+import ./tally { Tally }
 import ./terms {
   Form, FormKey, Listed, Pairing, Passage, Term, fold, form_at, is_defined_in, is_listed_in,
   refold_and_merge, refolded,
@@ -231,10 +231,9 @@ fn pairings_used(pairings: [Pairing], forms: [Form], rows: [Published]) -> Set<P
       == (pairings.has(pairing) and any row in rows { row.passage.contains(pairing, forms) })
   }
 
-  wanted = Glossary(pairings, forms)
-  var used = Set<Pairing>()
-  for row in rows { used.add_all(wanted.pairings_in(row.passage)) }
-  used
+  var tally = Tally(pairings, forms)
+  for row in rows { tally.add(row.passage) }
+  Set.of(pairings.filter(pairing => tally.count(pairing) > 0))
 }
 
 fn StatuteBook.add_forms(edit self, forms: [Form]) {
@@ -278,47 +277,38 @@ fn StatuteBook.recount(edit self, pairings: [Pairing]) {
       }
   }
 
-  counts = @count_all(pairings, @all_forms())
+  tally = @count_all(pairings, @all_forms())
   for pairing in pairings {
     is_defined = @entries.get(pairing)?.is_defined == true
-    @entries.put(pairing, Entry { count: counts.get(pairing) else 0, is_defined })
+    @entries.put(pairing, Entry { count: tally.count(pairing), is_defined })
   }
 }
 
-// Reads every published provision. A pairing that none of them contains is left out.
-pub fn StatuteBook.count_all(self, pairings: [Pairing], forms: [Form]) -> Map<Pairing, Int> {
+// Reads every published provision.
+pub fn StatuteBook.count_all(self, pairings: [Pairing], forms: [Form]) -> Tally {
   claim every pairing: Pairing {
-    if pairings.has(pairing) { (result.get(pairing) else 0) == @true_count(pairing, forms) }
+    if pairings.has(pairing) { result.count(pairing) == @true_count(pairing, forms) }
   }
 
-  if pairings.is_empty() { return Map() }
-  wanted = Glossary(pairings, forms)
-  var counts = Map<Pairing, Int>()
+  var tally = Tally(pairings, forms)
+  if pairings.is_empty() { return tally }
   spec var left = @provisions.contents()
   for row in @provisions.all() {
     invariant every key: (Text, Int) { identical(left.get(key), _rest.rows_left().get(key)) }
     invariant every pairing: Pairing {
       if pairings.has(pairing) {
-        (counts.get(pairing) else 0)
+        tally.count(pairing)
             + left.entry_list().sum(item => Int(item.value.passage.contains(pairing, forms)))
           == @true_count(pairing, forms)
       }
     }
 
-    tally(edit counts, wanted.pairings_in(row.value().passage))
+    tally.add(row.value().passage)
     spec left = left.without(row.key())
   }
 
   prove left.is_empty()
-  counts
-}
-
-fn tally(edit counts: Map<Pairing, Int>, pairings: Set<Pairing>) {
-  claim every pairing: Pairing {
-    (counts.get(pairing) else 0) == ((old counts).get(pairing) else 0) + Int(pairings.has(pairing))
-  }
-
-  for pairing in pairings { counts.get_or_insert(pairing, 0) += 1 }
+  tally
 }
 
 fn StatuteBook.define(edit self, pairing: Pairing) {
@@ -347,35 +337,34 @@ fn StatuteBook.add_provisions(edit self, law: Str, rows: [Published]) {
     @entries.row(pairing)?.is_defined == (old @entries).row(pairing)?.is_defined
   }
 
-  known = Glossary(@entries.all().keys(), @all_forms())
-  var added = Map<Pairing, Int>()
+  var added = Tally(@entries.all().keys(), @all_forms())
   for position, row in rows {
     invariant every pairing: Pairing {
       if @entries.has(pairing) {
         @true_count(pairing, @public_forms())
-          == (old self).true_count(pairing, @public_forms()) + (added.get(pairing) else 0)
+          == (old self).true_count(pairing, @public_forms()) + added.count(pairing)
       }
     }
 
     @provisions.insert((law, position), row)
-    tally(edit added, known.pairings_in(row.passage))
+    added.add(row.passage)
   }
 
   add_counts(edit @entries, added)
 }
 
-fn add_counts(edit entries: Entries, added: Map<Pairing, Int>) {
+fn add_counts(edit entries: Entries, added: Tally) {
   claim every pairing: Pairing {
     entries.row(pairing)?.count
-      == (old entries).row(pairing).map(entry => entry.count + (added.get(pairing) else 0))
+      == (old entries).row(pairing).map(entry => entry.count + added.count(pairing))
   }
 
   claim every pairing: Pairing {
     entries.row(pairing)?.is_defined == (old entries).row(pairing)?.is_defined
   }
 
-  for pairing, count in added {
-    _ = entries.update(pairing, entry => { entry.count += count })
+  for pairing in entries.all().keys().filter(pairing => added.count(pairing) != 0) {
+    _ = entries.update(pairing, entry => { entry.count += added.count(pairing) })
   }
 }
 
@@ -442,9 +431,9 @@ fn StatuteBook.replace_entries(edit self, public: Map<Pairing, Bool>) {
     if not public.has(pairing) { @entries.remove(pairing) }
   }
 
-  counts = @count_all(public.keys(), @all_forms())
+  tally = @count_all(public.keys(), @all_forms())
   for pairing, is_defined in public {
-    entry = Entry { count: counts.get(pairing) else 0, is_defined }
+    entry = Entry { count: tally.count(pairing), is_defined }
     if @entries.get(pairing) != entry { @entries.put(pairing, entry) }
   }
 }

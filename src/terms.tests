@@ -1,7 +1,9 @@
-import ./glossary { Glossary }
+import ./tally { Tally }
 
 fn Passage.has(self, pairing: Pairing) -> Bool {
-  Glossary([pairing], []).pairings_in(self).has(pairing)
+  var tally = Tally([pairing], [])
+  tally.add(self)
+  tally.count(pairing) == 1
 }
 
 fn has(text: Str, phrase: Phrase) -> Bool { Passage(text, text).has(pairing_of(phrase, phrase)) }
