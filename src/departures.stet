@@ -23,6 +23,22 @@ spec fn Review.are_terms_in(self, passage: Passage, terms: Bilingual<Set<Term>>)
   }
 }
 
+// From either language, they have just these pairings, each with its standing.
+spec fn are_lexicons_of(lexicons: Bilingual<Lexicon>, standings: Map<Pairing, Standing>) -> Bool {
+  every language: Language {
+    (every term: Term {
+      every it in lexicons.side(language).group(term) {
+        standings.get(paired(language, term, it.term)) == some(it.standing)
+      }
+    })
+      and every pairing, standing in standings {
+        lexicons.side(language)
+          .group(pairing.side(language))
+          .has(Counterpart { term: pairing.side(language.other()), standing })
+      }
+  }
+}
+
 spec fn is_distinct(group: [Counterpart]) -> Bool { group.all_distinct(it => it.term) }
 
 pub spec fn paired(language: Language, term: Term, counterpart: Term) -> Pairing {
@@ -381,6 +397,19 @@ pub proof fn swapping_flags_the_same(
     swapped(paired(language, term, other)) == paired(language.other(), term, other)
   }
 
+  prove every side: Language {
+    every it: Term {
+      passage.side(side, forms).contains(it)
+        == other_passage.side(side.other(), other_forms).contains(it)
+    }
+  } by {
+    swapped_sides_agree(
+      passage.side(side, forms),
+      other_passage.side(side.other(), other_forms),
+      it,
+    )
+  }
+
   prove every it in group { other_group.has(it) }
   order_is_ignored(
     group,
@@ -388,6 +417,23 @@ pub proof fn swapping_flags_the_same(
     passage.side(language.other(), forms),
     other_passage.side(language, other_forms),
   )
+}
+
+proof fn swapped_sides_agree(side: Side, swapped: Side, term: Term) {
+  require swapped.language == side.language.other(), swapped.folded == side.folded
+  require every form: Form {
+    side.forms.has(form) == swapped.forms.has(Form { ..form, language: form.language.other() })
+  }
+
+  claim side.contains(term) == swapped.contains(term)
+
+  prove every form in side.forms {
+    swapped.forms.has(Form { ..form, language: form.language.other() })
+  }
+
+  prove every form in swapped.forms {
+    side.forms.has(Form { ..form, language: form.language.other() })
+  }
 }
 
 proof fn order_is_ignored(

@@ -19,6 +19,8 @@ pub fn State.import_law(
     }
   }
 
+  claim if succeeds { @book.has_added_law(id, old @book) }
+
   // The concordance gains just the pairings and definitions that the clerk listed.
   claim if succeeds {
     every pairing: Pairing {
@@ -58,6 +60,11 @@ pub fn State.set_public_form(edit self, tx: Tx, form: Form, is_given: Bool) {
 }
 
 fn State.check_terms_are_known(self, forms: [Form], listed: [Listed]) {
+  claim succeeds == every form in forms {
+    @book.knows(form.language, form.term)
+      or any item in listed { item.pairing.side(form.language) == form.term }
+  }
+
   for form in forms {
     if @book.has_term(form.language, form.term) { continue }
     if listed.any(item => item.pairing.side(form.language) == form.term) { continue }
@@ -78,7 +85,7 @@ pub fn State.publish(edit self, tx: Tx, id: Str, seen_revision: Int) {
   claim if succeeds { (old @bills).get(id)?.revision == seen_revision }
   claim if succeeds and (old @book).has_no_stray_text() { @has_whole_bill_as_law(id) }
   claim if succeeds and (old @book).has_no_stray_text() { @has_gained_terms_of(id, old @book) }
-  claim if succeeds { @has_gained_forms_of(id, old @book) }
+  claim if succeeds { @book.has_gained_forms(@own_forms(id), old @book) }
 
   // Nothing else is refused.
   claim if (old self).is_blocked(id) returns false {
@@ -198,15 +205,6 @@ spec fn State.has_gained_terms_of(self, id: Str, earlier: StatuteBook) -> Bool {
       @book.entries.has(pairing) == earlier.entries.has(pairing)
         and @book.defines(pairing) == earlier.defines(pairing)
     }
-  }
-}
-
-// Just those of the bill's forms whose terms are now in the concordance have become public.
-spec fn State.has_gained_forms_of(self, id: Str, earlier: StatuteBook) -> Bool {
-  every form: Form {
-    @book.forms.has(form.key())
-      == (earlier.forms.has(form.key())
-        or (@form_lists.has(own_key(id, form)) and @book.knows(form.language, form.term)))
   }
 }
 

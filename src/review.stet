@@ -6,6 +6,7 @@ part departures
 
 import ./bilingual { Bilingual, Language }
 import ./statutes { StatuteBook }
+import ./tally { Tally }
 import ./terms { Form, Listed, Pairing, Passage, Side, Term, is_defined_in, is_listed_in }
 import ./vocabulary { Vocabulary, is_term_of }
 
@@ -53,14 +54,48 @@ pub type Review { lexicons: Bilingual<Lexicon>, vocabulary: Vocabulary }
       is_term_of(@vocabulary.pairings, language, term) == (@group(language, term).size > 0)
     }
   }
+  claim every language: Language {
+    every term: Term {
+      every it in @group(language, term) { @group(language.other(), it.term).size > 0 }
+    }
+  }
 
 pub fn Review.new(book: StatuteBook, listed: [Listed], own_forms: [Form]) -> Review {
   claim if book.has_true_counts() {
     result.knows_just(book, listed, book.public_forms() + own_forms)
   }
 
-  var english = Lexicon {}, french = Lexicon {}
   standings = standings_of(book, listed, own_forms)
+  (lexicons, pairings) = (lexicons_of(standings), standings.keys())
+  prove every language: Language {
+    every term: Term {
+      every it in lexicons.side(language).group(term) {
+        pairings.has(paired(language, term, it.term))
+      }
+    }
+  }
+
+  prove every language: Language {
+    every pairing in pairings {
+      lexicons.side(language).group(pairing.side(language)).size > 0
+    }
+  }
+
+  prove every language: Language {
+    every term: Term {
+      if lexicons.side(language).group(term).first() is some(it) {
+        pairings.has(paired(language, term, it.term))
+      }
+    }
+  }
+
+  Review { lexicons, vocabulary: Vocabulary(pairings, book.all_forms() + own_forms) }
+}
+
+fn lexicons_of(standings: Map<Pairing, Standing>) -> Bilingual<Lexicon> {
+  claim are_lexicons_of(result, standings)
+
+  var english = Lexicon {}, french = Lexicon {}
   for pairing, standing in standings {
     invariant every term: Term {
       every it in english.group(term) {
@@ -90,10 +125,7 @@ pub fn Review.new(book: StatuteBook, listed: [Listed], own_forms: [Form]) -> Rev
     french.add(pairing.french, pairing.english, standing)
   }
 
-  Review {
-    lexicons: Bilingual { english, french },
-    vocabulary: Vocabulary(standings.keys(), book.all_forms() + own_forms),
-  }
+  Bilingual { english, french }
 }
 
 fn standings_of(book: StatuteBook, listed: [Listed], own_forms: [Form]) -> Map<Pairing, Standing> {
@@ -113,23 +145,75 @@ fn standings_of(book: StatuteBook, listed: [Listed], own_forms: [Form]) -> Map<P
       and standing.is_defined_by_bill == is_defined_in(listed, pairing)
   }
 
+  var standings = stored_standings(book, listed)
+  unpublished = listed.map(item => item.pairing).filter(pairing => not book.entries.has(pairing))
+  uncounted = unpublished + book.pairings_affected_by(own_forms)
+  tally = book.count_all(uncounted, book.all_forms() + own_forms)
+  spec stored = standings
+  prove every pairing in uncounted { stored.has(pairing) }
+  prove every pairing: Pairing {
+    if stored.has(pairing) and not uncounted.has(pairing) {
+      book.entries.has(pairing)
+        and book.true_count(pairing, book.public_forms() + own_forms)
+          == book.true_count(pairing, book.public_forms())
+    }
+  } by {
+    statutes.counts_alike(book, pairing, book.public_forms() + own_forms, book.public_forms())
+  }
+
+  set_counts(edit standings, uncounted, tally)
+  standings
+}
+
+// The counts are the concordance's, or 0 for a pairing that isn't there.
+fn stored_standings(book: StatuteBook, listed: [Listed]) -> Map<Pairing, Standing> {
+  claim every pairing: Pairing {
+    result.has(pairing) == (book.entries.has(pairing) or listed.any(it => it.pairing == pairing))
+  }
+
+  claim every pairing, standing in result {
+    standing.count == (book.entries.row(pairing)?.count else 0)
+      and standing.is_defined_by_law == book.defines(pairing)
+      and standing.is_defined_by_bill == is_defined_in(listed, pairing)
+  }
+
   var standings = Map<Pairing, Standing>()
   for row in book.entries.all() {
+    invariant every pairing, standing in standings {
+      book.entries.row(pairing) is some(entry)
+        and standing == Standing { count: entry.count, is_defined_by_law: entry.is_defined }
+    }
+
     entry = row.value()
     standings[row.key()] = Standing { count: entry.count, is_defined_by_law: entry.is_defined }
   }
 
-  for item in listed {
+  for done, item in listed {
+    invariant every pairing: Pairing {
+      standings.has(pairing) == is_known(book, listed[..done], pairing)
+    }
+
+    invariant every pairing, it in standings {
+      it.count == (book.entries.row(pairing)?.count else 0)
+        and it.is_defined_by_law == book.defines(pairing)
+        and it.is_defined_by_bill == is_defined_in(listed[..done], pairing)
+    }
+
     edit standing = standings.get_or_insert(item.pairing, Standing {})
     if item.is_defined { standing.is_defined_by_bill = true }
   }
 
-  unpublished = listed.map(item => item.pairing).filter(pairing => not book.entries.has(pairing))
-  uncounted = unpublished + book.pairings_affected_by(own_forms)
-  tally = book.count_all(uncounted, book.all_forms() + own_forms)
-  for pairing in uncounted { standings[pairing].count = tally.count(pairing) }
-
   standings
+}
+
+fn set_counts(edit standings: Map<Pairing, Standing>, pairings: [Pairing], tally: Tally) {
+  claim every pairing: Pairing {
+    standings.get(pairing) == (old standings).get(pairing).map(was => {
+      if pairings.has(pairing) { Standing { ..was, count: tally.count(pairing) } } else { was }
+    })
+  }
+
+  for pairing in pairings { standings[pairing].count = tally.count(pairing) }
 }
 
 pub fn Review.conflicts(self, passage: Passage) -> List<Conflict> {
@@ -170,7 +254,15 @@ fn Review.conflicts_from(
   claim every conflict in result { @is_true(passage, conflict) }
 
   var conflicts = List<Conflict>()
-  for term in terms.side(language) {
+  own_terms = terms.side(language)
+  for term in own_terms {
+    invariant every conflict in conflicts { @is_true(passage, conflict) }
+    invariant every done in own_terms {
+      if not _rest.has(done) and @departs(passage, language, done) {
+        any it in conflicts { it.language == language and it.term == done }
+      }
+    }
+
     if @conflict_over(language, term, terms, passage) is some(conflict) { conflicts.push(conflict) }
   }
 
@@ -195,6 +287,10 @@ fn Review.conflict_over(
   counterparts = own.counterparts.get(term) else panic("each of the terms has a pairing")
   var found = found_in(terms.side(language.other()), counterparts)
   var expected = expected_of(counterparts)
+  prove every it in counterparts {
+    terms.side(language.other()).has(it.term) == @side(passage, language.other()).contains(it.term)
+  }
+
   proof consistent_means_conforming(counterparts, @side(passage, language.other()), found, expected)
   if is_consistent(found, expected) { return none }
 

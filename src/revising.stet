@@ -27,7 +27,7 @@ pub fn State.set_own_form(edit self, tx: Tx, id: Str, form: Form, is_given: Bool
 
   if is_given {
     @check_terms_are_known([form], @listed_by(id))
-    @form_lists.put(own_key(id, form), ())
+    @form_lists.put(own_key(id, form), Given {})
   } else {
     @form_lists.remove(own_key(id, form))
   }

@@ -17,7 +17,8 @@ import ./record { Record }
 import ./review { Conflict, Review, follows_usage, is_defined_term, is_known, paired }
 import ./statutes { Law, StatuteBook }
 import ./terms {
-  Form, Listed, Pairing, Passage, Term, form_at, has_word, is_defined_in, is_listed_in, spelling,
+  Form, Given, Listed, Pairing, Passage, Term, form_at, has_word, is_defined_in, is_listed_in,
+  spelling,
 }
 
 // The role of the clerk, who makes accounts and assigns bills.
@@ -37,7 +38,7 @@ pub type State {
   bills: store.Table<Text, Bill> = store.Table(),
   clauses: store.Table<(Text, Number), Clause> = store.Table(),  // by bill
   term_lists: store.Table<(Text, Pairing), Listing> = store.Table(),  // by bill
-  form_lists: store.Table<OwnFormKey, ()> = store.Table(),  // by bill
+  form_lists: store.Table<OwnFormKey, Given> = store.Table(),  // by bill
   records: store.Table<Text, Frozen<Record>> = store.Table(),  // by published bill
   fold_version: Int = 0,  // the `terms.fold_version` that the stored text was folded by
 }
@@ -235,7 +236,7 @@ pub State is saved_state.Stored {
         if before.book.has_no_stray_text() and publishes(before, after, id) {
           after.has_whole_bill_as_law(id)
             and after.has_gained_terms_of(id, before.book)
-            and after.has_gained_forms_of(id, before.book)
+            and book.has_gained_forms(after.own_forms(id), before.book)
         }
       }
     }

@@ -75,8 +75,11 @@ test "a title, a provision or a list of terms can't change under the same revisi
     state.term_lists.put(("bill", terms.pairing_of("ship", "nef")), Listing { is_defined: false })
   }) == rule
 
-  expect broken_rule(drafted(), "rev", state => state.form_lists.put(own_key("bill", vessels), ()))
-    == rule
+  expect broken_rule(
+    drafted(),
+    "rev",
+    state => state.form_lists.put(own_key("bill", vessels), Given {}),
+  ) == rule
 
   expect broken_rule(drafted(), "fr", state => {
     _ = state.bills.update("bill", bill => { bill.revision -= 1 })

@@ -5,7 +5,7 @@ import ./bilingual { Bilingual, Language }
 import ./bills { Provision, Title }
 import ./tally { Tally }
 import ./terms {
-  Form, FormKey, Listed, Pairing, Passage, Term, fold, form_at, is_defined_in, is_listed_in,
+  Form, FormKey, Given, Listed, Pairing, Passage, Term, fold, form_at, is_defined_in, is_listed_in,
   refold_and_merge, refolded,
 }
 
@@ -54,7 +54,7 @@ pub type StatuteBook {
   // by law and position
   pub readonly provisions: store.Table<(Text, Int), Published> = store.Table(),
   pub readonly entries: Entries = store.Table(),
-  pub readonly forms: store.Table<FormKey, ()> = store.Table(),
+  pub readonly forms: store.Table<FormKey, Given> = store.Table(),
 }
 
 pub StatuteBook is store.Tables
@@ -129,7 +129,25 @@ pub fn StatuteBook.pairings_affected_by(self, forms: [Form]) -> List<Pairing> {
   }
 
   terms = Set.of(forms.filter(it => not @forms.has(it.key())).map(it => (it.language, it.term)))
-  terms.keys().flat_map(((language, term)) => @pairings_of(language, term)).map(it => it.pairing)
+  prove every form in forms {
+    @forms.has(form.key()) or terms.has((form.language, form.term))
+  }
+
+  var affected = List<Pairing>()
+  for (language, term) in terms {
+    invariant every pairing in affected { @entries.has(pairing) }
+    invariant every pairing: Pairing {
+      every done in terms {
+        if not _rest.has(done) and @entries.has(pairing) and pairing.side(done.0) == done.1 {
+          affected.has(pairing)
+        }
+      }
+    }
+
+    affected += @pairings_of(language, term).map(it => it.pairing)
+  }
+
+  affected
 }
 
 pub spec fn StatuteBook.has_true_counts(self) -> Bool {
@@ -140,6 +158,25 @@ pub spec fn StatuteBook.has_true_counts(self) -> Bool {
 
 pub spec fn StatuteBook.true_count(self, pairing: Pairing, forms: [Form]) -> Int {
   @provisions.sum(row => Int(row.passage.contains(pairing, forms)))
+}
+
+// Only the forms of a pairing's own terms bear on its count.
+pub proof fn counts_alike(book: StatuteBook, pairing: Pairing, forms: [Form], others: [Form]) {
+  require every form: Form {
+    if pairing.side(form.language) == form.term { forms.has(form) == others.has(form) }
+  }
+
+  claim book.true_count(pairing, forms) == book.true_count(pairing, others)
+
+  prove every passage: Passage {
+    passage.contains(pairing, forms) == passage.contains(pairing, others)
+  }
+
+  sum_same(
+    book.provisions.contents().entry_list(),
+    item => Int(item.value.passage.contains(pairing, forms)),
+    item => Int(item.value.passage.contains(pairing, others)),
+  )
 }
 
 pub spec fn StatuteBook.has_true_passages(self) -> Bool {
@@ -165,6 +202,34 @@ pub spec fn StatuteBook.uses(self, law: Str, pairing: Pairing, forms: [Form]) ->
   }
 }
 
+// That law is new, and every provision that was here is as it was.
+pub spec fn StatuteBook.has_added_law(self, id: Str, earlier: StatuteBook) -> Bool {
+  not earlier.laws.has(id)
+    and @laws.has(id)
+    and @laws.size() > earlier.laws.size()
+    and every key: (Text, Int) {
+      @provisions.row(key) == earlier.provisions.row(key)
+        or (key.0 == id and earlier.provisions.row(key) is none)
+    }
+}
+
+// Just those of the forms whose terms are now in the concordance have become public.
+pub spec fn StatuteBook.has_gained_forms(self, forms: [Form], earlier: StatuteBook) -> Bool {
+  every key: FormKey {
+    form = form_at(key)
+    @forms.has(key)
+      == (earlier.forms.has(key) or (forms.has(form) and @knows(form.language, form.term)))
+  }
+}
+
+proof fn knows_alike(book: StatuteBook, other: StatuteBook) {
+  require every pairing: Pairing { book.entries.has(pairing) == other.entries.has(pairing) }
+
+  claim every language: Language {
+    every term: Term { book.knows(language, term) == other.knows(language, term) }
+  }
+}
+
 // Returns the listed pairings that one of the law's provisions contains. The others are left out.
 // Its own forms count toward that, and those of the concordance's terms then become public.
 pub fn StatuteBook.add_law(
@@ -179,6 +244,7 @@ pub fn StatuteBook.add_law(
   claim if (old self).has_true_passages() { @has_true_passages() }
   claim if (old self).has_no_stray_text() { @has_no_stray_text() }
 
+  claim @has_added_law(id, old self)
   claim @laws.row(id) == some(old law) and @laws.differs_only_at(old @laws, id)
   claim if (old self).has_no_stray_text() {
     every position: Int {
@@ -204,11 +270,7 @@ pub fn StatuteBook.add_law(
     }
   }
 
-  claim every form: Form {
-    @forms.has(form.key())
-      == ((old @forms).has(form.key())
-        or (own_forms.has(form) and @knows(form.language, form.term)))
-  }
+  claim @has_gained_forms(own_forms, old self)
 
   rows = provisions.map(provision => Published(provision))
 
@@ -218,9 +280,11 @@ pub fn StatuteBook.add_law(
     if item.is_defined and in_use.has(item.pairing) { @define(item.pairing) }
   }
 
-  @add_forms(own_forms.filter(form => @has_term(form.language, form.term)))
+  @add_forms(own_forms)
+  spec with_forms = self
   @add_provisions(id, rows)
   @laws.insert(id, law)
+  proof knows_alike(self, with_forms)
   prove every position, row in rows { @provisions.row((id, position)) == some(row) }
   in_use
 }
@@ -232,23 +296,48 @@ fn pairings_used(pairings: [Pairing], forms: [Form], rows: [Published]) -> Set<P
   }
 
   var tally = Tally(pairings, forms)
-  for row in rows { tally.add(row.passage) }
+  for done, row in rows {
+    invariant tally.vocabulary.pairings == pairings and tally.vocabulary.forms == forms
+    invariant every pairing in pairings {
+      tally.count(pairing) >= 0
+        and (tally.count(pairing) > 0)
+          == any it in rows[..done] { it.passage.contains(pairing, forms) }
+    }
+
+    tally.add(row.passage)
+  }
+
   Set.of(pairings.filter(pairing => tally.count(pairing) > 0))
 }
 
-fn StatuteBook.add_forms(edit self, forms: [Form]) {
+fn StatuteBook.add_forms(edit self, own_forms: [Form]) {
   claim if (old self).has_true_counts() { @has_true_counts() }
-  claim every form: Form {
-    @forms.has(form.key()) == ((old @forms).has(form.key()) or forms.has(form))
-  }
-
+  claim @has_gained_forms(own_forms, old self)
   claim every pairing: Pairing {
     @entries.row(pairing)?.is_defined == (old @entries).row(pairing)?.is_defined
   }
 
+  forms = own_forms.filter(form => @has_term(form.language, form.term))
+  prove every form: Form {
+    forms.has(form) == (own_forms.has(form) and @knows(form.language, form.term))
+  }
+
+  prove every key: FormKey { form_at(key).key() == key }
   affected = @pairings_affected_by(forms)
-  for form in forms { @forms.put(form.key(), ()) }
+  for form in forms { @forms.put(form.key(), Given {}) }
+  prove every key: FormKey {
+    @forms.has(key) == ((old @forms).has(key) or forms.has(form_at(key)))
+  }
+
   @recount(affected)
+  proof knows_alike(self, old self)
+  prove every pairing: Pairing {
+    if @entries.has(pairing) and not affected.has(pairing) {
+      @true_count(pairing, @public_forms()) == @true_count(pairing, (old self).public_forms())
+    }
+  } by {
+    counts_alike(self, pairing, @public_forms(), (old self).public_forms())
+  }
 }
 
 // Gives a form or withdraws it.
@@ -259,8 +348,15 @@ pub fn StatuteBook.set_form(edit self, form: Form, is_given: Bool) {
     @entries.row(pairing)?.is_defined == (old @entries).row(pairing)?.is_defined
   }
 
-  if is_given { @forms.put(form.key(), ()) } else { @forms.remove(form.key()) }
+  if is_given { @forms.put(form.key(), Given {}) } else { @forms.remove(form.key()) }
   @recount(@pairings_of(form.language, form.term).map(it => it.pairing))
+  prove every pairing: Pairing {
+    if pairing.side(form.language) != form.term {
+      @true_count(pairing, @public_forms()) == @true_count(pairing, (old self).public_forms())
+    }
+  } by {
+    counts_alike(self, pairing, @public_forms(), (old self).public_forms())
+  }
 }
 
 // A pairing that's new is added with its count in the earlier laws, though none of them listed it.
@@ -333,6 +429,7 @@ fn StatuteBook.add_provisions(edit self, law: Str, rows: [Published]) {
       }
   }
 
+  claim every position in 0..rows.size { (old @provisions).row((law, position)) is none }
   claim every pairing: Pairing {
     @entries.row(pairing)?.is_defined == (old @entries).row(pairing)?.is_defined
   }
@@ -355,15 +452,25 @@ fn StatuteBook.add_provisions(edit self, law: Str, rows: [Published]) {
 
 fn add_counts(edit entries: Entries, added: Tally) {
   claim every pairing: Pairing {
-    entries.row(pairing)?.count
-      == (old entries).row(pairing).map(entry => entry.count + added.count(pairing))
+    if (old entries).row(pairing) is some(was) {
+      entries.row(pairing) is some(now) and now.count == was.count + added.count(pairing)
+    }
   }
 
   claim every pairing: Pairing {
     entries.row(pairing)?.is_defined == (old entries).row(pairing)?.is_defined
   }
 
-  for pairing in entries.all().keys().filter(pairing => added.count(pairing) != 0) {
+  pairings = entries.all().keys()
+  for done, pairing in pairings {
+    invariant every it: Pairing {
+      if (old entries).row(it) is some(was) {
+        entries.row(it) is some(now)
+          and now.count == was.count + if pairings[..done].has(it) { added.count(it) } else { 0 }
+      }
+    }
+
+    if added.count(pairing) == 0 { continue }
     _ = entries.update(pairing, entry => { entry.count += added.count(pairing) })
   }
 }

@@ -19,7 +19,11 @@ pub fn Tally.new(pairings: [Pairing], forms: [Form]) -> Tally {
   claim every pairing: Pairing { result.count(pairing) == 0 }
 
   var counts: Counts = Map()
-  for pairing in pairings {
+  for done, pairing in pairings {
+    invariant every it: Pairing {
+      count_in(counts, it) == if pairings[..done].has(it) { some(0) } else { none }
+    }
+
     counts.get_or_insert(pairing.english, Map()).put(pairing.french, 0)
   }
 
@@ -41,6 +45,14 @@ pub fn Tally.add(edit self, passage: Passage) {
   if english_terms.is_empty() { return }
   french_terms = @vocabulary.terms_in(:french, passage)
   for english in english_terms {
+    invariant every it: Pairing {
+      is_raised(
+        count_in(old @counts, it),
+        count_in(@counts, it),
+        english_terms.has(it.english) and not _rest.has(it.english) and french_terms.has(it.french),
+      )
+    }
+
     edit by_french = @counts.get(english) else panic("each of the terms has a pairing")
     raise_counts(edit by_french, french_terms)
   }
@@ -49,14 +61,27 @@ pub fn Tally.add(edit self, passage: Passage) {
 // It goes through whichever is smaller, since a term may have thousands of counterparts.
 fn raise_counts(edit counts: Map<Term, Int>, found: Set<Term>) {
   claim every term: Term {
-    counts.get(term) == (old counts).get(term).map(count => count + Int(found.has(term)))
+    is_raised((old counts).get(term), counts.get(term), found.has(term))
   }
 
   if counts.size <= found.size {
     for term, edit count in counts { count += Int(found.has(term)) }
   } else {
     for term in found {
+      invariant every it: Term {
+        is_raised((old counts).get(it), counts.get(it), found.has(it) and not _rest.has(it))
+      }
+
       if edit counts.get(term) is some(count) { count += 1 }
     }
+  }
+}
+
+// A count that was there is one higher just if it was found, and no other has been added.
+spec fn is_raised(was: Int?, now: Int?, is_found: Bool) -> Bool {
+  if was is some(before) {
+    now is some(after) and after == before + Int(is_found)
+  } else {
+    now is none
   }
 }

@@ -33,6 +33,9 @@ pub fn Form.is_of(self, language: Language, term: Term) -> Bool {
 // A table's key can't hold a Language, so this has its name.
 pub type FormKey = (LanguageName, Term, Term)
 
+// A form's row, which adds nothing to its key.
+pub data Given {}
+
 pub fn Form.key(self) -> FormKey { (@language.name, @term, @wording) }
 
 pub fn form_at(key: FormKey) -> Form {
@@ -121,6 +124,7 @@ pub spec fn Passage.side(self, language: Language, forms: [Form]) -> Side {
 }
 
 pub spec fn Side.contains(self, term: Term) -> Bool {
+  opaque
   @folded.contains(term) or any form in @forms {
     form.is_of(@language, term) and @folded.contains(form.wording)
   }

@@ -16,8 +16,24 @@ fn Wordings.new(language: Language, pairings: [Pairing], forms: [Form]) -> Wordi
 
   var wordings = Wordings {}
   terms = Set.of(pairings.map(pairing => pairing.side(language)))
-  for term in terms { wordings.add(term, term) }
-  for form in forms {
+  for term in terms {
+    invariant every wording: Text {
+      every it: Term {
+        wordings.stands_for(wording, it) == (wording == it and terms.has(it) and not _rest.has(it))
+      }
+    }
+
+    wordings.add(term, term)
+  }
+
+  for done, form in forms {
+    invariant every wording: Text {
+      every it: Term {
+        wordings.stands_for(wording, it)
+          == (terms.has(it) and is_written(forms[..done], language, it, wording))
+      }
+    }
+
     if form.language == language and terms.has(form.term) { wordings.add(form.wording, form.term) }
   }
 
@@ -28,11 +44,13 @@ spec fn Wordings.has_just(self, language: Language, pairings: [Pairing], forms: 
   every wording: Text {
     every term: Term {
       @stands_for(wording, term)
-        == (is_term_of(pairings, language, term)
-          and (wording == term
-            or any form in forms { form.is_of(language, term) and form.wording == wording }))
+        == (is_term_of(pairings, language, term) and is_written(forms, language, term, wording))
     }
   }
+}
+
+spec fn is_written(forms: [Form], language: Language, term: Term, wording: Text) -> Bool {
+  wording == term or any form in forms { form.is_of(language, term) and form.wording == wording }
 }
 
 pub spec fn is_term_of(pairings: [Pairing], language: Language, term: Term) -> Bool {
@@ -59,6 +77,12 @@ fn Wordings.terms_in(self, folded: Str) -> Set<Term> {
   var found = Set<Term>()
   wordings = @finder.terms_in(folded)
   for wording in wordings {
+    invariant every term: Term {
+      found.has(term) == any done: Text {
+        wordings.has(done) and not _rest.has(done) and @stands_for(done, term)
+      }
+    }
+
     found.add_all(@terms.get(wording) else panic("each of the finder's wordings has a term"))
   }
 
