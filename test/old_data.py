@@ -68,6 +68,7 @@ def save():
 def check():
     [pairing] = call(None, "GET", "/concordance?english=watercourse")["pairings"]
     assert (pairing["french"], pairing["defined"], pairing["count"]) == ("cours d'eau", True, 3)
+    assert pairing["forms"] == {"english": [], "french": []}
     contexts = call(None, "GET", pairing["contexts"])["contexts"]
     typed = ["Un cours d'eau.", "Un cours d´eau déborde.", "Un cours d´eau sèche."]
     assert [context["provision"]["french"] for context in contexts] == typed
@@ -80,8 +81,10 @@ def check():
     log_in("reviser")
     replies = json.loads(Path("replies.json").read_text())
     (published, was_published), (draft, was_draft) = replies.items()
+    was_published["draft"]["forms"] = []
     assert read(published) == was_published
     now = read(draft)
+    assert now["draft"]["forms"] == []
     assert now["draft"]["terms"] == [term("owner's agent", "mandataire", True)]
     assert now["draft"]["revision"] == was_draft["draft"]["revision"] + 1
     assert now["findings"]["findings"] == was_draft["findings"]["findings"]
