@@ -53,6 +53,17 @@ pub fn State.import_law(
 
 // Gives a public form or withdraws it.
 pub fn State.set_public_form(edit self, tx: Tx, form: Form, is_given: Bool) {
+  claim succeeds
+    == (tx.role >= clerk_role
+      and (not is_given
+        or (old @book).forms.has(form.key())
+        or (old @book).knows(form.language, form.term)))
+  claim if succeeds { @book.forms.has(form.key()) == is_given }
+
+  // It reaches no other form, and no bill's revision, settlements or record.
+  claim @book.forms.differs_only_at(old @book.forms, form.key())
+  claim identical(self, State { ..old self, book: @book })
+
   if tx.role < clerk_role { fail error.forbidden() }
   if @book.forms.has(form.key()) == is_given { return }
   if is_given { @check_terms_are_known([form], listed: []) }

@@ -22,6 +22,16 @@ pub fn State.reopen(edit self, tx: Tx, id: Str, finding_id: Str) {
 
 // Gives one of the bill's own forms, or withdraws it.
 pub fn State.set_own_form(edit self, tx: Tx, id: Str, form: Form, is_given: Bool) -> Bill {
+  claim if succeeds { @form_lists.has(own_key(id, form)) == is_given }
+  claim if not (old self).is_insider(id, tx.user_id, tx.role) {
+    fails e and identical(e, error.not_found())
+  }
+
+  // It reaches nothing public, no other bill and no settlement.
+  claim @form_lists.differs_only_at(old @form_lists, own_key(id, form))
+  claim @bills.differs_only_at(old @bills, id)
+  claim identical(self, State { ..old self, bills: @bills, form_lists: @form_lists })
+
   bill = @bill_to_change(tx, id, :revise)
   if @form_lists.has(own_key(id, form)) == is_given { return bill }
 
