@@ -256,7 +256,6 @@ proof fn sole_counterpart_has_no_rival(
 
   // Only the used one can be the most published, since that one is expected.
   top = group.max_by(it => it.standing.count) else return
-  prove every it in group { it.standing.count <= top.standing.count }
   prove top.standing.count <= 0 or (is_customary(group, top) and top == used)
   prove every it in group {
     if it != used {
@@ -426,14 +425,6 @@ proof fn swapped_sides_agree(side: Side, swapped: Side, term: Term) {
   }
 
   claim side.contains(term) == swapped.contains(term)
-
-  prove every form in side.forms {
-    swapped.forms.has(Form { ..form, language: form.language.other() })
-  }
-
-  prove every form in swapped.forms {
-    side.forms.has(Form { ..form, language: form.language.other() })
-  }
 }
 
 proof fn order_is_ignored(

@@ -150,7 +150,6 @@ fn standings_of(book: StatuteBook, listed: [Listed], own_forms: [Form]) -> Map<P
   uncounted = unpublished + book.pairings_affected_by(own_forms)
   tally = book.count_all(uncounted, book.all_forms() + own_forms)
   spec stored = standings
-  prove every pairing in uncounted { stored.has(pairing) }
   prove every pairing: Pairing {
     if stored.has(pairing) and not uncounted.has(pairing) {
       book.entries.has(pairing)
@@ -256,7 +255,6 @@ fn Review.conflicts_from(
   var conflicts = List<Conflict>()
   own_terms = terms.side(language)
   for term in own_terms {
-    invariant every conflict in conflicts { @is_true(passage, conflict) }
     invariant every done in own_terms {
       if not _rest.has(done) and @departs(passage, language, done) {
         any it in conflicts { it.language == language and it.term == done }

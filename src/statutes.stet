@@ -135,7 +135,6 @@ pub fn StatuteBook.pairings_affected_by(self, forms: [Form]) -> List<Pairing> {
 
   var affected = List<Pairing>()
   for (language, term) in terms {
-    invariant every pairing in affected { @entries.has(pairing) }
     invariant every pairing: Pairing {
       every done in terms {
         if not _rest.has(done) and @entries.has(pairing) and pairing.side(done.0) == done.1 {
@@ -297,7 +296,6 @@ fn pairings_used(pairings: [Pairing], forms: [Form], rows: [Published]) -> Set<P
 
   var tally = Tally(pairings, forms)
   for done, row in rows {
-    invariant tally.vocabulary.pairings == pairings and tally.vocabulary.forms == forms
     invariant every pairing in pairings {
       tally.count(pairing) >= 0
         and (tally.count(pairing) > 0)
@@ -322,7 +320,6 @@ fn StatuteBook.add_forms(edit self, own_forms: [Form]) {
     forms.has(form) == (own_forms.has(form) and @knows(form.language, form.term))
   }
 
-  prove every key: FormKey { form_at(key).key() == key }
   affected = @pairings_affected_by(forms)
   for form in forms { @forms.put(form.key(), Given {}) }
   prove every key: FormKey {

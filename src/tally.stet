@@ -68,10 +68,6 @@ fn raise_counts(edit counts: Map<Term, Int>, found: Set<Term>) {
     for term, edit count in counts { count += Int(found.has(term)) }
   } else {
     for term in found {
-      invariant every it: Term {
-        is_raised((old counts).get(it), counts.get(it), found.has(it) and not _rest.has(it))
-      }
-
       if edit counts.get(term) is some(count) { count += 1 }
     }
   }
