@@ -44,7 +44,7 @@ curl -s '127.0.0.1:8080/concordance?english=vessel'  # bâtiment in 2 provisions
 
 A bill is checked against the concordance's pairings and those that it lists itself. Each weighs as many published provisions as contain both its terms, whether or not any law listed it.
 
-A term's *expected* counterparts are the one that's been published with it most often (all of them, in a tie), and any that the bill defines. If there's neither, they're the ones that the bill lists. Wherever a known term appears, the provision's other side should have just one of its counterparts, and that should be the only one expected. Otherwise there's a finding:
+A term's *expected* counterparts are the one that's been published with it most often (all of them, in a tie), and any that the bill defines. If there's neither, they're all expected. Wherever a known term appears, the provision's other side should have just one of its counterparts, and that should be the only one expected. Otherwise there's a finding:
 
 - `rival_counterparts`: the term has two. An English term with two French counterparts is also two French terms that share one, and the check is made from both languages.
 - `missing_counterpart`: the other side has none of them, so it may use one that nobody listed.
@@ -55,6 +55,20 @@ A draft is checked against the laws of the day. A published bill keeps for good 
 
 There's one limit: for a bill that was published by a version that didn't keep findings, they can't be known. It lists just the settlements that are stored for it, as `settled`. That leaves out advice that was left open, and may include a settlement whose finding had gone or changed before publication.
 
+## Forms
+
+A term may have *forms*, such as "vessels" for "vessel". People give them, and the service guesses none. A text contains a term if it has the term or any of its forms, and a provision still counts once. That goes for findings, weights, counts, contexts, and whether a law contains a pairing that it lists. Findings and searches name the term, never a form.
+
+    call $clerk PUT /forms '{"language": "english", "term": "vessel", "form": "vessels"}'
+
+- The clerk gives and withdraws the public forms, of terms in the concordance, which shows them with each pairing. Counts, contexts and drafts' findings follow at once, and no revision changes. A pairing stays even if its count falls to 0.
+- A bill's reviser gives and withdraws its own forms, of terms in the concordance or the bill's list, and a change raises its revision. The draft is checked with both kinds, in its text and in the published provisions that weigh its pairings. Only `GET /bills/:id/draft` shows them.
+- When a bill is published, or a law is imported with a list of `forms`, those whose terms are then in the concordance become public, and apply to the earlier laws too. The rest stay private. Whether the law contains a pairing is decided then, for good.
+
+A form of any other term gets 400 `unknown_term`, and one that matches its own term gets 400. A bill or a law has at most 4,000 (409 `too_large`). Changing a form isn't editing a provision, so a settlement holds wherever its finding reads as before.
+
+There's one limit: a form may belong to several terms, or be a term itself, and each term is then checked on its own. Nothing merges, and a form's own forms don't carry over. So if "cours" is a term and also a form of "cour", then "Les cours" is checked as both, and a form of "cours" isn't one of "cour".
+
 ## Guarded terms
 
 A term is *guarded* in a bill if it's defined, or if the concordance or that bill's list pairs it with a defined term. Only the reviser may list, change or unlist a pairing in which either term is already guarded, whatever the provisions say. That's why Eve lists vessel/navire above. A drafter gets 403 `not_your_part`, unless the request would change nothing.
@@ -63,7 +77,7 @@ There's one limit: a pairing that was listed before its term became guarded, or 
 
 ## Apostrophes and hyphens
 
-The marks in each row match one another, in provisions, listed terms, searches and citations. No other mark does, so an em dash isn't a hyphen. Provisions are shown just as they were typed.
+The marks in each row match one another, in provisions, listed terms, forms, searches and citations. No other mark does, so an em dash isn't a hyphen. Provisions are shown just as they were typed.
 
 | Mark | Shapes |
 |-|-|
@@ -72,7 +86,7 @@ The marks in each row match one another, in provisions, listed terms, searches a
 
 Data that an earlier version saved is matched and counted again before the first reply. Pairings that become the same are one, defined if either was, in the concordance and in each draft's list. A draft whose list changes gets a higher revision. Published bills' findings stay as they were.
 
-That happens once, and the earlier version can't open the data afterward. With a look-alike in each of 150,000 provisions it took 11 s, four times the usual memory and twice the disk. It takes minutes if one common English term has tens of thousands of counterparts, as importing those laws did.
+That happens once, and the earlier version can't open the data afterward. With a look-alike in each of 150,000 provisions it took 11 s, four times the usual memory and twice the disk.
 
 ## Routes
 
@@ -87,7 +101,8 @@ That happens once, and the earlier version can't open the data afterward. With a
 | A member | `POST /password` | `{password, new_password}` |
 | | `POST /logout` | |
 | The clerk | `POST /members`, `DELETE /members/:name` | `{name, password}` to add one |
-| | `POST /laws` | as in examples/shipping-act.json |
+| | `POST /laws` | as in examples/shipping-act.json, with optional `forms` |
+| | `PUT` or `DELETE /forms` | `{language, term, form}`, in the query for `DELETE` |
 | | `POST /bills`, `DELETE /bills/:id` | `{title, team}` to open one |
 | | `PUT /bills/:id/team` | `{english, french, reviser}` |
 | The team and the clerk | `GET /bills`, `GET /bills/:id`, `GET /bills/:id/draft` | |
@@ -97,21 +112,23 @@ That happens once, and the earlier version can't open the data afterward. With a
 | That side's drafter | `PUT` or `DELETE /bills/:id/provisions/:number/:language` | `{text}` to write one |
 | | `PUT /bills/:id/title/:language` | `{text}` |
 | The reviser | `PUT` or `DELETE /bills/:id/settlements/:finding` | `{reason}` to settle one |
+| | `PUT` or `DELETE /bills/:id/forms` | as for `/forms` |
 | | `POST /bills/:id/publish` | `{revision}`, the one that they read |
 
 ## What's proved, and what isn't
 
-The proofs take the store's own code on trust. They take a text to contain a term if it does once both are folded into lower-case words. That folding is only tested, as are what counts as a word and the order of provision numbers.
+The proofs take the store's own code on trust. They take a text to contain a term if it has the term or one of its forms, once all are folded into lower-case words. That folding is only tested, as are what counts as a word and the order of provision numbers.
 
 These are proved for every route, and also checked at each change:
 
 - A bill is published only by its reviser, and only when every conflict over a defined term is settled.
 - Editing either side of a provision removes all its settlements.
-- Any change to a bill's titles, provisions or list of terms raises its revision.
-- Only a language's drafter changes that title or that side of a provision, and only the reviser settles a finding or withdraws a definition. At any one time they're three different accounts, but the clerk can change who has which part.
+- Any change to a bill's titles, provisions, list of terms or forms raises its revision.
+- Only a language's drafter changes that title or that side of a provision, and only the reviser settles a finding, changes the bill's forms or withdraws a definition. At any one time they're three different accounts, but the clerk can change who has which part.
 - Only the reviser lists, changes or unlists a pairing that has a guarded term.
 - A published law's title and provisions never change.
-- The concordance changes only when a law is added, and never loses a pairing or a definition.
+- The concordance gains a pairing or a definition only when a law is added, and never loses one. A count changes only with a new law or a change to the public forms.
+- Only the clerk or a new law makes a form public, and only for a term in the concordance. Only the clerk withdraws one.
 - A bill is published with a record of its conflicts, and neither that record nor its settlements change afterward.
 
 That only the clerk opens, assigns or discards a bill, and that a citation is imported once, are checked at each change, but not proved.
@@ -120,26 +137,29 @@ The one change that matches older data again is exempt from the rules on who cha
 
 These are proved for every route, starting from an empty store. Nothing checks them as it runs:
 
-- Each stored count is the number of published provisions that contain both terms, so a draft adds nothing. What's counted is the folded form of the stored provision that the public reads.
+- Each stored count is the number of published provisions that contain both terms, in any of their public forms, so a draft adds nothing. What's counted is the folded form of the stored provision that the public reads.
 - A published bill's law has both its titles, and each of its provisions once, in order, with words in both languages. It has no others.
-- Publishing a bill adds to the concordance just the pairings and definitions that it both lists and contains.
+- Publishing a bill adds to the concordance just the pairings and definitions that it both lists and contains, by its own forms and that day's public ones. It makes public just those of its forms whose terms are then in the concordance.
 
-These are proved of the code that reviews, publishes and imports:
+These are proved of the code that reviews, publishes, imports and changes forms:
 
-- A review finds a conflict just where "What's flagged" says, with the right `found` and `expected`, and marks it as over a defined term just when one of its terms is defined. It uses the concordance's pairings and the bill's, each with its true count.
+- A review finds a conflict just where "What's flagged" says, with the right `found` and `expected`, and marks it as over a defined term just when one of its terms is defined. It uses the concordance's pairings and the bill's, each with its true count, by the public forms and that bill's alone.
 - So in a bill that can be published, wherever a defined term appears without a settlement, the other side has just one of its known counterparts. That's the same one throughout. The bill defines no other, and no other that's been published at all has been published as often. It needn't be the one that a law defined, if the bill lists one that's been published more often.
 - A term is found to be guarded just when "Guarded terms" says so. After any change to a list that a drafter may make, each conflict over a defined term is still there, with the same terms found and expected. That it keeps its id and status is only tested.
-- If the languages are swapped in the provision and in every pairing's count and definition, the same terms are flagged.
+- If the languages are swapped in the provision, in the forms and in every pairing's count and definition, the same terms are flagged.
 - Publication succeeds only at the revision that the reviser names. It isn't refused at that revision if the bill is a draft, whole and not blocked, though it could still reach a limit on time, memory or a row's size.
 - Publication records just the conflicts that the bill had, in order, and they read back the same.
-- An imported law has the provisions that were sent, and the concordance gains just the pairings and definitions that were listed.
+- An imported law has the provisions that were sent, and the concordance gains just the pairings and definitions that were listed. Just the forms that were sent become public.
+- Giving or withdrawing a bill's form does so, and changes no law, count, public form, settlement or other bill. The clerk's does so too, and changes no other form and no bill. It's refused only if a new form's term isn't in the concordance.
 - Someone who is neither on a bill's team nor the clerk gets the same "not found" from each method that reads or changes that bill, whatever it holds. That covers the methods named in src/privacy.stet, and trusts each route to pass the real caller.
 
 These are only tested:
 
 - How a request is read and a reply is written, including counts, pages, and findings' ids and statuses. That includes listing a published bill's findings from its record, or from its settlements if it has none.
+- That the contexts are the provisions that were counted, and that the concordance and a draft show their forms.
+- Which of a bill's or an import's forms are refused, that none matches its own term, and that a settlement holds when a form changes.
 - That a draft shows through in no other way, such as in the list of bills, the public routes or another team's findings. Timing isn't compared.
-- That settling, reopening, listing and writing do what was asked. A plain model checks those, on two drafts at once.
+- That settling, reopening, listing and writing do what was asked. A plain model checks those, and forms, on two drafts at once.
 - That only the reviser reopens a finding, and that a new title has something visible in it.
 - Which marks match, and that a refusal names a guarded term without logging it.
 - That matching older data again merges a draft's list correctly, keeps its settlements, and adds to the concordance only what a law lists and contains. One test opens data that the earlier version saved.
@@ -147,4 +167,12 @@ These are only tested:
 
 Other writers wait while a law is added. Publishing the largest bill on top of 100,000 provisions and 40,000 pairings took about a second. Contrived ones with 2,000 pairings or findings in every provision took 6 to 14.
 
-If a draft lists a pairing that isn't in the concordance, then listing, settling or reopening its findings reads every published provision. That took about 0.2 s for 100,000, or 1 s for 150,000 with pairings of very common words, and other writers wait for the last two.
+If a draft lists a pairing that isn't in the concordance, or has a form that isn't public, then listing, settling or reopening its findings reads every published provision, and other writers wait for the last two. Changing a public form reads them all too, while other writers wait.
+
+| On top of 50,000 provisions | Took |
+|-|-|
+| Changing a public form | 0.05 s, or 0.6 s for a term with dozens of counterparts in every provision |
+| The largest bill's findings, with no forms | 0.3 s |
+| The same with 4,000 forms, a dozen of them in every published provision | 0.9 s, and 3 s to publish it |
+| A contrived bill's findings, whose forms affect 1,250 pairings in every published provision | 3 s |
+| The same, with one very common word as a form of 2,000 terms | 9 s |
