@@ -1,7 +1,7 @@
 # Notes
 
 ## Open questions
-None.
+1. **Should only the reviser list a term that has a guarded term inside it?** With officer/dirigeant defined, "An officer signs." / "Un cadre signe." blocks a bill, and listing "an officer"/"un cadre" would clear that finding. Rule 11 forbids that to a drafter, so they get 403, and only where a blocking finding would go. They can still list the pairing first and write the provision afterward. The finding then never appears, and once the bill is published, "an officer" hides "officer" in every draft. Instead, any term that has a guarded term inside it could be guarded too, whatever the provisions say. That would close the gap, but drafters could no longer list "returning officer" themselves.
 
 ## Rules that must always hold
 1. A bill can't be published with an unsettled conflict over a defined term.
@@ -16,6 +16,7 @@ None.
 10. A pairing that a law lists and contains, by its own forms and those that were public when it was added, is in the concordance for good, with its definition if it has one. It stays even at a count of 0, and a later form makes no private pairing public.
 11. Nothing that a drafter does to a list of terms removes or changes a blocking finding.
 12. A public form's term is in the concordance. Only the clerk or a new law makes a form public, and only the clerk withdraws one.
+13. Wherever a provision uses a term outside any longer known term, that term is checked. A term has no finding in a provision if each of its uses there is inside a use of another known term.
 
 ## Other rules
 - People name the pairings: a bill's team, or the clerk who imports an earlier law. The service doesn't guess phrases, so a term that nobody has paired isn't checked.
@@ -26,7 +27,10 @@ None.
 - A published bill still shows its own forms, whatever has become of the public ones. One that stayed private stays so, even if its term joins the concordance later.
 - Forms are sorted as they're shown, by code point.
 - A term is checked once in a provision, however often it's used there. So with vessel/bâtiment defined, "A vessel may tow a vessel." / "Le bâtiment peut remorquer un navire." has no finding unless vessel/navire is listed.
-- A term counts inside a longer one, so "motor vehicle" contains "vehicle".
+- A term counts inside a longer one, so "motor vehicle" contains "vehicle" for counts, weights, contexts and what a law contains, and as a counterpart. It just isn't checked there.
+- Only words decide whether one use is inside another, and not a mark at either end. So "inc" and "inc." are each checked, and both are inside "acme inc".
+- A use inside a longer form of the same term is still checked.
+- A drafter's listing is refused if it would leave a blocking finding's term only inside longer ones. It may do that to an advisory finding or a settled one.
 - A law's definition reaches every bill: a term is defined if the bill or any published law lists it as defined.
 - An earlier law isn't checked as it's imported.
 - A law can't be repealed or corrected, so a mistaken import stays in the counts.
