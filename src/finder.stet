@@ -1,6 +1,6 @@
 // Finds many terms in one pass over a text. From the start of each word, it reads on only as long
 // as some term begins with the words so far, so its time doesn't grow with the number of terms.
-import ./terms { Term }
+import ./terms { Span, Term, words_at }
 
 // Up to this many, a search for each term is quicker.
 const few_terms = 8
@@ -83,4 +83,41 @@ fn Finder.add_terms_at(self, folded: Str, start: Size, edit found: Set<Text>) {
     if not @openings.has(words) { return }
     if @terms.has(words) { found.add(words) }
   }
+}
+
+// The terms that appear at least once where they aren't inside a longer one.
+pub fn Finder.outer_terms_in(self, folded: Str) -> Set<Text> {
+  uses = @places_in(folded).map(place => Use { place, words: words_at(folded, place) })
+  Set.of(outermost(uses).map(it => "{folded[it.place.from..it.place.to]}"))
+}
+
+fn Finder.places_in(self, folded: Str) -> List<Span> {
+  var places = List<Span>()
+  for start in 0..folded.size {
+    if folded[start] == ' ' { @add_places_at(folded, start, edit places) }
+  }
+
+  places
+}
+
+fn Finder.add_places_at(self, folded: Str, start: Size, edit places: List<Span>) {
+  for end in start + 1..folded.size {
+    if folded[end] != ' ' { continue }
+    words = folded[start..end + 1]
+    if not @openings.has(words) { return }
+    if @terms.has(words) { places.push(Span { from: start, to: end + 1 }) }
+  }
+}
+
+data Use { place: Span, words: Span }
+
+// In this order, a use that's inside any other is inside the last one that was kept.
+fn outermost(uses: [Use]) -> List<Use> {
+  var kept = List<Use>()
+  for use in uses.sorted_by(it => (it.words.from, -it.words.to)) {
+    if kept.last() is some(last) and use.words.is_inside(last.words) { continue }
+    kept.push(use)
+  }
+
+  kept
 }

@@ -135,6 +135,36 @@ pub spec fn Passage.contains(self, pairing: Pairing, forms: [Form]) -> Bool {
     and @side(:french, forms).contains(pairing.french)
 }
 
+// Some of a folded text's bytes.
+pub data Span { from: Size, to: Size }
+
+pub fn Span.is_inside(self, other: Span) -> Bool {
+  other.from <= @from and @to <= other.to and self != other
+}
+
+// A term or a form without any marks at its ends, so " ( a ) b . " has " a ) b ".
+pub fn words_in(wording: [u8]) -> Span {
+  claim result.from <= result.to <= wording.size
+
+  var from = 0, to = wording.size
+  while from < to and not is_word_at(wording, from + 1) { from += 1 }
+  while from < to and not is_word_at(wording, to - 1) { to -= 1 }
+  while to < wording.size and wording.get(to - 1) != ' ' { to += 1 }
+  Span { from, to }
+}
+
+fn is_word_at(folded: [u8], at: Int) -> Bool {
+  folded.decode_char(at) is some((c, _)) and is_in_word(c)
+}
+
+// The words that a use at this place covers.
+pub fn words_at(folded: [u8], place: Span) -> Span {
+  require place.from <= place.to <= folded.size
+
+  words = words_in(folded[place.from..place.to])
+  Span { from: place.from + words.from, to: place.from + words.to }
+}
+
 // Folded texts are stored, so raise this when `fold` comes to match more texts with one another.
 // `State.refold` then folds and counts everything again, except for forms. Version 0 had none, so
 // it has to be taught to refold them before this is raised to 2.

@@ -74,8 +74,15 @@ fn Wordings.terms_in(self, folded: Str) -> Set<Term> {
       == any wording: Text { @stands_for(wording, term) and folded.contains(wording) }
   }
 
+  @terms_of(@finder.terms_in(folded))
+}
+
+fn Wordings.terms_of(self, wordings: Set<Text>) -> Set<Term> {
+  claim every term: Term {
+    result.has(term) == any wording: Text { @stands_for(wording, term) and wordings.has(wording) }
+  }
+
   var found = Set<Term>()
-  wordings = @finder.terms_in(folded)
   for wording in wordings {
     invariant every term: Term {
       found.has(term) == any done: Text {
@@ -120,6 +127,12 @@ pub fn Vocabulary.terms_in(self, language: Language, passage: Passage) -> Set<Te
   }
 
   @wordings.side(language).terms_in(passage.folded.side(language))
+}
+
+// Those that are used at least once outside any longer term.
+pub fn Vocabulary.outer_terms_in(self, language: Language, passage: Passage) -> Set<Term> {
+  wordings = @wordings.side(language)
+  wordings.terms_of(wordings.finder.outer_terms_in(passage.folded.side(language)))
 }
 
 // Whether each side has at least one of the terms.

@@ -1,4 +1,4 @@
-import ./terms { pairing_of, term_of }
+import ./terms { pairing_of, spelling, term_of }
 
 fn english_form(term: Str, wording: Str) -> Form {
   Form { language: :english, term: term_of(term), wording: term_of(wording) }
@@ -34,4 +34,82 @@ test "a pairing appears where both its terms do, whether it has few forms or man
   }
 
   expect not vocabulary.appears_in(Passage("A ship{forms.size}.", "Un navire."))
+}
+
+// ## Terms inside longer ones
+
+fn outer(terms: [Str], forms: [Form], text: Str) -> Text {
+  vocabulary = Vocabulary(terms.map(term => pairing_of(term, term)), forms)
+  vocabulary.outer_terms_in(:english, Passage(text, "")).map(spelling).sorted().join(",")
+}
+
+test "a term is left out only if each of its uses is inside a longer term" {
+  terms: [Str] = ["b", "a b", "b c", "d b e"]
+  expect outer(terms, [], "a b") == "a b"
+  expect outer(terms, [], "b c, d b e") == "b c,d b e"
+  expect outer(terms, [], "a b b") == "a b,b"
+  expect outer(terms, [], "a, b") == "b"
+  expect outer(terms, [], "d b") == "b"
+  expect outer(terms, [], "a b c") == "a b,b c"
+}
+
+test "a form is a use like any other, but doesn't hide its own term" {
+  expect outer(["b", "a b"], [english_form("b", "bs")], "a bs") == "b"
+  expect outer(["b", "z"], [english_form("z", "a b")], "a b") == "z"
+  expect outer(["b"], [english_form("b", "a b")], "a b") == "b"
+  expect outer(["b", "a b"], [english_form("b", "a b")], "a b") == "a b,b"
+  expect outer(["b"], [english_form("unknown", "a b")], "a b") == "b"
+}
+
+test "a mark at either end doesn't make a term longer" {
+  expect outer(["inc", "inc."], [], "Acme Inc.") == "inc,inc."
+  expect outer(["inc", "inc.", "acme inc"], [], "Acme Inc.") == "acme inc"
+  expect outer(["été", "« été »"], [], "« Été »") == "« été »,été"
+  expect outer(["eau", "d'eau"], [], "d'eau") == "d'eau"
+}
+
+// So few of these make uses that overlap, nest, and begin or end with a mark.
+table Token | text: Str | is_word: Bool {
+  a         | "a"       | true
+  b         | "é"       | true
+  comma     | ","       | false
+  quote     | "»"       | false
+}
+
+type Tokens = List<Token> where 1 <= it.size <= 3
+
+fn typed(tokens: [Token]) -> Text { tokens.map(token => token.text).join(" ") }
+
+// Each use is a term, and the positions of the words that it covers.
+fn uses_of(term: Str, wording: [Token], text: [Token]) -> List<(Text, Set<Int>)> {
+  var uses = List<(Text, Set<Int>)>()
+  for start in 0..text.size {
+    if text[start..].first_items(wording.size) != wording { continue }
+    covered = List.filled_by(wording.size, at => start + at).filter(at => text[at].is_word)
+    uses.push((term, Set.of(covered)))
+  }
+
+  uses
+}
+
+test "it agrees with comparing every two uses" (
+  written: List<(Tokens, Tokens)>,
+  text: List<Token>,
+) {
+  var terms = List<Text>(), forms = List<Form>(), uses = List<(Text, Set<Int>)>()
+  for (term, wording) in written {
+    // A term or a form that has no word is refused as it's read.
+    if not term.any(it => it.is_word) or not wording.any(it => it.is_word) { continue }
+    terms.push(typed(term))
+    forms.push(english_form(typed(term), typed(wording)))
+    uses += uses_of(typed(term), term, text) + uses_of(typed(term), wording, text)
+  }
+
+  checked = uses.filter(((term, words)) => not uses.any(((other, longer)) => {
+    other != term and longer.has_all(words) and longer.size > words.size
+  }))
+
+  vocabulary = Vocabulary(terms.map(term => pairing_of(term, term)), forms)
+  expect vocabulary.outer_terms_in(:english, Passage(typed(text), ""))
+    == Set.of(checked.map(use => term_of(use.0)))
 }
