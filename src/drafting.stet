@@ -52,13 +52,19 @@ pub fn State.set_listing(edit self, tx: Tx, id: Str, pairing: Pairing, listing: 
   bill = @bill_to_change(tx, id, :list_terms(pairing, listing))
   if @term_lists.get((id, pairing)) == listing { return bill }
 
+  before = copy self
   match listing {
     some(row) => @term_lists.put((id, pairing), row)
     none => @term_lists.remove((id, pairing))
   }
 
   check_term_count(@term_lists.count_under(id))
-  @save_revision(id, bill)
+  revised = @save_revision(id, bill)
+  if tx.user_id != bill.team.reviser and hidden_term(before, self, id, pairing) is some(term) {
+    fail would_hide(term)
+  }
+
+  revised
 }
 
 fn State.save_revision(edit self, id: Str, take bill: Bill) -> Bill {

@@ -4,7 +4,7 @@
 import ./bilingual { Language }
 import ./review { is_guarded_pairing, is_guarded_term, is_known, paired }
 import ./statutes { StatuteBook }
-import ./terms { Listed, Pairing, Term, is_defined_in }
+import ./terms { Form, Listed, Pairing, Term, is_defined_in, may_be_inside }
 
 // One of the pairing's terms that's guarded, if either is.
 pub fn guarded_term(book: StatuteBook, listed: [Listed], pairing: Pairing) -> Term? {
@@ -13,6 +13,47 @@ pub fn guarded_term(book: StatuteBook, listed: [Listed], pairing: Pairing) -> Te
   if is_guarded(book, listed, :english, pairing.english) { return pairing.english }
   if is_guarded(book, listed, :french, pairing.french) { return pairing.french }
   none
+}
+
+// If this is false, listing the pairing can't put a use of a guarded term inside a longer one.
+pub fn may_hide_guarded_term(
+  book: StatuteBook,
+  listed: [Listed],
+  forms: [Form],
+  pairing: Pairing,
+) -> Bool {
+  Language.all.any(language => {
+    term = pairing.side(language)
+
+    // It's known already.
+    if not counterparts(book, listed, language, term).is_empty() { return false }
+
+    // A bill keeps the forms of a term that was unlisted, and they count again once it's back.
+    forms.any(form => form.is_of(language, term))
+      or terms_inside(book, listed, forms, language, term)
+        .any(it => is_guarded(book, listed, language, it))
+  })
+}
+
+fn terms_inside(
+  book: StatuteBook,
+  listed: [Listed],
+  forms: [Form],
+  language: Language,
+  longer: Term,
+) -> List<Term> {
+  var terms = List<Term>()
+  for row in book.entries.all() {
+    if may_be_inside(row.key().side(language), longer) { terms.push(row.key().side(language)) }
+  }
+
+  terms
+    + listed
+      .filter(it => may_be_inside(it.pairing.side(language), longer))
+      .map(it => it.pairing.side(language))
+    + forms
+      .filter(it => it.language == language and may_be_inside(it.wording, longer))
+      .map(it => it.term)
 }
 
 // A definition defines both of its terms, so a defined term also has a defined counterpart.

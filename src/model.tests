@@ -22,14 +22,19 @@ fn Term.words(self) -> List<Word> {
   }
 }
 
-fn Term.is_in(self, text: [Word]) -> Bool {
+// For each place where the text has it, the positions of those words.
+fn Term.places_in(self, text: [Word]) -> List<Set<Int>> {
+  var places = List<Set<Int>>()
   words = @words()
   for start in 0..text.size {
-    if text[start..].first_items(words.size) == words { return true }
+    if text[start..].first_items(words.size) != words { continue }
+    places.push(Set.of(List.filled_by(words.size, at => start + at)))
   }
 
-  false
+  places
 }
+
+fn Term.is_in(self, text: [Word]) -> Bool { not @places_in(text).is_empty() }
 
 fn prose(words: [Word]) -> Text { words.map(word => word.name).join(" ") }
 
@@ -48,6 +53,11 @@ data Form { language: Language, term: Term, wording: Term }
 fn Term.is_in_any_form(self, language: Language, text: [Word], forms: [Form]) -> Bool {
   @is_in(text)
     or forms.any(it => it.language == language and it.term == self and it.wording.is_in(text))
+}
+
+fn Term.uses(self, language: Language, text: [Word], forms: [Form]) -> List<Set<Int>> {
+  own = forms.filter(it => it.language == language and it.term == self)
+  @places_in(text) + own.flat_map(it => it.wording.places_in(text))
 }
 
 fn has_term_of(pairs: [Pair], form: Form) -> Bool {
@@ -167,12 +177,21 @@ fn Model.guards(self, draft: ModelBill, language: Language, term: Term) -> Bool 
   })
 }
 
+// Whether one of the term's uses isn't inside a use of another known term.
+fn Model.checks(self, draft: ModelBill, language: Language, term: Term, text: [Word]) -> Bool {
+  (pairs, forms) = (@public + draft.listed, @forms + draft.forms)
+  known = Term.all.filter(it => Term.all.any(other => pairs.has(paired(language, it, other))))
+  others = known.filter(it => it != term).flat_map(it => it.uses(language, text, forms))
+  term.uses(language, text, forms)
+    .any(words => not others.any(longer => longer.has_all(words) and longer.size > words.size))
+}
+
 fn Model.flag(self, draft: ModelBill, place: Int, language: Language, term: Term) -> Flag? {
   (english, french) = draft.texts[place - 1]
   (own, other) = if language == :english { (english, french) } else { (french, english) }
   other_language: Language = if language == :english { :french } else { :english }
   forms = @forms + draft.forms
-  if not term.is_in_any_form(language, own, forms) { return none }
+  if not @checks(draft, language, term, own) { return none }
 
   known = Term.all.filter(
     it => @is_public(paired(language, term, it)) or draft.listed.has(paired(language, term, it))
@@ -302,15 +321,23 @@ fn Use.listing(self) -> Listing? {
   if self == :unlisted { none } else { some(Listing { is_defined: self == :defined }) }
 }
 
+// It changes a copy, since the store undoes a change that fails.
+fn try_listing(before: State, member: Str, id: Str, pair: Pair, use: Use) -> State {
+  var after = copy before
+  _ = after.set_listing(by(member), id, real_pairing(pair), use.listing())
+  after
+}
+
 // A drafter tries first, and asks the reviser if they're refused.
 fn Both.list(edit self, desk: Desk, pair: Pair, use: Use) {
   (id, was) = (@desks[desk].id, @desks[desk].draft)
   @desks[desk].draft.list(pair, is_listed: use != :unlisted, is_defined: use == :defined)
   is_guarded = @model.guards(was, :english, pair.0) or @model.guards(was, :french, pair.1)
-  is_refused = is_guarded and @desks[desk].draft.edits != was.edits
+  now = @flags(desk)
+  clears = @model.flags(was).any(flag => was.status(flag) == "blocking" and not now.has(flag))
+  is_refused = clears or (is_guarded and @desks[desk].draft.edits != was.edits)
   if is_refused {
-    expect @real.set_listing(by("french"), id, real_pairing(pair), use.listing()) fails e
-      and e.code == "not_your_part"
+    expect try_listing(@real, "french", id, pair, use) fails e and e.code == "not_your_part"
   }
 
   member = if is_refused { "reviser" } else { "french" }
@@ -516,9 +543,9 @@ test "nothing that a drafter does to a list removes or changes a blocking findin
 
 fn expect_still_blocked(before: State, id: Str, pair: Pair, use: Use) {
   for drafter in ["english", "french"] {
-    var after = copy before
-    _ = after.set_listing(by(drafter), id, real_pairing(pair), use.listing()) catch refusal {
+    after = try_listing(before, drafter, id, pair, use) catch refusal {
       expect refusal.code == "not_your_part"
+      continue
     }
 
     now = state.all_findings(after, id)

@@ -232,8 +232,7 @@ pub fn Review.conflicts(self, passage: Passage) -> List<Conflict> {
     french: @vocabulary.terms_in(:french, passage),
   }
 
-  @conflicts_from(:english, terms, proof_only(passage))
-    + @conflicts_from(:french, terms, proof_only(passage))
+  @conflicts_from(:english, terms, passage) + @conflicts_from(:french, terms, passage)
 }
 
 // `terms` is the known terms that each side of the passage contains.
@@ -241,7 +240,7 @@ fn Review.conflicts_from(
   self,
   language: Language,
   terms: Bilingual<Set<Term>>,
-  passage: ProofOnly<Passage>,
+  passage: Passage,
 ) -> List<Conflict> {
   proved require @are_terms_in(passage, terms)
   claim every term: Term {
@@ -261,9 +260,15 @@ fn Review.conflicts_from(
       }
     }
 
-    if @conflict_over(language, term, terms, passage) is some(conflict) { conflicts.push(conflict) }
+    if @conflict_over(language, term, terms, proof_only(passage)) is some(conflict) {
+      conflicts.push(conflict)
+    }
   }
 
+  // A term isn't checked if it's only part of longer ones. Finding that out reads the text again.
+  if conflicts.is_empty() { return conflicts }
+  checked = @vocabulary.outer_terms_in(language, passage)
+  conflicts.retain(it => checked.has(it.term))
   conflicts
 }
 

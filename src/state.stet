@@ -1,5 +1,5 @@
 // The stored data, and the rules that every change to it follows.
-part access, drafting, revising, publishing, refolding, harms, privacy
+part access, drafting, hiding, revising, publishing, refolding, harms, privacy
 
 import error
 import server/http { SignedIn }
@@ -10,8 +10,8 @@ import ./bills {
   Bill, Clause, Draft, Listing, Number, Prose, Provision, Reason, Settlement, Team, Title,
   check_form_count, check_size, check_term_count, is_whole, reading_order,
 }
-import ./findings { Source, conflicts_in, is_cleared }
-import ./guarded { guarded_term }
+import ./findings { Source, conflicts_in, is_cleared, status_of }
+import ./guarded { guarded_term, may_hide_guarded_term }
 import ./paging { Paging }
 import ./record { Record }
 import ./review { Conflict, Review, follows_usage, is_defined_term, is_known, paired }
@@ -20,6 +20,7 @@ import ./terms {
   Form, Given, Listed, Pairing, Passage, Term, form_at, has_word, is_defined_in, is_listed_in,
   spelling,
 }
+import ./vocabulary { Vocabulary }
 
 // The role of the clerk, who makes accounts and assigns bills.
 pub const clerk_role = 1
@@ -149,6 +150,16 @@ pub State is saved_state.Stored {
     kept_guarded_stay =
       tx.keeps_rule("only the reviser changes a guarded term's pairings", guarded_stay)
     proved require kept_guarded_stay
+
+    nothing_hidden = is_refolding
+      or term_lists.all_changes(before.term_lists, ((id, pairing), _, _) => {
+        bill = bills.get(id) else return true
+        tx.user_id == bill.team.reviser or hidden_term(before, after, id, pairing) is none
+      })
+
+    kept_nothing_hidden =
+      tx.keeps_rule("only the reviser's listing hides a blocking finding", nothing_hidden)
+    proved require kept_nothing_hidden
 
     reviser_gives_forms = form_lists.all_changes(before.form_lists, ((id, _, _, _), _, now) => {
       bill = bills.get(id) else return now is none

@@ -165,6 +165,12 @@ pub fn words_at(folded: [u8], place: Span) -> Span {
   Span { from: place.from + words.from, to: place.from + words.to }
 }
 
+// If this is false, no use of the first wording is inside a use of the second.
+pub fn may_be_inside(wording: Term, longer: Term) -> Bool {
+  words = words_in(wording)
+  longer.bytes.contains(wording.bytes[words.from..words.to])
+}
+
 // Folded texts are stored, so raise this when `fold` comes to match more texts with one another.
 // `State.refold` then folds and counts everything again, except for forms. Version 0 had none, so
 // it has to be taught to refold them before this is raised to 2.
