@@ -1,6 +1,6 @@
 // A term isn't checked where it's only part of a longer one.
 import tasks
-import server/scenarios { Reply, TestClient }
+import server/scenarios { Reply, TestClient, anonymous }
 import ./office { Office, form, refusal, with_server }
 import ./review_routes { described }
 import ./terms { TypedPairing }
@@ -54,6 +54,123 @@ test "good drafting with longer terms is published with nothing settled" {
   })
 }
 
+test "one use outside a longer term is enough, and the longer term is checked too" {
+  with_server(() => {
+    staff = Office()
+    import_officers(staff)
+    bill = bill_with(
+      staff,
+      "A peace officer may arrest an officer.",
+      "L'agent de la paix peut arrêter un cadre.",
+    )
+    staff.write(bill, "2", "A peace officer may enter.", "Le policier peut entrer.")
+    staff.write(
+      bill,
+      "3",
+      "In time of peace, officer training stops.",
+      "En temps de paix, la formation cesse.",
+    )
+    expect described(staff, bill) == [
+      missing("officer", "dirigeant"),
+      missing("peace officer", "agent de la paix", number: 2),
+      missing("officer", "dirigeant", number: 3),
+    ]
+  })
+}
+
+test "a bill's form of a longer term hides a term in that bill alone" {
+  with_server(() => {
+    staff = Office()
+    import_officers(staff)
+    (english, french) = ("Peace officers may enter.", "Les agents de la paix peuvent entrer.")
+    (bill, other) = (bill_with(staff, english, french), bill_with(staff, english, french))
+    expect staff.clerk.put("/forms", form(:english, "officer", "officers")).status() == 204
+    for it in [bill, other] {
+      expect described(staff, it) == [missing("officer", "dirigeant")]
+    }
+
+    _ = staff.reviser.put("{bill}/forms", form(:english, "peace officer", "peace officers"))
+    expect described(staff, bill) == [missing("peace officer", "agent de la paix")]
+    _ = staff.reviser.put("{bill}/forms", form(:french, "agent de la paix", "agents de la paix"))
+    expect described(staff, bill) == []
+    expect described(staff, other) == [missing("officer", "dirigeant")]
+  })
+}
+
+test "uses that overlap, or cover the same words, are each checked" {
+  with_server(() => {
+    staff = Office()
+    pairs: List<(Text, Text)> = [
+      ("service", "prestation"),
+      ("public service", "fonction publique"),
+      ("service provider", "fournisseur"),
+    ]
+    import_law(staff, pairs, pairs)
+    bill = bill_with(staff, "A public service provider pays.", "Un organisme paie.")
+    public = missing("public service", "fonction publique", "advisory")
+    provider = missing("service provider", "fournisseur", "advisory")
+    expect described(staff, bill) == [public, provider]
+
+    expect staff.clerk.put("/forms", form(:english, "service", "service provider")).status() == 204
+    expect described(staff, bill)
+      == [public, missing("service", "prestation", "advisory"), provider]
+  })
+}
+
+test "a term inside a longer one is still counted, and still found as a counterpart" {
+  with_server(() => {
+    staff = Office()
+    import_law(
+      staff,
+      [("A vehicle.", "Un véhicule."), ("A motor vehicle.", "Un véhicule automobile.")],
+      [("vehicle", "véhicule"), ("motor vehicle", "véhicule automobile")],
+    )
+    vehicle = anonymous().get("/concordance?english=vehicle")
+    expect vehicle.int_at("pairings.0.count") == 2
+    expect anonymous().get(vehicle.text_at("pairings.0.contexts")).int_at("contexts.size") == 2
+    expect anonymous().get("/concordance?english=motor+vehicle").int_at("pairings.0.count") == 1
+    expect described(staff, bill_with(staff, "A vehicle stops.", "Un véhicule automobile arrête."))
+      == ["1 advisory missing_counterpart french véhicule automobile:  / motor vehicle"]
+  })
+}
+
+test "a bill's longer term reaches other drafts once it's published, and no published bill" {
+  with_server(() => {
+    staff = Office()
+    import_law(staff, [("The board.", "La commission.")], [("board", "commission")])
+    (english, french) = ("The school board meets.", "Le conseil scolaire siège.")
+    (bill, other) = (bill_with(staff, english, french), bill_with(staff, english, french))
+    advice = missing("board", "commission", "advisory")
+    for it in [bill, other] { expect described(staff, it) == [advice] }
+
+    expect list(staff.english, bill, "school board", "conseil scolaire").status() == 200
+    expect described(staff, bill) == [] and described(staff, other) == [advice]
+
+    // This one is published first, and keeps its advice.
+    earlier = bill_with(staff, english, french)
+    expect staff.publish(earlier).status() == 201
+    expect staff.publish(bill).status() == 201
+    expect described(staff, other) == [] and described(staff, earlier) == [advice]
+  })
+}
+
+test "a finding comes back with its id and settlement when the longer term is unlisted" {
+  with_server(() => {
+    staff = Office()
+    import_officers(staff)
+    bill = bill_with(staff, "The returning officer counts.", "Le directeur du scrutin compte.")
+    expect described(staff, bill) == [missing("officer", "dirigeant")]
+    staff.settle_all(bill)
+    settled = staff.reviser.get("{bill}/findings").json_at("findings")
+
+    staff.pair(bill, "returning officer", "directeur du scrutin")
+    expect described(staff, bill) == []
+    _ = staff.reviser.delete("{bill}/terms?english=returning+officer&french=directeur+du+scrutin")
+    expect described(staff, bill) == [missing("officer", "dirigeant", "settled")]
+    expect staff.reviser.get("{bill}/findings").json_at("findings") == settled
+  })
+}
+
 // ## What a drafter may list
 
 test "a drafter can't clear a blocking finding by listing a longer term" {
@@ -80,6 +197,9 @@ test "a drafter can't clear a blocking finding by listing a longer term" {
     expect staff.reviser.get("{bill}/draft").int_at("terms.size") == 0
     expect staff.reviser.get("{bill}/findings").body == before
     expect refusal(staff.publish(bill)) == "409 unsettled_conflict"
+
+    staff.pair(bill, "an officer", "un cadre")
+    expect described(staff, bill) == ["2 blocking missing_counterpart french conseil:  / council"]
   })
 }
 

@@ -8,7 +8,7 @@ import sys
 from pathlib import Path
 from zipfile import ZIP_DEFLATED, ZipFile
 
-from service import call, hire_team, log_in, start, team
+from service import call, hire_team, log_in, run, team
 
 SAVED = Path(__file__).with_suffix(".zip")
 TITLE = {"english": "Act", "french": "Loi"}
@@ -88,15 +88,6 @@ def check():
     assert now["draft"]["terms"] == [term("owner's agent", "mandataire", True)]
     assert now["draft"]["revision"] == was_draft["draft"]["revision"] + 1
     assert now["findings"]["findings"] == was_draft["findings"]["findings"]
-
-
-def run(scene):
-    server = start()
-    try:
-        scene()
-    finally:
-        server.kill()
-        server.wait()
 
 
 if sys.argv[1:] == ["--save"]:

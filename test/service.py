@@ -17,6 +17,15 @@ def start():
     return process
 
 
+def run(scene):
+    server = start()
+    try:
+        scene()
+    finally:
+        server.kill()
+        server.wait()
+
+
 def call(who, method, path, body=None, status=200):
     headers = {"Content-Type": "application/json"}
     if who:
