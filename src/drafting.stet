@@ -51,20 +51,17 @@ pub fn State.write_side(
 pub fn State.set_listing(edit self, tx: Tx, id: Str, pairing: Pairing, listing: Listing?) -> Bill {
   bill = @bill_to_change(tx, id, :list_terms(pairing, listing))
   if @term_lists.get((id, pairing)) == listing { return bill }
+  if tx.user_id != bill.team.reviser and @hidden_term(id, pairing) is some(term) {
+    fail would_hide(term)
+  }
 
-  before = copy self
   match listing {
     some(row) => @term_lists.put((id, pairing), row)
     none => @term_lists.remove((id, pairing))
   }
 
   check_term_count(@term_lists.count_under(id))
-  revised = @save_revision(id, bill)
-  if tx.user_id != bill.team.reviser and hidden_term(before, self, id, pairing) is some(term) {
-    fail would_hide(term)
-  }
-
-  revised
+  @save_revision(id, bill)
 }
 
 fn State.save_revision(edit self, id: Str, take bill: Bill) -> Bill {

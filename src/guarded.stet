@@ -16,44 +16,25 @@ pub fn guarded_term(book: StatuteBook, listed: [Listed], pairing: Pairing) -> Te
 }
 
 // If this is false, listing the pairing can't put a use of a guarded term inside a longer one.
-pub fn may_hide_guarded_term(
-  book: StatuteBook,
-  listed: [Listed],
-  forms: [Form],
-  pairing: Pairing,
-) -> Bool {
+pub fn may_hide_guarded_term(book: StatuteBook, listed: [Listed], forms: [Form], pairing: Pairing) -> Bool {
+  known = all_pairings(book, listed)
   Language.all.any(language => {
     term = pairing.side(language)
-
-    // It's known already.
-    if not counterparts(book, listed, language, term).is_empty() { return false }
+    if known.any(it => it.side(language) == term) { return false }
 
     // A bill keeps the forms of a term that was unlisted, and they count again once it's back.
     forms.any(form => form.is_of(language, term))
-      or terms_inside(book, listed, forms, language, term)
-        .any(it => is_guarded(book, listed, language, it))
+      or terms_inside(known, forms, language, term).any(it => is_guarded(book, listed, language, it))
   })
 }
 
-fn terms_inside(
-  book: StatuteBook,
-  listed: [Listed],
-  forms: [Form],
-  language: Language,
-  longer: Term,
-) -> List<Term> {
-  var terms = List<Term>()
-  for row in book.entries.all() {
-    if may_be_inside(row.key().side(language), longer) { terms.push(row.key().side(language)) }
-  }
+pub fn all_pairings(book: StatuteBook, listed: [Listed]) -> List<Pairing> {
+  book.entries.all().keys() + listed.map(item => item.pairing)
+}
 
-  terms
-    + listed
-      .filter(it => may_be_inside(it.pairing.side(language), longer))
-      .map(it => it.pairing.side(language))
-    + forms
-      .filter(it => it.language == language and may_be_inside(it.wording, longer))
-      .map(it => it.term)
+fn terms_inside(known: [Pairing], forms: [Form], language: Language, longer: Term) -> List<Term> {
+  known.filter(it => may_be_inside(it.side(language), longer)).map(it => it.side(language))
+    + forms.filter(it => it.language == language and may_be_inside(it.wording, longer)).map(it => it.term)
 }
 
 // A definition defines both of its terms, so a defined term also has a defined counterpart.

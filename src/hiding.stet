@@ -2,22 +2,19 @@
 // may not do that to a blocking finding, even by a pairing that has no guarded term.
 part of state
 
-// The term of a blocking finding that has gone, if listing this pairing may be why.
-fn hidden_term(before: State, after: State, id: Str, pairing: Pairing) -> Term? {
-  // A review may read every law, so these two tests spare most listings from one.
-  forms = before.book.all_forms() + before.own_forms(id)
-  if not may_hide_guarded_term(before.book, before.listed_by(id), forms, pairing) { return none }
-  clauses = before.clauses_with(id, Vocabulary([pairing], forms))
+// The term of a blocking finding that would go if the bill listed this pairing.
+fn State.hidden_term(self, id: Str, pairing: Pairing) -> Term? {
+  // A review may read every law, so these tests spare most listings from one.
+  if @term_lists.has((id, pairing)) { return none }
+  (listed, forms) = (@listed_by(id), @book.all_forms() + @own_forms(id))
+  if not may_hide_guarded_term(@book, listed, forms, pairing) { return none }
+  clauses = @clauses_with(id, Vocabulary([pairing], forms))
   if clauses.is_empty() { return none }
 
-  (review, later_review) = (before.review_of(id), after.review_of(id))
+  review = @review_of(id)
+  later = Vocabulary(all_pairings(@book, listed) + [pairing], forms)
   for clause in clauses {
-    blocking = conflicts_in(review, clause).filter(it => status_of(clause, it) == :blocking)
-    if blocking.is_empty() { continue }
-    left = Set.of(conflicts_in(later_review, clause).map(it => (it.language, it.term)))
-    if blocking.first_where(it => not left.has((it.language, it.term))) is some(gone) {
-      return gone.term
-    }
+    if unchecked_term(review, later, clause) is some(term) { return term }
   }
 
   none
@@ -29,6 +26,19 @@ fn State.clauses_with(self, id: Str, vocabulary: Vocabulary) -> List<Clause> {
     passage = Passage(clause.text.english, clause.text.french)
     Language.all.any(language => not vocabulary.terms_in(language, passage).is_empty())
   })
+}
+
+// The term of one of the clause's blocking findings, if `later` has it only inside longer ones.
+fn unchecked_term(review: Review, later: Vocabulary, clause: Clause) -> Term? {
+  passage = Passage(clause.text.english, clause.text.french)
+  blocking = review.conflicts(passage).filter(it => status_of(clause, it) == :blocking)
+  if blocking.is_empty() { return none }
+  checked = Bilingual {
+    english: later.outer_terms_in(:english, passage),
+    french: later.outer_terms_in(:french, passage),
+  }
+
+  blocking.first_where(it => not checked.side(it.language).has(it.term))?.term
 }
 
 // The term goes in a sentence, which unlike a message isn't logged.

@@ -321,13 +321,6 @@ fn Use.listing(self) -> Listing? {
   if self == :unlisted { none } else { some(Listing { is_defined: self == :defined }) }
 }
 
-// It changes a copy, since the store undoes a change that fails.
-fn try_listing(before: State, member: Str, id: Str, pair: Pair, use: Use) -> State {
-  var after = copy before
-  _ = after.set_listing(by(member), id, real_pairing(pair), use.listing())
-  after
-}
-
 // A drafter tries first, and asks the reviser if they're refused.
 fn Both.list(edit self, desk: Desk, pair: Pair, use: Use) {
   (id, was) = (@desks[desk].id, @desks[desk].draft)
@@ -337,7 +330,8 @@ fn Both.list(edit self, desk: Desk, pair: Pair, use: Use) {
   clears = @model.flags(was).any(flag => was.status(flag) == "blocking" and not now.has(flag))
   is_refused = clears or (is_guarded and @desks[desk].draft.edits != was.edits)
   if is_refused {
-    expect try_listing(@real, "french", id, pair, use) fails e and e.code == "not_your_part"
+    expect @real.set_listing(by("french"), id, real_pairing(pair), use.listing()) fails e
+      and e.code == "not_your_part"
   }
 
   member = if is_refused { "reviser" } else { "french" }
@@ -543,9 +537,9 @@ test "nothing that a drafter does to a list removes or changes a blocking findin
 
 fn expect_still_blocked(before: State, id: Str, pair: Pair, use: Use) {
   for drafter in ["english", "french"] {
-    after = try_listing(before, drafter, id, pair, use) catch refusal {
+    var after = copy before
+    _ = after.set_listing(by(drafter), id, real_pairing(pair), use.listing()) catch refusal {
       expect refusal.code == "not_your_part"
-      continue
     }
 
     now = state.all_findings(after, id)

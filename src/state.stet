@@ -11,7 +11,7 @@ import ./bills {
   check_form_count, check_size, check_term_count, is_whole, reading_order,
 }
 import ./findings { Source, conflicts_in, is_cleared, status_of }
-import ./guarded { guarded_term, may_hide_guarded_term }
+import ./guarded { all_pairings, guarded_term, may_hide_guarded_term }
 import ./paging { Paging }
 import ./record { Record }
 import ./review { Conflict, Review, follows_usage, is_defined_term, is_known, paired }
@@ -150,16 +150,6 @@ pub State is saved_state.Stored {
     kept_guarded_stay =
       tx.keeps_rule("only the reviser changes a guarded term's pairings", guarded_stay)
     proved require kept_guarded_stay
-
-    nothing_hidden = is_refolding
-      or term_lists.all_changes(before.term_lists, ((id, pairing), _, _) => {
-        bill = bills.get(id) else return true
-        tx.user_id == bill.team.reviser or hidden_term(before, after, id, pairing) is none
-      })
-
-    kept_nothing_hidden =
-      tx.keeps_rule("only the reviser's listing hides a blocking finding", nothing_hidden)
-    proved require kept_nothing_hidden
 
     reviser_gives_forms = form_lists.all_changes(before.form_lists, ((id, _, _, _), _, now) => {
       bill = bills.get(id) else return now is none

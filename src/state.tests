@@ -135,26 +135,6 @@ test "a drafter can't list, change or unlist a guarded term's pairing" {
     == if member == "rev" { "" } else { "only the reviser changes a guarded term's pairings" }
 }
 
-test "a drafter can't hide a blocking finding inside longer terms, even by two at once" {
-  var state = drafted()
-  _ = state.write_side(as_member("en"), "bill", "1", :english, "A vessel tows the vessel.")
-  defined = terms.pairing_of("vessel", "bâtiment")
-  _ = state.set_listing(as_member("en"), "bill", defined, Listing { is_defined: true })
-  member = each("rev", "en", "")
-  broken = broken_rule(state, member, after => {
-    for longer in ["a vessel", "the vessel"] {
-      after.term_lists.put(("bill", terms.pairing_of(longer, "navire")), Listing {
-        is_defined: false,
-      })
-    }
-
-    raise_revision(edit after)
-  })
-
-  expect broken
-    == if member == "rev" { "" } else { "only the reviser's listing hides a blocking finding" }
-}
-
 fn add_settlement(edit state: State) {
   conflict = Conflict {
     language: :english,
