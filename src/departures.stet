@@ -10,7 +10,7 @@ spec fn Review.group(self, language: Language, term: Term) -> [Counterpart] {
   @lexicons.side(language).group(term)
 }
 
-spec fn Review.side(self, passage: Passage, language: Language) -> Side {
+pub spec fn Review.side(self, passage: Passage, language: Language) -> Side {
   passage.side(language, @vocabulary.forms)
 }
 
@@ -103,10 +103,19 @@ spec fn is_sole_counterpart(group: [Counterpart], other_side: Side, used: Counte
   }
 }
 
-pub spec fn Review.departs(self, passage: Passage, language: Language, term: Term) -> Bool {
+spec fn Review.disagrees(self, passage: Passage, language: Language, term: Term) -> Bool {
   @group(language, term).size > 0
     and @side(passage, language).contains(term)
     and not conforms(@group(language, term), @side(passage, language.other()))
+}
+
+// The term is used at least once outside any longer known term.
+pub spec fn Review.checks(self, passage: Passage, language: Language, term: Term) -> Bool {
+  has_outer_use(@side(passage, language), @vocabulary.pairings, term)
+}
+
+pub spec fn Review.departs(self, passage: Passage, language: Language, term: Term) -> Bool {
+  @checks(passage, language, term) and @disagrees(passage, language, term)
 }
 
 spec fn has_definition(group: [Counterpart]) -> Bool {
@@ -133,12 +142,16 @@ spec fn lists_expected(group: [Counterpart], expected: [Term]) -> Bool {
     }
 }
 
-// It's a departure, it names the right counterparts, and it's marked just if one of its terms is
-// defined.
 pub spec fn Review.is_true(self, passage: Passage, conflict: Conflict) -> Bool {
+  @checks(passage, conflict.language, conflict.term) and @describes(passage, conflict)
+}
+
+// The sides disagree, it names the right counterparts, and it's marked just if one of its terms is
+// defined.
+spec fn Review.describes(self, passage: Passage, conflict: Conflict) -> Bool {
   Conflict { language, term, found, expected, is_over_defined_term } = conflict
   group = @group(language, term)
-  @departs(passage, language, term)
+  @disagrees(passage, language, term)
     and lists_found(group, @side(passage, language.other()), found)
     and lists_expected(group, expected)
     and is_over_defined_term
@@ -148,6 +161,49 @@ pub spec fn Review.is_true(self, passage: Passage, conflict: Conflict) -> Bool {
 }
 
 // ## The same, in terms of the laws and the bill's list
+
+pub spec fn known_pairings(book: StatuteBook, listed: [Listed]) -> [Pairing] {
+  opaque
+
+  claim every pairing: Pairing { result.has(pairing) == is_known(book, listed, pairing) }
+
+  book.entries.entries().map(row => row.0) + listed.map(item => item.pairing)
+}
+
+// A term is checked just where it's used outside any longer term that the laws or the bill pair.
+pub proof fn outer_uses_are_checked(
+  review: Review,
+  book: StatuteBook,
+  listed: [Listed],
+  forms: [Form],
+  passage: Passage,
+  language: Language,
+  term: Term,
+) {
+  require review.knows_just(book, listed, forms)
+
+  claim review.checks(passage, language, term)
+    == has_outer_use(passage.side(language, forms), known_pairings(book, listed), term)
+
+  (side, known) = (passage.side(language, forms), known_pairings(book, listed))
+  prove every pairing in known {
+    pairing == paired(language, pairing.side(language), pairing.side(language.other()))
+  }
+
+  prove every pairing in known { review.group(language, pairing.side(language)).size > 0 }
+  prove every it: Term {
+    if review.group(language, it).first() is some(other) {
+      known.has(paired(language, it, other.term))
+    }
+  }
+
+  prove every it: Term {
+    is_term_of(known, language, it) == (review.group(language, it).size > 0)
+  }
+
+  outer_use_stays(side, known, review.vocabulary.pairings, term)
+  outer_use_stays(side, review.vocabulary.pairings, known, term)
+}
 
 pub spec fn is_defined_term(
   book: StatuteBook,
@@ -211,7 +267,7 @@ pub proof fn defined_term_is_checked(
   term: Term,
 ) {
   require review.knows_just(book, listed, forms), is_defined_term(book, listed, language, term)
-  require passage.side(language, forms).contains(term)
+  require has_outer_use(passage.side(language, forms), known_pairings(book, listed), term)
 
   claim review.departs(passage, language, term)
     or follows_usage(book, listed, forms, passage, language, term)
@@ -221,6 +277,8 @@ pub proof fn defined_term_is_checked(
     }
   }
 
+  outer_uses_are_checked(review, book, listed, forms, passage, language, term)
+  outer_use_is_contained(passage.side(language, forms), known_pairings(book, listed), term)
   group = review.group(language, term)
   prove has_definition(group)
   other_side = passage.side(language.other(), forms)
@@ -283,7 +341,29 @@ pub spec fn is_guarded_pairing(book: StatuteBook, listed: [Listed], pairing: Pai
     or is_guarded_term(book, listed, :french, pairing.french)
 }
 
-// If the list keeps its guarded pairings as they are, a conflict over a defined term stays too.
+pub proof fn only_guarded_terms_block(
+  review: Review,
+  book: StatuteBook,
+  listed: [Listed],
+  forms: [Form],
+  passage: Passage,
+  conflict: Conflict,
+) {
+  require review.knows_just(book, listed, forms), review.is_true(passage, conflict)
+
+  claim if conflict.is_over_defined_term {
+    is_guarded_term(book, listed, conflict.language, conflict.term)
+  }
+
+  prove every side: Language {
+    every it: Term {
+      if has_definition(review.group(side, it)) { is_defined_term(book, listed, side, it) }
+    }
+  }
+}
+
+// If the list keeps its guarded pairings as they are, a conflict over a defined term stays too,
+// wherever its term is still checked.
 pub proof fn guarded_conflict_stays(
   book: StatuteBook,
   review: Review,
@@ -305,6 +385,7 @@ pub proof fn guarded_conflict_stays(
   require review.is_true(passage, conflict), conflict.is_over_defined_term
 
   claim later_review.is_true(passage, conflict)
+    == later_review.checks(passage, conflict.language, conflict.term)
 
   (language, term) = (conflict.language, conflict.term)
   group = review.group(language, term)
@@ -409,6 +490,24 @@ pub proof fn swapping_flags_the_same(
     )
   }
 
+  outer_uses_are_checked(review, book, listed, forms, passage, language, term)
+  outer_uses_are_checked(
+    other_review,
+    other_book,
+    other_listed,
+    other_forms,
+    other_passage,
+    language.other(),
+    term,
+  )
+  swapped_uses_agree(
+    passage.side(language, forms),
+    known_pairings(book, listed),
+    other_passage.side(language.other(), other_forms),
+    known_pairings(other_book, other_listed),
+    term,
+  )
+
   prove every it in group { other_group.has(it) }
   order_is_ignored(
     group,
@@ -425,6 +524,32 @@ proof fn swapped_sides_agree(side: Side, swapped: Side, term: Term) {
   }
 
   claim side.contains(term) == swapped.contains(term)
+}
+
+proof fn swapped_uses_agree(
+  side: Side,
+  pairings: [Pairing],
+  other_side: Side,
+  others: [Pairing],
+  term: Term,
+) {
+  require other_side.language == side.language.other(), other_side.folded == side.folded
+  require every form: Form {
+    side.forms.has(form) == other_side.forms.has(Form { ..form, language: form.language.other() })
+  }
+
+  require every pairing: Pairing { pairings.has(pairing) == others.has(swapped(pairing)) }
+
+  claim has_outer_use(side, pairings, term) == has_outer_use(other_side, others, term)
+
+  prove every pairing: Pairing { others.has(pairing) == pairings.has(swapped(pairing)) }
+  prove every it: Term {
+    is_term_of(pairings, side.language, it) == is_term_of(others, other_side.language, it)
+  }
+
+  prove every it: Term {
+    every use: Use { is_use_of(side, it, use) == is_use_of(other_side, it, use) }
+  }
 }
 
 proof fn order_is_ignored(

@@ -49,6 +49,12 @@ pub fn State.write_side(
 
 // Puts a pairing on the bill's list of terms, or takes it off if `listing` is none.
 pub fn State.set_listing(edit self, tx: Tx, id: Str, pairing: Pairing, listing: Listing?) -> Bill {
+  claim if succeeds
+      and (old @book).has_true_counts()
+      and @term_lists.row((id, pairing)) != (old @term_lists).row((id, pairing)) {
+    @bills.row(id)?.team.reviser == tx.user_id or (old self).keeps_blocking(id, @pairings_for(id))
+  }
+
   bill = @bill_to_change(tx, id, :list_terms(pairing, listing))
   if @term_lists.get((id, pairing)) == listing { return bill }
   if tx.user_id != bill.team.reviser and @hidden_term(id, pairing) is some(term) {
@@ -61,7 +67,9 @@ pub fn State.set_listing(edit self, tx: Tx, id: Str, pairing: Pairing, listing: 
   }
 
   check_term_count(@term_lists.count_under(id))
-  @save_revision(id, bill)
+  revised = @save_revision(id, bill)
+  proof listing_keeps_blocking(old self, self, id, pairing)
+  revised
 }
 
 fn State.save_revision(edit self, id: Str, take bill: Bill) -> Bill {

@@ -1,6 +1,7 @@
 // Finds many terms in one pass over a text. From the start of each word, it reads on only as long
 // as some term begins with the words so far, so its time doesn't grow with the number of terms.
-import ./terms { Span, Term, words_at }
+import ./terms { Term }
+import ./uses { Use }
 
 // Up to this many, a search for each term is quicker.
 const few_terms = 8
@@ -85,39 +86,35 @@ fn Finder.add_terms_at(self, folded: Str, start: Size, edit found: Set<Text>) {
   }
 }
 
-// The terms that appear at least once where they aren't inside a longer one.
-pub fn Finder.outer_terms_in(self, folded: Str) -> Set<Text> {
-  uses = @places_in(folded).map(place => Use { place, words: words_at(folded, place) })
-  Set.of(outermost(uses).map(it => "{folded[it.place.from..it.place.to]}"))
-}
-
-fn Finder.places_in(self, folded: Str) -> List<Span> {
-  var places = List<Span>()
-  for start in 0..folded.size {
-    if folded[start] == ' ' { @add_places_at(folded, start, edit places) }
+// Every place where the text has one of the terms.
+pub fn Finder.uses_in(self, folded: Str) -> List<Use> {
+  claim every use: Use {
+    result.has(use) == (@terms.has(use.wording) and use.is_in(folded))
   }
 
-  places
+  var found = List<Use>()
+  for start in 0..folded.size {
+    invariant every use: Use {
+      found.has(use) == (use.at < start and @terms.has(use.wording) and use.is_in(folded))
+    }
+
+    if folded[start] == ' ' { @add_uses_at(folded, start, edit found) }
+  }
+
+  found
 }
 
-fn Finder.add_places_at(self, folded: Str, start: Size, edit places: List<Span>) {
+fn Finder.add_uses_at(self, folded: Str, start: Size, edit found: List<Use>) {
+  claim every use: Use {
+    found.has(use)
+      == ((old found).has(use)
+        or (use.at == start and @terms.has(use.wording) and use.is_in(folded)))
+  }
+
   for end in start + 1..folded.size {
     if folded[end] != ' ' { continue }
     words = folded[start..end + 1]
     if not @openings.has(words) { return }
-    if @terms.has(words) { places.push(Span { from: start, to: end + 1 }) }
+    if @terms.has(words) { found.push(Use { wording: words, at: start }) }
   }
-}
-
-data Use { place: Span, words: Span }
-
-// In this order, a use that's inside any other is inside the last one that was kept.
-fn outermost(uses: [Use]) -> List<Use> {
-  var kept = List<Use>()
-  for use in uses.sorted_by(it => (it.words.from, -it.words.to)) {
-    if kept.last() is some(last) and use.words.is_inside(last.words) { continue }
-    kept.push(use)
-  }
-
-  kept
 }

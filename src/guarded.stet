@@ -2,9 +2,11 @@
 // with a defined term. Only a guarded term can have a blocking finding, so only the reviser may
 // change its pairings.
 import ./bilingual { Language }
-import ./review { is_guarded_pairing, is_guarded_term, is_known, paired }
+import ./review { is_guarded_pairing, is_guarded_term, is_known, known_pairings, paired }
 import ./statutes { StatuteBook }
-import ./terms { Form, Listed, Pairing, Term, is_defined_in, may_be_inside }
+import ./terms { Form, Listed, Pairing, Term, is_defined_in }
+import ./uses { has_words_of, may_be_inside }
+import ./vocabulary { is_term_of, may_cover }
 
 // One of the pairing's terms that's guarded, if either is.
 pub fn guarded_term(book: StatuteBook, listed: [Listed], pairing: Pairing) -> Term? {
@@ -16,25 +18,77 @@ pub fn guarded_term(book: StatuteBook, listed: [Listed], pairing: Pairing) -> Te
 }
 
 // If this is false, listing the pairing can't put a use of a guarded term inside a longer one.
-pub fn may_hide_guarded_term(book: StatuteBook, listed: [Listed], forms: [Form], pairing: Pairing) -> Bool {
-  known = all_pairings(book, listed)
-  Language.all.any(language => {
-    term = pairing.side(language)
-    if known.any(it => it.side(language) == term) { return false }
+pub fn may_hide_guarded_term(
+  book: StatuteBook,
+  listed: [Listed],
+  forms: [Form],
+  pairing: Pairing,
+) -> Bool {
+  claim result or every language: Language {
+    covers_no_guarded_term(book, listed, forms, language, pairing.side(language))
+  }
 
-    // A bill keeps the forms of a term that was unlisted, and they count again once it's back.
-    forms.any(form => form.is_of(language, term))
-      or terms_inside(known, forms, language, term).any(it => is_guarded(book, listed, language, it))
-  })
+  known = all_pairings(book, listed)
+  may_cover_guarded_term(book, listed, known, forms, :english, pairing.english)
+    or may_cover_guarded_term(book, listed, known, forms, :french, pairing.french)
+}
+
+// It's known already, or it can't be written with a guarded term's words inside it.
+pub spec fn covers_no_guarded_term(
+  book: StatuteBook,
+  listed: [Listed],
+  forms: [Form],
+  language: Language,
+  longer: Term,
+) -> Bool {
+  is_term_of(known_pairings(book, listed), language, longer) or every term: Term {
+    if is_guarded_term(book, listed, language, term) {
+      not may_cover(forms, language, longer, term)
+    }
+  }
+}
+
+fn may_cover_guarded_term(
+  book: StatuteBook,
+  listed: [Listed],
+  known: [Pairing],
+  forms: [Form],
+  language: Language,
+  term: Term,
+) -> Bool {
+  proved require known == known_pairings(book, listed)
+  claim result or covers_no_guarded_term(book, listed, forms, language, term)
+
+  prove every it: Term {
+    if is_guarded_term(book, listed, language, it) { is_term_of(known, language, it) }
+  }
+
+  if known.any(it => it.side(language) == term) { return false }
+
+  // A bill keeps the forms of a term that was unlisted, and they count again once it's back.
+  forms.any(form => form.is_of(language, term))
+    or terms_inside(known, forms, language, term).any(it => is_guarded(book, listed, language, it))
 }
 
 pub fn all_pairings(book: StatuteBook, listed: [Listed]) -> List<Pairing> {
+  claim result == known_pairings(book, listed)
+
   book.entries.all().keys() + listed.map(item => item.pairing)
 }
 
 fn terms_inside(known: [Pairing], forms: [Form], language: Language, longer: Term) -> List<Term> {
+  claim every it in known {
+    if has_words_of(longer, it.side(language)) { result.has(it.side(language)) }
+  }
+
+  claim every it in forms {
+    if it.language == language and has_words_of(longer, it.wording) { result.has(it.term) }
+  }
+
   known.filter(it => may_be_inside(it.side(language), longer)).map(it => it.side(language))
-    + forms.filter(it => it.language == language and may_be_inside(it.wording, longer)).map(it => it.term)
+    + forms
+      .filter(it => it.language == language and may_be_inside(it.wording, longer))
+      .map(it => it.term)
 }
 
 // A definition defines both of its terms, so a defined term also has a defined counterpart.

@@ -3,8 +3,20 @@
 // only a bill that isn't blocked is ever published.
 part of state
 
-// The provision has the term, and the reviser has made no ruling on it there. The `returns` lines
-// leave out a review that panics or runs out of memory, which publishes nothing.
+// One of the term's uses isn't inside a use of another term that the laws or the bill pair.
+spec fn State.uses_outside_longer(
+  self,
+  id: Str,
+  passage: Passage,
+  language: Language,
+  term: Term,
+) -> Bool {
+  has_outer_use(passage.side(language, @forms_for(id)), known_pairings(@book, @listed_by(id)), term)
+}
+
+// The provision uses the term outside any longer one, and the reviser has made no ruling on it
+// there. The `returns` lines leave out a review that panics or runs out of memory, which publishes
+// nothing.
 spec fn State.has_unsettled(
   self,
   id: Str,
@@ -17,7 +29,7 @@ spec fn State.has_unsettled(
     and Passage(clause.text.english, clause.text.french) returns _
     and passage == Passage(clause.text.english, clause.text.french)
     and conflicts_in(@review_of(id), clause) returns _
-    and passage.side(language, @forms_for(id)).contains(term)
+    and @uses_outside_longer(id, passage, language, term)
     and every it in clause.settlements {
       it.conflict.language != language or it.conflict.term != term
     }
@@ -81,7 +93,8 @@ pub proof fn defined_term_has_one_counterpart(
 }
 
 // Nor can a drafter get rid of a conflict over a defined term, or change it, by the list of terms.
-// `State.rules` lets them change only the rows that have no guarded term, and no forms.
+// `State.rules` lets them change only the rows that have no guarded term, and no forms. It goes
+// only if its term is left inside longer ones, and the rules don't allow that while it's blocking.
 pub proof fn listing_clears_nothing(
   before: State,
   after: State,
@@ -99,9 +112,35 @@ pub proof fn listing_clears_nothing(
   require before.review_of(id).conflicts(passage).has(conflict), conflict.is_over_defined_term
   require after.review_of(id).conflicts(passage) returns _
 
-  claim any it in after.review_of(id).conflicts(passage) { review.is_same_conflict(it, conflict) }
+  claim if after.uses_outside_longer(id, passage, conflict.language, conflict.term) {
+    any it in after.review_of(id).conflicts(passage) { review.is_same_conflict(it, conflict) }
+  }
 
+  claim every number: Number {
+    if before.keeps_blocking(id, after.pairings_for(id))
+        and before.clauses.row((id, number)) is some(clause)
+        and Passage(clause.text.english, clause.text.french) returns its
+        and its == passage
+        and is_blocking(clause, conflict) {
+      after.uses_outside_longer(id, passage, conflict.language, conflict.term)
+    }
+  }
+
+  vocabulary.fewer_pairings_hide_less(
+    after.pairings_for(id),
+    known_pairings(after.book, after.listed_by(id)),
+  )
+  if not after.uses_outside_longer(id, passage, conflict.language, conflict.term) { return }
   later = after.review_of(id)
+  review.outer_uses_are_checked(
+    later,
+    after.book,
+    after.listed_by(id),
+    after.forms_for(id),
+    passage,
+    conflict.language,
+    conflict.term,
+  )
   review.guarded_conflict_stays(
     before.book,
     before.review_of(id),

@@ -8,7 +8,10 @@ import ./bilingual { Bilingual, Language }
 import ./statutes { StatuteBook }
 import ./tally { Tally }
 import ./terms { Form, Listed, Pairing, Passage, Side, Term, is_defined_in, is_listed_in }
-import ./vocabulary { Vocabulary, is_term_of }
+import ./uses { Use }
+import ./vocabulary {
+  Vocabulary, has_outer_use, is_term_of, is_use_of, outer_use_is_contained, outer_use_stays,
+}
 
 // `found` is the term's known counterparts on the provision's other side. Both lists are sorted,
 // so a conflict that hasn't changed is equal to the one that was settled.
@@ -255,10 +258,12 @@ fn Review.conflicts_from(
   own_terms = terms.side(language)
   for term in own_terms {
     invariant every done in own_terms {
-      if not _rest.has(done) and @departs(passage, language, done) {
+      if not _rest.has(done) and @disagrees(passage, language, done) {
         any it in conflicts { it.language == language and it.term == done }
       }
     }
+
+    invariant every it in conflicts { it.language == language and @describes(passage, it) }
 
     if @conflict_over(language, term, terms, proof_only(passage)) is some(conflict) {
       conflicts.push(conflict)
@@ -268,8 +273,18 @@ fn Review.conflicts_from(
   // A term isn't checked if it's only part of longer ones. Finding that out reads the text again.
   if conflicts.is_empty() { return conflicts }
   checked = @vocabulary.outer_terms_in(language, passage)
-  conflicts.retain(it => checked.has(it.term))
-  conflicts
+  prove every term: Term {
+    if @departs(passage, language, term) { own_terms.has(term) and checked.has(term) }
+  }
+
+  prove every term: Term {
+    if @departs(passage, language, term) {
+      any it in conflicts { it.language == language and it.term == term }
+    }
+  }
+
+  prove every it in conflicts { checked.has(it.term) == @checks(passage, language, it.term) }
+  conflicts.filter(it => checked.has(it.term))
 }
 
 fn Review.conflict_over(
@@ -280,9 +295,9 @@ fn Review.conflict_over(
   passage: ProofOnly<Passage>,
 ) -> Conflict? {
   proved require @are_terms_in(passage, terms) and terms.side(language).has(term)
-  claim (result is not none) == @departs(passage, language, term)
+  claim (result is not none) == @disagrees(passage, language, term)
   claim if result is some(it) {
-    it.language == language and it.term == term and @is_true(passage, it)
+    it.language == language and it.term == term and @describes(passage, it)
   }
 
   own = @lexicons.side(language)

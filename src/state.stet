@@ -11,16 +11,18 @@ import ./bills {
   check_form_count, check_size, check_term_count, is_whole, reading_order,
 }
 import ./findings { Source, conflicts_in, is_cleared, status_of }
-import ./guarded { all_pairings, guarded_term, may_hide_guarded_term }
+import ./guarded { all_pairings, covers_no_guarded_term, guarded_term, may_hide_guarded_term }
 import ./paging { Paging }
 import ./record { Record }
-import ./review { Conflict, Review, follows_usage, is_defined_term, is_known, paired }
+import ./review {
+  Conflict, Review, follows_usage, is_defined_term, is_known, known_pairings, paired,
+}
 import ./statutes { Law, StatuteBook }
 import ./terms {
   Form, Given, Listed, Pairing, Passage, Term, form_at, has_word, is_defined_in, is_listed_in,
   spelling,
 }
-import ./vocabulary { Vocabulary }
+import ./vocabulary { Vocabulary, has_outer_use, is_term_of }
 
 // The role of the clerk, who makes accounts and assigns bills.
 pub const clerk_role = 1
@@ -233,6 +235,15 @@ pub State is saved_state.Stored {
       proved require if before.book.has_true_counts() { book.has_true_counts() }
       proved require if before.book.has_true_passages() { book.has_true_passages() }
       proved require if before.book.has_no_stray_text() { book.has_no_stray_text() }
+
+      // Only the reviser's listing leaves a blocking finding's term inside longer ones.
+      proved require every id: Text {
+        if before.book.has_true_counts() and not is_refolding and has_relisted(before, after, id) {
+          bills.row(id)?.team.reviser == tx.user_id
+            or before.keeps_blocking(id, after.pairings_for(id))
+        }
+      }
+
       proved require every id: Text {
         if before.book.has_no_stray_text() and publishes(before, after, id) {
           after.has_whole_bill_as_law(id)
@@ -248,6 +259,15 @@ pub State is saved_state.Stored {
 fn is_revised(before: State, after: State, id: Str) -> Bool {
   (some(was), some(now)) = (before.bills.get(id), after.bills.get(id)) else return true
   was.revision < now.revision
+}
+
+// The bill's list of terms has changed, and the bill is still there.
+spec fn has_relisted(before: State, after: State, id: Str) -> Bool {
+  require id.size <= Size.max_items()
+
+  after.bills.has(id) and any pairing: Pairing {
+    after.term_lists.row((id, pairing)) != before.term_lists.row((id, pairing))
+  }
 }
 
 spec fn publishes(before: State, after: State, id: Str) -> Bool {

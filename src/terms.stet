@@ -135,42 +135,6 @@ pub spec fn Passage.contains(self, pairing: Pairing, forms: [Form]) -> Bool {
     and @side(:french, forms).contains(pairing.french)
 }
 
-// Some of a folded text's bytes.
-pub data Span { from: Size, to: Size }
-
-pub fn Span.is_inside(self, other: Span) -> Bool {
-  other.from <= @from and @to <= other.to and self != other
-}
-
-// A term or a form without any marks at its ends, so " ( a ) b . " has " a ) b ".
-pub fn words_in(wording: [u8]) -> Span {
-  claim result.from <= result.to <= wording.size
-
-  var from = 0, to = wording.size
-  while from < to and not is_word_at(wording, from + 1) { from += 1 }
-  while from < to and not is_word_at(wording, to - 1) { to -= 1 }
-  while to < wording.size and wording.get(to - 1) != ' ' { to += 1 }
-  Span { from, to }
-}
-
-fn is_word_at(folded: [u8], at: Int) -> Bool {
-  folded.decode_char(at) is some((c, _)) and is_in_word(c)
-}
-
-// The words that a use at this place covers.
-pub fn words_at(folded: [u8], place: Span) -> Span {
-  require place.from <= place.to <= folded.size
-
-  words = words_in(folded[place.from..place.to])
-  Span { from: place.from + words.from, to: place.from + words.to }
-}
-
-// If this is false, no use of the first wording is inside a use of the second.
-pub fn may_be_inside(wording: Term, longer: Term) -> Bool {
-  words = words_in(wording)
-  longer.bytes.contains(wording.bytes[words.from..words.to])
-}
-
 // Folded texts are stored, so raise this when `fold` comes to match more texts with one another.
 // `State.refold` then folds and counts everything again, except for forms. Version 0 had none, so
 // it has to be taught to refold them before this is raised to 2.
@@ -244,6 +208,11 @@ fn is_alphanumeric(c: Char) -> Bool { unicode.is_letter(c) or unicode.is_digit(c
 
 fn is_in_word(c: Char) -> Bool {
   is_alphanumeric(c) or unicode.category(c) is :nonspacing_mark
+}
+
+// Whether a character starts at this byte, and is part of a word.
+pub fn is_word_at(term: Term, at: Int) -> Bool {
+  term.bytes.decode_char(at) is some((c, _)) and is_in_word(c)
 }
 
 // Word processors and keyboards swap apostrophes and hyphens for others that look the same.

@@ -1,11 +1,13 @@
 // Finds which of some pairings' terms a provision contains, in any of their forms.
 import ./bilingual { Bilingual, Language }
 import ./finder { Finder }
-import ./terms { Form, Pairing, Passage, Term }
+import ./terms { Form, Pairing, Passage, Side, Term }
+import ./uses { Use, has_words_of, inside_has_words, outermost }
 
 // The terms of one language, under each way that they may be written.
 type Wordings { finder: Finder = Finder(), terms: Map<Text, Set<Term>> = Map() }
   claim every wording: Text { @finder.terms.has(wording) == @terms.has(wording) }
+  claim every _, group in @terms { not group.is_empty() }
 
 spec fn Wordings.stands_for(self, wording: Text, term: Term) -> Bool {
   @terms.get(wording) is some(terms) and terms.has(term)
@@ -131,11 +133,191 @@ pub fn Vocabulary.terms_in(self, language: Language, passage: Passage) -> Set<Te
 
 // Those that are used at least once outside any longer term.
 pub fn Vocabulary.outer_terms_in(self, language: Language, passage: Passage) -> Set<Term> {
+  claim every term: Term {
+    result.has(term)
+      == (is_term_of(@pairings, language, term)
+        and has_outer_use(passage.side(language, @forms), @pairings, term))
+  }
+
   wordings = @wordings.side(language)
-  wordings.terms_of(wordings.finder.outer_terms_in(passage.folded.side(language)))
+  all = wordings.finder.uses_in(passage.folded.side(language))
+  outer = outermost(all)
+  found = wordings.terms_of(wordings_of(outer))
+
+  spec side = passage.side(language, @forms)
+  prove every term: Term {
+    every use: Use {
+      (all.has(use) and wordings.stands_for(use.wording, term))
+        == (is_term_of(@pairings, language, term) and is_use_of(side, term, use))
+    }
+  }
+
+  prove every use in all {
+    any term: Term { wordings.stands_for(use.wording, term) }
+  }
+
+  prove every it: Term {
+    every use: Use {
+      if is_term_of(@pairings, side.language, it) and is_use_of(side, it, use) { all.has(use) }
+    }
+  }
+
+  prove every use in all {
+    any it: Term {
+      is_term_of(@pairings, side.language, it) and is_use_of(side, it, use)
+    }
+  }
+
+  prove every it in outer {
+    all.has(it) and every other in all { not it.is_inside(other) }
+  }
+
+  prove every it in all {
+    outer.has(it) or any longer in outer { it.is_inside(longer) }
+  }
+
+  prove every term: Term {
+    found.has(term) == any use in outer { wordings.stands_for(use.wording, term) }
+  }
+
+  prove every term: Term {
+    found.has(term)
+      == (is_term_of(@pairings, language, term) and has_outer_use(side, @pairings, term))
+  } by {
+    outermost_suffice(side, @pairings, all, outer, term)
+  }
+
+  found
+}
+
+fn wordings_of(uses: [Use]) -> Set<Text> {
+  claim every wording: Text {
+    result.has(wording) == any use in uses { use.wording == wording }
+  }
+
+  Set.of(uses.map(use => use.wording))
 }
 
 // Whether each side has at least one of the terms.
 pub fn Vocabulary.appears_in(self, passage: Passage) -> Bool {
   Language.all.all(language => not @terms_in(language, passage).is_empty())
+}
+
+// ## Uses inside longer terms, for the claims
+
+pub spec fn is_use_of(side: Side, term: Term, use: Use) -> Bool {
+  is_written(side.forms, side.language, term, use.wording) and use.is_in(side.folded)
+}
+
+spec fn is_inside_use_of(side: Side, use: Use, other: Term) -> Bool {
+  any longer: Use { is_use_of(side, other, longer) and use.is_inside(longer) }
+}
+
+spec fn is_outer(side: Side, pairings: [Pairing], term: Term, use: Use) -> Bool {
+  is_use_of(side, term, use) and every other: Term {
+    if other != term and is_term_of(pairings, side.language, other) {
+      not is_inside_use_of(side, use, other)
+    }
+  }
+}
+
+// One of the term's uses isn't inside a use of another of the pairings' terms.
+pub spec fn has_outer_use(side: Side, pairings: [Pairing], term: Term) -> Bool {
+  opaque
+  any use: Use { is_outer(side, pairings, term, use) }
+}
+
+pub spec fn covers_a_use(side: Side, other: Term, term: Term) -> Bool {
+  any use: Use {
+    is_use_of(side, term, use) and is_inside_use_of(side, use, other)
+  }
+}
+
+// Only a new term that covers one of its uses can leave a term with no outer one.
+pub proof fn outer_use_stays(side: Side, pairings: [Pairing], later: [Pairing], term: Term) {
+  require every other: Term {
+    if is_term_of(later, side.language, other) {
+      is_term_of(pairings, side.language, other) or not covers_a_use(side, other, term)
+    }
+  }
+
+  claim if has_outer_use(side, pairings, term) { has_outer_use(side, later, term) }
+}
+
+pub proof fn fewer_pairings_hide_less(more: [Pairing], fewer: [Pairing]) {
+  require every pairing in fewer { more.has(pairing) }
+
+  claim every side: Side {
+    every term: Term {
+      if has_outer_use(side, more, term) { has_outer_use(side, fewer, term) }
+    }
+  } by {
+    outer_use_stays(side, more, fewer, term)
+  }
+}
+
+// Whether a use of `longer` could cover a use of the term, in some text.
+pub spec fn may_cover(forms: [Form], language: Language, longer: Term, term: Term) -> Bool {
+  (any form in forms { form.is_of(language, longer) })
+    or has_words_of(longer, term)
+    or any form in forms {
+      form.is_of(language, term) and has_words_of(longer, form.wording)
+    }
+}
+
+pub proof fn covering_takes_words(side: Side, longer: Term, term: Term) {
+  claim if covers_a_use(side, longer, term) {
+    side.contains(longer) and may_cover(side.forms, side.language, longer, term)
+  }
+
+  prove every use: Use {
+    every other: Use {
+      if use.is_in(side.folded) and other.is_in(side.folded) and use.is_inside(other) {
+        has_words_of(other.wording, use.wording)
+      }
+    }
+  } by {
+    inside_has_words(side.folded, use, other)
+  }
+}
+
+pub proof fn outer_use_is_contained(side: Side, pairings: [Pairing], term: Term) {
+  claim if has_outer_use(side, pairings, term) { side.contains(term) }
+}
+
+// A use that's only inside uses of its own term is inside an outermost one, which will do instead.
+proof fn outermost_suffice(side: Side, pairings: [Pairing], all: [Use], outer: [Use], term: Term) {
+  require every it: Term {
+    every use: Use {
+      if is_term_of(pairings, side.language, it) and is_use_of(side, it, use) { all.has(use) }
+    }
+  }
+
+  require every use in all {
+    any it: Term {
+      is_term_of(pairings, side.language, it) and is_use_of(side, it, use)
+    }
+  }
+
+  require every it in outer {
+    all.has(it) and every other in all { not it.is_inside(other) }
+  }
+
+  require every it in all {
+    outer.has(it) or any longer in outer { it.is_inside(longer) }
+  }
+
+  claim if is_term_of(pairings, side.language, term) {
+    has_outer_use(side, pairings, term) == any use in outer { is_use_of(side, term, use) }
+  }
+
+  prove every use in outer {
+    if is_use_of(side, term, use) { is_outer(side, pairings, term, use) }
+  }
+
+  prove every use: Use {
+    if is_term_of(pairings, side.language, term) and is_outer(side, pairings, term, use) {
+      any it in outer { is_use_of(side, term, it) }
+    }
+  }
 }

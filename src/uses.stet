@@ -1,0 +1,120 @@
+// What it means for one use of a term to be inside another.
+import ./terms { Term, is_word_at }
+
+// A place where a folded text has a term or a form.
+pub data Use { wording: Term, at: Size }
+
+pub spec fn Use.is_in(self, folded: [u8]) -> Bool { appears_at(folded, @wording, @at) }
+
+data Span { from: Int, to: Int }
+
+// The part of a wording that's left without any marks at its ends, so " ( a ) b . " has " a ) b ".
+fn words_in(wording: Term) -> Span {
+  claim never panics
+  claim terminates
+  claim 0 <= result.from <= result.to <= wording.size
+
+  var from = 0, to = wording.size
+  while from < to and not is_word_at(wording, from + 1) { from += 1 }
+  while from < to and not is_word_at(wording, to - 1) { to -= 1 }
+  while to < wording.size and wording.get(to - 1) != ' ' { to += 1 }
+  Span { from, to }
+}
+
+fn Use.words(self) -> Span {
+  claim result.from == @from() and result.to == @to()
+
+  words = words_in(@wording)
+  Span { from: @at + words.from, to: @at + words.to }
+}
+
+fn Span.is_inside(self, other: Span) -> Bool {
+  other.from <= @from and @to <= other.to and self != other
+}
+
+spec fn Use.from(self) -> Int { @at + words_in(@wording).from }
+
+spec fn Use.to(self) -> Int { @at + words_in(@wording).to }
+
+// The other covers all its words, and is longer.
+pub spec fn Use.is_inside(self, other: Use) -> Bool {
+  other.from() <= @from() and @to() <= other.to() and @to() - @from() < other.to() - other.from()
+}
+
+// Those that aren't inside any other.
+pub fn outermost(uses: [Use]) -> List<Use> {
+  claim every it in result {
+    uses.has(it) and every other in uses { not it.is_inside(other) }
+  }
+
+  claim every it in uses {
+    result.has(it) or any outer in result { it.is_inside(outer) }
+  }
+
+  // In this order, a use that's inside any other is inside the last one that was kept.
+  ordered = uses.sorted_by(use => use.rank())
+  prove every j in 0..ordered.size {
+    every i in 0..j { ordered[i].precedes(ordered[j]) }
+  }
+
+  var kept = List<Use>()
+  for done, use in ordered {
+    invariant kept.is_empty() == (done == 0)
+    invariant every it in kept {
+      ordered.has(it) and every other in ordered { not it.is_inside(other) }
+    }
+
+    invariant every it in ordered[..done] {
+      kept.has(it) or any outer in kept { it.is_inside(outer) }
+    }
+
+    invariant if kept.last() is some(last) {
+      ordered[..done].has(last) and every it in ordered[..done] { it.to() <= last.to() }
+    }
+
+    if kept.last() is some(last) and use.words().is_inside(last.words()) { continue }
+    prove every i in 0..done { not use.is_inside(ordered[i]) }
+    prove every i in done..ordered.size { not use.is_inside(ordered[i]) }
+    kept.push(use)
+  }
+
+  kept
+}
+
+fn Use.rank(self) -> (Int, Int) {
+  claim result.0 == @from() and result.1 == -@to()
+
+  words = @words()
+  (words.from, -words.to)
+}
+
+spec fn Use.precedes(self, other: Use) -> Bool {
+  @from() < other.from() or (@from() == other.from() and @to() >= other.to())
+}
+
+// If this is false, no use of the first wording is inside a use of the second, in any text.
+pub fn may_be_inside(wording: Term, longer: Term) -> Bool {
+  claim result == has_words_of(longer, wording)
+
+  words = words_in(wording)
+  longer.bytes.contains(wording.bytes[words.from..words.to])
+}
+
+pub spec fn has_words_of(longer: Term, wording: Term) -> Bool {
+  opaque
+  words = words_in(wording)
+  longer.bytes.contains(wording.bytes[words.from..words.to])
+}
+
+pub proof fn inside_has_words(folded: Text, use: Use, longer: Use) {
+  require use.is_in(folded), longer.is_in(folded), use.is_inside(longer)
+
+  claim has_words_of(longer.wording, use.wording)
+
+  words = words_in(use.wording)
+  prove appears_at(
+    longer.wording,
+    use.wording.bytes[words.from..words.to],
+    use.at + words.from - longer.at,
+  )
+}
