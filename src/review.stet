@@ -284,7 +284,8 @@ fn Review.conflicts_from(
   }
 
   prove every it in conflicts { checked.has(it.term) == @checks(passage, language, it.term) }
-  conflicts.filter(it => checked.has(it.term))
+  conflicts.retain(it => checked.has(it.term))
+  conflicts
 }
 
 fn Review.conflict_over(
