@@ -44,7 +44,7 @@ curl -s '127.0.0.1:8080/concordance?english=vessel'  # bâtiment in 2 provisions
 
 A bill is checked against the concordance's pairings and those that it lists itself. Each weighs as many published provisions as contain both its terms, whether or not any law listed it.
 
-A term's *expected* counterparts are the one that's been published with it most often (all of them, in a tie), and any that the bill defines. If there's neither, they're all expected. Wherever a known term appears, the provision's other side should have just one of its counterparts, and that should be the only one expected. Otherwise there's a finding:
+A term's *expected* counterparts are the one that's been published with it most often (all of them, in a tie), and any that the bill defines. If there's neither, they're all expected. Wherever a known term is used outside any longer one, the provision's other side should have just one of its counterparts, and that should be the only one expected. Otherwise there's a finding:
 
 - `rival_counterparts`: the term has two. An English term with two French counterparts is also two French terms that share one, and the check is made from both languages.
 - `missing_counterpart`: the other side has none of them, so it may use one that nobody listed.
@@ -54,6 +54,17 @@ Until it's `settled`, a finding is `blocking` if any term in it is defined, and 
 A draft is checked against the laws of the day. A published bill keeps for good the findings that it had just before it was published, with their ids, statuses and settlements.
 
 There's one limit: for a bill that was published by a version that didn't keep findings, they can't be known. It lists just the settlements that are stored for it, as `settled`. That leaves out advice that was left open, and may include a settlement whose finding had gone or changed before publication.
+
+## Terms inside longer ones
+
+A *use* of a term is a place where the text has the term or one of its forms. It's *inside* another use that covers all its words and is longer. A term has no finding in a provision if each of its uses there is inside a use of another known term, the concordance's or the bill's. So with peace officer/agent de la paix known, "A peace officer" isn't checked as "officer".
+
+- One use outside any longer term is enough for the term to be checked. Uses that only overlap, or that cover just the same words, are each checked.
+- The longer term is checked like any other, and needn't be defined.
+- A term inside a longer one is still found as a counterpart. It still counts for weights, counts, contexts, and whether a law contains a pairing that it lists.
+- A drafter gets 403 `not_your_part` for a listing that would clear a blocking finding in this way. The reviser may make it.
+
+There's one limit: a longer term that a drafter listed before a provision was written keeps that finding from appearing, so the reviser should read the list in `GET /bills/:id/draft`.
 
 ## Forms
 
@@ -107,7 +118,7 @@ That happens once, and the earlier version can't open the data afterward. With a
 | | `PUT /bills/:id/team` | `{english, french, reviser}` |
 | The team and the clerk | `GET /bills`, `GET /bills/:id`, `GET /bills/:id/draft` | |
 | | `GET /bills/:id/findings` | optional `?status=` |
-| The team, or for a guarded term the reviser | `PUT /bills/:id/terms` | `{english, french, defined}` |
+| The team, or for a guarded term or to clear a blocking finding, the reviser | `PUT /bills/:id/terms` | `{english, french, defined}` |
 | | `DELETE /bills/:id/terms` | `?english=&french=` |
 | That side's drafter | `PUT` or `DELETE /bills/:id/provisions/:number/:language` | `{text}` to write one |
 | | `PUT /bills/:id/title/:language` | `{text}` |
@@ -117,7 +128,7 @@ That happens once, and the earlier version can't open the data afterward. With a
 
 ## What's proved, and what isn't
 
-The proofs take the store's own code on trust. They take a text to contain a term if it has the term or one of its forms, once all are folded into lower-case words. That folding is only tested, as are what counts as a word and the order of provision numbers.
+The proofs take the store's own code on trust. They take a text to contain a term if it has the term or one of its forms, once all are folded into lower-case words. That folding is only tested, as are what counts as a word, which of a term's characters are marks at its ends, and the order of provision numbers.
 
 These are proved for every route, and also checked at each change:
 
@@ -140,12 +151,13 @@ These are proved for every route, starting from an empty store. Nothing checks t
 - Each stored count is the number of published provisions that contain both terms, in any of their public forms, so a draft adds nothing. What's counted is the folded form of the stored provision that the public reads.
 - A published bill's law has both its titles, and each of its provisions once, in order, with words in both languages. It has no others.
 - Publishing a bill adds to the concordance just the pairings and definitions that it both lists and contains, by its own forms and that day's public ones. It makes public just those of its forms whose terms are then in the concordance.
+- When anyone but the reviser changes a list of terms, each blocking finding's term is still used outside any longer one. Matching older data again is exempt.
 
 These are proved of the code that reviews, publishes, imports and changes forms:
 
-- A review finds a conflict just where "What's flagged" says, with the right `found` and `expected`, and marks it as over a defined term just when one of its terms is defined. It uses the concordance's pairings and the bill's, each with its true count, by the public forms and that bill's alone.
-- So in a bill that can be published, wherever a defined term appears without a settlement, the other side has just one of its known counterparts. That's the same one throughout. The bill defines no other, and no other that's been published at all has been published as often. It needn't be the one that a law defined, if the bill lists one that's been published more often.
-- A term is found to be guarded just when "Guarded terms" says so. After any change to a list that a drafter may make, each conflict over a defined term is still there, with the same terms found and expected. That it keeps its id and status is only tested.
+- A review finds a conflict just where "What's flagged" and "Terms inside longer ones" say, with the right `found` and `expected`, and marks it as over a defined term just when one of its terms is defined. It uses the concordance's pairings and the bill's, each with its true count, by the public forms and that bill's alone.
+- So in a bill that can be published, wherever a defined term is used outside any longer one without a settlement, the other side has just one of its known counterparts. That's the same one throughout. The bill defines no other, and no other that's been published at all has been published as often. It needn't be the one that a law defined, if the bill lists one that's been published more often.
+- A term is found to be guarded just when "Guarded terms" says so. After any change to a list that a drafter may make, each blocking conflict is still there, with the same terms found and expected. So is a settled one over a defined term, unless its term is left only inside longer ones. That it keeps its id and status is only tested.
 - If the languages are swapped in the provision, in the forms and in every pairing's count and definition, the same terms are flagged.
 - Publication succeeds only at the revision that the reviser names. It isn't refused at that revision if the bill is a draft, whole and not blocked, though it could still reach a limit on time, memory or a row's size.
 - Publication records just the conflicts that the bill had, in order, and they read back the same.
@@ -160,14 +172,15 @@ These are only tested:
 - Which of a bill's or an import's forms are refused, that none matches its own term, and that a settlement holds when a form changes.
 - That a draft shows through in no other way, such as in the list of bills, the public routes or another team's findings. Timing isn't compared.
 - That settling, reopening, listing and writing do what was asked. A plain model checks those, and forms, on two drafts at once.
+- That a drafter's listing of a longer term is refused only if a blocking finding would go.
 - That only the reviser reopens a finding, and that a new title has something visible in it.
 - Which marks match, and that a refusal names a guarded term without logging it.
-- That matching older data again merges a draft's list correctly, keeps its settlements, and adds to the concordance only what a law lists and contains. One test opens data that the earlier version saved.
+- That matching older data again merges a draft's list correctly, keeps its settlements, and adds to the concordance only what a law lists and contains. One test opens data that the earlier version saved, and another opens data from when terms were checked inside longer ones.
 - Signing in, and what happens in races, crashes and disk failures.
 
 Other writers wait while a law is added. Publishing the largest bill on top of 100,000 provisions and 40,000 pairings took about a second. Contrived ones with 2,000 pairings or findings in every provision took 6 to 14.
 
-If a draft lists a pairing that isn't in the concordance, or has a form that isn't public, then listing, settling or reopening its findings reads every published provision, and other writers wait for the last two. Changing a public form reads them all too, while other writers wait.
+If a draft lists a pairing that isn't in the concordance, or has a form that isn't public, then listing, settling or reopening its findings reads every published provision, and other writers wait for the last two. Changing a public form reads them all too, while other writers wait. So may a drafter's listing of a new term that has a guarded one inside it, if the bill uses the pairing.
 
 | On top of 50,000 provisions | Took |
 |-|-|
@@ -176,3 +189,6 @@ If a draft lists a pairing that isn't in the concordance, or has a form that isn
 | The same with 4,000 forms, a dozen of them in every published provision | 0.9 s, and 3 s to publish it |
 | A contrived bill's findings, whose forms affect 1,250 pairings in every published provision | 3 s |
 | The same, with one very common word as a form of 2,000 terms | 9 s |
+| The largest bill's findings, with a dozen terms inside longer ones in each provision | 0.4 to 0.7 s |
+| A contrived bill's findings, in which every word begins 20 nested terms | 5 s |
+| A drafter's new pairing | 0.01 to 0.02 s, or up to 0.7 s if the largest bill has to be reviewed for it |
