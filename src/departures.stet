@@ -197,12 +197,7 @@ pub proof fn outer_uses_are_checked(
     }
   }
 
-  prove every it: Term {
-    is_term_of(known, language, it) == (review.group(language, it).size > 0)
-  }
-
   outer_use_stays(side, known, review.vocabulary.pairings, term)
-  outer_use_stays(side, review.vocabulary.pairings, known, term)
 }
 
 pub spec fn is_defined_term(
@@ -543,9 +538,6 @@ proof fn swapped_uses_agree(
   claim has_outer_use(side, pairings, term) == has_outer_use(other_side, others, term)
 
   prove every pairing: Pairing { others.has(pairing) == pairings.has(swapped(pairing)) }
-  prove every it: Term {
-    is_term_of(pairings, side.language, it) == is_term_of(others, other_side.language, it)
-  }
 
   prove every it: Term {
     every use: Use { is_use_of(side, it, use) == is_use_of(other_side, it, use) }

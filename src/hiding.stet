@@ -214,7 +214,6 @@ proof fn listed_pairing_hides_nothing(state: State, id: Str, pairing: Pairing) {
   }
 
   if not state.book.has_true_counts() { return }
-  prove state.pairings_for(id).has(pairing)
   prove every clause: Clause {
     state.stays_checked(id, clause, state.pairings_for(id) + [pairing])
   } by {

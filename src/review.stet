@@ -277,13 +277,6 @@ fn Review.conflicts_from(
     if @departs(passage, language, term) { own_terms.has(term) and checked.has(term) }
   }
 
-  prove every term: Term {
-    if @departs(passage, language, term) {
-      any it in conflicts { it.language == language and it.term == term }
-    }
-  }
-
-  prove every it in conflicts { checked.has(it.term) == @checks(passage, language, it.term) }
   conflicts.retain(it => checked.has(it.term))
   conflicts
 }

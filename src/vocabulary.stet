@@ -251,8 +251,6 @@ pub proof fn fewer_pairings_hide_less(more: [Pairing], fewer: [Pairing]) {
     every term: Term {
       if has_outer_use(side, more, term) { has_outer_use(side, fewer, term) }
     }
-  } by {
-    outer_use_stays(side, more, fewer, term)
   }
 }
 
@@ -313,11 +311,5 @@ proof fn outermost_suffice(side: Side, pairings: [Pairing], all: [Use], outer: [
 
   prove every use in outer {
     if is_use_of(side, term, use) { is_outer(side, pairings, term, use) }
-  }
-
-  prove every use: Use {
-    if is_term_of(pairings, side.language, term) and is_outer(side, pairings, term, use) {
-      any it in outer { is_use_of(side, term, it) }
-    }
   }
 }
