@@ -64,7 +64,7 @@ A *use* of a term is a place where the text has the term or one of its forms. It
 - A term inside a longer one is still found as a counterpart. It still counts for weights, counts, contexts, and whether a law contains a pairing that it lists.
 - A drafter gets 403 `not_your_part` for a listing that would clear a blocking finding in this way. The reviser may make it.
 
-There's one limit: a longer term that a drafter listed before a provision was written keeps that finding from appearing, so the reviser should read the list in `GET /bills/:id/draft`.
+There's one limit: the 403 protects only a finding that's blocking at that moment. A drafter can list the longer term before the provision is written, while their side is erased, or once the finding is settled. The finding then stays away, even after an edit, and once the bill is published that term hides it in other drafts too. So the reviser should read the list in `GET /bills/:id/draft`.
 
 ## Forms
 
@@ -128,7 +128,9 @@ That happens once, and the earlier version can't open the data afterward. With a
 
 ## What's proved, and what isn't
 
-The proofs take the store's own code on trust. They take a text to contain a term if it has the term or one of its forms, once all are folded into lower-case words. That folding is only tested, as are what counts as a word, which of a term's characters are marks at its ends, and the order of provision numbers.
+The proofs take the store's own code on trust. Texts, terms and forms are *folded* into lower-case words and marks before they're compared. That folding is only tested, as are where a term's first word begins and its last one ends, and the order of provision numbers.
+
+A *conflict* is what a finding reports. The proofs go by the pairings and forms that people have given, and don't show that those are sensible. So a bad listing can keep a conflict from being found, as "Terms inside longer ones" and "Guarded terms" describe.
 
 These are proved for every route, and also checked at each change:
 
@@ -144,26 +146,31 @@ These are proved for every route, and also checked at each change:
 
 That only the clerk opens, assigns or discards a bill, and that a citation is imported once, are checked at each change, but not proved.
 
-The one change that matches older data again is exempt from the rules on who changes a list of terms, and on when the concordance changes. It's proved to leave every count true of the provisions as they're matched today, whatever was stored, and to keep each of the concordance's pairings and definitions under its new spelling.
+Data that an earlier version saved is matched again once, as "Apostrophes and hyphens" describes. That change is exempt from this section's rules on who changes a list of terms, and on when the concordance changes. It's proved to leave every count true, whatever was stored, and to keep each of the concordance's pairings and definitions under its new spelling.
 
 These are proved for every route, starting from an empty store. Nothing checks them as it runs:
 
-- Each stored count is the number of published provisions that contain both terms, in any of their public forms, so a draft adds nothing. What's counted is the folded form of the stored provision that the public reads.
+- Each stored count is the number of published provisions that contain both terms, in any of their public forms, so a draft adds nothing. The text that's counted is the text that the public reads.
 - A published bill's law has both its titles, and each of its provisions once, in order, with words in both languages. It has no others.
 - Publishing a bill adds to the concordance just the pairings and definitions that it both lists and contains, by its own forms and that day's public ones. It makes public just those of its forms whose terms are then in the concordance.
-- When anyone but the reviser changes a list of terms, each blocking finding's term is still used outside any longer one. Matching older data again is exempt.
+- While a finding is blocking, a drafter can't hide it by listing a longer term.
 
 These are proved of the code that reviews, publishes, imports and changes forms:
 
 - A review finds a conflict just where "What's flagged" and "Terms inside longer ones" say, with the right `found` and `expected`, and marks it as over a defined term just when one of its terms is defined. It uses the concordance's pairings and the bill's, each with its true count, by the public forms and that bill's alone.
-- So in a bill that can be published, wherever a defined term is used outside any longer one without a settlement, the other side has just one of its known counterparts. That's the same one throughout. The bill defines no other, and no other that's been published at all has been published as often. It needn't be the one that a law defined, if the bill lists one that's been published more often.
-- A term is found to be guarded just when "Guarded terms" says so. After any change to a list that a drafter may make, each blocking conflict is still there, with the same terms found and expected. So is a settled one over a defined term, unless its term is left only inside longer ones. That it keeps its id and status is only tested.
-- If the languages are swapped in the provision, in the forms and in every pairing's count and definition, the same terms are flagged.
-- Publication succeeds only at the revision that the reviser names. It isn't refused at that revision if the bill is a draft, whole and not blocked, though it could still reach a limit on time, memory or a row's size.
+- So in a bill that can be published, wherever a defined term is used outside any longer one without a settlement, the other side has just one of its known counterparts.
+  - It's the same counterpart throughout the bill, and the bill defines no other. Any other has been published less often, or never.
+  - It needn't be the one that a law defined, if the concordance or the bill has one that's been published more often.
+  - It may be anywhere on that side, even inside a longer term, and once is enough however often the term is used.
+- A term is found to be guarded just when "Guarded terms" says so.
+- After a drafter changes a bill's list of terms, each conflict that was blocking that bill is still there, with the same terms found and expected. So is a settled one over a defined term, unless its term is left only inside longer ones. That they keep their ids and statuses is only tested.
+- Neither language is the original. Swap the two in a provision, the forms and the pairings, with the same counts and definitions, and the same terms are flagged.
+- Publication succeeds only at the revision that the reviser names. It isn't refused at that revision if the bill is a draft, whole and not blocked, though it could still reach a limit on time, memory or how much can be saved at once.
 - Publication records just the conflicts that the bill had, in order, and they read back the same.
 - An imported law has the provisions that were sent, and the concordance gains just the pairings and definitions that were listed. Just the forms that were sent become public.
-- Giving or withdrawing a bill's form does so, and changes no law, count, public form, settlement or other bill. The clerk's does so too, and changes no other form and no bill. It's refused only if a new form's term isn't in the concordance.
-- Someone who is neither on a bill's team nor the clerk gets the same "not found" from each method that reads or changes that bill, whatever it holds. That covers the methods named in src/privacy.stet, and trusts each route to pass the real caller.
+- When the reviser gives or withdraws a bill's form, that form is added or removed. No law, count, public form, settlement or other bill changes.
+- When the clerk gives or withdraws a public form, that form is added or removed. No other form changes, and no bill's text, revision or settlements, though drafts' findings may. A valid form is refused only if it's new and its term isn't in the concordance.
+- Someone who is neither on a bill's team nor the clerk gets the same "not found" when they try to read or change that bill, whatever it holds. That covers the reads and changes that src/privacy.stet names, and trusts each route to pass on who's calling.
 
 These are only tested:
 
