@@ -204,6 +204,76 @@ test "a team can't tell from its own bill what another team's draft says or list
   })
 }
 
+// ## A law's definition
+
+fn import_pairing(staff: Office, english: Str, french: Str, pair: (Text, Text), defined: Bool) {
+  listed = terms.TypedPairing { english: pair.0, french: pair.1, defined }
+  import_law(staff, english, french, [listed])
+}
+
+fn count_of(english: Str, french: Str) -> Int {
+  anonymous()
+    .get("/concordance?english={english}&french={french.percent_encode()}")
+    .int_at("pairings.0.count")
+}
+
+test "a law's definition outranks a commoner pairing, until a law defines that too" {
+  with_server(() => {
+    staff = Office()
+    texts: List<(Text, Text)> = [
+      ("A vessel pays.", "Un navire paie."),
+      ("A vessel stops.", "Un navire arrête."),
+    ]
+    navire = terms.TypedPairing { english: "vessel", french: "navire", defined: false }
+    expect staff.import_law("c. N", texts, [navire]).status() == 201
+    import_pairing(staff, "A vessel sails.", "Un bâtiment navigue.", ("vessel", "bâtiment"), true)
+
+    bill = staff.open_bill()
+    staff.write(bill, "1", "A vessel docks.", "Un navire accoste.")
+    staff.write(bill, "2", "A vessel docks.", "Un bâtiment accoste.")
+    expect described(staff, bill)
+      == ["1 blocking rival_counterparts english vessel: navire / bâtiment"]
+    expect refusal(staff.publish(bill)) == "409 unsettled_conflict"
+    expect count_of("vessel", "navire") == 2 and count_of("vessel", "bâtiment") == 1
+
+    import_pairing(staff, "A vessel turns.", "Un navire vire.", ("vessel", "navire"), true)
+    expect described(staff, bill)
+      == ["2 blocking rival_counterparts english vessel: bâtiment / navire"]
+  })
+}
+
+test "one bill's settled exceptions don't overturn a law's definition" {
+  with_server(() => {
+    staff = Office()
+    import_pairing(
+      staff,
+      "An officer signs.",
+      "Un dirigeant signe.",
+      ("officer", "dirigeant"),
+      true,
+    )
+    exceptions = staff.open_bill()
+    staff.write(exceptions, "1", "An officer signs.", "Un cadre signe.")
+    staff.write(exceptions, "2", "An officer votes.", "Un cadre vote.")
+    staff.pair(exceptions, "officer", "cadre")
+    staff.settle_all(exceptions)
+    expect staff.publish(exceptions).status() == 201
+    expect count_of("officer", "cadre") == 2 and count_of("officer", "dirigeant") == 1
+
+    bill = staff.open_bill()
+    staff.write(bill, "1", "An officer leaves.", "Un dirigeant part.")
+    staff.write(bill, "2", "An officer leaves.", "Un cadre part.")
+    expect described(staff, bill)
+      == ["2 blocking rival_counterparts english officer: cadre / dirigeant"]
+
+    staff.pair(bill, "officer", "cadre", defined: true)
+    expect described(staff, bill) == [
+      "1 blocking rival_counterparts english officer: dirigeant / cadre,dirigeant",
+      "2 blocking rival_counterparts english officer: cadre / cadre,dirigeant",
+    ]
+  })
+}
+
 // ## Publishing
 
 const new_pairing = "/concordance?english=vessel&french=navire"
