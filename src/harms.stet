@@ -92,6 +92,51 @@ pub proof fn defined_term_has_one_counterpart(
   defined_term_follows_usage(state, id, there.0, there.1, language, term)
 }
 
+// If a law defines a counterpart for a term, the provision has one that a law defines, however
+// often any other has been published.
+pub proof fn laws_definition_is_followed(
+  state: State,
+  id: Str,
+  number: Number,
+  passage: Passage,
+  language: Language,
+  term: Term,
+  defined: Term,
+) {
+  require state.book.has_true_counts(), not state.is_blocked(id)
+  require state.book.defines(paired(language, term, defined))
+  require state.has_unsettled(id, number, passage, language, term)
+
+  claim any used: Term {
+    state.book.defines(paired(language, term, used))
+      and passage.side(language.other(), state.forms_for(id)).contains(used)
+  }
+
+  defined_term_follows_usage(state, id, number, passage, language, term)
+}
+
+// And a finding never sends the drafters away from the laws' definitions. It expects one of those,
+// and otherwise only what the bill itself defines.
+pub proof fn laws_definition_is_expected(
+  state: State,
+  id: Str,
+  passage: Passage,
+  conflict: Conflict,
+  defined: Term,
+) {
+  require state.book.has_true_counts(), state.review_of(id).conflicts(passage).has(conflict)
+  require state.book.defines(paired(conflict.language, conflict.term, defined))
+
+  claim any it in conflict.expected {
+    state.book.defines(paired(conflict.language, conflict.term, it))
+  }
+
+  claim every it in conflict.expected {
+    pairing = paired(conflict.language, conflict.term, it)
+    state.book.defines(pairing) or is_defined_in(state.listed_by(id), pairing)
+  }
+}
+
 // Nor can a drafter get rid of a conflict over a defined term, or change it, by the list of terms.
 // `State.rules` lets them change only the rows that have no guarded term, and no forms. It goes
 // only if its term is left inside longer ones, and the rules don't allow that while it's blocking.
