@@ -11,7 +11,7 @@
 5. Both versions are published together and whole, at the revision that the reviser read, and never change afterward.
 6. Only a language's drafter writes that version, and only the reviser gives the bill's forms, settles and publishes.
 7. Neither language is the original: swap the two, and the same places are flagged.
-8. Among the counterparts that a law or the bill lists, the customary one is the one found with the term in the most published provisions, by the public forms and the bill's own.
+8. A counterpart that no law defines never displaces one that a law does. Where the concordance has defined pairings for a term, the customary counterpart is the most published of those, or all that tie, even at a count of 0. Otherwise it's the most published of those that a law or the bill lists. Both go by the public forms and the bill's own.
 9. A published bill's findings are those that it had just before it was published. They never change, and none of them is blocking.
 10. A pairing that a law lists and contains, by its own forms and those that were public when it was added, is in the concordance for good, with its definition if it has one. It stays even at a count of 0, and a later form makes no private pairing public.
 11. Nothing that a drafter does to a list of terms removes or changes a blocking finding.

@@ -44,7 +44,9 @@ curl -s '127.0.0.1:8080/concordance?english=vessel'  # bâtiment in 2 provisions
 
 A bill is checked against the concordance's pairings and those that it lists itself. Each weighs as many published provisions as contain both its terms, whether or not any law listed it.
 
-A term's *expected* counterparts are the one that's been published with it most often (all of them, in a tie), and any that the bill defines. If there's neither, they're all expected. Wherever a known term is used outside any longer one, the provision's other side should have just one of its counterparts, and that should be the only one expected. Otherwise there's a finding:
+A term's *customary* counterpart is the one that's been published with it most often (all of them, in a tie). But if the concordance has defined pairings for the term, only those can be customary, even at a count of 0. Its *expected* counterparts are the customary one and any that the bill defines. If there's neither, they're all expected.
+
+Wherever a known term is used outside any longer one, the provision's other side should have just one of its counterparts, and that should be the only one expected. Otherwise there's a finding:
 
 - `rival_counterparts`: the term has two. An English term with two French counterparts is also two French terms that share one, and the check is made from both languages.
 - `missing_counterpart`: the other side has none of them, so it may use one that nobody listed.
@@ -159,9 +161,10 @@ These are proved of the code that reviews, publishes, imports and changes forms:
 
 - A review finds a conflict just where "What's flagged" and "Terms inside longer ones" say, with the right `found` and `expected`, and marks it as over a defined term just when one of its terms is defined. It uses the concordance's pairings and the bill's, each with its true count, by the public forms and that bill's alone.
 - So in a bill that can be published, wherever a defined term is used outside any longer one without a settlement, the other side has just one of its known counterparts.
-  - It's the same counterpart throughout the bill, and the bill defines no other. Any other has been published less often, or never.
-  - It needn't be the one that a law defined, if the concordance or the bill has one that's been published more often.
+  - It's the same counterpart throughout the bill, and the bill defines no other.
+  - If laws define counterparts for the term, it's the most published of those. Otherwise any other has been published less often, or never.
   - It may be anywhere on that side, even inside a longer term, and once is enough however often the term is used.
+- A conflict over a term that a law defines expects a counterpart that a law defines, and no other unless the bill defines it.
 - A term is found to be guarded just when "Guarded terms" says so.
 - After a drafter changes a bill's list of terms, each conflict that was blocking that bill is still there, with the same terms found and expected. So is a settled one over a defined term, unless its term is left only inside longer ones. That they keep their ids and statuses is only tested.
 - Neither language is the original. Swap the two in a provision, the forms and the pairings, with the same counts and definitions, and the same terms are flagged.

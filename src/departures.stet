@@ -83,12 +83,20 @@ spec fn is_standing_of(
 }
 
 spec fn is_customary(group: [Counterpart], it: Counterpart) -> Bool {
-  it.standing.count > 0 and every rival in group { rival.standing.count <= it.standing.count }
+  if group.any(rival => rival.standing.is_defined_by_law) {
+    it.standing.is_defined_by_law and every rival in group {
+      if rival.standing.is_defined_by_law { rival.standing.count <= it.standing.count }
+    }
+  } else {
+    it.standing.count > 0 and every rival in group { rival.standing.count <= it.standing.count }
+  }
 }
 
 spec fn is_expected(group: [Counterpart], it: Counterpart) -> Bool {
   is_customary(group, it) or it.standing.is_defined_by_bill or every rival in group {
-    rival.standing.count <= 0 and not rival.standing.is_defined_by_bill
+    rival.standing.count <= 0
+      and not rival.standing.is_defined_by_law
+      and not rival.standing.is_defined_by_bill
   }
 }
 
@@ -212,8 +220,10 @@ pub spec fn is_defined_term(
   }
 }
 
-// It's a known counterpart. The bill defines no other, and no other has been published as often,
-// if at all. If there is another, then a definition or a law has chosen this one.
+// It's a known counterpart, and the bill defines no other. If laws define any, they define this
+// one, and have published it more often than the others that they define. Otherwise no other has
+// been published as often, if at all, and if there is another, the bill or a law has chosen this
+// one.
 pub spec fn has_no_rival(
   book: StatuteBook,
   listed: [Listed],
@@ -226,10 +236,15 @@ pub spec fn has_no_rival(
   is_known(book, listed, own) and every other: Term {
     rival = paired(language, term, other)
     if other != used and is_known(book, listed, rival) {
+      (count, rival_count) = (book.true_count(own, forms), book.true_count(rival, forms))
       not is_defined_in(listed, rival)
-        and (book.true_count(rival, forms) <= 0
-          or book.true_count(rival, forms) < book.true_count(own, forms))
-        and (book.true_count(own, forms) > 0 or is_defined_in(listed, own))
+        and if book.defines(rival) {
+          book.defines(own) and rival_count < count
+        } else {
+          book.defines(own)
+            or ((rival_count <= 0 or rival_count < count)
+              and (count > 0 or is_defined_in(listed, own)))
+        }
     }
   }
 }
@@ -307,7 +322,14 @@ proof fn sole_counterpart_has_no_rival(
     if it != used { not is_expected(group, it) }
   }
 
-  // Only the used one can be the most published, since that one is expected.
+  // Only the used one can be the most published of those that may be customary, since that one is
+  // expected.
+  if group.filter(it => it.standing.is_defined_by_law).max_by(it => it.standing.count)
+      is some(top) {
+    prove is_customary(group, top) and top == used
+    return
+  }
+
   top = group.max_by(it => it.standing.count) else return
   prove top.standing.count <= 0 or (is_customary(group, top) and top == used)
   prove every it in group {
@@ -315,6 +337,31 @@ proof fn sole_counterpart_has_no_rival(
       it.standing.count <= 0 or it.standing.count < used.standing.count
     }
   }
+}
+
+pub proof fn definitions_lead(
+  review: Review,
+  book: StatuteBook,
+  listed: [Listed],
+  forms: [Form],
+  passage: Passage,
+  conflict: Conflict,
+  defined: Term,
+) {
+  require review.knows_just(book, listed, forms), review.is_true(passage, conflict)
+  require book.defines(paired(conflict.language, conflict.term, defined))
+
+  claim any it in conflict.expected { book.defines(paired(conflict.language, conflict.term, it)) }
+  claim every it in conflict.expected {
+    pairing = paired(conflict.language, conflict.term, it)
+    book.defines(pairing) or is_defined_in(listed, pairing)
+  }
+
+  group = review.group(conflict.language, conflict.term)
+  prove any it in group { it.term == defined and it.standing.is_defined_by_law }
+  top = group.filter(it => it.standing.is_defined_by_law).max_by(it => it.standing.count)
+    else return
+  prove is_customary(group, top) and conflict.expected.has(top.term)
 }
 
 // ## What a drafter can do to a list

@@ -135,6 +135,16 @@ pub proof fn laws_definition_is_expected(
     pairing = paired(conflict.language, conflict.term, it)
     state.book.defines(pairing) or is_defined_in(state.listed_by(id), pairing)
   }
+
+  review.definitions_lead(
+    state.review_of(id),
+    state.book,
+    state.listed_by(id),
+    state.forms_for(id),
+    passage,
+    conflict,
+    defined,
+  )
 }
 
 // Nor can a drafter get rid of a conflict over a defined term, or change it, by the list of terms.

@@ -199,10 +199,13 @@ fn Model.flag(self, draft: ModelBill, place: Int, language: Language, term: Term
   if known.is_empty() { return none }
 
   found = known.filter(it => it.is_in_any_form(other_language, other, forms))
+  by_law = known.filter(it => @is_defined(paired(language, term, it)))
+  candidates = if by_law.is_empty() { known } else { by_law }
   var expected = known.filter(it => {
     count = @count(paired(language, term, it), draft.forms)
-    is_customary =
-      count > 0 and known.all(rival => @count(paired(language, term, rival), draft.forms) <= count)
+    is_customary = candidates.has(it)
+      and (count > 0 or by_law.has(it))
+      and candidates.all(rival => @count(paired(language, term, rival), draft.forms) <= count)
     is_customary or draft.defined.has(paired(language, term, it))
   })
 

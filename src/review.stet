@@ -26,6 +26,9 @@ pub data Conflict {
 // A pairing's place in the statute book and in the bill.
 data Standing { count: Int = 0, is_defined_by_law: Bool = false, is_defined_by_bill: Bool = false }
 
+// A law's definition outranks any count.
+fn Standing.rank(self) -> (Bool, Int) { (@is_defined_by_law, @count) }
+
 data Counterpart { term: Term, standing: Standing }
 
 // The terms of one language.
@@ -323,15 +326,18 @@ fn found_in(terms: Set<Term>, counterparts: [Counterpart]) -> List<Term> {
   counterparts.filter(it => terms.has(it.term)).map(it => it.term)
 }
 
-// The counterparts that have been published most often, and any that the bill defines. If there's
-// neither, nothing decides between those that the bill lists.
+// The customary counterparts, and any that the bill defines. If there's neither, nothing decides
+// between those that the bill lists.
 fn expected_of(counterparts: [Counterpart]) -> List<Term> {
   claim lists_expected(counterparts, result)
   claim if is_distinct(counterparts) { result.all_distinct(term => term) }
 
-  most = counterparts.map(it => it.standing.count).max() else return []
-  leading =
-    counterparts.filter(it => it.standing.is_defined_by_bill or 0 < most == it.standing.count)
+  top = counterparts.map(it => it.standing.rank()).max() else return []
+  has_custom = top > Standing {}.rank()
+  leading = counterparts.filter(it => {
+    it.standing.is_defined_by_bill or (has_custom and it.standing.rank() == top)
+  })
+
   if leading.is_empty() { counterparts.map(it => it.term) } else { leading.map(it => it.term) }
 }
 
@@ -351,7 +357,8 @@ proof fn consistent_means_conforming(
 }
 
 // Wherever a term isn't flagged, its counterpart is the same one, which is the only one that the
-// bill defines, and has been published more often than any other that has been published at all.
+// bill defines. It has been published more often than any other that has been published at all,
+// except that one which a law defines only has to lead the others that laws define.
 pub proof fn unflagged_places_agree(
   counterparts: [Counterpart],
   here: Set<Term>,
@@ -372,5 +379,11 @@ pub proof fn unflagged_places_agree(
   }
 
   claim not rival.standing.is_defined_by_bill
-  claim rival.standing.count <= 0 or rival.standing.count < used.standing.count
+  claim if rival.standing.is_defined_by_law {
+    used.standing.is_defined_by_law and rival.standing.count < used.standing.count
+  }
+
+  claim used.standing.is_defined_by_law
+    or rival.standing.count <= 0
+    or rival.standing.count < used.standing.count
 }

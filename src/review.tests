@@ -2,7 +2,8 @@ import server/store
 import ./statutes { Entries, Entry }
 import ./terms { pairing_of, spelling }
 
-data Known { english: Text, french: Text, count: Int = 0, is_defined: Bool = false }
+// Only a law's pairing has a count.
+data Known { english: Text, french: Text, count: Int? = none, is_defined: Bool = false }
 
 fn law(english: Str, french: Str, count: Int, is_defined: Bool = false) -> Known {
   Known { english, french, count, is_defined }
@@ -16,10 +17,10 @@ fn conflicts(known: [Known], english: Str, french: Str) -> List<Conflict> {
   var published: Entries = store.Table(), listed = List<Listed>()
   for it in known {
     pairing = pairing_of(it.english, it.french)
-    if it.count == 0 {
-      listed.push(Listed { pairing, is_defined: it.is_defined })
+    if it.count is some(count) {
+      published.put(pairing, Entry { count, is_defined: it.is_defined })
     } else {
-      published.put(pairing, Entry { count: it.count, is_defined: it.is_defined })
+      listed.push(Listed { pairing, is_defined: it.is_defined })
     }
   }
 
@@ -73,6 +74,17 @@ test "the counts decide what's customary, and a tie decides nothing" {
     == "ship: navire / bateau"
   expect flagged([law("ship", "navire", 2), law("ship", "bateau", 2)], "ship", "navire")
     == "ship: navire / bateau,navire"
+}
+
+test "among the pairings that laws define the counts decide, even at 0, and no other has a say" {
+  count = each(0, 1)
+  known = [law("ship", "navire", 9), law("ship", "nef", count, is_defined: true)]
+  expect flagged(known, "ship", "nef") == ""
+  expect flagged(known, "ship", "navire") == "ship: navire / nef!"
+  expect flagged(known + [law("ship", "bateau", count, is_defined: true)], "ship", "nef")
+    == "ship: nef / bateau,nef!"
+  expect flagged(known + [law("ship", "bateau", 2, is_defined: true)], "ship", "nef")
+    == "ship: nef / bateau!"
 }
 
 test "a new term's definition decides between the bill's own pairings" {

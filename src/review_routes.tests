@@ -105,8 +105,8 @@ fn import_navire(staff: Office, times: Int) {
   for _ in 0..times { import_law(staff, "The ship pays.", "Le navire paie.", []) }
 }
 
-fn import_vaisseau(staff: Office) {
-  definition = terms.TypedPairing { english: "ship", french: "vaisseau", defined: true }
+fn import_vaisseau(staff: Office, defined: Bool = true) {
+  definition = terms.TypedPairing { english: "ship", french: "vaisseau", defined }
   import_law(staff, "The ship is seized.", "Le vaisseau est saisi.", [definition])
 }
 
@@ -132,8 +132,11 @@ test "a bill's pairing is weighed in laws that didn't list it, and for that bill
   with_server(() => {
     staff = Office()
     import_navire(staff, times: 5)
-    import_vaisseau(staff)
+    import_vaisseau(staff, defined: false)
     bill = open_ship_bill(staff, ["navire"])
+    expect described(staff, bill)
+      == ["2 advisory rival_counterparts english ship: vaisseau / navire"]
+    staff.pair(bill, "ship", "navire", defined: true)
     expect described(staff, bill)
       == ["2 blocking rival_counterparts english ship: vaisseau / navire"]
     expect refusal(staff.publish(bill)) == "409 unsettled_conflict"
@@ -144,22 +147,28 @@ test "a bill's pairing is weighed in laws that didn't list it, and for that bill
     expect concordance.int_at("pairings.0.count") == 1
     expect anonymous().get("/concordance/contexts?english=ship&french=navire").status() == 404
     expect described(staff, open_ship_bill(staff, []))
-      == ["1 blocking missing_counterpart english ship:  / vaisseau"]
+      == ["1 advisory missing_counterpart english ship:  / vaisseau"]
 
     staff.settle_all(bill)
     expect staff.publish(bill).status() == 201
   })
 }
 
-test "a bill's pairing can tie with a law's" {
+test "a bill's pairing can tie with a law's, unless the law defines it" {
   with_server(() => {
     staff = Office()
     import_navire(staff, times: 1)
-    import_vaisseau(staff)
-    expect described(staff, open_ship_bill(staff, ["navire"])) == [
-      "1 blocking rival_counterparts english ship: navire / navire,vaisseau",
-      "2 blocking rival_counterparts english ship: vaisseau / navire,vaisseau",
+    import_vaisseau(staff, defined: false)
+    bill = open_ship_bill(staff, ["navire"])
+    expect described(staff, bill) == [
+      "1 advisory rival_counterparts english ship: navire / navire,vaisseau",
+      "2 advisory rival_counterparts english ship: vaisseau / navire,vaisseau",
     ]
+
+    import_navire(staff, times: 1)
+    import_vaisseau(staff)
+    expect described(staff, bill)
+      == ["1 blocking rival_counterparts english ship: navire / vaisseau"]
   })
 }
 
@@ -396,7 +405,7 @@ test "advice that was left open stays advice, though a later law defines its ter
     expect statuses(staff, bill) == "2 advisory"
     expect staff.reviser.get("{bill}/findings").body == before
     expect statuses(staff, bill, "status=blocking") == ""
-    expect statuses(staff, draft) == "2 blocking"
+    expect statuses(staff, draft) == "1 blocking"
   })
 }
 
