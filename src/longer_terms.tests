@@ -171,6 +171,31 @@ test "a finding comes back with its id and settlement when the longer term is un
   })
 }
 
+test "a counterpart isn't found where it's only part of another counterpart of the same term" {
+  with_server(() => {
+    staff = Office()
+    for (english, french, counterpart, defined) in [
+      ("The board meets.", "Le conseil siège.", "conseil", false),
+      ("The board acts.", "Le conseil d'administration agit.", "conseil d'administration", true),
+    ] {
+      listed = TypedPairing { english: "board", french: counterpart, defined }
+      expect staff.import_law(counterpart, [(english, french)], [listed]).status() == 201
+    }
+
+    board = anonymous().get("/concordance?english=board")
+    expect board.int_at("pairings.0.count") == 2 and board.int_at("pairings.1.count") == 1
+
+    bill = bill_with(staff, "The board signs.", "Le conseil d'administration signe.")
+    staff.write(bill, "2", "The board signs.", "Le conseil signe.")
+    staff.write(bill, "3", "The board signs.", "Le conseil d'administration ou le conseil signe.")
+    over_board = "blocking rival_counterparts english board"
+    expect described(staff, bill) == [
+      "2 {over_board}: conseil / conseil d'administration",
+      "3 {over_board}: conseil,conseil d'administration / conseil d'administration",
+    ]
+  })
+}
+
 // ## What a drafter may list
 
 test "a drafter can't clear a blocking finding by listing a longer term" {
