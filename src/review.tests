@@ -106,3 +106,23 @@ test "a conflict is over a defined term if one of its counterparts is defined" {
   known = [law("ship", "navire", 1, is_defined: true), bill("boat", "navire")]
   expect flagged(known, "boat", "canot") == "boat:  / navire!"
 }
+
+// ## One counterpart is never read as two
+
+// So few of these make counterparts that nest and overlap.
+type Word = a | b
+type Words = List<Word> where 1 <= it.size <= 3
+
+fn prose(words: [Word]) -> Text { words.map(word => word.name).join(" ") }
+
+test "a side that's just one counterpart is read as that one, and passes if a law defines only it" (
+  written: Words,
+  rivals: List<(Words, u8)>,
+) {
+  counterpart = prose(written)
+  others = rivals.map(((words, count)) => law("x", prose(words), Int(count)))
+  expect flagged(others + [law("x", counterpart, 1, is_defined: true)], "x", counterpart) == ""
+
+  known = others + [law("x", counterpart, 1), law("x", "z", 1, is_defined: true)]
+  expect flagged(known, "x", counterpart) == "x: {counterpart} / z!"
+}
