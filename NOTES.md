@@ -17,6 +17,7 @@
 11. Nothing that a drafter does to a list of terms removes or changes a blocking finding.
 12. A public form's term is in the concordance. Only the clerk or a new law makes a form public, and only the clerk withdraws one.
 13. Wherever a provision uses a term outside any longer known term, that term is checked. A term has no finding in a provision if each of its uses there is inside a use of another known term.
+14. One counterpart is never read as two. A counterpart isn't found in a provision if each of its uses there is inside a use of another counterpart of the same term.
 
 ## Other rules
 - People name the pairings: a bill's team, or the clerk who imports an earlier law. The service doesn't guess phrases, so a term that nobody has paired isn't checked.
@@ -27,7 +28,7 @@
 - A published bill still shows its own forms, whatever has become of the public ones. One that stayed private stays so, even if its term joins the concordance later.
 - Forms are sorted as they're shown, by code point.
 - A term is checked once in a provision, however often it's used there. So with vessel/bâtiment defined, "A vessel may tow a vessel." / "Le bâtiment peut remorquer un navire." has no finding unless vessel/navire is listed.
-- A term counts inside a longer one, so "motor vehicle" contains "vehicle" for counts, weights, contexts and what a law contains, and as a counterpart. It just isn't checked there.
+- A term counts inside a longer one, so "motor vehicle" contains "vehicle" for counts, weights, contexts and what a law contains. It isn't checked there, but it's found as a counterpart, unless the longer one is a counterpart of the same term.
 - Only words decide whether one use is inside another, and not a mark at either end. So "inc" and "inc." are each checked, and both are inside "acme inc".
 - A use inside a longer form of the same term is still checked.
 - A drafter's listing is refused if it would leave a blocking finding's term only inside longer ones. It may do that to an advisory finding or a settled one.

@@ -63,10 +63,13 @@ A *use* of a term is a place where the text has the term or one of its forms. It
 
 - One use outside any longer term is enough for the term to be checked. Uses that only overlap, or that cover just the same words, are each checked.
 - The longer term is checked like any other, and needn't be defined.
-- A term inside a longer one is still found as a counterpart. It still counts for weights, counts, contexts, and whether a law contains a pairing that it lists.
+- A counterpart isn't found in a provision if each of its uses there is inside a use of another counterpart of the same term. So with board/conseil and board/conseil d'administration known, "Le conseil d'administration" has just the second. Inside any other longer term, it's still found.
+- A term inside a longer one still counts for weights, counts, contexts, and whether a law contains a pairing that it lists.
 - A drafter gets 403 `not_your_part` for a listing that would clear a blocking finding in this way. The reviser may make it.
 
-There's one limit: the 403 protects only a finding that's blocking at that moment. A drafter can list the longer term before the provision is written, while their side is erased, or once the finding is settled. The finding then stays away, even after an edit, and once the bill is published that term hides it in other drafts too. So the reviser should read the list in `GET /bills/:id/draft`.
+So a shorter counterpart is counted wherever the longer one is, and usually stays customary unless laws define only the longer. If neither is defined, a provision that has just "conseil d'administration" is flagged, with "conseil" expected.
+
+There's another limit: the 403 protects only a finding that's blocking at that moment. A drafter can list the longer term before the provision is written, while their side is erased, or once the finding is settled. The finding then stays away, even after an edit, and once the bill is published that term hides it in other drafts too. So the reviser should read the list in `GET /bills/:id/draft`.
 
 ## Forms
 
@@ -160,7 +163,7 @@ These are proved for every route, starting from an empty store. Nothing checks t
 These are proved of the code that reviews, publishes, imports and changes forms:
 
 - A review finds a conflict just where "What's flagged" and "Terms inside longer ones" say, with the right `found` and `expected`, and marks it as over a defined term just when one of its terms is defined. It uses the concordance's pairings and the bill's, each with its true count, by the public forms and that bill's alone.
-- So in a bill that can be published, wherever a defined term is used outside any longer one without a settlement, the other side has just one of its known counterparts.
+- So in a bill that can be published, wherever a defined term is used outside any longer one without a settlement, the other side has just one of its known counterparts, apart from any that are only inside the others.
   - It's the same counterpart throughout the bill, and the bill defines no other.
   - If laws define counterparts for the term, it's the most published of those. Otherwise any other has been published less often, or never.
   - It may be anywhere on that side, even inside a longer term, and once is enough however often the term is used.

@@ -100,14 +100,29 @@ spec fn is_expected(group: [Counterpart], it: Counterpart) -> Bool {
   }
 }
 
-// The other side has just one of the counterparts, and that's the only one expected.
+spec fn terms_of(group: [Counterpart]) -> [Term] {
+  opaque
+
+  claim every term: Term {
+    result.has(term) == any it in group { it.term == term }
+  }
+
+  group.map(it => it.term)
+}
+
+// The other side uses it at least once outside the term's other counterparts.
+spec fn is_found(group: [Counterpart], other_side: Side, counterpart: Term) -> Bool {
+  has_use_outside(other_side, terms_of(group), counterpart)
+}
+
+// Just one of the counterparts is found, and that's the only one expected.
 spec fn conforms(group: [Counterpart], other_side: Side) -> Bool {
   any used in group { is_sole_counterpart(group, other_side, used) }
 }
 
 spec fn is_sole_counterpart(group: [Counterpart], other_side: Side, used: Counterpart) -> Bool {
   every it in group {
-    other_side.contains(it.term) == (it == used) and is_expected(group, it) == (it == used)
+    is_found(group, other_side, it.term) == (it == used) and is_expected(group, it) == (it == used)
   }
 }
 
@@ -134,10 +149,10 @@ spec fn has_definition(group: [Counterpart]) -> Bool {
 
 spec fn lists_found(group: [Counterpart], other_side: Side, found: [Term]) -> Bool {
   (every term in found {
-    any it in group { it.term == term and other_side.contains(term) }
+    any it in group { it.term == term and is_found(group, other_side, term) }
   })
     and every it in group {
-      if other_side.contains(it.term) { found.has(it.term) }
+      if is_found(group, other_side, it.term) { found.has(it.term) }
     }
 }
 
@@ -249,6 +264,39 @@ pub spec fn has_no_rival(
   }
 }
 
+spec fn known_counterparts(
+  book: StatuteBook,
+  listed: [Listed],
+  language: Language,
+  term: Term,
+) -> [Term] {
+  opaque
+
+  claim every other: Term {
+    result.has(other) == is_known(book, listed, paired(language, term, other))
+  }
+
+  known_pairings(book, listed)
+    .filter(it => it.side(language) == term)
+    .map(it => it.side(language.other()))
+}
+
+// The passage has this known counterpart of the term, and not only inside the term's others.
+pub spec fn gives_counterpart(
+  book: StatuteBook,
+  listed: [Listed],
+  forms: [Form],
+  passage: Passage,
+  language: Language,
+  term: Term,
+  counterpart: Term,
+) -> Bool {
+  side = passage.side(language.other(), forms)
+  is_known(book, listed, paired(language, term, counterpart))
+    and side.contains(counterpart)
+    and has_use_outside(side, known_counterparts(book, listed, language, term), counterpart)
+}
+
 // The passage gives the term one known counterpart, which has no rival.
 pub spec fn follows_usage(
   book: StatuteBook,
@@ -260,9 +308,7 @@ pub spec fn follows_usage(
 ) -> Bool {
   any used: Term {
     has_no_rival(book, listed, forms, language, term, used) and every other: Term {
-      if is_known(book, listed, paired(language, term, other)) {
-        passage.side(language.other(), forms).contains(other) == (other == used)
-      }
+      gives_counterpart(book, listed, forms, passage, language, term, other) == (other == used)
     }
   }
 }
@@ -292,6 +338,11 @@ pub proof fn defined_term_is_checked(
   group = review.group(language, term)
   prove has_definition(group)
   other_side = passage.side(language.other(), forms)
+  only_contained_terms_hide(
+    other_side,
+    terms_of(group),
+    known_counterparts(book, listed, language, term),
+  )
   if group.first_where(it => is_sole_counterpart(group, other_side, it)) is some(used) {
     sole_counterpart_has_no_rival(review, book, listed, forms, other_side, language, term, used)
   }
@@ -313,7 +364,7 @@ proof fn sole_counterpart_has_no_rival(
   claim has_no_rival(book, listed, forms, language, term, used.term)
   claim every other: Term {
     if is_known(book, listed, paired(language, term, other)) {
-      other_side.contains(other) == (other == used.term)
+      is_found(review.group(language, term), other_side, other) == (other == used.term)
     }
   }
 
@@ -447,6 +498,9 @@ pub proof fn guarded_conflict_stays(
   }
 
   prove every it in group { later_group.has(it) }
+  prove every it in later_group { group.has(it) }
+  only_contained_terms_hide(other_side, terms_of(group), terms_of(later_group))
+  only_contained_terms_hide(other_side, terms_of(later_group), terms_of(group))
   order_is_ignored(group, later_group, other_side, other_side)
   prove every it in group { is_expected(group, it) == is_expected(later_group, it) }
 }
@@ -551,6 +605,13 @@ pub proof fn swapping_flags_the_same(
   )
 
   prove every it in group { other_group.has(it) }
+  prove every it in other_group { group.has(it) }
+  swapped_nesting_agrees(
+    passage.side(language.other(), forms),
+    terms_of(group),
+    other_passage.side(language, other_forms),
+    terms_of(other_group),
+  )
   order_is_ignored(
     group,
     other_group,
@@ -591,13 +652,33 @@ proof fn swapped_uses_agree(
   }
 }
 
+proof fn swapped_nesting_agrees(side: Side, terms: [Term], other_side: Side, others: [Term]) {
+  require other_side.language == side.language.other(), other_side.folded == side.folded
+  require every form: Form {
+    side.forms.has(form) == other_side.forms.has(Form { ..form, language: form.language.other() })
+  }
+
+  require every term: Term { terms.has(term) == others.has(term) }
+
+  claim every term: Term {
+    has_use_outside(side, terms, term) == has_use_outside(other_side, others, term)
+  }
+
+  prove every it: Term {
+    every use: Use { is_use_of(side, it, use) == is_use_of(other_side, it, use) }
+  }
+}
+
 proof fn order_is_ignored(
   group: [Counterpart],
   reordered: [Counterpart],
   side: Side,
   same_side: Side,
 ) {
-  require every term: Term { side.contains(term) == same_side.contains(term) }
+  require every term: Term {
+    is_found(group, side, term) == is_found(reordered, same_side, term)
+  }
+
   require every it in group { reordered.has(it) }
   require every it in reordered { group.has(it) }
 

@@ -81,10 +81,24 @@ pub proof fn defined_term_has_one_counterpart(
   require is_defined_term(state.book, state.listed_by(id), language, term)
   require state.has_unsettled(id, here.0, here.1, language, term)
   require state.has_unsettled(id, there.0, there.1, language, term)
-  require is_known(state.book, state.listed_by(id), paired(language, term, used))
-  require is_known(state.book, state.listed_by(id), paired(language, term, rival))
-  require here.1.contains(paired(language, term, used), state.forms_for(id)),
-    there.1.contains(paired(language, term, rival), state.forms_for(id))
+  require gives_counterpart(
+    state.book,
+    state.listed_by(id),
+    state.forms_for(id),
+    here.1,
+    language,
+    term,
+    used,
+  )
+  require gives_counterpart(
+    state.book,
+    state.listed_by(id),
+    state.forms_for(id),
+    there.1,
+    language,
+    term,
+    rival,
+  )
 
   claim used == rival
 

@@ -60,6 +60,19 @@ fn Term.uses(self, language: Language, text: [Word], forms: [Form]) -> List<Set<
   @places_in(text) + own.flat_map(it => it.wording.places_in(text))
 }
 
+// Whether one of its uses isn't inside a use of another of the terms.
+fn Term.is_used_outside(
+  self,
+  terms: [Term],
+  language: Language,
+  text: [Word],
+  forms: [Form],
+) -> Bool {
+  others = terms.filter(it => it != self).flat_map(it => it.uses(language, text, forms))
+  @uses(language, text, forms)
+    .any(words => not others.any(longer => longer.has_all(words) and longer.size > words.size))
+}
+
 fn has_term_of(pairs: [Pair], form: Form) -> Bool {
   Term.all.any(other => pairs.has(paired(form.language, form.term, other)))
 }
@@ -177,13 +190,10 @@ fn Model.guards(self, draft: ModelBill, language: Language, term: Term) -> Bool 
   })
 }
 
-// Whether one of the term's uses isn't inside a use of another known term.
 fn Model.checks(self, draft: ModelBill, language: Language, term: Term, text: [Word]) -> Bool {
   (pairs, forms) = (@public + draft.listed, @forms + draft.forms)
   known = Term.all.filter(it => Term.all.any(other => pairs.has(paired(language, it, other))))
-  others = known.filter(it => it != term).flat_map(it => it.uses(language, text, forms))
-  term.uses(language, text, forms)
-    .any(words => not others.any(longer => longer.has_all(words) and longer.size > words.size))
+  term.is_used_outside(known, language, text, forms)
 }
 
 fn Model.flag(self, draft: ModelBill, place: Int, language: Language, term: Term) -> Flag? {
@@ -198,7 +208,7 @@ fn Model.flag(self, draft: ModelBill, place: Int, language: Language, term: Term
   )
   if known.is_empty() { return none }
 
-  found = known.filter(it => it.is_in_any_form(other_language, other, forms))
+  found = known.filter(it => it.is_used_outside(known, other_language, other, forms))
   by_law = known.filter(it => @is_defined(paired(language, term, it)))
   candidates = if by_law.is_empty() { known } else { by_law }
   var expected = known.filter(it => {

@@ -10,11 +10,13 @@ import ./tally { Tally }
 import ./terms { Form, Listed, Pairing, Passage, Side, Term, is_defined_in, is_listed_in }
 import ./uses { Use }
 import ./vocabulary {
-  Vocabulary, has_outer_use, is_term_of, is_use_of, outer_use_is_contained, outer_use_stays,
+  Nesting, Vocabulary, has_outer_use, is_term_of, is_use_of, outer_use_is_contained,
+  outer_use_stays, has_use_outside, only_contained_terms_hide,
 }
 
-// `found` is the term's known counterparts on the provision's other side. Both lists are sorted,
-// so a conflict that hasn't changed is equal to the one that was settled.
+// `found` is the term's known counterparts on the provision's other side, except any that are only
+// inside the others. Both lists are sorted, so a conflict that hasn't changed is equal to the one
+// that was settled.
 pub data Conflict {
   language: Language,
   term: Term,
@@ -257,7 +259,7 @@ fn Review.conflicts_from(
 
   claim every conflict in result { @is_true(passage, conflict) }
 
-  var conflicts = List<Conflict>()
+  var conflicts = List<Conflict>(), other_side = Nesting()
   own_terms = terms.side(language)
   for term in own_terms {
     invariant every done in own_terms {
@@ -267,8 +269,9 @@ fn Review.conflicts_from(
     }
 
     invariant every it in conflicts { it.language == language and @describes(passage, it) }
+    invariant other_side.is_of(@side(passage, language.other()), @vocabulary.pairings)
 
-    if @conflict_over(language, term, terms, proof_only(passage)) is some(conflict) {
+    if @conflict_over(language, term, terms, passage, edit other_side) is some(conflict) {
       conflicts.push(conflict)
     }
   }
@@ -289,9 +292,12 @@ fn Review.conflict_over(
   language: Language,
   term: Term,
   terms: Bilingual<Set<Term>>,
-  passage: ProofOnly<Passage>,
+  passage: Passage,
+  edit other_side: Nesting,
 ) -> Conflict? {
   proved require @are_terms_in(passage, terms) and terms.side(language).has(term)
+  proved require other_side.is_of(@side(passage, language.other()), @vocabulary.pairings)
+  claim other_side.is_of(@side(passage, language.other()), @vocabulary.pairings)
   claim (result is not none) == @disagrees(passage, language, term)
   claim if result is some(it) {
     it.language == language and it.term == term and @describes(passage, it)
@@ -300,12 +306,18 @@ fn Review.conflict_over(
   own = @lexicons.side(language)
   other = @lexicons.side(language.other())
   counterparts = own.counterparts.get(term) else panic("each of the terms has a pairing")
-  var found = found_in(terms.side(language.other()), counterparts)
-  var expected = expected_of(counterparts)
+  contained = contained_in(terms.side(language.other()), counterparts)
   prove every it in counterparts {
     terms.side(language.other()).has(it.term) == @side(passage, language.other()).contains(it.term)
   }
 
+  proof only_contained_terms_hide(
+    @side(passage, language.other()),
+    terms_of(counterparts),
+    contained,
+  )
+  var found = @vocabulary.outer_among(language.other(), passage, contained, edit other_side)
+  var expected = expected_of(counterparts)
   proof consistent_means_conforming(counterparts, @side(passage, language.other()), found, expected)
   if is_consistent(found, expected) { return none }
 
@@ -316,7 +328,7 @@ fn Review.conflict_over(
   Conflict { language, term, found, expected, is_over_defined_term }
 }
 
-fn found_in(terms: Set<Term>, counterparts: [Counterpart]) -> List<Term> {
+fn contained_in(terms: Set<Term>, counterparts: [Counterpart]) -> List<Term> {
   claim every term: Term {
     result.has(term) == (terms.has(term) and any it in counterparts { it.term == term })
   }
@@ -356,13 +368,14 @@ proof fn consistent_means_conforming(
   claim (found.size == 1 and found == expected) == conforms(group, other_side)
 }
 
+// `here` and `there` are the counterparts that were found in two provisions.
 // Wherever a term isn't flagged, its counterpart is the same one, which is the only one that the
 // bill defines. It has been published more often than any other that has been published at all,
 // except that one which a law defines only has to lead the others that laws define.
 pub proof fn unflagged_places_agree(
   counterparts: [Counterpart],
-  here: Set<Term>,
-  there: Set<Term>,
+  here: [Term],
+  there: [Term],
   used: Counterpart,
   rival: Counterpart,
 ) {
@@ -372,11 +385,9 @@ pub proof fn unflagged_places_agree(
   }
 
   require here.has(used.term)
-  require is_consistent(found_in(here, counterparts), expected_of(counterparts))
+  require is_consistent(here, expected_of(counterparts))
 
-  claim if there.has(rival.term) {
-    not is_consistent(found_in(there, counterparts), expected_of(counterparts))
-  }
+  claim if there.has(rival.term) { not is_consistent(there, expected_of(counterparts)) }
 
   claim not rival.standing.is_defined_by_bill
   claim if rival.standing.is_defined_by_law {

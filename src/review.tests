@@ -109,6 +109,19 @@ test "a conflict is over a defined term if one of its counterparts is defined" {
 
 // ## One counterpart is never read as two
 
+test "only the term's own counterparts hide one, and only if they cover each of its uses" {
+  known = [
+    law("x", "b", 3),
+    law("x", "a b", 1),
+    law("x", "b c", 1),
+    law("y", "b", 1),
+    law("y", "d b", 2),
+  ]
+  expect flagged(known, "x", "a b, b c") == "x: a b,b c / b"
+  expect flagged(known, "x y", "d b") == ""
+  expect flagged(known, "x y", "a b, d b") == "x: a b,b / b; y: b,d b / d b"
+}
+
 // So few of these make counterparts that nest and overlap.
 type Word = a | b
 type Words = List<Word> where 1 <= it.size <= 3

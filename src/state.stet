@@ -15,7 +15,7 @@ import ./guarded { all_pairings, covers_no_guarded_term, guarded_term, may_hide_
 import ./paging { Paging }
 import ./record { Record }
 import ./review {
-  Conflict, Review, follows_usage, is_defined_term, is_known, known_pairings, paired,
+  Conflict, Review, follows_usage, gives_counterpart, is_defined_term, known_pairings, paired,
 }
 import ./statutes { Law, StatuteBook }
 import ./terms {

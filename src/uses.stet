@@ -6,7 +6,7 @@ pub data Use { wording: Term, at: Size }
 
 pub spec fn Use.is_in(self, folded: [u8]) -> Bool { appears_at(folded, @wording, @at) }
 
-data Span { from: Int, to: Int }
+pub data Span { from: Int, to: Int }
 
 // The part of a wording that's left without any marks at its ends, so " ( a ) b . " has " a ) b ".
 fn words_in(wording: Term) -> Span {
@@ -21,14 +21,16 @@ fn words_in(wording: Term) -> Span {
   Span { from, to }
 }
 
-fn Use.words(self) -> Span {
-  claim result.from == @from() and result.to == @to()
+pub fn Use.words(self) -> Span {
+  claim never panics
+  claim terminates
+  claim @has_words(result)
 
   words = words_in(@wording)
   Span { from: @at + words.from, to: @at + words.to }
 }
 
-fn Span.is_inside(self, other: Span) -> Bool {
+pub fn Span.is_inside(self, other: Span) -> Bool {
   other.from <= @from and @to <= other.to and self != other
 }
 
@@ -36,29 +38,31 @@ spec fn Use.from(self) -> Int { @at + words_in(@wording).from }
 
 spec fn Use.to(self) -> Int { @at + words_in(@wording).to }
 
+pub spec fn Use.has_words(self, span: Span) -> Bool { span.from == @from() and span.to == @to() }
+
 // The other covers all its words, and is longer.
 pub spec fn Use.is_inside(self, other: Use) -> Bool {
   other.from() <= @from() and @to() <= other.to() and @to() - @from() < other.to() - other.from()
 }
 
 // Those that aren't inside any other.
-pub fn outermost(uses: [Use]) -> List<Use> {
+pub fn outermost(spans: [Span]) -> List<Span> {
   claim every it in result {
-    uses.has(it) and every other in uses { not it.is_inside(other) }
+    spans.has(it) and every other in spans { not it.is_inside(other) }
   }
 
-  claim every it in uses {
+  claim every it in spans {
     result.has(it) or any outer in result { it.is_inside(outer) }
   }
 
-  // In this order, a use that's inside any other is inside the last one that was kept.
-  ordered = uses.sorted_by(use => use.rank())
+  // In this order, a span that's inside any other is inside the last one that was kept.
+  ordered = spans.sorted_by(span => (span.from, -span.to))
   prove every j in 0..ordered.size {
     every i in 0..j { ordered[i].precedes(ordered[j]) }
   }
 
-  var kept = List<Use>()
-  for done, use in ordered {
+  var kept = List<Span>()
+  for done, span in ordered {
     invariant kept.is_empty() == (done == 0)
     invariant every it in kept {
       ordered.has(it) and every other in ordered { not it.is_inside(other) }
@@ -69,27 +73,33 @@ pub fn outermost(uses: [Use]) -> List<Use> {
     }
 
     invariant if kept.last() is some(last) {
-      ordered[..done].has(last) and every it in ordered[..done] { it.to() <= last.to() }
+      ordered[..done].has(last) and every it in ordered[..done] { it.to <= last.to }
     }
 
-    if kept.last() is some(last) and use.words().is_inside(last.words()) { continue }
-    prove every i in 0..done { not use.is_inside(ordered[i]) }
-    prove every i in done..ordered.size { not use.is_inside(ordered[i]) }
-    kept.push(use)
+    if kept.last() is some(last) and span.is_inside(last) { continue }
+    prove every i in 0..done { not span.is_inside(ordered[i]) }
+    prove every i in done..ordered.size { not span.is_inside(ordered[i]) }
+    kept.push(span)
   }
 
   kept
 }
 
-fn Use.rank(self) -> (Int, Int) {
-  claim result.0 == @from() and result.1 == -@to()
-
-  words = @words()
-  (words.from, -words.to)
+spec fn Span.precedes(self, other: Span) -> Bool {
+  @from < other.from or (@from == other.from and @to >= other.to)
 }
 
-spec fn Use.precedes(self, other: Use) -> Bool {
-  @from() < other.from() or (@from() == other.from() and @to() >= other.to())
+pub fn outermost_uses(uses: [Use]) -> List<Use> {
+  claim every it in result {
+    uses.has(it) and every other in uses { not it.is_inside(other) }
+  }
+
+  claim every it in uses {
+    result.has(it) or any outer in result { it.is_inside(outer) }
+  }
+
+  outer = Set.of(outermost(uses.map(use => use.words())))
+  uses.filter(use => outer.has(use.words()))
 }
 
 // If this is false, no use of the first wording is inside a use of the second, in any text.

@@ -1,8 +1,10 @@
 // Finds which of some pairings' terms a provision contains, in any of their forms.
+part nesting
+
 import ./bilingual { Bilingual, Language }
 import ./finder { Finder }
 import ./terms { Form, Pairing, Passage, Side, Term }
-import ./uses { Use, has_words_of, inside_has_words, outermost }
+import ./uses { Span, Use, has_words_of, inside_has_words, outermost, outermost_uses }
 
 // The terms of one language, under each way that they may be written.
 type Wordings { finder: Finder = Finder(), terms: Map<Text, Set<Term>> = Map() }
@@ -57,6 +59,16 @@ spec fn is_written(forms: [Form], language: Language, term: Term, wording: Text)
 
 pub spec fn is_term_of(pairings: [Pairing], language: Language, term: Term) -> Bool {
   any pairing in pairings { pairing.side(language) == term }
+}
+
+proof fn wording_has_term(wordings: Wordings, wording: Term) {
+  require wordings.finder.terms.has(wording)
+
+  claim any term: Term { wordings.stands_for(wording, term) }
+
+  if wordings.terms.get(wording) is some(terms) and terms.keys().first() is some(term) {
+    prove wordings.stands_for(wording, term)
+  }
 }
 
 fn Wordings.add(edit self, wording: Term, term: Term) {
@@ -139,9 +151,30 @@ pub fn Vocabulary.outer_terms_in(self, language: Language, passage: Passage) -> 
         and has_outer_use(passage.side(language, @forms), @pairings, term))
   }
 
+  all = @wordings.side(language).finder.uses_in(passage.folded.side(language))
+  @outer_terms_of(language, all, proof_only(passage))
+}
+
+fn Vocabulary.outer_terms_of(
+  self,
+  language: Language,
+  all: [Use],
+  passage: ProofOnly<Passage>,
+) -> Set<Term> {
+  proved require every use: Use {
+    all.has(use)
+      == (@wordings.side(language).finder.terms.has(use.wording)
+        and use.is_in(passage.folded.side(language)))
+  }
+
+  claim every term: Term {
+    result.has(term)
+      == (is_term_of(@pairings, language, term)
+        and has_outer_use(passage.side(language, @forms), @pairings, term))
+  }
+
   wordings = @wordings.side(language)
-  all = wordings.finder.uses_in(passage.folded.side(language))
-  outer = outermost(all)
+  outer = outermost_uses(all)
   found = wordings.terms_of(wordings_of(outer))
 
   spec side = passage.side(language, @forms)
@@ -154,6 +187,8 @@ pub fn Vocabulary.outer_terms_in(self, language: Language, passage: Passage) -> 
 
   prove every use in all {
     any term: Term { wordings.stands_for(use.wording, term) }
+  } by {
+    wording_has_term(wordings, use.wording)
   }
 
   prove every it: Term {

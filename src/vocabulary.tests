@@ -92,6 +92,14 @@ fn uses_of(term: Str, wording: [Token], text: [Token]) -> List<(Text, Set<Int>)>
   uses
 }
 
+fn outer_terms(uses: [(Text, Set<Int>)]) -> Set<Term> {
+  kept = uses.filter(((term, words)) => not uses.any(((other, longer)) => {
+    other != term and longer.has_all(words) and longer.size > words.size
+  }))
+
+  Set.of(kept.map(use => term_of(use.0)))
+}
+
 test "it agrees with comparing every two uses" (
   written: List<(Tokens, Tokens)>,
   text: List<Token>,
@@ -105,11 +113,18 @@ test "it agrees with comparing every two uses" (
     uses += uses_of(typed(term), term, text) + uses_of(typed(term), wording, text)
   }
 
-  checked = uses.filter(((term, words)) => not uses.any(((other, longer)) => {
-    other != term and longer.has_all(words) and longer.size > words.size
-  }))
-
   vocabulary = Vocabulary(terms.map(term => pairing_of(term, term)), forms)
-  expect vocabulary.outer_terms_in(:english, Passage(typed(text), ""))
-    == Set.of(checked.map(use => term_of(use.0)))
+  passage = Passage(typed(text), "")
+  expect vocabulary.outer_terms_in(:english, passage) == outer_terms(uses)
+
+  // One Nesting is asked about each run of the terms that the text has, and then asked again.
+  contained = vocabulary.terms_in(:english, passage).keys()
+  var nesting = Nesting()
+  for _ in 0..2 {
+    for from in 0..contained.size {
+      asked = contained[from..].first_items(3)
+      expect Set.of(vocabulary.outer_among(:english, passage, asked, edit nesting))
+        == outer_terms(uses.filter(use => asked.has(term_of(use.0))))
+    }
+  }
 }
