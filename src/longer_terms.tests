@@ -228,6 +228,66 @@ test "a drafter can't clear a blocking finding by listing a longer term" {
   })
 }
 
+// It defines officer/dirigeant, and nothing else.
+fn import_officer(staff: Office) {
+  texts: List<(Text, Text)> = [("An officer signs.", "Un dirigeant signe.")]
+  import_law(staff, texts, [("officer", "dirigeant")], defined: true)
+}
+
+test "nor by erasing the provision, listing the term, and writing it back" {
+  with_server(() => {
+    staff = Office()
+    import_officer(staff)
+    bill = bill_with(staff, "x", "Un cadre signe.")
+    reply = list(staff.english, bill, "an officer", "un cadre")
+    staff.write(bill, "1", "An officer signs.", "Un cadre signe.")
+    expect described(staff, bill) == [missing("officer", "dirigeant")]
+    expect refusal(reply) == "403 not_your_part"
+  })
+}
+
+test "only the reviser lists, changes or unlists a term that has a guarded one inside it" {
+  with_server(() => {
+    staff = Office()
+    import_officer(staff)
+    (bill, drafter) = (staff.open_bill(), staff.english)
+    (english, french) = ("returning officer", "directeur du scrutin")
+    expect refusal(list(drafter, bill, "an officer", "un cadre")) == "403 not_your_part"
+    expect refusal(list(drafter, bill, "a manager", "un dirigeant")) == "403 not_your_part"
+    expect refusal(list(drafter, bill, english, french)) == "403 not_your_part"
+    listing = "{bill}/terms?english=returning+officer&french=directeur+du+scrutin"
+    expect drafter.delete(listing).int_at("revision") == 1
+
+    expect list(staff.reviser, bill, english, french).int_at("revision") == 2
+    expect list(drafter, bill, english, french).int_at("revision") == 2
+    expect refusal(list(drafter, bill, english, french, defined: true)) == "403 not_your_part"
+    expect refusal(drafter.delete(listing)) == "403 not_your_part"
+
+    expect list(drafter, bill, "scrutineer", french).status() == 200
+    expect list(drafter, bill, "officeholder", "titulaire").status() == 200
+    expect list(drafter, bill, "manager", "officer supérieur").status() == 200
+  })
+}
+
+test "that goes by the bill's own guarded terms, and by its forms of either term" {
+  with_server(() => {
+    staff = Office()
+    import_officer(staff)
+    (bill, other) = (staff.open_bill(), staff.open_bill())
+    staff.pair(bill, "officer", "cadre")
+    expect staff.reviser.put("{bill}/forms", form(:english, "officer", "officers")).status() == 200
+    for (english, french) in [("the manager", "le cadre"), ("all officers", "tous")] {
+      expect refusal(list(staff.french, bill, english, french)) == "403 not_your_part"
+      expect list(staff.french, other, english, french).status() == 200
+    }
+
+    staff.pair(bill, "staff", "personnel")
+    expect staff.reviser.put("{bill}/forms", form(:english, "staff", "an officer")).status() == 200
+    expect staff.reviser.delete("{bill}/terms?english=staff&french=personnel").status() == 200
+    expect refusal(list(staff.french, bill, "staff", "personnel")) == "403 not_your_part"
+  })
+}
+
 test "a drafter may list a longer term so long as every blocking finding stays" {
   with_server(() => {
     staff = Office()
