@@ -49,6 +49,10 @@ pub fn State.write_side(
 
 // Puts a pairing on the bill's list of terms, or takes it off if `listing` is none.
 pub fn State.set_listing(edit self, tx: Tx, id: Str, pairing: Pairing, listing: Listing?) -> Bill {
+  claim if succeeds and @term_lists.row((id, pairing)) != (old @term_lists).row((id, pairing)) {
+    @bills.row(id)?.team.reviser == tx.user_id or keeps_checking(old self, self, id)
+  }
+
   claim if succeeds
       and (old @book).has_true_counts()
       and @term_lists.row((id, pairing)) != (old @term_lists).row((id, pairing)) {

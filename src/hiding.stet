@@ -104,6 +104,27 @@ fn would_hide(term: Term) -> error.Error {
 //
 // Every real `id` meets the `require` lines. The prover doesn't infer them for `State.rules`.
 
+// Each term that was guarded in the bill still is, and is checked wherever it would have been,
+// whatever the provisions may come to say.
+spec fn keeps_checking(before: State, after: State, id: Str) -> Bool {
+  opaque
+
+  require id.size <= Size.max_items()
+
+  every language: Language {
+    every term: Term {
+      if is_guarded_term(before.book, before.listed_by(id), language, term) {
+        is_guarded_term(after.book, after.listed_by(id), language, term)
+          and every passage: Passage {
+            if before.uses_outside_longer(id, passage, language, term) {
+              after.uses_outside_longer(id, passage, language, term)
+            }
+          }
+      }
+    }
+  }
+}
+
 // The pairings that a draft is checked with.
 spec fn State.pairings_for(self, id: Str) -> [Pairing] {
   opaque

@@ -15,7 +15,8 @@ import ./guarded { all_pairings, covers_no_guarded_term, guarded_term, may_hide_
 import ./paging { Paging }
 import ./record { Record }
 import ./review {
-  Conflict, Review, follows_usage, gives_counterpart, is_defined_term, known_pairings, paired,
+  Conflict, Review, follows_usage, gives_counterpart, is_defined_term, is_guarded_term,
+  known_pairings, paired,
 }
 import ./statutes { Law, StatuteBook }
 import ./terms {
@@ -235,6 +236,13 @@ pub State is saved_state.Stored {
       proved require if before.book.has_true_counts() { book.has_true_counts() }
       proved require if before.book.has_true_passages() { book.has_true_passages() }
       proved require if before.book.has_no_stray_text() { book.has_no_stray_text() }
+
+      // Only the reviser's listing keeps a guarded term from being checked, in any text.
+      proved require every id: Text {
+        if not is_refolding and has_relisted(before, after, id) {
+          bills.row(id)?.team.reviser == tx.user_id or keeps_checking(before, after, id)
+        }
+      }
 
       // Only the reviser's listing leaves a blocking finding's term inside longer ones.
       proved require every id: Text {
