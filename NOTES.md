@@ -1,7 +1,7 @@
 # Notes
 
 ## Open questions
-1. **Should only the reviser list a term that has a guarded term inside it?** With officer/dirigeant defined, "An officer signs." / "Un cadre signe." blocks a bill, and listing "an officer"/"un cadre" would clear that finding. Rule 11 forbids that to a drafter, so they get 403, and only where a blocking finding would go. They can still list the pairing first and write the provision afterward. The finding then never appears, and once the bill is published, "an officer" hides "officer" in every draft. Instead, any term that has a guarded term inside it could be guarded too, whatever the provisions say. That would close the gap, but drafters could no longer list "returning officer" themselves.
+None.
 
 ## Rules that must always hold
 1. A bill can't be published with an unsettled conflict over a defined term.
@@ -14,7 +14,7 @@
 8. A counterpart that no law defines never displaces one that a law does. Where the concordance has defined pairings for a term, the customary counterpart is the most published of those, or all that tie, even at a count of 0. Otherwise it's the most published of those that a law or the bill lists. Both go by the public forms and the bill's own.
 9. A published bill's findings are those that it had just before it was published. They never change, and none of them is blocking.
 10. A pairing that a law lists and contains, by its own forms and those that were public when it was added, is in the concordance for good, with its definition if it has one. It stays even at a count of 0, and a later form makes no private pairing public.
-11. Nothing that a drafter does to a list of terms removes or changes a blocking finding.
+11. Nothing that a drafter does to a list of terms removes or changes a blocking finding. Once a term is guarded in a bill, no drafter's change to that bill's list keeps it from being checked, then or later.
 12. A public form's term is in the concordance. Only the clerk or a new law makes a form public, and only the clerk withdraws one.
 13. Wherever a provision uses a term outside any longer known term, that term is checked. A term has no finding in a provision if each of its uses there is inside a use of another known term.
 14. One counterpart is never read as two. A counterpart isn't found in a provision if each of its uses there is inside a use of another counterpart of the same term.
@@ -31,7 +31,8 @@
 - A term counts inside a longer one, so "motor vehicle" contains "vehicle" for counts, weights, contexts and what a law contains. It isn't checked there, but it's found as a counterpart, unless the longer one is a counterpart of the same term.
 - Only words decide whether one use is inside another, and not a mark at either end. So "inc" and "inc." are each checked, and both are inside "acme inc".
 - A use inside a longer form of the same term is still checked.
-- A drafter's listing is refused if it would leave a blocking finding's term only inside longer ones. It may do that to an advisory finding or a settled one.
+- For a drafter's listing, too, only words decide whether a guarded term is inside another. So with "inc." guarded, they may list "inc", but not "acme inc" or "inc tax".
+- A drafter's listing may leave an advisory finding's term only inside longer ones, unless that term is guarded.
 - A law's definition reaches every bill: a term is defined if the bill or any published law lists it as defined.
 - An earlier law isn't checked as it's imported.
 - A law can't be repealed or corrected, so a mistaken import stays in the counts.

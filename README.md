@@ -2,7 +2,7 @@
 
 An HTTP service that checks a bill's English and French drafts against the term pairings in published laws, and then releases both versions together.
 
-A clerk imports the earlier laws, and assigns each bill two drafters and a reviser. The drafters each write their own side of every provision, and list any new pairings, except those of guarded terms, which are the reviser's. The service flags each place where a term has two counterparts, or two terms share one. The reviser settles those findings and publishes the bill, which adds it to a public concordance.
+A clerk imports the earlier laws, and assigns each bill two drafters and a reviser. The drafters each write their own side of every provision, and list any new pairings, except those with a guarded term in them, which are the reviser's. The service flags each place where a term has two counterparts, or two terms share one. The reviser settles those findings and publishes the bill, which adds it to a public concordance.
 
 ## Run it
 
@@ -65,11 +65,9 @@ A *use* of a term is a place where the text has the term or one of its forms. It
 - The longer term is checked like any other, and needn't be defined.
 - A counterpart isn't found in a provision if each of its uses there is inside a use of another counterpart of the same term. So with board/conseil and board/conseil d'administration known, "Le conseil d'administration" has just the second. Inside any other longer term, it's still found.
 - A term inside a longer one still counts for weights, counts, contexts, and whether a law contains a pairing that it lists.
-- A drafter gets 403 `not_your_part` for a listing that would clear a blocking finding in this way. The reviser may make it.
+- Only the reviser may list a term that could hide a guarded one in this way, as "Guarded terms" says.
 
-So a shorter counterpart is counted wherever the longer one is, and usually stays customary unless laws define only the longer. If neither is defined, a provision that has just "conseil d'administration" is flagged, with "conseil" expected.
-
-There's another limit: the 403 protects only a finding that's blocking at that moment. A drafter can list the longer term before the provision is written, while their side is erased, or once the finding is settled. The finding then stays away, even after an edit, and once the bill is published that term hides it in other drafts too. So the reviser should read the list in `GET /bills/:id/draft`.
+There's one limit: counts and weights still take in a shorter counterpart wherever the longer one is, so it usually stays customary unless laws define only the longer. If neither is defined, a provision that has just "conseil d'administration" is flagged, with "conseil" expected.
 
 ## Forms
 
@@ -87,9 +85,13 @@ There's one limit: a form may belong to several terms, or be a term itself, and 
 
 ## Guarded terms
 
-A term is *guarded* in a bill if it's defined, or if the concordance or that bill's list pairs it with a defined term. Only the reviser may list, change or unlist a pairing in which either term is already guarded, whatever the provisions say. That's why Eve lists vessel/navire above. A drafter gets 403 `not_your_part`, unless the request would change nothing.
+A term is *guarded* in a bill if it's defined, or if the concordance or that bill's list pairs it with a defined term. Only the reviser may list, change or unlist a pairing in which either term is already guarded, whatever the provisions say. That's why Eve lists vessel/navire above.
 
-There's one limit: a pairing that was listed before its term became guarded, or under a version that didn't guard terms, stays listed. It's weighed like any other, and can keep a finding from appearing, so the reviser should read the list in `GET /bills/:id/draft`.
+The same goes for a pairing in which either term has a guarded term inside it, as "returning officer" has "officer". That's in the same language, and by any form of either term, public or the bill's own. It doesn't make the longer term guarded.
+
+A drafter gets 403 `not_your_part`, with a message that names the guarded term, unless the request would change nothing.
+
+There's one limit: a pairing that's already listed stays listed, even if it's one that a drafter could no longer list, because of a later definition, pairing or form, or a later version. It's weighed like any other, and can keep a finding from appearing, in other drafts too once the bill is published. So the reviser should read the list in `GET /bills/:id/draft`.
 
 ## Apostrophes and hyphens
 
@@ -123,7 +125,7 @@ That happens once, and the earlier version can't open the data afterward. With a
 | | `PUT /bills/:id/team` | `{english, french, reviser}` |
 | The team and the clerk | `GET /bills`, `GET /bills/:id`, `GET /bills/:id/draft` | |
 | | `GET /bills/:id/findings` | optional `?status=` |
-| The team, or for a guarded term or to clear a blocking finding, the reviser | `PUT /bills/:id/terms` | `{english, french, defined}` |
+| The team, or for a guarded term or one that has it inside, the reviser | `PUT /bills/:id/terms` | `{english, french, defined}` |
 | | `DELETE /bills/:id/terms` | `?english=&french=` |
 | That side's drafter | `PUT` or `DELETE /bills/:id/provisions/:number/:language` | `{text}` to write one |
 | | `PUT /bills/:id/title/:language` | `{text}` |
@@ -135,7 +137,7 @@ That happens once, and the earlier version can't open the data afterward. With a
 
 The proofs take the store's own code on trust. Texts, terms and forms are *folded* into lower-case words and marks before they're compared. That folding is only tested, as are where a term's first word begins and its last one ends, and the order of provision numbers.
 
-A *conflict* is what a finding reports. The proofs go by the pairings and forms that people have given, and don't show that those are sensible. So a bad listing can keep a conflict from being found, as "Terms inside longer ones" and "Guarded terms" describe.
+A *conflict* is what a finding reports. The proofs go by the pairings and forms that people have given, and don't show that those are sensible. So a bad listing can keep a conflict from being found, as "Guarded terms" describes.
 
 These are proved for every route, and also checked at each change:
 
@@ -158,7 +160,7 @@ These are proved for every route, starting from an empty store. Nothing checks t
 - Each stored count is the number of published provisions that contain both terms, in any of their public forms, so a draft adds nothing. The text that's counted is the text that the public reads.
 - A published bill's law has both its titles, and each of its provisions once, in order, with words in both languages. It has no others.
 - Publishing a bill adds to the concordance just the pairings and definitions that it both lists and contains, by its own forms and that day's public ones. It makes public just those of its forms whose terms are then in the concordance.
-- While a finding is blocking, a drafter can't hide it by listing a longer term.
+- After a drafter changes a bill's list of terms, each term that was guarded still is, and is checked wherever it would have been, in any text that could be written. That goes by the forms of the day.
 
 These are proved of the code that reviews, publishes, imports and changes forms:
 
@@ -168,8 +170,8 @@ These are proved of the code that reviews, publishes, imports and changes forms:
   - If laws define counterparts for the term, it's the most published of those. Otherwise any other has been published less often, or never.
   - It may be anywhere on that side, even inside a longer term, and once is enough however often the term is used.
 - A conflict over a term that a law defines expects a counterpart that a law defines, and no other unless the bill defines it.
-- A term is found to be guarded just when "Guarded terms" says so.
-- After a drafter changes a bill's list of terms, each conflict that was blocking that bill is still there, with the same terms found and expected. So is a settled one over a defined term, unless its term is left only inside longer ones. That they keep their ids and statuses is only tested.
+- A term is found to be guarded, or to have a guarded term inside it, just when "Guarded terms" says so.
+- After a drafter changes a bill's list of terms, each of its conflicts over a defined term is still there, settled or not, with the same terms found and expected. That they keep their ids and statuses is only tested.
 - Neither language is the original. Swap the two in a provision, the forms and the pairings, with the same counts and definitions, and the same terms are flagged.
 - Publication succeeds only at the revision that the reviser names. It isn't refused at that revision if the bill is a draft, whole and not blocked, though it could still reach a limit on time, memory or how much can be saved at once.
 - Publication records just the conflicts that the bill had, in order, and they read back the same.
@@ -185,7 +187,7 @@ These are only tested:
 - Which of a bill's or an import's forms are refused, that none matches its own term, and that a settlement holds when a form changes.
 - That a draft shows through in no other way, such as in the list of bills, the public routes or another team's findings. Timing isn't compared.
 - That settling, reopening, listing and writing do what was asked. A plain model checks those, and forms, on two drafts at once.
-- That a drafter's listing of a longer term is refused only if a blocking finding would go.
+- That a drafter is refused just the listings that "Guarded terms" says.
 - That only the reviser reopens a finding, and that a new title has something visible in it.
 - Which marks match, and that a refusal names a guarded term without logging it.
 - That matching older data again merges a draft's list correctly, keeps its settlements, and adds to the concordance only what a law lists and contains. One test opens data that the earlier version saved, and another opens data from when terms were checked inside longer ones.
@@ -193,7 +195,7 @@ These are only tested:
 
 Other writers wait while a law is added. Publishing the largest bill on top of 100,000 provisions and 40,000 pairings took about a second. Contrived ones with 2,000 pairings or findings in every provision took 6 to 14.
 
-If a draft lists a pairing that isn't in the concordance, or has a form that isn't public, then listing, settling or reopening its findings reads every published provision, and other writers wait for the last two. Changing a public form reads them all too, while other writers wait. So may a drafter's listing of a new term that has a guarded one inside it, if the bill uses the pairing.
+If a draft lists a pairing that isn't in the concordance, or has a form that isn't public, then listing, settling or reopening its findings reads every published provision, and other writers wait for the last two. Changing a public form reads them all too, while other writers wait. A drafter's change to a list reads the whole concordance.
 
 | On top of 50,000 provisions | Took |
 |-|-|
@@ -204,4 +206,4 @@ If a draft lists a pairing that isn't in the concordance, or has a form that isn
 | The same, with one very common word as a form of 2,000 terms | 9 s |
 | The largest bill's findings, with a dozen terms inside longer ones in each provision | 0.4 to 0.7 s |
 | A contrived bill's findings, in which every word begins 20 nested terms | 5 s |
-| A drafter's new pairing | 0.01 to 0.02 s, or up to 0.7 s if the largest bill has to be reviewed for it |
+| A drafter's change to a list, with 40,000 pairings and 40,000 forms public | 0.02 s, or 4 to 6 s for a contrived term with 4,000 forms |

@@ -124,7 +124,7 @@ fn State.bill_to_change(self, tx: Tx, id: Str, action: Action) -> Bill {
   if action is :list_terms(pairing, listing)
       and tx.user_id != bill.team.reviser
       and @term_lists.get((id, pairing)) != listing
-      and guarded_term(@book, @listed_by(id), pairing) is some(term) {
+      and @guarded_term_in(id, pairing) is some(term) {
     fail ask_the_reviser(term)
   }
 
@@ -133,6 +133,13 @@ fn State.bill_to_change(self, tx: Tx, id: Str, action: Action) -> Bill {
   }
 
   bill
+}
+
+// A guarded term that the pairing has, as one of its own or inside one.
+fn State.guarded_term_in(self, id: Str, pairing: Pairing) -> Term? {
+  listed = @listed_by(id)
+  guarded_term(@book, listed, pairing)
+    else guarded_term_inside(@book, listed, @book.all_forms() + @own_forms(id), pairing)
 }
 
 // The term goes in a sentence, which unlike a message isn't logged.

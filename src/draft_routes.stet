@@ -11,8 +11,10 @@ pub fn add_routes(edit router: http.Router<Text>) {
   router.read("GET /bills/:id/draft", show_draft)
   router.write("PUT /bills/:id/provisions/:number/:language", write_side)
   router.write("DELETE /bills/:id/provisions/:number/:language", erase_side)
-  router.with(whole_bill, group => group.write("PUT /bills/:id/terms", list_pairing))
-  router.write("DELETE /bills/:id/terms", unlist_pairing)
+  router.with(whole_bill, group => {
+    group.write("PUT /bills/:id/terms", list_pairing)
+    group.write("DELETE /bills/:id/terms", unlist_pairing)
+  })
 }
 
 data ListedView is Json { english: Text, french: Text, defined: Bool }

@@ -53,17 +53,8 @@ pub fn State.set_listing(edit self, tx: Tx, id: Str, pairing: Pairing, listing: 
     @bills.row(id)?.team.reviser == tx.user_id or keeps_checking(old self, self, id)
   }
 
-  claim if succeeds
-      and (old @book).has_true_counts()
-      and @term_lists.row((id, pairing)) != (old @term_lists).row((id, pairing)) {
-    @bills.row(id)?.team.reviser == tx.user_id or (old self).keeps_blocking(id, @pairings_for(id))
-  }
-
   bill = @bill_to_change(tx, id, :list_terms(pairing, listing))
   if @term_lists.get((id, pairing)) == listing { return bill }
-  if tx.user_id != bill.team.reviser and @hidden_term(id, pairing) is some(term) {
-    fail would_hide(term)
-  }
 
   match listing {
     some(row) => @term_lists.put((id, pairing), row)
@@ -72,7 +63,10 @@ pub fn State.set_listing(edit self, tx: Tx, id: Str, pairing: Pairing, listing: 
 
   check_term_count(@term_lists.count_under(id))
   revised = @save_revision(id, bill)
-  proof listing_keeps_blocking(old self, self, id, pairing)
+  prove if tx.user_id != revised.team.reviser { keeps_checking(old self, self, id) } by {
+    drafters_listing_keeps_checking(old self, self, id, pairing)
+  }
+
   revised
 }
 

@@ -1,12 +1,12 @@
 // A term is guarded in a bill if it's defined, or if the concordance or the bill's list pairs it
 // with a defined term. Only a guarded term can have a blocking finding, so only the reviser may
-// change its pairings.
+// change its pairings, or those of a longer term that could hide it.
 import ./bilingual { Language }
 import ./review { is_guarded_pairing, is_guarded_term, is_known, known_pairings, paired }
 import ./statutes { StatuteBook }
-import ./terms { Form, Listed, Pairing, Term, is_defined_in }
-import ./uses { has_words_of, may_be_inside }
-import ./vocabulary { is_term_of, may_cover }
+import ./terms { Form, Listed, Pairing, Term, is_defined_in, is_listed_in, Passage }
+import ./uses { is_inside_any }
+import ./vocabulary { has_outer_use, is_term_of, is_written, may_cover }
 
 // One of the pairing's terms that's guarded, if either is.
 pub fn guarded_term(book: StatuteBook, listed: [Listed], pairing: Pairing) -> Term? {
@@ -17,78 +17,67 @@ pub fn guarded_term(book: StatuteBook, listed: [Listed], pairing: Pairing) -> Te
   none
 }
 
-// If this is false, listing the pairing can't put a use of a guarded term inside a longer one.
-pub fn may_hide_guarded_term(
+// A guarded term that's inside one of the pairing's, by any form of either, if there is one.
+pub fn guarded_term_inside(
   book: StatuteBook,
   listed: [Listed],
   forms: [Form],
   pairing: Pairing,
-) -> Bool {
-  claim result or every language: Language {
-    covers_no_guarded_term(book, listed, forms, language, pairing.side(language))
-  }
+) -> Term? {
+  claim (result is not none) == covers_guarded_term(book, listed, forms, pairing)
 
   known = all_pairings(book, listed)
-  may_cover_guarded_term(book, listed, known, forms, :english, pairing.english)
-    or may_cover_guarded_term(book, listed, known, forms, :french, pairing.french)
+  guarded_part_of(book, listed, known, forms, :english, pairing.english)
+    else guarded_part_of(book, listed, known, forms, :french, pairing.french)
 }
 
-// It's known already, or it can't be written with a guarded term's words inside it.
-pub spec fn covers_no_guarded_term(
-  book: StatuteBook,
-  listed: [Listed],
-  forms: [Form],
-  language: Language,
-  longer: Term,
-) -> Bool {
-  is_term_of(known_pairings(book, listed), language, longer) or every term: Term {
-    if is_guarded_term(book, listed, language, term) {
-      not may_cover(forms, language, longer, term)
-    }
-  }
-}
-
-fn may_cover_guarded_term(
+fn guarded_part_of(
   book: StatuteBook,
   listed: [Listed],
   known: [Pairing],
   forms: [Form],
   language: Language,
-  term: Term,
-) -> Bool {
+  longer: Term,
+) -> Term? {
   proved require known == known_pairings(book, listed)
-  claim result or covers_no_guarded_term(book, listed, forms, language, term)
+  claim (result is not none) == has_guarded_term_inside(book, listed, forms, language, longer)
 
   prove every it: Term {
     if is_guarded_term(book, listed, language, it) { is_term_of(known, language, it) }
   }
 
-  if known.any(it => it.side(language) == term) { return false }
-
-  // A bill keeps the forms of a term that was unlisted, and they count again once it's back.
-  forms.any(form => form.is_of(language, term))
-    or terms_inside(known, forms, language, term).any(it => is_guarded(book, listed, language, it))
+  terms_inside(known, forms, language, longer)
+    .first_where(it => is_guarded(book, listed, language, it))
 }
 
-pub fn all_pairings(book: StatuteBook, listed: [Listed]) -> List<Pairing> {
+fn all_pairings(book: StatuteBook, listed: [Listed]) -> List<Pairing> {
   claim result == known_pairings(book, listed)
 
   book.entries.all().keys() + listed.map(item => item.pairing)
 }
 
 fn terms_inside(known: [Pairing], forms: [Form], language: Language, longer: Term) -> List<Term> {
-  claim every it in known {
-    if has_words_of(longer, it.side(language)) { result.has(it.side(language)) }
+  claim every term: Term {
+    if is_term_of(known, language, term) {
+      result.has(term) == may_cover(forms, language, longer, term)
+    }
   }
 
-  claim every it in forms {
-    if it.language == language and has_words_of(longer, it.wording) { result.has(it.term) }
+  wordings = [longer] + forms.filter(it => it.is_of(language, longer)).map(it => it.wording)
+  prove every it: Term { wordings.has(it) == is_written(forms, language, longer, it) }
+  as_listed = known.filter(it => is_inside_any(it.side(language), wordings))
+  as_forms = forms.filter(it => it.language == language and is_inside_any(it.wording, wordings))
+  terms: List<Term> = as_listed.map(it => it.side(language)) + as_forms.map(it => it.term)
+  prove every it in as_listed { may_cover(forms, language, longer, it.side(language)) } by {
+    prove is_written(forms, language, it.side(language), it.side(language))
   }
 
-  known.filter(it => may_be_inside(it.side(language), longer)).map(it => it.side(language))
-    + forms
-      .filter(it => it.language == language and may_be_inside(it.wording, longer))
-      .map(it => it.term)
+  prove every it in as_forms { may_cover(forms, language, longer, it.term) } by {
+    prove is_written(forms, language, it.term, it.wording)
+  }
+
+  prove every it in terms { may_cover(forms, language, longer, it) }
+  Set.of(terms).keys()
 }
 
 // A definition defines both of its terms, so a defined term also has a defined counterpart.
@@ -122,4 +111,74 @@ fn is_defined_by_law(book: StatuteBook, language: Language, term: Term) -> Bool 
   claim result == any other: Term { book.defines(paired(language, term, other)) }
 
   defined_terms(book.pairings_of(language, term), language).has(term)
+}
+
+// ## For the claims
+
+spec fn has_guarded_term_inside(
+  book: StatuteBook,
+  listed: [Listed],
+  forms: [Form],
+  language: Language,
+  longer: Term,
+) -> Bool {
+  any term: Term {
+    is_guarded_term(book, listed, language, term) and may_cover(forms, language, longer, term)
+  }
+}
+
+pub spec fn covers_guarded_term(
+  book: StatuteBook,
+  listed: [Listed],
+  forms: [Form],
+  pairing: Pairing,
+) -> Bool {
+  has_guarded_term_inside(book, listed, forms, :english, pairing.english)
+    or has_guarded_term_inside(book, listed, forms, :french, pairing.french)
+}
+
+// The two lists differ only in one pairing, which a drafter may change.
+pub proof fn other_pairings_hide_nothing(
+  book: StatuteBook,
+  listed: [Listed],
+  later: [Listed],
+  forms: [Form],
+  pairing: Pairing,
+) {
+  require not is_guarded_pairing(book, listed, pairing)
+  require not covers_guarded_term(book, listed, forms, pairing)
+  require every other: Pairing {
+    if other != pairing {
+      is_listed_in(later, other) == is_listed_in(listed, other)
+        and is_defined_in(later, other) == is_defined_in(listed, other)
+    }
+  }
+
+  claim every language: Language {
+    every term: Term {
+      if is_guarded_term(book, listed, language, term) {
+        is_guarded_term(book, later, language, term)
+      }
+    }
+  }
+
+  claim every language: Language {
+    every term: Term {
+      every passage: Passage {
+        side = passage.side(language, forms)
+        if is_guarded_term(book, listed, language, term)
+            and has_outer_use(side, known_pairings(book, listed), term) {
+          has_outer_use(side, known_pairings(book, later), term)
+        }
+      }
+    }
+  } by {
+    vocabulary.covering_takes_words(passage.side(language, forms), pairing.side(language), term)
+    vocabulary.outer_use_stays(
+      passage.side(language, forms),
+      known_pairings(book, listed),
+      known_pairings(book, later),
+      term,
+    )
+  }
 }

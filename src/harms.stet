@@ -162,8 +162,8 @@ pub proof fn laws_definition_is_expected(
 }
 
 // Nor can a drafter get rid of a conflict over a defined term, or change it, by the list of terms.
-// `State.rules` lets them change only the rows that have no guarded term, and no forms. It goes
-// only if its term is left inside longer ones, and the rules don't allow that while it's blocking.
+// `State.rules` lets them change only the rows that have no guarded term, and no forms, and keeps
+// each guarded term checked.
 pub proof fn listing_clears_nothing(
   before: State,
   after: State,
@@ -175,31 +175,21 @@ pub proof fn listing_clears_nothing(
   require identical(after.form_lists, before.form_lists)
   require every pairing: Pairing {
     after.term_lists.row((id, pairing)) == before.term_lists.row((id, pairing))
-      or not review.is_guarded_pairing(before.book, before.listed_by(id), pairing)
+      or not is_guarded_pairing(before.book, before.listed_by(id), pairing)
   }
 
+  require keeps_checking(before, after, id)
   require before.review_of(id).conflicts(passage).has(conflict), conflict.is_over_defined_term
   require after.review_of(id).conflicts(passage) returns _
 
-  claim if after.uses_outside_longer(id, passage, conflict.language, conflict.term) {
-    any it in after.review_of(id).conflicts(passage) { review.is_same_conflict(it, conflict) }
-  }
+  claim any it in after.review_of(id).conflicts(passage) { review.is_same_conflict(it, conflict) }
 
-  claim every number: Number {
-    if before.keeps_blocking(id, after.pairings_for(id))
-        and before.clauses.row((id, number)) is some(clause)
-        and Passage(clause.text.english, clause.text.french) returns its
-        and its == passage
-        and is_blocking(clause, conflict) {
-      after.uses_outside_longer(id, passage, conflict.language, conflict.term)
-    }
-  }
-
-  vocabulary.fewer_pairings_hide_less(
-    after.pairings_for(id),
-    known_pairings(after.book, after.listed_by(id)),
+  (earlier, listed, forms) = (before.review_of(id), before.listed_by(id), before.forms_for(id))
+  review.only_guarded_terms_block(earlier, before.book, listed, forms, passage, conflict)
+  review.outer_uses_are_checked(
+    earlier, before.book, listed, forms, passage, conflict.language, conflict.term,
   )
-  if not after.uses_outside_longer(id, passage, conflict.language, conflict.term) { return }
+  prove after.uses_outside_longer(id, passage, conflict.language, conflict.term)
   later = after.review_of(id)
   review.outer_uses_are_checked(
     later,
@@ -212,9 +202,9 @@ pub proof fn listing_clears_nothing(
   )
   review.guarded_conflict_stays(
     before.book,
-    before.review_of(id),
-    before.listed_by(id),
-    before.forms_for(id),
+    earlier,
+    listed,
+    forms,
     later,
     after.listed_by(id),
     passage,

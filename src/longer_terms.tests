@@ -211,7 +211,7 @@ test "a drafter can't clear a blocking finding by listing a longer term" {
         reply = list(drafter, bill, "an officer", "un cadre", defined)
         expect refusal(reply) == "403 not_your_part"
         expect reply.text_at("message")
-          == `that would clear a blocking finding over "officer", so ask the reviser to make this change`
+          == `"officer" is defined or paired with a defined term, so ask the reviser to make this change`
         expect refusal(list(drafter, bill, "panel", "conseil local", defined))
           == "403 not_your_part"
       }
@@ -288,19 +288,39 @@ test "that goes by the bill's own guarded terms, and by its forms of either term
   })
 }
 
-test "a drafter may list a longer term so long as every blocking finding stays" {
+test "a settlement doesn't let a drafter list it" {
   with_server(() => {
     staff = Office()
     import_officers(staff)
     bill = bill_with(staff, "A chief officer or a port officer.", "Un chef ou un capitaine.")
-    expect list(staff.english, bill, "naval officer", "marin").status() == 200
-    expect list(staff.english, bill, "chief officer", "chef").status() == 200
-    expect refusal(list(staff.english, bill, "port officer", "capitaine")) == "403 not_your_part"
-    expect described(staff, bill) == [missing("officer", "dirigeant")]
-
+    staff.pair(bill, "chief officer", "chef")
     staff.settle_all(bill)
+    expect refusal(list(staff.english, bill, "port officer", "capitaine")) == "403 not_your_part"
+    expect described(staff, bill) == [missing("officer", "dirigeant", "settled")]
+  })
+}
+
+test "a term that was listed before the one inside it was guarded stays listed" {
+  with_server(() => {
+    staff = Office()
+    bill = bill_with(staff, "A port officer signs.", "Un capitaine signe.")
     expect list(staff.english, bill, "port officer", "capitaine").status() == 200
+    import_officer(staff)
     expect described(staff, bill) == []
+    expect refusal(staff.english.delete("{bill}/terms?english=port+officer&french=capitaine"))
+      == "403 not_your_part"
+  })
+}
+
+test "a term isn't inside one that has just the same words" {
+  with_server(() => {
+    staff = Office()
+    import_officer(staff)
+    bill = bill_with(staff, "It's signed by an officer.", "Un cadre signe.")
+    expect list(staff.english, bill, "officer.", "cadre").status() == 200
+    expect staff.reviser.put("{bill}/forms", form(:french, "cadre", "dirigeant")).status() == 200
+    expect list(staff.english, bill, "executive", "cadre").status() == 200
+    expect described(staff, bill).has(missing("officer", "dirigeant"))
   })
 }
 
@@ -315,7 +335,7 @@ test "a drafter can't clear one through a form, of either the longer term or the
     staff.pair(bill, "master", "capitaines")
     expect staff.reviser.put("{bill}/forms", form(:english, "master", "port officers")).status()
       == 200
-    expect staff.french.delete("{bill}/terms?english=master&french=capitaines").status() == 200
+    expect staff.reviser.delete("{bill}/terms?english=master&french=capitaines").status() == 200
     expect refusal(list(staff.french, bill, "master", "capitaines")) == "403 not_your_part"
     expect described(staff, bill) == [missing("officer", "dirigeant")]
   })
@@ -332,20 +352,22 @@ test "nor one over a term that's only paired with a defined term, or that ends i
   })
 }
 
-test "of two listings that would clear a blocking finding together, only one is saved" {
+test "a longer term that races with a definition is saved only if it came first" {
   with_server(() => {
     staff = Office()
-    import_officers(staff)
-    bill = bill_with(staff, "A chief officer or a port officer.", "Un chef ou un capitaine.")
-    (chief, port) = simulate(
+    bill = staff.open_bill()
+    (defined, listed) = simulate(
       only: [],
       () => tasks.all(
-        () => list(staff.english, bill, "chief officer", "chef"),
+        () => list(staff.english, bill, "officer", "dirigeant", defined: true),
         () => list(staff.french, bill, "port officer", "capitaine"),
       ),
     )
 
-    expect [chief.status(), port.status()].sorted() == [200, 403]
-    expect described(staff, bill) == [missing("officer", "dirigeant")]
+    if defined.int_at("revision") == 2 {
+      expect refusal(listed) == "403 not_your_part"
+    } else {
+      expect listed.int_at("revision") == 2
+    }
   })
 }

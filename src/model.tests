@@ -190,6 +190,17 @@ fn Model.guards(self, draft: ModelBill, language: Language, term: Term) -> Bool 
   })
 }
 
+// Whether the term is guarded, or some way to write it has a guarded term inside it.
+fn Model.reserves(self, draft: ModelBill, language: Language, term: Term) -> Bool {
+  forms = @forms + draft.forms
+  wordings = Term.all.filter(it => it == term or forms.has(Form { language, term, wording: it }))
+  Term.all.filter(it => @guards(draft, language, it)).any(guarded => {
+    guarded == term or wordings.any(longer => {
+      guarded.uses(language, longer.words(), forms).any(words => words.size < longer.words().size)
+    })
+  })
+}
+
 fn Model.checks(self, draft: ModelBill, language: Language, term: Term, text: [Word]) -> Bool {
   (pairs, forms) = (@public + draft.listed, @forms + draft.forms)
   known = Term.all.filter(it => Term.all.any(other => pairs.has(paired(language, it, other))))
@@ -338,10 +349,8 @@ fn Use.listing(self) -> Listing? {
 fn Both.list(edit self, desk: Desk, pair: Pair, use: Use) {
   (id, was) = (@desks[desk].id, @desks[desk].draft)
   @desks[desk].draft.list(pair, is_listed: use != :unlisted, is_defined: use == :defined)
-  is_guarded = @model.guards(was, :english, pair.0) or @model.guards(was, :french, pair.1)
-  now = @flags(desk)
-  clears = @model.flags(was).any(flag => was.status(flag) == "blocking" and not now.has(flag))
-  is_refused = clears or (is_guarded and @desks[desk].draft.edits != was.edits)
+  is_revisers = @model.reserves(was, :english, pair.0) or @model.reserves(was, :french, pair.1)
+  is_refused = is_revisers and @desks[desk].draft.edits != was.edits
   if is_refused {
     expect @real.set_listing(by("french"), id, real_pairing(pair), use.listing()) fails e
       and e.code == "not_your_part"

@@ -11,25 +11,25 @@ import ./bills {
   check_form_count, check_size, check_term_count, is_whole, reading_order,
 }
 import ./findings { Source, conflicts_in, is_cleared, status_of }
-import ./guarded { all_pairings, covers_no_guarded_term, guarded_term, may_hide_guarded_term }
+import ./guarded { covers_guarded_term, guarded_term, guarded_term_inside }
 import ./paging { Paging }
 import ./record { Record }
 import ./review {
-  Conflict, Review, follows_usage, gives_counterpart, is_defined_term, is_guarded_term,
-  known_pairings, paired,
+  Conflict, Review, follows_usage, gives_counterpart, is_defined_term, is_guarded_pairing,
+  is_guarded_term, known_pairings, paired,
 }
 import ./statutes { Law, StatuteBook }
 import ./terms {
   Form, Given, Listed, Pairing, Passage, Term, form_at, has_word, is_defined_in, is_listed_in,
   spelling,
 }
-import ./vocabulary { Vocabulary, has_outer_use, is_term_of }
+import ./vocabulary { has_outer_use }
 
 // The role of the clerk, who makes accounts and assigns bills.
 pub const clerk_role = 1
 
-// For routes that review a bill, add a law or change a public form, any of which may read every
-// earlier law.
+// For routes that review a bill, add a law, or change a list of terms or a public form, any of
+// which may read every earlier law or the whole concordance.
 pub const whole_bill = http.Options { cpu: 20s, time_limit: 60s, memory: 1 << 30 }
 
 // A bill's id, and then a `terms.FormKey`.
@@ -241,14 +241,6 @@ pub State is saved_state.Stored {
       proved require every id: Text {
         if not is_refolding and has_relisted(before, after, id) {
           bills.row(id)?.team.reviser == tx.user_id or keeps_checking(before, after, id)
-        }
-      }
-
-      // Only the reviser's listing leaves a blocking finding's term inside longer ones.
-      proved require every id: Text {
-        if before.book.has_true_counts() and not is_refolding and has_relisted(before, after, id) {
-          bills.row(id)?.team.reviser == tx.user_id
-            or before.keeps_blocking(id, after.pairings_for(id))
         }
       }
 

@@ -30,6 +30,8 @@ pub fn Use.words(self) -> Span {
   Span { from: @at + words.from, to: @at + words.to }
 }
 
+fn Span.size(self) -> Int { @to - @from }
+
 pub fn Span.is_inside(self, other: Span) -> Bool {
   other.from <= @from and @to <= other.to and self != other
 }
@@ -102,24 +104,26 @@ pub fn outermost_uses(uses: [Use]) -> List<Use> {
   uses.filter(use => outer.has(use.words()))
 }
 
-// If this is false, no use of the first wording is inside a use of the second, in any text.
-pub fn may_be_inside(wording: Term, longer: Term) -> Bool {
-  claim result == has_words_of(longer, wording)
+// Whether one of the others has all the wording's words, and more.
+pub fn is_inside_any(wording: Term, others: [Term]) -> Bool {
+  claim result == any other in others { has_inside(other, wording) }
 
   words = words_in(wording)
-  longer.bytes.contains(wording.bytes[words.from..words.to])
+  part = wording.bytes[words.from..words.to]
+  others.any(other => other.bytes.contains(part) and words.size() < words_in(other).size())
 }
 
-pub spec fn has_words_of(longer: Term, wording: Term) -> Bool {
+pub spec fn has_inside(longer: Term, wording: Term) -> Bool {
   opaque
-  words = words_in(wording)
+  (words, all) = (words_in(wording), words_in(longer))
   longer.bytes.contains(wording.bytes[words.from..words.to])
+    and words.to - words.from < all.to - all.from
 }
 
 pub proof fn inside_has_words(folded: Text, use: Use, longer: Use) {
   require use.is_in(folded), longer.is_in(folded), use.is_inside(longer)
 
-  claim has_words_of(longer.wording, use.wording)
+  claim has_inside(longer.wording, use.wording)
 
   words = words_in(use.wording)
   prove appears_at(

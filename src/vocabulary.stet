@@ -4,7 +4,7 @@ part nesting
 import ./bilingual { Bilingual, Language }
 import ./finder { Finder }
 import ./terms { Form, Pairing, Passage, Side, Term }
-import ./uses { Span, Use, has_words_of, inside_has_words, outermost, outermost_uses }
+import ./uses { Span, Use, has_inside, inside_has_words, outermost, outermost_uses }
 
 // The terms of one language, under each way that they may be written.
 type Wordings { finder: Finder = Finder(), terms: Map<Text, Set<Term>> = Map() }
@@ -53,7 +53,7 @@ spec fn Wordings.has_just(self, language: Language, pairings: [Pairing], forms: 
   }
 }
 
-spec fn is_written(forms: [Form], language: Language, term: Term, wording: Text) -> Bool {
+pub spec fn is_written(forms: [Form], language: Language, term: Term, wording: Text) -> Bool {
   wording == term or any form in forms { form.is_of(language, term) and form.wording == wording }
 }
 
@@ -279,34 +279,22 @@ pub proof fn outer_use_stays(side: Side, pairings: [Pairing], later: [Pairing], 
   claim if has_outer_use(side, pairings, term) { has_outer_use(side, later, term) }
 }
 
-pub proof fn fewer_pairings_hide_less(more: [Pairing], fewer: [Pairing]) {
-  require every pairing in fewer { more.has(pairing) }
-
-  claim every side: Side {
-    every term: Term {
-      if has_outer_use(side, more, term) { has_outer_use(side, fewer, term) }
+// One way to write `longer` has one way to write the term inside it.
+pub spec fn may_cover(forms: [Form], language: Language, longer: Term, term: Term) -> Bool {
+  any outer: Term {
+    is_written(forms, language, longer, outer) and any inner: Term {
+      is_written(forms, language, term, inner) and has_inside(outer, inner)
     }
   }
-}
-
-// Whether a use of `longer` could cover a use of the term, in some text.
-pub spec fn may_cover(forms: [Form], language: Language, longer: Term, term: Term) -> Bool {
-  (any form in forms { form.is_of(language, longer) })
-    or has_words_of(longer, term)
-    or any form in forms {
-      form.is_of(language, term) and has_words_of(longer, form.wording)
-    }
 }
 
 pub proof fn covering_takes_words(side: Side, longer: Term, term: Term) {
-  claim if covers_a_use(side, longer, term) {
-    side.contains(longer) and may_cover(side.forms, side.language, longer, term)
-  }
+  claim if covers_a_use(side, longer, term) { may_cover(side.forms, side.language, longer, term) }
 
   prove every use: Use {
     every other: Use {
       if use.is_in(side.folded) and other.is_in(side.folded) and use.is_inside(other) {
-        has_words_of(other.wording, use.wording)
+        has_inside(other.wording, use.wording)
       }
     }
   } by {

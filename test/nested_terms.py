@@ -56,10 +56,11 @@ def scene():
     [finding] = timed("findings", "reviser", "GET", f"{bill}/findings")["findings"]
     assert (finding["term"], finding["status"]) == (f"officer e0x{PAIRINGS - 1}", "blocking")
 
-    # The French term is in nearly every provision, so they're all reviewed before the refusal.
-    common = {**last, "french": "lorem"}
-    assert timed("refuse a listing", "english", "PUT", f"{bill}/terms", common, 403)["error"] == "not_your_part"
-    timed("list a term that hides nothing", "english", "PUT", f"{bill}/terms", unused)
+    for term in (unused, last):
+        assert timed("refuse a listing", "english", "PUT", f"{bill}/terms", term, 403)["error"] == "not_your_part"
+    timed("list a term that hides nothing", "english", "PUT", f"{bill}/terms", pairing("clerk", "greffier"))
+    timed("unlist it", "english", "DELETE", f"{bill}/terms?english=clerk&french=greffier")
+    call("reviser", "PUT", f"{bill}/terms", unused)
     revision = call("reviser", "PUT", f"{bill}/terms", last)["revision"]
     assert call("reviser", "GET", f"{bill}/findings")["findings"] == []
     timed("publish", "reviser", "POST", f"{bill}/publish", {"revision": revision}, 201)
