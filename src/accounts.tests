@@ -1,5 +1,5 @@
-import server/scenarios { anonymous }
-import ./office { hire, signed_in, login, with_server }
+import server/scenarios { anonymous, start }
+import ./office { Office, hire, refusal, signed_in, login, with_server }
 
 with scenarios
 
@@ -32,5 +32,39 @@ test "the clerk can find an account that's named by an email address" {
     clerk = signed_in("clerk")
     _ = hire(clerk, "ann@example.com")
     expect clerk.delete("/members/ann@example.com").status() == 204
+  })
+}
+
+// ## Replacing the clerk
+
+fn restart_with(name: Str, password: Str) {
+  start(["CLERK_NAME={name}", "CLERK_PASSWORD={password}"])
+}
+
+test "a new clerk shuts out an earlier one, and restarting doesn't undo that" {
+  with_server(() => {
+    staff = Office()
+    bill = staff.open_bill()
+    restart_with("kim", "kim password")
+    kim = signed_in("kim")
+    expect kim.get("{bill}/draft").status() == 200
+    for clerk in [staff.clerk, kim] {
+      expect refusal(clerk.delete("/members/kim")) == "403 outranked"
+    }
+
+    expect kim.delete("/members/clerk").status() == 204
+    expect staff.clerk.get("{bill}/draft").status() == 401
+    expect anonymous().post("/login", login("clerk")).status() == 403
+
+    restart_with("clerk", "a new password")
+    expect anonymous().post("/login", login("clerk")).status() == 403
+    expect anonymous().post("/login", `{"name":"clerk","password":"a new password"}`).status()
+      == 401
+    _ = hire(kim, "ann")
+
+    restart_with("max", "max password")
+    restart_with("kim", "kim password")
+    expect refusal(kim.delete("/members/max")) == "403 outranked"
+    expect signed_in("max").delete("/members/kim").status() == 204
   })
 }
