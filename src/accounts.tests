@@ -68,3 +68,36 @@ test "a new clerk shuts out an earlier one, and restarting doesn't undo that" {
     expect signed_in("max").delete("/members/kim").status() == 204
   })
 }
+
+// The scene starts with the first as its clerk, and the last as an ordinary member.
+table Person | login: Str {
+  clerk      | "clerk"
+  kim        | "kim"
+  max        | "max@example.com"
+  ann        | "ann"
+}
+
+test "after any three restarts, a clerk may delete just those who came before them" {
+  restarts = [each(Person.all), each(Person.all), each(Person.all)]
+  with_server(() => {
+    _ = hire(signed_in("clerk"), "ann")
+    var in_order: List<Person> = [:ann, :clerk]
+    for person in restarts {
+      is_new = not in_order.has(person)
+      if is_new { in_order.push(person) }
+      restart_with(
+        person.login,
+        if is_new { "{person.login} password" } else { "another password" },
+      )
+    }
+
+    clients = in_order.map(person => signed_in(person.login))
+    for rank, caller in clients {
+      for at, person in in_order {
+        expect caller.delete("/members/{person.login}").status()
+          == if at < rank { 204 } else { 403 }
+        expect clients[at].get("/bills").status() == if at < rank { 401 } else { 200 }
+      }
+    }
+  })
+}
