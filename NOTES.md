@@ -18,6 +18,7 @@ None.
 12. A public form's term is in the concordance. Only the clerk or a new law makes a form public, and only the clerk withdraws one.
 13. Wherever a provision uses a term outside any longer known term, that term is checked. A term has no finding in a provision if each of its uses there is inside a use of another known term.
 14. One counterpart is never read as two. A counterpart isn't found in a provision if each of its uses there is inside a use of another counterpart of the same term.
+15. A newly added clerk may delete any earlier clerk, and no clerk may delete themselves or a later one. Restarting with a name that's been used changes no password, revives no account and gives nobody more rights.
 
 ## Other rules
 - People name the pairings: a bill's team, or the clerk who imports an earlier law. The service doesn't guess phrases, so a term that nobody has paired isn't checked.
@@ -55,5 +56,6 @@ None.
 - A new title or citation needs a visible character. A placeholder such as "?" will do, and can be published.
 - The clerk may make a former drafter the reviser, who can then settle and publish what they wrote.
 - A published bill can't be edited, reassigned or discarded.
+- A member's `role` is 0, the first clerk's is 1, and each clerk who's added after that gets the next number.
 - Deleting a member disables their account for good, and their name stays on what they settled.
 - A bill or a law has at most 5,000 provisions, 4 MB of text, 2,000 pairings and 4,000 different forms. One side of a provision has at most 20,000 bytes.

@@ -40,6 +40,13 @@ call $eve POST $bill/publish '{"revision": 4}'
 curl -s '127.0.0.1:8080/concordance?english=vessel'  # bâtiment in 2 provisions, navire in 1
 ```
 
+## Replacing a clerk
+
+1. Restart the service with a `CLERK_NAME` that no account has ever had, and a `CLERK_PASSWORD` for it. That adds a clerk, and the earlier ones stay.
+2. Sign in as the new clerk, and send `DELETE /members/NAME` for the one who left. As for any member, their sessions end and they can't sign in again.
+
+A clerk may delete any earlier clerk, and gets 403 `outranked` for deleting themselves or a later one. Restarting with a name that's been used changes no password, revives no account and gives nobody more rights. Clerks whom an earlier version added can't delete one another, so add a new one to do that.
+
 ## What's flagged
 
 A bill is checked against the concordance's pairings and those that it lists itself. Each weighs as many published provisions as contain both its terms, whether or not any law listed it.
@@ -51,7 +58,7 @@ Wherever a known term is used outside any longer one, the provision's other side
 - `rival_counterparts`: the term has two. An English term with two French counterparts is also two French terms that share one, and the check is made from both languages.
 - `missing_counterpart`: the other side has none of them, so it may use one that nobody listed.
 
-Until it's `settled`, a finding is `blocking` if any term in it is defined, and otherwise `advisory`. The drafters can also reword the provision so that it goes away. NOTES.md has the finer rules.
+Until it's `settled`, a finding is `blocking` if any term in it is defined, and otherwise `advisory`. The drafters can also reword the provision so that it goes away. Only provisions are checked, and titles aren't. NOTES.md has the finer rules.
 
 A draft is checked against the laws of the day. A published bill keeps for good the findings that it had just before it was published, with their ids, statuses and settlements.
 
@@ -191,7 +198,7 @@ These are only tested:
 - That only the reviser reopens a finding, and that a new title has something visible in it.
 - Which marks match, and that a refusal names a guarded term without logging it.
 - That matching older data again merges a draft's list correctly, keeps its settlements, and adds to the concordance only what a law lists and contains. One test opens data that the earlier version saved, and another opens data from when terms were checked inside longer ones.
-- Signing in, and what happens in races, crashes and disk failures.
+- Signing in, replacing a clerk, and what happens in races, crashes and disk failures.
 
 Other writers wait while a law is added. Publishing the largest bill on top of 100,000 provisions and 40,000 pairings took about a second. Contrived ones with 2,000 pairings or findings in every provision took 6 to 14.
 

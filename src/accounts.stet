@@ -5,7 +5,7 @@ import server/account
 import server/http { Anyone, NoLimit, Request, Response, SignedIn, Staff }
 import server/members
 import server/verbs { Verbs }
-import ./state { database }
+import ./state { clerk_role, database }
 
 pub fn add_routes(edit router: http.Router<Text>) {
   router.write("POST /logout", log_out)
@@ -17,6 +17,14 @@ pub fn add_routes(edit router: http.Router<Text>) {
     group.write("POST /login", log_in)
     group.write("POST /password", change_password)
   })
+}
+
+// Adds the clerk whom the settings name, unless that name has been used. A clerk may delete only
+// members with a lower role, so each new one gets a role above everyone's.
+pub fn add_clerk_from_env() {
+  highest = database.members().list().items.map(member => member.role).max() else 0
+  role = max(highest + 1, clerk_role)
+  members.add_admin_from_env("CLERK_NAME", "CLERK_PASSWORD", database, role)
 }
 
 pub fn name_of(people: members.Members, id: Str) -> Text {

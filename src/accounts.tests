@@ -1,3 +1,4 @@
+import tasks
 import server/scenarios { anonymous, start }
 import ./office { Office, hire, refusal, signed_in, login, with_server }
 
@@ -99,5 +100,24 @@ test "after any three restarts, a clerk may delete just those who came before th
         expect clients[at].get("/bills").status() == if at < rank { 401 } else { 200 }
       }
     }
+  })
+}
+
+test "an earlier clerk's import that races with their deletion is saved whole or refused" {
+  with_server(() => {
+    clerk = signed_in("clerk")
+    restart_with("kim", "kim password")
+    kim = signed_in("kim")
+    (imported, deleted) = simulate(
+      only: [],
+      () => tasks.all(
+        () => clerk.post("/laws", office.shipping_act),
+        () => kim.delete("/members/clerk"),
+      ),
+    )
+
+    expect deleted.status() == 204 and imported.status() is 201 | 401 | 403
+    expect anonymous().get("/laws").int_at("laws.size") == Int(imported.status() == 201)
+    expect clerk.get("/bills").status() == 401
   })
 }

@@ -73,7 +73,7 @@ fn main() {
   // Check the settings first, since opening the data may upgrade it, and that can't be undone.
   http_config.validate(host)
   with saved_state.Store = open_data() {
-    members.add_admin_from_env("CLERK_NAME", "CLERK_PASSWORD", database, role: clerk_role)
+    accounts.add_clerk_from_env()
     cores.each(config.core_count(port), _ => {
       http.serve(host, port, http_config, sign_in, errors, add_routes, store: database.upkeep())
     })

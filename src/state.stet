@@ -25,7 +25,7 @@ import ./terms {
 }
 import ./vocabulary { has_outer_use }
 
-// The role of the clerk, who makes accounts and assigns bills.
+// The role of the first clerk, who makes accounts and assigns bills. Later ones have higher roles.
 pub const clerk_role = 1
 
 // For routes that review a bill, add a law, or change a list of terms or a public form, any of
