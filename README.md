@@ -197,7 +197,7 @@ These are only tested:
 - That a drafter is refused just the listings that "Guarded terms" says.
 - That only the reviser reopens a finding, and that a new title has something visible in it.
 - Which marks match, and that a refusal names a guarded term without logging it.
-- That matching older data again merges a draft's list correctly, keeps its settlements, and adds to the concordance only what a law lists and contains. One test opens data that the earlier version saved, and another opens data from when terms were checked inside longer ones.
+- That matching older data again merges a draft's list correctly, keeps its settlements, and adds to the concordance only what a law lists and contains. Tests open data that the earlier version saved, data from when terms were checked inside longer ones, and data from when a count could outvote a definition.
 - Signing in, replacing a clerk, and what happens in races, crashes and disk failures.
 
 Other writers wait while a law is added. Publishing the largest bill on top of 100,000 provisions and 40,000 pairings took about a second. Contrived ones with 2,000 pairings or findings in every provision took 6 to 14.

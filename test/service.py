@@ -6,19 +6,20 @@ import time
 import urllib.error
 import urllib.request
 
+PASSWORD = "a long password"
 team = {part: part for part in ("english", "french", "reviser")}
 tokens = {}
 
 
-def start():
-    settings = dict(os.environ, CLERK_NAME="clerk", CLERK_PASSWORD="a long password")
+def start(clerk="clerk"):
+    settings = dict(os.environ, CLERK_NAME=clerk, CLERK_PASSWORD=PASSWORD)
     process = subprocess.Popen([os.environ["PROGRAM"]], env=settings, stdout=subprocess.PIPE)
     assert process.stdout.readline(), "the server didn't start"
     return process
 
 
-def run(scene):
-    server = start()
+def run(scene, clerk="clerk"):
+    server = start(clerk)
     try:
         scene()
     finally:
@@ -49,11 +50,11 @@ def timed(label, *args, **options):
 
 
 def log_in(name):
-    tokens[name] = call(None, "POST", "/login", {"name": name, "password": "a long password"})["token"]
+    tokens[name] = call(None, "POST", "/login", {"name": name, "password": PASSWORD})["token"]
 
 
 def hire_team():
     log_in("clerk")
     for name in team:
-        call("clerk", "POST", "/members", {"name": name, "password": "a long password"}, 201)
+        call("clerk", "POST", "/members", {"name": name, "password": PASSWORD}, 201)
         log_in(name)
