@@ -214,3 +214,11 @@ If a draft lists a pairing that isn't in the concordance, or has a form that isn
 | The largest bill's findings, with a dozen terms inside longer ones in each provision | 0.4 to 0.7 s |
 | A contrived bill's findings, in which every word begins 20 nested terms | 5 s |
 | A drafter's change to a list, with 40,000 pairings and 40,000 forms public | 0.02 s, or 4 to 6 s for a contrived term with 4,000 forms |
+
+| With counterparts inside one another | Its findings took |
+|-|-|
+| The largest bill, with a dozen in each provision | 0.2 to 0.3 s |
+| A contrived one, in which every word begins 20 nested counterparts of 20 terms | 13 s |
+| A contrived one, whose provisions each have 666 terms, each with its own counterpart and two shared ones that are used thousands of times | 14 s |
+
+A request is stopped after 20 s of computing, and publishing reviews a bill twice, so those two contrived bills may be too slow to publish.
