@@ -72,10 +72,6 @@ fn terms_inside(known: [Pairing], forms: [Form], language: Language, longer: Ter
     prove is_written(forms, language, it.side(language), it.side(language))
   }
 
-  prove every it in as_forms { may_cover(forms, language, longer, it.term) } by {
-    prove is_written(forms, language, it.term, it.wording)
-  }
-
   prove every it in terms { may_cover(forms, language, longer, it) }
   Set.of(terms).keys()
 }

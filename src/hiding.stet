@@ -38,8 +38,6 @@ proof fn drafters_listing_keeps_checking(before: State, after: State, id: Str, p
 
   claim keeps_checking(before, after, id)
 
-  prove after.forms_for(id) == before.forms_for(id)
-
   guarded.other_pairings_hide_nothing(
     before.book,
     before.listed_by(id),

@@ -38,11 +38,7 @@ pub fn Vocabulary.outer_among(
   claim are_outer_among(passage.side(language, @forms), old terms, result)
 
   spec side = passage.side(language, @forms)
-  if terms.size < 2 {
-    proof lone_term_is_outer(side, terms)
-    return terms
-  }
-
+  if terms.size < 2 { return terms }
   if not nesting.is_read { nesting = @nesting_in(language, passage) }
   if terms.all(term => nesting.outer.has(term)) {
     proof outer_terms_stay(side, @pairings, terms)
@@ -74,14 +70,7 @@ fn Wordings.spans_of(self, uses: [Use]) -> Spans {
   }
 
   var spans: Spans = Map()
-  for done, use in uses {
-    invariant every term: Term {
-      every span: Span {
-        has_span(spans, term, span)
-          == any it in uses[..done] { @stands_for(it.wording, term) and it.has_words(span) }
-      }
-    }
-
+  for use in uses {
     terms = @terms.get(use.wording) else panic("each of the finder's wordings has a term")
     add_span(edit spans, terms, use.words())
   }
@@ -212,21 +201,6 @@ proof fn spans_decide(side: Side, pairings: [Pairing], spans: Spans, terms: [Ter
   } by {
     prove use.has_words(use.words())
   }
-}
-
-proof fn lone_term_is_outer(side: Side, terms: [Term]) {
-  require terms.size < 2, side.folded.size <= Size.max_items()
-
-  claim every term in terms {
-    if side.contains(term) { has_use_outside(side, terms, term) }
-  }
-
-  term = terms.first() else return
-  form =
-    side.forms.first_where(it => it.is_of(side.language, term) and side.folded.contains(it.wording))
-  wording = form?.wording else term
-  at = side.folded.find_bytes(wording) else return
-  prove is_use_of(side, term, Use { wording, at })
 }
 
 proof fn outer_terms_stay(side: Side, pairings: [Pairing], terms: [Term]) {

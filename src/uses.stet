@@ -59,17 +59,8 @@ pub fn outermost(spans: [Span]) -> List<Span> {
 
   // In this order, a span that's inside any other is inside the last one that was kept.
   ordered = spans.sorted_by(span => (span.from, -span.to))
-  prove every j in 0..ordered.size {
-    every i in 0..j { ordered[i].precedes(ordered[j]) }
-  }
-
   var kept = List<Span>()
   for done, span in ordered {
-    invariant kept.is_empty() == (done == 0)
-    invariant every it in kept {
-      ordered.has(it) and every other in ordered { not it.is_inside(other) }
-    }
-
     invariant every it in ordered[..done] {
       kept.has(it) or any outer in kept { it.is_inside(outer) }
     }
@@ -79,16 +70,10 @@ pub fn outermost(spans: [Span]) -> List<Span> {
     }
 
     if kept.last() is some(last) and span.is_inside(last) { continue }
-    prove every i in 0..done { not span.is_inside(ordered[i]) }
-    prove every i in done..ordered.size { not span.is_inside(ordered[i]) }
     kept.push(span)
   }
 
   kept
-}
-
-spec fn Span.precedes(self, other: Span) -> Bool {
-  @from < other.from or (@from == other.from and @to >= other.to)
 }
 
 pub fn outermost_uses(uses: [Use]) -> List<Use> {

@@ -65,10 +65,6 @@ proof fn wording_has_term(wordings: Wordings, wording: Term) {
   require wordings.finder.terms.has(wording)
 
   claim any term: Term { wordings.stands_for(wording, term) }
-
-  if wordings.terms.get(wording) is some(terms) and terms.keys().first() is some(term) {
-    prove wordings.stands_for(wording, term)
-  }
 }
 
 fn Wordings.add(edit self, wording: Term, term: Term) {
@@ -191,28 +187,10 @@ fn Vocabulary.outer_terms_of(
     wording_has_term(wordings, use.wording)
   }
 
-  prove every it: Term {
-    every use: Use {
-      if is_term_of(@pairings, side.language, it) and is_use_of(side, it, use) { all.has(use) }
-    }
-  }
-
   prove every use in all {
     any it: Term {
       is_term_of(@pairings, side.language, it) and is_use_of(side, it, use)
     }
-  }
-
-  prove every it in outer {
-    all.has(it) and every other in all { not it.is_inside(other) }
-  }
-
-  prove every it in all {
-    outer.has(it) or any longer in outer { it.is_inside(longer) }
-  }
-
-  prove every term: Term {
-    found.has(term) == any use in outer { wordings.stands_for(use.wording, term) }
   }
 
   prove every term: Term {
