@@ -1,7 +1,7 @@
 # Notes
 
 ## Open questions
-None.
+1. **Should a new form be refused, or reported, if it puts a guarded term inside a pairing that's already listed?** With "officer" guarded, a drafter may list "all officers" so long as "officers" isn't a form. If the clerk or the reviser gives that form afterward, "All officers" still isn't checked as "officer". Rule 11 is read as going by the forms of the day, so the form is accepted and the pairing stays listed.
 
 ## Rules that must always hold
 1. A bill can't be published with an unsettled conflict over a defined term.
