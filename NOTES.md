@@ -1,8 +1,5 @@
 # Notes
 
-## Open questions
-1. **Should a new form be refused, or reported, if it puts a guarded term inside a pairing that's already listed?** With "officer" guarded, a drafter may list "all officers" so long as "officers" isn't a form. If the clerk or the reviser gives that form afterward, "All officers" still isn't checked as "officer". Rule 11 is read as going by the forms of the day, so the form is accepted and the pairing stays listed.
-
 ## Rules that must always hold
 1. A bill can't be published with an unsettled conflict over a defined term.
 2. A pairing's public count is the number of published provisions that contain both its terms, in any of their public forms, whichever version stored them.
@@ -14,7 +11,7 @@
 8. A counterpart that no law defines never displaces one that a law does. Where the concordance has defined pairings for a term, the customary counterpart is the most published of those, or all that tie, even at a count of 0. Otherwise it's the most published of those that a law or the bill lists. Both go by the public forms and the bill's own.
 9. A published bill's findings are those that it had just before it was published. They never change, and none of them is blocking.
 10. A pairing that a law lists and contains, by its own forms and those that were public when it was added, is in the concordance for good, with its definition if it has one. It stays even at a count of 0, and a later form makes no private pairing public.
-11. Nothing that a drafter does to a list of terms removes or changes a blocking finding. Once a term is guarded in a bill, no drafter's change to that bill's list keeps it from being checked, then or later.
+11. Nothing that a drafter does to a list of terms removes or changes a blocking finding. Once a term is guarded in a bill, no drafter's change to that bill's list keeps it from being checked, then or later. That goes by the forms of the day: a later form is accepted even if it puts a guarded term inside a listed pairing, and the pairing stays listed.
 12. A public form's term is in the concordance. Only the clerk or a new law makes a form public, and only the clerk withdraws one.
 13. Wherever a provision uses a term outside any longer known term, that term is checked. A term has no finding in a provision if each of its uses there is inside a use of another known term.
 14. One counterpart is never read as two. A counterpart isn't found in a provision if each of its uses there is inside a use of another counterpart of the same term.
@@ -33,6 +30,8 @@
 - Only words decide whether one use is inside another, and not a mark at either end. So "inc" and "inc." are each checked, and both are inside "acme inc".
 - A use inside a longer form of the same term is still checked.
 - For a drafter's listing, too, only words decide whether a guarded term is inside another. So with "inc." guarded, they may list "inc", but not "acme inc" or "inc tax".
+- A drafter's refusal names one guarded term. The pairing's own two terms come before any that's inside them, and English comes before French.
+- A change to a bill gets 404 if the caller can't see the bill, then 403 if it's someone else's part, and only then 409 `published`. So on a published bill, a drafter still gets 403 for a listing that would be the reviser's.
 - A drafter's listing may leave an advisory finding's term only inside longer ones, unless that term is guarded.
 - A law's definition reaches every bill: a term is defined if the bill or any published law lists it as defined.
 - An earlier law isn't checked as it's imported.
