@@ -1,7 +1,6 @@
 import tasks
-import server/scenarios { Reply, TestClient }
-import ./office { Office, refusal, side, with_server }
-import ./review_routes { described }
+import server/scenarios
+import ./office { Office, definition, list, plain_pairing, refusal, side, unlist, with_server }
 
 with scenarios
 
@@ -97,34 +96,25 @@ test "only the reviser withdraws a definition" {
 // ## Guarded terms
 
 // It defines vessel/bâtiment, but has "vessel" with "le" more often.
-fn import_vessel(staff: Office) {
+fn enact_vessel_and_ferry(staff: Office) {
   texts: List<(Text, Text)> = [
     ("A vessel pays.", "Le bâtiment paie."),
     ("A vessel stops.", "Le traversier arrête."),
   ]
-  definition = TypedPairing { english: "vessel", french: "bâtiment", defined: true }
-  expect staff.import_law("c. V", texts, [definition]).status() == 201
-}
-
-fn list(member: TestClient, bill: Str, english: Str, french: Str, defined: Bool = false) -> Reply {
-  member.put("{bill}/terms", office.pairing(english, french, defined))
-}
-
-fn unlist(member: TestClient, bill: Str, english: Str, french: Str) -> Reply {
-  member.delete("{bill}/terms?english={english.percent_encode()}&french={french.percent_encode()}")
+  staff.enact(texts, [definition("vessel", "bâtiment")])
 }
 
 test "a drafter can't clear a blocking finding by listing a common word" {
   with_server(() => {
     staff = Office()
-    import_vessel(staff)
+    enact_vessel_and_ferry(staff)
     (bill, empty) = (staff.open_bill(), staff.open_bill())
     staff.write(bill, "1", "A vessel may dock.", "Le navire peut accoster.")
     before = staff.reviser.get("{bill}/findings").body
     for drafter in [staff.english, staff.french] {
       for defined in [false, true] {
         reply = list(drafter, bill, "vessel", "le", defined)
-        expect described(staff, bill)
+        expect staff.described(bill)
           == ["1 blocking missing_counterpart english vessel:  / bâtiment"]
         expect refusal(reply) == "403 not_your_part"
         expect refusal(list(drafter, empty, "vessel", "le", defined)) == "403 not_your_part"
@@ -140,7 +130,7 @@ test "a drafter can't clear a blocking finding by listing a common word" {
 test "the reviser lists a guarded term, and a drafter can only leave it as it is" {
   with_server(() => {
     staff = Office()
-    import_vessel(staff)
+    enact_vessel_and_ferry(staff)
     bill = staff.open_bill()
     staff.write(bill, "1", "A vessel may dock.", "Le navire peut accoster.")
     expect list(staff.reviser, bill, "vessel", "navire").int_at("revision") == 4
@@ -151,7 +141,7 @@ test "the reviser lists a guarded term, and a drafter can only leave it as it is
       expect refusal(list(drafter, bill, "vessel", "navire", defined: true)) == "403 not_your_part"
     }
 
-    expect described(staff, bill)
+    expect staff.described(bill)
       == ["1 blocking rival_counterparts english vessel: navire / bâtiment"]
   })
 }
@@ -159,7 +149,7 @@ test "the reviser lists a guarded term, and a drafter can only leave it as it is
 test "a drafter can't clear a blocking finding by unlisting a pairing" {
   with_server(() => {
     staff = Office()
-    import_vessel(staff)
+    enact_vessel_and_ferry(staff)
     bill = staff.open_bill()
     staff.write(bill, "1", "A vessel or a boat", "Le bâtiment")
     expect refusal(list(staff.english, bill, "boat", "bâtiment")) == "403 not_your_part"
@@ -167,36 +157,35 @@ test "a drafter can't clear a blocking finding by unlisting a pairing" {
 
     expect refusal(unlist(staff.english, bill, "boat", "bâtiment")) == "403 not_your_part"
     expect refusal(list(staff.english, bill, "boat", "le")) == "403 not_your_part"
-    expect described(staff, bill)
+    expect staff.described(bill)
       == ["1 blocking rival_counterparts french bâtiment: boat,vessel / vessel"]
 
     expect unlist(staff.reviser, bill, "boat", "bâtiment").status() == 200
-    expect described(staff, bill) == []
+    expect staff.described(bill) == []
   })
 }
 
 test "a term that the concordance pairs with a defined term is guarded" {
   with_server(() => {
     staff = Office()
-    import_vessel(staff)
+    enact_vessel_and_ferry(staff)
     texts: List<(Text, Text)> = [
       ("A boat pays.", "Le bâtiment paie."),
       ("A boat stops.", "Le canot arrête."),
     ]
-    boat = TypedPairing { english: "boat", french: "bâtiment", defined: false }
-    expect staff.import_law("c. B", texts, [boat]).status() == 201
+    staff.enact(texts, [plain_pairing("boat", "bâtiment")])
 
     bill = staff.open_bill()
     staff.write(bill, "1", "A boat may dock.", "Le canot peut accoster.")
     expect refusal(list(staff.french, bill, "boat", "le")) == "403 not_your_part"
-    expect described(staff, bill) == ["1 blocking missing_counterpart english boat:  / bâtiment"]
+    expect staff.described(bill) == ["1 blocking missing_counterpart english boat:  / bâtiment"]
   })
 }
 
 test "a drafter lists, unlists and defines other pairings, which guards them in that bill alone" {
   with_server(() => {
     staff = Office()
-    import_vessel(staff)
+    enact_vessel_and_ferry(staff)
     (bill, drafter) = (staff.open_bill(), staff.french)
     expect list(drafter, bill, "port", "havre").int_at("revision") == 2
     expect unlist(drafter, bill, "port", "havre").int_at("revision") == 3

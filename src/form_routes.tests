@@ -1,33 +1,21 @@
 import tasks
-import server/scenarios { Reply, TestClient, anonymous, kill, start }
-import ./office { Office, form, refusal, with_server }
-import ./review_routes { described }
+import server/scenarios { anonymous, kill, start }
+import ./office { Office, definition, give, missing, plain_pairing, refusal, with_server, withdraw }
 import ./terms { TypedPairing }
 
 with scenarios
 
-// `owner` is a bill's path, or "" for the public forms.
-fn give(client: TestClient, owner: Str, language: Language, term: Str, wording: Str) -> Reply {
-  client.put("{owner}/forms", form(language, term, wording))
-}
-
-fn withdraw(client: TestClient, owner: Str, language: Language, term: Str, wording: Str) -> Reply {
-  query = "language={language.name}&term={term.percent_encode()}&form={wording.percent_encode()}"
-  client.delete("{owner}/forms?{query}")
-}
-
-fn import_vessel(staff: Office) {
+fn enact_vessel_with_plurals(staff: Office) {
   texts: List<(Text, Text)> = [
     ("A vessel pays.", "Le bâtiment paie."),
     ("Vessels stop.", "Les bâtiments arrêtent."),
     ("Every vessel is marked.", "Les bâtiments sont marqués."),
     ("A vessel tows vessels.", "Le bâtiment remorque des bâtiments."),
   ]
-  definition = TypedPairing { english: "vessel", french: "bâtiment", defined: true }
-  expect staff.import_law("c. V", texts, [definition]).status() == 201
+  staff.enact(texts, [definition("vessel", "bâtiment")])
 }
 
-fn import_ship(staff: Office) {
+fn enact_ship_with_plurals(staff: Office) {
   texts: List<(Text, Text)> = [
     ("A ship.", "Un navire."),
     ("Ships.", "Des navires."),
@@ -35,11 +23,7 @@ fn import_ship(staff: Office) {
     ("A ship.", "Un vaisseau."),
     ("A ship.", "Un vaisseau."),
   ]
-  listed: List<TypedPairing> = [
-    TypedPairing { english: "ship", french: "navire", defined: false },
-    TypedPairing { english: "ship", french: "vaisseau", defined: false },
-  ]
-  expect staff.import_law("c. S", texts, listed).status() == 201
+  staff.enact(texts, [plain_pairing("ship", "navire"), plain_pairing("ship", "vaisseau")])
 }
 
 // Its first provision is good drafting, and its second is a slip.
@@ -51,7 +35,7 @@ fn open_plural_bill(staff: Office) -> Text {
 }
 
 fn missing_vessel(number: Int, status: Str = "blocking") -> Text {
-  "{number} {status} missing_counterpart english vessel:  / bâtiment"
+  missing("vessel", "bâtiment", status, number)
 }
 
 const no_forms = `{"english":[],"french":[]}`
@@ -72,7 +56,7 @@ fn entry(english: Str) -> (Int, Text) {
 test "counts and contexts follow the clerk's forms, and searches go by the term" {
   with_server(() => {
     staff = Office()
-    import_vessel(staff)
+    enact_vessel_with_plurals(staff)
     expect entry("vessel") == (2, no_forms)
     expect give(staff.clerk, "", :english, "vessel", "VESSELS").status() == 204
     expect entry("vessel") == (2, `{"english":["vessels"],"french":[]}`)
@@ -97,18 +81,18 @@ test "counts and contexts follow the clerk's forms, and searches go by the term"
 test "a draft's findings follow the clerk's forms, and a settlement holds while its finding does" {
   with_server(() => {
     staff = Office()
-    import_vessel(staff)
+    enact_vessel_with_plurals(staff)
     bill = open_plural_bill(staff)
-    expect described(staff, bill) == [missing_vessel(1)]
+    expect staff.described(bill) == [missing_vessel(1)]
     _ = give(staff.clerk, "", :english, "vessel", "vessels")
     _ = give(staff.clerk, "", :french, "bâtiment", "bâtiments")
-    expect staff.revision(bill) == 5 and described(staff, bill) == [missing_vessel(2)]
+    expect staff.revision(bill) == 5 and staff.described(bill) == [missing_vessel(2)]
     expect refusal(staff.publish(bill)) == "409 unsettled_conflict"
 
     staff.settle_all(bill)
     settled = staff.reviser.get("{bill}/findings").json_at("findings.0")
     _ = withdraw(staff.clerk, "", :french, "bâtiment", "bâtiments")
-    expect described(staff, bill) == [missing_vessel(1), missing_vessel(2, "settled")]
+    expect staff.described(bill) == [missing_vessel(1), missing_vessel(2, "settled")]
     expect staff.reviser.get("{bill}/findings").json_at("findings.1") == settled
   })
 }
@@ -117,11 +101,7 @@ test "a form that's also a term is checked as both, and its own forms don't carr
   with_server(() => {
     staff = Office()
     texts: List<(Text, Text)> = [("The court.", "La cour."), ("The course.", "Le cours.")]
-    listed: List<TypedPairing> = [
-      TypedPairing { english: "court", french: "cour", defined: true },
-      TypedPairing { english: "course", french: "cours", defined: false },
-    ]
-    expect staff.import_law("c. C", texts, listed).status() == 201
+    staff.enact(texts, [definition("court", "cour"), plain_pairing("course", "cours")])
     _ = give(staff.clerk, "", :english, "court", "courts")
     _ = give(staff.clerk, "", :french, "cour", "cours")
     _ = give(staff.clerk, "", :french, "cours", "leçon")
@@ -129,7 +109,7 @@ test "a form that's also a term is checked as both, and its own forms don't carr
     bill = staff.open_bill()
     staff.write(bill, "1", "The courts.", "Les cours.")
     staff.write(bill, "2", "The court.", "La leçon.")
-    expect described(staff, bill) == [
+    expect staff.described(bill) == [
       "1 advisory missing_counterpart french cours:  / course",
       "2 blocking missing_counterpart english court:  / cour",
       "2 advisory missing_counterpart french cours:  / course",
@@ -140,7 +120,7 @@ test "a form that's also a term is checked as both, and its own forms don't carr
 test "forms are matched as terms are, and sorted as they're shown" {
   with_server(() => {
     staff = Office()
-    import_vessel(staff)
+    enact_vessel_with_plurals(staff)
     for wording in ["Vessel’s", "vessel\u{2212}like", "vessel  of war", "VESSEL'S"] {
       expect give(staff.clerk, "", :english, "Vessel", wording).status() == 204
     }
@@ -152,7 +132,7 @@ test "forms are matched as terms are, and sorted as they're shown" {
 test "only the clerk changes a public form, and only a real form of a public term" {
   with_server(() => {
     staff = Office()
-    import_vessel(staff)
+    enact_vessel_with_plurals(staff)
     for (client, status) in [(staff.reviser, 403), (anonymous(), 401)] {
       expect give(client, "", :english, "vessel", "vessels").status() == status
       expect withdraw(client, "", :english, "vessel", "vessels").status() == status
@@ -176,7 +156,7 @@ test "only the clerk changes a public form, and only a real form of a public ter
 test "a bill's own forms change its findings, and nothing else until it's published" {
   with_server(() => {
     staff = Office()
-    import_vessel(staff)
+    enact_vessel_with_plurals(staff)
     (bill, other) = (open_plural_bill(staff), open_plural_bill(staff))
     expect give(staff.reviser, bill, :english, "vessel", "vessels").int_at("revision") == 6
     for _ in 0..2 {
@@ -186,9 +166,9 @@ test "a bill's own forms change its findings, and nothing else until it's publis
     own = `[{"language":"english","term":"vessel","form":"vessels"},`
       + `{"language":"french","term":"bâtiment","form":"bâtiments"}]`
     expect staff.french.get("{bill}/draft").json_at("forms") == own
-    expect described(staff, bill) == [missing_vessel(2)]
+    expect staff.described(bill) == [missing_vessel(2)]
     expect staff.french.get("{other}/draft").json_at("forms") == "[]"
-    expect described(staff, other) == [missing_vessel(1)]
+    expect staff.described(other) == [missing_vessel(1)]
     expect entry("vessel") == (2, no_forms)
 
     staff.settle_all(bill)
@@ -196,7 +176,7 @@ test "a bill's own forms change its findings, and nothing else until it's publis
     expect refusal(staff.reviser.post("{bill}/publish", office.release(5))) == "409 stale_revision"
     expect staff.reviser.post("{bill}/publish", office.release(7)).status() == 201
     expect entry("vessel") == (5, vessel_forms)
-    expect described(staff, other) == [missing_vessel(2)]
+    expect staff.described(other) == [missing_vessel(2)]
 
     _ = withdraw(staff.clerk, "", :english, "vessel", "vessels")
     _ = withdraw(staff.clerk, "", :french, "bâtiment", "bâtiments")
@@ -216,14 +196,14 @@ fn ship_counts() -> (Int, Int) {
 test "a bill's own forms weigh its pairings in the published provisions" {
   with_server(() => {
     staff = Office()
-    import_ship(staff)
+    enact_ship_with_plurals(staff)
     bill = staff.open_bill()
     staff.write(bill, "1", "A ship may dock.", "Le navire peut accoster.")
-    expect described(staff, bill)
+    expect staff.described(bill)
       == ["1 advisory rival_counterparts english ship: navire / vaisseau"]
     _ = give(staff.reviser, bill, :english, "ship", "ships")
     _ = give(staff.reviser, bill, :french, "navire", "navires")
-    expect described(staff, bill) == [] and ship_counts() == (1, 2)
+    expect staff.described(bill) == [] and ship_counts() == (1, 2)
     expect staff.publish(bill).status() == 201 and ship_counts() == (4, 2)
   })
 }
@@ -231,12 +211,12 @@ test "a bill's own forms weigh its pairings in the published provisions" {
 test "a bill keeps its form when the term is unlisted, or the same public form is withdrawn" {
   with_server(() => {
     staff = Office()
-    import_vessel(staff)
+    enact_vessel_with_plurals(staff)
     bill = open_plural_bill(staff)
     _ = give(staff.clerk, "", :english, "vessel", "vessels")
     expect give(staff.reviser, bill, :english, "vessel", "vessels").int_at("revision") == 6
     _ = withdraw(staff.clerk, "", :english, "vessel", "vessels")
-    expect described(staff, bill) == [missing_vessel(1), missing_vessel(2)]
+    expect staff.described(bill) == [missing_vessel(1), missing_vessel(2)]
 
     staff.pair(bill, "drone", "drone")
     expect give(staff.reviser, bill, :english, "drone", "drones").int_at("revision") == 8
@@ -251,7 +231,7 @@ test "a bill keeps its form when the term is unlisted, or the same public form i
 test "only the reviser changes a bill's form, and only a real form of a known term" {
   with_server(() => {
     staff = Office()
-    import_vessel(staff)
+    enact_vessel_with_plurals(staff)
     (bill, outsider) = (open_plural_bill(staff), office.hire(staff.clerk, "bo"))
     for other in [staff.english, staff.french, staff.clerk] {
       expect refusal(give(other, bill, :english, "vessel", "vessels")) == "403 not_your_part"
@@ -279,9 +259,7 @@ test "an imported law's forms decide what it contains, and its pairing outlasts 
     texts: List<(Text, Text)> = [
       ("Peace officers may enter.", "Les agents de la paix peuvent entrer."),
     ]
-    listed: List<TypedPairing> = [
-      TypedPairing { english: "peace officer", french: "agent de la paix", defined: true },
-    ]
+    listed: List<TypedPairing> = [definition("peace officer", "agent de la paix")]
     english = TypedForm { language: :english, term: "peace officer", form: "peace officers" }
     french = TypedForm { language: :french, term: "agent de la paix", form: "agents de la paix" }
     expect refusal(staff.import_law("c. P", texts, listed, [english])) == "400 unused_pairing"
@@ -296,7 +274,7 @@ test "an imported law's forms decide what it contains, and its pairing outlasts 
     bill = staff.open_bill()
     staff.write(bill, "1", "A peace officer.", "Un agent de la paix.")
     staff.write(bill, "2", "A peace officer.", "Un policier.")
-    expect described(staff, bill)
+    expect staff.described(bill)
       == ["2 blocking missing_counterpart english peace officer:  / agent de la paix"]
   })
 }
@@ -304,7 +282,7 @@ test "an imported law's forms decide what it contains, and its pairing outlasts 
 test "an import gives at most 4,000 forms, of known terms, which apply to the earlier laws" {
   with_server(() => {
     staff = Office()
-    import_vessel(staff)
+    enact_vessel_with_plurals(staff)
     texts: List<(Text, Text)> = [("Yes.", "Oui.")]
     plural = TypedForm { language: :french, term: "bâtiment", form: "bâtiments" }
     unknown = TypedForm { ..plural, language: :english }
@@ -324,22 +302,21 @@ test "an import gives at most 4,000 forms, of known terms, which apply to the ea
 test "what was private at publication stays so, whatever forms or laws come later" {
   with_server(() => {
     staff = Office()
-    import_vessel(staff)
-    import_ship(staff)
+    enact_vessel_with_plurals(staff)
+    enact_ship_with_plurals(staff)
     bill = staff.open_bill()
     staff.write(bill, "1", "Vessels may dock.", "Les navires peuvent accoster.")
     staff.pair(bill, "vessel", "navire")
     staff.pair(bill, "drone", "drone")
     expect give(staff.reviser, bill, :english, "drone", "drones").status() == 200
-    expect described(staff, bill) == [] and staff.publish(bill).status() == 201
+    expect staff.described(bill) == [] and staff.publish(bill).status() == 201
 
     expect give(staff.clerk, "", :english, "vessel", "vessels").status() == 204
     expect give(staff.clerk, "", :french, "navire", "navires").status() == 204
     expect entry("vessel") == (2, `{"english":["vessels"],"french":[]}`)
     expect refusal(give(staff.clerk, "", :english, "drone", "drones")) == "400 unknown_term"
 
-    drone = TypedPairing { english: "drone", french: "drone", defined: false }
-    expect staff.import_law("c. D", [("A drone.", "Un drone.")], [drone]).status() == 201
+    staff.enact([("A drone.", "Un drone.")], [plain_pairing("drone", "drone")])
     expect entry("drone") == (1, no_forms)
   })
 }
@@ -349,7 +326,7 @@ test "what was private at publication stays so, whatever forms or laws come late
 test "a bill that races with the clerk's form is published only if it came first" {
   with_server(() => {
     staff = Office()
-    import_vessel(staff)
+    enact_vessel_with_plurals(staff)
     bill = staff.open_bill()
     staff.write(bill, "1", "Vessels may dock.", "Les navires peuvent accoster.")
     (published, given, own) = simulate(
@@ -364,10 +341,10 @@ test "a bill that races with the clerk's form is published only if it came first
     expect given.status() == 204
     expect entry("vessel") == (2, `{"english":["vessels"],"french":[]}`)
     if published.status() == 201 {
-      expect refusal(own) == "409 published" and described(staff, bill) == []
+      expect refusal(own) == "409 published" and staff.described(bill) == []
     } else {
       expect refusal(published) is "409 unsettled_conflict" | "409 stale_revision"
-      expect own.int_at("revision") == 4 and described(staff, bill) == [missing_vessel(1)]
+      expect own.int_at("revision") == 4 and staff.described(bill) == [missing_vessel(1)]
     }
   })
 }
@@ -375,7 +352,7 @@ test "a bill that races with the clerk's form is published only if it came first
 test "whatever fails, a form and its counts are saved together" {
   with_server(() => {
     staff = Office()
-    import_vessel(staff)
+    enact_vessel_with_plurals(staff)
     reply = simulate(() => give(staff.clerk, "", :french, "bâtiment", "bâtiments"))
     now = entry("vessel")
     expect now == (3, `{"english":[],"french":["bâtiments"]}`)

@@ -1,9 +1,7 @@
 // An apostrophe or a hyphen matches whatever its shape, in provisions, lists, searches and
 // citations.
 import server/scenarios { anonymous }
-import ./office { Office, refusal, with_server }
-import ./review_routes { described }
-import ./terms { TypedPairing }
+import ./office { Office, definition, list, refusal, with_server }
 
 with scenarios
 
@@ -11,14 +9,12 @@ test "a look-alike apostrophe doesn't hide a term from a review, a count or a se
   typed = "cours d{each("\u{b4}", "\u{60}", "\u{2032}", "\u{201b}", "\u{ff07}")}eau"
   with_server(() => {
     staff = Office()
-    definition = TypedPairing { english: "watercourse", french: "cours d'eau", defined: true }
-    imported = staff.import_law("c. W", [("A watercourse.", "Un cours d'eau.")], [definition])
-    expect imported.status() == 201
+    staff.enact([("A watercourse.", "Un cours d'eau.")], [definition("watercourse", "cours d'eau")])
 
     bill = staff.open_bill()
     staff.write(bill, "1", "A watercourse.", "Un {typed}.")
     staff.write(bill, "2", "A stream.", "Un {typed}.")
-    expect described(staff, bill)
+    expect staff.described(bill)
       == ["2 blocking missing_counterpart french cours d'eau:  / watercourse"]
 
     staff.settle_all(bill)
@@ -35,18 +31,16 @@ test "nor does a look-alike hyphen hide a term or a citation, but an em dash isn
   with_server(() => {
     staff = Office()
     texts: List<(Text, Text)> = [("A by-law.", "Un règlement.")]
-    definition = TypedPairing { english: "by-law", french: "règlement", defined: true }
-    expect staff.import_law("c. S-9", texts, [definition]).status() == 201
+    expect staff.import_law("c. S-9", texts, [definition("by-law", "règlement")]).status() == 201
 
     bill = staff.open_bill()
     for at, mark in ["\u{2212}", "\u{ff0d}", "\u{2014}"] {
       staff.write(bill, "{at + 1}", "A by{mark}law.", "Un règlement.")
     }
 
-    expect described(staff, bill) == ["3 blocking missing_counterpart french règlement:  / by-law"]
+    expect staff.described(bill) == ["3 blocking missing_counterpart french règlement:  / by-law"]
     expect refusal(staff.import_law("c. S\u{2212}9", texts, [])) == "409 already_imported"
 
-    listing = office.pairing("by\u{2212}law", "un", false)
-    expect refusal(staff.english.put("{bill}/terms", listing)) == "403 not_your_part"
+    expect refusal(list(staff.english, bill, "by\u{2212}law", "un")) == "403 not_your_part"
   })
 }

@@ -1,13 +1,12 @@
 import tasks
 import server/scenarios { anonymous, kill, start }
-import ./office { Office, refusal, side, with_server }
+import ./office { Office, definition, plain_pairing, refusal, side, with_server }
 
 with scenarios
 
 // Each finding's provision and status.
 fn statuses(staff: Office, bill: Str, query: Str = "") -> Text {
-  page = json.decode<FindingList>(staff.english.get("{bill}/findings?{query}").body)
-  page.findings.map(it => "{it.provision} {it.status.name}").join(", ")
+  staff.findings(bill, query).map(it => "{it.provision} {it.status}").join(", ")
 }
 
 test "only the reviser settles a finding, and they can reopen it" {
@@ -94,20 +93,14 @@ test "findings come in pages" {
 
 // ## What's customary
 
-// Imports a law of one provision, under a new citation.
-fn import_law(staff: Office, english: Str, french: Str, listed: List<terms.TypedPairing>) {
-  citation = "c. {anonymous().get("/laws").int_at("laws.size")}"
-  expect staff.import_law(citation, [(english, french)], listed).status() == 201
-}
-
 // These laws list no terms.
-fn import_navire(staff: Office, times: Int) {
-  for _ in 0..times { import_law(staff, "The ship pays.", "Le navire paie.", []) }
+fn enact_navire(staff: Office, times: Int) {
+  for _ in 0..times { staff.enact([("The ship pays.", "Le navire paie.")], []) }
 }
 
-fn import_vaisseau(staff: Office, defined: Bool = true) {
-  definition = terms.TypedPairing { english: "ship", french: "vaisseau", defined }
-  import_law(staff, "The ship is seized.", "Le vaisseau est saisi.", [definition])
+fn enact_vaisseau(staff: Office, defined: Bool = true) {
+  listed = terms.TypedPairing { english: "ship", french: "vaisseau", defined }
+  staff.enact([("The ship is seized.", "Le vaisseau est saisi.")], [listed])
 }
 
 // It calls a ship "navire" and then "vaisseau", and lists these counterparts.
@@ -119,25 +112,16 @@ fn open_ship_bill(staff: Office, counterparts: [Str]) -> Text {
   bill
 }
 
-// Each finding as "provision status kind language term: found / expected".
-pub fn described(staff: Office, bill: Str) -> List<Text> {
-  page = json.decode<FindingList>(staff.english.get("{bill}/findings").body)
-  page.findings.map(it => {
-    counterparts = "{it.found.join(",")} / {it.expected.join(",")}"
-    "{it.provision} {it.status.name} {it.kind.name} {it.language.name} {it.term}: {counterparts}"
-  })
-}
-
 test "a bill's pairing is weighed in laws that didn't list it, and for that bill alone" {
   with_server(() => {
     staff = Office()
-    import_navire(staff, times: 5)
-    import_vaisseau(staff, defined: false)
+    enact_navire(staff, times: 5)
+    enact_vaisseau(staff, defined: false)
     bill = open_ship_bill(staff, ["navire"])
-    expect described(staff, bill)
+    expect staff.described(bill)
       == ["2 advisory rival_counterparts english ship: vaisseau / navire"]
     staff.pair(bill, "ship", "navire", defined: true)
-    expect described(staff, bill)
+    expect staff.described(bill)
       == ["2 blocking rival_counterparts english ship: vaisseau / navire"]
     expect refusal(staff.publish(bill)) == "409 unsettled_conflict"
 
@@ -146,7 +130,7 @@ test "a bill's pairing is weighed in laws that didn't list it, and for that bill
     expect concordance.text_at("pairings.0.french") == "vaisseau"
     expect concordance.int_at("pairings.0.count") == 1
     expect anonymous().get("/concordance/contexts?english=ship&french=navire").status() == 404
-    expect described(staff, open_ship_bill(staff, []))
+    expect staff.described(open_ship_bill(staff, []))
       == ["1 advisory missing_counterpart english ship:  / vaisseau"]
 
     staff.settle_all(bill)
@@ -157,17 +141,17 @@ test "a bill's pairing is weighed in laws that didn't list it, and for that bill
 test "a bill's pairing can tie with a law's, unless the law defines it" {
   with_server(() => {
     staff = Office()
-    import_navire(staff, times: 1)
-    import_vaisseau(staff, defined: false)
+    enact_navire(staff, times: 1)
+    enact_vaisseau(staff, defined: false)
     bill = open_ship_bill(staff, ["navire"])
-    expect described(staff, bill) == [
+    expect staff.described(bill) == [
       "1 advisory rival_counterparts english ship: navire / navire,vaisseau",
       "2 advisory rival_counterparts english ship: vaisseau / navire,vaisseau",
     ]
 
-    import_navire(staff, times: 1)
-    import_vaisseau(staff)
-    expect described(staff, bill)
+    enact_navire(staff, times: 1)
+    enact_vaisseau(staff)
+    expect staff.described(bill)
       == ["1 blocking rival_counterparts english ship: navire / vaisseau"]
   })
 }
@@ -175,8 +159,8 @@ test "a bill's pairing can tie with a law's, unless the law defines it" {
 test "the laws decide between two pairings that only the bill lists" {
   with_server(() => {
     staff = Office()
-    import_navire(staff, times: 5)
-    expect described(staff, open_ship_bill(staff, ["navire", "vaisseau"]))
+    enact_navire(staff, times: 5)
+    expect staff.described(open_ship_bill(staff, ["navire", "vaisseau"]))
       == ["2 advisory rival_counterparts english ship: vaisseau / navire"]
   })
 }
@@ -196,10 +180,10 @@ test "a team can't tell from its own bill what another team's draft says or list
     }
 
     bill = open_ship_bill(staff, [])
-    expect described(staff, bill) == []
+    expect staff.described(bill) == []
     expect staff.french.delete("{bill}/terms?english=ship&french=navire").int_at("revision") == 5
     for french in ["navire", "vaisseau"] { staff.pair(bill, "ship", french) }
-    expect described(staff, bill) == [
+    expect staff.described(bill) == [
       "1 advisory rival_counterparts english ship: navire / navire,vaisseau",
       "2 advisory rival_counterparts english ship: vaisseau / navire,vaisseau",
     ]
@@ -215,11 +199,6 @@ test "a team can't tell from its own bill what another team's draft says or list
 
 // ## A law's definition
 
-fn import_pairing(staff: Office, english: Str, french: Str, pair: (Text, Text), defined: Bool) {
-  listed = terms.TypedPairing { english: pair.0, french: pair.1, defined }
-  import_law(staff, english, french, [listed])
-}
-
 fn count_of(english: Str, french: Str) -> Int {
   anonymous()
     .get("/concordance?english={english}&french={french.percent_encode()}")
@@ -233,20 +212,19 @@ test "a law's definition outranks a commoner pairing, until a law defines that t
       ("A vessel pays.", "Un navire paie."),
       ("A vessel stops.", "Un navire arrête."),
     ]
-    navire = terms.TypedPairing { english: "vessel", french: "navire", defined: false }
-    expect staff.import_law("c. N", texts, [navire]).status() == 201
-    import_pairing(staff, "A vessel sails.", "Un bâtiment navigue.", ("vessel", "bâtiment"), true)
+    staff.enact(texts, [plain_pairing("vessel", "navire")])
+    staff.enact([("A vessel sails.", "Un bâtiment navigue.")], [definition("vessel", "bâtiment")])
 
     bill = staff.open_bill()
     staff.write(bill, "1", "A vessel docks.", "Un navire accoste.")
     staff.write(bill, "2", "A vessel docks.", "Un bâtiment accoste.")
-    expect described(staff, bill)
+    expect staff.described(bill)
       == ["1 blocking rival_counterparts english vessel: navire / bâtiment"]
     expect refusal(staff.publish(bill)) == "409 unsettled_conflict"
     expect count_of("vessel", "navire") == 2 and count_of("vessel", "bâtiment") == 1
 
-    import_pairing(staff, "A vessel turns.", "Un navire vire.", ("vessel", "navire"), true)
-    expect described(staff, bill)
+    staff.enact([("A vessel turns.", "Un navire vire.")], [definition("vessel", "navire")])
+    expect staff.described(bill)
       == ["2 blocking rival_counterparts english vessel: bâtiment / navire"]
   })
 }
@@ -254,13 +232,7 @@ test "a law's definition outranks a commoner pairing, until a law defines that t
 test "one bill's settled exceptions don't overturn a law's definition" {
   with_server(() => {
     staff = Office()
-    import_pairing(
-      staff,
-      "An officer signs.",
-      "Un dirigeant signe.",
-      ("officer", "dirigeant"),
-      true,
-    )
+    staff.enact_officer()
     exceptions = staff.open_bill()
     staff.write(exceptions, "1", "An officer signs.", "Un cadre signe.")
     staff.write(exceptions, "2", "An officer votes.", "Un cadre vote.")
@@ -272,11 +244,11 @@ test "one bill's settled exceptions don't overturn a law's definition" {
     bill = staff.open_bill()
     staff.write(bill, "1", "An officer leaves.", "Un dirigeant part.")
     staff.write(bill, "2", "An officer leaves.", "Un cadre part.")
-    expect described(staff, bill)
+    expect staff.described(bill)
       == ["2 blocking rival_counterparts english officer: cadre / dirigeant"]
 
     staff.pair(bill, "officer", "cadre", defined: true)
-    expect described(staff, bill) == [
+    expect staff.described(bill) == [
       "1 blocking rival_counterparts english officer: dirigeant / cadre,dirigeant",
       "2 blocking rival_counterparts english officer: cadre / cadre,dirigeant",
     ]
@@ -395,12 +367,12 @@ test "whatever fails, a law and its counts are saved together, and once" {
 test "advice that was left open stays advice, though a later law defines its term" {
   with_server(() => {
     staff = Office()
-    import_navire(staff, times: 5)
+    enact_navire(staff, times: 5)
     bill = open_ship_bill(staff, ["navire", "vaisseau"])
     draft = open_ship_bill(staff, ["navire", "vaisseau"])
     before = staff.reviser.get("{bill}/findings").body
     expect staff.publish(bill).status() == 201
-    import_vaisseau(staff)
+    enact_vaisseau(staff)
 
     expect statuses(staff, bill) == "2 advisory"
     expect staff.reviser.get("{bill}/findings").body == before
@@ -412,7 +384,7 @@ test "advice that was left open stays advice, though a later law defines its ter
 test "a ruling outlasts publication, later laws and a restart, and stays private" {
   with_server(() => {
     staff = Office()
-    import_vaisseau(staff)
+    enact_vaisseau(staff)
     bill = staff.open_bill()
     staff.write(bill, "1", "A ship docks.", "Le navire accoste.")
     staff.pair(bill, "ship", "navire")
@@ -421,11 +393,10 @@ test "a ruling outlasts publication, later laws and a restart, and stays private
     expect before.text_at("findings.0.settlement.reason") == "Treaty."
 
     law = staff.publish(bill).text_at("id")
-    expect described(staff, bill)
-      == ["1 settled rival_counterparts english ship: navire / vaisseau"]
+    expect staff.described(bill) == ["1 settled rival_counterparts english ship: navire / vaisseau"]
     expect staff.reviser.get("{bill}/findings").body == before.body
 
-    import_navire(staff, times: 5)
+    enact_navire(staff, times: 5)
     kill()
     start([])
     settlement = "{bill}/settlements/{before.text_at("findings.0.id")}"
@@ -469,7 +440,7 @@ test "publication doesn't bring back a settled finding that had gone" {
     expect staff.reviser.put("{bill}/settlements/{finding}", office.ruling).status() == 204
     expect staff.french.delete("{bill}/terms?english=ship&french=navire").status() == 200
     expect staff.publish(bill).status() == 201
-    import_vaisseau(staff)
+    enact_vaisseau(staff)
     expect statuses(staff, bill) == ""
   })
 }
