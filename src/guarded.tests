@@ -271,6 +271,21 @@ test "a term that was listed before the one inside it was guarded stays listed" 
   })
 }
 
+test "so does one that a later form puts a guarded term inside" {
+  with_server(() => {
+    staff = Office()
+    staff.enact_officer()
+    bill = staff.open_bill_with("All officers sign.", "Tous signent.")
+    expect list(staff.english, bill, "all officers", "tous").status() == 200
+    expect give(staff.clerk, "", :english, "officer", "officers").status() == 204
+    expect staff.described(bill) == []
+
+    expect refusal(unlist(staff.english, bill, "all officers", "tous")) == "403 not_your_part"
+    expect unlist(staff.reviser, bill, "all officers", "tous").status() == 200
+    expect staff.described(bill) == [missing("officer", "dirigeant")]
+  })
+}
+
 test "a term isn't inside one that has just the same words" {
   with_server(() => {
     staff = Office()
@@ -326,6 +341,45 @@ test "a longer term that races with a definition is saved only if it came first"
       expect refusal(listed) == "403 not_your_part"
     } else {
       expect listed.int_at("revision") == 2
+    }
+  })
+}
+
+// ## Which refusal a drafter gets
+
+test "on a published bill, a listing that would be the reviser's still gets 403" {
+  with_server(() => {
+    staff = Office()
+    staff.enact_officer()
+    (bill, outsider) = (staff.open_bill_with("Yes.", "Oui."), office.hire(staff.clerk, "bo"))
+    expect staff.publish(bill).status() == 201
+    for drafter in [staff.english, staff.french] {
+      expect refusal(list(drafter, bill, "officer", "cadre")) == "403 not_your_part"
+      expect refusal(list(drafter, bill, "an officer", "un cadre")) == "403 not_your_part"
+      expect refusal(list(drafter, bill, "port", "havre")) == "409 published"
+      expect refusal(unlist(drafter, bill, "officer", "cadre")) == "409 published"
+    }
+
+    expect refusal(list(staff.reviser, bill, "an officer", "un cadre")) == "409 published"
+    expect list(outsider, bill, "officer", "cadre").status() == 404
+  })
+}
+
+test "a refusal names a guarded half before a term inside one, and English before French" {
+  with_server(() => {
+    staff = Office()
+    staff.enact_officer()
+    bill = staff.open_bill()
+    staff.pair(bill, "inc.", "ltée", defined: true)
+    expect list(staff.english, bill, "inc", "société").status() == 200
+    for (english, french, named) in [
+      ("inc tax", "impôt", "inc."),
+      ("an officer", "dirigeant", "dirigeant"),
+      ("an officer", "un dirigeant", "officer"),
+    ] {
+      reply = list(staff.english, bill, english, french)
+      expect refusal(reply) == "403 not_your_part"
+      expect reply.text_at("message").starts_with("\"{named}\" is defined")
     }
   })
 }

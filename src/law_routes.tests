@@ -1,5 +1,5 @@
 import server/scenarios { anonymous }
-import ./office { refusal, shipping_act, signed_in, with_server }
+import ./office { Office, plain_pairing, refusal, shipping_act, signed_in, with_server }
 
 with scenarios
 
@@ -21,6 +21,29 @@ test "anyone can read an imported law, and search its pairings from either langu
     expect pairings("french=cours+d%27eau") == "waterway/cours d'eau 2"
     expect pairings("english=waterway&french=cours+d%27eau") == "waterway/cours d'eau 2"
     expect pairings("english=vessel&french=cours+d%27eau") == ""
+  })
+}
+
+// Follows `next` to the end, one pairing at a time. Each item is a page.
+fn pages(query: Str) -> List<Text> {
+  var seen = List<Text>(), from = ""
+  loop {
+    reply = anonymous().get("/concordance?limit=1&from={from.percent_encode()}&{query}")
+    page = json.decode<Concordance>(reply.body)
+    seen.push(page.pairings.map(it => "{it.english}/{it.french}").join(", "))
+    from = page.next else return seen
+  }
+}
+
+test "the concordance comes in pages, however it's searched" {
+  with_server(() => {
+    texts: List<(Text, Text)> = [("boat", "navire"), ("ship", "navire"), ("ship", "vaisseau")]
+    Office().enact(texts, texts.map(((english, french)) => plain_pairing(english, french)))
+    expect pages("") == ["boat/navire", "ship/navire", "ship/vaisseau"]
+    expect pages("english=ship") == ["ship/navire", "ship/vaisseau"]
+    expect pages("french=navire") == ["boat/navire", "ship/navire"]
+    expect pages("english=ship&french=navire") == ["ship/navire"]
+    expect pages("english=boat&french=vaisseau") == [""]
   })
 }
 
@@ -75,5 +98,35 @@ test "only the clerk imports a law, and only a whole one" {
     expect refusal(clerk.post("/laws", shipping_act.replace("d'eau", "deau")))
       == "400 unused_pairing"
     expect anonymous().get("/laws").int_at("laws.size") == 0
+  })
+}
+
+// Its provisions aren't in the order of their numbers.
+fn ship_act(terms: List<TypedPairing>, forms: List<TypedForm>) -> Text {
+  json.encode(EarlierLaw {
+    citation: "c. 1",
+    title: Bilingual { english: "Act", french: "Loi" },
+    provisions: [
+      Provision { number: "10", english: "A ship.", french: "Un navire." },
+      Provision { number: "2", english: "A ship.", french: "Un navire." },
+    ],
+    terms,
+    forms,
+  })
+}
+
+test "an import is refused for its citation, then its forms, then its pairings, and keeps its order" {
+  with_server(() => {
+    clerk = signed_in("clerk")
+    boat = plain_pairing("boat", "bateau")
+    with_both = ship_act([boat], [TypedForm { language: :english, term: "dock", form: "docks" }])
+    expect refusal(clerk.post("/laws", with_both)) == "400 unknown_term"
+    expect refusal(clerk.post("/laws", ship_act([boat], []))) == "400 unused_pairing"
+    expect anonymous().get("/laws").int_at("laws.size") == 0
+
+    id = clerk.post("/laws", ship_act([], [])).text_at("id")
+    law = json.decode<LawView>(anonymous().get("/laws/{id}").body)
+    expect law.provisions.map(it => it.number) == ["10", "2"]
+    expect refusal(clerk.post("/laws", with_both)) == "409 already_imported"
   })
 }

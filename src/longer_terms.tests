@@ -152,3 +152,21 @@ test "a counterpart isn't found where it's only part of another counterpart of t
     ]
   })
 }
+
+test "the shorter of two counterparts stays customary if neither is defined" {
+  with_server(() => {
+    staff = Office()
+    staff.enact(
+      [
+        ("The board meets.", "Le conseil siège."),
+        ("The board acts.", "Le conseil d'administration agit."),
+      ],
+      [plain_pairing("board", "conseil"), plain_pairing("board", "conseil d'administration")],
+    )
+    bill = staff.open_bill_with("The board signs.", "Le conseil d'administration signe.")
+    staff.write(bill, "2", "The board signs.", "Le conseil signe.")
+    expect staff.described(bill)
+      == ["1 advisory rival_counterparts english board: conseil d'administration / conseil"]
+    expect staff.publish(bill).status() == 201
+  })
+}

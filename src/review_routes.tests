@@ -91,6 +91,45 @@ test "findings come in pages" {
   })
 }
 
+test "a page has all of a provision's findings, English first, in the order of the text" {
+  with_server(() => {
+    staff = Office()
+    texts: List<(Text, Text)> = [("dock", "quai"), ("ship", "navire"), ("toll", "péage")]
+    staff.enact(texts, texts.map(((english, french)) => plain_pairing(english, french)))
+    bill = staff.open_bill_with("A ship leaves a dock.", "Un péage est dû.")
+    staff.write(bill, "2", "A toll.", "Un droit.")
+
+    first = json.decode<FindingList>(staff.reviser.get("{bill}/findings?limit=1").body)
+    expect first.findings.map(it => "{it.provision} {it.term}") == ["1 ship", "1 dock", "1 péage"]
+    expect first.next == "2"
+    last = json.decode<FindingList>(staff.reviser.get("{bill}/findings?limit=1&from=2").body)
+    expect last.findings.map(it => "{it.provision} {it.term}") == ["2 toll"] and last.next is none
+  })
+}
+
+test "a finding keeps its id and its latest settlement when the bill is retitled" {
+  with_server(() => {
+    staff = Office()
+    staff.enact_officer()
+    bill = staff.open_bill_with("An officer signs.", "Un cadre signe.")
+    id = "1-bbd3e3004fab348b"
+    expect staff.findings(bill).map(it => it.id) == [id]
+    for ruling in [`{"reason":"First."}`, `{"reason":"Second."}`] {
+      expect staff.reviser.put("{bill}/settlements/{id}", ruling).status() == 204
+    }
+
+    expect staff.english.put("{bill}/title/english", side("Officer Act")).int_at("revision") == 4
+    for _ in 0..2 {
+      retitled = staff.french.put("{bill}/title/french", side("Loi sur le cadre"))
+      expect retitled.int_at("revision") == 5
+    }
+
+    expect staff.findings(bill).map(it => "{it.id} {it.status}") == ["{id} settled"]
+    expect staff.reviser.get("{bill}/findings").text_at("findings.0.settlement.reason") == "Second."
+    expect staff.reviser.post("{bill}/publish", office.release(5)).status() == 201
+  })
+}
+
 // ## What's customary
 
 // These laws list no terms.
