@@ -1,45 +1,40 @@
 #!/usr/bin/env python3
 """Changes forms and reviews the largest bill in the built server, on top of 50,000 provisions.
 
-The ticket wants each timed form and review within about a second. That isn't asserted, since
-other tests share the machine.
+Each timed form and review should take about a second at most.
 """
 import random
-from concurrent.futures import ThreadPoolExecutor
 
-from service import call, hire_team, start, team, timed
+from service import (
+    LANGUAGES, PAIRINGS, PROVISIONS, call, call_all, full_text, hire_team, import_law, pairing,
+    publish, review, serving, settle, timed, write_bill,
+)
 
-LAWS, PROVISIONS, PAIRINGS, SIDE_BYTES = 10, 5000, 2000, 400
-LANGUAGES = ("english", "french")
-TITLE = {"english": "Act", "french": "Loi"}
+LAWS = 10
 
 
 def make_terms(seed):
+    return [pairing(f"the permit e{seed}x{i}", f"le permis f{seed}x{i}", True) for i in range(PAIRINGS)]
+
+
+def plurals(terms):
+    return [pairing(term["english"] + "s", term["french"] + "s") for term in terms]
+
+
+def plural_forms(terms):
     return [
-        {"english": f"the permit e{seed}x{i}", "french": f"le permis f{seed}x{i}", "defined": True}
-        for i in range(PAIRINGS)
+        {"language": language, "term": term[language], "form": term[language] + "s"}
+        for term in terms
+        for language in LANGUAGES
     ]
 
 
-def plural(term, language):
-    return {"language": language, "term": term[language], "form": term[language] + "s"}
-
-
-def make_provision(number, singulars, plurals):
-    provision = {"number": str(number)}
-    for language in LANGUAGES:
-        used = [term[language] for term in singulars] + [term[language] + "s" for term in plurals]
-        provision[language] = (", ".join(used) + " lorem ipsum" * 40)[:SIDE_BYTES]
-    return provision
-
-
 def common_count():
-    [pairing] = call(None, "GET", "/concordance?english=the+permit+e0x0")["pairings"]
-    return pairing["count"]
+    [entry] = call(None, "GET", "/concordance?english=the+permit+e0x0")["pairings"]
+    return entry["count"]
 
 
-server = start()
-try:
+with serving():
     hire_team()
 
     # Every law has the first one's terms in the plural, and all but the first give 4,000 forms.
@@ -47,54 +42,48 @@ try:
     common = shared[0]
     for seed in range(LAWS):
         terms = make_terms(seed)
-        provisions = [
-            make_provision(at + 1, [terms[at % PAIRINGS]], [common] + rng.sample(terms, 4) + rng.sample(shared, 5))
+        texts = [
+            full_text([terms[at % PAIRINGS]] + plurals([common] + rng.sample(terms, 4) + rng.sample(shared, 5)))
             for at in range(PROVISIONS)
         ]
-        forms = [plural(term, language) for term in terms for language in LANGUAGES if seed > 0]
-        law = {"citation": f"c. {seed}", "title": TITLE, "provisions": provisions, "terms": terms, "forms": forms}
-        timed("import", "clerk", "POST", "/laws", law, 201)
+        with timed("import"):
+            import_law(f"c. {seed}", texts, terms, plural_forms(terms) if seed > 0 else None)
 
     assert common_count() == 3
-    for language in LANGUAGES:
-        timed("give a public form", "clerk", "PUT", "/forms", plural(common, language), 204)
+    for form in plural_forms([common]):
+        with timed("give a public form"):
+            call("clerk", "PUT", "/forms", form, 204)
     assert common_count() == LAWS * PROVISIONS
-    query = "language=english&term=the+permit+e0x0&form=the+permit+e0x0s"
-    timed("withdraw a public form", "clerk", "DELETE", f"/forms?{query}", status=204)
+    with timed("withdraw a public form"):
+        call("clerk", "DELETE", "/forms?language=english&term=the+permit+e0x0&form=the+permit+e0x0s", status=204)
     assert common_count() == 3
 
     # Its own forms are in every published provision. It has one slip, in a plural.
-    bill = "/bills/" + call("clerk", "POST", "/bills", {"title": TITLE, "team": team}, 201)["id"]
-    provisions = [make_provision(at + 1, [], [common] + rng.sample(shared[1:], 10)) for at in range(PROVISIONS)]
-    provisions[-1]["french"] = provisions[-1]["french"].replace("f0x0s", "f0x0z")
-    requests = [
-        (language, "PUT", f"{bill}/provisions/{provision['number']}/{language}", {"text": provision[language]})
-        for provision in provisions
-        for language in LANGUAGES
-    ]
-    requests += [("reviser", "PUT", f"{bill}/terms", term) for term in make_terms(LAWS)]
-    requests += [("reviser", "PUT", f"{bill}/forms", plural(term, language)) for term in shared for language in LANGUAGES]
-    with ThreadPoolExecutor(8) as pool:
-        list(pool.map(lambda request: call(*request), requests))
+    texts = [full_text(plurals([common] + rng.sample(shared[1:], 10))) for _ in range(PROVISIONS)]
+    texts[-1][1] = texts[-1][1].replace("f0x0s", "f0x0z")
+    bill = write_bill(texts, make_terms(LAWS))
+    call_all(("reviser", "PUT", f"{bill}/forms", form) for form in plural_forms(shared))
 
-    one_more = {**plural(common, "english"), "form": "permits"}
-    assert timed("refuse a bill's form", "reviser", "PUT", f"{bill}/forms", one_more, 409)["error"] == "too_large"
-    draft = timed("draft", "reviser", "GET", f"{bill}/draft")
+    one_more = {"language": "english", "term": common["english"], "form": "permits"}
+    with timed("refuse a bill's form"):
+        assert call("reviser", "PUT", f"{bill}/forms", one_more, 409)["error"] == "too_large"
+    with timed("draft"):
+        draft = call("reviser", "GET", f"{bill}/draft")
     assert len(draft["forms"]) == 2 * PAIRINGS
 
-    [finding] = timed("findings", "reviser", "GET", f"{bill}/findings")["findings"]
+    with timed("findings"):
+        [finding] = review(bill)["findings"]
     assert (finding["term"], finding["status"]) == (common["english"], "blocking")
-    timed("settle", "reviser", "PUT", f"{bill}/settlements/{finding['id']}", {"reason": "Meant."}, 204)
+    with timed("settle"):
+        settle(bill, finding)
     assert common_count() == 3
-    timed("publish", "reviser", "POST", f"{bill}/publish", {"revision": draft["revision"]}, 201)
+    with timed("publish"):
+        publish(bill, draft["revision"])
 
-    # The forms and their counts are really on the disk.
-    server.kill()
-    server.wait()
-    server = start()
+# The forms and their counts are really on the disk.
+with serving():
     assert common_count() == (LAWS + 1) * PROVISIONS - 1
     [rare] = call(None, "GET", "/concordance?english=the+permit+e0x7")["pairings"]
     assert rare["forms"] == {"english": ["the permit e0x7s"], "french": ["le permis f0x7s"]}
-    assert len(timed("contexts", None, "GET", rare["contexts"] + "&limit=200")["contexts"]) == rare["count"]
-finally:
-    server.kill()
+    with timed("contexts"):
+        assert len(call(None, "GET", rare["contexts"] + "&limit=200")["contexts"]) == rare["count"]
