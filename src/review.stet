@@ -2,7 +2,7 @@
 //
 // Each check is made from both languages in the same way. Two English terms that share a French
 // one are found as a French term with two counterparts, and the other way round.
-part departures
+part departures, usage, swapping, guarded_conflicts
 
 import ./bilingual { Bilingual, Language }
 import ./statutes { StatuteBook }
@@ -366,35 +366,4 @@ proof fn consistent_means_conforming(
   require lists_expected(group, expected), expected.all_distinct(term => term)
 
   claim (found.size == 1 and found == expected) == conforms(group, other_side)
-}
-
-// `here` and `there` are the counterparts that were found in two provisions.
-// Wherever a term isn't flagged, its counterpart is the same one, which is the only one that the
-// bill defines. It has been published more often than any other that has been published at all,
-// except that one which a law defines only has to lead the others that laws define.
-pub proof fn unflagged_places_agree(
-  counterparts: [Counterpart],
-  here: [Term],
-  there: [Term],
-  used: Counterpart,
-  rival: Counterpart,
-) {
-  require counterparts.has(used), counterparts.has(rival), used.term != rival.term
-  require every it in counterparts {
-    if it.term == used.term { it == used }
-  }
-
-  require here.has(used.term)
-  require is_consistent(here, expected_of(counterparts))
-
-  claim if there.has(rival.term) { not is_consistent(there, expected_of(counterparts)) }
-
-  claim not rival.standing.is_defined_by_bill
-  claim if rival.standing.is_defined_by_law {
-    used.standing.is_defined_by_law and rival.standing.count < used.standing.count
-  }
-
-  claim used.standing.is_defined_by_law
-    or rival.standing.count <= 0
-    or rival.standing.count < used.standing.count
 }
