@@ -123,9 +123,8 @@ fn State.bill_to_change(self, tx: Tx, id: Str, action: Action) -> Bill {
 
   if action is :list_terms(pairing, listing)
       and tx.user_id != bill.team.reviser
-      and @term_lists.get((id, pairing)) != listing
-      and @guarded_term_in(id, pairing) is some(term) {
-    fail ask_the_reviser(term)
+      and @term_lists.get((id, pairing)) != listing {
+    @check_drafter_may_list(id, pairing)
   }
 
   if @is_published(id) {
@@ -133,20 +132,4 @@ fn State.bill_to_change(self, tx: Tx, id: Str, action: Action) -> Bill {
   }
 
   bill
-}
-
-// A guarded term that the pairing has, as one of its own or inside one.
-fn State.guarded_term_in(self, id: Str, pairing: Pairing) -> Term? {
-  listed = @listed_by(id)
-  guarded_term(@book, listed, pairing)
-    else guarded_term_inside(@book, listed, @book.all_forms() + @own_forms(id), pairing)
-}
-
-// The term goes in a sentence, which unlike a message isn't logged.
-fn ask_the_reviser(term: Term) -> error.Error {
-  error.with_sentence(
-    error.forbidden("that pairing has a guarded term", code: "not_your_part"),
-    `"{term}" is defined or paired with a defined term, so ask the reviser to make this change`,
-    [("term", spelling(term))],
-  )
 }

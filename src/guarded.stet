@@ -1,37 +1,42 @@
 // A term is guarded in a bill if it's defined, or if the concordance or the bill's list pairs it
-// with a defined term. Only a guarded term can have a blocking finding, so only the reviser may
-// change its pairings, or those of a longer term that could hide it.
+// with a defined term. Only a guarded term can have a blocking finding (guarded_conflicts.stet).
+//
+// So a drafter is refused two kinds of pairing (guarded_lists.stet), whose English and French terms
+// are called its halves:
+// - One with a guarded half, since that would change the term's counterparts.
+// - One with a guarded term inside a half, since a term isn't checked inside a longer one.
+//
+// Each `find_` function is proved to agree with the `has_` one of the same name.
 import ./bilingual { Language }
-import ./review { is_guarded_pairing, is_guarded_term, is_known, known_pairings, paired }
+import ./review { is_defined_term, is_known, known_pairings, paired }
 import ./statutes { StatuteBook }
-import ./terms { Form, Listed, Pairing, Term, is_defined_in, is_listed_in, Passage }
-import ./uses { is_inside_any }
-import ./vocabulary { has_outer_use, is_term_of, is_written, may_cover }
+import ./terms { Form, Listed, Pairing, Passage, Side, Term, is_defined_in, is_listed_in }
+import ./uses { Use, is_inside_any, is_wording_inside, use_inside_has_wording_inside }
+import ./vocabulary { has_outer_use, has_use_inside, is_term_of, is_written }
 
-// One of the pairing's terms that's guarded, if either is.
-pub fn guarded_term(book: StatuteBook, listed: [Listed], pairing: Pairing) -> Term? {
-  claim (result is not none) == is_guarded_pairing(book, listed, pairing)
+pub fn find_guarded_half(book: StatuteBook, listed: [Listed], pairing: Pairing) -> Term? {
+  claim (result is not none) == has_guarded_half(book, listed, pairing)
 
   if is_guarded(book, listed, :english, pairing.english) { return pairing.english }
   if is_guarded(book, listed, :french, pairing.french) { return pairing.french }
   none
 }
 
-// A guarded term that's inside one of the pairing's, by any form of either, if there is one.
-pub fn guarded_term_inside(
+// This goes by any form of the half, and any form of the guarded term.
+pub fn find_guarded_inside_pairing(
   book: StatuteBook,
   listed: [Listed],
   forms: [Form],
   pairing: Pairing,
 ) -> Term? {
-  claim (result is not none) == covers_guarded_term(book, listed, forms, pairing)
+  claim (result is not none) == has_guarded_inside_pairing(book, listed, forms, pairing)
 
   known = all_pairings(book, listed)
-  guarded_part_of(book, listed, known, forms, :english, pairing.english)
-    else guarded_part_of(book, listed, known, forms, :french, pairing.french)
+  find_guarded_inside_term(book, listed, known, forms, :english, pairing.english)
+    else find_guarded_inside_term(book, listed, known, forms, :french, pairing.french)
 }
 
-fn guarded_part_of(
+fn find_guarded_inside_term(
   book: StatuteBook,
   listed: [Listed],
   known: [Pairing],
@@ -40,7 +45,7 @@ fn guarded_part_of(
   longer: Term,
 ) -> Term? {
   proved require known == known_pairings(book, listed)
-  claim (result is not none) == has_guarded_term_inside(book, listed, forms, language, longer)
+  claim (result is not none) == has_guarded_inside_term(book, listed, forms, language, longer)
 
   prove every it: Term {
     if is_guarded_term(book, listed, language, it) { is_term_of(known, language, it) }
@@ -59,7 +64,7 @@ fn all_pairings(book: StatuteBook, listed: [Listed]) -> List<Pairing> {
 fn terms_inside(known: [Pairing], forms: [Form], language: Language, longer: Term) -> List<Term> {
   claim every term: Term {
     if is_term_of(known, language, term) {
-      result.has(term) == may_cover(forms, language, longer, term)
+      result.has(term) == can_be_inside(forms, language, term, longer)
     }
   }
 
@@ -68,11 +73,11 @@ fn terms_inside(known: [Pairing], forms: [Form], language: Language, longer: Ter
   as_listed = known.filter(it => is_inside_any(it.side(language), wordings))
   as_forms = forms.filter(it => it.language == language and is_inside_any(it.wording, wordings))
   terms: List<Term> = as_listed.map(it => it.side(language)) + as_forms.map(it => it.term)
-  prove every it in as_listed { may_cover(forms, language, longer, it.side(language)) } by {
+  prove every it in as_listed { can_be_inside(forms, language, it.side(language), longer) } by {
     prove is_written(forms, language, it.side(language), it.side(language))
   }
 
-  prove every it in terms { may_cover(forms, language, longer, it) }
+  prove every it in terms { can_be_inside(forms, language, it, longer) }
   Set.of(terms).keys()
 }
 
@@ -111,7 +116,33 @@ fn is_defined_by_law(book: StatuteBook, language: Language, term: Term) -> Bool 
 
 // ## For the claims
 
-spec fn has_guarded_term_inside(
+pub spec fn is_guarded_term(
+  book: StatuteBook,
+  listed: [Listed],
+  language: Language,
+  term: Term,
+) -> Bool {
+  is_defined_term(book, listed, language, term) or any other: Term {
+    is_known(book, listed, paired(language, term, other))
+      and is_defined_term(book, listed, language.other(), other)
+  }
+}
+
+pub spec fn has_guarded_half(book: StatuteBook, listed: [Listed], pairing: Pairing) -> Bool {
+  is_guarded_term(book, listed, :english, pairing.english)
+    or is_guarded_term(book, listed, :french, pairing.french)
+}
+
+// Some way to write the term is inside some way to write `longer`.
+spec fn can_be_inside(forms: [Form], language: Language, term: Term, longer: Term) -> Bool {
+  any outer: Term {
+    is_written(forms, language, longer, outer) and any inner: Term {
+      is_written(forms, language, term, inner) and is_wording_inside(inner, outer)
+    }
+  }
+}
+
+spec fn has_guarded_inside_term(
   book: StatuteBook,
   listed: [Listed],
   forms: [Form],
@@ -119,30 +150,46 @@ spec fn has_guarded_term_inside(
   longer: Term,
 ) -> Bool {
   any term: Term {
-    is_guarded_term(book, listed, language, term) and may_cover(forms, language, longer, term)
+    is_guarded_term(book, listed, language, term) and can_be_inside(forms, language, term, longer)
   }
 }
 
-pub spec fn covers_guarded_term(
+pub spec fn has_guarded_inside_pairing(
   book: StatuteBook,
   listed: [Listed],
   forms: [Form],
   pairing: Pairing,
 ) -> Bool {
-  has_guarded_term_inside(book, listed, forms, :english, pairing.english)
-    or has_guarded_term_inside(book, listed, forms, :french, pairing.french)
+  has_guarded_inside_term(book, listed, forms, :english, pairing.english)
+    or has_guarded_inside_term(book, listed, forms, :french, pairing.french)
+}
+
+proof fn use_inside_has_term_inside(side: Side, term: Term, longer: Term) {
+  claim if has_use_inside(side, term, longer) {
+    can_be_inside(side.forms, side.language, term, longer)
+  }
+
+  prove every use: Use {
+    every other: Use {
+      if use.is_in(side.folded) and other.is_in(side.folded) and use.is_inside(other) {
+        is_wording_inside(use.wording, other.wording)
+      }
+    }
+  } by {
+    use_inside_has_wording_inside(side.folded, use, other)
+  }
 }
 
 // The two lists differ only in one pairing, which a drafter may change.
-pub proof fn other_pairings_hide_nothing(
+pub proof fn drafters_change_keeps_outer_uses(
   book: StatuteBook,
   listed: [Listed],
   later: [Listed],
   forms: [Form],
   pairing: Pairing,
 ) {
-  require not is_guarded_pairing(book, listed, pairing)
-  require not covers_guarded_term(book, listed, forms, pairing)
+  require not has_guarded_half(book, listed, pairing)
+  require not has_guarded_inside_pairing(book, listed, forms, pairing)
   require every other: Pairing {
     if other != pairing {
       is_listed_in(later, other) == is_listed_in(listed, other)
@@ -169,7 +216,7 @@ pub proof fn other_pairings_hide_nothing(
       }
     }
   } by {
-    vocabulary.covering_takes_words(passage.side(language, forms), pairing.side(language), term)
+    use_inside_has_term_inside(passage.side(language, forms), term, pairing.side(language))
     vocabulary.outer_use_stays(
       passage.side(language, forms),
       known_pairings(book, listed),

@@ -2,23 +2,6 @@
 // pairings that a drafter may change.
 part of review
 
-pub spec fn is_guarded_term(
-  book: StatuteBook,
-  listed: [Listed],
-  language: Language,
-  term: Term,
-) -> Bool {
-  is_defined_term(book, listed, language, term) or any other: Term {
-    is_known(book, listed, paired(language, term, other))
-      and is_defined_term(book, listed, language.other(), other)
-  }
-}
-
-pub spec fn is_guarded_pairing(book: StatuteBook, listed: [Listed], pairing: Pairing) -> Bool {
-  is_guarded_term(book, listed, :english, pairing.english)
-    or is_guarded_term(book, listed, :french, pairing.french)
-}
-
 pub proof fn only_guarded_terms_block(
   review: Review,
   book: StatuteBook,
@@ -54,7 +37,7 @@ pub proof fn guarded_conflict_stays(
 ) {
   require review.knows_just(book, listed, forms), later_review.knows_just(book, later_listed, forms)
   require every pairing: Pairing {
-    if is_guarded_pairing(book, listed, pairing) {
+    if has_guarded_half(book, listed, pairing) {
       is_listed_in(later_listed, pairing) == is_listed_in(listed, pairing)
         and is_defined_in(later_listed, pairing) == is_defined_in(listed, pairing)
     }
@@ -79,13 +62,13 @@ pub proof fn guarded_conflict_stays(
 
   prove is_guarded_term(book, listed, language, term)
   prove every other: Term {
-    is_guarded_pairing(book, listed, paired(language, term, other))
+    has_guarded_half(book, listed, paired(language, term, other))
   }
 
   prove every it in group { later_group.has(it) }
   prove every it in later_group { group.has(it) }
-  only_contained_terms_hide(other_side, terms_of(group), terms_of(later_group))
-  only_contained_terms_hide(other_side, terms_of(later_group), terms_of(group))
+  only_contained_terms_matter(other_side, terms_of(group), terms_of(later_group))
+  only_contained_terms_matter(other_side, terms_of(later_group), terms_of(group))
   order_is_ignored(group, later_group, other_side, other_side)
   prove every it in group { is_expected(group, it) == is_expected(later_group, it) }
 }

@@ -160,65 +160,3 @@ pub proof fn laws_definition_is_expected(
     defined,
   )
 }
-
-// Nor can a drafter get rid of a conflict over a defined term, or change it, by the list of terms.
-// `State.rules` lets them change only the rows that have no guarded term, and no forms, and keeps
-// each guarded term checked.
-pub proof fn listing_clears_nothing(
-  before: State,
-  after: State,
-  id: Str,
-  passage: Passage,
-  conflict: Conflict,
-) {
-  require before.book.has_true_counts(), identical(after.book, before.book)
-  require identical(after.form_lists, before.form_lists)
-  require every pairing: Pairing {
-    after.term_lists.row((id, pairing)) == before.term_lists.row((id, pairing))
-      or not is_guarded_pairing(before.book, before.listed_by(id), pairing)
-  }
-
-  require keeps_checking(before, after, id)
-  require before.review_of(id).conflicts(passage).has(conflict), conflict.is_over_defined_term
-  require after.review_of(id).conflicts(passage) returns _
-
-  claim any it in after.review_of(id).conflicts(passage) { review.is_same_conflict(it, conflict) }
-
-  (earlier, listed, forms) = (before.review_of(id), before.listed_by(id), before.forms_for(id))
-  review.only_guarded_terms_block(earlier, before.book, listed, forms, passage, conflict)
-  review.outer_uses_are_checked(
-    earlier, before.book, listed, forms, passage, conflict.language, conflict.term,
-  )
-  prove after.uses_outside_longer(id, passage, conflict.language, conflict.term)
-  later = after.review_of(id)
-  review.outer_uses_are_checked(
-    later,
-    after.book,
-    after.listed_by(id),
-    after.forms_for(id),
-    passage,
-    conflict.language,
-    conflict.term,
-  )
-  review.guarded_conflict_stays(
-    before.book,
-    earlier,
-    listed,
-    forms,
-    later,
-    after.listed_by(id),
-    passage,
-    conflict,
-  )
-  prove any it in later.conflicts(passage) {
-    it.language == conflict.language and it.term == conflict.term
-  }
-
-  prove every it in later.conflicts(passage) {
-    if it.language == conflict.language and it.term == conflict.term {
-      review.is_same_conflict(it, conflict)
-    }
-  } by {
-    review.term_has_one_conflict(later, passage, it, conflict)
-  }
-}

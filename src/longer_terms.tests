@@ -38,7 +38,7 @@ test "one use outside a longer term is enough, and the longer term is checked to
   })
 }
 
-test "a bill's form of a longer term hides a term in that bill alone" {
+test "a term is inside a bill's form of a longer term in that bill alone" {
   with_server(() => {
     staff = Office()
     staff.enact_longer_terms()
@@ -57,7 +57,7 @@ test "a bill's form of a longer term hides a term in that bill alone" {
   })
 }
 
-test "uses that overlap, or cover the same words, are each checked" {
+test "uses that overlap, or have the same words, are each checked" {
   with_server(() => {
     staff = Office()
     pairs: List<(Text, Text)> = [

@@ -212,7 +212,7 @@ proof fn outer_terms_stay(side: Side, pairings: [Pairing], terms: [Term]) {
 }
 
 // Neither the terms' order nor those that the side lacks make any difference.
-pub proof fn only_contained_terms_hide(side: Side, terms: [Term], others: [Term]) {
+pub proof fn only_contained_terms_matter(side: Side, terms: [Term], others: [Term]) {
   require every term: Term {
     if side.contains(term) { terms.has(term) == others.has(term) }
   }

@@ -5,13 +5,14 @@
 part departures, usage, swapping, guarded_conflicts
 
 import ./bilingual { Bilingual, Language }
+import ./guarded { has_guarded_half, is_guarded_term }
 import ./statutes { StatuteBook }
 import ./tally { Tally }
 import ./terms { Form, Listed, Pairing, Passage, Side, Term, is_defined_in, is_listed_in }
 import ./uses { Use }
 import ./vocabulary {
   Nesting, Vocabulary, has_outer_use, is_term_of, is_use_of, outer_use_is_contained,
-  outer_use_stays, has_use_outside, only_contained_terms_hide,
+  outer_use_stays, has_use_outside, only_contained_terms_matter,
 }
 
 // `found` is the term's known counterparts on the provision's other side, except any that are only
@@ -311,7 +312,7 @@ fn Review.conflict_over(
     terms.side(language.other()).has(it.term) == @side(passage, language.other()).contains(it.term)
   }
 
-  proof only_contained_terms_hide(
+  proof only_contained_terms_matter(
     @side(passage, language.other()),
     terms_of(counterparts),
     contained,

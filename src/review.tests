@@ -109,7 +109,7 @@ test "a conflict is over a defined term if one of its counterparts is defined" {
 
 // ## One counterpart is never read as two
 
-test "only the term's own counterparts hide one, and only if they cover each of its uses" {
+test "a counterpart is left out only if each of its uses is inside another of the same term" {
   known = [
     law("x", "b", 3),
     law("x", "a b", 1),
@@ -122,7 +122,7 @@ test "only the term's own counterparts hide one, and only if they cover each of 
   expect flagged(known, "x y", "a b, d b") == "x: a b,b / b; y: b,d b / d b"
 }
 
-// So few of these make counterparts that nest and overlap.
+// So few of these make counterparts that overlap, or are inside one another.
 type Word = a | b
 type Words = List<Word> where 1 <= it.size <= 3
 

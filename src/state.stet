@@ -1,5 +1,5 @@
 // The stored data, and the rules that every change to it follows.
-part access, drafting, hiding, revising, publishing, refolding, harms, privacy
+part access, drafting, guarded_lists, revising, publishing, refolding, harms, privacy
 
 import error
 import server/http { SignedIn }
@@ -11,12 +11,14 @@ import ./bills {
   check_form_count, check_size, check_term_count, is_whole, reading_order,
 }
 import ./findings { Source, conflicts_in, is_cleared, status_of }
-import ./guarded { covers_guarded_term, guarded_term, guarded_term_inside }
+import ./guarded {
+  has_guarded_inside_pairing, find_guarded_half, find_guarded_inside_pairing, has_guarded_half,
+  is_guarded_term,
+}
 import ./paging { Paging }
 import ./record { Record }
 import ./review {
-  Conflict, Review, follows_usage, gives_counterpart, is_defined_term, is_guarded_pairing,
-  is_guarded_term, known_pairings, paired,
+  Conflict, Review, follows_usage, gives_counterpart, is_defined_term, known_pairings, paired,
 }
 import ./statutes { Law, StatuteBook }
 import ./terms {
@@ -147,7 +149,7 @@ pub State is saved_state.Stored {
       or term_lists.all_changes(before.term_lists, ((id, pairing), _, now) => {
         bill = bills.get(id) else return now is none
         tx.user_id == bill.team.reviser
-          or guarded_term(before.book, before.listed_by(id), pairing) is none
+          or find_guarded_half(before.book, before.listed_by(id), pairing) is none
       })
 
     kept_guarded_stay =

@@ -77,7 +77,7 @@ pub proof fn swapping_flags_the_same(
 
   prove every it in group { other_group.has(it) }
   prove every it in other_group { group.has(it) }
-  swapped_nesting_agrees(
+  swapped_uses_outside_agree(
     passage.side(language.other(), forms),
     terms_of(group),
     other_passage.side(language, other_forms),
@@ -123,7 +123,7 @@ proof fn swapped_uses_agree(
   }
 }
 
-proof fn swapped_nesting_agrees(side: Side, terms: [Term], other_side: Side, others: [Term]) {
+proof fn swapped_uses_outside_agree(side: Side, terms: [Term], other_side: Side, others: [Term]) {
   require other_side.language == side.language.other(), other_side.folded == side.folded
   require every form: Form {
     side.forms.has(form) == other_side.forms.has(Form { ..form, language: form.language.other() })

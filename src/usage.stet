@@ -155,7 +155,7 @@ pub proof fn defined_term_is_checked(
   group = review.group(language, term)
   prove has_definition(group)
   other_side = passage.side(language.other(), forms)
-  only_contained_terms_hide(
+  only_contained_terms_matter(
     other_side,
     terms_of(group),
     known_counterparts(book, listed, language, term),

@@ -42,7 +42,7 @@ spec fn Use.to(self) -> Int { @at + words_in(@wording).to }
 
 pub spec fn Use.has_words(self, span: Span) -> Bool { span.from == @from() and span.to == @to() }
 
-// The other covers all its words, and is longer.
+// The other has all its words, and is longer.
 pub spec fn Use.is_inside(self, other: Use) -> Bool {
   other.from() <= @from() and @to() <= other.to() and @to() - @from() < other.to() - other.from()
 }
@@ -91,24 +91,24 @@ pub fn outermost_uses(uses: [Use]) -> List<Use> {
 
 // Whether one of the others has all the wording's words, and more.
 pub fn is_inside_any(wording: Term, others: [Term]) -> Bool {
-  claim result == any other in others { has_inside(other, wording) }
+  claim result == any other in others { is_wording_inside(wording, other) }
 
   words = words_in(wording)
   part = wording.bytes[words.from..words.to]
   others.any(other => other.bytes.contains(part) and words.size() < words_in(other).size())
 }
 
-pub spec fn has_inside(longer: Term, wording: Term) -> Bool {
+pub spec fn is_wording_inside(wording: Term, longer: Term) -> Bool {
   opaque
   (words, all) = (words_in(wording), words_in(longer))
   longer.bytes.contains(wording.bytes[words.from..words.to])
     and words.to - words.from < all.to - all.from
 }
 
-pub proof fn inside_has_words(folded: Text, use: Use, longer: Use) {
+pub proof fn use_inside_has_wording_inside(folded: Text, use: Use, longer: Use) {
   require use.is_in(folded), longer.is_in(folded), use.is_inside(longer)
 
-  claim has_inside(longer.wording, use.wording)
+  claim is_wording_inside(use.wording, longer.wording)
 
   words = words_in(use.wording)
   prove appears_at(

@@ -4,7 +4,7 @@ part nesting
 import ./bilingual { Bilingual, Language }
 import ./finder { Finder }
 import ./terms { Form, Pairing, Passage, Side, Term }
-import ./uses { Span, Use, has_inside, inside_has_words, outermost, outermost_uses }
+import ./uses { Span, Use, outermost, outermost_uses }
 
 // The terms of one language, under each way that they may be written.
 type Wordings { finder: Finder = Finder(), terms: Map<Text, Set<Term>> = Map() }
@@ -240,44 +240,22 @@ pub spec fn has_outer_use(side: Side, pairings: [Pairing], term: Term) -> Bool {
   any use: Use { is_outer(side, pairings, term, use) }
 }
 
-pub spec fn covers_a_use(side: Side, other: Term, term: Term) -> Bool {
+// One of the term's uses is inside a use of the other.
+pub spec fn has_use_inside(side: Side, term: Term, other: Term) -> Bool {
   any use: Use {
     is_use_of(side, term, use) and is_inside_use_of(side, use, other)
   }
 }
 
-// Only a new term that covers one of its uses can leave a term with no outer one.
+// A term loses its outer uses only if one of them is inside a use of a new term.
 pub proof fn outer_use_stays(side: Side, pairings: [Pairing], later: [Pairing], term: Term) {
   require every other: Term {
     if is_term_of(later, side.language, other) {
-      is_term_of(pairings, side.language, other) or not covers_a_use(side, other, term)
+      is_term_of(pairings, side.language, other) or not has_use_inside(side, term, other)
     }
   }
 
   claim if has_outer_use(side, pairings, term) { has_outer_use(side, later, term) }
-}
-
-// One way to write `longer` has one way to write the term inside it.
-pub spec fn may_cover(forms: [Form], language: Language, longer: Term, term: Term) -> Bool {
-  any outer: Term {
-    is_written(forms, language, longer, outer) and any inner: Term {
-      is_written(forms, language, term, inner) and has_inside(outer, inner)
-    }
-  }
-}
-
-pub proof fn covering_takes_words(side: Side, longer: Term, term: Term) {
-  claim if covers_a_use(side, longer, term) { may_cover(side.forms, side.language, longer, term) }
-
-  prove every use: Use {
-    every other: Use {
-      if use.is_in(side.folded) and other.is_in(side.folded) and use.is_inside(other) {
-        has_inside(other.wording, use.wording)
-      }
-    }
-  } by {
-    inside_has_words(side.folded, use, other)
-  }
 }
 
 pub proof fn outer_use_is_contained(side: Side, pairings: [Pairing], term: Term) {

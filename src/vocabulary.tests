@@ -53,7 +53,7 @@ test "a term is left out only if each of its uses is inside a longer term" {
   expect outer(terms, [], "a b c") == "a b,b c"
 }
 
-test "a form is a use like any other, but doesn't hide its own term" {
+test "a form is a use like any other, but a term that's inside its own form isn't left out" {
   expect outer(["b", "a b"], [english_form("b", "bs")], "a bs") == "b"
   expect outer(["b", "z"], [english_form("z", "a b")], "a b") == "z"
   expect outer(["b"], [english_form("b", "a b")], "a b") == "b"
@@ -68,7 +68,7 @@ test "a mark at either end doesn't make a term longer" {
   expect outer(["eau", "d'eau"], [], "d'eau") == "d'eau"
 }
 
-// So few of these make uses that overlap, nest, and begin or end with a mark.
+// So few of these make uses that overlap, are inside one another, and begin or end with a mark.
 table Token | text: Str | is_word: Bool {
   a         | "a"       | true
   b         | "é"       | true
@@ -80,13 +80,13 @@ type Tokens = List<Token> where 1 <= it.size <= 3
 
 fn typed(tokens: [Token]) -> Text { tokens.map(token => token.text).join(" ") }
 
-// Each use is a term, and the positions of the words that it covers.
+// Each use is a term, and the positions of its words.
 fn uses_of(term: Str, wording: [Token], text: [Token]) -> List<(Text, Set<Int>)> {
   var uses = List<(Text, Set<Int>)>()
   for start in 0..text.size {
     if text[start..].first_items(wording.size) != wording { continue }
-    covered = List.filled_by(wording.size, at => start + at).filter(at => text[at].is_word)
-    uses.push((term, Set.of(covered)))
+    positions = List.filled_by(wording.size, at => start + at).filter(at => text[at].is_word)
+    uses.push((term, Set.of(positions)))
   }
 
   uses
