@@ -16,6 +16,7 @@ import ./vocabulary { has_outer_use, has_use_inside, is_term_of, is_written }
 
 pub fn find_guarded_half(book: StatuteBook, listed: [Listed], pairing: Pairing) -> Term? {
   claim (result is not none) == has_guarded_half(book, listed, pairing)
+  claim if is_defined_in(listed, pairing) { result is not none }
 
   if is_guarded(book, listed, :english, pairing.english) { return pairing.english }
   if is_guarded(book, listed, :french, pairing.french) { return pairing.french }

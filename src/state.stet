@@ -100,14 +100,7 @@ fn rules_for_refolding(before: State, after: State, edit tx: Tx) {
 fn rules_unless_refolding(before: State, after: State, edit tx: Tx) {
   State { book, bills, term_lists, .. } = after
 
-  definitions_stay = term_lists.all_changes(before.term_lists, ((id, _), was, now) => {
-    bill = bills.get(id) else return now is none
-    was?.is_defined != true or now == was or tx.user_id == bill.team.reviser
-  })
-
-  kept_definitions_stay = tx.keeps_rule("only the reviser withdraws a definition", definitions_stay)
-  proved require kept_definitions_stay
-
+  // A defined pairing has a guarded half, so only the reviser withdraws a definition.
   guarded_stay = term_lists.all_changes(before.term_lists, ((id, pairing), _, now) => {
     bill = bills.get(id) else return now is none
     tx.user_id == bill.team.reviser

@@ -109,7 +109,8 @@ test "a drafter can't withdraw a definition" {
       raise_revision(edit after)
     })
 
-    expect broken == if member == "rev" { "" } else { "only the reviser withdraws a definition" }
+    expect broken
+      == if member == "rev" { "" } else { "only the reviser changes a guarded term's pairings" }
   }
 }
 

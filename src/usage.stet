@@ -232,10 +232,12 @@ pub proof fn definitions_lead(
   prove is_customary(group, top) and conflict.expected.has(top.term)
 }
 
-// `here` and `there` are the counterparts that were found in two provisions.
 // Wherever a term isn't flagged, its counterpart is the same one, which is the only one that the
 // bill defines. It has been published more often than any other that has been published at all,
-// except that one which a law defines only has to lead the others that laws define.
+// except that one which a law defines only has to lead the others that laws define. `here`
+// and `there` are the counterparts that were found in two provisions.
+//
+// Nothing calls this. No other claim compares two provisions for a term that isn't defined.
 pub proof fn unflagged_places_agree(
   counterparts: [Counterpart],
   here: [Term],
