@@ -14,15 +14,6 @@ pub spec fn Review.side(self, passage: Passage, language: Language) -> Side {
   passage.side(language, @vocabulary.forms)
 }
 
-spec fn Review.are_terms_in(self, passage: Passage, terms: Bilingual<Set<Term>>) -> Bool {
-  every language: Language {
-    every term: Term {
-      terms.side(language).has(term)
-        == (@group(language, term).size > 0 and @side(passage, language).contains(term))
-    }
-  }
-}
-
 // From either language, they have just these pairings, each with its standing.
 spec fn are_lexicons_of(lexicons: Bilingual<Lexicon>, standings: Map<Pairing, Standing>) -> Bool {
   every language: Language {

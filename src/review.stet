@@ -11,7 +11,7 @@ import ./tally { Tally }
 import ./terms { Form, Listed, Pairing, Passage, Side, Term, is_defined_in, is_listed_in }
 import ./uses { Use }
 import ./vocabulary {
-  Nesting, Vocabulary, has_outer_use, is_term_of, is_use_of, outer_use_is_contained,
+  Reading, Vocabulary, has_outer_use, is_term_of, is_use_of, outer_use_is_contained,
   outer_use_stays, has_use_outside, only_contained_terms_matter,
 }
 
@@ -236,22 +236,21 @@ pub fn Review.conflicts(self, passage: Passage) -> List<Conflict> {
 
   claim every conflict in result { @is_true(passage, conflict) }
 
-  terms = Bilingual {
-    english: @vocabulary.terms_in(:english, passage),
-    french: @vocabulary.terms_in(:french, passage),
-  }
-
-  @conflicts_from(:english, terms, passage) + @conflicts_from(:french, terms, passage)
+  var english = Reading(@vocabulary, :english, passage)
+  var french = Reading(@vocabulary, :french, passage)
+  from_english = @conflicts_from(:english, passage, edit english, edit french)
+  from_english + @conflicts_from(:french, passage, edit french, edit english)
 }
 
-// `terms` is the known terms that each side of the passage contains.
 fn Review.conflicts_from(
   self,
   language: Language,
-  terms: Bilingual<Set<Term>>,
   passage: Passage,
+  edit own_reading: Reading,
+  edit other_reading: Reading,
 ) -> List<Conflict> {
-  proved require @are_terms_in(passage, terms)
+  proved require own_reading.is_of(@vocabulary, language, passage)
+  proved require other_reading.is_of(@vocabulary, language.other(), passage)
   claim every term: Term {
     if @departs(passage, language, term) {
       any it in result { it.language == language and it.term == term }
@@ -260,28 +259,27 @@ fn Review.conflicts_from(
 
   claim every conflict in result { @is_true(passage, conflict) }
 
-  var conflicts = List<Conflict>(), other_side = Nesting()
-  own_terms = terms.side(language)
-  for term in own_terms {
-    invariant every done in own_terms {
+  var conflicts = List<Conflict>()
+  for term in own_reading.terms {
+    invariant every done in own_reading.terms {
       if not _rest.has(done) and @disagrees(passage, language, done) {
         any it in conflicts { it.language == language and it.term == done }
       }
     }
 
     invariant every it in conflicts { it.language == language and @describes(passage, it) }
-    invariant other_side.is_of(@side(passage, language.other()), @vocabulary.pairings)
 
-    if @conflict_over(language, term, terms, passage, edit other_side) is some(conflict) {
+    if @conflict_over(language, term, passage, edit other_reading) is some(conflict) {
       conflicts.push(conflict)
     }
   }
 
-  // A term isn't checked if it's only part of longer ones. Finding that out reads the text again.
+  // A term isn't checked if it's only part of longer ones. That takes a second pass, so ask last.
   if conflicts.is_empty() { return conflicts }
-  checked = @vocabulary.outer_terms_in(language, passage)
+  own_reading.find_places()
+  checked = own_reading.outer_terms()
   prove every term: Term {
-    if @departs(passage, language, term) { own_terms.has(term) and checked.has(term) }
+    if @departs(passage, language, term) { own_reading.terms.has(term) and checked.has(term) }
   }
 
   conflicts.retain(it => checked.has(it.term))
@@ -292,13 +290,11 @@ fn Review.conflict_over(
   self,
   language: Language,
   term: Term,
-  terms: Bilingual<Set<Term>>,
   passage: Passage,
-  edit other_side: Nesting,
+  edit other_reading: Reading,
 ) -> Conflict? {
-  proved require @are_terms_in(passage, terms) and terms.side(language).has(term)
-  proved require other_side.is_of(@side(passage, language.other()), @vocabulary.pairings)
-  claim other_side.is_of(@side(passage, language.other()), @vocabulary.pairings)
+  proved require @group(language, term).size > 0 and @side(passage, language).contains(term)
+  proved require other_reading.is_of(@vocabulary, language.other(), passage)
   claim (result is not none) == @disagrees(passage, language, term)
   claim if result is some(it) {
     it.language == language and it.term == term and @describes(passage, it)
@@ -307,9 +303,9 @@ fn Review.conflict_over(
   own = @lexicons.side(language)
   other = @lexicons.side(language.other())
   counterparts = own.counterparts.get(term) else panic("each of the terms has a pairing")
-  contained = contained_in(terms.side(language.other()), counterparts)
+  contained = contained_in(other_reading.terms, counterparts)
   prove every it in counterparts {
-    terms.side(language.other()).has(it.term) == @side(passage, language.other()).contains(it.term)
+    other_reading.terms.has(it.term) == @side(passage, language.other()).contains(it.term)
   }
 
   proof only_contained_terms_matter(
@@ -317,7 +313,7 @@ fn Review.conflict_over(
     terms_of(counterparts),
     contained,
   )
-  var found = @vocabulary.outer_among(language.other(), passage, contained, edit other_side)
+  var found = other_reading.outer_among(contained)
   var expected = expected_of(counterparts)
   proof consistent_means_conforming(counterparts, @side(passage, language.other()), found, expected)
   if is_consistent(found, expected) { return none }

@@ -1,5 +1,5 @@
 // Finds which of some pairings' terms a provision contains, in any of their forms.
-part nesting
+part reading
 
 import ./bilingual { Bilingual, Language }
 import ./finder { Finder }
@@ -59,12 +59,6 @@ pub spec fn is_written(forms: [Form], language: Language, term: Term, wording: T
 
 pub spec fn is_term_of(pairings: [Pairing], language: Language, term: Term) -> Bool {
   any pairing in pairings { pairing.side(language) == term }
-}
-
-proof fn wording_has_term(wordings: Wordings, wording: Term) {
-  require wordings.finder.terms.has(wording)
-
-  claim any term: Term { wordings.stands_for(wording, term) }
 }
 
 fn Wordings.add(edit self, wording: Term, term: Term) {
@@ -139,78 +133,6 @@ pub fn Vocabulary.terms_in(self, language: Language, passage: Passage) -> Set<Te
   @wordings.side(language).terms_in(passage.folded.side(language))
 }
 
-// Those that are used at least once outside any longer term.
-pub fn Vocabulary.outer_terms_in(self, language: Language, passage: Passage) -> Set<Term> {
-  claim every term: Term {
-    result.has(term)
-      == (is_term_of(@pairings, language, term)
-        and has_outer_use(passage.side(language, @forms), @pairings, term))
-  }
-
-  all = @wordings.side(language).finder.uses_in(passage.folded.side(language))
-  @outer_terms_of(language, all, proof_only(passage))
-}
-
-fn Vocabulary.outer_terms_of(
-  self,
-  language: Language,
-  all: [Use],
-  passage: ProofOnly<Passage>,
-) -> Set<Term> {
-  proved require every use: Use {
-    all.has(use)
-      == (@wordings.side(language).finder.terms.has(use.wording)
-        and use.is_in(passage.folded.side(language)))
-  }
-
-  claim every term: Term {
-    result.has(term)
-      == (is_term_of(@pairings, language, term)
-        and has_outer_use(passage.side(language, @forms), @pairings, term))
-  }
-
-  wordings = @wordings.side(language)
-  outer = outermost_uses(all)
-  found = wordings.terms_of(wordings_of(outer))
-
-  spec side = passage.side(language, @forms)
-  prove every term: Term {
-    every use: Use {
-      (all.has(use) and wordings.stands_for(use.wording, term))
-        == (is_term_of(@pairings, language, term) and is_use_of(side, term, use))
-    }
-  }
-
-  prove every use in all {
-    any term: Term { wordings.stands_for(use.wording, term) }
-  } by {
-    wording_has_term(wordings, use.wording)
-  }
-
-  prove every use in all {
-    any it: Term {
-      is_term_of(@pairings, side.language, it) and is_use_of(side, it, use)
-    }
-  }
-
-  prove every term: Term {
-    found.has(term)
-      == (is_term_of(@pairings, language, term) and has_outer_use(side, @pairings, term))
-  } by {
-    outermost_suffice(side, @pairings, all, outer, term)
-  }
-
-  found
-}
-
-fn wordings_of(uses: [Use]) -> Set<Text> {
-  claim every wording: Text {
-    result.has(wording) == any use in uses { use.wording == wording }
-  }
-
-  Set.of(uses.map(use => use.wording))
-}
-
 // Whether each side has at least one of the terms.
 pub fn Vocabulary.appears_in(self, passage: Passage) -> Bool {
   Language.all.all(language => not @terms_in(language, passage).is_empty())
@@ -240,6 +162,15 @@ pub spec fn has_outer_use(side: Side, pairings: [Pairing], term: Term) -> Bool {
   any use: Use { is_outer(side, pairings, term, use) }
 }
 
+// One of the term's uses isn't inside a use of another of these terms.
+pub spec fn has_use_outside(side: Side, terms: [Term], term: Term) -> Bool {
+  opaque
+  any use: Use {
+    is_use_of(side, term, use)
+      and every other in terms { other == term or not is_inside_use_of(side, use, other) }
+  }
+}
+
 // One of the term's uses is inside a use of the other.
 pub spec fn has_use_inside(side: Side, term: Term, other: Term) -> Bool {
   any use: Use {
@@ -262,33 +193,14 @@ pub proof fn outer_use_is_contained(side: Side, pairings: [Pairing], term: Term)
   claim if has_outer_use(side, pairings, term) { side.contains(term) }
 }
 
-// A use that's only inside uses of its own term is inside an outermost one, which will do instead.
-proof fn outermost_suffice(side: Side, pairings: [Pairing], all: [Use], outer: [Use], term: Term) {
-  require every it: Term {
-    every use: Use {
-      if is_term_of(pairings, side.language, it) and is_use_of(side, it, use) { all.has(use) }
-    }
+// Neither the terms' order nor those that the side lacks make any difference.
+pub proof fn only_contained_terms_matter(side: Side, terms: [Term], others: [Term]) {
+  require every term: Term {
+    if side.contains(term) { terms.has(term) == others.has(term) }
   }
 
-  require every use in all {
-    any it: Term {
-      is_term_of(pairings, side.language, it) and is_use_of(side, it, use)
-    }
-  }
-
-  require every it in outer {
-    all.has(it) and every other in all { not it.is_inside(other) }
-  }
-
-  require every it in all {
-    outer.has(it) or any longer in outer { it.is_inside(longer) }
-  }
-
-  claim if is_term_of(pairings, side.language, term) {
-    has_outer_use(side, pairings, term) == any use in outer { is_use_of(side, term, use) }
-  }
-
-  prove every use in outer {
-    if is_use_of(side, term, use) { is_outer(side, pairings, term, use) }
+  claim every term: Term {
+    has_use_outside(side, terms, term)
+      == (side.contains(term) and has_use_outside(side, others, term))
   }
 }

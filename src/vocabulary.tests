@@ -38,9 +38,15 @@ test "a pairing appears where both its terms do, whether it has few forms or man
 
 // ## Terms inside longer ones
 
+fn outer_terms_read(vocabulary: Vocabulary, passage: Passage) -> Set<Term> {
+  var reading = Reading(vocabulary, :english, passage)
+  reading.find_places()
+  reading.outer_terms()
+}
+
 fn outer(terms: [Str], forms: [Form], text: Str) -> Text {
   vocabulary = Vocabulary(terms.map(term => pairing_of(term, term)), forms)
-  vocabulary.outer_terms_in(:english, Passage(text, "")).map(spelling).sorted().join(",")
+  outer_terms_read(vocabulary, Passage(text, "")).map(spelling).sorted().join(",")
 }
 
 test "a term is left out only if each of its uses is inside a longer term" {
@@ -115,15 +121,15 @@ test "it agrees with comparing every two uses" (
 
   vocabulary = Vocabulary(terms.map(term => pairing_of(term, term)), forms)
   passage = Passage(typed(text), "")
-  expect vocabulary.outer_terms_in(:english, passage) == outer_terms(uses)
+  expect outer_terms_read(vocabulary, passage) == outer_terms(uses)
 
-  // One Nesting is asked about each run of the terms that the text has, and then asked again.
-  contained = vocabulary.terms_in(:english, passage).keys()
-  var nesting = Nesting()
+  // One Reading is asked about each run of the terms that the text has, and then asked again.
+  var reading = Reading(vocabulary, :english, passage)
+  contained = reading.terms.keys()
   for _ in 0..2 {
     for from in 0..contained.size {
       asked = contained[from..].first_items(3)
-      expect Set.of(vocabulary.outer_among(:english, passage, asked, edit nesting))
+      expect Set.of(reading.outer_among(asked))
         == outer_terms(uses.filter(use => asked.has(term_of(use.0))))
     }
   }
