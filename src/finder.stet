@@ -52,6 +52,8 @@ pub fn Finder.terms_in(self, folded: Str) -> Set<Text> {
   Set.of(found)
 }
 
+// `uses_in` would find the same terms, but it makes a copy of one for each use. This is kept apart
+// for speed, since a count reads every published provision.
 fn Finder.read_through(self, folded: Str) -> Set<Text> {
   claim every term: Text {
     result.has(term) == (@terms.has(term) and folded.contains(term))
@@ -78,12 +80,7 @@ fn Finder.add_terms_at(self, folded: Str, start: Size, edit found: Set<Text>) {
       == ((old found).has(term) or (@terms.has(term) and appears_at(folded, term, start)))
   }
 
-  for end in start + 1..folded.size {
-    if folded[end] != ' ' { continue }
-    words = folded[start..end + 1]
-    if not @openings.has(words) { return }
-    if @terms.has(words) { found.add(words) }
-  }
+  @each_term_at(folded, start, term => found.add(term))
 }
 
 // Every place where the text has one of the terms.
@@ -111,10 +108,15 @@ fn Finder.add_uses_at(self, folded: Str, start: Size, edit found: List<Use>) {
         or (use.at == start and @terms.has(use.wording) and use.is_in(folded)))
   }
 
+  @each_term_at(folded, start, wording => found.push(Use { wording, at: start }))
+}
+
+// Gives `visit` each term that begins at this space, shortest first.
+fn Finder.each_term_at(self, folded: Str, start: Size, visit: fn(Str)) {
   for end in start + 1..folded.size {
     if folded[end] != ' ' { continue }
     words = folded[start..end + 1]
     if not @openings.has(words) { return }
-    if @terms.has(words) { found.push(Use { wording: words, at: start }) }
+    if @terms.has(words) { visit(words) }
   }
 }
