@@ -4,14 +4,14 @@ import server/http { Request, Response, SignedIn }
 import server/verbs { Verbs }
 import ./bilingual { Language }
 import ./bills { Listing, Number, Prose, Provision }
-import ./state { database, whole_bill }
+import ./state { database, heavy_work }
 import ./terms { Form, Listed, Phrase, TypedPairing, pairing_of, spelling }
 
 pub fn add_routes(edit router: http.Router<Text>) {
   router.read("GET /bills/:id/draft", show_draft)
   router.write("PUT /bills/:id/provisions/:number/:language", write_side)
   router.write("DELETE /bills/:id/provisions/:number/:language", erase_side)
-  router.with(whole_bill, group => {
+  router.with(heavy_work, group => {
     group.write("PUT /bills/:id/terms", list_pairing)
     group.write("DELETE /bills/:id/terms", unlist_pairing)
   })

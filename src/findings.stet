@@ -49,6 +49,8 @@ pub fn settlement_of(clause: Clause, conflict: Conflict) -> read Settlement? {
 }
 
 // The id changes with the text and with the conflict, so nobody settles what they haven't seen.
+// It hashes the conflict as it's printed, so any change to how a `Conflict` prints changes every
+// id, even a published bill's.
 pub fn id_of(number: Number, clause: Clause, conflict: Conflict) -> Text {
   "{number}-{codec.hex(sha256.sha256("{clause.edited_after} {conflict}")[..8])}"
 }

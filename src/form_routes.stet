@@ -3,13 +3,13 @@ import server/http { Request, Response, SignedIn, Staff }
 import server/verbs { Verbs }
 import ./bilingual { Language }
 import ./draft_routes { revised }
-import ./state { database, whole_bill }
+import ./state { database, heavy_work }
 import ./terms { Form, Phrase, TypedForm }
 
 pub fn add_routes(edit router: http.Router<Text>) {
   router.write("PUT /bills/:id/forms", give_own)
   router.write("DELETE /bills/:id/forms", withdraw_own)
-  router.with(whole_bill, group => {
+  router.with(heavy_work, group => {
     group.write("PUT /forms", give_public)
     group.write("DELETE /forms", withdraw_public)
   })

@@ -2,11 +2,12 @@
 import error
 import json { Json }
 import server/http { Anyone, Created, Reply, Request, Response, Staff }
+import server/store
 import server/verbs { Verbs }
 import ./bilingual { Bilingual, Language }
 import ./bills { Provision, Title, VisibleTitle }
 import ./paging { PageSize, Paging }
-import ./state { database, whole_bill }
+import ./state { database, heavy_work }
 import ./statutes { Entry, Law, StatuteBook }
 import ./terms { Pairing, Phrase, Term, TypedForm, TypedPairing, pairing_of, spelling, term_of }
 import ./vocabulary { Vocabulary }
@@ -17,7 +18,7 @@ pub fn add_routes(edit router: http.Router<Text>) {
   router.read("GET /concordance", list_pairings)
   router.read("GET /concordance/contexts", list_contexts)
   router.with(
-    http.Options { ..whole_bill, max_body: 32 << 20 },
+    http.Options { ..heavy_work, max_body: 32 << 20 },
     // allow(mass-assignment): the clerk gives the whole text of the law
     group => group.write("POST /laws", import_law),
   )
@@ -62,6 +63,7 @@ fn import_law(clerk: Staff<Text>, request: Request, earlier: EarlierLaw) -> Resp
       added_at: tx.now,
     }
 
+    // allow(slow-guard): no proof can know that a new id isn't a bill's, and it's one lookup by key
     state.import_law(tx, id, law, provisions, listed, forms)
     Created(heading(state.book, id)).respond()
   })
@@ -120,30 +122,32 @@ fn entry_view(book: StatuteBook, pairing: Pairing, entry: Entry) -> EntryView {
   EntryView { english, french, count: entry.count, defined: entry.is_defined, forms, contexts }
 }
 
+// The rows may be in the table's order or an index's, and each order is a type of its own.
+fn concordance_page<O: store.Order<Pairing, Entry, store.InMemory>>(
+  book: StatuteBook,
+  take rows: store.Iter<Pairing, Entry, store.InMemory, O>,
+  search: Search,
+) -> Concordance {
+  page = rows.page(search.from, search.limit, (pairing, entry) => entry_view(book, pairing, entry))
+  Concordance { pairings: page.items, next: page.next }
+}
+
 fn list_pairings(_: Anyone, request: Request, search: Search) -> Concordance {
-  (from, limit) = (search.from, search.limit)
-  page = database.read(request, state => {
-    entries = state.book.entries
+  database.read(request, state => {
+    book = state.book
+    entries = book.entries
     match (search.english, search.french) {
-      (none, none) =>
-        entries.all().page(from, limit, (key, row) => entry_view(state.book, key, row))
-      (some(english), none) => entries
-        .all_with_key(it => it.english, term_of(english))
-        .page(from, limit, (key, row) => entry_view(state.book, key, row))
-      (none, some(french)) => entries
-        .all_with_key(it => it.french, term_of(french))
-        .page(from, limit, (key, row) => entry_view(state.book, key, row))
+      (none, none) => concordance_page(book, entries.all(), search)
+      (some(english), none) =>
+        concordance_page(book, entries.all_with_key(it => it.english, term_of(english)), search)
+      (none, some(french)) =>
+        concordance_page(book, entries.all_with_key(it => it.french, term_of(french)), search)
       (some(english), some(french)) => {
         pairing = pairing_of(english, french)
-        entries.all()
-          .from(pairing)
-          .through(pairing)
-          .page(from, limit, (key, row) => entry_view(state.book, key, row))
+        concordance_page(book, entries.all().from(pairing).through(pairing), search)
       }
     }
   })
-
-  Concordance { pairings: page.items, next: page.next }
 }
 
 data ContextSearch is http.Query {

@@ -18,6 +18,9 @@ import ./vocabulary {
 // `found` is the term's known counterparts on the provision's other side, except any that are only
 // inside the others. Both lists are sorted, so a conflict that hasn't changed is equal to the one
 // that was settled.
+//
+// `findings.id_of` hashes this as it's printed. Renaming it, or renaming, adding or reordering its
+// fields, would change every finding's id.
 pub data Conflict {
   language: Language,
   term: Term,

@@ -10,11 +10,11 @@ import ./findings { Source, Status }
 import ./law_routes
 import ./paging { PageSize }
 import ./review { Conflict }
-import ./state { database, whole_bill }
+import ./state { database, heavy_work }
 import ./terms { spelling }
 
 pub fn add_routes(edit router: http.Router<Text>) {
-  router.with(whole_bill, group => {
+  router.with(heavy_work, group => {
     group.read("GET /bills/:id/findings", list_findings)
     group.write("PUT /bills/:id/settlements/:finding", settle)
     group.write("DELETE /bills/:id/settlements/:finding", reopen)

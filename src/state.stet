@@ -32,7 +32,7 @@ pub const clerk_role = 1
 
 // For routes that review a bill, add a law, or change a list of terms or a public form, any of
 // which may read every earlier law or the whole concordance.
-pub const whole_bill = http.Options { cpu: 20s, time_limit: 60s, memory: 1 << 30 }
+pub const heavy_work = http.Options { cpu: 20s, time_limit: 60s, memory: 1 << 30 }
 
 // A bill's id, and then a `terms.FormKey`.
 type OwnFormKey = (Text, LanguageName, Term, Term)

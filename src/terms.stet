@@ -60,7 +60,7 @@ pub fn pairing_of(english: Phrase, french: Phrase) -> Pairing {
   Bilingual { english: term_of(english), french: term_of(french) }
 }
 
-// A listed pairing as clients send and see it. `defined` has no default, since leaving it out by
+// A listed pairing as clients send it. `defined` has no default, since leaving it out by
 // mistake would let a conflict be published.
 pub data TypedPairing is Json { english: Phrase, french: Phrase, defined: Bool }
 
