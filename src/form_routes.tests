@@ -12,7 +12,7 @@ fn enact_vessel_with_plurals(staff: Office) {
     ("Every vessel is marked.", "Les bâtiments sont marqués."),
     ("A vessel tows vessels.", "Le bâtiment remorque des bâtiments."),
   ]
-  staff.enact(texts, [definition("vessel", "bâtiment")])
+  expect staff.import_law("c. V", texts, [definition("vessel", "bâtiment")]).status() == 201
 }
 
 fn enact_ship_with_plurals(staff: Office) {
