@@ -12,7 +12,7 @@ import ./bills {
 }
 import ./findings { Source, conflicts_in, is_cleared, status_of }
 import ./guarded {
-  has_guarded_inside_pairing, find_guarded_half, find_guarded_inside_pairing, has_guarded_half,
+  find_guarded_half, find_guarded_inside_pairing, has_guarded_half, has_guarded_inside_pairing,
   is_guarded_term,
 }
 import ./paging { Paging }
@@ -82,8 +82,8 @@ pub State is saved_state.Stored {
 
 // ## Where refolding differs
 
-// Refolding (refolding.stet) may rewrite the lists of terms, the concordance and
-// the folded form of a law's text, but not the text that the public reads.
+// Refolding (refolding.stet) may rewrite the lists of terms, the concordance and the folded form of
+// a law's text, but not the text that the public reads.
 fn rules_for_refolding(before: State, after: State, edit tx: Tx) {
   book = after.book
 
